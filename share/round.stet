@@ -1,0 +1,17 @@
+// A round is one time through the whole process, from collecting questions to publishing ten.
+
+// A form shows the message that follows each `where`.
+pub type Title = Text
+  where not it.is_blank() and it.char_count() <= 100, "Enter a title of up to 100 characters."
+
+pub type Paragraphs = Text where it.char_count() <= 2_000, "Keep this to 2,000 characters."
+
+// What a coordinator writes about a round. `next_steps` is shown with its result.
+pub data Details { title: Title, introduction: Paragraphs = "", next_steps: Paragraphs = "" }
+
+pub type Stage = collecting | voting(closes_at: Moment) | closed | published(at: Moment)
+
+// Rounds are numbered from 1.
+pub data Round { key number: Int, details: Details, stage: Stage }
+
+pub fn Stage.is_finished(self) -> Bool { self is :published(_) }

@@ -1,0 +1,22 @@
+// A member's first screen, which shows whatever the round needs from them now.
+import ../../src/account
+import ../../src/rounds
+import ./layout { Empty, Layout }
+import ./round_header { RoundHeader }
+
+view HomeScreen() at "/" in Layout {
+  live latest = await Server.rounds.latest()
+  live me = await Server.account.me()
+
+  if @latest is some(round) {
+    <RoundHeader round={round}/>
+  } else {
+    <h1>"Our ten research questions"</h1>
+    <Empty title="No round is under way">
+      <p>"Once a coordinator starts one, you can suggest questions here, and then vote on them."</p>
+      if @me?.is_coordinator == true {
+        <a class="button primary" href="/coordinate">"Start a round"</a>
+      }
+    </Empty>
+  }
+}

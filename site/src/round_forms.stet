@@ -1,0 +1,43 @@
+// The forms in which a coordinator says what a round is about.
+import editing { Draft }
+import widgets/toasts
+import ../../share/round { Details, Round }
+import ../../src/rounds
+import ./layout { Field, TextBox }
+
+pub view NewRoundForm() {
+  var draft = Draft<Details>.blank()
+
+  <form class="card" edits={edit @draft} key={1} on.submit={await Server.rounds.start(form)}>
+    <DetailsFields draft={edit @draft}/>
+    <footer><button class="primary">"Start collecting questions"</button></footer>
+  </form>
+}
+
+pub view DetailsEditor(round: Round) {
+  var draft = Draft.of(round.details)
+
+  <section>
+    <h2>"About this round"</h2>
+    <form
+      edits={edit @draft}
+      key={round.number}
+      on.submit={
+        await Server.rounds.describe(round.number, form)
+        toasts.show("Your changes are saved.", kind: :success)
+      }
+    >
+      <DetailsFields draft={edit @draft}/>
+      <footer><button>"Save changes"</button></footer>
+    </form>
+  </section>
+}
+
+view DetailsFields(edit draft: Draft<Details>) {
+  <Field label="Title" value={edit @draft.title} placeholder="Our research priorities" required/>
+  <TextBox
+    label="Introduction"
+    hint="Tell members why you're asking, and what the list will be used for."
+    value={edit @draft.introduction}
+  />
+}

@@ -1,0 +1,48 @@
+// These tests break each rule on purpose. The mutations never do, so nothing else would notice if
+// a rule were weakened or removed.
+import server/saved_state
+import ../share/round { Details, Stage }
+import ./state { SavedRound }
+
+const noon = Moment.epoch() + 12h
+const published = Stage.published(noon)
+
+fn round_at(stage: Stage) -> SavedRound {
+  SavedRound { details: Details { title: "Priorities" }, stage }
+}
+
+fn state_at(stage: Stage) -> State {
+  var sample = State {}
+  sample.rounds.insert(1, round_at(stage))
+  sample
+}
+
+// Returns the name of the first rule that's broken if `user_id` makes this edit at noon, while
+// round 1 is at `stage`. Cora is the coordinator.
+fn broken_rule(stage: Stage, user_id: Str, make_edit: fn(edit State)) -> Text? {
+  before = state_at(stage)
+  role: Role = if user_id == "cora" { :coordinator } else { :member }
+  var after = copy before, tx = saved_state.fake_tx(user_id, noon, role.rank())
+  make_edit(edit after)
+  saved_state.run_rules(before, after, edit tx)
+  tx.broken_rule.map(error => "{error.text()}")
+}
+
+test "only a coordinator can set someone else's name" {
+  expect broken_rule(:collecting, each("ann", "cora"), db => db.names.put("ann", "Ann")) is none
+  expect broken_rule(:collecting, "bo", db => db.names.put("ann", "Ann"))
+    == "only a coordinator can set someone else's name"
+}
+
+test "only a coordinator can run a round" {
+  second = round_at(:collecting)
+  expect broken_rule(published, "cora", db => db.rounds.put(2, second)) is none
+  expect broken_rule(published, each("ann", ""), db => db.rounds.put(2, second))
+    == "only a coordinator can run a round"
+}
+
+test "a round only starts when the last one has finished" {
+  (stage, number) = each((Stage.collecting, 2), (Stage.closed, 2), (published, 3))
+  expect broken_rule(stage, "cora", db => db.rounds.put(number, round_at(:collecting)))
+    == "a round only starts when the last one has finished"
+}
