@@ -9,7 +9,14 @@
   --spacing: 4.5px;
   --radius: 10px;
   --font-heading: "Iowan Old Style", Charter, "Bitstream Charter", Georgia, serif;
+  --patients: light-dark(#c4500f, #f79a5e);
+  --caregivers: light-dark(#08796f, #4fd1c0);
+  --clinicians: light-dark(#2f5fc4, #8db0ff);
 }
+
+.group-patients { --group: var(--patients) }
+.group-caregivers { --group: var(--caregivers) }
+.group-clinicians { --group: var(--clinicians) }
 
 main.flow { max-width: 68rem }
 h1 { font-size: clamp(1.75rem, 4vw, 2.4rem); line-height: 1.15; overflow-wrap: anywhere }

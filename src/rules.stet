@@ -1,8 +1,9 @@
 // The rules about saved data. Each compares the State before a change with the State after it, and
 // returns whether the change is allowed. `State.rules`, in state.stet, names them and applies them.
+import server/private_rows { Private }
 import server/saved_state { Tx }
 import ./roles { Role }
-import ./state { State }
+import ./state { Ballot, State }
 
 fn is_by_coordinator(tx: Tx) -> Bool { tx.role >= Role.coordinator.rank() }
 
@@ -22,4 +23,26 @@ pub fn rounds_take_turns(before: State, after: State) -> Bool {
       number == before.rounds.size() + 1 and (before.latest_round()?.stage.is_finished() else true)
     old_round is not none or follows_the_last
   })
+}
+
+// ## Ballots
+
+pub fn ballots_are_own(before: State, after: State, tx: Tx) -> Bool {
+  after.ballots.all_changes(before.ballots, (key, _, new_ballot) => {
+    key.1 == tx.user_id and new_ballot?.owner == tx.user_id
+  })
+}
+
+pub fn groups_are_locked(before: State, after: State) -> Bool {
+  after.ballots.all_changes(before.ballots, (key, old_ballot, new_ballot) => {
+    old_ballot is none
+      or before.stage_of(key.0) == :collecting
+      or contents(old_ballot)?.group == contents(new_ballot)?.group
+  })
+}
+
+// The rules can read anyone's ballot, since all that they return is a yes or a no.
+fn contents(stored: Private<Ballot>?) -> Ballot? {
+  ballot = try stored
+  ballot.read(private_rows.read_as(ballot.owner))
 }

@@ -1,19 +1,27 @@
 // These tests break each rule on purpose. The mutations never do, so nothing else would notice if
 // a rule were weakened or removed.
 import server/saved_state
+import ../share/group { Group }
 import ../share/round { Details, Stage }
 import ./state { SavedRound }
 
 const noon = Moment.epoch() + 12h
+const voting = Stage.voting(noon + 1h)
 const published = Stage.published(noon)
 
 fn round_at(stage: Stage) -> SavedRound {
   SavedRound { details: Details { title: "Priorities" }, stage }
 }
 
+fn set_ballot(edit db: State, user_id: Str, group: Group) {
+  db.ballots.put((1, user_id), Private(user_id, Ballot { round: 1, group }))
+}
+
+// Ann is a patient.
 fn state_at(stage: Stage) -> State {
   var sample = State {}
   sample.rounds.insert(1, round_at(stage))
+  set_ballot(edit sample, "ann", :patients)
   sample
 }
 
@@ -45,4 +53,21 @@ test "a round only starts when the last one has finished" {
   (stage, number) = each((Stage.collecting, 2), (Stage.closed, 2), (published, 3))
   expect broken_rule(stage, "cora", db => db.rounds.put(number, round_at(:collecting)))
     == "a round only starts when the last one has finished"
+}
+
+test "only its member can change a ballot" {
+  rule = "only its member can change a ballot"
+  other = each("bo", "cora")
+  expect broken_rule(:collecting, other, db => set_ballot(edit db, "ann", :clinicians)) == rule
+  expect broken_rule(:collecting, other, db => set_ballot(edit db, "cy", :clinicians)) == rule
+  expect broken_rule(:collecting, other, db => db.ballots.remove((1, "ann"))) == rule
+}
+
+test "nobody's group changes after voting opens" {
+  expect broken_rule(:collecting, "ann", db => set_ballot(edit db, "ann", :clinicians)) is none
+  expect broken_rule(voting, "bo", db => set_ballot(edit db, "bo", :clinicians)) is none
+  stage = each(voting, Stage.closed, published)
+  expect broken_rule(stage, "ann", db => set_ballot(edit db, "ann", :clinicians))
+    == "nobody's group changes after voting opens"
+  expect broken_rule(stage, "ann", db => db.ballots.remove((1, "ann"))) is not none
 }

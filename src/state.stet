@@ -1,8 +1,10 @@
 // What the server saves. Rows are held in memory, and each change is synced to a log on disk before
 // the reply is sent. rules.stet has the rules that every change has to follow.
 import server/members
+import server/private_rows { Private }
 import server/saved_state
 import server/store
+import ../share/group { Group }
 import ../share/round { Details, Stage }
 import ./roles { Role }
 import ./rules
@@ -13,14 +15,23 @@ pub type UserName = Text
 
 pub data SavedRound { details: Details, stage: Stage = :collecting }
 
+// One member's part in one round. Even their group is private, since it says something about their
+// health.
+pub data Ballot { round: Int, group: Group }
+
 pub type State {
   pub names: store.Table<Text, UserName> = store.Table(),    // by user id
   pub rounds: store.Table<Int, SavedRound> = store.Table(),  // by number
+
+  // By round and user id, so that nobody can be in two groups.
+  pub ballots: store.Table<(Int, Text), Private<Ballot>> = store.Table(),
 }
 
 pub State is store.Tables
 
 pub fn State.latest_round(self) -> SavedRound? { @rounds.get(@rounds.size()) }
+
+pub fn State.stage_of(self, round: Int) -> Stage? { @rounds.get(round)?.stage }
 
 pub const database = saved_state.Database<State>.new()
 
@@ -42,7 +53,7 @@ pub State is saved_state.Stored {
   // nothing is saved. Each `proved require` has `stet prove` show that nothing can break its rule.
   fn rules(before: State, after: State, edit tx: saved_state.Tx) {
     // A new table won't compile until it's listed here, as a reminder to give it rules.
-    State { names: _, rounds: _ } = after
+    State { names: _, rounds: _, ballots: _ } = after
 
     tx.guard_rule(
       "only a coordinator can set someone else's name",
@@ -60,5 +71,15 @@ pub State is saved_state.Stored {
       rules.rounds_take_turns(before, after),
     )
     proved require one_at_a_time
+
+    own_ballots =
+      tx.keeps_rule("only its member can change a ballot", rules.ballots_are_own(before, after, tx))
+    proved require own_ballots
+
+    groups_stay = tx.keeps_rule(
+      "nobody's group changes after voting opens",
+      rules.groups_are_locked(before, after),
+    )
+    proved require groups_stay
   }
 }

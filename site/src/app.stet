@@ -7,14 +7,14 @@ import ./coordinate_screen
 import ./home_screen
 import ./people_screen
 import ./reset_screens
-import ./sign_in { SignInForm }
+import ./welcome { Welcome }
 
 // This takes a screen's place if there's no such address, or if a query that the screen awaits is
 // refused.
 view ErrorPage(error: CallError) at else in Layout {
   // If a session has just ended, the layout is already offering a sign-in.
   if error.kind is :signed_out and not Server.session_ended {
-    <SignInForm/>
+    <Welcome/>
   } else {
     <h1>{error.message}</h1>
     <a href="/">"Go to the home page"</a>

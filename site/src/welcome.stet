@@ -1,0 +1,24 @@
+// What a visitor sees in place of a screen that needs an account.
+import ../../share/group { Group }
+import ./group_icon { GroupIcon }
+import ./sign_in { SignInForm }
+
+pub view Welcome() {
+  <div class="welcome">
+    <div class="stack">
+      <h1>"What should researchers answer next?"</h1>
+      <p class="lead">
+        "Suggest the questions that matter to you, pick up to five, and help choose our ten. Each group has an equal voice, however many of it take part."
+      </p>
+      <ul class="voices">
+        for group in Group.all key group {
+          <li><GroupIcon group={group}/>{group.title}</li>
+        }
+      </ul>
+      <p class="muted">
+        "We never ask for medical details, and never show your picks to anyone else."
+      </p>
+    </div>
+    <SignInForm/>
+  </div>
+}
