@@ -41,6 +41,12 @@ h2 { font-size: 1.35rem }
   font: 700 0.95rem var(--font-heading);
 }
 
+.question { font-family: var(--font-heading); font-size: 1.12rem; line-height: 1.35; overflow-wrap: anywhere }
+
+/* A list in which each question has a card, with what's said about it and its buttons below. */
+.question-cards { display: grid; gap: 0.75rem; margin: 0; padding: 0; list-style: none }
+.question-cards > li { display: grid; gap: 0.6rem; margin: 0 }
+
 .account-link { display: block; max-width: 9rem; overflow: hidden; align-content: center; text-overflow: ellipsis }
 .form-screen { width: 100%; max-width: 30rem; margin-inline: auto }
 .text-box { display: grid; gap: 0.35rem }

@@ -1,12 +1,25 @@
 // Who may see and do what. Queries and mutations get their rows from these functions, and don't
 // test the user themselves. What only a coordinator may do is in an export that takes `Staff`.
+import calls
 import server/backend { User }
 import server/private_rows
 import ./roles { Role }
-import ./state { Ballot, State }
+import ./state { Ballot, SavedQuestion, State }
 
 pub fn is_coordinator(user: User) -> Bool { user.role >= Role.coordinator.rank() }
 pub fn is_admin(user: User) -> Bool { user.role >= Role.admin.rank() }
+
+// Gives each with its id, oldest first.
+pub fn own_questions(db: State, user: User, round: Int) -> List<(Text, SavedQuestion)> {
+  rows = db.questions.all().under(round).to_list()
+  rows.filter(((_, saved)) => saved.author_id == user.id).map(((key, saved)) => (key.1, saved))
+}
+
+// Someone else's gets the same answer as one that doesn't exist.
+pub fn own_question(db: State, user: User, round: Int, id: Str) -> SavedQuestion {
+  if db.questions.get((round, id)) is some(saved) and saved.author_id == user.id { return saved }
+  fail calls.not_found("That isn't one of your suggestions. You may have withdrawn it.")
+}
 
 // No role lets anyone read another's ballot.
 pub fn own_ballot(db: State, user: User, round: Int) -> Ballot? {

@@ -5,6 +5,7 @@ import ./account { joined, signed_in }
 import ./ballots
 import ./main { play }
 import ./people { invited }
+import ./questions { asking }
 import ./rounds { started }
 
 // This fails if a user can see or change what's another's, or use what's only for staff. It finds
@@ -60,6 +61,7 @@ fn set_up_users(name: Str) -> Customer {
   ((clerk, _), (leaver, leaver_id)) =
     (invited("clerk-{name}", :coordinator), invited("left-{name}", :coordinator))
   user.send(Server.ballots.choose_group(1, :patients))
+  user.send(Server.questions.suggest(1, asking("What helps {name}?")))
   Customer {
     people: [user],
     staff: [copy admin, copy clerk],  // They may see every user's data.

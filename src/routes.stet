@@ -4,6 +4,7 @@ import server/http
 import ./account
 import ./account_mail
 import ./ballots
+import ./questions
 import ./rounds
 import ./people
 import ./reset
@@ -20,6 +21,7 @@ pub fn config() -> http.Config {
 pub fn add(edit router: backend.Router) {
   account.add_routes(edit router)
   ballots.add_routes(edit router)
+  questions.add_routes(edit router)
   rounds.add_routes(edit router)
   people.add_routes(edit router)
   reset.add_routes(edit router)

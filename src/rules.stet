@@ -25,6 +25,20 @@ pub fn rounds_take_turns(before: State, after: State) -> Bool {
   })
 }
 
+// ## Questions
+
+pub fn questions_are_locked(before: State, after: State) -> Bool {
+  after.questions.all_changes(before.questions, (key, _, _) => after.stage_of(key.0) == :collecting)
+}
+
+pub fn members_only_suggest(before: State, after: State, tx: Tx) -> Bool {
+  is_by_coordinator(tx) or after.questions.all_changes(before.questions, (_, old_row, new_row) => {
+    was_theirs = old_row.map(it => it.author_id == tx.user_id and it.status != :accepted)
+    is_theirs = new_row.map(it => it.author_id == tx.user_id and it.status == :waiting)
+    was_theirs != false and is_theirs != false
+  })
+}
+
 // ## Ballots
 
 pub fn ballots_are_own(before: State, after: State, tx: Tx) -> Bool {

@@ -2,8 +2,9 @@
 // a rule were weakened or removed.
 import server/saved_state
 import ../share/group { Group }
+import ../share/question { Status, Wording }
 import ../share/round { Details, Stage }
-import ./state { SavedRound }
+import ./state { SavedQuestion, SavedRound }
 
 const noon = Moment.epoch() + 12h
 const voting = Stage.voting(noon + 1h)
@@ -17,11 +18,18 @@ fn set_ballot(edit db: State, user_id: Str, group: Group) {
   db.ballots.put((1, user_id), Private(user_id, Ballot { round: 1, group }))
 }
 
-// Ann is a patient.
+fn set_question(edit db: State, id: Str, author_id: Str, status: Status) {
+  wording = Wording { text: "Why?", topic: :causes }
+  db.questions.put((1, id), SavedQuestion { author_id, wording, status })
+}
+
+// Ann is a patient. One of her questions has been accepted, and another is waiting.
 fn state_at(stage: Stage) -> State {
   var sample = State {}
   sample.rounds.insert(1, round_at(stage))
   set_ballot(edit sample, "ann", :patients)
+  set_question(edit sample, "listed", "ann", :accepted)
+  set_question(edit sample, "unread", "ann", :waiting)
   sample
 }
 
@@ -53,6 +61,24 @@ test "a round only starts when the last one has finished" {
   (stage, number) = each((Stage.collecting, 2), (Stage.closed, 2), (published, 3))
   expect broken_rule(stage, "cora", db => db.rounds.put(number, round_at(:collecting)))
     == "a round only starts when the last one has finished"
+}
+
+test "the questions never change once voting has opened" {
+  rule = "the questions never change once voting has opened"
+  stage = each(voting, Stage.closed, published)
+  expect broken_rule(stage, "cora", db => set_question(edit db, "late", "cora", :accepted)) == rule
+  expect broken_rule(stage, "cora", db => db.questions.remove((1, "listed"))) == rule
+}
+
+test "a member can only change their own suggestion, and can't accept it" {
+  rule = "a member can only change their own suggestion, and can't accept it"
+  accept_it =
+    broken_rule(:collecting, "ann", db => set_question(edit db, "unread", "ann", :accepted))
+  expect accept_it == rule
+  expect broken_rule(:collecting, "ann", db => db.questions.remove((1, "unread"))) is none
+  expect broken_rule(:collecting, "ann", db => db.questions.remove((1, "listed"))) == rule
+  expect broken_rule(:collecting, "bo", db => db.questions.remove((1, "unread"))) == rule
+  expect broken_rule(:collecting, "bo", db => set_question(edit db, "new", "ann", :waiting)) == rule
 }
 
 test "only its member can change a ballot" {

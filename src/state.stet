@@ -5,6 +5,7 @@ import server/private_rows { Private }
 import server/saved_state
 import server/store
 import ../share/group { Group }
+import ../share/question { Question, Status, Wording }
 import ../share/round { Details, Stage }
 import ./roles { Role }
 import ./rules
@@ -15,13 +16,21 @@ pub type UserName = Text
 
 pub data SavedRound { details: Details, stage: Stage = :collecting }
 
+pub data SavedQuestion { author_id: Text, wording: Wording, status: Status = :waiting }
+
+// This leaves out the author, whom nobody is told.
+pub fn SavedQuestion.shown(self, round: Int, id: Str) -> Question {
+  Question { id, round, wording: @wording }
+}
+
 // One member's part in one round. Even their group is private, since it says something about their
 // health.
 pub data Ballot { round: Int, group: Group }
 
 pub type State {
-  pub names: store.Table<Text, UserName> = store.Table(),    // by user id
-  pub rounds: store.Table<Int, SavedRound> = store.Table(),  // by number
+  pub names: store.Table<Text, UserName> = store.Table(),                  // by user id
+  pub rounds: store.Table<Int, SavedRound> = store.Table(),                // by number
+  pub questions: store.Table<(Int, Text), SavedQuestion> = store.Table(),  // by round and id
 
   // By round and user id, so that nobody can be in two groups.
   pub ballots: store.Table<(Int, Text), Private<Ballot>> = store.Table(),
@@ -32,6 +41,14 @@ pub State is store.Tables
 pub fn State.latest_round(self) -> SavedRound? { @rounds.get(@rounds.size()) }
 
 pub fn State.stage_of(self, round: Int) -> Stage? { @rounds.get(round)?.stage }
+
+// Gives the oldest first.
+pub fn State.questions_with(self, round: Int, status: Status) -> List<Question> {
+  rows = @questions.all().under(round).to_list()
+  rows
+    .filter(((_, saved)) => saved.status == status)
+    .map(((key, saved)) => saved.shown(round, key.1))
+}
 
 pub const database = saved_state.Database<State>.new()
 
@@ -53,7 +70,7 @@ pub State is saved_state.Stored {
   // nothing is saved. Each `proved require` has `stet prove` show that nothing can break its rule.
   fn rules(before: State, after: State, edit tx: saved_state.Tx) {
     // A new table won't compile until it's listed here, as a reminder to give it rules.
-    State { names: _, rounds: _, ballots: _ } = after
+    State { names: _, rounds: _, questions: _, ballots: _ } = after
 
     tx.guard_rule(
       "only a coordinator can set someone else's name",
@@ -71,6 +88,18 @@ pub State is saved_state.Stored {
       rules.rounds_take_turns(before, after),
     )
     proved require one_at_a_time
+
+    questions_stay = tx.keeps_rule(
+      "the questions never change once voting has opened",
+      rules.questions_are_locked(before, after),
+    )
+    proved require questions_stay
+
+    own_suggestions = tx.keeps_rule(
+      "a member can only change their own suggestion, and can't accept it",
+      rules.members_only_suggest(before, after, tx),
+    )
+    proved require own_suggestions
 
     own_ballots =
       tx.keeps_rule("only its member can change a ballot", rules.ballots_are_own(before, after, tx))

@@ -1,6 +1,7 @@
 // A member's first screen, which shows whatever the round needs from them now.
 import ../../src/account
 import ../../src/rounds
+import ./collecting { Collecting }
 import ./group_chooser { GroupChooser }
 import ./layout { Empty, Layout }
 import ./round_header { RoundHeader }
@@ -12,6 +13,7 @@ view HomeScreen() at "/" in Layout {
   if @latest is some(round) {
     <RoundHeader round={round}/>
     <GroupChooser round={round.number}/>
+    <Collecting round={round.number}/>
   } else {
     <h1>"Our ten research questions"</h1>
     <Empty title="No round is under way">

@@ -1,0 +1,19 @@
+// The questions that the community would like researchers to answer.
+
+pub type QuestionText = Text
+  where not it.is_blank() and it.char_count() <= 240, "Write a question of up to 240 characters."
+
+pub table Topic | title: Str {
+  causes        | "Causes and course"
+  diagnosis     | "Diagnosis"
+  treatment     | "Treatment"
+  daily_life    | "Daily life"
+  care          | "Care and support"
+}
+
+pub data Wording { text: QuestionText, topic: Topic }
+
+// An id sorts after those of older questions.
+pub data Question { key id: Text, round: Int, wording: Wording }
+
+pub type Status = waiting | accepted

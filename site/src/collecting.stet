@@ -1,0 +1,97 @@
+// What a member sees while questions are being collected.
+import calls
+import editing { Draft }
+import widgets/dialog
+import widgets/toasts
+import ../../share/question { Question }
+import ../../src/questions { Suggestion }
+import ./question_forms { NewQuestionForm, WordingFields }
+
+pub view Collecting(round: Int) {
+  live mine = Server.questions.mine(round)
+
+  <div class="columns">
+    <section>
+      <hgroup>
+        <h2>"Suggest a question"</h2>
+        <p>
+          "A coordinator reads each one before it goes on the ballot. Your name is never shown."
+        </p>
+      </hgroup>
+      <NewQuestionForm
+        button="Send suggestion"
+        on.add={
+          await Server.questions.suggest(round, value)
+          toasts.show("Thank you. A coordinator will read your question.", kind: :success)
+        }
+      />
+      if @mine is some(suggestions) and not suggestions.is_empty() {
+        <h3>"Your suggestions"</h3>
+        <ul class="question-cards" id="mine">
+          for suggestion in suggestions.reversed() key suggestion.question.id {
+            <SuggestionCard suggestion={suggestion}/>
+          }
+        </ul>
+      }
+    </section>
+  </div>
+}
+
+view SuggestionCard(suggestion: Suggestion) {
+  live question = suggestion.question
+  live text = @question.wording.text
+  live decision = calls.deciding_on(@question)
+  var is_editing = false
+
+  fn withdraw() {
+    if await dialog.confirm("Withdraw this question?", detail: @text, accept: "Withdraw") {
+      await Server.questions.withdraw(@decision.seen)
+    }
+  }
+
+  <li class="card" tabindex="-1">
+    if @is_editing {
+      <SuggestionEditor question={@question} on.close={@is_editing = false}/>
+    } else {
+      <p class="question">{@text}</p>
+      <div class="row">
+        match suggestion.status {
+          :waiting => <span class="badge">"Waiting to be read"</span>
+          :accepted => <span class="badge success">"On the ballot"</span>
+        }
+        <div class="row end">
+          if suggestion.status is :waiting {
+            <button class="ghost small" aria-label="Edit {@text}" on.click={@is_editing = true}>
+              "Edit"
+            </button>
+          }
+          if suggestion.status is not :accepted {
+            <button class="ghost small" aria-label="Withdraw {@text}" on.click={await withdraw()}>
+              "Withdraw"
+            </button>
+          }
+        </div>
+      </div>
+    }
+  </li>
+}
+
+view SuggestionEditor(question: Question, on.close) {
+  var draft = Draft.of(question.wording)
+
+  <form
+    data-never-store=""
+    edits={edit @draft}
+    key={question.id}
+    on.submit={
+      await Server.questions.reword(question.round, question.id, form)
+      on.close()
+    }
+  >
+    <WordingFields label="New wording" draft={edit @draft}/>
+    <footer>
+      <button type="button" on.click={on.close()}>"Cancel"</button>
+      <button class="primary">"Save"</button>
+    </footer>
+  </form>
+}

@@ -1,0 +1,79 @@
+// Suggesting questions, and reading the ones that have been accepted.
+import calls { Edit, Seen }
+import unicode
+import server/backend { Tx, User }
+import ../share/question { Question, Status, Wording }
+import ./access
+import ./rounds
+import ./state { SavedQuestion, State }
+
+// This keeps one member from burying the coordinators, who have to answer every suggestion.
+const max_waiting = 10
+
+pub data Suggestion { question: Question, status: Status }
+
+export query accepted(_: User, db: State, round: Int) -> List<Question> {
+  db.questions_with(round, :accepted)
+}
+
+export query mine(user: User, db: State, round: Int) -> List<Suggestion> {
+  access.own_questions(db, user, round)
+    .map(((id, saved)) => Suggestion { question: saved.shown(round, id), status: saved.status })
+}
+
+export mutation suggest(user: User, edit db: State, edit tx: Tx, round: Int, wording: Wording) {
+  check_collecting(db, round)
+  check_not_listed(db, round, wording)
+  waiting = access.own_questions(db, user, round).count(((_, saved)) => saved.status is :waiting)
+  if waiting >= max_waiting {
+    fail calls.invalid(
+      "You have {max_waiting} suggestions waiting. You can add more once they've been read."
+    )
+  }
+
+  db.questions.insert((round, tx.new_id()), SavedQuestion { author_id: user.id, wording })
+}
+
+export mutation reword(
+  user: User,
+  edit db: State,
+  round: Int,
+  id: Text,
+  change: Edit<Wording>,
+) -> Wording {
+  var saved = access.own_question(db, user, round, id)
+  check_collecting(db, round)
+  if saved.status is not :waiting {
+    fail calls.invalid("A coordinator has already answered that suggestion, so it can't change.")
+  }
+
+  saved.wording = change.over(saved.wording)
+  db.questions.put((round, id), saved)
+  saved.wording
+}
+
+export mutation withdraw(user: User, edit db: State, seen: Seen<Question>) {
+  Question { round, id, .. } = seen.value
+  saved = access.own_question(db, user, round, id)
+  check_collecting(db, round)
+  if saved.status is :accepted {
+    fail calls.invalid("That question has been accepted, so only a coordinator can remove it.")
+  }
+
+  seen.check_unchanged(saved.shown(round, id))
+  db.questions.remove((round, id))
+}
+
+pub fn check_collecting(db: State, round: Int) {
+  if rounds.find(db, round).stage is not :collecting {
+    fail calls.invalid("This round has stopped collecting questions, so they can't change now.")
+  }
+}
+
+// A question that's listed twice would split its votes.
+pub fn check_not_listed(db: State, round: Int, wording: Wording) {
+  listed = db.questions_with(round, :accepted)
+  if listed.any(other => unicode.name_key(other.wording.text) == unicode.name_key(wording.text)) {
+    fail calls.invalid("That question is already on the ballot.")
+  }
+}
