@@ -16,4 +16,13 @@ pub data Wording { text: QuestionText, topic: Topic }
 // An id sorts after those of older questions.
 pub data Question { key id: Text, round: Int, wording: Wording }
 
-pub type Status = waiting | accepted
+// Why a question was declined. A coordinator chooses by `label`, and its author reads
+// `explanation`.
+pub table Reason | label: Str                        | explanation: Str {
+  duplicate      | "Already on the ballot"           | "A question on the ballot already asks this."
+  answered       | "Already answered"                | "Research has already answered this."
+  off_topic      | "Not a research question"         | "This isn't something that research could answer."
+  personal       | "Has personal details (erase it)" | "Please ask again in general terms."
+}
+
+pub type Status = waiting | accepted | declined(Reason)

@@ -16,6 +16,7 @@ test "each route keeps users apart" with scenarios {
     :shared("/_calls/account/join"),
     :shared("/_calls/reset/*"),
     :shared("/_calls/rounds/latest"),
+    :shared("/_calls/questions/accepted"),
   ])
 }
 
@@ -47,6 +48,34 @@ test "not even an admin can tell which group a member is in" with scenarios {
   })
 }
 
+test "other members can't tell what a waiting suggestion says" with scenarios {
+  set_time_limit(5m)
+  two_worlds.run(play_with_a_round, worlds => {
+    (ann, bo) = (joined("ann"), joined("bo"))
+    _ = worlds.secretly_either(
+      owner: ann,
+      outsiders: [bo, anonymous()],
+      () => ann.post_call(Server.questions.suggest(1, asking("Why does my son fall?"))),
+      () => ann.post_call(Server.questions.suggest(1, asking("Why can't I sleep?"))),
+    )
+    _ = bo.post_call(Server.questions.suggest(1, asking("Why can't I sleep?")))
+  })
+}
+
+test "not even an admin can tell who suggested a question" with scenarios {
+  set_time_limit(5m)
+  two_worlds.run(play, worlds => {
+    (admin, ann, bo) = (started(), joined("ann"), joined("bo"))
+    suggesting = Server.questions.suggest(1, asking("Does rest help?"))
+    _ = worlds.secretly_either(
+      owner: ann,
+      outsiders: [admin],
+      () => ann.post_call(suggesting),
+      () => bo.post_call(suggesting),
+    )
+  })
+}
+
 // List what a lower role may use after `except`, so that a route that's added later is refused too.
 const only_for_admins = """
   /_calls/people/* except /_calls/people/list /_calls/people/invite /_calls/people/withdraw
@@ -65,7 +94,11 @@ fn set_up_users(name: Str) -> Customer {
   Customer {
     people: [user],
     staff: [copy admin, copy clerk],  // They may see every user's data.
-    staff_only: ["/_calls/people/*", "/_calls/rounds/* except /_calls/rounds/latest"],
+    staff_only: [
+      "/_calls/people/*",
+      "/_calls/review/*",
+      "/_calls/rounds/* except /_calls/rounds/latest",
+    ],
     refused: [(signed_out, "/_calls/rounds/latest"), (clerk, only_for_admins)],
     leavers: [(leaver, admin.new_call(Server.people.set_disabled(leaver_id, true)))],
   }

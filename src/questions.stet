@@ -70,10 +70,11 @@ pub fn check_collecting(db: State, round: Int) {
   }
 }
 
-// A question that's listed twice would split its votes.
-pub fn check_not_listed(db: State, round: Int, wording: Wording) {
+// A question that's listed twice would split its votes. `except` is this one's id, if it has one.
+pub fn check_not_listed(db: State, round: Int, wording: Wording, except: Str = "") {
+  text = unicode.name_key(wording.text)
   listed = db.questions_with(round, :accepted)
-  if listed.any(other => unicode.name_key(other.wording.text) == unicode.name_key(wording.text)) {
+  if listed.any(other => other.id != except and unicode.name_key(other.wording.text) == text) {
     fail calls.invalid("That question is already on the ballot.")
   }
 }

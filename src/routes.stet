@@ -5,6 +5,7 @@ import ./account
 import ./account_mail
 import ./ballots
 import ./questions
+import ./review
 import ./rounds
 import ./people
 import ./reset
@@ -22,6 +23,7 @@ pub fn add(edit router: backend.Router) {
   account.add_routes(edit router)
   ballots.add_routes(edit router)
   questions.add_routes(edit router)
+  review.add_routes(edit router)
   rounds.add_routes(edit router)
   people.add_routes(edit router)
   reset.add_routes(edit router)

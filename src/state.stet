@@ -5,7 +5,7 @@ import server/private_rows { Private }
 import server/saved_state
 import server/store
 import ../share/group { Group }
-import ../share/question { Question, Status, Wording }
+import ../share/question { Question, QuestionText, Status, Wording }
 import ../share/round { Details, Stage }
 import ./roles { Role }
 import ./rules
@@ -16,7 +16,11 @@ pub type UserName = Text
 
 pub data SavedRound { details: Details, stage: Stage = :collecting }
 
+pub const erased_text: QuestionText = "This was erased, since it had personal details."
+
+// `author_id` is "" for a question that a coordinator added.
 pub data SavedQuestion { author_id: Text, wording: Wording, status: Status = :waiting }
+  where status != :declined(:personal) or wording.text == erased_text
 
 // This leaves out the author, whom nobody is told.
 pub fn SavedQuestion.shown(self, round: Int, id: Str) -> Question {

@@ -5,10 +5,12 @@ import widgets/dialog
 import widgets/toasts
 import ../../share/question { Question }
 import ../../src/questions { Suggestion }
+import ./question_filter { Filter, FilterBar }
 import ./question_forms { NewQuestionForm, WordingFields }
 
 pub view Collecting(round: Int) {
   live mine = Server.questions.mine(round)
+  live accepted = Server.questions.accepted(round)
 
   <div class="columns">
     <section>
@@ -34,7 +36,37 @@ pub view Collecting(round: Int) {
         </ul>
       }
     </section>
+    if @accepted is some(listed) { <SoFar listed={listed}/> }
   </div>
+}
+
+view SoFar(listed: List<Question>) {
+  var filter = Filter {}
+  live shown = listed.filter(question => @filter.matches(question))
+
+  <section>
+    <hgroup>
+      <h2>"On the ballot so far"</h2>
+      <p>
+        "{listed.size.with_noun("question", "questions")}. Have a look, in case yours is here already."
+      </p>
+    </hgroup>
+    if listed.is_empty() {
+      <p class="empty">"No questions have been accepted yet. Yours could be the first."</p>
+    } else {
+      <FilterBar filter={edit @filter} found={@shown.size}/>
+      <ul class="list" id="accepted">
+        for question in @shown {
+          <li>
+            <div>
+              <p class="question">{question.wording.text}</p>
+              <small>{question.wording.topic.title}</small>
+            </div>
+          </li>
+        }
+      </ul>
+    }
+  </section>
 }
 
 view SuggestionCard(suggestion: Suggestion) {
@@ -58,6 +90,10 @@ view SuggestionCard(suggestion: Suggestion) {
         match suggestion.status {
           :waiting => <span class="badge">"Waiting to be read"</span>
           :accepted => <span class="badge success">"On the ballot"</span>
+          :declined(reason) => {
+            <span class="badge warning">"Declined"</span>
+            <small class="muted">{reason.explanation}</small>
+          }
         }
         <div class="row end">
           if suggestion.status is :waiting {

@@ -1,6 +1,7 @@
 // Where a coordinator runs the round.
 import ../../src/rounds
 import ./layout { Layout }
+import ./review { Review }
 import ./round_forms { DetailsEditor, NewRoundForm }
 import ./round_header { RoundHeader }
 
@@ -10,6 +11,7 @@ view CoordinateScreen() at "/coordinate" in Layout {
   <title>"Coordinate"</title>
   if @latest is some(round) {
     <RoundHeader round={round}/>
+    <Review round={round.number}/>
     <DetailsEditor round={round} key={round.number}/>
   } else {
     <h1>"Start a round"</h1>
