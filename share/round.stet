@@ -15,3 +15,13 @@ pub type Stage = collecting | voting(closes_at: Moment) | closed | published(at:
 pub data Round { key number: Int, details: Details, stage: Stage }
 
 pub fn Stage.is_finished(self) -> Bool { self is :published(_) }
+
+// A deadline counts from the moment that it passes, though the stage may change a little later.
+pub fn Stage.is_open_at(self, now: Moment) -> Bool {
+  claim result == (self is :voting(deadline) and now < deadline)
+
+  match self {
+    :voting(closes_at) => now < closes_at
+    else => false
+  }
+}

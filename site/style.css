@@ -47,6 +47,20 @@ h2 { font-size: 1.35rem }
 .question-cards { display: grid; gap: 0.75rem; margin: 0; padding: 0; list-style: none }
 .question-cards > li { display: grid; gap: 0.6rem; margin: 0 }
 
+/* What the round is waiting for, with the controls that move it on. */
+.next-step {
+  display: flex;
+  flex-wrap: wrap;
+  align-items: center;
+  justify-content: space-between;
+  gap: 1rem 2rem;
+  border-color: transparent;
+  background: var(--selected);
+}
+
+.next-step > :first-child { display: grid; flex: 1 1 20rem; gap: 0.25rem }
+.next-step > form { display: flex; flex-wrap: wrap; align-items: end; gap: 0.75rem; width: auto; max-width: 26rem }
+
 .account-link { display: block; max-width: 9rem; overflow: hidden; align-content: center; text-overflow: ellipsis }
 .form-screen { width: 100%; max-width: 30rem; margin-inline: auto }
 .text-box { display: grid; gap: 0.35rem }

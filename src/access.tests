@@ -97,6 +97,7 @@ fn set_up_users(name: Str) -> Customer {
     staff_only: [
       "/_calls/people/*",
       "/_calls/review/*",
+      "/_calls/voting/*",
       "/_calls/rounds/* except /_calls/rounds/latest",
     ],
     refused: [(signed_out, "/_calls/rounds/latest"), (clerk, only_for_admins)],

@@ -25,6 +25,18 @@ pub fn rounds_take_turns(before: State, after: State) -> Bool {
   })
 }
 
+pub fn stages_go_forward(before: State, after: State) -> Bool {
+  after.rounds.all_changes(before.rounds, (_, old_round, new_round) => {
+    match (old_round?.stage, new_round?.stage) {
+      (none, some(:collecting)) => true
+      (some(:collecting), some(:voting(_))) => true
+      (some(:voting(_)), some(:voting(_) | :closed)) => true
+      (some(:closed), some(:published(_))) => true
+      (old_stage, new_stage) => old_stage == new_stage
+    }
+  })
+}
+
 // ## Questions
 
 pub fn questions_are_locked(before: State, after: State) -> Bool {

@@ -63,6 +63,18 @@ test "a round only starts when the last one has finished" {
     == "a round only starts when the last one has finished"
 }
 
+test "a round never skips a stage or goes back" {
+  rule = "a round never skips a stage or goes back"
+  (from, to) = each(
+    (voting, Stage.collecting),
+    (Stage.closed, voting),
+    (voting, published),
+    (published, Stage.closed),
+  )
+  expect broken_rule(from, "cora", db => db.rounds.put(1, round_at(to))) == rule
+  expect broken_rule(from, "cora", db => db.rounds.remove(1)) == rule
+}
+
 test "the questions never change once voting has opened" {
   rule = "the questions never change once voting has opened"
   stage = each(voting, Stage.closed, published)

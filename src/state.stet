@@ -93,6 +93,12 @@ pub State is saved_state.Stored {
     )
     proved require one_at_a_time
 
+    no_way_back = tx.keeps_rule(
+      "a round never skips a stage or goes back",
+      rules.stages_go_forward(before, after),
+    )
+    proved require no_way_back
+
     questions_stay = tx.keeps_rule(
       "the questions never change once voting has opened",
       rules.questions_are_locked(before, after),

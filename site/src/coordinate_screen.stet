@@ -4,6 +4,7 @@ import ./layout { Layout }
 import ./review { Review }
 import ./round_forms { DetailsEditor, NewRoundForm }
 import ./round_header { RoundHeader }
+import ./voting_controls { RunningVote }
 
 view CoordinateScreen() at "/coordinate" in Layout {
   live latest = await Server.rounds.to_coordinate()
@@ -11,7 +12,11 @@ view CoordinateScreen() at "/coordinate" in Layout {
   <title>"Coordinate"</title>
   if @latest is some(round) {
     <RoundHeader round={round}/>
-    <Review round={round.number}/>
+    match round.stage {
+      :collecting => <Review round={round.number}/>
+      :voting(closes_at) => <RunningVote round={round} closes_at={closes_at}/>
+      :closed | :published(_) => {}
+    }
     <DetailsEditor round={round} key={round.number}/>
   } else {
     <h1>"Start a round"</h1>

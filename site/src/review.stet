@@ -7,11 +7,15 @@ import ../../share/question { Question, Reason }
 import ../../src/questions
 import ../../src/review
 import ./question_forms { NewQuestionForm, WordingFields }
+import ./voting_controls { OpenVoting }
 
 pub view Review(round: Int) {
   live waiting = Server.review.waiting(round)
   live accepted = Server.questions.accepted(round)
 
+  if @waiting is some(unread) and @accepted is some(listed) {
+    <OpenVoting round={round} ballot={listed} waiting={unread.size}/>
+  }
   <div class="columns">
     <section>
       if @waiting is some(unread) {

@@ -1,0 +1,59 @@
+// How a coordinator opens the vote, and sets when it ends.
+import calls { Seen }
+import server/backend { Now, Staff }
+import ../share/question { Question }
+import ../share/round { Round }
+import ./rounds
+import ./state { SavedRound, State }
+
+const longest_vote = 366 * 24h
+
+// `ballot` is the list of questions that the coordinator saw, which can't be changed afterward.
+export mutation open(
+  _: Staff,
+  now: Now,
+  edit db: State,
+  round: Int,
+  ballot: Seen<List<Question>>,
+  closes_at: Moment,
+) {
+  saved = rounds.find(db, round)
+  if saved.stage is not :collecting { fail calls.invalid("Voting has already been opened.") }
+  if not db.questions_with(round, :waiting).is_empty() {
+    fail calls.invalid("Some suggestions are still waiting. Accept or decline them first.")
+  }
+
+  listed = db.questions_with(round, :accepted)
+  ballot.check_unchanged(listed, message: "The ballot has changed. Look it over, and try again.")
+  if listed.size < 2 { fail calls.invalid("A ballot needs at least two questions.") }
+  check_deadline(closes_at, now)
+  db.rounds.put(round, SavedRound { ..saved, stage: :voting(closes_at) })
+}
+
+export mutation move_deadline(
+  _: Staff,
+  now: Now,
+  edit db: State,
+  seen: Seen<Round>,
+  closes_at: Moment,
+) {
+  number = seen.value.number
+  saved = rounds.find(db, number)
+  check_open(saved, now)
+  seen.check_unchanged(rounds.shown(number, saved))
+  check_deadline(closes_at, now)
+  db.rounds.put(number, SavedRound { ..saved, stage: :voting(closes_at) })
+}
+
+pub fn check_open(round: SavedRound, now: Moment) {
+  if round.stage is :collecting { fail calls.invalid("Voting hasn't opened yet.") }
+  if not round.stage.is_open_at(now) { fail calls.invalid("Voting has closed.") }
+}
+
+fn check_deadline(closes_at: Moment, now: Moment) {
+  if closes_at <= now {
+    fail calls.invalid("That day has passed. Choose a later one.")
+  }
+
+  if closes_at > now + longest_vote { fail calls.invalid("Choose a day within the next year.") }
+}

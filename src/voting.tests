@@ -1,0 +1,103 @@
+import calls { Edit }
+import test_tabs { css }
+import server/scenarios { TestClient }
+import ../share/group { Group }
+import ./account { joined }
+import ./ballots
+import ./main { play }
+import ./questions { asking, suggested }
+import ./review
+import ./rounds { latest_round, started }
+
+// Starts round 1 with the questions Q1, Q2 and so on, and returns its coordinator.
+pub fn with_questions(count: Int) -> TestClient {
+  coordinator = started()
+  for number in 1..=count { coordinator.send(Server.review.add(1, asking("Q{number}"))) }
+  coordinator
+}
+
+pub fn open_voting(coordinator: TestClient, length: Duration = 24h) {
+  ballot = Seen.of(coordinator.send(Server.questions.accepted(1)))
+  coordinator.send(Server.voting.open(1, ballot, Clock.now() + length))
+}
+
+test "a coordinator opens voting, and moves its deadline" with scenarios, test_tabs {
+  play(() => {
+    desk = with_questions(12).open_tab("/coordinate")
+    expect desk.is_visible("The ballot is ready, with 12 questions.")
+    desk.type("Last day to vote", "2027-03-14")
+    desk.click("Open voting")
+    desk.click("Yes, open voting")
+    expect desk.has_text(css(".next-step"), "Voting closes on March 14, 2027 at 11:59")
+
+    desk.type("New last day", "2027-02-28")
+    desk.click("Move the deadline")
+    expect desk.is_visible("That day has passed. Choose a later one.")
+    desk.type("New last day", "2027-03-21")
+    desk.click("Move the deadline")
+    expect desk.has_text(css(".next-step"), "Voting closes on March 21, 2027 at 11:59")
+  })
+}
+
+test "voting can't open with a suggestion unanswered" with scenarios, test_tabs {
+  play(() => {
+    coordinator = with_questions(2)
+    _ = suggested(joined("ann"), "Does rest help?")
+    desk = coordinator.open_tab("/coordinate")
+    expect desk.is_disabled("Open voting")
+    expect desk.is_visible("First answer the 1 suggestion that's waiting.")
+    expect open_voting(coordinator) fails e and e.message.contains("still waiting")
+  })
+}
+
+test "voting needs two questions, a deadline within a year, and opens once" with scenarios {
+  play(() => {
+    coordinator = with_questions(1)
+    expect open_voting(coordinator) fails e and e.message.contains("at least two questions")
+    coordinator.send(Server.review.add(1, asking("Q2")))
+    expect open_voting(coordinator, length: -1s) fails e and e.message.contains("has passed")
+    expect open_voting(coordinator, length: 9_000h) fails e and e.message.contains("next year")
+    open_voting(coordinator)
+    expect open_voting(coordinator) fails e and e.message == "Voting has already been opened."
+  })
+}
+
+test "voting doesn't open on a ballot that has changed since it was seen" with scenarios {
+  play(() => {
+    coordinator = with_questions(2)
+    seen = Seen.of(coordinator.send(Server.questions.accepted(1)))
+    coordinator.send(Server.review.add(1, asking("Q3")))
+    expect coordinator.send(Server.voting.open(1, seen, Clock.now() + 1h)) fails e
+      and e.message == "The ballot has changed. Look it over, and try again."
+    expect latest_round(coordinator).stage is :collecting
+  })
+}
+
+test "once voting opens, nobody can change the questions" with scenarios {
+  play(() => {
+    coordinator = with_questions(2)
+    open_voting(coordinator)
+    first = copy coordinator.send(Server.questions.accepted(1))[0]
+    replies = [
+      coordinator.post_call(Server.questions.suggest(1, asking("Too late?"))),
+      coordinator.post_call(Server.review.add(1, asking("Too late?"))),
+      coordinator.post_call(Server.review.reword(1, first.id, Edit.of(first.wording, asking("X")))),
+      coordinator.post_call(Server.review.decline(Seen.of(first), :answered)),
+    ]
+    expect replies.all(reply => reply.contains("This round has stopped collecting questions"))
+  })
+}
+
+test "once voting opens a group is fixed, though a latecomer can choose one" with scenarios {
+  play(() => {
+    (coordinator, early, late) = (with_questions(2), joined("ann"), joined("bo"))
+    early.send(Server.ballots.choose_group(1, :patients))
+    open_voting(coordinator)
+    late.send(Server.ballots.choose_group(1, :patients))
+    for member in [early, late] {
+      expect member.send(Server.ballots.choose_group(1, :clinicians)) fails e
+        and e.message == "You count as a patient. That can't change after voting opens."
+      expect member.send(Server.ballots.my_group(1)) == Group.patients
+    }
+  })
+}
