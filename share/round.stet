@@ -1,5 +1,7 @@
 // A round is one time through the whole process, from collecting questions to publishing ten.
 
+pub const max_picks = 5
+
 // A form shows the message that follows each `where`.
 pub type Title = Text
   where not it.is_blank() and it.char_count() <= 100, "Enter a title of up to 100 characters."

@@ -2,11 +2,12 @@ import server/access_test { Customer }
 import server/scenarios { anonymous }
 import server/two_worlds
 import ./account { joined, signed_in }
-import ./ballots
+import ./ballots { question_id, voter }
 import ./main { play }
 import ./people { invited }
 import ./questions { asking }
 import ./rounds { started }
+import ./voting { open_voting, with_questions }
 
 // This fails if a user can see or change what's another's, or use what's only for staff. It finds
 // each export by itself. What the whole community is meant to share is listed here.
@@ -44,6 +45,21 @@ test "not even an admin can tell which group a member is in" with scenarios {
       outsiders: [admin, bo, anonymous()],
       () => ann.post_call(Server.ballots.choose_group(1, :patients)),
       () => ann.post_call(Server.ballots.choose_group(1, :clinicians)),
+    )
+  })
+}
+
+test "while voting is open, not even an admin can tell what a member has picked" with scenarios {
+  set_time_limit(5m)
+  two_worlds.run(play, worlds => {
+    admin = with_questions(2)
+    open_voting(admin)
+    (ann, bo) = (voter("ann", :patients, []), voter("bo", :patients, [1]))
+    _ = worlds.secretly_either(
+      owner: ann,
+      outsiders: [admin, bo, anonymous()],
+      () => ann.post_call(Server.ballots.set_pick(question_id(ann, 1), 1, true)),
+      () => ann.post_call(Server.ballots.set_pick(question_id(ann, 2), 1, true)),
     )
   })
 }

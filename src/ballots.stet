@@ -1,8 +1,10 @@
-// A member's own part in a round.
+// A member's own part in a round: their group, and their picks.
 import calls
+import sha256
 import server/backend { Now, User }
 import server/private_rows { Private }
-import ../share/group { Group }
+import ../share/group { Group, Headcount }
+import ../share/round { max_picks }
 import ./access
 import ./rounds
 import ./state { Ballot, State }
@@ -11,6 +13,22 @@ import ./voting
 export query my_group(user: User, db: State, round: Int) -> Group? {
   access.own_ballot(db, user, round)?.group
 }
+
+// The page shuffles the questions by `order_seed`, so that none is at the top for everyone.
+pub data MyPicks { ids: List<Text>, order_seed: u32 }
+
+// Once voting has closed, not even their own member is shown the picks.
+export query my_picks(user: User, db: State, round: Int) -> MyPicks {
+  var ids = List<Text>()
+  if db.stage_of(round) is some(:voting(_)) and access.own_ballot(db, user, round) is some(ballot) {
+    for id in ballot.picks { ids.push(id) }
+  }
+
+  MyPicks { ids, order_seed: sha256.sha256(user.id).be32(0) else panic("a hash has 32 bytes") }
+}
+
+// How many members of each group have picked a question.
+export query turnout(_: User, db: State, round: Int) -> Headcount { db.turnout(round) }
 
 // Someone who arrives after voting has opened can still choose, but only once.
 export mutation choose_group(user: User, now: Now, edit db: State, round: Int, group: Group) {
@@ -23,5 +41,36 @@ export mutation choose_group(user: User, now: Now, edit db: State, round: Int, g
   }
 
   if saved.stage is not :collecting { voting.check_open(saved, now) }
-  db.ballots.put((round, user.id), Private(user.id, Ballot { round, group }))
+  db.ballots.put((round, user.id), Private(user.id, Ballot { group }))
+}
+
+// Each tick is saved by itself, so two devices can't undo each other's picks.
+export mutation set_pick(
+  user: User,
+  now: Now,
+  edit db: State,
+  id: Text,
+  round: Int,
+  is_picked: Bool,
+) {
+  voting.check_open(rounds.find(db, round), now)
+  ballot = access.own_ballot(db, user, round)
+    else fail calls.invalid("Choose your group before you pick a question.")
+
+  var picks = copy ballot.picks
+  if is_picked {
+    if db.questions.get((round, id))?.status != :accepted {
+      fail calls.not_found("That question isn't on the ballot.")
+    }
+
+    picks.add(id)
+  } else {
+    _ = picks.swap_remove(id)
+  }
+
+  if picks.size > max_picks {
+    fail calls.invalid("You've used all {max_picks} of your picks. Remove one to make room.")
+  }
+
+  db.ballots.put((round, user.id), Private(user.id, Ballot { group: ballot.group, picks }))
 }

@@ -1,8 +1,29 @@
+import tasks
 import test_tabs { css }
-import server/scenarios
+import server/scenarios { TestClient, anonymous, kill, start, wait }
 import ./account { joined }
 import ./main { play }
 import ./rounds { started }
+import ./questions
+import ./voting { open_voting, with_questions }
+
+// Returns the id of Q1, Q2 or the like, in round 1.
+pub fn question_id(member: TestClient, number: Int) -> Text {
+  copy member.send(Server.questions.accepted(1))[number - 1].id
+}
+
+// Has someone join a group and pick those questions.
+pub fn voter(name: Str, group: Group, numbers: [Int]) -> TestClient {
+  member = joined(name)
+  member.send(Server.ballots.choose_group(1, group))
+  for number in numbers {
+    member.send(Server.ballots.set_pick(question_id(member, number), 1, true))
+  }
+
+  member
+}
+
+fn picks_of(member: TestClient) -> List<Text> { member.send(Server.ballots.my_picks(1)).ids }
 
 test "a member chooses a group, and can change it before voting opens" with scenarios, test_tabs {
   play(() => {
@@ -20,5 +41,106 @@ test "nobody can choose a group in a round that doesn't exist" with scenarios {
   play(() => {
     expect started().send(Server.ballots.choose_group(each(0, 2), :patients)) fails e
       and e.message == "There's no such round."
+  })
+}
+
+test "a latecomer chooses a group, picks five questions and swaps one" with scenarios, test_tabs {
+  play(() => {
+    open_voting(with_questions(7))
+    tab = joined("ann").open_tab("/")
+    tab.click("Take part as a clinician")
+    tab.click("Yes, I'm a clinician")
+    expect tab.is_visible("You count as a clinician. Only you can see your picks.")
+    for number in 1..=5 { tab.click(css("input[aria-label=Q{number}]")) }
+    expect tab.is_visible("5 of 5 picked") and tab.is_disabled(css("input[aria-label=Q7]"))
+
+    tab.click("Remove Q2")
+    expect tab.is_visible("4 of 5 picked")
+    tab.click(css("input[aria-label=Q7]"))
+    tab.reload()
+    expect tab.texts(css("#picked p")).sorted() == ["Q1", "Q3", "Q4", "Q5", "Q7"]
+  })
+}
+
+test "each member gets every question, in an order of their own that stays put"
+    with scenarios, test_tabs {
+  play(() => {
+    open_voting(with_questions(9))
+    (ann, bo) =
+      (voter("ann", :patients, []).open_tab("/"), voter("bo", :patients, []).open_tab("/"))
+    listed = css("#ballot .question")
+    order = ann.texts(listed)
+    expect order.sorted() == ["Q1", "Q2", "Q3", "Q4", "Q5", "Q6", "Q7", "Q8", "Q9"]
+    expect order != bo.texts(listed)
+    ann.click(css("input[aria-label=Q4]"))
+    ann.reload()
+    expect ann.texts(listed) == order
+  })
+}
+
+test "a pick that can't be saved is never called saved, and goes back" with scenarios, test_tabs {
+  play(() => {
+    open_voting(with_questions(2))
+    tab = voter("ann", :patients, []).open_tab("/")
+    tab.set_network(:offline)
+    tab.click(css("input[aria-label=Q1]"))
+    expect tab.is_visible("1 of 5 picked") and tab.is_visible("Saving…")
+    wait(1m)
+    expect tab.is_visible("0 of 5 picked") and tab.has_text(css("body"), "can't be reached")
+  })
+}
+
+test "of seven picks that are sent at once, just five are saved" with scenarios {
+  play(() => {
+    open_voting(with_questions(7))
+    ann = voter("ann", :patients, [])
+    ids = ann.send(Server.questions.accepted(1)).map(question => copy question.id)
+    simulate(only: [], () => {
+      replies = tasks.map_index(7, i => ann.post_call(Server.ballots.set_pick(ids[i], 1, true)))
+      expect replies.count(reply => reply.contains("You've used all 5 of your picks.")) == 2
+      expect picks_of(ann).size == 5
+    })
+  })
+}
+
+test "picking a question twice counts once, and lasts through a crash" with scenarios {
+  play(() => {
+    open_voting(with_questions(2))
+    ann = voter("ann", :patients, [2, 2])
+    kill()
+    start([])
+    expect picks_of(ann) == [question_id(ann, 2)]
+  })
+}
+
+test "a pick needs an account, an open vote, a group and a question on the ballot" with scenarios {
+  play(() => {
+    (coordinator, ann) = (with_questions(2), voter("ann", :patients, []))
+    picking = Server.ballots.set_pick(question_id(ann, 1), 1, true)
+    expect ann.send(picking) fails e and e.message == "Voting hasn't opened yet."
+    open_voting(coordinator, length: 1h)
+    expect anonymous().send(picking) fails e and e.kind is :signed_out
+    expect coordinator.send(picking) fails e and e.message.starts_with("Choose your group")
+    expect ann.send(Server.ballots.set_pick("made-up", 1, true)) fails e
+      and e.message == "That question isn't on the ballot."
+
+    wait(1h)
+    expect ann.send(picking) fails e and e.message == "Voting has closed."
+    expect coordinator.send(Server.ballots.choose_group(1, :patients)) fails e
+      and e.message == "Voting has closed."
+  })
+}
+
+test "the turnout counts members who have a pick, and not picks or onlookers" with scenarios {
+  play(() => {
+    open_voting(with_questions(3))
+    _ = (
+      voter("ann", :patients, [1, 2, 3]),
+      voter("bo", :patients, [1]),
+      voter("cy", :patients, []),
+    )
+    (_, ed) = (voter("di", :clinicians, [2]), voter("ed", :caregivers, [3]))
+    ed.send(Server.ballots.set_pick(question_id(ed, 3), 1, false))
+    expect ed.send(Server.ballots.turnout(1)) == Headcount { patients: 2, clinicians: 1 }
   })
 }

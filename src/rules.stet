@@ -67,6 +67,23 @@ pub fn groups_are_locked(before: State, after: State) -> Bool {
   })
 }
 
+pub fn picks_are_in_time(before: State, after: State, tx: Tx) -> Bool {
+  after.ballots.all_changes(before.ballots, (key, old_ballot, new_ballot) => {
+    (before.stage_of(key.0) is some(:voting(closes_at)) and tx.now < closes_at)
+      or picks_in(old_ballot) == picks_in(new_ballot)
+  })
+}
+
+pub fn picks_are_on_the_ballot(before: State, after: State) -> Bool {
+  after.ballots.all_changes(before.ballots, (key, old_ballot, new_ballot) => {
+    picks_in(new_ballot).all(id => {
+      picks_in(old_ballot).has(id) or after.questions.get((key.0, id))?.status == :accepted
+    })
+  })
+}
+
+fn picks_in(stored: Private<Ballot>?) -> Set<Text> { contents(stored)?.picks else Set() }
+
 // The rules can read anyone's ballot, since all that they return is a yes or a no.
 fn contents(stored: Private<Ballot>?) -> Ballot? {
   ballot = try stored

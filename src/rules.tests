@@ -15,7 +15,11 @@ fn round_at(stage: Stage) -> SavedRound {
 }
 
 fn set_ballot(edit db: State, user_id: Str, group: Group) {
-  db.ballots.put((1, user_id), Private(user_id, Ballot { round: 1, group }))
+  db.ballots.put((1, user_id), Private(user_id, Ballot { group }))
+}
+
+fn pick(edit db: State, id: Text) {
+  db.ballots.put((1, "ann"), Private("ann", Ballot { group: :patients, picks: Set.of([id]) }))
 }
 
 fn set_question(edit db: State, id: Str, author_id: Str, status: Status) {
@@ -108,4 +112,16 @@ test "nobody's group changes after voting opens" {
   expect broken_rule(stage, "ann", db => set_ballot(edit db, "ann", :clinicians))
     == "nobody's group changes after voting opens"
   expect broken_rule(stage, "ann", db => db.ballots.remove((1, "ann"))) is not none
+}
+
+test "picks only change while voting is open" {
+  expect broken_rule(voting, "ann", db => pick(edit db, "listed")) is none
+  stage = each(Stage.collecting, Stage.voting(noon), Stage.closed, published)
+  expect broken_rule(stage, "ann", db => pick(edit db, "listed"))
+    == "picks only change while voting is open"
+}
+
+test "only a question on the ballot can be picked" {
+  expect broken_rule(voting, "ann", db => pick(edit db, each("unread", "made up")))
+    == "only a question on the ballot can be picked"
 }

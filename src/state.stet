@@ -4,9 +4,9 @@ import server/members
 import server/private_rows { Private }
 import server/saved_state
 import server/store
-import ../share/group { Group }
+import ../share/group { Group, Headcount }
 import ../share/question { Question, QuestionText, Status, Wording }
-import ../share/round { Details, Stage }
+import ../share/round { Details, max_picks, Stage }
 import ./roles { Role }
 import ./rules
 
@@ -28,8 +28,18 @@ pub fn SavedQuestion.shown(self, round: Int, id: Str) -> Question {
 }
 
 // One member's part in one round. Even their group is private, since it says something about their
-// health.
-pub data Ballot { round: Int, group: Group }
+// health. `picks` has the ids of questions.
+pub data Ballot { group: Group, picks: Set<Text> = Set() } where picks.size <= max_picks
+
+// This finds the ballots that have a pick, by round and group. It's only for counting them.
+pub data BallotIndexes { voters: store.Index<(Int, Int)> }
+
+pub BallotIndexes is store.Indexes<(Int, Text), Private<Ballot>> {
+  fn add_keys(edit self, key: (Int, Text), stored: Private<Ballot>) {
+    ballot = stored.read_for_index(@voters)
+    if ballot.picks.size > 0 { @voters.add((key.0, Int(ballot.group))) }
+  }
+}
 
 pub type State {
   pub names: store.Table<Text, UserName> = store.Table(),                  // by user id
@@ -37,7 +47,8 @@ pub type State {
   pub questions: store.Table<(Int, Text), SavedQuestion> = store.Table(),  // by round and id
 
   // By round and user id, so that nobody can be in two groups.
-  pub ballots: store.Table<(Int, Text), Private<Ballot>> = store.Table(),
+  pub ballots: store.Table<(Int, Text), Private<Ballot>, store.InMemory, BallotIndexes> =
+    store.Table(),
 }
 
 pub State is store.Tables
@@ -52,6 +63,10 @@ pub fn State.questions_with(self, round: Int, status: Status) -> List<Question> 
   rows
     .filter(((_, saved)) => saved.status == status)
     .map(((key, saved)) => saved.shown(round, key.1))
+}
+
+pub fn State.turnout(self, round: Int) -> Headcount {
+  Headcount.by(group => @ballots.count_by(it => it.voters, (round, Int(group))))
 }
 
 pub const database = saved_state.Database<State>.new()
@@ -120,5 +135,17 @@ pub State is saved_state.Stored {
       rules.groups_are_locked(before, after),
     )
     proved require groups_stay
+
+    picked_in_time = tx.keeps_rule(
+      "picks only change while voting is open",
+      rules.picks_are_in_time(before, after, tx),
+    )
+    proved require picked_in_time
+
+    picked_from_ballot = tx.keeps_rule(
+      "only a question on the ballot can be picked",
+      rules.picks_are_on_the_ballot(before, after),
+    )
+    proved require picked_from_ballot
   }
 }

@@ -1,6 +1,7 @@
 // A member's first screen, which shows whatever the round needs from them now.
 import ../../src/account
 import ../../src/rounds
+import ./ballot { Voting }
 import ./collecting { Collecting }
 import ./group_chooser { GroupChooser }
 import ./layout { Empty, Layout }
@@ -12,8 +13,14 @@ view HomeScreen() at "/" in Layout {
 
   if @latest is some(round) {
     <RoundHeader round={round}/>
-    <GroupChooser round={round.number}/>
-    <Collecting round={round.number}/>
+    match round.stage {
+      :collecting => {
+        <GroupChooser round={round.number} is_final={false}/>
+        <Collecting round={round.number}/>
+      }
+      :voting(closes_at) => <Voting round={round.number} closes_at={closes_at}/>
+      :closed | :published(_) => {}
+    }
   } else {
     <h1>"Our ten research questions"</h1>
     <Empty title="No round is under way">
