@@ -1,6 +1,7 @@
 // A round is one time through the whole process, from collecting questions to publishing ten.
 
 pub const max_picks = 5
+pub const list_size = 10
 
 // A form shows the message that follows each `where`.
 pub type Title = Text
