@@ -95,9 +95,27 @@ pub fn top_ten(support: [Headcount], voters: Headcount) -> List<Int> {
 
   leaders = Group.all.filter_map(group => first_choice(group, support, voters))
   ranked = by_score(support, voters)
+
+  // There are at most three leaders, so they always fit.
+  proof pigeonhole(ranked.filter(question => leaders.has(question)), question => question, leaders)
   var places_left = list_size - ranked.count(question => leaders.has(question))
   var chosen = List<Int>()
-  for question in ranked {
+  for done, question in ranked {
+    invariant places_left >= 0 and chosen.size <= done and (places_left == 0 or chosen.size == done)
+    invariant chosen.size + places_left + ranked[done..].count(it => leaders.has(it)) == list_size
+    invariant every i in 0..done {
+      chosen.has(ranked[i]) or (places_left == 0 and not leaders.has(ranked[i]))
+    }
+    invariant every placed in chosen {
+      0 <= placed < support.size
+        and every i in done..ranked.size { beats(placed, ranked[i], support, voters) }
+    }
+    invariant every placed in chosen {
+      leaders.has(placed)
+        or every i in 0..done { chosen.has(ranked[i]) or beats(placed, ranked[i], support, voters) }
+    }
+    invariant every i in 1..chosen.size { beats(chosen[i - 1], chosen[i], support, voters) }
+
     if leaders.has(question) {
       chosen.push(question)
     } else if places_left > 0 {
