@@ -1,0 +1,34 @@
+// The result of a round's vote. All of it is public once the round is published.
+import json { Json }
+import ./group { Group, Headcount }
+import ./question { Question }
+
+// With one voter, a group's percentages would be that person's picks. With two, each could subtract
+// their own and see the other's.
+pub const fewest_voters_shown = 3
+
+// How one question did. A group that isn't shown has 0 in `support`, and isn't in `first_choice_of`.
+pub data Standing {
+  question: Question,
+  rank: Int?,  // This is none outside the top ten.
+  support: Headcount,
+  first_choice_of: List<Group>,
+
+  // The sum of the percentages, in tenths of a point. It's none if any group is withheld, since
+  // subtracting the others would give that group's figure.
+  score_tenths: Int?,
+}
+
+// `standings` has the top ten, and then the other questions.
+pub data Outcome { voters: Headcount, standings: List<Standing> }
+
+pub Outcome is Json
+
+pub fn is_shown(group: Group, voters: Headcount) -> Bool {
+  voters.in_group(group) >= fewest_voters_shown
+}
+
+// The groups that took part, but with too few voters for their figures to be shown.
+pub fn withheld_groups(voters: Headcount) -> List<Group> {
+  Group.all.filter(group => voters.in_group(group) > 0 and not is_shown(group, voters))
+}

@@ -1,0 +1,74 @@
+// Turns a round's ballots into its outcome, leaving out whatever would show one person's picks.
+import ../share/group { Group, Headcount }
+import ../share/outcome { is_shown, Outcome, Standing, withheld_groups }
+import ../share/question { Question }
+import ./ranking
+import ./state { Ballot }
+
+// `questions` has the oldest first.
+pub fn count(questions: [Question], ballots: [Ballot]) -> Outcome {
+  // Nothing is said about what a group of one or two picked.
+  claim every group: Group {
+    spec size = ballots.count(ballot => ballot.group == group and ballot.picks.size > 0)
+    every standing in result.standings {
+      if 0 < size < 3 {
+        standing.support.in_group(group) == 0
+          and not standing.first_choice_of.has(group)
+          and standing.score_tenths is none
+      }
+    }
+  }
+
+  voters = count_voters(ballots)
+  support = questions.map(question => count_support(ballots, question.id))
+  top_ten = ranking.top_ten(support, voters)
+  describe(questions, top_ten, support.map(picks => without_withheld(picks, voters)), voters)
+}
+
+fn count_voters(ballots: [Ballot]) -> Headcount {
+  claim every group: Group {
+    result.in_group(group) == ballots.count(it => it.group == group and it.picks.size > 0)
+  }
+
+  Headcount.by(group => ballots.count(it => it.group == group and it.picks.size > 0))
+}
+
+fn count_support(ballots: [Ballot], id: Text) -> Headcount {
+  claim every group: Group {
+    result.in_group(group) == ballots.count(it => it.group == group and it.picks.has(id))
+  }
+
+  Headcount.by(group => ballots.count(it => it.group == group and it.picks.has(id)))
+}
+
+fn without_withheld(counts: Headcount, voters: Headcount) -> Headcount {
+  Headcount.by(group => if is_shown(group, voters) { counts.in_group(group) } else { 0 })
+}
+
+// This isn't given a withheld group's picks, so they can't show even in the order of the questions
+// that missed the list.
+fn describe(
+  questions: [Question],
+  top_ten: [Int],
+  support: [Headcount],
+  voters: Headcount,
+) -> Outcome {
+  others = ranking.by_score(support, voters).filter(position => not top_ten.has(position))
+  leaders = Group.all.map(group => ranking.first_choice(group, support, voters))
+  has_scores = withheld_groups(voters).is_empty()
+  standings = (top_ten + others).map(position => Standing {
+    question: questions[position],
+    rank: top_ten.find(position).map(index => index + 1),
+    support: support[position],
+    first_choice_of: Group.all.filter(it => is_shown(it, voters) and leaders[Int(it)] == position),
+    score_tenths: if has_scores { score_tenths(support[position], voters) } else { none },
+  })
+
+  Outcome { voters, standings }
+}
+
+// This rounds a half up.
+fn score_tenths(support: Headcount, voters: Headcount) -> Int {
+  full = ranking.full_support(voters)
+  Int((ranking.score(support, voters) * 2_000 + full) / (2 * full))
+}

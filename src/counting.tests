@@ -1,0 +1,100 @@
+import ../share/question { Wording }
+
+// The questions' ids are "0", "1" and so on.
+fn numbered(size: Size) -> List<Question> {
+  List.filled_by(size, i => Question {
+    id: "{i}",
+    round: 1,
+    wording: Wording { text: "Why?", topic: :causes },
+  })
+}
+
+fn cast(group: Group, picks: [Int]) -> Ballot {
+  Ballot { group, picks: Set.of(picks.map(number => Text("{number}"))) }
+}
+
+fn order_of(outcome: Outcome) -> List<Text> { outcome.standings.map(it => copy it.question.id) }
+
+test "a percentage is out of the group's voters, and not its picks or its members" {
+  ballots = [
+    cast(:patients, [0, 1]),
+    cast(:patients, [1]),
+    cast(:patients, [2]),
+    cast(:patients, []),
+  ]
+  outcome = count(numbered(3), ballots)
+  expect outcome.voters == Headcount { patients: 3 }
+  expect order_of(outcome) == ["1", "0", "2"]
+  expect outcome.standings.map(it => it.score_tenths) == [some(667), some(333), some(333)]
+  expect outcome.standings.map(it => it.first_choice_of.size) == [1, 0, 0]
+}
+
+test "a lone clinician has a full voice, though none of their figures are kept" {
+  patients = [cast(:patients, [0, 1]), cast(:patients, [1]), cast(:patients, [2])]
+  outcome = count(numbered(12), patients + [cast(:clinicians, [11])])
+  expect outcome.standings[0] == Standing {
+    question: numbered(12)[11],
+    rank: 1,
+    support: Headcount {},
+    first_choice_of: [],
+    score_tenths: none,
+  }
+}
+
+test "below the top ten, the order doesn't give away what a withheld group picked" {
+  patients = List.filled(3, cast(:patients, [0, 1, 2, 3, 4]))
+  caregivers = List.filled(3, cast(:caregivers, [5, 6, 7, 8, 9]))
+  clinicians = [cast(:clinicians, [0, each(10, 11, 12)]), cast(:clinicians, [0])]
+  outcome = count(numbered(13), patients + caregivers + clinicians)
+  expect order_of(outcome)[10..] == ["10", "11", "12"]
+}
+
+// ## A slow, plain model of the spec, which shares no code with the count
+
+type Position = Int where 0 <= it < 14
+
+data Vote { group: Group, picks: [Position; 3] }
+
+// With at most 16 voters in a group, every percentage is a whole number of these parts.
+const parts = 720_720
+
+fn model_share(votes: [Vote], group: Group, question: Int) -> Int {
+  members = votes.filter(vote => vote.group == group)
+  if members.is_empty() { return 0 }
+  members.count(vote => vote.picks.any(pick => pick == question)) * parts / members.size
+}
+
+fn model_sum(votes: [Vote], question: Int) -> Int {
+  Group.all.sum(group => model_share(votes, group, question))
+}
+
+fn model_top_ten(votes: [Vote]) -> List<Int> {
+  everything = List.filled_by(14, i => Int(i))
+  var chosen = List<Int>()
+  for group in Group.all {
+    leader = everything.sorted_by(it => -model_share(votes, group, it))[0]
+    if votes.any(vote => vote.group == group) and not chosen.has(leader) { chosen.push(leader) }
+  }
+
+  for question in everything.sorted_by(it => -model_sum(votes, it)) {
+    if chosen.size < 10 and not chosen.has(question) { chosen.push(question) }
+  }
+
+  chosen.sorted().sorted_by(it => -model_sum(votes, it))
+}
+
+test "the outcome matches the model" (drawn: [Vote?; 16]) {
+  votes = drawn.filter_map(vote => vote)
+  outcome = count(numbered(14), votes.map(vote => cast(vote.group, vote.picks.map(it => Int(it)))))
+  expect order_of(outcome)[..10] == model_top_ten(votes).map(it => Text("{it}"))
+  expect Set.of(order_of(outcome)).size == 14
+  for i, standing in outcome.standings {
+    expect standing.rank == if i < 10 { some(i + 1) } else { none }
+    question = standing.question.id.to_int() else panic("an id is a number")
+    for group in Group.all {
+      size = votes.count(vote => vote.group == group)
+      expected = if size < 3 { 0 } else { model_share(votes, group, question) * size / parts }
+      expect standing.support.in_group(group) == expected
+    }
+  }
+}
