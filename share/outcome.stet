@@ -7,7 +7,8 @@ import ./question { Question }
 // their own and see the other's.
 pub const fewest_voters_shown = 3
 
-// How one question did. A group that isn't shown has 0 in `support`, and isn't in `first_choice_of`.
+// How one question did. A group that isn't shown has 0 in `support`, and isn't in
+// `first_choice_of`.
 pub data Standing {
   question: Question,
   rank: Int?,  // This is none outside the top ten.

@@ -3,6 +3,8 @@
 import calls
 import server/backend { User }
 import server/private_rows
+import ../share/outcome { Outcome }
+import ./counting
 import ./roles { Role }
 import ./state { Ballot, SavedQuestion, State }
 
@@ -28,4 +30,15 @@ pub fn own_ballot(db: State, user: User, round: Int) -> Ballot? {
 
   stored = try db.ballots.get((round, user.id))
   stored.read(private_rows.read_as(user.id)) else panic("a ballot is saved under its owner's id")
+}
+
+// This reads everyone's ballots, so it gives only what may be published, and only once they can't
+// change. Comparing two counts of an open vote would show what was picked in between.
+pub fn count_ballots(db: State, round: Int) -> Outcome {
+  proved require db.stage_of(round) == :closed
+
+  stored = db.ballots.all().under(round).values()
+  ballots: List<Ballot> =
+    stored.map(it => copy (it.read(private_rows.read_as(it.owner)) else panic("that's its owner")))
+  counting.count(db.questions_with(round, :accepted), ballots)
 }

@@ -33,7 +33,8 @@ export query turnout(_: User, db: State, round: Int) -> Headcount { db.turnout(r
 // Someone who arrives after voting has opened can still choose, but only once.
 export mutation choose_group(user: User, now: Now, edit db: State, round: Int, group: Group) {
   saved = rounds.find(db, round)
-  if access.own_ballot(db, user, round) is some(ballot) {
+  earlier = access.own_ballot(db, user, round)
+  if earlier is some(ballot) {
     if ballot.group == group { return }
     if saved.stage is not :collecting {
       fail calls.invalid("You count as {ballot.group.one}. That can't change after voting opens.")
@@ -41,7 +42,8 @@ export mutation choose_group(user: User, now: Now, edit db: State, round: Int, g
   }
 
   if saved.stage is not :collecting { voting.check_open(saved, now) }
-  db.ballots.put((round, user.id), Private(user.id, Ballot { group }))
+  picks = earlier?.picks else Set()
+  db.ballots.put((round, user.id), Private(user.id, Ballot { group, picks }))
 }
 
 // Each tick is saved by itself, so two devices can't undo each other's picks.

@@ -17,8 +17,12 @@ import ./people
 import ./routes
 import ./state { database }
 
-// Only a ballot's own member and the rules can look inside it.
-claim never uses private_rows.read_as except [access.own_ballot, state.State.rules]
+// Only a ballot's own member, the final count and the rules can look inside it.
+claim never uses private_rows.read_as except [
+  access.own_ballot,
+  access.count_ballots,
+  state.State.rules,
+]
 
 fn main() {
   system.private_file_modes()  // so that this machine's other users can't read what it saves

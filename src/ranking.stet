@@ -106,14 +106,18 @@ pub fn top_ten(support: [Headcount], voters: Headcount) -> List<Int> {
     invariant every i in 0..done {
       chosen.has(ranked[i]) or (places_left == 0 and not leaders.has(ranked[i]))
     }
+
     invariant every placed in chosen {
       0 <= placed < support.size
         and every i in done..ranked.size { beats(placed, ranked[i], support, voters) }
     }
+
     invariant every placed in chosen {
-      leaders.has(placed)
-        or every i in 0..done { chosen.has(ranked[i]) or beats(placed, ranked[i], support, voters) }
+      leaders.has(placed) or every i in 0..done {
+        chosen.has(ranked[i]) or beats(placed, ranked[i], support, voters)
+      }
     }
+
     invariant every i in 1..chosen.size { beats(chosen[i - 1], chosen[i], support, voters) }
 
     if leaders.has(question) {

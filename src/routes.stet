@@ -32,6 +32,7 @@ pub fn add(edit router: backend.Router) {
   backend.add_sign_out(edit router, database)
   router.background(() => account_mail.send_codes(database))
   router.background(() => account_mail.send_links(database))
+  router.background(() => voting.close_at_deadlines())
 }
 
 // Says who sent each request.

@@ -3,7 +3,7 @@
 import server/private_rows { Private }
 import server/saved_state { Tx }
 import ./roles { Role }
-import ./state { Ballot, State }
+import ./state { Ballot, SavedRound, State }
 
 fn is_by_coordinator(tx: Tx) -> Bool { tx.role >= Role.coordinator.rank() }
 
@@ -13,8 +13,14 @@ pub fn names_are_own(before: State, after: State, tx: Tx) -> Bool {
 
 // ## Rounds
 
+// The server itself may close a vote whose deadline has passed.
 pub fn coordinators_run_rounds(before: State, after: State, tx: Tx) -> Bool {
-  after.rounds.all_changes(before.rounds, (_, _, _) => is_by_coordinator(tx))
+  after.rounds.all_changes(before.rounds, (_, old_round, new_round) => {
+    is_closing_on_time = old_round is some(SavedRound { details, stage: :voting(closes_at) })
+      and closes_at <= tx.now
+      and new_round == SavedRound { details, stage: :closed }
+    is_by_coordinator(tx) or is_closing_on_time
+  })
 }
 
 pub fn rounds_take_turns(before: State, after: State) -> Bool {
@@ -34,6 +40,14 @@ pub fn stages_go_forward(before: State, after: State) -> Bool {
       (some(:closed), some(:published(_))) => true
       (old_stage, new_stage) => old_stage == new_stage
     }
+  })
+}
+
+pub fn outcomes_are_final(before: State, after: State) -> Bool {
+  after.outcomes.all_changes(before.outcomes, (round, old_outcome, _) => {
+    old_outcome is none
+      and before.stage_of(round) is some(:voting(_))
+      and after.stage_of(round) == :closed
   })
 }
 

@@ -1,7 +1,8 @@
 // These tests break each rule on purpose. The mutations never do, so nothing else would notice if
 // a rule were weakened or removed.
 import server/saved_state
-import ../share/group { Group }
+import ../share/group { Group, Headcount }
+import ../share/outcome { Outcome }
 import ../share/question { Status, Wording }
 import ../share/round { Details, Stage }
 import ./state { SavedQuestion, SavedRound }
@@ -34,6 +35,10 @@ fn state_at(stage: Stage) -> State {
   set_ballot(edit sample, "ann", :patients)
   set_question(edit sample, "listed", "ann", :accepted)
   set_question(edit sample, "unread", "ann", :waiting)
+  if stage is :closed | :published(_) {
+    sample.outcomes.insert(1, Outcome { voters: Headcount {}, standings: [] })
+  }
+
   sample
 }
 
@@ -59,6 +64,20 @@ test "only a coordinator can run a round" {
   expect broken_rule(published, "cora", db => db.rounds.put(2, second)) is none
   expect broken_rule(published, each("ann", ""), db => db.rounds.put(2, second))
     == "only a coordinator can run a round"
+}
+
+test "the server can close a vote, but only once its deadline has come" {
+  closed = round_at(:closed)
+  expect broken_rule(:voting(noon), "", db => db.rounds.put(1, closed)) is none
+  expect broken_rule(voting, "", db => db.rounds.put(1, closed))
+    == "only a coordinator can run a round"
+}
+
+test "an outcome is only saved as voting closes, and never changes" {
+  forged = Outcome { voters: Headcount { patients: 9 }, standings: [] }
+  stage = each(Stage.collecting, voting, Stage.closed, published)
+  expect broken_rule(stage, "cora", db => db.outcomes.put(1, forged))
+    == "an outcome is only saved as voting closes, and never changes"
 }
 
 test "a round only starts when the last one has finished" {

@@ -5,6 +5,7 @@ import server/private_rows { Private }
 import server/saved_state
 import server/store
 import ../share/group { Group, Headcount }
+import ../share/outcome { Outcome }
 import ../share/question { Question, QuestionText, Status, Wording }
 import ../share/round { Details, max_picks, Stage }
 import ./roles { Role }
@@ -15,6 +16,14 @@ pub type UserName = Text
   where not it.is_blank() and it.char_count() <= 100, "Enter a name of up to 100 characters."
 
 pub data SavedRound { details: Details, stage: Stage = :collecting }
+
+pub data RoundIndexes { deadline: store.Due }
+
+pub RoundIndexes is store.Indexes<Int, SavedRound> {
+  fn add_keys(edit self, _number: Int, round: SavedRound) {
+    if round.stage is :voting(closes_at) { @deadline.add(closes_at) }
+  }
+}
 
 pub const erased_text: QuestionText = "This was erased, since it had personal details."
 
@@ -42,8 +51,9 @@ pub BallotIndexes is store.Indexes<(Int, Text), Private<Ballot>> {
 }
 
 pub type State {
-  pub names: store.Table<Text, UserName> = store.Table(),                  // by user id
-  pub rounds: store.Table<Int, SavedRound> = store.Table(),                // by number
+  pub names: store.Table<Text, UserName> = store.Table(),  // by user id
+  pub rounds: store.Table<Int, SavedRound, store.InMemory, RoundIndexes> = store.Table(),
+  pub outcomes: store.Table<Int, Outcome> = store.Table(),                 // by round
   pub questions: store.Table<(Int, Text), SavedQuestion> = store.Table(),  // by round and id
 
   // By round and user id, so that nobody can be in two groups.
@@ -89,7 +99,7 @@ pub State is saved_state.Stored {
   // nothing is saved. Each `proved require` has `stet prove` show that nothing can break its rule.
   fn rules(before: State, after: State, edit tx: saved_state.Tx) {
     // A new table won't compile until it's listed here, as a reminder to give it rules.
-    State { names: _, rounds: _, questions: _, ballots: _ } = after
+    State { names: _, rounds: _, outcomes: _, questions: _, ballots: _ } = after
 
     tx.guard_rule(
       "only a coordinator can set someone else's name",
@@ -113,6 +123,12 @@ pub State is saved_state.Stored {
       rules.stages_go_forward(before, after),
     )
     proved require no_way_back
+
+    outcomes_stay = tx.keeps_rule(
+      "an outcome is only saved as voting closes, and never changes",
+      rules.outcomes_are_final(before, after),
+    )
+    proved require outcomes_stay
 
     questions_stay = tx.keeps_rule(
       "the questions never change once voting has opened",

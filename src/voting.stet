@@ -1,10 +1,12 @@
-// How a coordinator opens the vote, and sets when it ends.
+// How a coordinator opens the vote, and how it closes.
 import calls { Seen }
-import server/backend { Now, Staff }
+import server/backend { Now, Staff, Tx }
+import server/jobs
 import ../share/question { Question }
 import ../share/round { Round }
+import ./access
 import ./rounds
-import ./state { SavedRound, State }
+import ./state { database, SavedRound, State }
 
 const longest_vote = 366 * 24h
 
@@ -43,6 +45,30 @@ export mutation move_deadline(
   seen.check_unchanged(rounds.shown(number, saved))
   check_deadline(closes_at, now)
   db.rounds.put(number, SavedRound { ..saved, stage: :voting(closes_at) })
+}
+
+export mutation close_early(_: Staff, now: Now, edit db: State, seen: Seen<Round>) {
+  number = seen.value.number
+  saved = rounds.find(db, number)
+  check_open(saved, now)
+  seen.check_unchanged(rounds.shown(number, saved))
+  if db.turnout(number).total() == 0 { fail calls.invalid("Nobody has voted yet.") }
+  close(edit db, number, saved)
+}
+
+// This runs until the server stops. A vote that was due while it was down is closed as it starts.
+pub fn close_at_deadlines() {
+  jobs.when_due(database, db => db.rounds.times(it => it.deadline), close_if_due)
+}
+
+fn close_if_due(edit db: State, edit tx: Tx, number: Int) {
+  saved = db.rounds.get(number) else return
+  if saved.stage is :voting(closes_at) and closes_at <= tx.now { close(edit db, number, saved) }
+}
+
+fn close(edit db: State, number: Int, saved: SavedRound) {
+  db.rounds.put(number, SavedRound { ..saved, stage: :closed })
+  db.outcomes.insert(number, access.count_ballots(db, number))
 }
 
 pub fn check_open(round: SavedRound, now: Moment) {

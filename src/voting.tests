@@ -1,9 +1,9 @@
 import calls { Edit }
 import test_tabs { css }
-import server/scenarios { TestClient }
+import server/scenarios { TestClient, becomes_true, kill, start, wait }
 import ../share/group { Group }
 import ./account { joined }
-import ./ballots
+import ./ballots { question_id, voter }
 import ./main { play }
 import ./questions { asking, suggested }
 import ./review
@@ -19,6 +19,10 @@ pub fn with_questions(count: Int) -> TestClient {
 pub fn open_voting(coordinator: TestClient, length: Duration = 24h) {
   ballot = Seen.of(coordinator.send(Server.questions.accepted(1)))
   coordinator.send(Server.voting.open(1, ballot, Clock.now() + length))
+}
+
+pub fn close_voting(coordinator: TestClient) {
+  coordinator.send(Server.voting.close_early(Seen.of(latest_round(coordinator))))
 }
 
 test "a coordinator opens voting, and moves its deadline" with scenarios, test_tabs {
@@ -99,5 +103,74 @@ test "once voting opens a group is fixed, though a latecomer can choose one" wit
         and e.message == "You count as a patient. That can't change after voting opens."
       expect member.send(Server.ballots.my_group(1)) == Group.patients
     }
+  })
+}
+
+test "a coordinator watches the turnout, is warned of a small group, and closes voting"
+    with scenarios, test_tabs {
+  play(() => {
+    coordinator = with_questions(2)
+    open_voting(coordinator)
+    desk = coordinator.open_tab("/coordinate")
+    expect desk.is_disabled("Close voting now")
+    expect close_voting(coordinator) fails e and e.message == "Nobody has voted yet."
+
+    for name in ["ann", "bo", "cy"] { _ = voter(name, :patients, [1, 2]) }
+    home = voter("di", :clinicians, [1]).open_tab("/")
+    expect becomes_true(
+      5s,
+      () => desk.texts(css(".turnout dd")) == ["3 voters", "0 voters", "1 voter"],
+    )
+    expect home.texts(css(".turnout dd")) == ["3 voters", "0 voters", "1 voter"]
+    expect desk.has_text(css(".alert"), "Fewer than 3 clinicians have voted.")
+
+    desk.click("Close voting now")
+    desk.click("Yes, close voting")
+    expect becomes_true(5s, () => home.is_visible("Voting has closed"))
+  })
+}
+
+test "voting closes by itself at its deadline, even if the server was down then" with scenarios {
+  play(() => {
+    coordinator = with_questions(2)
+    open_voting(coordinator, length: 1h)
+    wait(59m)
+    expect latest_round(coordinator).stage is :voting(_)
+    is_down = each(false, true)
+    if is_down { kill() }
+    wait(2m)
+    if is_down { start([]) }
+    expect becomes_true(5s, () => latest_round(coordinator).stage is :closed)
+  })
+}
+
+test "a vote whose deadline has moved stays open until the new one" with scenarios {
+  play(() => {
+    coordinator = with_questions(2)
+    open_voting(coordinator, length: 1h)
+    as_it_was = Seen.of(latest_round(coordinator))
+    coordinator.send(Server.voting.move_deadline(as_it_was, Clock.now() + 3h))
+    wait(2h)
+    _ = voter("ann", :patients, [1])
+    expect coordinator.send(Server.voting.close_early(as_it_was)) fails e
+      and e.code == "changed_elsewhere"
+  })
+}
+
+test "a closed vote can't be reopened or changed, and shows nobody their picks" with scenarios {
+  play(() => {
+    coordinator = with_questions(2)
+    open_voting(coordinator)
+    ann = voter("ann", :patients, [1])
+    expect close_voting(ann) fails e and e.kind is :forbidden
+    close_voting(coordinator)
+    closed = Seen.of(latest_round(coordinator))
+    replies = [
+      coordinator.post_call(Server.voting.move_deadline(closed, Clock.now() + 1h)),
+      coordinator.post_call(Server.voting.close_early(closed)),
+      ann.post_call(Server.ballots.set_pick(question_id(ann, 1), 1, false)),
+    ]
+    expect replies.all(reply => reply.contains("Voting has closed."))
+    expect ann.send(Server.ballots.my_picks(1)).ids.is_empty()
   })
 }

@@ -9,12 +9,14 @@ import ../../src/questions
 import ./group_chooser { GroupChooser }
 import ./group_icon { GroupIcon }
 import ./question_filter { Filter, FilterBar }
+import ./turnout { Turnout }
 import ./voting_controls { closing_notice }
 
 pub view Voting(round: Int, closes_at: Moment) {
   live my_group = Server.ballots.my_group(round)
   live my_picks = Server.ballots.my_picks(round)
   live accepted = Server.questions.accepted(round)
+  live turnout = Server.ballots.turnout(round)
 
   chosen = @my_group else return
 
@@ -23,6 +25,15 @@ pub view Voting(round: Int, closes_at: Moment) {
     <p class="muted">{closing_notice(closes_at)}</p>
   } else if chosen is some(group) and @my_picks is some(saved) and @accepted is some(listed) {
     <Ballot group={group} saved={saved} listed={listed} closes_at={closes_at}/>
+  }
+  if @turnout is some(voters) {
+    <section>
+      <hgroup>
+        <h2>"Who has voted so far"</h2>
+        <p>"Each group has an equal voice, however many of it vote."</p>
+      </hgroup>
+      <Turnout voters={voters}/>
+    </section>
   }
 }
 

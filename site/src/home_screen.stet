@@ -19,7 +19,10 @@ view HomeScreen() at "/" in Layout {
         <Collecting round={round.number}/>
       }
       :voting(closes_at) => <Voting round={round.number} closes_at={closes_at}/>
-      :closed | :published(_) => {}
+      :closed => <Empty title="Voting has closed">
+        <p>"Thank you for taking part. The top ten will be here as soon as it's published."</p>
+      </Empty>
+      :published(_) => {}
     }
   } else {
     <h1>"Our ten research questions"</h1>

@@ -6,8 +6,10 @@ import widgets/dialog
 import widgets/toasts
 import ../../share/question { Question }
 import ../../share/round { Round }
+import ../../src/ballots
 import ../../src/voting
 import ./layout { Field }
+import ./turnout { SmallGroupWarning, Turnout }
 
 pub fn closing_notice(closes_at: Moment) -> Text {
   "Voting closes on {locale.moment_date(closes_at, :long)} at {locale.moment_time(closes_at)}."
@@ -57,6 +59,17 @@ pub view OpenVoting(round: Int, ballot: List<Question>, waiting: Int) {
 
 pub view RunningVote(round: Round, closes_at: Moment) {
   live decision = calls.deciding_on(round)
+  live turnout = Server.ballots.turnout(round.number)
+
+  fn close_early() {
+    is_sure = await dialog.confirm(
+      "Close voting now?",
+      detail: "It can't be reopened. You'll see the result before anyone else does.",
+      accept: "Yes, close voting",
+      is_destructive: true,
+    )
+    if is_sure { await Server.voting.close_early(@decision.seen) }
+  }
 
   fn move_deadline(last_day: time.Date) {
     await Server.voting.move_deadline(@decision.seen, end_of(last_day))
@@ -73,4 +86,19 @@ pub view RunningVote(round: Round, closes_at: Moment) {
       <button>"Move the deadline"</button>
     </form>
   </div>
+  if @turnout is some(voters) {
+    <section>
+      <header>
+        <hgroup>
+          <h2>"Who has voted"</h2>
+          <p>"Nobody can see how the questions are doing until voting closes, not even you."</p>
+        </hgroup>
+        <button disabled={voters.total() == 0} on.click={await close_early()}>
+          "Close voting now"
+        </button>
+      </header>
+      <Turnout voters={voters}/>
+      <SmallGroupWarning voters={voters}/>
+    </section>
+  }
 }
