@@ -65,6 +65,8 @@ h2 { font-size: 1.35rem }
 .form-screen { width: 100%; max-width: 30rem; margin-inline: auto }
 .text-box { display: grid; gap: 0.35rem }
 
+@media print { .screen-only { display: none } }
+
 /* Signing in */
 .sign-in { width: 100%; max-width: 24rem; margin-inline: auto }
 .signed-out { visibility: hidden }

@@ -32,6 +32,20 @@ pub fn own_ballot(db: State, user: User, round: Int) -> Ballot? {
   stored.read(private_rows.read_as(user.id)) else panic("a ballot is saved under its owner's id")
 }
 
+// Anyone may see an outcome once it's published. Until then, only coordinators may.
+pub fn outcome(db: State, user: User?, round: Int) -> Outcome? {
+  claim if result is not none {
+    db.rounds.row(round)?.stage is some(:published(_)) or (user is some(asker) and asker.role >= 1)
+  }
+
+  may_preview = user is some(member) and is_coordinator(member)
+  if may_preview or db.stage_of(round) is some(:published(_)) {
+    db.outcomes.get(round)
+  } else {
+    none
+  }
+}
+
 // This reads everyone's ballots, so it gives only what may be published, and only once they can't
 // change. Comparing two counts of an open vote would show what was picked in between.
 pub fn count_ballots(db: State, round: Int) -> Outcome {

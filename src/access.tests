@@ -1,5 +1,5 @@
 import server/access_test { Customer }
-import server/scenarios { anonymous }
+import server/scenarios { TestClient, anonymous }
 import server/two_worlds
 import ./account { joined, signed_in }
 import ./ballots { question_id, voter }
@@ -9,20 +9,37 @@ import ./questions { asking }
 import ./rounds { started }
 import ./voting { open_voting, with_questions }
 
-// This fails if a user can see or change what's another's, or use what's only for staff. It finds
-// each export by itself. What the whole community is meant to share is listed here.
-test "each route keeps users apart" with scenarios {
+// What the whole community is meant to share.
+const shared: List<access_test.Exception> = [
+  :shared("/_calls/account/join"),
+  :shared("/_calls/reset/*"),
+  :shared("/_calls/rounds/latest"),
+  :shared("/_calls/questions/accepted"),
+  :shared("/_calls/ballots/turnout"),
+  :shared("/_calls/results/published"),
+  :shared("/_calls/results/report"),
+]
+
+// These two fail if a user can see or change what's another's, or use what's only for coordinators.
+// They find each export by themselves, and each leaves out those that can't work at its stage. A
+// scene in voting.tests has a member try to open the vote.
+test "each route keeps users apart while questions are collected" with scenarios {
   set_time_limit(5m)
-  access_test.run(play_with_a_round, set_up_users, [
-    :shared("/_calls/account/join"),
-    :shared("/_calls/reset/*"),
-    :shared("/_calls/rounds/latest"),
-    :shared("/_calls/questions/accepted"),
-  ])
+  not_yet: List<access_test.Exception> = [:untested("/_calls/ballots/set_pick /_calls/voting/open")]
+  access_test.run(play_with_a_round, set_up_suggester, shared + not_yet)
 }
 
-// The test above lets a `:shared` route send anything. This one plays a scene twice, changing only
-// a secret, and fails if any route then sends an outsider something different.
+test "each route keeps users apart while voting is open" with scenarios {
+  set_time_limit(5m)
+  no_longer: List<access_test.Exception> = [
+    :untested("/_calls/questions/suggest /_calls/questions/reword /_calls/questions/withdraw"),
+    :untested("/_calls/review/* /_calls/voting/open"),
+  ]
+  access_test.run(play_with_a_vote, set_up_voter, shared + no_longer)
+}
+
+// The tests above let a `:shared` route send anything. Each of these plays a scene twice, changing
+// only a secret, and fails if any route then sends an outsider something different.
 test "only staff can tell what a member's email address is" with scenarios {
   set_time_limit(5m)
   two_worlds.run(play, worlds => {
@@ -100,18 +117,25 @@ const only_for_admins = """
 
 // This is called for each of two users, on one server. If the test can't make an export work, it
 // prints a line to add here, and a release waits for that.
-fn set_up_users(name: Str) -> Customer {
-  (user, signed_out, admin) = (joined(name), joined("old-{name}"), signed_in("admin"))
+fn set_up_suggester(name: Str) -> Customer {
+  user = voter(name, :patients, [])
+  user.send(Server.questions.suggest(1, asking("What helps {name}?")))
+  customer(name, user)
+}
+
+fn set_up_voter(name: Str) -> Customer { customer(name, voter(name, :patients, [1])) }
+
+fn customer(name: Str, user: TestClient) -> Customer {
+  (signed_out, admin) = (joined("old-{name}"), signed_in("admin"))
   expect signed_out.post("/_calls/sign_out", "").status() == 204
   ((clerk, _), (leaver, leaver_id)) =
     (invited("clerk-{name}", :coordinator), invited("left-{name}", :coordinator))
-  user.send(Server.ballots.choose_group(1, :patients))
-  user.send(Server.questions.suggest(1, asking("What helps {name}?")))
   Customer {
     people: [user],
     staff: [copy admin, copy clerk],  // They may see every user's data.
     staff_only: [
       "/_calls/people/*",
+      "/_calls/results/publish",
       "/_calls/review/*",
       "/_calls/voting/*",
       "/_calls/rounds/* except /_calls/rounds/latest",
@@ -124,6 +148,13 @@ fn set_up_users(name: Str) -> Customer {
 fn play_with_a_round(scene: fn()) {
   play(() => {
     _ = started()
+    scene()
+  })
+}
+
+fn play_with_a_vote(scene: fn()) {
+  play(() => {
+    open_voting(with_questions(2))
     scene()
   })
 }

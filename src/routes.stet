@@ -5,6 +5,7 @@ import ./account
 import ./account_mail
 import ./ballots
 import ./questions
+import ./results
 import ./review
 import ./rounds
 import ./people
@@ -24,6 +25,7 @@ pub fn add(edit router: backend.Router) {
   account.add_routes(edit router)
   ballots.add_routes(edit router)
   questions.add_routes(edit router)
+  results.add_routes(edit router)
   review.add_routes(edit router)
   rounds.add_routes(edit router)
   people.add_routes(edit router)

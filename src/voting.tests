@@ -54,11 +54,12 @@ test "voting can't open with a suggestion unanswered" with scenarios, test_tabs 
   })
 }
 
-test "voting needs two questions, a deadline within a year, and opens once" with scenarios {
+test "voting needs a coordinator, two questions and a deadline, and opens once" with scenarios {
   play(() => {
     coordinator = with_questions(1)
     expect open_voting(coordinator) fails e and e.message.contains("at least two questions")
     coordinator.send(Server.review.add(1, asking("Q2")))
+    expect open_voting(joined("ann")) fails e and e.kind is :forbidden
     expect open_voting(coordinator, length: -1s) fails e and e.message.contains("has passed")
     expect open_voting(coordinator, length: 9_000h) fails e and e.message.contains("next year")
     open_voting(coordinator)

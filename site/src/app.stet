@@ -7,6 +7,7 @@ import ./coordinate_screen
 import ./home_screen
 import ./people_screen
 import ./reset_screens
+import ./results_screens
 import ./welcome { Welcome }
 
 // This takes a screen's place if there's no such address, or if a query that the screen awaits is

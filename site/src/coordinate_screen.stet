@@ -1,6 +1,8 @@
 // Where a coordinator runs the round.
 import ../../src/rounds
 import ./layout { Layout }
+import ./publishing { Publishing }
+import ./results_screens { ListLink }
 import ./review { Review }
 import ./round_forms { DetailsEditor, NewRoundForm }
 import ./round_header { RoundHeader }
@@ -15,7 +17,8 @@ view CoordinateScreen() at "/coordinate" in Layout {
     match round.stage {
       :collecting => <Review round={round.number}/>
       :voting(closes_at) => <RunningVote round={round} closes_at={closes_at}/>
-      :closed | :published(_) => {}
+      :closed => <Publishing round={round}/>
+      :published(_) => <ListLink round={round}/>
     }
     <DetailsEditor round={round} key={round.number}/>
   } else {

@@ -5,6 +5,7 @@ import ./ballot { Voting }
 import ./collecting { Collecting }
 import ./group_chooser { GroupChooser }
 import ./layout { Empty, Layout }
+import ./results_screens { ListLink }
 import ./round_header { RoundHeader }
 
 view HomeScreen() at "/" in Layout {
@@ -22,7 +23,10 @@ view HomeScreen() at "/" in Layout {
       :closed => <Empty title="Voting has closed">
         <p>"Thank you for taking part. The top ten will be here as soon as it's published."</p>
       </Empty>
-      :published(_) => {}
+      :published(_) => {
+        <p>"The top ten is out. Thank you to everyone who took part."</p>
+        <ListLink round={round}/>
+      }
     }
   } else {
     <h1>"Our ten research questions"</h1>

@@ -40,6 +40,10 @@ view TopBar(me: Me?) {
         <Icon name={icons.vote}/>
         "Take part"
       </a>
+      <a href="/results" aria-current={if @section == "results" { "page" }}>
+        <Icon name={icons.list_ordered}/>
+        "Results"
+      </a>
       if me?.is_coordinator == true {
         <a href="/coordinate" aria-current={if @section == "coordinate" { "page" }}>
           <Icon name={icons.clipboard_check}/>

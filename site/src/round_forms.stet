@@ -28,6 +28,13 @@ pub view DetailsEditor(round: Round) {
       }
     >
       <DetailsFields draft={edit @draft}/>
+      if round.stage is :closed | :published(_) {
+        <TextBox
+          label="What happens next"
+          hint="This is shown below the top ten. Say who you'll take the list to, or how researchers can reach you."
+          value={edit @draft.next_steps}
+        />
+      }
       <footer><button>"Save changes"</button></footer>
     </form>
   </section>

@@ -1,9 +1,13 @@
 // What a visitor sees in place of a screen that needs an account.
 import ../../share/group { Group }
+import ../../src/results
 import ./group_icon { GroupIcon }
+import ./results_screens { ListLink }
 import ./sign_in { SignInForm }
 
 pub view Welcome() {
+  live published = Server.results.published()
+
   <div class="welcome">
     <div class="stack">
       <h1>"What should researchers answer next?"</h1>
@@ -18,6 +22,9 @@ pub view Welcome() {
       <p class="muted">
         "We never ask for medical details, and never show your picks to anyone else."
       </p>
+      if @published is some(rounds) and rounds.first() is some(newest) {
+        <ListLink round={newest}/>
+      }
     </div>
     <SignInForm/>
   </div>

@@ -1,0 +1,37 @@
+// Publishing a round's top ten, and reading it. Anyone may read one that's published, since it's
+// meant for researchers and funders.
+import calls { Seen }
+import server/backend { Now, Staff, User }
+import ../share/outcome { Outcome }
+import ../share/round { Round }
+import ./access
+import ./rounds
+import ./state { SavedRound, State }
+
+pub data Report { round: Round, outcome: Outcome }
+
+// Gives the newest first.
+export query published(db: State) -> List<Round> by anyone {
+  everything = db.rounds.all().reversed().map(row => rounds.shown(row.key(), row.value()))
+  everything.filter(round => round.stage is :published(_))
+}
+
+export query report(user: User?, db: State, number: Int) -> Report by anyone {
+  outcome =
+    access.outcome(db, user, number) else fail calls.not_found("That list hasn't been published.")
+  Report { round: rounds.shown(number, rounds.find(db, number)), outcome }
+}
+
+// `seen` has the round's words, which are published with it.
+export mutation publish(_: Staff, now: Now, edit db: State, seen: Seen<Round>) {
+  number = seen.value.number
+  saved = rounds.find(db, number)
+  if saved.stage is :published(_) { return }
+  if saved.stage is not :closed {
+    fail calls.invalid("A list can only be published once its voting has closed.")
+  }
+
+  if db.turnout(number).total() == 0 { fail calls.invalid("Nobody voted, so there's no list.") }
+  seen.check_unchanged(rounds.shown(number, saved))
+  db.rounds.put(number, SavedRound { ..saved, stage: :published(now) })
+}

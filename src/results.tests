@@ -1,0 +1,119 @@
+import tasks
+import test_tabs { css, open_tab }
+import server/scenarios { TestClient, anonymous, kill, start, wait }
+import ./ballots { question_id, voter }
+import ./main { play }
+import ./rounds { latest_round }
+import ./voting { close_voting, open_voting, with_questions }
+import ../share/group { Group }
+
+// Runs a vote on 13 questions, closes it and returns its coordinator. These are the percentages,
+// worked out by hand. Q13 takes the tenth place from Q10, since it's the patients' first choice.
+//
+//                   Q1  Q2  Q3  Q4  Q5  Q6  Q7  Q8  Q9 Q10 Q11 Q12 Q13
+//     5 patients    20  20   0  20  20   0  20   0  20   0   0   0  40
+//     4 caregivers  25  75  50   0  25  50   0  25  25  50  25   0   0
+//     3 clinicians  33  33 100  67   0   0  33  33   0   0   0   0   0
+//     sum           78 128 150  87  45  50  53  58  45  50  25   0  40
+pub fn closed_vote() -> TestClient {
+  coordinator = with_questions(13)
+  open_voting(coordinator)
+  cast(:patients, [[13, 1, 2], [13], [4, 5], [7], [9]])
+  cast(:caregivers, [[2, 3, 6, 10, 1], [2, 3, 6, 10, 5], [2, 8, 9], [11]])
+  cast(:clinicians, [[3, 4, 1, 2], [3, 4, 7], [3, 8]])
+  close_voting(coordinator)
+  coordinator
+}
+
+fn cast(group: Group, ballots: [List<Int>]) {
+  for i, picks in ballots { _ = voter("{group.name}{i}", group, picks) }
+}
+
+pub fn publish_list(coordinator: TestClient) {
+  coordinator.send(Server.results.publish(Seen.of(latest_round(coordinator))))
+}
+
+test "a coordinator previews the list and publishes it, and a visitor reads it"
+    with scenarios, test_tabs {
+  play(() => {
+    desk = closed_vote().open_tab("/coordinate")
+    desk.type("What happens next", "We're taking it to the funders.")
+    desk.click("Save changes")
+    desk.click("Preview")
+    expect desk.is_visible("A preview, which only coordinators can see")
+    desk.back()
+    desk.click("Publish")
+    desk.click("Yes, publish it")
+    expect desk.is_visible("Our top ten, published on March 1, 2027")
+
+    visitor = open_tab("/", browser: "library")
+    visitor.click("Read Priorities")
+    expect visitor.texts(css(".top-ten .question"))
+      == ["Q3", "Q2", "Q4", "Q1", "Q8", "Q7", "Q6", "Q10", "Q5", "Q13"]
+    expect visitor.texts(css(".rank")) == ["1", "2", "3", "4", "5", "6", "7", "8", "9", "10"]
+    expect visitor.texts(css(".turnout dd")) == ["5 voters", "4 voters", "3 voters"]
+    expect visitor.count(css(".first-choice")) == 3
+    for (place, group) in [(1, "Clinicians"), (2, "Caregivers"), (10, "Patients")] {
+      expect visitor.has_text(css(".top-ten > li:nth-child({place})"), "{group}' first choice")
+    }
+
+    expect visitor.is_visible("We're taking it to the funders.")
+  })
+}
+
+test "nobody sees a result while voting is open, and only coordinators before it's published"
+    with scenarios {
+  play(() => {
+    coordinator = with_questions(2)
+    open_voting(coordinator)
+    ann = voter("ann", :patients, [2])
+    expect coordinator.send(Server.results.report(1)) fails e and e.kind is :not_found
+    expect publish_list(coordinator) fails e and e.message.contains("once its voting has closed")
+
+    close_voting(coordinator)
+    for outsider in [copy ann, anonymous()] {
+      expect outsider.send(Server.results.report(1)) fails e
+        and e.message == "That list hasn't been published."
+      expect outsider.send(Server.results.published()).is_empty()
+    }
+
+    expect publish_list(ann) fails e and e.kind is :forbidden
+    preview = coordinator.send(Server.results.report(1))
+    publish_list(coordinator)
+    kill()
+    start([])
+    expect anonymous().send(Server.results.report(1)).outcome == preview.outcome
+  })
+}
+
+test "a round in which nobody voted can't be published" with scenarios, test_tabs {
+  play(() => {
+    coordinator = with_questions(2)
+    open_voting(coordinator, length: 1m)
+    wait(2m)
+    desk = coordinator.open_tab("/coordinate")
+    expect desk.is_visible("Nobody voted before the deadline, so there's no list to publish.")
+    expect desk.count(css("button", text: "Publish")) == 0
+    expect publish_list(coordinator) fails e and e.message == "Nobody voted, so there's no list."
+  })
+}
+
+test "a pick that races the close is either counted or refused" with scenarios {
+  play(() => {
+    coordinator = with_questions(2)
+    open_voting(coordinator)
+    members = ["ann", "bo", "cy"].map(name => voter(name, :patients, [1]))
+    (second, seen) = (question_id(coordinator, 2), Seen.of(latest_round(coordinator)))
+    simulate(only: [], () => {
+      replies = tasks.map_index(4, i => match members.get(i) {
+        some(member) => member.post_call(Server.ballots.set_pick(second, 1, true))
+        none => coordinator.post_call(Server.voting.close_early(seen))
+      })
+
+      saved = replies[..3].count(reply => reply.status() == 200)
+      expect replies[..3].count(reply => reply.contains("Voting has closed.")) == 3 - saved
+      outcome = coordinator.send(Server.results.report(1)).outcome
+      expect outcome.standings[1].support.patients == saved
+    })
+  })
+}
