@@ -33,3 +33,16 @@ pub fn is_shown(group: Group, voters: Headcount) -> Bool {
 pub fn withheld_groups(voters: Headcount) -> List<Group> {
   Group.all.filter(group => voters.in_group(group) > 0 and not is_shown(group, voters))
 }
+
+// The groups that have figures.
+pub fn shown_groups(voters: Headcount) -> List<Group> {
+  Group.all.filter(group => is_shown(group, voters))
+}
+
+// Returns how much of a group picked this question, to the nearest whole percent, or none if the
+// group has no figures.
+pub fn Standing.percent(self, group: Group, voters: Headcount) -> Int? {
+  if not is_shown(group, voters) { return none }
+  size = Int(voters.in_group(group))
+  (Int(@support.in_group(group)) * 200 + size) / (2 * size)
+}

@@ -61,6 +61,54 @@ test "a coordinator previews the list and publishes it, and a visitor reads it"
   })
 }
 
+test "the chart draws each group's support, from the closest agreement to the widest gap"
+    with scenarios, test_tabs {
+  play(() => {
+    publish_list(closed_vote())
+    tab = open_tab("/results/1", browser: "library")
+    expect tab.texts(css("#agreed .gap")) == ["13 points apart"]
+    expect tab.texts(css("#agreed .question")) == ["4. Q1"]
+    expect tab.texts(css("#differed .question"))
+      == ["9. Q5", "5. Q8", "6. Q7", "10. Q13", "7. Q6", "8. Q10", "2. Q2", "3. Q4", "1. Q3"]
+
+    second = "#differed li:nth-child(7)"
+    expect tab.texts(css("{second} .lane"))
+      == ["Patients: 20%", "Caregivers: 75%", "Clinicians: 33%"]
+    expect tab.texts(css("{second} .gap")) == ["55 points apart"]
+    expect tab.attribute(css("{second} .group-caregivers .stem"), "style") == "width: 75%;"
+    expect tab.attribute(css("{second} .band"), "style") == "left: 20%; width: 55%;"
+  })
+}
+
+test "a lone clinician's first choice is listed, but their figures are shown nowhere"
+    with scenarios, test_tabs {
+  play(() => {
+    coordinator = with_questions(12)
+    open_voting(coordinator)
+    cast(:patients, [[1, 2], [1], [3]])
+    cast(:caregivers, [[1], [2], [2]])
+    cast(:clinicians, [[12]])
+    close_voting(coordinator)
+    tab = coordinator.open_tab("/results/1")
+    expect tab.texts(css(".top-ten .question"))[..4] == ["Q1", "Q2", "Q12", "Q3"]
+    expect tab.has_text(css(".alert"), "Fewer than 3 clinicians voted.")
+    expect tab.texts(css(".first-choice")) == ["Patients' first choice", "Caregivers' first choice"]
+    expect tab.count(css(".lane")) == 20 and tab.count(css(".lane.group-clinicians")) == 0
+  })
+}
+
+test "with only one group to show, there's no chart" with scenarios, test_tabs {
+  play(() => {
+    coordinator = with_questions(2)
+    open_voting(coordinator)
+    cast(:patients, [[2], [2], [1]])
+    close_voting(coordinator)
+    tab = coordinator.open_tab("/results/1")
+    expect tab.texts(css(".top-ten .question")) == ["Q2", "Q1"] and tab.count(css(".lane")) == 0
+    expect tab.has_text(css(".empty"), "at least two groups")
+  })
+}
+
 test "nobody sees a result while voting is open, and only coordinators before it's published"
     with scenarios {
   play(() => {

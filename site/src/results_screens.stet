@@ -3,6 +3,7 @@ import icons { Icon }
 import locale
 import ../../share/round { Round }
 import ../../src/results
+import ./agreement_chart { AgreementChart }
 import ./layout { Empty, Layout }
 import ./top_ten { TopTen }
 import ./turnout { Turnout }
@@ -56,6 +57,7 @@ view ReportScreen(number: Int) at "/results/{number}" in Layout {
   if not @details.introduction.is_blank() { <p class="lead">{@details.introduction}</p> }
   <Turnout voters={@report.outcome.voters}/>
   <TopTen outcome={@report.outcome}/>
+  <AgreementChart outcome={@report.outcome}/>
   if not @details.next_steps.is_blank() {
     <section>
       <h2>"What happens next"</h2>
