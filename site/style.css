@@ -21,6 +21,7 @@
 main.flow { max-width: 68rem }
 h1 { font-size: clamp(1.75rem, 4vw, 2.4rem); line-height: 1.15; overflow-wrap: anywhere }
 h2 { font-size: 1.35rem }
+main section { border-top-color: var(--border) }
 
 .lead {
   max-width: 46rem;
@@ -41,11 +42,12 @@ h2 { font-size: 1.35rem }
   font: 700 0.95rem var(--font-heading);
 }
 
-.question { font-family: var(--font-heading); font-size: 1.12rem; line-height: 1.35; overflow-wrap: anywhere }
+.question { margin: 0; font-family: var(--font-heading); font-size: 1.12rem; line-height: 1.35; overflow-wrap: anywhere }
 
 /* A list in which each question has a card, with what's said about it and its buttons below. */
 .question-cards { display: grid; gap: 0.75rem; margin: 0; padding: 0; list-style: none }
-.question-cards > li { display: grid; gap: 0.6rem; margin: 0 }
+.question-cards > li { display: grid; gap: 0.5rem; margin: 0 }
+.question-cards > .card { padding: 0.9rem 1.1rem }
 
 /* What the round is waiting for, with the controls that move it on. */
 .next-step {
@@ -59,15 +61,20 @@ h2 { font-size: 1.35rem }
 }
 
 .next-step > :first-child { display: grid; flex: 1 1 20rem; gap: 0.25rem }
+.next-step :is(h2, p) { margin: 0 }
+.next-step :is(button, .button):not(.primary) { background: var(--card); box-shadow: 0 0 0 1px var(--border) }
+.next-step > form > button { align-self: end }
 .next-step > form { display: flex; flex-wrap: wrap; align-items: end; gap: 0.75rem; width: auto; max-width: 26rem }
 
 .account-link { display: block; max-width: 9rem; overflow: hidden; align-content: center; text-overflow: ellipsis }
+.form-screen h1 { margin: 0 }
 .form-screen { width: 100%; max-width: 30rem; margin-inline: auto }
 .text-box { display: grid; gap: 0.35rem }
 
 @media print { .screen-only { display: none } }
 
 /* Signing in */
+.sign-in button { width: 100%; justify-content: center }
 .sign-in { width: 100%; max-width: 24rem; margin-inline: auto }
 .signed-out { visibility: hidden }
 .sign-in-again { width: 26rem; border: 0; background: none; box-shadow: none }

@@ -1,6 +1,7 @@
 ul { margin: 0; padding: 0; list-style: none }
 li { margin: 0 }
 .legend { display: flex; flex-wrap: wrap; gap: 0.4rem 1.5rem; font-weight: 600 }
+.legend { margin-block: 1rem }
 .legend li { display: flex; align-items: center; gap: 0.5rem }
 .legend, .plot { print-color-adjust: exact }
 
@@ -14,7 +15,7 @@ li { margin: 0 }
 }
 
 .heading { align-items: end; padding-bottom: 0.3rem; break-after: avoid }
-.heading h3 { font-size: 1.15rem }
+.heading h3 { margin: 0; font-size: 1.15rem }
 .heading small { font-family: var(--font-sans); font-weight: normal }
 .question { font-size: 1.03rem }
 

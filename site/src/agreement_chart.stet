@@ -3,7 +3,7 @@ import ../../share/group { Group }
 import ../../share/outcome { fewest_voters_shown, Outcome, shown_groups }
 
 // The groups agreed on a question if their percentages are no further apart than this.
-const widest_agreement = 15
+const widest_agreement = 20
 
 data Mark { key group: Group, percent: Int }
 data Line { key rank: Int, text: Text, marks: List<Mark> }
@@ -33,7 +33,9 @@ pub view AgreementChart(outcome: Outcome) {
   <section>
     <hgroup>
       <h2>"Where we agreed, and where we differed"</h2>
-      <p>"How much of each group picked each of the ten. The wider the shaded band, the further apart the groups were."</p>
+      <p>
+        "How much of each group picked each of the ten. The wider the shaded band, the further apart the groups were."
+      </p>
     </hgroup>
     if @groups.size < 2 {
       <p class="empty">
@@ -85,7 +87,9 @@ view LineRow(line: Line) {
         <div class="lane group-{mark.group.name}">
           <span class="stem" style.width="{mark.percent}%"></span>
           <span class="mark"></span>
-          <span class="value"><span class="sr-only">"{mark.group.title}: "</span>"{mark.percent}%"</span>
+          <span class="value">
+            <span class="sr-only">"{mark.group.title}: "</span>"{mark.percent}%"
+          </span>
         </div>
       }
     </div>

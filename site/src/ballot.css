@@ -20,6 +20,7 @@
 .words small { color: var(--muted-foreground) }
 
 .tray { position: sticky; display: grid; gap: 0.6rem }
+.tray :is(h2, p) { margin: 0 }
 .tray p { font-size: 0.92rem }
 .tray li { flex-wrap: nowrap }
 .tray li p { overflow-wrap: anywhere }
@@ -37,7 +38,7 @@
 
 /* On a narrow screen, the tray is a short bar above the questions. */
 @media (max-width: 55.99rem) {
-  .tray { top: 0.5rem; z-index: 1; order: -1; gap: 0.15rem; padding: 0.6rem 1rem; box-shadow: 0 4px 16px #0002 }
+  .tray { top: 4.25rem; z-index: 1; order: -1; gap: 0.15rem; padding: 0.6rem 1rem; box-shadow: 0 4px 16px #0002 }
   .tray h2 { font-size: 1.1rem }
-  .roomy-only, .voter :global(.group-icon) { display: none }
+  .roomy-only { display: none }
 }

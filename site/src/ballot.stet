@@ -55,6 +55,10 @@ view Ballot(group: Group, saved: MyPicks, listed: List<Question>, closes_at: Mom
           "Which would you most like researchers to answer? There are {listed.size}, in a different order for each member. {closing_notice(closes_at)}"
         </p>
       </hgroup>
+      <div class="voter">
+        <GroupIcon group={group}/>
+        <span>"You count as {group.one}. Only you can see your picks."</span>
+      </div>
       <FilterBar filter={edit @filter} found={@shown.size}/>
       <ul class="question-cards" id="ballot">
         for question in @shown {
@@ -66,7 +70,7 @@ view Ballot(group: Group, saved: MyPicks, listed: List<Question>, closes_at: Mom
         }
       </ul>
     </div>
-    <PickTray group={group} picked={@picked}/>
+    <PickTray picked={@picked}/>
   </div>
 }
 
@@ -96,7 +100,7 @@ view Choice(question: Question, is_picked: Bool, has_room: Bool) {
 }
 
 // This stays in view as the ballot scrolls.
-view PickTray(group: Group, picked: List<Question>) {
+view PickTray(picked: List<Question>) {
   live is_saving = not Server.ballots.set_pick.pending.is_empty()
 
   <aside class="card tray" aria-label="Your picks">
@@ -112,7 +116,7 @@ view PickTray(group: Group, picked: List<Question>) {
       } else if picked.is_empty() {
         "Each pick is saved as you tick it."
       } else if picked.size < max_picks {
-        "Saved. You can change your picks until voting closes."
+        "Saved. You can change them until voting closes."
       } else {
         "Saved. To pick another, remove one first."
       }
@@ -131,9 +135,5 @@ view PickTray(group: Group, picked: List<Question>) {
         </li>
       }
     </ul>
-    <div class="voter">
-      <GroupIcon group={group}/>
-      <small>"You count as {group.one}. Only you can see your picks."</small>
-    </div>
   </aside>
 }

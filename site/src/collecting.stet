@@ -72,11 +72,12 @@ view SoFar(listed: List<Question>) {
 view SuggestionCard(suggestion: Suggestion) {
   live question = suggestion.question
   live text = @question.wording.text
+  live verb = if suggestion.status is :waiting { "Withdraw" } else { "Remove" }
   live decision = calls.deciding_on(@question)
   var is_editing = false
 
   fn withdraw() {
-    if await dialog.confirm("Withdraw this question?", detail: @text, accept: "Withdraw") {
+    if await dialog.confirm("{@verb} this question?", detail: @text, accept: @verb) {
       await Server.questions.withdraw(@decision.seen)
     }
   }
@@ -102,8 +103,8 @@ view SuggestionCard(suggestion: Suggestion) {
             </button>
           }
           if suggestion.status is not :accepted {
-            <button class="ghost small" aria-label="Withdraw {@text}" on.click={await withdraw()}>
-              "Withdraw"
+            <button class="ghost small" aria-label="{@verb} {@text}" on.click={await withdraw()}>
+              {@verb}
             </button>
           }
         </div>

@@ -1,4 +1,5 @@
-.round-header { display: grid; gap: 0.75rem }
+.round-header { display: grid; gap: 0.75rem; padding-bottom: 1rem }
+h1, p { margin: 0 }
 .steps { display: flex; gap: 0.5rem; margin: 0.75rem 0 0; padding: 0; list-style: none }
 
 .steps li {
