@@ -7,6 +7,9 @@ import ./question { Question }
 // their own and see the other's.
 pub const fewest_voters_shown = 3
 
+// The sum of the groups' support percentages, rounded for showing.
+pub type Score = Decimal(1)
+
 // How one question did. A group that isn't shown has 0 in `support`, and isn't in
 // `first_choice_of`.
 pub data Standing {
@@ -15,9 +18,8 @@ pub data Standing {
   support: Headcount,
   first_choice_of: List<Group>,
 
-  // The sum of the percentages, in tenths of a point. It's none if any group is withheld, since
-  // subtracting the others would give that group's figure.
-  score_tenths: Int?,
+  // This is none if any group is withheld, since subtracting the others would give its figure.
+  score: Score?,
 }
 
 // `standings` has the top ten, and then the other questions.

@@ -1,6 +1,6 @@
 // Turns a round's ballots into its outcome, leaving out whatever would show one person's picks.
 import ../share/group { Group, Headcount }
-import ../share/outcome { is_shown, Outcome, Standing, withheld_groups }
+import ../share/outcome { is_shown, Outcome, Score, Standing, withheld_groups }
 import ../share/question { Question }
 import ./ranking
 import ./state { Ballot }
@@ -14,7 +14,7 @@ pub fn count(questions: [Question], ballots: [Ballot]) -> Outcome {
       if 0 < size < 3 {
         standing.support.in_group(group) == 0
           and not standing.first_choice_of.has(group)
-          and standing.score_tenths is none
+          and standing.score is none
       }
     }
   }
@@ -61,14 +61,14 @@ fn describe(
     rank: top_ten.find(position).map(index => index + 1),
     support: support[position],
     first_choice_of: Group.all.filter(it => is_shown(it, voters) and leaders[Int(it)] == position),
-    score_tenths: if has_scores { score_tenths(support[position], voters) } else { none },
+    score: if has_scores { rounded_score(support[position], voters) } else { none },
   })
 
   Outcome { voters, standings }
 }
 
 // This rounds a half up.
-fn score_tenths(support: Headcount, voters: Headcount) -> Int {
+fn rounded_score(support: Headcount, voters: Headcount) -> Score {
   full = ranking.full_support(voters)
-  Int((ranking.score(support, voters) * 2_000 + full) / (2 * full))
+  Score.units(Int((ranking.score(support, voters) * 2_000 + full) / (2 * full)))
 }

@@ -25,7 +25,7 @@ test "a percentage is out of the group's voters, and not its picks or its member
   outcome = count(numbered(3), ballots)
   expect outcome.voters == Headcount { patients: 3 }
   expect order_of(outcome) == ["1", "0", "2"]
-  expect outcome.standings.map(it => it.score_tenths) == [some(667), some(333), some(333)]
+  expect outcome.standings.map(it => it.score else 0) == [66.7, 33.3, 33.3]
   expect outcome.standings.map(it => it.first_choice_of.size) == [1, 0, 0]
 }
 
@@ -37,7 +37,7 @@ test "a lone clinician has a full voice, though none of their figures are kept" 
     rank: 1,
     support: Headcount {},
     first_choice_of: [],
-    score_tenths: none,
+    score: none,
   }
 }
 

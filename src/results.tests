@@ -8,7 +8,7 @@ import ./voting { close_voting, open_voting, with_questions }
 import ../share/group { Group }
 
 // Runs a vote on 13 questions, closes it and returns its coordinator. These are the percentages,
-// worked out by hand. Q13 takes the tenth place from Q10, since it's the patients' first choice.
+// worked out by hand. Q13 takes the tenth place from Q9, since it's the patients' first choice.
 //
 //                   Q1  Q2  Q3  Q4  Q5  Q6  Q7  Q8  Q9 Q10 Q11 Q12 Q13
 //     5 patients    20  20   0  20  20   0  20   0  20   0   0   0  40
@@ -80,6 +80,24 @@ test "the chart draws each group's support, from the closest agreement to the wi
   })
 }
 
+test "the list, the table and the spreadsheet have every figure" with scenarios, test_tabs {
+  play(() => {
+    tab = closed_vote().open_tab("/results/1")
+    scores = ["150.0", "128.3", "86.7", "78.3", "58.3", "53.3", "50.0", "50.0", "45.0", "40.0"]
+    expect tab.texts(css(".score")) == scores.map(score => Text("Score {score}"))
+    expect tab.count(css("tbody tr")) == 13
+    expect tab.texts(css("tbody tr:nth-child(3) td"))
+      == ["Q4", "Treatment", "3", "20%", "0%", "67%", "86.7"]
+    expect tab.texts(css("tbody tr:nth-child(11) td"))
+      == ["Q9", "Treatment", "", "20%", "25%", "0%", "45.0"]
+
+    tab.click("Download as CSV")
+    lines = tab.downloads()[0].text().lines().map(line => Text(line))
+    expect lines.size == 14 and lines[0].contains("Caregivers who picked it (of 4)")
+    expect lines[2] == "2,Q2,Treatment,1,3,1,128.3" and lines[13] == ",Q12,Treatment,0,0,0,0.0"
+  })
+}
+
 test "a lone clinician's first choice is listed, but their figures are shown nowhere"
     with scenarios, test_tabs {
   play(() => {
@@ -94,6 +112,10 @@ test "a lone clinician's first choice is listed, but their figures are shown now
     expect tab.has_text(css(".alert"), "Fewer than 3 clinicians voted.")
     expect tab.texts(css(".first-choice")) == ["Patients' first choice", "Caregivers' first choice"]
     expect tab.count(css(".lane")) == 20 and tab.count(css(".lane.group-clinicians")) == 0
+    expect tab.count(css(".score")) == 0
+    expect tab.texts(css("tbody tr:nth-child(3) td")) == ["Q12", "Treatment", "3", "0%", "0%"]
+    tab.click("Download as CSV")
+    expect tab.downloads()[0].text().lines()[3] == "3,Q12,Treatment,0,0,,"
   })
 }
 

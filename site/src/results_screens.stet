@@ -4,6 +4,7 @@ import locale
 import ../../share/round { Round }
 import ../../src/results
 import ./agreement_chart { AgreementChart }
+import ./all_questions { AllQuestions }
 import ./layout { Empty, Layout }
 import ./top_ten { TopTen }
 import ./turnout { Turnout }
@@ -64,4 +65,5 @@ view ReportScreen(number: Int) at "/results/{number}" in Layout {
       <p class="lead">{@details.next_steps}</p>
     </section>
   }
+  <AllQuestions outcome={@report.outcome}/>
 }

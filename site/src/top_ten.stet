@@ -7,7 +7,12 @@ pub view TopTen(outcome: Outcome) {
   live withheld = withheld_groups(outcome.voters)
 
   <section>
-    <h2>"The questions we most want answered"</h2>
+    <hgroup>
+      <h2>"The questions we most want answered"</h2>
+      <p>
+        "Each group's first choice has a place. The rest go to the highest scores, where a score is the sum of the groups' support percentages."
+      </p>
+    </hgroup>
     if not @withheld.is_empty() {
       <p class="alert">
         "Fewer than {fewest_voters_shown} {group_names(@withheld)} voted. Their votes count in full, and their first choice has a place, but we leave out their figures so that nobody's picks are shown."
@@ -36,5 +41,8 @@ view Place(rank: Int, standing: Standing) {
         }
       </div>
     </div>
+    if standing.score is some(score) {
+      <p class="score"><small class="muted">"Score "</small>"{score}"</p>
+    }
   </li>
 }

@@ -1,0 +1,99 @@
+// Every question's figures, as a table and as a spreadsheet.
+import browser
+import csv
+import fields
+import icons { Icon }
+import extra/data_table
+import ../../share/group { Group }
+import ../../share/outcome { is_shown, Outcome, Score, shown_groups, withheld_groups }
+
+pub data Row {
+  id: Text,
+  rank: Int?,
+  question: Text,
+  topic: Text,
+  patients: Int?,
+  caregivers: Int?,
+  clinicians: Int?,
+  score: Score?,
+}
+
+pub Row is fields.Fields
+
+fn rows_of(outcome: Outcome) -> List<Row> {
+  outcome.standings.map(standing => Row {
+    id: standing.question.id,
+    rank: standing.rank,
+    question: standing.question.wording.text,
+    topic: standing.question.wording.topic.title,
+    patients: standing.percent(:patients, outcome.voters),
+    caregivers: standing.percent(:caregivers, outcome.voters),
+    clinicians: standing.percent(:clinicians, outcome.voters),
+    score: standing.score,
+  })
+}
+
+fn columns_for(outcome: Outcome) -> List<data_table.Column> {
+  var columns: List<data_table.Column> = [
+    data_table.column("question", "Question", cell_class: "wrap"),
+    data_table.column("topic", "Topic"),
+    data_table.column("rank", "Place"),
+  ]
+  for group in shown_groups(outcome.voters) {
+    columns.push(data_table.column(group.name, group.title))
+  }
+
+  if withheld_groups(outcome.voters).is_empty() {
+    columns.push(data_table.column("score", "Score"))
+  }
+
+  columns
+}
+
+pub view AllQuestions(outcome: Outcome) {
+  live rows = rows_of(outcome)
+  live columns = columns_for(outcome)
+  live table = data_table.table(@rows, row => row.id, @columns)
+
+  <section class="screen-only">
+    <header>
+      <hgroup>
+        <h2>"All {@rows.size} questions"</h2>
+        <p>"The percentages are rounded here. The places were decided by the exact ones."</p>
+      </hgroup>
+      <button on.click={Files.download(File([spreadsheet(outcome)], "research-questions.csv"))}>
+        <Icon name={icons.download}/>
+        "Download as CSV"
+      </button>
+    </header>
+    <data_table.Table table={@table} label="All questions">
+      view cell(row, field) {
+        text = @table.cell_text(row, field)
+        if Group.from_name(field) is none { {text} } else { "{text}%" }
+      }
+    </data_table.Table>
+    <data_table.Footer table={@table}/>
+  </section>
+}
+
+// This has counts in place of percentages, so that a researcher can check the sums. A figure that
+// isn't shown is left blank.
+fn spreadsheet(outcome: Outcome) -> Text {
+  var sheet = csv.Writer.for_people(',', [:general, :words, :words])
+  counted = Group.all.map(it => Text("{it.title} who picked it (of {outcome.voters.in_group(it)})"))
+  sheet.write_row([Text("Place"), "Question", "Topic"] + counted + [Text("Score")])
+  for standing in outcome.standings {
+    sheet.write_cell(if standing.rank is some(rank) { "{rank}" } else { "" })
+    sheet.write_cell(standing.question.wording.text)
+    sheet.write_cell(standing.question.wording.topic.title)
+    for group in Group.all {
+      picks = standing.support.in_group(group)
+      sheet.write_cell(if is_shown(group, outcome.voters) { "{picks}" } else { "" })
+    }
+
+    sheet.write_cell(if standing.score is some(score) { "{score}" } else { "" })
+    sheet.end_row()
+  }
+
+  "\u{feff}{sheet.take_text()}"  // Excel needs that mark to read accented letters.
+}
