@@ -12,12 +12,12 @@ pub type Paragraphs = Text where it.char_count() <= 2_000, "Keep this to 2,000 c
 // What a coordinator writes about a round. `next_steps` is shown with its result.
 pub data Details { title: Title, introduction: Paragraphs = "", next_steps: Paragraphs = "" }
 
-pub type Stage = collecting | voting(closes_at: Moment) | closed | published(at: Moment)
+pub type Stage = collecting | voting(closes_at: Moment) | closed | published(at: Moment) | canceled
 
 // Rounds are numbered from 1.
 pub data Round { key number: Int, details: Details, stage: Stage }
 
-pub fn Stage.is_finished(self) -> Bool { self is :published(_) }
+pub fn Stage.is_finished(self) -> Bool { self is :published(_) | :canceled }
 
 // A deadline counts from the moment that it passes, though the stage may change a little later.
 pub fn Stage.is_open_at(self, now: Moment) -> Bool {

@@ -27,6 +27,7 @@ export mutation publish(_: Staff, now: Now, edit db: State, seen: Seen<Round>) {
   number = seen.value.number
   saved = rounds.find(db, number)
   if saved.stage is :published(_) { return }
+  if saved.stage is :canceled { fail calls.invalid("This round was canceled.") }
   if saved.stage is not :closed {
     fail calls.invalid("A list can only be published once its voting has closed.")
   }

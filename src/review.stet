@@ -13,8 +13,7 @@ export query waiting(_: Staff, db: State, round: Int) -> List<Question> {
 export mutation add(_: Staff, edit db: State, edit tx: Tx, round: Int, wording: Wording) {
   questions.check_collecting(db, round)
   questions.check_not_listed(db, round, wording)
-  question = SavedQuestion { author_id: "", wording, status: :accepted }
-  db.questions.insert((round, tx.new_id()), question)
+  db.questions.insert((round, tx.new_id()), SavedQuestion.listed(wording))
 }
 
 export mutation reword(

@@ -1,20 +1,45 @@
-// Starting a round, and moving it from stage to stage.
-import calls { Edit }
-import server/backend { Staff, User }
+// Starting a round, describing it and canceling it.
+import calls { Edit, Seen }
+import server/backend { Staff, Tx, User }
 import ../share/round { Details, Round }
-import ./state { SavedRound, State }
+import ./state { SavedQuestion, SavedRound, State }
 
 export query latest(_: User, db: State) -> Round? { shown_latest(db) }
 
 // The same, for a screen that should refuse anyone but a coordinator.
 export query to_coordinate(_: Staff, db: State) -> Round? { shown_latest(db) }
 
-export mutation start(_: Staff, edit db: State, details: Details) {
+// With `keeps_questions`, the round begins with the last one's ballot, in the same order.
+export mutation start(
+  _: Staff,
+  edit db: State,
+  edit tx: Tx,
+  details: Details,
+  keeps_questions: Bool = false,
+) {
   if db.latest_round() is some(last) and not last.stage.is_finished() {
     fail calls.invalid("“{last.details.title}” is still under way, so a new round can't start.")
   }
 
-  db.rounds.insert(db.rounds.size() + 1, SavedRound { details })
+  number = db.rounds.size() + 1
+  db.rounds.insert(number, SavedRound { details })
+  if not keeps_questions { return }
+  for question in db.questions_with(number - 1, :accepted) {
+    db.questions.insert((number, tx.new_id()), SavedQuestion.listed(question.wording))
+  }
+}
+
+// This is the way out of a vote that was opened by mistake, or in which nobody took part.
+export mutation cancel(_: Staff, edit db: State, seen: Seen<Round>) {
+  number = seen.value.number
+  saved = find(db, number)
+  if saved.stage is :collecting {
+    fail calls.invalid("Voting hasn't opened, so you can still change anything about this round.")
+  }
+
+  if saved.stage.is_finished() { fail calls.invalid("This round is already over.") }
+  seen.check_unchanged(shown(number, saved))
+  db.rounds.put(number, SavedRound { ..saved, stage: :canceled })
 }
 
 export mutation describe(_: Staff, edit db: State, number: Int, change: Edit<Details>) -> Details {

@@ -3,6 +3,10 @@ import server/scenarios { TestClient, becomes_true }
 import ./account { joined, signed_in }
 import ./main { play }
 import ./people { invited }
+import ./ballots { question_id, voter }
+import ./questions
+import ./results { publish_list }
+import ./voting { close_voting, open_voting, with_questions }
 
 // Starts round 1, and returns the admin, who coordinates it.
 pub fn started() -> TestClient {
@@ -47,5 +51,73 @@ test "a member can't start a round, change it or open the coordinator's screen"
     renaming = Server.rounds.describe(1, Edit.of(latest_round(started()).details, mine))
     expect ann.send(renaming) fails e and e.kind is :forbidden
     expect not ann.open_tab("/coordinate").is_visible("Save changes")
+  })
+}
+
+test "a vote that was opened by mistake is canceled, and its questions are used again"
+    with scenarios, test_tabs {
+  play(() => {
+    coordinator = with_questions(3)
+    open_voting(coordinator)
+    (desk, ann) = (coordinator.open_tab("/coordinate"), voter("ann", :patients, [1]))
+    desk.click("Cancel this round")
+    desk.click("Yes, cancel the round")
+    expect ann.open_tab("/").is_visible("“Priorities” was canceled.")
+    expect ann.send(Server.ballots.set_pick(question_id(ann, 2), 1, true)) fails e
+      and e.message == "This round was canceled."
+    expect publish_list(coordinator) fails e and e.message == "This round was canceled."
+
+    desk.type("Title", "Second try")
+    desk.click("Begin with the last round's questions")
+    desk.click("Start collecting questions")
+    expect desk.texts(css("#accepted .question")) == ["Q1", "Q2", "Q3"]
+  })
+}
+
+test "a round can't be canceled by a member, before voting opens or once it's published"
+    with scenarios {
+  play(() => {
+    coordinator = with_questions(2)
+    expect cancel_round(coordinator) fails e and e.message.starts_with("Voting hasn't opened")
+    open_voting(coordinator)
+    expect cancel_round(voter("ann", :patients, [1])) fails e and e.kind is :forbidden
+    close_voting(coordinator)
+    publish_list(coordinator)
+    expect cancel_round(coordinator) fails e and e.message == "This round is already over."
+  })
+}
+
+fn cancel_round(client: TestClient) {
+  client.send(Server.rounds.cancel(Seen.of(latest_round(client))))
+}
+
+test "a second round starts afresh, and the first one's list stays as it was"
+    with scenarios, test_tabs {
+  play(() => {
+    coordinator = with_questions(2)
+    open_voting(coordinator)
+    ann = voter("ann", :caregivers, [2])
+    close_voting(coordinator)
+    publish_list(coordinator)
+    first = ann.send(Server.results.report(1))
+
+    desk = coordinator.open_tab("/coordinate")
+    desk.click("Start another round")
+    desk.type("Title", "Again")
+    desk.click("Begin with the last round's questions")
+    desk.click("Start collecting questions")
+    ann.send(Server.ballots.choose_group(2, :patients))
+    ballot = ann.send(Server.questions.accepted(2))
+    coordinator.send(Server.voting.open(2, Seen.of(ballot), Clock.now() + 1h))
+    expect ann.send(Server.ballots.turnout(2)).total() == 0
+    expect ann.send(Server.ballots.set_pick(question_id(ann, 1), 2, true)) fails e
+      and e.message == "That question isn't on the ballot."
+    ann.send(Server.ballots.set_pick(ballot[0].id, 2, true))
+    close_voting(coordinator)
+
+    second = coordinator.send(Server.results.report(2)).outcome
+    expect second.voters.patients == 1 and second.voters.total() == 1
+    expect second.standings.map(it => copy it.question) == ballot
+    expect ann.send(Server.results.report(1)) == first
   })
 }

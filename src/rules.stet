@@ -38,6 +38,7 @@ pub fn stages_go_forward(before: State, after: State) -> Bool {
       (some(:collecting), some(:voting(_))) => true
       (some(:voting(_)), some(:voting(_) | :closed)) => true
       (some(:closed), some(:published(_))) => true
+      (some(:voting(_) | :closed), some(:canceled)) => true
       (old_stage, new_stage) => old_stage == new_stage
     }
   })

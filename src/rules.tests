@@ -93,6 +93,8 @@ test "a round never skips a stage or goes back" {
     (Stage.closed, voting),
     (voting, published),
     (published, Stage.closed),
+    (published, Stage.canceled),
+    (Stage.canceled, voting),
   )
   expect broken_rule(from, "cora", db => db.rounds.put(1, round_at(to))) == rule
   expect broken_rule(from, "cora", db => db.rounds.remove(1)) == rule

@@ -27,9 +27,13 @@ pub RoundIndexes is store.Indexes<Int, SavedRound> {
 
 pub const erased_text: QuestionText = "This was erased, since it had personal details."
 
-// `author_id` is "" for a question that a coordinator added.
 pub data SavedQuestion { author_id: Text, wording: Wording, status: Status = :waiting }
   where status != :declined(:personal) or wording.text == erased_text
+
+// One that a coordinator puts straight on the ballot has no author.
+pub fn SavedQuestion.listed(wording: Wording) -> SavedQuestion {
+  SavedQuestion { author_id: "", wording, status: :accepted }
+}
 
 // This leaves out the author, whom nobody is told.
 pub fn SavedQuestion.shown(self, round: Int, id: Str) -> Question {

@@ -73,6 +73,7 @@ fn close(edit db: State, number: Int, saved: SavedRound) {
 
 pub fn check_open(round: SavedRound, now: Moment) {
   if round.stage is :collecting { fail calls.invalid("Voting hasn't opened yet.") }
+  if round.stage is :canceled { fail calls.invalid("This round was canceled.") }
   if not round.stage.is_open_at(now) { fail calls.invalid("Voting has closed.") }
 }
 

@@ -12,7 +12,7 @@ view HomeScreen() at "/" in Layout {
   live latest = await Server.rounds.latest()
   live me = await Server.account.me()
 
-  if @latest is some(round) {
+  if @latest is some(round) and round.stage is not :canceled {
     <RoundHeader round={round}/>
     match round.stage {
       :collecting => {
@@ -27,10 +27,12 @@ view HomeScreen() at "/" in Layout {
         <p>"The top ten is out. Thank you to everyone who took part."</p>
         <ListLink round={round}/>
       }
+      :canceled => {}
     }
   } else {
     <h1>"Our ten research questions"</h1>
     <Empty title="No round is under way">
+      if @latest is some(canceled) { <p>"“{canceled.details.title}” was canceled."</p> }
       <p>"Once a coordinator starts one, you can suggest questions here, and then vote on them."</p>
       if @me?.is_coordinator == true {
         <a class="button primary" href="/coordinate">"Start a round"</a>

@@ -5,11 +5,16 @@ import ../../share/round { Details, Round }
 import ../../src/rounds
 import ./layout { Field, TextBox }
 
-pub view NewRoundForm() {
+pub view NewRoundForm(is_first: Bool) {
   var draft = Draft<Details>.blank()
 
-  <form class="card" edits={edit @draft} key={1} on.submit={await Server.rounds.start(form)}>
+  <form edits={edit @draft} key={1} on.submit={await Server.rounds.start(form)}>
     <DetailsFields draft={edit @draft}/>
+    if not is_first {
+      <label>
+        <input type="checkbox" name="keeps_questions"/>"Begin with the last round's questions"
+      </label>
+    }
     <footer><button class="primary">"Start collecting questions"</button></footer>
   </form>
 }

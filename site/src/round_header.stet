@@ -9,6 +9,7 @@ table steps_done(stage: Stage) -> Int {
   :voting(_)    => 1
   :closed       => 2
   :published(_) => 3
+  :canceled     => 0
 }
 
 pub view RoundHeader(round: Round) {
