@@ -131,6 +131,20 @@ test "with only one group to show, there's no chart" with scenarios, test_tabs {
   })
 }
 
+test "a visitor can read how it works, and sees that nothing is published yet"
+    with scenarios, test_tabs {
+  play(() => {
+    tab = open_tab("/")
+    tab.click("How it works")
+    expect tab.texts(css(".share > strong")) == ["30%", "50%", "75%"]
+    expect tab.texts(css("nav [aria-current]")) == ["How it works"]
+    tab.click("Results")
+    expect tab.is_visible("Nothing is published yet")
+    tab.click("Take part")
+    expect tab.is_visible("Sign in to take part")
+  })
+}
+
 test "nobody sees a result while voting is open, and only coordinators before it's published"
     with scenarios {
   play(() => {

@@ -5,6 +5,7 @@ import ./layout { Layout }
 import ./account_screen
 import ./coordinate_screen
 import ./home_screen
+import ./how_screen
 import ./people_screen
 import ./reset_screens
 import ./results_screens

@@ -31,28 +31,15 @@ pub view Layout(children: view()) {
 pub view FormLayout(children: view()) in Layout { <div class="stack form-screen">children()</div> }
 
 view TopBar(me: Me?) {
-  live section = router.segments().first() else ""
-
   <header>
     <a class="brand" href="/"><span class="logo" aria-hidden="true">"10"</span>"Our Ten"</a>
     <nav>
-      <a href="/" aria-current={if @section == "" { "page" }}>
-        <Icon name={icons.vote}/>
-        "Take part"
-      </a>
-      <a href="/results" aria-current={if @section == "results" { "page" }}>
-        <Icon name={icons.list_ordered}/>
-        "Results"
-      </a>
+      <NavLink to="/"><Icon name={icons.vote}/>"Take part"</NavLink>
+      <NavLink to="/results"><Icon name={icons.list_ordered}/>"Results"</NavLink>
+      <NavLink to="/how-it-works"><Icon name={icons.scale}/>"How it works"</NavLink>
       if me?.is_coordinator == true {
-        <a href="/coordinate" aria-current={if @section == "coordinate" { "page" }}>
-          <Icon name={icons.clipboard_check}/>
-          "Coordinate"
-        </a>
-        <a href="/people" aria-current={if @section == "people" { "page" }}>
-          <Icon name={icons.users}/>
-          "People"
-        </a>
+        <NavLink to="/coordinate"><Icon name={icons.clipboard_check}/>"Coordinate"</NavLink>
+        <NavLink to="/people"><Icon name={icons.users}/>"People"</NavLink>
       }
     </nav>
     if me is some(member) {
@@ -63,6 +50,14 @@ view TopBar(me: Me?) {
       </div>
     }
   </header>
+}
+
+view NavLink(to: Href, children: view()) {
+  live is_current = "{to}" == "/{router.segments().first() else ""}"
+
+  <a href={to} aria-current={if @is_current { "page" }}>
+    children()
+  </a>
 }
 
 // An input and its label. If what's typed is refused, Stet puts the reason after the label, inside

@@ -1,0 +1,84 @@
+// Explains the method and what's kept, to members and to anyone who reads a published list.
+import ../../share/group { Group }
+import ./group_icon { GroupIcon }
+import ./layout { Layout }
+
+view HowScreen() at "/how-it-works" in Layout {
+  <title>"How it works"</title>
+  <h1>"How it works"</h1>
+  <p class="lead">
+    "In a simple count, the largest group would choose the whole list. Here, patients, caregivers and clinicians have an equal voice, however many of each take part."
+  </p>
+  <Example/>
+  <div class="columns">
+    <Method/>
+    <Privacy/>
+  </div>
+}
+
+// How many picked an imagined question, and how many voted.
+table example_votes(group: Group) -> (Int, Int) {
+  :patients   => (30, 100)
+  :caregivers => (10, 20)
+  :clinicians => (3, 4)
+}
+
+view Example() {
+  <figure class="card">
+    <figcaption><strong>"Say that one question gets these picks"</strong></figcaption>
+    for group in Group.all key group {
+      (picks, voters) = example_votes(group)
+      percent = picks * 100 / voters
+      <div class="share group-{group.name}">
+        <GroupIcon group={group}/>
+        <div>
+          "{picks} of {voters} {group.name}"
+          <div class="track"><div style.width="{percent}%"></div></div>
+        </div>
+        <strong>"{percent}%"</strong>
+      </div>
+    }
+    <p>
+      "Its score is 30 + 50 + 75, which is "
+      <strong>"155"</strong>
+      ". No group can add more than 100."
+    </p>
+  </figure>
+}
+
+view Method() {
+  <section>
+    <h2>"Choosing the ten"</h2>
+    <ol>
+      <li>"Members suggest questions, and a coordinator puts them on the ballot."</li>
+      <li>"Each member takes part in one group, and picks up to five questions."</li>
+      <li>
+        "A question's support in a group is the percentage of that group's voters who picked it. Its score is the sum of those percentages."
+      </li>
+      <li>
+        "Each group that voted gets a place for its first choice, whatever the others thought of it."
+      </li>
+      <li>"The other places go to the highest scores. In any tie, the older question wins."</li>
+    </ol>
+  </section>
+}
+
+view Privacy() {
+  <section>
+    <h2>"Your privacy"</h2>
+    <ul>
+      <li>
+        "We keep your name, your email address, your suggestions, your group and your picks. We never ask for medical details."
+      </li>
+      <li>
+        "The app never shows your group, your picks or which questions are yours to anyone else, not even a coordinator."
+      </li>
+      <li>
+        "If fewer than three people in a group vote, their votes count in full, but we leave out their figures. A careful reader might still guess some of their picks from the list."
+      </li>
+      <li>
+        "Whoever runs the server can read its files, so this isn't a secret ballot from them."
+      </li>
+    </ul>
+  </section>
+}
