@@ -1,6 +1,7 @@
 import tasks
 import test_tabs { css, open_tab }
 import server/scenarios { TestClient, anonymous, kill, start, wait }
+import ./account { signed_in }
 import ./ballots { question_id, voter }
 import ./main { play }
 import ./rounds { latest_round }
@@ -58,6 +59,9 @@ test "a coordinator previews the list and publishes it, and a visitor reads it"
     }
 
     expect visitor.is_visible("We're taking it to the funders.")
+
+    home = signed_in("patients0").open_tab("/")
+    expect home.texts(css(".top-ten .question")) == visitor.texts(css(".top-ten .question"))
   })
 }
 

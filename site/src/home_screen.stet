@@ -1,12 +1,13 @@
 // A member's first screen, which shows whatever the round needs from them now.
 import ../../src/account
+import ../../src/results
 import ../../src/rounds
 import ./ballot { Voting }
 import ./collecting { Collecting }
 import ./group_chooser { GroupChooser }
 import ./layout { Empty, Layout }
-import ./results_screens { ListLink }
 import ./round_header { RoundHeader }
+import ./top_ten { TopTen }
 
 view HomeScreen() at "/" in Layout {
   live latest = await Server.rounds.latest()
@@ -23,10 +24,7 @@ view HomeScreen() at "/" in Layout {
       :closed => <Empty title="Voting has closed">
         <p>"Thank you for taking part. The top ten will be here as soon as it's published."</p>
       </Empty>
-      :published(_) => {
-        <p>"The top ten is out. Thank you to everyone who took part."</p>
-        <ListLink round={round}/>
-      }
+      :published(_) => <Published round={round.number}/>
       :canceled => {}
     }
   } else {
@@ -39,4 +37,17 @@ view HomeScreen() at "/" in Layout {
       }
     </Empty>
   }
+}
+
+view Published(round: Int) {
+  live report = Server.results.report(round)
+
+  <div class="card next-step">
+    <div>
+      <h2>"Our top ten is out"</h2>
+      <p class="muted">"Thank you to everyone who took part. Anyone can read it, so pass it on."</p>
+    </div>
+    <a class="button primary" href="/results/{round}">"See the chart and every figure"</a>
+  </div>
+  if @report is some(found) { <TopTen outcome={found.outcome}/> }
 }
