@@ -7,6 +7,12 @@ import ./state { Ballot }
 
 // `questions` has the oldest first.
 pub fn count(questions: [Question], ballots: [Ballot]) -> Outcome {
+  // The outcome begins with the top ten, chosen from every ballot, withheld or not.
+  spec every_pick = questions.map(question => count_support(ballots, question.id))
+  spec chosen = ranking.top_ten(every_pick, count_voters(ballots))
+  claim result.standings.size >= chosen.size
+  claim every i in 0..chosen.size { result.standings[i].question == questions[chosen[i]] }
+
   // Nothing is said about what a group of one or two picked.
   claim every group: Group {
     spec size = ballots.count(ballot => ballot.group == group and ballot.picks.size > 0)

@@ -72,7 +72,7 @@ pub fn first_choice(group: Group, support: [Headcount], voters: Headcount) -> In
 
 // Returns the questions on the list, with the highest score first.
 pub fn top_ten(support: [Headcount], voters: Headcount) -> List<Int> {
-  claim result.size == min(list_size, support.size)
+  claim result.size == min(10, support.size)
   claim every question in result { 0 <= question < support.size }
 
   // Each participating group's leading question has a place.
