@@ -98,3 +98,10 @@ test "the outcome matches the model" (drawn: [Vote?; 16]) {
     }
   }
 }
+
+test "a large community's vote is counted" {
+  ballots = List.filled_by(5_000, i => cast(Group.all[i % 3], [299, i % 100, 100 + i % 150]))
+  outcome = count(numbered(300), ballots)
+  expect outcome.voters.total() == 5_000 and outcome.standings.size == 300
+  expect outcome.standings[0].question.id == "299" and outcome.standings[0].score == 300.0
+}
