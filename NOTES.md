@@ -35,3 +35,19 @@ The top ten:
 - Only a coordinator can run a round, though voting closes by itself at its deadline.
 - A round never goes back a stage, so voting can't be reopened.
 - The result is saved when voting closes, and nobody can change it. Only coordinators see it until it's published.
+
+## Other rules that a user would notice
+- One round runs at a time. A member chooses a group afresh in each, and someone who arrives after voting opens can choose once.
+- A question has up to 240 characters and one of five topics. Its age counts from when it was suggested, even if it's reworded.
+- A member can have ten suggestions waiting. They can reword one until it's answered, and remove any that isn't on the ballot, until voting opens.
+- A coordinator can reword or decline a question until voting opens, and gives one of four reasons for declining. Declining is final, though the question can be suggested again.
+- The same words can't be on the ballot twice, whatever their capitals.
+- Voting can't open until every suggestion has been answered and the ballot has at least two questions.
+- A vote has a deadline within a year, at the end of a day in the coordinator's time zone. Until it passes, a coordinator can move it, or close early if anyone has voted.
+- Each pick is saved as it's ticked. Each member gets the ballot in a different order.
+- A disabled member's picks still count, so that a coordinator can't change the result by disabling people.
+- A round in which nobody voted can't be published. A round can be canceled from when voting opens until it's published, and the next can begin with the same questions.
+- The top ten is shown in order of score, so a first choice may be anywhere in it.
+- The chart says that the groups agreed on a question if their rounded percentages are within 20 points.
+- A published list stays public. A coordinator can still edit its title and the words around it.
+- The app sends no mail about a round, so the association tells its members when to vote.
