@@ -123,6 +123,19 @@ test "a lone clinician's first choice is listed, but their figures are shown now
   })
 }
 
+test "groups that are exactly 20 points apart agreed" with scenarios, test_tabs {
+  play(() => {
+    coordinator = with_questions(2)
+    open_voting(coordinator)
+    cast(:patients, [[1, 2], [1, 2], [1, 2], [1], [2]])
+    cast(:caregivers, [[1, 2], [1], [1]])
+    close_voting(coordinator)
+    tab = coordinator.open_tab("/results/1")
+    expect tab.texts(css("#agreed .gap")) == ["20 points apart"]
+    expect tab.texts(css("#differed .gap")) == ["47 points apart"]
+  })
+}
+
 test "with only one group to show, there's no chart" with scenarios, test_tabs {
   play(() => {
     coordinator = with_questions(2)
