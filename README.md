@@ -23,7 +23,7 @@ About every change to the saved data, whichever call or job makes it (src/rules.
 
 Those say what can't be saved. That the calls which should work do work is only tested. The proofs take Stet's store on trust.
 
-The compiler checks that only three functions can open a saved ballot: the one that gives members their own, the final count and the rules. It's proved that the count runs only on a closed round, and that the function which hands out an outcome gives an unpublished one only to a coordinator. The limit of five picks is checked whenever a ballot is made.
+The compiler checks that only three functions can open a saved ballot: the one that gives members their own, the final count and the rules. An index also records each voter's group, for the turnout, and it's only tested that no reply shows who is in it. It's proved that the count runs only on a closed round, and that the function which hands out an outcome gives an unpublished one only to a coordinator. The limit of five picks is checked whenever a ballot is made.
 
 ## What's only tested
 - That the count is given the right round's ballots, and its questions oldest first.

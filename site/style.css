@@ -44,6 +44,8 @@ main section { border-top-color: var(--border) }
 
 .question { margin: 0; font-family: var(--font-heading); font-size: 1.12rem; line-height: 1.35; overflow-wrap: anywhere }
 
+dialog .question { margin-bottom: 1.25rem }
+
 /* A list in which each question has a card, with what's said about it and its buttons below. */
 .question-cards { display: grid; gap: 0.75rem; margin: 0; padding: 0; list-style: none }
 .question-cards > li { display: grid; gap: 0.5rem; margin: 0 }

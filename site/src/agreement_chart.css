@@ -29,7 +29,7 @@ li { margin: 0 }
   background: linear-gradient(to right, var(--border) 1px, transparent 1px) 0 0 / 25% 100%;
 }
 
-.band { position: absolute; inset-block: 0; background: color-mix(in srgb, var(--primary) 14%, transparent) }
+.band { position: absolute; inset-block: 0; background: color-mix(in srgb, var(--primary-text) 17%, transparent) }
 .lane { position: relative; display: flex; align-items: center; height: 1.3rem }
 .stem { flex: none; height: 2px; background: var(--group); opacity: 0.45 }
 .lane .mark { margin-inline: -0.4rem 0.35rem }

@@ -51,7 +51,7 @@ view ReportScreen(number: Int) at "/results/{number}" in Layout {
       <p class="eyebrow">{status_of(@report.round)}</p>
       <h1>{@details.title}</h1>
     </hgroup>
-    <button class="screen-only" on.click={Window.print()}>
+    <button class="screen-only wide-only" on.click={Window.print()}>
       <Icon name={icons.printer}/>"Print"
     </button>
   </header>
