@@ -123,6 +123,38 @@ test "a lone clinician's first choice is listed, but their figures are shown now
   })
 }
 
+// Runs a vote on 12 questions, in which only the clinicians' ballots vary, and closes it.
+fn vote_with_clinicians(ballots: [List<Int>]) -> TestClient {
+  coordinator = with_questions(12)
+  open_voting(coordinator)
+  cast(:patients, [[1], [1, 2], [3], [4]])
+  cast(:caregivers, [[5], [5, 6], [7], [2]])
+  cast(:clinicians, ballots)
+  close_voting(coordinator)
+  coordinator
+}
+
+fn named(numbers: [Int]) -> List<Text> { numbers.map(number => Text("Q{number}")) }
+
+test "with one or two clinicians, the ten are oldest first and unnumbered"
+    with scenarios, test_tabs {
+  ballots: List<List<Int>> = each([[3, 6, 9]], [[4, 7, 8]], [[3, 6, 9], [4]])
+  play(() => {
+    coordinator = vote_with_clinicians(ballots)
+    preview = coordinator.open_tab("/results/1")
+    publish_list(coordinator)
+    visitor = open_tab("/results/1", browser: "library")
+    home = signed_in("patients0").open_tab("/")
+    for tab in [preview, visitor, home] {
+      expect tab.texts(css(".top-ten .question")) == named([1, 2, 3, 4, 5, 6, 7, 8, 9, 10])
+      expect tab.count(css(".rank")) == 0 and tab.count(css("ol.top-ten")) == 0
+      expect tab.count(css(".first-choice")) == 2
+      expect tab.has_text(css(".top-ten > li:nth-child(1)"), "Patients' first choice")
+      expect tab.has_text(css(".top-ten > li:nth-child(5)"), "Caregivers' first choice")
+    }
+  })
+}
+
 test "groups that are exactly 20 points apart agreed" with scenarios, test_tabs {
   play(() => {
     coordinator = with_questions(2)
