@@ -1,13 +1,14 @@
 import server/access_test { Customer }
-import server/scenarios { TestClient, anonymous }
+import server/scenarios { Reply, TestClient, anonymous }
 import server/two_worlds
 import ./account { joined, signed_in }
 import ./ballots { question_id, voter }
 import ./main { play }
 import ./people { invited }
 import ./questions { asking }
+import ./results { publish_list }
 import ./rounds { started }
-import ./voting { open_voting, with_questions }
+import ./voting { close_voting, open_voting, with_questions }
 
 // What the whole community is meant to share.
 const shared: List<access_test.Exception> = [
@@ -79,6 +80,34 @@ test "while voting is open, not even an admin can tell what a member has picked"
       () => ann.post_call(Server.ballots.set_pick(question_id(ann, 2), 1, true)),
     )
   })
+}
+
+// Both ballots give the same ten. They differ in size too.
+test "after the vote, not even an admin can tell what a lone clinician picked" with scenarios {
+  set_time_limit(5m)
+  is_published = each(false, true)
+  two_worlds.run(play, worlds => {
+    admin = with_questions(11)
+    open_voting(admin)
+    (ann, bo) = (voter("ann", :clinicians, []), voter("bo", :patients, [2]))
+    for name in ["cy", "di"] { _ = voter(name, :patients, [1, 2]) }
+    _ = worlds.secretly_either(
+      owner: ann,
+      outsiders: [admin, bo, anonymous()],
+      () => pick_and_look(ann, [3, 6, 9]),
+      () => pick_and_look(ann, [4, 7]),
+    )
+    close_voting(admin)
+    if is_published { publish_list(admin) }
+  })
+}
+
+fn pick_and_look(member: TestClient, numbers: [Int]) -> Reply {
+  for number in numbers {
+    member.send(Server.ballots.set_pick(question_id(member, number), 1, true))
+  }
+
+  member.post_call(Server.ballots.my_picks(1))
 }
 
 test "other members can't tell what a waiting suggestion says" with scenarios {

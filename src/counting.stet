@@ -31,6 +31,27 @@ pub fn count(questions: [Question], ballots: [Ballot]) -> Outcome {
   describe(questions, top_ten, support.map(picks => without_withheld(picks, voters)), voters)
 }
 
+// What a group of one or two picked affects nothing in the outcome but which ten are listed.
+pub proof fn small_groups_stay_secret(questions: [Question], ballots: [Ballot], others: [Ballot]) {
+  require count_voters(ballots) == count_voters(others)
+  require every group: Group {
+    0 < count_voters(ballots).in_group(group) < 3 or every question in questions {
+      count_support(ballots, question.id).in_group(group)
+        == count_support(others, question.id).in_group(group)
+    }
+  }
+
+  require every position: Int {
+    chosen_from(questions, ballots).has(position) == chosen_from(questions, others).has(position)
+  }
+
+  claim identical(count(questions, ballots), count(questions, others))
+}
+
+spec fn chosen_from(questions: [Question], ballots: [Ballot]) -> List<Int> {
+  ranking.top_ten(questions.map(it => count_support(ballots, it.id)), count_voters(ballots))
+}
+
 fn count_voters(ballots: [Ballot]) -> Headcount {
   claim every group: Group {
     result.in_group(group) == ballots.count(it => it.group == group and it.picks.size > 0)

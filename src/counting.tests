@@ -83,9 +83,13 @@ fn model_top_ten(votes: [Vote]) -> List<Int> {
   chosen.sorted().sorted_by(it => -model_sum(votes, it))
 }
 
+fn outcome_of(votes: [Vote]) -> Outcome {
+  count(numbered(14), votes.map(vote => cast(vote.group, vote.picks.map(it => Int(it)))))
+}
+
 test "the outcome matches the model" (drawn: [Vote?; 16]) {
   votes = drawn.filter_map(vote => vote)
-  outcome = count(numbered(14), votes.map(vote => cast(vote.group, vote.picks.map(it => Int(it)))))
+  outcome = outcome_of(votes)
   expect order_of(outcome)[..10] == model_top_ten(votes).map(it => Text("{it}"))
   expect Set.of(order_of(outcome)).size == 14
   for i, standing in outcome.standings {
@@ -96,6 +100,21 @@ test "the outcome matches the model" (drawn: [Vote?; 16]) {
       expected = if size < 3 { 0 } else { model_share(votes, group, question) * size / parts }
       expect standing.support.in_group(group) == expected
     }
+  }
+}
+
+// Each voter comes with other picks, which they make instead if their group has one or two voters.
+test "a small group's picks change nothing but which ten are listed" (
+  drawn: [(Vote, [Position; 3])?; 9],
+) {
+  pairs = drawn.filter_map(pair => pair)
+  votes = pairs.map(((vote, _)) => vote)
+  changed = pairs.map(((vote, picks)) => {
+    if votes.count(it => it.group == vote.group) < 3 { Vote { ..vote, picks } } else { vote }
+  })
+
+  if model_top_ten(votes).sorted() == model_top_ten(changed).sorted() {
+    expect outcome_of(votes) == outcome_of(changed)
   }
 }
 
