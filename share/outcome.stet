@@ -10,11 +10,18 @@ pub const fewest_voters_shown = 3
 // The sum of the groups' support percentages, rounded for showing.
 pub type Score = Decimal(1)
 
+// A question in the top ten is `ranked` or `listed`, as `is_ranked` says.
+pub type Place = ranked(Int) | listed | missed
+
+pub fn Place.rank(self) -> Int? {
+  if self is :ranked(rank) { rank } else { none }
+}
+
 // How one question did. A group that isn't shown has 0 in `support`, and isn't in
 // `first_choice_of`.
 pub data Standing {
   question: Question,
-  rank: Int?,  // This is none outside the top ten.
+  place: Place,
   support: Headcount,
   first_choice_of: List<Group>,
 
@@ -22,10 +29,13 @@ pub data Standing {
   score: Score?,
 }
 
-// `standings` has the top ten, and then the other questions.
+// `standings` has the top ten, and then the other questions. If the ten aren't ranked, the oldest
+// is first.
 pub data Outcome { voters: Headcount, standings: List<Standing> }
 
 pub Outcome is Json
+
+pub fn Outcome.top_ten(self) -> List<Standing> { @standings.filter(it => it.place is not :missed) }
 
 pub fn is_shown(group: Group, voters: Headcount) -> Bool {
   voters.in_group(group) >= fewest_voters_shown
@@ -35,6 +45,9 @@ pub fn is_shown(group: Group, voters: Headcount) -> Bool {
 pub fn withheld_groups(voters: Headcount) -> List<Group> {
   Group.all.filter(group => voters.in_group(group) > 0 and not is_shown(group, voters))
 }
+
+// Each pick in a group of one or two is worth so much that the order of the ten would show it.
+pub fn is_ranked(voters: Headcount) -> Bool { withheld_groups(voters).is_empty() }
 
 // The groups that have figures.
 pub fn shown_groups(voters: Headcount) -> List<Group> {

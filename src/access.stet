@@ -40,7 +40,7 @@ pub fn outcome(db: State, user: User?, round: Int) -> Outcome? {
 
   may_preview = user is some(member) and is_coordinator(member)
   if may_preview or db.stage_of(round) is some(:published(_)) {
-    db.outcomes.get(round)
+    db.outcomes.get(round)?.outcome
   } else {
     none
   }

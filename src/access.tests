@@ -94,15 +94,16 @@ test "after the vote, not even an admin can tell what a lone clinician picked" w
     _ = worlds.secretly_either(
       owner: ann,
       outsiders: [admin, bo, anonymous()],
-      () => pick_and_look(ann, [3, 6, 9]),
-      () => pick_and_look(ann, [4, 7]),
+      () => pick_all(ann, [3, 6, 9]),
+      () => pick_all(ann, [4, 7]),
     )
+    _ = ann.post_call(Server.ballots.my_picks(1))  // She can't read them once voting has closed.
     close_voting(admin)
     if is_published { publish_list(admin) }
   })
 }
 
-fn pick_and_look(member: TestClient, numbers: [Int]) -> Reply {
+fn pick_all(member: TestClient, numbers: [Int]) -> Reply {
   for number in numbers {
     member.send(Server.ballots.set_pick(question_id(member, number), 1, true))
   }

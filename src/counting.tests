@@ -32,9 +32,9 @@ test "a percentage is out of the group's voters, and not its picks or its member
 test "a lone clinician has a full voice, though none of their figures are kept" {
   patients = [cast(:patients, [0, 1]), cast(:patients, [1]), cast(:patients, [2])]
   outcome = count(numbered(12), patients + [cast(:clinicians, [11])])
-  expect outcome.standings[0] == Standing {
+  expect outcome.standings[9] == Standing {
     question: numbered(12)[11],
-    rank: 1,
+    place: :listed,
     support: Headcount {},
     first_choice_of: [],
     score: none,
@@ -68,6 +68,10 @@ fn model_sum(votes: [Vote], question: Int) -> Int {
   Group.all.sum(group => model_share(votes, group, question))
 }
 
+fn model_is_numbered(votes: [Vote]) -> Bool {
+  Group.all.all(group => votes.count(vote => vote.group == group) is not 1 | 2)
+}
+
 fn model_top_ten(votes: [Vote]) -> List<Int> {
   everything = List.filled_by(14, i => Int(i))
   var chosen = List<Int>()
@@ -80,6 +84,7 @@ fn model_top_ten(votes: [Vote]) -> List<Int> {
     if chosen.size < 10 and not chosen.has(question) { chosen.push(question) }
   }
 
+  if not model_is_numbered(votes) { return chosen.sorted() }
   chosen.sorted().sorted_by(it => -model_sum(votes, it))
 }
 
@@ -93,7 +98,8 @@ test "the outcome matches the model" (drawn: [Vote?; 16]) {
   expect order_of(outcome)[..10] == model_top_ten(votes).map(it => Text("{it}"))
   expect Set.of(order_of(outcome)).size == 14
   for i, standing in outcome.standings {
-    expect standing.rank == if i < 10 { some(i + 1) } else { none }
+    place: Place = if model_is_numbered(votes) { :ranked(i + 1) } else { :listed }
+    expect standing.place == if i < 10 { place } else { :missed }
     question = standing.question.id.to_int() else panic("an id is a number")
     for group in Group.all {
       size = votes.count(vote => vote.group == group)

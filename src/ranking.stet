@@ -90,8 +90,9 @@ pub fn top_ten(support: [Headcount], voters: Headcount) -> List<Int> {
       }
   }
 
-  // The list is in order, and so has no question twice.
+  // The list is in order, and has no question twice.
   claim every i in 1..result.size { beats(result[i - 1], result[i], support, voters) }
+  claim result.all_distinct(question => question)
 
   leaders = Group.all.filter_map(group => first_choice(group, support, voters))
   ranked = by_score(support, voters)
@@ -119,6 +120,7 @@ pub fn top_ten(support: [Headcount], voters: Headcount) -> List<Int> {
     }
 
     invariant every i in 1..chosen.size { beats(chosen[i - 1], chosen[i], support, voters) }
+    invariant chosen.all_distinct(it => it)
 
     if leaders.has(question) {
       chosen.push(question)

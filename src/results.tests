@@ -112,14 +112,14 @@ test "a lone clinician's first choice is listed, but their figures are shown now
     cast(:clinicians, [[12]])
     close_voting(coordinator)
     tab = coordinator.open_tab("/results/1")
-    expect tab.texts(css(".top-ten .question"))[..4] == ["Q1", "Q2", "Q12", "Q3"]
-    expect tab.has_text(css(".alert"), "Fewer than 3 clinicians voted.")
+    expect tab.texts(css(".top-ten .question")) == named([1, 2, 3, 4, 5, 6, 7, 8, 9, 12])
+    expect tab.has_text(css(".alert"), "Fewer than 3 clinicians voted, so a ranking could show")
     expect tab.texts(css(".first-choice")) == ["Patients' first choice", "Caregivers' first choice"]
     expect tab.count(css(".lane")) == 20 and tab.count(css(".lane.group-clinicians")) == 0
     expect tab.count(css(".score")) == 0
-    expect tab.texts(css("tbody tr:nth-child(3) td")) == ["Q12", "Treatment", "3", "0%", "0%"]
+    expect tab.texts(css("tbody tr:nth-child(10) td")) == ["Q12", "Treatment", "Yes", "0%", "0%"]
     tab.click("Download as CSV")
-    expect tab.downloads()[0].text().lines()[3] == "3,Q12,Treatment,0,0,,"
+    expect tab.downloads()[0].text().lines()[10] == "Yes,Q12,Treatment,0,0,,"
   })
 }
 
@@ -134,7 +134,9 @@ fn vote_with_clinicians(ballots: [List<Int>]) -> TestClient {
   coordinator
 }
 
-fn named(numbers: [Int]) -> List<Text> { numbers.map(number => Text("Q{number}")) }
+pub fn named(numbers: [Int]) -> List<Text> { numbers.map(number => Text("Q{number}")) }
+
+const clinicians_notice = "The listed questions are oldest first, in no order of priority. Fewer than 3 clinicians voted, so a ranking could show what they picked."
 
 test "with one or two clinicians, the ten are oldest first and unnumbered"
     with scenarios, test_tabs {
@@ -148,10 +150,78 @@ test "with one or two clinicians, the ten are oldest first and unnumbered"
     for tab in [preview, visitor, home] {
       expect tab.texts(css(".top-ten .question")) == named([1, 2, 3, 4, 5, 6, 7, 8, 9, 10])
       expect tab.count(css(".rank")) == 0 and tab.count(css("ol.top-ten")) == 0
+      expect tab.has_text(css(".alert"), clinicians_notice)
       expect tab.count(css(".first-choice")) == 2
       expect tab.has_text(css(".top-ten > li:nth-child(1)"), "Patients' first choice")
       expect tab.has_text(css(".top-ten > li:nth-child(5)"), "Caregivers' first choice")
     }
+  })
+}
+
+test "with one or two clinicians, the chart, the table and the spreadsheet are unranked too"
+    with scenarios, test_tabs {
+  ballots: List<List<Int>> = each([[3, 6, 9]], [[4, 7, 8]], [[3, 6, 9], [4]])
+  play(() => {
+    tab = vote_with_clinicians(ballots).open_tab("/results/1")
+    expect tab.texts(css("#agreed .question")) == named([2, 8, 9, 10])
+    expect tab.texts(css("#differed .question")) == named([1, 3, 4, 5, 6, 7])
+    expect tab.texts(css("#differed li:nth-child(1) .lane")) == ["Patients: 50%", "Caregivers: 0%"]
+    expect tab.count(css("p", text: clinicians_notice)) == 2  // by the chart and the table
+    expect tab.texts(css("thead th"))
+      == ["Question", "Topic", "In the ten", "Patients", "Caregivers"]
+    expect tab.texts(css("tbody td:nth-child(1)")) == named([1, 2, 3, 4, 5, 6, 7, 8, 9, 10, 11, 12])
+
+    tab.click("Download as CSV")
+    lines = tab.downloads()[0].text().lines().map(line => Text(line))
+    expect lines[0].contains("In the ten ({clinicians_notice})")
+    expect lines[1..].join("\n") == """
+      Yes,Q1,Treatment,2,0,,
+      Yes,Q2,Treatment,1,1,,
+      Yes,Q3,Treatment,1,0,,
+      Yes,Q4,Treatment,1,0,,
+      Yes,Q5,Treatment,0,2,,
+      Yes,Q6,Treatment,0,1,,
+      Yes,Q7,Treatment,0,1,,
+      Yes,Q8,Treatment,0,0,,
+      Yes,Q9,Treatment,0,0,,
+      Yes,Q10,Treatment,0,0,,
+      No,Q11,Treatment,0,0,,
+      No,Q12,Treatment,0,0,,
+      """
+  })
+}
+
+test "the table and the spreadsheet say which questions missed an unranked list"
+    with scenarios, test_tabs {
+  play(() => {
+    tab = vote_with_clinicians([[12]]).open_tab("/results/1")
+    ten = named([1, 2, 3, 4, 5, 6, 7, 8, 9, 12])
+    expect tab.texts(css(".top-ten .question")) == ten and tab.count(css(".rank")) == 0
+    expect tab.texts(css("tbody td:nth-child(1)")) == ten + named([10, 11])
+    expect tab.texts(css("tbody td:nth-child(3)"))[9..] == ["Yes", "No", "No"]
+    tab.click("Download as CSV")
+    lines = tab.downloads()[0].text().lines().map(line => Text(line))
+    expect lines[10..]
+      == ["Yes,Q12,Treatment,0,0,,", "No,Q10,Treatment,0,0,,", "No,Q11,Treatment,0,0,,"]
+  })
+}
+
+test "with three clinicians or none, the ten are numbered and have scores"
+    with scenarios, test_tabs {
+  (ballots, order, scores): (List<List<Int>>, List<Int>, Str) = each(
+    (
+      [[3, 6, 9], [4], [3]],
+      [3, 4, 6, 1, 2, 5, 9, 7, 8, 10],
+      "91.7 58.3 58.3 50.0 50.0 50.0 33.3 25.0 0.0 0.0",
+    ),
+    ([], [1, 2, 5, 3, 4, 6, 7, 8, 9, 10], "50.0 50.0 50.0 25.0 25.0 25.0 25.0 0.0 0.0 0.0"),
+  )
+  play(() => {
+    tab = vote_with_clinicians(ballots).open_tab("/results/1")
+    expect tab.texts(css("ol.top-ten .question")) == named(order)
+    expect tab.texts(css(".rank")) == ["1", "2", "3", "4", "5", "6", "7", "8", "9", "10"]
+    expect tab.texts(css(".score")).join(" ").replace("Score ", "") == scores
+    expect not tab.screen().contains("no order of priority")
   })
 }
 

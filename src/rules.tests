@@ -5,6 +5,7 @@ import ../share/group { Group, Headcount }
 import ../share/outcome { Outcome }
 import ../share/question { Status, Wording }
 import ../share/round { Details, Stage }
+import ./saved_outcome { SavedOutcome }
 import ./state { SavedQuestion, SavedRound }
 
 const noon = Moment.epoch() + 12h
@@ -13,6 +14,10 @@ const published = Stage.published(noon)
 
 fn round_at(stage: Stage) -> SavedRound {
   SavedRound { details: Details { title: "Priorities" }, stage }
+}
+
+fn outcome_with(voters: Headcount) -> SavedOutcome {
+  SavedOutcome { outcome: Outcome { voters, standings: [] } }
 }
 
 fn set_ballot(edit db: State, user_id: Str, group: Group) {
@@ -35,9 +40,7 @@ fn state_at(stage: Stage) -> State {
   set_ballot(edit sample, "ann", :patients)
   set_question(edit sample, "listed", "ann", :accepted)
   set_question(edit sample, "unread", "ann", :waiting)
-  if stage is :closed | :published(_) {
-    sample.outcomes.insert(1, Outcome { voters: Headcount {}, standings: [] })
-  }
+  if stage is :closed | :published(_) { sample.outcomes.insert(1, outcome_with(Headcount {})) }
 
   sample
 }
@@ -74,7 +77,7 @@ test "the server can close a vote, but only once its deadline has come" {
 }
 
 test "an outcome is only saved as voting closes, and never changes" {
-  forged = Outcome { voters: Headcount { patients: 9 }, standings: [] }
+  forged = outcome_with(Headcount { patients: 9 })
   stage = each(Stage.collecting, voting, Stage.closed, published)
   expect broken_rule(stage, "cora", db => db.outcomes.put(1, forged))
     == "an outcome is only saved as voting closes, and never changes"

@@ -5,11 +5,11 @@ import server/private_rows { Private }
 import server/saved_state
 import server/store
 import ../share/group { Group, Headcount }
-import ../share/outcome { Outcome }
 import ../share/question { Question, QuestionText, Status, Wording }
 import ../share/round { Details, max_picks, Stage }
 import ./roles { Role }
 import ./rules
+import ./saved_outcome { SavedOutcome }
 
 // A form shows the message that follows each `where`.
 pub type UserName = Text
@@ -57,7 +57,7 @@ pub BallotIndexes is store.Indexes<(Int, Text), Private<Ballot>> {
 pub type State {
   pub names: store.Table<Text, UserName> = store.Table(),  // by user id
   pub rounds: store.Table<Int, SavedRound, store.InMemory, RoundIndexes> = store.Table(),
-  pub outcomes: store.Table<Int, Outcome> = store.Table(),                 // by round
+  pub outcomes: store.Table<Int, SavedOutcome> = store.Table(),            // by round
   pub questions: store.Table<(Int, Text), SavedQuestion> = store.Table(),  // by round and id
 
   // By round and user id, so that nobody can be in two groups.

@@ -6,6 +6,7 @@ import ../share/question { Question }
 import ../share/round { Round }
 import ./access
 import ./rounds
+import ./saved_outcome { SavedOutcome }
 import ./state { database, SavedRound, State }
 
 const longest_vote = 366 * 24h
@@ -68,7 +69,7 @@ fn close_if_due(edit db: State, edit tx: Tx, number: Int) {
 
 fn close(edit db: State, number: Int, saved: SavedRound) {
   db.rounds.put(number, SavedRound { ..saved, stage: :closed })
-  db.outcomes.insert(number, access.count_ballots(db, number))
+  db.outcomes.insert(number, SavedOutcome { outcome: access.count_ballots(db, number) })
 }
 
 pub fn check_open(round: SavedRound, now: Moment) {

@@ -1,27 +1,29 @@
 // The chart of where the groups agreed and differed, about each question in the top ten.
 import ../../share/group { Group }
-import ../../share/outcome { fewest_voters_shown, Outcome, shown_groups }
+import ../../share/outcome { fewest_voters_shown, is_ranked, Outcome, shown_groups }
+import ./turnout { unranked_notice }
 
 // The groups agreed on a question if their percentages are no further apart than this.
 const widest_agreement = 20
 
 data Mark { key group: Group, percent: Int }
-data Line { key rank: Int, text: Text, marks: List<Mark> }
+data Line { key id: Text, rank: Int?, text: Text, marks: List<Mark> }
 
 fn Line.lowest(self) -> Int { @marks.map(mark => mark.percent).min() else 0 }
 fn Line.gap(self) -> Int { (@marks.map(mark => mark.percent).max() else 0) - @lowest() }
 
-// Gives the closest agreement first.
+// Gives the closest agreement first, unless the ten are unranked, when they stay oldest first.
 fn lines_of(outcome: Outcome) -> List<Line> {
-  lines = outcome.standings.filter_map(standing => Line {
-    rank: try standing.rank,
+  lines = outcome.top_ten().map(standing => Line {
+    id: standing.question.id,
+    rank: standing.place.rank(),
     text: standing.question.wording.text,
     marks: Group.all.filter_map(group => {
       Mark { group, percent: try standing.percent(group, outcome.voters) }
     }),
   })
 
-  lines.sorted_by(line => line.gap())
+  if is_ranked(outcome.voters) { lines.sorted_by(line => line.gap()) } else { lines }
 }
 
 pub view AgreementChart(outcome: Outcome) {
@@ -42,6 +44,7 @@ pub view AgreementChart(outcome: Outcome) {
         "To compare, we need at least two groups with {fewest_voters_shown} or more voters."
       </p>
     } else {
+      if not is_ranked(outcome.voters) { <p class="muted">{unranked_notice(outcome.voters)}</p> }
       <ul class="legend">
         for group in @groups key group {
           <li class="group-{group.name}"><span class="mark"></span>{group.title}</li>
@@ -78,7 +81,9 @@ view Panel(title: Str, note: Str, lines: List<Line>, ...div) {
 view LineRow(line: Line) {
   <li class="line">
     <div>
-      <p class="question">"{line.rank}. {line.text}"</p>
+      <p class="question">
+        if line.rank is some(rank) { "{rank}. {line.text}" } else { {line.text} }
+      </p>
       <small class="gap muted">"{line.gap().with_noun("point", "points")} apart"</small>
     </div>
     <div class="plot">

@@ -5,11 +5,13 @@ import fields
 import icons { Icon }
 import extra/data_table
 import ../../share/group { Group }
-import ../../share/outcome { is_shown, Outcome, Score, shown_groups, withheld_groups }
+import ../../share/outcome { is_ranked, is_shown, Outcome, Score, shown_groups }
+import ./turnout { unranked_notice }
 
 pub data Row {
   id: Text,
   rank: Int?,
+  is_listed: Bool,
   question: Text,
   topic: Text,
   patients: Int?,
@@ -23,7 +25,8 @@ pub Row is fields.Fields
 fn rows_of(outcome: Outcome) -> List<Row> {
   outcome.standings.map(standing => Row {
     id: standing.question.id,
-    rank: standing.rank,
+    rank: standing.place.rank(),
+    is_listed: standing.place is not :missed,
     question: standing.question.wording.text,
     topic: standing.question.wording.topic.title,
     patients: standing.percent(:patients, outcome.voters),
@@ -37,15 +40,17 @@ fn columns_for(outcome: Outcome) -> List<data_table.Column> {
   var columns: List<data_table.Column> = [
     data_table.column("question", "Question", cell_class: "wrap"),
     data_table.column("topic", "Topic"),
-    data_table.column("rank", "Place"),
+    if is_ranked(outcome.voters) {
+      data_table.column("rank", "Place")
+    } else {
+      data_table.column("is_listed", "In the ten")
+    },
   ]
   for group in shown_groups(outcome.voters) {
     columns.push(data_table.column(group.name, group.title))
   }
 
-  if withheld_groups(outcome.voters).is_empty() {
-    columns.push(data_table.column("score", "Score"))
-  }
+  if is_ranked(outcome.voters) { columns.push(data_table.column("score", "Score")) }
 
   columns
 }
@@ -60,6 +65,7 @@ pub view AllQuestions(outcome: Outcome) {
       <hgroup>
         <h2>"All {@rows.size} questions"</h2>
         <p>"The percentages are rounded here. The places were decided by the exact ones."</p>
+        if not is_ranked(outcome.voters) { <p>{unranked_notice(outcome.voters)}</p> }
       </hgroup>
       <button on.click={Files.download(File([spreadsheet(outcome)], "research-questions.csv"))}>
         <Icon name={icons.download}/>
@@ -81,9 +87,20 @@ pub view AllQuestions(outcome: Outcome) {
 fn spreadsheet(outcome: Outcome) -> Text {
   var sheet = csv.Writer.for_people(',', [:general, :words, :words])
   counted = Group.all.map(it => Text("{it.title} who picked it (of {outcome.voters.in_group(it)})"))
-  sheet.write_row([Text("Place"), "Question", "Topic"] + counted + [Text("Score")])
+  place_heading: Text = if is_ranked(outcome.voters) {
+    "Place"
+  } else {
+    "In the ten ({unranked_notice(outcome.voters)})"
+  }
+
+  sheet.write_row([place_heading, "Question", "Topic"] + counted + [Text("Score")])
   for standing in outcome.standings {
-    sheet.write_cell(if standing.rank is some(rank) { "{rank}" } else { "" })
+    sheet.write_cell(match standing.place {
+      :ranked(rank) => "{rank}"
+      :listed => "Yes"
+      :missed => if is_ranked(outcome.voters) { "" } else { "No" }
+    })
+
     sheet.write_cell(standing.question.wording.text)
     sheet.write_cell(standing.question.wording.topic.title)
     for group in Group.all {

@@ -10,6 +10,8 @@
   break-inside: avoid;
 }
 
+.top-ten.unranked > li { grid-template-columns: minmax(0, 1fr) }
+
 .rank { color: var(--primary-text); font: 2rem/1 var(--font-heading); text-align: end }
 .words { display: grid; align-content: start; gap: 0.45rem }
 .words .question { font-size: 1.22rem }

@@ -1,10 +1,10 @@
 // The list itself.
 import icons { Icon }
-import ../../share/outcome { fewest_voters_shown, Outcome, Standing, withheld_groups }
-import ./turnout { group_names }
+import ../../share/outcome { is_ranked, Outcome, Standing }
+import ./turnout { unranked_notice }
 
 pub view TopTen(outcome: Outcome) {
-  live withheld = withheld_groups(outcome.voters)
+  live standings = outcome.top_ten()
 
   <section>
     <hgroup>
@@ -13,22 +13,24 @@ pub view TopTen(outcome: Outcome) {
         "Each group's first choice has a place. The rest go to the highest scores, where a score is the sum of the groups' support percentages."
       </p>
     </hgroup>
-    if not @withheld.is_empty() {
+    if is_ranked(outcome.voters) {
+      <ol class="top-ten"><Entries standings={@standings}/></ol>
+    } else {
       <p class="alert">
-        "Fewer than {fewest_voters_shown} {group_names(@withheld)} voted. Their votes count in full, and their first choice has a place, but we leave out their figures so that nobody's picks are shown."
+        "{unranked_notice(outcome.voters)} Their votes count in full, and their first choice is included, but we leave out their figures."
       </p>
+      <ul class="top-ten unranked"><Entries standings={@standings}/></ul>
     }
-    <ol class="top-ten">
-      for standing in outcome.standings key standing.question.id {
-        if standing.rank is some(rank) { <Place rank={rank} standing={standing}/> }
-      }
-    </ol>
   </section>
 }
 
-view Place(rank: Int, standing: Standing) {
+view Entries(standings: List<Standing>) {
+  for standing in standings key standing.question.id { <Entry standing={standing}/> }
+}
+
+view Entry(standing: Standing) {
   <li>
-    <span class="rank">{rank}</span>
+    if standing.place is :ranked(rank) { <span class="rank">{rank}</span> }
     <div class="words">
       <p class="question">{standing.question.wording.text}</p>
       <div class="row">

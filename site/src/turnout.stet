@@ -15,7 +15,13 @@ pub view Turnout(voters: Headcount) {
   </dl>
 }
 
-pub fn group_names(groups: [Group]) -> Text { locale.list(groups.map(group => Text(group.name))) }
+fn group_names(groups: [Group]) -> Text { locale.list(groups.map(group => Text(group.name))) }
+
+// This goes wherever the ten are shown unranked, since each part may be read by itself.
+pub fn unranked_notice(voters: Headcount) -> Text {
+  small = group_names(withheld_groups(voters))
+  "The listed questions are oldest first, in no order of priority. Fewer than {fewest_voters_shown} {small} voted, so a ranking could show what they picked."
+}
 
 // For a coordinator, who can still do something about it.
 pub view SmallGroupWarning(voters: Headcount) {

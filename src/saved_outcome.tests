@@ -1,0 +1,108 @@
+import system
+import test_tabs { css, open_tab }
+import server/rules
+import server/saved_state
+import server/scenarios { anonymous, kill, start }
+import ../share/outcome { Place }
+import ../share/question { Wording }
+import ../share/round { Details }
+import ./main
+import ./results { named }
+import ./state { SavedRound }
+
+// The tables that a published list needs, as the release with version 1 had them.
+type OldState {
+  rounds: store.Table<Int, SavedRound> = store.Table(),
+  outcomes: store.Table<Int, OutcomeV1> = store.Table(),
+}
+
+OldState is store.Tables
+
+OldState is saved_state.Stored {
+  fn rules(_before: OldState, _after: OldState, edit _tx: saved_state.Tx) {}
+}
+
+// How many patients and caregivers picked Q1 to Q12, of four each.
+const patients: List<u32> = [2, 1, 1, 1, 0, 0, 0, 0, 0, 0, 0, 0]
+const caregivers: List<u32> = [0, 1, 0, 0, 2, 1, 1, 0, 0, 0, 0, 0]
+
+// `order` has the questions' numbers, with the highest score first.
+fn old_outcome(order: [Int], clinicians: u32) -> OutcomeV1 {
+  standings = List.filled_by(order.size, i => {
+    number = order[i]
+    StandingV1 {
+      question: Question {
+        id: number.zero_pad(2),
+        round: 1,
+        wording: Wording { text: "Q{number}", topic: :causes },
+      },
+      rank: if i < 10 { some(i + 1) } else { none },
+      support: Headcount { patients: patients[number - 1], caregivers: caregivers[number - 1] },
+      first_choice_of: match number {
+        1 => [:patients]
+        5 => [:caregivers]
+        else => []
+      },
+      score: none,
+    }
+  })
+
+  OutcomeV1 { voters: Headcount { patients: 4, caregivers: 4, clinicians }, standings }
+}
+
+// Stands in for that release, and publishes the vote in which one clinician picked Q3, Q6 and Q9.
+fn publish_as_version_1() {
+  database = saved_state.Database<OldState>.new()
+  with saved_state.Store = database.open() {
+    database.change(rules.no_caller(), (db, tx) => {
+      details = Details { title: "Priorities" }
+      db.rounds.insert(1, SavedRound { details, stage: :published(tx.now) })
+      db.outcomes.insert(1, old_outcome([3, 6, 9, 1, 2, 5, 4, 7, 8, 10, 11, 12], 1))
+    })
+  }
+}
+
+fn either_release() -> u8 {
+  if Env.get("RELEASE") != "old" { return main.main() }
+  publish_as_version_1() catch _ { return 1 }
+  0
+}
+
+test "a list that was published with a lone clinician's picks on top is now unranked"
+    with scenarios, test_tabs {
+  scenarios.run(either_release, autostart: false, () => {
+    start(["RELEASE=old"])
+    start(["RELEASE=new"])
+    tab = open_tab("/results/1")
+    expect tab.texts(css(".top-ten .question")) == named([1, 2, 3, 4, 5, 6, 7, 8, 9, 10])
+    expect tab.count(css(".rank")) == 0
+    expect tab.has_text(css(".top-ten > li:nth-child(1)"), "Patients' first choice")
+    expect tab.has_text(css(".top-ten > li:nth-child(5)"), "Caregivers' first choice")
+    expect tab.texts(css("tbody tr:nth-child(2) td"))
+      == ["Q2", "Causes and course", "Yes", "25%", "25%"]
+    expect tab.texts(css("tbody tr:nth-child(11) td"))
+      == ["Q11", "Causes and course", "No", "0%", "0%"]
+  })
+}
+
+test "an old list keeps its ten and every figure, and its order only if no group was small" {
+  clinicians = each(u32(0), 1, 2, 3)
+  var saved = old_outcome([12, 1, 2, 5, 3, 4, 6, 7, 8, 9, 11, 10], clinicians)
+  if clinicians is 0 | 3 { saved.standings[0].score = 100.0 }
+  standings = from_version_1(saved).standings
+  order: List<Int> = if clinicians is 1 | 2 {
+    [1, 2, 3, 4, 5, 6, 7, 8, 9, 12, 11, 10]
+  } else {
+    [12, 1, 2, 5, 3, 4, 6, 7, 8, 9, 11, 10]
+  }
+
+  expect standings.map(it => Text(it.question.wording.text)) == named(order)
+  for i, standing in standings {
+    place: Place = if clinicians is 1 | 2 { :listed } else { :ranked(i + 1) }
+    expect standing.place == if i < 10 { place } else { :missed }
+    expect saved.standings.any(it => {
+      (it.question, it.support, it.first_choice_of, it.score)
+        == (standing.question, standing.support, standing.first_choice_of, standing.score)
+    })
+  }
+}
