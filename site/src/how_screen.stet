@@ -74,7 +74,7 @@ view Privacy() {
         "The app never shows your group, your picks or which questions are yours to anyone else, not even a coordinator."
       </li>
       <li>
-        "If fewer than three people in a group vote, their votes count in full, but we leave out their figures. A careful reader might still guess some of their picks from the list."
+        "If fewer than three people in a group vote, their votes count in full, but we leave out their figures, and show the ten oldest first, in no order of priority. Which ten are listed can still hint at what they picked."
       </li>
       <li>
         "Whoever runs the server can read its files, so this isn't a secret ballot from them."

@@ -29,7 +29,7 @@ pub view SmallGroupWarning(voters: Headcount) {
 
   if not @small.is_empty() {
     <p class="alert warning">
-      "Fewer than {fewest_voters_shown} {group_names(@small)} have voted. Their votes count in full and their figures are withheld, but a careful reader might guess some of their picks from the list."
+      "Fewer than {fewest_voters_shown} {group_names(@small)} have voted. Their votes count in full, but their figures are withheld, and the ten are shown oldest first, in no order of priority. Which ten are listed can still hint at what they picked."
     </p>
   }
 }

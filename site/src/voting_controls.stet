@@ -44,7 +44,7 @@ pub view OpenVoting(round: Int, ballot: List<Question>, waiting: Int) {
         } else if ballot.size < 2 {
           "A ballot needs at least two questions."
         } else if ballot.size <= 10 {
-          "With only {ballot.size} questions, all of them will be listed. The vote will decide their order."
+          "With only {ballot.size} questions, all of them will be listed. The vote will decide their order, unless a group has just one or two voters."
         } else {
           "The ballot is ready, with {ballot.size} questions."
         }
