@@ -1,12 +1,7 @@
 # Notes
 
 ## Open questions about the spec
-- **Can a very small group's picks stay secret?** Not completely. With one clinician, the clinicians' percentages would be that person's picks, so we withhold the figures of any group with fewer than three voters. The spec still gives that group's first choice a place and its picks full weight, so a careful reader might guess some of them from the list. The coordinator is warned before closing the vote.
-- **May members see their own picks?** We take "individual picks are never displayed" to mean "to anyone else". A member sees their own while voting is open, so that they can change them.
-- **Who checks that a clinician is a clinician?** Nobody, since proof would be a medical detail. Members choose their own group, and one person with two email addresses could vote twice. An association that fears this can turn off open joining, in share/joining.stet.
-- **What is a support percentage out of?** The members of that group who picked at least one question. A group takes part if it has one such voter.
-- **What if a group has two leading questions?** The older one gets the place, as in any other tie.
-- **Can a question that nobody picked be in the top ten?** Yes, if fewer than ten were picked. The spec fills the places by score, and leaving them empty could show exactly what a lone voter picked.
+None.
 
 ## Rules that must always hold
 Who may see and do what:
@@ -16,11 +11,13 @@ Who may see and do what:
 - An admin is a coordinator who can also give out roles.
 
 Taking part:
+- I choose my own group, and nobody checks it, since proof would be a medical detail.
 - I count in exactly one group in a round, and once voting has opened nobody can change it, not even me.
 - I can pick up to five different questions, all from the ballot, and only while voting is open.
-- Nobody else can see or change my group or my picks, not even an admin.
+- Nobody else can see or change my group or my picks, not even an admin. I see my own picks while voting is open, so that I can change them.
 - Nobody sees how the questions are doing until voting has closed.
 - No figures are shown for a group with fewer than three voters, and none from which they could be worked out by subtraction.
+- What a group of one or two picked affects nothing that anyone else is shown or sent, except which ten questions are listed.
 
 Questions:
 - The app asks for no medical details. Only I and the coordinators can read my suggestion until it's accepted, and one that's declined for having personal details is erased.
@@ -30,8 +27,10 @@ Questions:
 
 The top ten:
 - Each group has the same voice, however many of it vote.
-- The leading question of each group that voted has a place.
-- The other places go to the highest sums of the groups' support percentages, and a tie goes to the older question.
+- A support percentage is out of the group's voters, who are its members that picked at least one question. A group takes part if it has a voter.
+- The leading question of each group that voted has a place, however small the group is. Of two leaders, the older gets it.
+- The other places go to the highest sums of the groups' support percentages, and a tie goes to the older question. So a question that nobody picked can fill a place.
+- If any group has one or two voters, the ten are shown and sent oldest first, with no place numbers or scores, even to coordinators. The page says that they're in no order of priority, and why. That goes for every list, whenever it closed.
 - Only a coordinator can run a round, though voting closes by itself at its deadline.
 - A round never goes back a stage, so voting can't be reopened.
 - The result is saved when voting closes, and nobody can change it. Only coordinators see it until it's published.
@@ -47,7 +46,8 @@ The top ten:
 - Each pick is saved as it's ticked. Each member gets the ballot in a different order.
 - A disabled member's picks still count, so that a coordinator can't change the result by disabling people.
 - A round in which nobody voted can't be published. A round can be canceled from when voting opens until it's published, and the next can begin with the same questions.
-- The top ten is shown in order of score, so a first choice may be anywhere in it.
-- The chart says that the groups agreed on a question if their rounded percentages are within 20 points.
+- If every group that voted has three or more voters, the top ten is numbered in order of score, so a first choice may be anywhere in it.
+- If the ten are unnumbered, the table and the spreadsheet have a column that says Yes or No in place of the numbers. The questions that missed follow the ten, by the scores of just the groups that have figures.
+- The chart says that the groups agreed on a question if their rounded percentages are within 20 points. Each of its two parts has the closest agreement first, or the oldest if the ten are unnumbered.
 - A published list stays public. A coordinator can still edit its title and the words around it.
 - The app sends no mail about a round, so the association tells its members when to vote.

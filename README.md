@@ -1,6 +1,6 @@
 # Our Ten Research Questions
 
-A web app in which a rare disease community chooses its research priorities. Members suggest questions, take part as patients, caregivers or clinicians, and each pick up to five. A coordinator then publishes a top ten in which the three groups have an equal voice, with a chart of where they agreed and differed. SPEC.md is the brief, and NOTES.md has the rules and the open questions.
+A web app in which a rare disease community chooses its research priorities. Members suggest questions, take part as patients, caregivers or clinicians, and each pick up to five. A coordinator then publishes a top ten in which the three groups have an equal voice, with a chart of where they agreed and differed. SPEC.md is the brief, and NOTES.md has the rules.
 
     ADMIN_EMAIL=you@example.com ADMIN_PASSWORD=a-long-password stet run --watch
 
@@ -12,8 +12,12 @@ Admins make people coordinators, and can demote or disable each other. Coordinat
 About the count, for any ballots (src/ranking.stet and src/counting.stet):
 - All of a group's voters together weigh the same as any other group's, however many they are.
 - The list has ten different questions, or all of them if there are fewer. Each participating group's leading question is on it. Any other that's on it beats all those left off, by the exact sum of the percentages and then by age.
-- The outcome begins with that list, in order of score.
+- The outcome begins with that list, numbered in order of score. If any group has one or two voters, it's oldest first instead, and nothing is numbered.
 - For a group of one or two voters, the outcome has no counts and names no first choice, and then no question has a score.
+- What such a group picked affects nothing in the outcome but which ten are listed. Two votes that have the same turnout, the same counts in the other groups and the same ten have exactly the same outcome.
+
+About an outcome that was saved in version 1, which always had numbers (src/saved_outcome.stet):
+- If a group had one or two voters, it's read with no numbers, and with its listed questions first, from the oldest. Any other keeps its order and its numbers.
 
 About every change to the saved data, whichever call or job makes it (src/rules.stet):
 - Only a member can change their own group or picks. The group can't change after voting opens. Picks change only while voting is open, and only to questions on the ballot.
@@ -27,12 +31,17 @@ The compiler checks that only three functions can open a saved ballot: the one t
 
 ## What's only tested
 - That the count is given the right round's ballots, and its questions oldest first.
+- That an outcome from version 1 keeps its ten and its figures.
 - The figures in an outcome, the turnout, and everything on the page. The count is compared with a slow model, and the list, chart, table and spreadsheet with a vote that was worked out by hand.
-- That no reply gives away a member's picks, their choice of group, a waiting suggestion or its author. Each of those tests plays a scene twice, changing only the secret, and compares what others are sent.
+- That no reply gives away a member's picks, their choice of group, a waiting suggestion or its author. Each of those tests plays a scene twice, changing only the secret, and compares what others are sent. One has a lone clinician vote in two ways that give the same ten, and then closes and publishes the round.
 - Out-of-date screens, lost replies, calls that race, deadlines and restarts.
 
 ## What isn't hidden
-Whoever can read the server's files or backups can read every ballot, and may find a suggestion's words there after it's been erased. Members see each group's turnout as it changes, so someone who knows just when you voted could tell your group. NOTES.md explains what the list itself may show about a very small group.
+Whoever can read the server's files or backups can read every ballot, and may find a suggestion's words there after it's been erased. Members see each group's turnout as it changes, so someone who knows just when you voted could tell your group.
+
+If a group has one or two voters, which ten questions are listed can still hint at what they picked. Their votes count in full, so a listed question that the other groups hardly picked may well be theirs. The coordinator is warned of that before closing the vote.
+
+Groups are self-declared, and one person with two email addresses could vote twice. An association that fears this can turn off open joining.
 
 ## Finding your way
 - src/ is the server. Start with state.stet, rules.stet and access.stet. The files that routes.stet lists export what the page calls, and the .tests files beside them have the tests.
@@ -49,3 +58,5 @@ For a hosting service, run `stet release --verify --target x86_64-linux-gnu` and
 - DATA is the folder that it saves in, which has to be on a disk that lasts. After the first start, set DATA_THERE=1, so that it won't start empty if that disk is missing. Back it up with `out/backup --from FOLDER --to NEW_FOLDER`, and never with cp.
 - ADMIN_EMAIL and ADMIN_PASSWORD add an admin. Use an address that's yours, since its mail can reset the password. If no admin can sign in, a new address adds another.
 - SMTP is the mail relay's HOST:PORT, and SMTP_LOGIN is user:password@HOST if it needs a login. MAIL_FROM is the sender's address, and SITE_URL is where a mail's links lead.
+
+Back up before you deploy. A release that saves outcomes in version 1 won't start on data that this one has used.
