@@ -1,6 +1,6 @@
 // Turns a round's ballots into its outcome, leaving out whatever would show one person's picks.
 import ../share/group { Group, Headcount }
-import ../share/outcome { is_ranked, is_shown, Outcome, Place, Score, Standing }
+import ../share/outcome { is_ranked, is_shown, Outcome, Score, Standing }
 import ../share/question { Question }
 import ./ranking
 import ./state { Ballot }

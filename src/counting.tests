@@ -1,3 +1,4 @@
+import ../share/outcome { Place }
 import ../share/question { Wording }
 
 // The questions' ids are "0", "1" and so on.

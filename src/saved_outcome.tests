@@ -1,8 +1,7 @@
-import system
 import test_tabs { css, open_tab }
 import server/rules
 import server/saved_state
-import server/scenarios { anonymous, kill, start }
+import server/scenarios { start }
 import ../share/outcome { Place }
 import ../share/question { Wording }
 import ../share/round { Details }
