@@ -57,6 +57,13 @@ pub fn shown_groups(voters: Headcount) -> List<Group> {
 // Returns how much of a group picked this question, to the nearest whole percent, or none if the
 // group has no figures.
 pub fn Standing.percent(self, group: Group, voters: Headcount) -> Int? {
+  spec picks = Int(@support.in_group(group))
+  spec everyone = Int(voters.in_group(group))
+  claim (result is none) == (everyone < 3)
+  claim if result is some(percent) {
+    (2 * percent - 1) * everyone <= 200 * picks < (2 * percent + 1) * everyone
+  }
+
   if not is_shown(group, voters) { return none }
   size = Int(voters.in_group(group))
   (Int(@support.in_group(group)) * 200 + size) / (2 * size)

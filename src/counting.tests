@@ -30,6 +30,13 @@ test "a percentage is out of the group's voters, and not its picks or its member
   expect outcome.standings.map(it => it.first_choice_of.size) == [1, 0, 0]
 }
 
+test "a score or a percentage that's exactly halfway is rounded up" {
+  ballots = [cast(:patients, [1, 2]), cast(:patients, [1])] + List.filled(14, cast(:patients, [0]))
+  Outcome { voters, standings } = count(numbered(3), ballots)
+  expect standings.map(it => it.score else 0) == [87.5, 12.5, 6.3]
+  expect standings.map(it => it.percent(:patients, voters) else 0) == [88, 13, 6]
+}
+
 test "a lone clinician has a full voice, though none of their figures are kept" {
   patients = [cast(:patients, [0, 1]), cast(:patients, [1]), cast(:patients, [2])]
   outcome = count(numbered(12), patients + [cast(:clinicians, [11])])

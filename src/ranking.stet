@@ -40,14 +40,14 @@ fn vote_weight(voters: Headcount, group: Group) -> i128 {
 
 // ## The spec's rules, as the claims below use them
 
-spec fn leads(question: Int, group: Group, support: [Headcount], voters: Headcount) -> Bool {
+pub spec fn leads(question: Int, group: Group, support: [Headcount], voters: Headcount) -> Bool {
   voters.in_group(group) > 0 and 0 <= question < support.size and every other in 0..support.size {
     support[other].in_group(group) < support[question].in_group(group)
       or (support[other].in_group(group) == support[question].in_group(group) and question <= other)
   }
 }
 
-spec fn beats(a: Int, b: Int, support: [Headcount], voters: Headcount) -> Bool {
+pub spec fn beats(a: Int, b: Int, support: [Headcount], voters: Headcount) -> Bool {
   0 <= a < support.size
     and 0 <= b < support.size
     and (score(support[a], voters) > score(support[b], voters)
