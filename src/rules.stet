@@ -52,6 +52,12 @@ pub fn outcomes_are_final(before: State, after: State) -> Bool {
   })
 }
 
+pub fn closing_saves_an_outcome(before: State, after: State) -> Bool {
+  after.rounds.all_changes(before.rounds, (number, old_round, new_round) => {
+    new_round?.stage != :closed or old_round?.stage == :closed or after.outcomes.has(number)
+  })
+}
+
 // ## Questions
 
 pub fn questions_are_locked(before: State, after: State) -> Bool {
@@ -71,6 +77,13 @@ pub fn members_only_suggest(before: State, after: State, tx: Tx) -> Bool {
 pub fn ballots_are_own(before: State, after: State, tx: Tx) -> Bool {
   after.ballots.all_changes(before.ballots, (key, _, new_ballot) => {
     key.1 == tx.user_id and new_ballot?.owner == tx.user_id
+  })
+}
+
+// Otherwise a ballot could be added to a round that has been counted, or as it's being counted.
+pub fn ballots_end_with_voting(before: State, after: State) -> Bool {
+  after.ballots.all_changes(before.ballots, (key, _, _) => {
+    after.stage_of(key.0) is some(:collecting | :voting(_))
   })
 }
 

@@ -20,6 +20,11 @@ fn outcome_with(voters: Headcount) -> SavedOutcome {
   SavedOutcome { outcome: Outcome { voters, standings: [] } }
 }
 
+fn close(edit db: State) {
+  db.rounds.put(1, round_at(:closed))
+  db.outcomes.put(1, outcome_with(Headcount {}))
+}
+
 fn set_ballot(edit db: State, user_id: Str, group: Group) {
   db.ballots.put((1, user_id), Private(user_id, Ballot { group }))
 }
@@ -70,10 +75,15 @@ test "only a coordinator can run a round" {
 }
 
 test "the server can close a vote, but only once its deadline has come" {
-  closed = round_at(:closed)
-  expect broken_rule(:voting(noon), "", db => db.rounds.put(1, closed)) is none
-  expect broken_rule(voting, "", db => db.rounds.put(1, closed))
-    == "only a coordinator can run a round"
+  expect broken_rule(:voting(noon), "", db => close(edit db)) is none
+  expect broken_rule(voting, "", db => close(edit db)) == "only a coordinator can run a round"
+}
+
+test "voting never closes without an outcome" {
+  closer = each("cora", "")
+  expect broken_rule(:voting(noon), closer, db => close(edit db)) is none
+  expect broken_rule(:voting(noon), closer, db => db.rounds.put(1, round_at(:closed)))
+    == "voting never closes without an outcome"
 }
 
 test "an outcome is only saved as voting closes, and never changes" {
@@ -148,4 +158,17 @@ test "picks only change while voting is open" {
 test "only a question on the ballot can be picked" {
   expect broken_rule(voting, "ann", db => pick(edit db, each("unread", "made up")))
     == "only a question on the ballot can be picked"
+}
+
+test "no ballot is added or changed once voting has ended" {
+  rule = "no ballot is added or changed once voting has ended"
+  stage = each(Stage.closed, published, Stage.canceled)
+  expect broken_rule(stage, "bo", db => set_ballot(edit db, "bo", :clinicians)) == rule
+
+  as_it_closes = broken_rule(voting, "cora", db => {
+    close(edit db)
+    set_ballot(edit db, "cora", :clinicians)
+  })
+
+  expect as_it_closes == rule
 }

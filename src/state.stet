@@ -134,6 +134,12 @@ pub State is saved_state.Stored {
     )
     proved require outcomes_stay
 
+    outcomes_come = tx.keeps_rule(
+      "voting never closes without an outcome",
+      rules.closing_saves_an_outcome(before, after),
+    )
+    proved require outcomes_come
+
     questions_stay = tx.keeps_rule(
       "the questions never change once voting has opened",
       rules.questions_are_locked(before, after),
@@ -167,5 +173,11 @@ pub State is saved_state.Stored {
       rules.picks_are_on_the_ballot(before, after),
     )
     proved require picked_from_ballot
+
+    ballots_stay = tx.keeps_rule(
+      "no ballot is added or changed once voting has ended",
+      rules.ballots_end_with_voting(before, after),
+    )
+    proved require ballots_stay
   }
 }
