@@ -7,6 +7,7 @@ import ../share/outcome { Outcome }
 import ./counting
 import ./roles { Role }
 import ./state { Ballot, SavedQuestion, State }
+import ./true_count
 
 pub fn is_coordinator(user: User) -> Bool { user.role >= Role.coordinator.rank() }
 pub fn is_admin(user: User) -> Bool { user.role >= Role.admin.rank() }
@@ -50,9 +51,14 @@ pub fn outcome(db: State, user: User?, round: Int) -> Outcome? {
 // change. Comparing two counts of an open vote would show what was picked in between.
 pub fn count_ballots(db: State, round: Int) -> Outcome {
   proved require db.stage_of(round) == :closed
+  claim true_count.is_count_of(result, db, round)
 
-  stored = db.ballots.all().under(round).values()
-  ballots: List<Ballot> =
-    stored.map(it => copy (it.read(private_rows.read_as(it.owner)) else panic("that's its owner")))
+  rows = db.ballots.all().under(round).to_list()
+  proof true_count.are_rows_of(round, rows, db.ballots.entries())
+  ballots: List<Ballot> = rows.map(((_, stored)) => {
+    copy (stored.read(private_rows.read_as(stored.owner)) else panic("that's its owner"))
+  })
+
+  prove identical(ballots, true_count.ballots_in(db, round))
   counting.count(db.questions_with(round, :accepted), ballots)
 }

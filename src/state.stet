@@ -7,9 +7,11 @@ import server/store
 import ../share/group { Group, Headcount }
 import ../share/question { Question, QuestionText, Status, Wording }
 import ../share/round { Details, max_picks, Stage }
+import ./counting
 import ./roles { Role }
 import ./rules
 import ./saved_outcome { SavedOutcome }
+import ./true_count
 
 // A form shows the message that follows each `where`.
 pub type UserName = Text
@@ -73,7 +75,11 @@ pub fn State.stage_of(self, round: Int) -> Stage? { @rounds.get(round)?.stage }
 
 // Gives the oldest first.
 pub fn State.questions_with(self, round: Int, status: Status) -> List<Question> {
+  claim counting.is_oldest_first(result)
+  claim if status == :accepted { identical(result, true_count.accepted_in(self, round)) }
+
   rows = @questions.all().under(round).to_list()
+  proof true_count.are_rows_of(round, rows, @questions.entries())
   rows
     .filter(((_, saved)) => saved.status == status)
     .map(((key, saved)) => saved.shown(round, key.1))
@@ -139,6 +145,15 @@ pub State is saved_state.Stored {
       rules.closing_saves_an_outcome(before, after),
     )
     proved require outcomes_come
+
+    // This one is only proved, since testing it would count every ballot a second time.
+    if not tx.skips_proof {
+      proved require every round: Int {
+        if before.outcomes.row(round) is none and after.outcomes.row(round) is some(saved) {
+          true_count.is_count_of(saved.outcome, after, round)
+        }
+      }
+    }
 
     questions_stay = tx.keeps_rule(
       "the questions never change once voting has opened",
