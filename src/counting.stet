@@ -9,7 +9,7 @@ part counting_lemmas
 
 // ## The spec's terms, which the claims use and the code doesn't
 
-spec fn voters_in(group: Group, ballots: [Ballot]) -> Int {
+pub spec fn voters_in(group: Group, ballots: [Ballot]) -> Int {
   ballots.count(ballot => ballot.group == group and ballot.picks.size > 0)
 }
 

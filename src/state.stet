@@ -86,6 +86,14 @@ pub fn State.questions_with(self, round: Int, status: Status) -> List<Question> 
 }
 
 pub fn State.turnout(self, round: Int) -> Headcount {
+  // The index gives what a count of the ballots would.
+  claim every group: Group {
+    result.in_group(group) == counting.voters_in(group, true_count.ballots_in(self, round))
+  }
+
+  proof true_count.index_has_the_voters(self, round, :patients)
+  proof true_count.index_has_the_voters(self, round, :caregivers)
+  proof true_count.index_has_the_voters(self, round, :clinicians)
   Headcount.by(group => @ballots.count_by(it => it.voters, (round, Int(group))))
 }
 

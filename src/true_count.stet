@@ -1,6 +1,7 @@
 // What it means for an outcome to be a round's true count, in terms of the saved rows. None of this
 // runs. `State.rules` has it proved of every outcome that a call or a job saves.
 import server/private_rows { Private }
+import ../share/group { Group }
 import ../share/outcome { Outcome }
 import ../share/question { Question }
 import ./counting
@@ -48,4 +49,31 @@ pub proof fn are_rows_of<Row: Exact>(
   claim identical(walked, entries.filter(row => row.0.0 == round))
 
   proof same_members_sorted(walked, entries.filter(row => row.0.0 == round), (a, b) => a.0 < b.0)
+}
+
+// The index that the turnout reads has one entry for each of the round's voters in a group.
+pub proof fn index_has_the_voters(db: State, round: Int, group: Group) {
+  spec indexed = db.ballots.rows_with(it => it.voters, (round, Int(group)))
+  claim indexed.size() == counting.voters_in(group, ballots_in(db, round))
+
+  prove every key: (Int, Text) {
+    indexed.has(key)
+      == (key.0 == round
+        and db.ballots.row(key) is some(stored)
+        and opened(stored).group == group
+        and opened(stored).picks.size > 0)
+  }
+
+  rows = db.ballots.entries().filter(row => row.0.0 == round)
+  voting = rows.filter(row => opened(row.1).group == group and opened(row.1).picks.size > 0)
+  prove voting.size == counting.voters_in(group, ballots_in(db, round))
+  prove db.ballots.entries().all_distinct(row => row.0)
+  prove voting.all_distinct(row => row.0)
+  prove every row in voting { indexed.has(row.0) }
+  prove every key in indexed.keys() {
+    any row in voting { row.0 == key }
+  }
+
+  proof pigeonhole(voting, row => row.0, indexed.keys())
+  proof pigeonhole(indexed.keys(), key => key, voting.map(row => row.0))
 }
