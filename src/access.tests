@@ -1,14 +1,17 @@
+import calls { Seen }
 import server/access_test { Customer }
 import server/scenarios { Reply, TestClient, anonymous }
 import server/two_worlds
+import ../share/group { Group }
 import ./account { joined, signed_in }
 import ./ballots { question_id, voter }
 import ./main { play }
 import ./people { invited }
 import ./questions { asking }
 import ./results { publish_list }
-import ./rounds { started }
+import ./rounds { cancel_round, latest_round, started }
 import ./voting { close_voting, open_voting, with_questions }
+import ./review
 
 // What the whole community is meant to share.
 const shared: List<access_test.Exception> = [
@@ -103,6 +106,87 @@ test "after the vote, not even an admin can tell what a lone clinician picked" w
   })
 }
 
+// The figures are the same in both worlds, so they may be shown. Who picked what may not.
+test "after the vote, not even an admin can tell which of two patients cast which ballot"
+    with scenarios {
+  set_time_limit(5m)
+  is_published = each(false, true)
+  two_worlds.run(play, worlds => {
+    admin = with_questions(3)
+    open_voting(admin)
+    (ann, bo, cy) = (joined("ann"), joined("bo"), voter("cy", :patients, [1]))
+    _ = worlds.secretly_either(
+      owner: ann,
+      outsiders: [admin, cy, anonymous()],
+      () => {
+        _ = vote(bo, :patients, [3])
+        vote(ann, :patients, [1, 2])
+      },
+      () => {
+        _ = vote(bo, :patients, [1, 2])
+        vote(ann, :patients, [3])
+      },
+    )
+    _ = ann.post_call(Server.ballots.my_picks(1))  // She can't read them once voting has closed.
+    admin.send(Server.voting.move_deadline(Seen.of(latest_round(admin)), Clock.now() + 1h))
+    close_voting(admin)
+    if is_published { publish_list(admin) }
+    standings = admin.send(Server.results.report(1)).outcome.standings
+    expect standings.map(it => it.support.patients) == [2, 1, 1]
+  })
+}
+
+// Only someone who has a pick is in the index that the turnout reads.
+test "not even an admin can tell which of two voters is in which group" with scenarios {
+  set_time_limit(5m)
+  is_published = each(false, true)
+  two_worlds.run(play, worlds => {
+    admin = with_questions(2)
+    open_voting(admin)
+    (ann, bo, cy) = (joined("ann"), joined("bo"), voter("cy", :patients, [1]))
+    _ = worlds.secretly_either(
+      owner: ann,
+      outsiders: [admin, cy, anonymous()],
+      () => {
+        _ = vote(bo, :clinicians, [2])
+        vote(ann, :patients, [1])
+      },
+      () => {
+        _ = vote(bo, :patients, [1])
+        vote(ann, :clinicians, [2])
+      },
+    )
+    if is_published {
+      close_voting(admin)
+      publish_list(admin)
+    }
+  })
+}
+
+test "a member or a visitor can tell nothing of a result that isn't published" with scenarios {
+  set_time_limit(5m)
+  is_canceled = each(false, true)
+  two_worlds.run(play, worlds => {
+    admin = with_questions(2)
+    open_voting(admin)
+    (ann, bo) = (voter("ann", :patients, []), voter("bo", :patients, [1]))
+    _ = voter("cy", :patients, [2])
+    _ = worlds.secretly_either(
+      owner: admin,
+      outsiders: [bo, anonymous()],
+      () => pick_all(ann, [1]),
+      () => pick_all(ann, [2]),
+    )
+    close_voting(admin)
+    if is_canceled { cancel_round(admin) }
+  })
+}
+
+fn vote(member: TestClient, group: Group, numbers: [Int]) -> Reply {
+  member.send(Server.ballots.choose_group(1, group))
+  pick_all(member, numbers)
+}
+
 fn pick_all(member: TestClient, numbers: [Int]) -> Reply {
   for number in numbers {
     member.send(Server.ballots.set_pick(question_id(member, number), 1, true))
@@ -136,6 +220,40 @@ test "not even an admin can tell who suggested a question" with scenarios {
       () => ann.post_call(suggesting),
       () => bo.post_call(suggesting),
     )
+  })
+}
+
+test "nobody can tell who suggested a question that has been published" with scenarios {
+  set_time_limit(5m)
+  two_worlds.run(play, worlds => {
+    (admin, ann, bo) = (with_questions(1), joined("ann"), joined("bo"))
+    suggesting = Server.questions.suggest(1, asking("Does rest help?"))
+    _ = worlds.secretly_either(
+      owner: ann,
+      outsiders: [admin, anonymous()],
+      () => ann.post_call(suggesting),
+      () => bo.post_call(suggesting),
+    )
+    admin.send(Server.review.accept(Seen.of(admin.send(Server.review.waiting(1))[0])))
+    open_voting(admin)
+    _ = voter("cy", :patients, [2])
+    close_voting(admin)
+    publish_list(admin)
+  })
+}
+
+test "other members can't tell what a declined suggestion says" with scenarios {
+  set_time_limit(5m)
+  two_worlds.run(play_with_a_round, worlds => {
+    (admin, ann, bo) = (signed_in("admin"), joined("ann"), joined("bo"))
+    _ = worlds.secretly_either(
+      owner: ann,
+      outsiders: [bo, anonymous()],
+      () => ann.post_call(Server.questions.suggest(1, asking("Why does my son fall?"))),
+      () => ann.post_call(Server.questions.suggest(1, asking("Why can't I sleep?"))),
+    )
+    admin.send(Server.review.decline(Seen.of(admin.send(Server.review.waiting(1))[0]), :off_topic))
+    _ = bo.post_call(Server.questions.suggest(1, asking("Why can't I sleep?")))
   })
 }
 

@@ -87,7 +87,7 @@ test "a round can't be canceled by a member, before voting opens or once it's pu
   })
 }
 
-fn cancel_round(client: TestClient) {
+pub fn cancel_round(client: TestClient) {
   client.send(Server.rounds.cancel(Seen.of(latest_round(client))))
 }
 
