@@ -1,13 +1,14 @@
-import calls { Seen }
+import calls { Edit, Seen }
 import server/access_test { Customer }
 import server/scenarios { Reply, TestClient, anonymous }
 import server/two_worlds
 import ../share/group { Group }
+import ../share/round { Details }
 import ./account { joined, signed_in }
 import ./ballots { question_id, voter }
 import ./main { play }
 import ./people { invited }
-import ./questions { asking }
+import ./questions { asking, suggested }
 import ./results { publish_list }
 import ./rounds { cancel_round, latest_round, started }
 import ./voting { close_voting, open_voting, with_questions }
@@ -24,22 +25,45 @@ const shared: List<access_test.Exception> = [
   :shared("/_calls/results/report"),
 ]
 
-// These two fail if a user can see or change what's another's, or use what's only for coordinators.
-// They find each export by themselves, and each leaves out those that can't work at its stage. A
-// scene in voting.tests has a member try to open the vote.
+// These fail if a user can see or change what's another's, or use what's only for coordinators.
+// They find each export by themselves. The first has a working request for every one, and each of
+// the others leaves out those that can't work at its stage.
+test "each route keeps users apart through a whole round" with scenarios {
+  set_time_limit(5m)
+
+  // Each set-up starts a round, but anyone may take part in it.
+  open_to_all: List<access_test.Exception> = [
+    :shared_input("/_calls/ballots/* /_calls/questions/*", "round"),
+  ]
+  access_test.run(play, set_up_whole_round, shared + open_to_all)
+}
+
 test "each route keeps users apart while questions are collected" with scenarios {
   set_time_limit(5m)
   not_yet: List<access_test.Exception> = [:untested("/_calls/ballots/set_pick /_calls/voting/open")]
   access_test.run(play_with_a_round, set_up_suggester, shared + not_yet)
 }
 
+const only_while_collecting: List<access_test.Exception> = [
+  :untested("/_calls/questions/suggest /_calls/questions/reword /_calls/questions/withdraw"),
+]
+
 test "each route keeps users apart while voting is open" with scenarios {
   set_time_limit(5m)
-  no_longer: List<access_test.Exception> = [
-    :untested("/_calls/questions/suggest /_calls/questions/reword /_calls/questions/withdraw"),
-    :untested("/_calls/review/* /_calls/voting/open"),
-  ]
-  access_test.run(play_with_a_vote, set_up_voter, shared + no_longer)
+  no_longer: List<access_test.Exception> = [:untested("/_calls/voting/open")]
+  access_test.run(play_with_a_vote, set_up_voter, shared + only_while_collecting + no_longer)
+}
+
+test "each route keeps users apart once voting has closed" with scenarios {
+  set_time_limit(5m)
+  no_longer: List<access_test.Exception> = [:untested("/_calls/ballots/set_pick")]
+  access_test.run(play_with_a_result, set_up_past_voter, shared + only_while_collecting + no_longer)
+}
+
+test "each route keeps users apart once the list is published" with scenarios {
+  set_time_limit(5m)
+  no_longer: List<access_test.Exception> = [:untested("/_calls/ballots/set_pick")]
+  access_test.run(play_with_a_list, set_up_past_voter, shared + only_while_collecting + no_longer)
 }
 
 // The tests above let a `:shared` route send anything. Each of these plays a scene twice, changing
@@ -271,6 +295,36 @@ fn set_up_suggester(name: Str) -> Customer {
   customer(name, user)
 }
 
+// Takes a new round from its start to its publication. Where a request only works once, as opening
+// the vote does, the test has the others try it first.
+fn set_up_whole_round(name: Str) -> Customer {
+  user = joined(name)
+  (everyone, admin) = (customer(name, user), signed_in("admin"))
+  admin.send(Server.rounds.start(Details { title: "Priorities" }))
+  round = latest_round(admin).number
+  for group in Group.all { user.send(Server.ballots.choose_group(round, group)) }
+  for text in ["Does rest help?", "What helps {name}?", "Who helps {name}?"] {
+    user.send(Server.questions.suggest(round, asking(text)))
+  }
+
+  waiting = admin.send(Server.review.waiting(round))
+  rewording = Edit.of(waiting[2].wording, asking("Who can help {name}?"))
+  _ = user.send(Server.questions.reword(round, waiting[2].id, rewording))
+  user.send(Server.questions.withdraw(Seen.of(user.send(Server.questions.mine(round))[2].question)))
+  admin.send(Server.review.accept(Seen.of(waiting[0])))
+  admin.send(Server.review.decline(Seen.of(waiting[1]), :answered))
+  admin.send(Server.review.add(round, asking("Does diet help?")))
+
+  ballot = admin.send(Server.questions.accepted(round))
+  admin.send(Server.voting.open(round, Seen.of(ballot), Clock.now() + 24h))
+  user.send(Server.ballots.set_pick(ballot[0].id, round, true))
+  close_voting(admin)
+  publish_list(admin)
+  everyone
+}
+
+fn set_up_past_voter(name: Str) -> Customer { customer(name, signed_in(name)) }
+
 fn set_up_voter(name: Str) -> Customer { customer(name, voter(name, :patients, [1])) }
 
 fn customer(name: Str, user: TestClient) -> Customer {
@@ -303,6 +357,32 @@ fn play_with_a_round(scene: fn()) {
 fn play_with_a_vote(scene: fn()) {
   play(() => {
     open_voting(with_questions(2))
+    scene()
+  })
+}
+
+// The set-up comes too late to take part, so both of its users do that here. Each is left with a
+// ballot, and a declined suggestion that only they may read.
+fn play_with_a_result(scene: fn()) {
+  play(() => {
+    admin = with_questions(2)
+    users = access_test.names.map(name => voter(name, :patients, []))
+    for i, name in access_test.names {
+      admin.send(
+        Server.review.decline(Seen.of(suggested(users[i], "What helps {name}?")), :answered)
+      )
+    }
+
+    open_voting(admin)
+    for i, user in users { _ = pick_all(user, [i + 1]) }
+    close_voting(admin)
+    scene()
+  })
+}
+
+fn play_with_a_list(scene: fn()) {
+  play_with_a_result(() => {
+    publish_list(signed_in("admin"))
     scene()
   })
 }
