@@ -14,7 +14,15 @@ pub fn is_admin(user: User) -> Bool { user.role >= Role.admin.rank() }
 
 // Gives each with its id, oldest first.
 pub fn own_questions(db: State, user: User, round: Int) -> List<(Text, SavedQuestion)> {
+  claim every (id, saved) in result {
+    identical(db.questions.row((round, id)), some(saved)) and saved.author_id == user.id
+  }
+
   rows = db.questions.all().under(round).to_list()
+  prove every row in rows {
+    row.0.0 == round and identical(db.questions.row(row.0), some(row.1))
+  }
+
   rows.filter(((_, saved)) => saved.author_id == user.id).map(((key, saved)) => (key.1, saved))
 }
 

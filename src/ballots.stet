@@ -8,9 +8,12 @@ import ../share/round { max_picks }
 import ./access
 import ./rounds
 import ./state { Ballot, State }
+import ./true_count
 import ./voting
 
 export query my_group(user: User, db: State, round: Int) -> Group? {
+  claim succeeds and result == true_count.ballot_of(db, round, user.id)?.group
+
   access.own_ballot(db, user, round)?.group
 }
 
@@ -19,6 +22,11 @@ pub data MyPicks { ids: List<Text>, order_seed: u32 }
 
 // Once voting has closed, not even their own member is shown the picks.
 export query my_picks(user: User, db: State, round: Int) -> MyPicks {
+  claim succeeds and every id in result.ids {
+    db.rounds.row(round)?.stage is some(:voting(_))
+      and true_count.ballot_of(db, round, user.id)?.picks.has(id) == true
+  }
+
   var ids = List<Text>()
   if db.stage_of(round) is some(:voting(_)) and access.own_ballot(db, user, round) is some(ballot) {
     for id in ballot.picks { ids.push(id) }
@@ -32,6 +40,8 @@ export query turnout(_: User, db: State, round: Int) -> Headcount { db.turnout(r
 
 // Someone who arrives after voting has opened can still choose, but only once.
 export mutation choose_group(user: User, now: Now, edit db: State, round: Int, group: Group) {
+  claim if succeeds { true_count.ballot_of(db, round, user.id)?.group == group }
+
   saved = rounds.find(db, round)
   earlier = access.own_ballot(db, user, round)
   if earlier is some(ballot) {
@@ -55,6 +65,24 @@ export mutation set_pick(
   round: Int,
   is_picked: Bool,
 ) {
+  // It's refused only for these reasons, so any member with a group can vote.
+  spec earlier = true_count.ballot_of(old db, round, user.id)
+  spec is_open = (old db).rounds.row(round)?.stage is some(:voting(closes_at)) and now < closes_at
+  spec is_listed = (old db).questions.row((round, id))?.status == :accepted
+  claim succeeds
+    == (is_open
+      and earlier is some(was)
+      and (not is_picked or (is_listed and (was.picks.has(id) or was.picks.size < 5))))
+
+  // The tick is saved as it was sent, and the member's other picks stay.
+  claim if succeeds {
+    earlier is some(was)
+      and true_count.ballot_of(db, round, user.id) is some(saved)
+      and every other: Text {
+        saved.picks.has(other) == if other == id { is_picked } else { was.picks.has(other) }
+      }
+  }
+
   voting.check_open(rounds.find(db, round), now)
   ballot = access.own_ballot(db, user, round)
     else fail calls.invalid("Choose your group before you pick a question.")

@@ -6,6 +6,7 @@ import ../share/question { Question, Status, Wording }
 import ./access
 import ./rounds
 import ./state { SavedQuestion, State }
+import ./true_count
 
 // This keeps one member from burying the coordinators, who have to answer every suggestion.
 const max_waiting = 10
@@ -13,10 +14,18 @@ const max_waiting = 10
 pub data Suggestion { question: Question, status: Status }
 
 export query accepted(_: User, db: State, round: Int) -> List<Question> {
+  claim succeeds and identical(result, true_count.accepted_in(db, round))
+
   db.questions_with(round, :accepted)
 }
 
 export query mine(user: User, db: State, round: Int) -> List<Suggestion> {
+  claim succeeds and every suggestion in result {
+    db.questions.row((round, suggestion.question.id)) is some(saved)
+      and saved.author_id == user.id
+      and saved.wording == suggestion.question.wording
+  }
+
   access.own_questions(db, user, round)
     .map(((id, saved)) => Suggestion { question: saved.shown(round, id), status: saved.status })
 }

@@ -12,11 +12,21 @@ pub data Report { round: Round, outcome: Outcome }
 
 // Gives the newest first.
 export query published(db: State) -> List<Round> by anyone {
+  claim succeeds and every round in result {
+    round.stage is :published(_) and db.rounds.row(round.number)?.details == round.details
+  }
+
   everything = db.rounds.all().reversed().map(row => rounds.shown(row.key(), row.value()))
   everything.filter(round => round.stage is :published(_))
 }
 
 export query report(user: User?, db: State, number: Int) -> Report by anyone {
+  // It's refused to exactly those who may not see it, and the others get what was saved.
+  spec may_see = db.rounds.row(number) is some(round)
+    and (round.stage is :published(_) or (user is some(asker) and asker.role >= 1))
+  claim succeeds == (may_see and db.outcomes.row(number) is not none)
+  claim if succeeds { db.outcomes.row(number)?.outcome == result.outcome }
+
   outcome =
     access.outcome(db, user, number) else fail calls.not_found("That list hasn't been published.")
   Report { round: rounds.shown(number, rounds.find(db, number)), outcome }

@@ -1,5 +1,5 @@
-// What it means for an outcome to be a round's true count, in terms of the saved rows. None of this
-// runs. `State.rules` has it proved of every outcome that a call or a job saves.
+// What a round's saved rows say, and what it means for an outcome to be their true count. None of
+// this runs. `State.rules` has that proved of every outcome that a call or a job saves.
 import server/private_rows { Private }
 import ../share/group { Group }
 import ../share/outcome { Outcome }
@@ -22,6 +22,10 @@ pub spec fn accepted_in(db: State, round: Int) -> List<Question> {
 
 pub spec fn ballots_in(db: State, round: Int) -> List<Ballot> {
   db.ballots.entries().filter(row => row.0.0 == round).map(row => opened(row.1))
+}
+
+pub spec fn ballot_of(db: State, round: Int, user_id: Str) -> Ballot? {
+  opened(try db.ballots.row((round, user_id)))
 }
 
 spec fn opened(stored: Private<Ballot>) -> Ballot {
