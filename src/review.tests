@@ -88,6 +88,22 @@ test "a declined question leaves the ballot, and a late Accept doesn't bring it 
   })
 }
 
+test "a declined question can't be reworded, but it can be suggested again" with scenarios {
+  play(() => {
+    (coordinator, ann) = (started(), joined("ann"))
+    first = suggested(ann, "Does rest help?")
+    coordinator.send(Server.review.decline(Seen.of(first), :off_topic))
+    change = Edit.of(first.wording, asking("Does sleep help?"))
+    expect ann.send(Server.questions.reword(1, first.id, change)) fails e
+      and e.message.contains("already answered")
+    expect coordinator.send(Server.review.reword(1, first.id, change)) fails e
+      and e.message == "That question has already been declined."
+
+    coordinator.send(Server.review.accept(Seen.of(suggested(ann, "Does rest help?"))))
+    expect ballot_texts(ann) == ["Does rest help?"]
+  })
+}
+
 test "the same question can't get on the ballot twice, by any route" with scenarios {
   play(() => {
     (coordinator, ann, twin) = (started(), joined("ann"), asking("does REST help?"))

@@ -25,9 +25,10 @@ export mutation start(
   db.rounds.insert(number, SavedRound { details })
   if not keeps_questions { return }
   for question in db.questions_with(number - 1, :accepted) {
-    // Only the new round's questions change.
+    // Questions are only added, and only to the new round.
     invariant every key: (Int, Text) {
-      key.0 == number or identical(db.questions.row(key), (old db).questions.row(key))
+      (key.0 == number and (old db).questions.row(key) is none)
+        or identical(db.questions.row(key), (old db).questions.row(key))
     }
 
     db.questions.insert((number, tx.new_id()), SavedQuestion.listed(question.wording))

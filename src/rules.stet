@@ -72,6 +72,20 @@ pub fn members_only_suggest(before: State, after: State, tx: Tx) -> Bool {
   })
 }
 
+// Its author may still remove it.
+pub fn declining_is_final(before: State, after: State) -> Bool {
+  after.questions.all_changes(before.questions, (_, old_row, new_row) => {
+    old_row?.status is not some(:declined(_)) or new_row is none or new_row == old_row
+  })
+}
+
+// A suggestion that was given a new author could be read and changed by them.
+pub fn authors_stay(before: State, after: State) -> Bool {
+  after.questions.all_changes(before.questions, (_, old_row, new_row) => {
+    old_row is none or new_row is none or old_row?.author_id == new_row?.author_id
+  })
+}
+
 // ## Ballots
 
 pub fn ballots_are_own(before: State, after: State, tx: Tx) -> Bool {

@@ -38,13 +38,14 @@ fn set_question(edit db: State, id: Str, author_id: Str, status: Status) {
   db.questions.put((1, id), SavedQuestion { author_id, wording, status })
 }
 
-// Ann is a patient. One of her questions has been accepted, and another is waiting.
+// Ann is a patient. One of her questions has been accepted, one is waiting and one was declined.
 fn state_at(stage: Stage) -> State {
   var sample = State {}
   sample.rounds.insert(1, round_at(stage))
   set_ballot(edit sample, "ann", :patients)
   set_question(edit sample, "listed", "ann", :accepted)
   set_question(edit sample, "unread", "ann", :waiting)
+  set_question(edit sample, "refused", "ann", :declined(:answered))
   if stage is :closed | :published(_) { sample.outcomes.insert(1, outcome_with(Headcount {})) }
 
   sample
@@ -131,6 +132,18 @@ test "a member can only change their own suggestion, and can't accept it" {
   expect broken_rule(:collecting, "bo", db => set_question(edit db, "new", "ann", :waiting)) == rule
 }
 
+test "a declined question never changes" {
+  (user_id, status) = each(("ann", Status.waiting), ("cora", Status.accepted))
+  expect broken_rule(:collecting, user_id, db => set_question(edit db, "refused", "ann", status))
+    == "a declined question never changes"
+  expect broken_rule(:collecting, "ann", db => db.questions.remove((1, "refused"))) is none
+}
+
+test "a question keeps its author" {
+  expect broken_rule(:collecting, "cora", db => set_question(edit db, "unread", "bo", :waiting))
+    == "a question keeps its author"
+}
+
 test "only its member can change a ballot" {
   rule = "only its member can change a ballot"
   other = each("bo", "cora")
@@ -156,7 +169,7 @@ test "picks only change while voting is open" {
 }
 
 test "only a question on the ballot can be picked" {
-  expect broken_rule(voting, "ann", db => pick(edit db, each("unread", "made up")))
+  expect broken_rule(voting, "ann", db => pick(edit db, each("unread", "refused", "made up")))
     == "only a question on the ballot can be picked"
 }
 

@@ -175,6 +175,13 @@ pub State is saved_state.Stored {
     )
     proved require own_suggestions
 
+    stays_declined =
+      tx.keeps_rule("a declined question never changes", rules.declining_is_final(before, after))
+    proved require stays_declined
+
+    same_author = tx.keeps_rule("a question keeps its author", rules.authors_stay(before, after))
+    proved require same_author
+
     own_ballots =
       tx.keeps_rule("only its member can change a ballot", rules.ballots_are_own(before, after, tx))
     proved require own_ballots
