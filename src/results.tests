@@ -1,12 +1,17 @@
+import calls { Edit }
 import tasks
 import test_tabs { css, open_tab }
-import server/scenarios { TestClient, anonymous, kill, start, wait }
-import ./account { signed_in }
+import server/scenarios { TestClient, anonymous, becomes_true, kill, start, wait }
+import ./account { joined, signed_in }
 import ./ballots { question_id, voter }
 import ./main { play }
-import ./rounds { latest_round }
+import ./people { invited }
+import ./questions { asking, suggested }
+import ./review
+import ./rounds { latest_round, started }
 import ./voting { close_voting, open_voting, with_questions }
-import ../share/group { Group }
+import ../share/group { Group, Headcount }
+import ../share/round { Details }
 
 // Runs a vote on 13 questions, closes it and returns its coordinator. These are the percentages,
 // worked out by hand. Q13 takes the tenth place from Q9, since it's the patients' first choice.
@@ -298,6 +303,65 @@ test "a round in which nobody voted can't be published" with scenarios, test_tab
     expect desk.is_visible("Nobody voted before the deadline, so there's no list to publish.")
     expect desk.count(css("button", text: "Publish")) == 0
     expect publish_list(coordinator) fails e and e.message == "Nobody voted, so there's no list."
+  })
+}
+
+test "a vote that closes by itself counts every pick, even a disabled member's" with scenarios {
+  play(() => {
+    (admin, (ann, ann_id)) = (with_questions(2), invited("ann"))
+    open_voting(admin, length: 1h)
+    ann.send(Server.ballots.choose_group(1, :patients))
+    ann.send(Server.ballots.set_pick(question_id(ann, 2), 1, true))
+    cast(:patients, [[1], [2]])
+    admin.send(Server.people.set_disabled(ann_id, true))
+    kill()
+    wait(2h)
+    start([])
+    expect becomes_true(5s, () => latest_round(admin).stage is :closed)
+
+    Outcome { voters, standings } = admin.send(Server.results.report(1)).outcome
+    expect voters == Headcount { patients: 3 }
+    expect standings.map(it => Text(it.question.wording.text)) == named([2, 1])
+    expect standings.map(it => it.support.patients) == [2, 1]
+  })
+}
+
+// The proofs know a question's age by its id, and take it on trust that a later id sorts later.
+test "a tie goes to the question that was suggested first, however late it was reworded or accepted"
+    with scenarios {
+  play(() => {
+    (_, (cora, _), ann) = (started(), invited("cora", :coordinator), joined("ann"))
+    (declined, first) = (suggested(ann, "Is it Tuesday?"), suggested(ann, "Why?"))
+    kill()
+    start([])
+    cora.send(Server.review.add(1, asking("Does diet help?")))
+    _ = cora.send(Server.review.reword(1, first.id, Edit.of(first.wording, asking("Why me?"))))
+    cora.send(Server.review.decline(Seen.of(declined), :off_topic))
+    cora.send(Server.review.accept(Seen.of(cora.send(Server.review.waiting(1))[0])))
+    open_voting(cora)
+    cast(:patients, [[1, 2], [1], [2]])
+    close_voting(cora)
+    publish_list(cora)
+
+    standings = anonymous().send(Server.results.report(1)).outcome.standings
+    expect standings.map(it => Text(it.question.wording.text)) == ["Why me?", "Does diet help?"]
+    expect standings.map(it => it.first_choice_of.size) == [1, 0]
+  })
+}
+
+test "editing a published list's words leaves it public, with the same outcome" with scenarios {
+  play(() => {
+    coordinator = with_questions(2)
+    open_voting(coordinator)
+    cast(:patients, [[2]])
+    close_voting(coordinator)
+    publish_list(coordinator)
+    Report { round, outcome } = anonymous().send(Server.results.report(1))
+    details = Details { title: "Our ten", next_steps: "It went to the funders." }
+    _ = coordinator.send(Server.rounds.describe(1, Edit.of(round.details, details)))
+    expect anonymous().send(Server.results.report(1))
+      == Report { round: Round { ..round, details }, outcome }
+    expect anonymous().send(Server.results.published()) == [Round { ..round, details }]
   })
 }
 
