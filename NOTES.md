@@ -15,6 +15,7 @@ Taking part:
 - I count in exactly one group in a round, and once voting has opened nobody can change it, not even me.
 - I can pick up to five different questions, all from the ballot, and only while voting is open.
 - Nobody else can see or change my group or my picks, not even an admin. I see my own picks while voting is open, so that I can change them.
+- A group of three or more has its figures shown in full, even if one of them, such as 100%, tells a pick of everyone who voted in it.
 - Nobody sees how the questions are doing until voting has closed.
 - No figures are shown for a group with fewer than three voters, and none from which they could be worked out by subtraction.
 - What a group of one or two picked affects nothing that anyone else is shown or sent, except which ten questions are listed.
@@ -33,7 +34,7 @@ The top ten:
 - If any group has one or two voters, the ten are shown and sent oldest first, with no place numbers or scores, even to coordinators. The page says that they're in no order of priority, and why. That goes for every list, whenever it closed.
 - Only a coordinator can run a round, though voting closes by itself at its deadline.
 - A round never goes back a stage, so voting can't be reopened.
-- The result is saved when voting closes, and nobody can change it. Only coordinators see it until it's published.
+- The result is saved when voting closes, as the count of that round's ballots, and nobody can change it. Only coordinators see it until it's published.
 
 ## Other rules that a user would notice
 - One round runs at a time. A member chooses a group afresh in each, and someone who arrives after voting opens can choose once.

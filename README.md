@@ -12,32 +12,55 @@ Admins make people coordinators, and can demote or disable each other. Coordinat
 About the count, for any ballots (src/ranking.stet and src/counting.stet):
 - All of a group's voters together weigh the same as any other group's, however many they are.
 - The list has ten different questions, or all of them if there are fewer. Each participating group's leading question is on it. Any other that's on it beats all those left off, by the exact sum of the percentages and then by age.
-- The outcome begins with that list, numbered in order of score. If any group has one or two voters, it's oldest first instead, and nothing is numbered.
-- For a group of one or two voters, the outcome has no counts and names no first choice, and then no question has a score.
+- The outcome begins with that list, numbered in order of score. If any group has one or two voters, it's oldest first instead, and nothing is numbered. The questions that missed follow, by the scores of the groups that have figures.
+- Each question has exactly one row, and each group's turnout is the number of its members who picked something.
+- For a group of three or more voters, each row says how many of them picked that question. Their leading question is named as their first choice, and no other is.
+- A score is the exact sum of the percentages, to the nearest tenth. A percentage is worked out to the nearest whole one (share/outcome.stet). In both, a half is rounded up.
+- For a group of one or two voters, the outcome has no counts and names no first choice, and then no question has a score. Otherwise every question has one.
 - What such a group picked affects nothing in the outcome but which ten are listed. Two votes that have the same turnout, the same counts in the other groups and the same ten have exactly the same outcome.
 
+About every change to the saved data, whichever call or job makes it (`State.rules` in src/state.stet):
+- Voting never closes without an outcome. An outcome is only saved as voting closes, and never changes.
+- That outcome is the count of the round's own ballots, each once, with its accepted questions oldest first (src/true_count.stet).
+- Only a member can change their own group or picks. The group can't change after voting opens. Picks change only while voting is open, and only to questions on the ballot. Once a round has closed or been canceled, none of its ballots is added or changed.
+- The questions can't change once voting has opened. Before that, a member can only change their own suggestion, and can't accept it. A question keeps its author, and a declined one can be removed but never changed.
+- Only a coordinator can start or change a round, apart from closing it at its deadline. A round starts only after the last has finished, and never goes back a stage.
+
+About some of the calls that the page makes:
+- A member who has a group can pick any question on the ballot while voting is open, up to five, or take a pick back. That tick is saved as it was sent, and their other picks stay. A choice of group that's accepted is the one that's saved.
+- The turnout is that of the round's ballots, and the list of accepted questions has exactly those, oldest first.
+- A round's report is its saved outcome. Anyone gets it once it's published, and until then coordinators do and nobody else does. The list of published rounds has no others.
+- The calls for a member's group, picks and suggestions give only their own, and the picks only until the vote closes.
+
 About an outcome that was saved in version 1, which always had numbers (src/saved_outcome.stet):
+- It keeps its turnout, its ten, and every row with its figures. The questions that missed keep their order.
 - If a group had one or two voters, it's read with no numbers, and with its listed questions first, from the oldest. Any other keeps its order and its numbers.
 
-About every change to the saved data, whichever call or job makes it (src/rules.stet):
-- Only a member can change their own group or picks. The group can't change after voting opens. Picks change only while voting is open, and only to questions on the ballot.
-- The questions can't change once voting has opened. Before that, a member can only change their own suggestion, and can't accept it.
-- Only a coordinator can start or change a round, apart from closing it at its deadline. A round starts only after the last has finished, and never goes back a stage.
-- An outcome is only saved as voting closes, and never changes.
+The compiler checks that only three functions can open a saved ballot: the one that gives members their own, the final count and the rules. It's proved that the count runs only on a closed round.
 
-Those say what can't be saved. That the calls which should work do work is only tested. The proofs take Stet's store on trust.
+### Where the proofs stop
+- They take Stet's store and sign-in on trust. They know a question's age by its id, and trust that a later id sorts later.
+- They say nothing of a call that crashes, which saves nothing.
+- They cover what this release saves. An outcome that an earlier one saved isn't counted again.
+- They end at the server's reply, and don't cover what the page does with it.
+- They don't stop some other call from giving away a secret. Any of the server's code can read an unpublished outcome, a suggestion's author or the index of each group's voters, or test a guess at a whole ballot.
 
-The compiler checks that only three functions can open a saved ballot: the one that gives members their own, the final count and the rules. An index also records each voter's group, for the turnout, and it's only tested that no reply shows who is in it. It's proved that the count runs only on a closed round, and that the function which hands out an outcome gives an unpublished one only to a coordinator. The limit of five picks is checked whenever a ballot is made.
+## What's checked as it runs
+- Whenever a row is made, a ballot has at most five picks, and a suggestion that was declined for personal details has none of its words.
+- At every change, only a coordinator can set someone else's name.
+- The proved rules about changes are checked then too, apart from the one that an outcome is the true count.
 
 ## What's only tested
-- That the count is given the right round's ballots, and its questions oldest first.
-- That an outcome from version 1 keeps its ten and its figures.
-- The figures in an outcome, the turnout, and everything on the page. The count is compared with a slow model, and the list, chart, table and spreadsheet with a vote that was worked out by hand.
-- That no reply gives away a member's picks, their choice of group, a waiting suggestion or its author. Each of those tests plays a scene twice, changing only the secret, and compares what others are sent. One has a lone clinician vote in two ways that give the same ten, and then closes and publishes the round.
+- That the other calls work when they should, and their other refusals, such as a question that's already on the ballot, or opening a vote with a suggestion unanswered.
+- Everything on the page. The list, chart, table and spreadsheet are compared with a vote that was worked out by hand. The count is also compared with a slow model, and run on 5,000 ballots.
+- That no call lets a member see or change what's another's, or do what's only for coordinators. That test tries every call through a whole round, and then on a round that's collecting, voting, closed or published.
+- That no reply gives away a member's picks, their group, a waiting or declined suggestion, a question's author or an unpublished result. Each of those tests plays a scene twice, changing only the secret, and compares what others are sent. Those that close and publish the round have a lone clinician vote in two ways that give the same ten, two patients swap ballots in a group whose figures are shown, and two voters swap groups. They don't compare how long a reply takes, and `stet test -v` lists the writes that a scene couldn't try.
 - Out-of-date screens, lost replies, calls that race, deadlines and restarts.
 
 ## What isn't hidden
 Whoever can read the server's files or backups can read every ballot, and may find a suggestion's words there after it's been erased. Members see each group's turnout as it changes, so someone who knows just when you voted could tell your group.
+
+A group's figures can tell what its voters picked, however many they are. A figure of 100% tells a pick of everyone who voted in that group, and 0% tells that none of them picked it. Voters can also subtract their own picks: if two of three picked a question and you didn't, both the others did.
 
 If a group has one or two voters, which ten questions are listed can still hint at what they picked. Their votes count in full, so a listed question that the other groups hardly picked may well be theirs. The coordinator is warned of that before closing the vote.
 
