@@ -40,7 +40,7 @@ The compiler checks that only three functions can open a saved ballot: the one t
 
 ### Where the proofs stop
 - They take Stet's store and sign-in on trust. They know a question's age by its id, and trust that a later id sorts later.
-- They say nothing of a call that crashes, which saves nothing.
+- They say nothing of a call that crashes, which saves nothing. That the count never does is only tested.
 - They cover what this release saves. An outcome that an earlier one saved isn't counted again.
 - They end at the server's reply, and don't cover what the page does with it.
 - They don't stop some other call from giving away a secret. Any of the server's code can read an unpublished outcome, a suggestion's author or the index of each group's voters, or test a guess at a whole ballot.

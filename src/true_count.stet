@@ -8,9 +8,16 @@ import ./counting
 import ./state { Ballot, State }
 
 pub spec fn is_count_of(outcome: Outcome, db: State, round: Int) -> Bool {
-  questions = accepted_in(db, round)
+  is_count_of_rows(outcome, accepted_in(db, round), ballots_in(db, round))
+}
+
+// This is opaque, and doesn't ask that the count return, so that the proofs of the rules needn't
+// look inside the count.
+spec fn is_count_of_rows(outcome: Outcome, questions: [Question], ballots: [Ballot]) -> Bool {
+  opaque
   counting.is_oldest_first(questions)
-    and identical(outcome, counting.count(questions, ballots_in(db, round)))
+    and max(questions.size, ballots.size) <= Size.max_items()
+    and if counting.count(questions, ballots) returns counted { identical(outcome, counted) }
 }
 
 pub spec fn accepted_in(db: State, round: Int) -> List<Question> {
