@@ -1,6 +1,6 @@
 import tasks
 import test_tabs { css }
-import server/scenarios { TestClient, anonymous, kill, start, wait }
+import server/scenarios { TestClient, anonymous, checkpoint, kill, start, wait }
 import ./account { joined }
 import ./main { play }
 import ./rounds { started }
@@ -142,5 +142,14 @@ test "the turnout counts members who have a pick, and not picks or onlookers" wi
     (_, ed) = (voter("di", :clinicians, [2]), voter("ed", :caregivers, [3]))
     ed.send(Server.ballots.set_pick(question_id(ed, 3), 1, false))
     expect ed.send(Server.ballots.turnout(1)) == Headcount { patients: 2, clinicians: 1 }
+  })
+}
+
+test "the server's log doesn't say which question a member picked" with scenarios {
+  play(() => {
+    open_voting(with_questions(2))
+    since = checkpoint()
+    ann = voter("ann", :patients, [2])
+    expect since.places_reached(question_id(ann, 2)).is_empty()
   })
 }
