@@ -1,0 +1,66 @@
+import calls { Edit, Seen }
+import server/scenarios { TestClient, checkpoint }
+import ../share/group { Group }
+import ../share/question { QuestionText }
+import ./account { joined }
+import ./ballots { question_id }
+import ./main { play }
+import ./people { invited }
+import ./questions { asking, suggested }
+import ./voting { open_voting, with_questions }
+
+// Returns the words that the server logs during `steps`, apart from the numbers of the requests.
+fn logged_by(steps: fn()) -> Text {
+  since = checkpoint()
+  steps()
+  var kept = List<Text>()
+  for line in since.log_lines() {
+    for word in line.words() {
+      if word.to_float() is none or not word.has('.') { kept.push(word) }
+    }
+  }
+
+  kept.join(" ")
+}
+
+fn prepare(member: TestClient, group: Group, text: QuestionText) {
+  member.send(Server.ballots.choose_group(1, group))
+  first = suggested(member, "Why?")
+  _ = member.send(Server.questions.reword(1, first.id, Edit.of(first.wording, asking(text))))
+  reworded = copy member.send(Server.questions.mine(1))[0].question
+  member.send(Server.questions.withdraw(Seen.of(reworded)))
+}
+
+test "the log is the same, whichever group a member chooses and whatever they suggest"
+    with scenarios {
+  play(() => {
+    (_, ann) = (with_questions(2), joined("ann"))
+    as_patient = logged_by(() => prepare(ann, :patients, "Does rest help?"))
+    expect as_patient.contains("questions/withdraw")
+    expect logged_by(() => prepare(ann, :clinicians, "Is it inherited?")) == as_patient
+  })
+}
+
+test "the log is the same, whichever question a member ticks or unticks" with scenarios {
+  (number, is_picked) = (each(1, 2), each(true, false))
+  play(() => {
+    open_voting(with_questions(2))
+    ann = joined("ann")
+    ann.send(Server.ballots.choose_group(1, :patients))
+    (first, other) = (question_id(ann, 1), question_id(ann, number))
+    for_first = logged_by(() => ann.send(Server.ballots.set_pick(first, 1, true)))
+    expect for_first.contains("ballots/set_pick")
+    expect logged_by(() => ann.send(Server.ballots.set_pick(other, 1, is_picked))) == for_first
+  })
+}
+
+test "the log says what a coordinator removed, so that it can be redone after a restore"
+    with scenarios {
+  play(() => {
+    (admin, (ann, ann_id)) = (with_questions(2), invited("ann"))
+    question = suggested(ann, "Why does Tom fall?")
+    declining = logged_by(() => admin.send(Server.review.decline(Seen.of(question), :personal)))
+    expect declining.contains(question.id) and not declining.contains("Tom")
+    expect logged_by(() => admin.send(Server.people.set_disabled(ann_id, true))).contains(ann_id)
+  })
+}
