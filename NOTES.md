@@ -15,6 +15,7 @@ Taking part:
 - I count in exactly one group in a round, and once voting has opened nobody can change it, not even me.
 - I can pick up to five different questions, all from the ballot, and only while voting is open.
 - Nobody else can see or change my group or my picks, not even an admin. I see my own picks while voting is open, so that I can change them.
+- The server's log never says which group I chose or which questions I picked.
 - A group of three or more has its figures shown in full, even if one of them, such as 100%, tells a pick of everyone who voted in it.
 - Nobody sees how the questions are doing until voting has closed.
 - No figures are shown for a group with fewer than three voters, and none from which they could be worked out by subtraction.

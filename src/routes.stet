@@ -14,11 +14,7 @@ import ./state { database }
 import ./voting
 
 // To keep one user from filling the server, add `calls_per_tenant` (`stet doc OVERLOAD`).
-pub fn config() -> http.Config {
-  http.Config {
-    logged_params: ["id"],  // The log shows each mutation's id, so it mustn't be a secret.
-  }
-}
+pub fn config() -> http.Config { http.Config {} }
 
 // A file's add_routes serves its queries and mutations.
 pub fn add(edit router: backend.Router) {
@@ -26,11 +22,17 @@ pub fn add(edit router: backend.Router) {
   ballots.add_routes(edit router)
   questions.add_routes(edit router)
   results.add_routes(edit router)
-  review.add_routes(edit router)
   rounds.add_routes(edit router)
-  people.add_routes(edit router)
   reset.add_routes(edit router)
   voting.add_routes(edit router)
+
+  // The log names the caller of each write. Only for these does it say what they acted on, since in
+  // a member's own calls that would be their pick or their suggestion.
+  router.with(http.Options { logged_params: ["id"] }, logged => {
+    people.add_routes(edit logged)
+    review.add_routes(edit logged)
+  })
+
   backend.add_sign_out(edit router, database)
   router.background(() => account_mail.send_codes(database))
   router.background(() => account_mail.send_links(database))
