@@ -3,7 +3,9 @@ import server/scenarios { TestClient, becomes_true }
 import ./account { joined }
 import ./main { play }
 import ./questions { asking, fill_in, suggested }
-import ./rounds { started }
+import ./rounds { cancel_round, started }
+import ./voting { open_voting, with_questions }
+import ../share/round { Details }
 
 fn ballot_texts(member: TestClient) -> List<Text> {
   member.send(Server.questions.accepted(1)).map(question => "{question.wording.text}")
@@ -48,6 +50,20 @@ test "a suggestion with personal details is erased, and its author is told"
     home = ann.open_tab("/")
     expect home.texts(css("#mine .question")) == ["This was erased, since it had personal details."]
     expect home.is_visible("Please ask again in general terms.")
+  })
+}
+
+test "a question that's erased can't be read from the canceled round that it came from"
+    with scenarios {
+  play(() => {
+    coordinator = with_questions(1)
+    coordinator.send(Server.review.accept(Seen.of(suggested(joined("ann"), "Why does Tom fall?"))))
+    open_voting(coordinator)
+    cancel_round(coordinator)
+    coordinator.send(Server.rounds.start(Details { title: "Second try" }, true))
+    carried = copy coordinator.send(Server.questions.accepted(2))[1]
+    coordinator.send(Server.review.decline(Seen.of(carried), :personal))
+    expect ballot_texts(joined("stranger")).is_empty()
   })
 }
 
