@@ -281,6 +281,35 @@ test "other members can't tell what a declined suggestion says" with scenarios {
   })
 }
 
+// The admin reads the words before erasing them. Cora, who is a coordinator too, comes too late.
+test "nobody can tell what an erased question said, even if it was on a canceled ballot"
+    with scenarios {
+  set_time_limit(5m)
+  was_counted = each(false, true)
+  two_worlds.run(play, worlds => {
+    (admin, ann, bo) = (with_questions(1), joined("ann"), voter("bo", :patients, []))
+    (cora, _) = invited("cora", :coordinator)
+    _ = worlds.secretly_either(
+      owner: admin,
+      outsiders: [cora, bo, anonymous()],
+      () => ann.post_call(Server.questions.suggest(1, asking("Why does Tom fall?"))),
+      () => ann.post_call(Server.questions.suggest(1, asking("Why does Eve fall?"))),
+    )
+    admin.send(Server.review.accept(Seen.of(admin.send(Server.review.waiting(1))[0])))
+    open_voting(admin)
+    if was_counted {
+      _ = voter("cy", :patients, [1])
+      close_voting(admin)
+      _ = admin.send(Server.results.report(1))
+    }
+
+    cancel_round(admin)
+    admin.send(Server.rounds.start(Details { title: "Second try" }, true))
+    carried = copy admin.send(Server.questions.accepted(2))[1]
+    admin.send(Server.review.decline(Seen.of(carried), :personal))
+  })
+}
+
 // List what a lower role may use after `except`, so that a route that's added later is refused too.
 const only_for_admins = """
   /_calls/people/* except /_calls/people/list /_calls/people/invite /_calls/people/withdraw
