@@ -47,7 +47,7 @@ The top ten:
 - A vote has a deadline within a year, at the end of a day in the coordinator's time zone. Until it passes, a coordinator can move it, or close early if anyone has voted.
 - Each pick is saved as it's ticked. Each member gets the ballot in a different order.
 - A disabled member's picks still count, so that a coordinator can't change the result by disabling people.
-- A round in which nobody voted can't be published. A round can be canceled from when voting opens until it's published, and the next can begin with the same questions.
+- A round in which nobody voted can't be published. A round can be canceled from when voting opens until it's published, and the next can begin with the same questions. Nobody is shown a canceled round's questions or its result, not even a coordinator.
 - If every group that voted has three or more voters, the top ten is numbered in order of score, so a first choice may be anywhere in it.
 - If the ten are unnumbered, the table and the spreadsheet have a column that says Yes or No in place of the numbers. The questions that missed follow the ten, by the scores of just the groups that have figures.
 - The chart says that the groups agreed on a question if their rounded percentages are within 20 points. Each of its two parts has the closest agreement first, or the oldest if the ten are unnumbered.

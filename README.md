@@ -28,8 +28,8 @@ About every change to the saved data, whichever call or job makes it (`State.rul
 
 About some of the calls that the page makes:
 - A member who has a group can pick any question on the ballot while voting is open, up to five, or take a pick back. That tick is saved as it was sent, and their other picks stay. A choice of group that's accepted is the one that's saved.
-- The turnout is that of the round's ballots, and the list of accepted questions has exactly those, oldest first.
-- A round's report is its saved outcome. Anyone gets it once it's published, and until then coordinators do and nobody else does. The list of published rounds has no others.
+- The turnout is that of the round's ballots, and the list of accepted questions has exactly those, oldest first, or none if the round was canceled.
+- A round's report is its saved outcome. Anyone gets it once it's published, and until then coordinators do and nobody else does. Nobody gets a canceled round's. The list of published rounds has no others.
 - The calls for a member's group, picks and suggestions give only their own, and the picks only until the vote closes.
 
 About an outcome that was saved in version 1, which always had numbers (src/saved_outcome.stet):

@@ -12,6 +12,10 @@ import ./true_count
 pub fn is_coordinator(user: User) -> Bool { user.role >= Role.coordinator.rank() }
 pub fn is_admin(user: User) -> Bool { user.role >= Role.admin.rank() }
 
+// Nobody is shown a canceled round's questions. They can't change, so one that's erased from the
+// next round would still have its words here.
+pub fn shows_questions(db: State, round: Int) -> Bool { db.stage_of(round) != :canceled }
+
 // Gives each with its id, oldest first.
 pub fn own_questions(db: State, user: User, round: Int) -> List<(Text, SavedQuestion)> {
   claim every (id, saved) in result {
@@ -41,13 +45,14 @@ pub fn own_ballot(db: State, user: User, round: Int) -> Ballot? {
   stored.read(private_rows.read_as(user.id)) else panic("a ballot is saved under its owner's id")
 }
 
-// Anyone may see an outcome once it's published. Until then, only coordinators may.
+// Anyone may see an outcome once it's published. Until then, only coordinators may, and nobody
+// may if its round was canceled.
 pub fn outcome(db: State, user: User?, round: Int) -> Outcome? {
   claim if result is not none {
     db.rounds.row(round)?.stage is some(:published(_)) or (user is some(asker) and asker.role >= 1)
   }
 
-  may_preview = user is some(member) and is_coordinator(member)
+  may_preview = user is some(member) and is_coordinator(member) and shows_questions(db, round)
   if may_preview or db.stage_of(round) is some(:published(_)) {
     db.outcomes.get(round)?.outcome
   } else {

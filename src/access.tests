@@ -202,6 +202,7 @@ test "a member or a visitor can tell nothing of a result that isn't published" w
       () => pick_all(ann, [2]),
     )
     close_voting(admin)
+    _ = admin.send(Server.results.report(1))  // They can't read it once it's canceled.
     if is_canceled { cancel_round(admin) }
   })
 }

@@ -14,8 +14,14 @@ const max_waiting = 10
 pub data Suggestion { question: Question, status: Status }
 
 export query accepted(_: User, db: State, round: Int) -> List<Question> {
-  claim succeeds and identical(result, true_count.accepted_in(db, round))
+  claim succeeds
+    and if db.rounds.row(round)?.stage == :canceled {
+      result.is_empty()
+    } else {
+      identical(result, true_count.accepted_in(db, round))
+    }
 
+  if not access.shows_questions(db, round) { return [] }
   db.questions_with(round, :accepted)
 }
 
@@ -26,6 +32,7 @@ export query mine(user: User, db: State, round: Int) -> List<Suggestion> {
       and saved.wording == suggestion.question.wording
   }
 
+  if not access.shows_questions(db, round) { return [] }
   access.own_questions(db, user, round)
     .map(((id, saved)) => Suggestion { question: saved.shown(round, id), status: saved.status })
 }

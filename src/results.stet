@@ -23,6 +23,7 @@ export query published(db: State) -> List<Round> by anyone {
 export query report(user: User?, db: State, number: Int) -> Report by anyone {
   // It's refused to exactly those who may not see it, and the others get what was saved.
   spec may_see = db.rounds.row(number) is some(round)
+    and round.stage is not :canceled
     and (round.stage is :published(_) or (user is some(asker) and asker.role >= 1))
   claim succeeds == (may_see and db.outcomes.row(number) is not none)
   claim if succeeds { db.outcomes.row(number)?.outcome == result.outcome }

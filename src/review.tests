@@ -56,14 +56,15 @@ test "a suggestion with personal details is erased, and its author is told"
 test "a question that's erased can't be read from the canceled round that it came from"
     with scenarios {
   play(() => {
-    coordinator = with_questions(1)
-    coordinator.send(Server.review.accept(Seen.of(suggested(joined("ann"), "Why does Tom fall?"))))
+    (coordinator, ann) = (with_questions(1), joined("ann"))
+    coordinator.send(Server.review.accept(Seen.of(suggested(ann, "Why does Tom fall?"))))
     open_voting(coordinator)
     cancel_round(coordinator)
     coordinator.send(Server.rounds.start(Details { title: "Second try" }, true))
     carried = copy coordinator.send(Server.questions.accepted(2))[1]
     coordinator.send(Server.review.decline(Seen.of(carried), :personal))
     expect ballot_texts(joined("stranger")).is_empty()
+    expect ann.send(Server.questions.mine(1)).is_empty()
   })
 }
 

@@ -60,10 +60,11 @@ test "a vote that was opened by mistake is canceled, and its questions are used 
     coordinator = with_questions(3)
     open_voting(coordinator)
     (desk, ann) = (coordinator.open_tab("/coordinate"), voter("ann", :patients, [1]))
+    second = question_id(ann, 2)
     desk.click("Cancel this round")
     desk.click("Yes, cancel the round")
     expect ann.open_tab("/").is_visible("“Priorities” was canceled.")
-    expect ann.send(Server.ballots.set_pick(question_id(ann, 2), 1, true)) fails e
+    expect ann.send(Server.ballots.set_pick(second, 1, true)) fails e
       and e.message == "This round was canceled."
     expect publish_list(coordinator) fails e and e.message == "This round was canceled."
 
