@@ -136,3 +136,12 @@ test "the same question can't get on the ballot twice, by any route" with scenar
     expect replies.all(reply => reply.contains("That question is already on the ballot."))
   })
 }
+
+test "a stray space doesn't make a question a new one" with scenarios {
+  play(() => {
+    coordinator = started()
+    coordinator.send(Server.review.add(1, asking("Does rest help?")))
+    expect coordinator.send(Server.review.add(1, asking("Does rest  help?"))) fails e
+      and e.message == "That question is already on the ballot."
+  })
+}
