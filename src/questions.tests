@@ -78,3 +78,55 @@ test "a member can have ten suggestions waiting, and no more" with scenarios {
     _ = suggested(joined("bo"), "One more?")
   })
 }
+
+table Word       | plain: Str | otherwise: Str {
+  does_not       | "doesn't"  | "Doesn’t"
+  quoted         | "\"rest\"" | "“REST”"
+  cafe           | "café"     | "cafe\u{301}"
+  medicine       | "medicine" | "medi\u{ad}cine"
+  under_five     | "<5"       | "<5"
+  over_five      | ">5"       | ">5"
+  fifteen        | "15"       | "15"
+  one_and_a_half | "1.5"      | "1.5"
+}
+
+table Gap   | text: Str {
+  space     | " "
+  doubled   | "  "
+  line      | "\r\n"
+  no_break  | "\u{a0}"
+  invisible | " \u{200b}"
+}
+
+table Ending | text: Str {
+  bare       | ""
+  mark       | "?"
+  spaced     | " ? "
+  full_stop  | "."
+}
+
+data Typed { word: Word, is_plain: Bool, gap: Gap }
+
+fn typed_out(words: [Typed], ending: Ending) -> Wording {
+  spelled = words.map(it => {
+    Text("{it.gap.text}{if it.is_plain { it.word.plain } else { it.word.otherwise }}")
+  })
+
+  asking("Why{spelled.join("")}{ending.text}")
+}
+
+type Phrase = List<Typed> where it.size <= 8
+
+test "a question counts as listed just if it has the same words, however they were typed" (
+  listed: Phrase,
+  other: Phrase,
+  endings: (Ending, Ending),
+) {
+  var db = State {}
+  db.questions.insert((1, "first"), SavedQuestion.listed(typed_out(listed, endings.0)))
+  retyped = listed.map(it => Typed { word: it.word, is_plain: true, gap: :space })
+  expect check_not_listed(db, 1, typed_out(retyped, endings.1)) fails _
+  if other.map(it => it.word) != listed.map(it => it.word) {
+    expect check_not_listed(db, 1, typed_out(other, endings.1)) succeeds
+  }
+}
