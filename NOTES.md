@@ -42,7 +42,7 @@ The top ten:
 - A question has up to 240 characters and one of five topics. Its age counts from when it was suggested, even if it's reworded.
 - A member can have ten suggestions waiting. They can reword one until it's answered, and remove any that isn't on the ballot, until voting opens.
 - A coordinator can reword or decline a question until voting opens, and gives one of four reasons for declining. Declining is final, though the question can be suggested again.
-- The same words can't be on the ballot twice, whatever their capitals.
+- The same words can't be on the ballot twice, whatever their capitals, spacing, style of quotes, or closing question mark or full stop.
 - Voting can't open until every suggestion has been answered and the ballot has at least two questions.
 - A vote has a deadline within a year, at the end of a day in the coordinator's time zone. Until it passes, a coordinator can move it, or close early if anyone has voted.
 - Each pick is saved as it's ticked. Each member gets the ballot in a different order.

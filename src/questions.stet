@@ -88,9 +88,24 @@ pub fn check_collecting(db: State, round: Int) {
 
 // A question that's listed twice would split its votes. `except` is this one's id, if it has one.
 pub fn check_not_listed(db: State, round: Int, wording: Wording, except: Str = "") {
-  text = unicode.name_key(wording.text)
+  words = words_of(wording.text)
   listed = db.questions_with(round, :accepted)
-  if listed.any(other => other.id != except and unicode.name_key(other.wording.text) == text) {
+  if listed.any(other => other.id != except and words_of(other.wording.text) == words) {
     fail calls.invalid("That question is already on the ballot.")
   }
+}
+
+// Leaves out what depends on how a question was typed. Other signs stay, since "<5" isn't ">5".
+fn words_of(text: Str) -> Text {
+  var plain = ""
+  for char in text.chars {
+    match char {
+      '‘' | '’' => plain.push('\'')
+      '“' | '”' => plain.push('"')
+      else => if not unicode.is_default_ignorable(char) { plain.push_char(char) }
+    }
+  }
+
+  (sentence, _) = unicode.split_suffix_where(plain, char => char is '?' | '.' or char.is_space())
+  unicode.name_key(unicode.words(sentence).join(" "))
 }
