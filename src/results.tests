@@ -70,6 +70,18 @@ test "a coordinator previews the list and publishes it, and a visitor reads it"
   })
 }
 
+test "pressing Publish doesn't lose what was typed under What happens next"
+    with scenarios, test_tabs {
+  play(() => {
+    desk = closed_vote().open_tab("/coordinate")
+    desk.type("What happens next", "We're taking it to the funders.")
+    desk.click("Publish")
+    if desk.is_visible("Yes, publish it") { desk.click("Yes, publish it") }
+    desk.click("Coordinate")
+    expect desk.value("What happens next") == "We're taking it to the funders."
+  })
+}
+
 test "the chart draws each group's support, from the closest agreement to the widest gap"
     with scenarios, test_tabs {
   play(() => {
