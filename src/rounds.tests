@@ -122,3 +122,27 @@ test "a second round starts afresh, and the first one's list stays as it was"
     expect ann.send(Server.results.report(1)) == first
   })
 }
+
+test "no button on a coordinator's desk loses their unsaved words" with scenarios, test_tabs {
+  (stage, position) = (each("voting", "closed", "published"), each(0..4))
+  play(() => {
+    coordinator = with_questions(2)
+    open_voting(coordinator)
+    _ = voter("ann", :patients, [1])
+    if stage != "voting" { close_voting(coordinator) }
+    if stage == "published" { publish_list(coordinator) }
+
+    desk = coordinator.open_tab("/coordinate")
+    if stage == "voting" { desk.type("New last day", "2027-03-21") }
+    desk.type("Introduction", "Thank you all.")
+    buttons = desk.texts(css("main button:not([type=reset])"))
+    expect buttons.size <= 4
+    desk.click(buttons.get(position) else return)
+    for answer in desk.texts(css("dialog button")).filter(it => it.starts_with("Yes")) {
+      desk.click(answer)
+    }
+
+    desk.click("Coordinate")
+    expect desk.value("Introduction") == "Thank you all."
+  })
+}
