@@ -82,6 +82,47 @@ test "pressing Publish doesn't lose what was typed under What happens next"
   })
 }
 
+test "a coordinator is told of unsaved words, and can undo them and publish"
+    with scenarios, test_tabs {
+  play(() => {
+    desk = closed_vote().open_tab("/coordinate")
+    desk.type("Title", "Oops")
+    desk.click("Preview")
+    desk.back()
+    desk.click("Publish")
+    expect desk.is_visible("First save or undo your changes under “About this round”.")
+    desk.click("Undo changes")
+    expect desk.value("Title") == "Priorities"
+    desk.type("What happens next", "Funders.")
+    desk.click("Save changes")
+    desk.type("What happens next", "Oops")
+    desk.click("Undo changes")
+    expect desk.value("What happens next") == "Funders."
+    desk.click("Publish")
+    desk.click("Yes, publish it")
+    expect desk.is_visible("Our top ten, published on March 1, 2027")
+  })
+}
+
+test "words that have been saved, here or by another coordinator, don't hold up publishing"
+    with scenarios, test_tabs {
+  play(() => {
+    coordinator = closed_vote()
+    desk = coordinator.open_tab("/coordinate")
+    if each(true, false) {
+      desk.type("Title", "Our ten")
+      desk.click("Save changes")
+    } else {
+      renaming = Edit.of(latest_round(coordinator).details, Details { title: "Our ten" })
+      _ = coordinator.send(Server.rounds.describe(1, renaming))
+      expect becomes_true(5s, () => desk.texts(css("h1")) == ["Our ten"])
+    }
+
+    desk.click("Publish")
+    expect desk.is_visible("Publish the list?")
+  })
+}
+
 test "the chart draws each group's support, from the closest agreement to the widest gap"
     with scenarios, test_tabs {
   play(() => {

@@ -135,7 +135,7 @@ test "no button on a coordinator's desk loses their unsaved words" with scenario
     desk = coordinator.open_tab("/coordinate")
     if stage == "voting" { desk.type("New last day", "2027-03-21") }
     desk.type("Introduction", "Thank you all.")
-    buttons = desk.texts(css("main button:not([type=reset])"))
+    buttons = desk.texts(css("main button")).filter(it => it != "Undo changes")
     expect buttons.size <= 4
     desk.click(buttons.get(position) else return)
     for answer in desk.texts(css("dialog button")).filter(it => it.starts_with("Yes")) {

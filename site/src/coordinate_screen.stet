@@ -7,7 +7,7 @@ import ./layout { Layout }
 import ./publishing { Publishing }
 import ./results_screens { ListLink }
 import ./review { Review }
-import ./round_forms { DetailsEditor, NewRoundForm }
+import ./round_forms { check_details_saved, DetailsEditor, NewRoundForm }
 import ./round_header { RoundHeader }
 import ./voting_controls { RunningVote }
 
@@ -29,6 +29,11 @@ view CoordinateScreen() at "/coordinate" in Layout {
 view RoundDesk(round: Round) {
   var is_starting_another = false
 
+  fn start_another() {
+    check_details_saved()
+    @is_starting_another = true
+  }
+
   <RoundHeader round={round}/>
   match round.stage {
     :collecting => <Review round={round.number}/>
@@ -43,7 +48,7 @@ view RoundDesk(round: Round) {
     if round.stage.is_finished() {
       <section>
         <p class="muted">"When it's time to ask again, this list will stay under Results."</p>
-        <div><button on.click={@is_starting_another = true}>"Start another round"</button></div>
+        <div><button on.click={start_another()}>"Start another round"</button></div>
       </section>
     } else if round.stage is not :collecting {
       <CancelRound round={round}/>
@@ -55,6 +60,7 @@ view CancelRound(round: Round) {
   live decision = calls.deciding_on(round)
 
   fn cancel() {
+    check_details_saved()
     is_sure = await dialog.confirm(
       "Cancel this round?",
       detail: "Its votes will never be published, and members will have to vote again.",

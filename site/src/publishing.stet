@@ -5,6 +5,7 @@ import widgets/dialog
 import ../../share/round { Round }
 import ../../src/ballots
 import ../../src/results
+import ./round_forms { check_details_saved }
 import ./turnout { SmallGroupWarning, Turnout }
 
 pub view Publishing(round: Round) {
@@ -12,6 +13,7 @@ pub view Publishing(round: Round) {
   live turnout = Server.ballots.turnout(round.number)
 
   fn publish() {
+    check_details_saved()
     is_sure = await dialog.confirm(
       "Publish the list?",
       detail: "Anyone will be able to read it, without signing in. This can't be undone.",

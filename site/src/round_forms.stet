@@ -1,5 +1,7 @@
 // The forms in which a coordinator says what a round is about.
+import calls
 import editing { Draft }
+import form_state
 import widgets/toasts
 import ../../share/round { Details, Round }
 import ../../src/rounds
@@ -19,12 +21,20 @@ pub view NewRoundForm(is_first: Bool) {
   </form>
 }
 
+// Call this before anything that takes the editor off the screen, which would lose what's in it.
+pub fn check_details_saved() {
+  if form_state.is_dirty("round-details") {
+    fail calls.invalid("First save or undo your changes under “About this round”.")
+  }
+}
+
 pub view DetailsEditor(round: Round) {
   var draft = Draft.of(round.details)
 
   <section>
     <h2>"About this round"</h2>
     <form
+      id="round-details"
       edits={edit @draft}
       key={round.number}
       on.submit={
@@ -40,7 +50,10 @@ pub view DetailsEditor(round: Round) {
           value={edit @draft.next_steps}
         />
       }
-      <footer><button>"Save changes"</button></footer>
+      <footer>
+        <button type="button" on.click={form.reset()}>"Undo changes"</button>
+        <button>"Save changes"</button>
+      </footer>
     </form>
   </section>
 }
