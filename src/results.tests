@@ -437,3 +437,18 @@ test "a pick that races the close is either counted or refused" with scenarios {
     })
   })
 }
+
+test "a coordinator can still edit a published list once the next round has started"
+    with scenarios, test_tabs {
+  play(() => {
+    coordinator = closed_vote()
+    publish_list(coordinator)
+    coordinator.send(Server.rounds.start(Details { title: "Again" }))
+    tab = coordinator.open_tab("/results")
+    tab.click("Read Priorities")
+    tab.type("What happens next", "Two of these now have funding.")
+    tab.click("Save changes")
+    expect open_tab("/results/1", browser: "library").is_visible("Two of these now have funding.")
+    expect latest_round(coordinator).details == Details { title: "Again" }
+  })
+}
