@@ -8,7 +8,7 @@ import ./main { play }
 import ./people { invited }
 import ./questions { asking, suggested }
 import ./review
-import ./rounds { latest_round, started }
+import ./rounds { cancel_round, latest_round, started }
 import ./voting { close_voting, open_voting, with_questions }
 import ../share/group { Group, Headcount }
 import ../share/round { Details }
@@ -451,4 +451,43 @@ test "a coordinator can still edit a published list once the next round has star
     expect open_tab("/results/1", browser: "library").is_visible("Two of these now have funding.")
     expect latest_round(coordinator).details == Details { title: "Again" }
   })
+}
+
+test "coordinators alone can edit each published list, whatever has happened since"
+    with scenarios, test_tabs {
+  since = each("nothing", "collecting", "voting", "canceled", "published")
+  play(() => {
+    coordinator = with_questions(2)
+    open_voting(coordinator)
+    ann = voter("ann", :patients, [1])
+    close_voting(coordinator)
+    publish_list(coordinator)
+    if since != "nothing" { take_second_round_to(since, coordinator, ann) }
+
+    lists = anonymous().send(Server.results.published())
+    expect lists.size == if since == "published" { 2 } else { 1 }
+    for list in lists {
+      address: Text = "/results/{list.number}"
+      tab = coordinator.open_tab(address)
+      tab.type("Title", "List {list.number}")
+      tab.click("Save changes")
+      for reader in [ann.open_tab(address), open_tab(address, browser: "library")] {
+        expect reader.texts(css("h1")) == ["List {list.number}"]
+        expect not reader.is_visible("Save changes")
+      }
+    }
+  })
+}
+
+fn take_second_round_to(stage: Str, coordinator: TestClient, member: TestClient) {
+  coordinator.send(Server.rounds.start(Details { title: "Again" }, true))
+  if stage == "collecting" { return }
+  ballot = coordinator.send(Server.questions.accepted(2))
+  coordinator.send(Server.voting.open(2, Seen.of(ballot), Clock.now() + 1h))
+  if stage == "canceled" { cancel_round(coordinator) }
+  if stage != "published" { return }
+  member.send(Server.ballots.choose_group(2, :patients))
+  member.send(Server.ballots.set_pick(ballot[0].id, 2, true))
+  close_voting(coordinator)
+  publish_list(coordinator)
 }
