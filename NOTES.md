@@ -52,5 +52,5 @@ The top ten:
 - If the ten are unnumbered, the table and the spreadsheet have a column that says Yes or No in place of the numbers. The questions that missed follow the ten, by the scores of just the groups that have figures.
 - The chart says that the groups agreed on a question if their rounded percentages are within 20 points. Each of its two parts has the closest agreement first, or the oldest if the ten are unnumbered.
 - A coordinator has to save or undo their changes to a round's words before they publish it, cancel it or start another.
-- A published list stays public. A coordinator can still edit its title and the words around it.
+- A published list stays public. A coordinator can still edit its title and the words around it, at the foot of its page.
 - The app sends no mail about a round, so the association tells its members when to vote.

@@ -2,10 +2,12 @@
 import icons { Icon }
 import locale
 import ../../share/round { Round }
+import ../../src/account
 import ../../src/results
 import ./agreement_chart { AgreementChart }
 import ./all_questions { AllQuestions }
 import ./layout { Empty, Layout }
+import ./round_forms { DetailsEditor }
 import ./top_ten { TopTen }
 import ./turnout { Turnout }
 
@@ -43,6 +45,7 @@ fn status_of(round: Round) -> Text {
 
 view ReportScreen(number: Int) at "/results/{number}" in Layout {
   live report = await Server.results.report(number)
+  live me = await Server.account.me()
   live details = @report.round.details
 
   <title>{@details.title}</title>
@@ -66,4 +69,9 @@ view ReportScreen(number: Int) at "/results/{number}" in Layout {
     </section>
   }
   <AllQuestions outcome={@report.outcome}/>
+
+  // The coordinator's own screen has only the latest round.
+  if @me?.is_coordinator == true and @report.round.stage is :published(_) {
+    <DetailsEditor round={@report.round}/>
+  }
 }

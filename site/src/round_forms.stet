@@ -31,7 +31,7 @@ pub fn check_details_saved() {
 pub view DetailsEditor(round: Round) {
   var draft = Draft.of(round.details)
 
-  <section>
+  <section class="screen-only">
     <h2>"About this round"</h2>
     <form
       id="round-details"
