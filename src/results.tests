@@ -314,6 +314,7 @@ test "a visitor can read how it works, and sees that nothing is published yet"
     tab = open_tab("/")
     tab.click("How it works")
     expect tab.texts(css(".share > strong")) == ["30%", "50%", "75%"]
+    expect tab.screen().contains("If 100% of your group picked a question")
     expect tab.texts(css("nav [aria-current]")) == ["How it works"]
     tab.click("Results")
     expect tab.is_visible("Nothing is published yet")

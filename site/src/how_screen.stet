@@ -74,6 +74,9 @@ view Privacy() {
         "The app never shows your group, your picks or which questions are yours to anyone else, not even a coordinator."
       </li>
       <li>
+        "A group's figures can still tell something. If 100% of your group picked a question, anyone who knows that you voted knows that you picked it."
+      </li>
+      <li>
         "If fewer than three people in a group vote, their votes count in full, but we leave out their figures, and show the ten oldest first, in no order of priority. Which ten are listed can still hint at what they picked."
       </li>
       <li>
