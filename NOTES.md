@@ -1,7 +1,12 @@
 # Notes
 
 ## Open questions about the spec
-None.
+- Should the log stop naming who made each write? Its times show who suggested each question. `audit_before_write: false` in src/routes.stet would end that, but also the record of what coordinators did.
+- Should a coordinator be able to erase personal details from a published list? Today they stay public, since an outcome never changes.
+- Should a group of one or two still count in full? The ten can show all five of a lone voter's picks, if the other groups didn't pick them. The page only says that they can hint.
+- Should a coordinator be able to cancel a round after seeing its result? They can then run it again, and comparing the two results can show the picks of someone who voted in only one.
+- Should a coordinator be able to stop new suggestions? One member can keep voting from opening by always having one waiting, and nobody is told who they are.
+- Should anyone check who is in a small group? One false clinician weighs as much as all the patients, and two can uncover the ballot of a lone real one.
 
 ## Rules that must always hold
 Who may see and do what:
@@ -46,7 +51,7 @@ The top ten:
 - Voting can't open until every suggestion has been answered and the ballot has at least two questions.
 - A vote has a deadline within a year, at the end of a day in the coordinator's time zone. Until it passes, a coordinator can move it, or close early if anyone has voted.
 - Each pick is saved as it's ticked. Each member gets the ballot in a different order.
-- A disabled member's picks still count, so that a coordinator can't change the result by disabling people.
+- A disabled member's picks still count, so that a coordinator can't take back a vote by disabling someone. They can't pick while they're disabled.
 - A round in which nobody voted can't be published. A round can be canceled from when voting opens until it's published, and the next can begin with the same questions. Nobody is shown a canceled round's questions or its result, not even a coordinator.
 - If every group that voted has three or more voters, the top ten is numbered in order of score, so a first choice may be anywhere in it.
 - If the ten are unnumbered, the table and the spreadsheet have a column that says Yes or No in place of the numbers. The questions that missed follow the ten, by the scores of just the groups that have figures.

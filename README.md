@@ -36,7 +36,7 @@ About an outcome that was saved in version 1, which always had numbers (src/save
 - It keeps its turnout, its ten, and every row with its figures. The questions that missed keep their order.
 - If a group had one or two voters, it's read with no numbers, and with its listed questions first, from the oldest. Any other keeps its order and its numbers.
 
-The compiler checks that only three functions can open a saved ballot: the one that gives members their own, the final count and the rules. It's proved that the count runs only on a closed round.
+The compiler checks that only three functions can open a saved ballot: the one that gives members their own, the final count and the rules. The turnout's index also reads its group, and whether it has a pick. It's proved that the count runs only on a closed round.
 
 ### Where the proofs stop
 - They take Stet's store and sign-in on trust. They know a question's age by its id, and trust that a later id sorts later.
@@ -54,17 +54,20 @@ The compiler checks that only three functions can open a saved ballot: the one t
 - That the other calls work when they should, and their other refusals, such as a question that's already on the ballot, or opening a vote with a suggestion unanswered.
 - Everything on the page. The list, chart, table and spreadsheet are compared with a vote that was worked out by hand. The count is also compared with a slow model, and run on 5,000 ballots.
 - That no call lets a member see or change what's another's, or do what's only for coordinators. That test tries every call through a whole round, and then on a round that's collecting, voting, closed or published.
-- That no reply gives away a member's picks, their group, a waiting or declined suggestion, a question's author or an unpublished result. Each of those tests plays a scene twice, changing only the secret, and compares what others are sent. Those that close and publish the round have a lone clinician vote in two ways that give the same ten, two patients swap ballots in a group whose figures are shown, and two voters swap groups. They don't compare how long a reply takes, and `stet test -v` lists the writes that a scene couldn't try.
+- That no reply gives away a member's picks, their group, a waiting, declined or erased suggestion, a question's author or an unpublished result. Each of those tests plays a scene twice, changing only the secret, and compares what others are sent. Those that close and publish the round have a lone clinician vote in two ways that give the same ten, two patients swap ballots in a group whose figures are shown, and two voters swap groups. They don't compare how long a reply takes, and `stet test -v` lists the writes that a scene couldn't try.
+- That the server's log is the same whichever group a member chooses, and whatever they pick or suggest.
 - Out-of-date screens, lost replies, calls that race, deadlines and restarts.
 
 ## What isn't hidden
-Whoever can read the server's files or backups can read every ballot, and may find a suggestion's words there after it's been erased. Members see each group's turnout as it changes, so someone who knows just when you voted could tell your group.
+Whoever can read the server's files or backups can read every ballot, and may find a suggestion's words there after it's been erased. Erasing a question doesn't take it off a list that was already published.
 
-A group's figures can tell what its voters picked, however many they are. A figure of 100% tells a pick of everyone who voted in that group, and 0% tells that none of them picked it. Voters can also subtract their own picks: if two of three picked a question and you didn't, both the others did.
+Times give things away. Members see each group's turnout as it changes, so someone who knows just when you voted could tell your group. A question's id shows when it was suggested, and coordinators can tell when each member joined, so they could guess that a newcomer wrote it. The server's log says when each member voted or suggested, so it shows who suggested each question. Keep it as private as the data.
 
-If a group has one or two voters, which ten questions are listed can still hint at what they picked. Their votes count in full, so a listed question that the other groups hardly picked may well be theirs. The coordinator is warned of that before closing the vote.
+A group's figures can tell what its voters picked, however many they are. A figure of 100% tells a pick of everyone who voted in that group, and 0% tells that none of them picked it. Voters can also subtract their own picks: if two of three picked a question and you didn't, both the others did. If a round is canceled after its count and run again, a coordinator who saw both results can subtract one from the other.
 
-Groups are self-declared, and one person with two email addresses could vote twice. An association that fears this can turn off open joining.
+If a group has one or two voters, which ten questions are listed can still show what they picked, and at worst their whole ballot. Their votes count in full, so a listed question that the other groups hardly picked may well be theirs. The coordinator is warned of that before closing the vote.
+
+Groups are self-declared, and one person with two email addresses could vote twice. With two accounts in the group of a lone voter, they'd have its figures shown, and could read that voter's ballot. An association that fears this can turn off open joining, though a coordinator could still invite addresses of their own.
 
 ## Finding your way
 - src/ is the server. Start with state.stet, rules.stet and access.stet. The files that routes.stet lists export what the page calls, and the .tests files beside them have the tests.
@@ -82,4 +85,4 @@ For a hosting service, run `stet release --verify --target x86_64-linux-gnu` and
 - ADMIN_EMAIL and ADMIN_PASSWORD add an admin. Use an address that's yours, since its mail can reset the password. If no admin can sign in, a new address adds another.
 - SMTP is the mail relay's HOST:PORT, and SMTP_LOGIN is user:password@HOST if it needs a login. MAIL_FROM is the sender's address, and SITE_URL is where a mail's links lead.
 
-Back up before you deploy. A release that saves outcomes in version 1 won't start on data that this one has used.
+Back up before you deploy. A release that saves outcomes in version 1 won't start on data that this one has used. If an old log has an `audit: target` line for `set_pick`, it has members' picks, so delete it.
