@@ -31,7 +31,7 @@ pub fn closed_vote() -> TestClient {
   coordinator
 }
 
-fn cast(group: Group, ballots: [List<Int>]) {
+pub fn cast(group: Group, ballots: [List<Int>]) {
   for i, picks in ballots { _ = voter("{group.name}{i}", group, picks) }
 }
 

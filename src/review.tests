@@ -1,10 +1,12 @@
-import test_tabs { css }
+import test_tabs { css, open_tab }
 import server/scenarios { TestClient, becomes_true }
 import ./account { joined }
+import ./ballots { voter }
 import ./main { play }
 import ./questions { asking, fill_in, suggested }
+import ./results { cast, publish_list }
 import ./rounds { cancel_round, started }
-import ./voting { open_voting, with_questions }
+import ./voting { close_voting, open_voting, with_questions }
 import ../share/round { Details }
 
 fn ballot_texts(member: TestClient) -> List<Text> {
@@ -143,5 +145,43 @@ test "a stray space doesn't make a question a new one" with scenarios {
     coordinator.send(Server.review.add(1, asking("Does rest help?")))
     expect coordinator.send(Server.review.add(1, asking("Does rest  help?"))) fails e
       and e.message == "That question is already on the ballot."
+  })
+}
+
+// ## Erasing a question once voting has closed
+
+const about_jo = "Why did Jo Example, 9, have seizures after her transplant?"
+const removed = "Removed because it had personal details."
+
+// Opens a vote on Q1 to Q12, casts its ballots, and returns its coordinator and Ann. Q2 is hers,
+// and is about Jo. The ten will be Q2, Q5, Q1, Q3, Q4 and Q6 to Q10.
+fn vote_about_jo() -> (TestClient, TestClient) {
+  (coordinator, ann) = (with_questions(1), joined("ann"))
+  coordinator.send(Server.review.accept(Seen.of(suggested(ann, about_jo))))
+  for number in 3..=12 { coordinator.send(Server.review.add(1, asking("Q{number}"))) }
+  open_voting(coordinator)
+  cast(:patients, [[2], [2], [2]])
+  cast(:caregivers, [[2, 5], [2, 5], [2, 5]])
+  (coordinator, ann)
+}
+
+pub fn erase_on_page(coordinator: TestClient, text: Str) {
+  tab = coordinator.open_tab("/results/1")
+  tab.click("Erase {text}")
+  tab.click("Yes, erase it")
+  tab.close()
+}
+
+test "personal details can be taken off a published list" with scenarios, test_tabs {
+  play(() => {
+    (coordinator, _) = vote_about_jo()
+    close_voting(coordinator)
+    publish_list(coordinator)
+    visitor = open_tab("/results/1", browser: "library")
+    expect visitor.texts(css(".top-ten .question"))[0] == about_jo
+
+    erase_on_page(coordinator, about_jo)
+    expect becomes_true(5s, () => visitor.texts(css(".top-ten .question"))[0] == removed)
+    expect not visitor.screen().contains("Jo Example")
   })
 }
