@@ -1,8 +1,9 @@
 import test_tabs { css, open_tab }
-import server/scenarios { TestClient, becomes_true }
+import server/scenarios { Call, TestClient, anonymous, becomes_true, kill, start, stored_rows }
 import ./account { joined }
 import ./ballots { voter }
 import ./main { play }
+import ./people { invited }
 import ./questions { asking, fill_in, suggested }
 import ./results { cast, publish_list }
 import ./rounds { cancel_round, started }
@@ -183,5 +184,76 @@ test "personal details can be taken off a published list" with scenarios, test_t
     erase_on_page(coordinator, about_jo)
     expect becomes_true(5s, () => visitor.texts(css(".top-ten .question"))[0] == removed)
     expect not visitor.screen().contains("Jo Example")
+  })
+}
+
+// How the words about Jo get onto the ballot.
+type Way = added | accepted | reworded_by_author | reworded_by_coordinator | suggested_twice
+
+// Puts them last on the ballot. Returns the last save that had them, which a page may send again.
+fn list_words_about_jo(way: Way, cora: TestClient, ann: TestClient) -> Call {
+  (by_cora, by_ann) = (with_one_key(cora), with_one_key(ann))
+  save = match way {
+    :added => by_cora.new_call(Server.review.add(1, asking(about_jo)))
+    :accepted | :suggested_twice => by_ann.new_call(Server.questions.suggest(1, asking(about_jo)))
+    :reworded_by_author | :reworded_by_coordinator => {
+      first = suggested(ann, "Why?")
+      change = Edit.of(first.wording, asking(about_jo))
+      if way is :reworded_by_author {
+        by_ann.new_call(Server.questions.reword(1, first.id, change))
+      } else {
+        by_cora.new_call(Server.review.reword(1, first.id, change))
+      }
+    }
+  }
+
+  expect save.send().status() == 200
+  if way is :suggested_twice { _ = suggested(ann, about_jo.replace("Why", "why ")) }
+  for i, question in cora.send(Server.review.waiting(1)) {
+    seen = Seen.of(question)
+    if i == 0 {
+      cora.send(Server.review.accept(seen))
+    } else {
+      cora.send(Server.review.decline(seen, :duplicate))
+    }
+  }
+
+  save
+}
+
+fn with_one_key(client: TestClient) -> TestClient { client.with_header("idempotency-key", "once") }
+
+// No call can send what no row has, so this also covers one that's added later. The tables whose
+// names begin with kit_ are Stet's, and keep replies for a day in case a save is repeated.
+fn is_in_a_row(words: Str) -> Bool {
+  stored_rows().any(row => not row.table.starts_with("kit_") and row.value.contains(words))
+}
+
+test "erased words are in no row and no reply, however they got there and wherever they placed"
+    with scenarios, test_tabs {
+  (way, is_in_the_ten, is_published) = (each(Way.all), each(true, false), each(true, false))
+  play(() => {
+    (admin, (cora, _), ann) = (with_questions(10), invited("cora", :coordinator), joined("ann"))
+    save = list_words_about_jo(way, cora, ann)
+    open_voting(admin)
+    cast(:patients, [[if is_in_the_ten { 11 } else { 1 }]])
+    close_voting(admin)
+    if is_published { publish_list(admin) }
+    expect is_in_a_row("Jo Example")
+
+    erase_on_page(admin, about_jo)
+    kill()
+    start([])
+    expect not save.send().contains("Jo Example")
+    for reader in [admin, ann, anonymous()] {
+      replies = [
+        reader.post_call(Server.results.report(1)),
+        reader.post_call(Server.questions.accepted(1)),
+        reader.post_call(Server.questions.mine(1)),
+      ]
+      expect not replies.any(reply => reply.contains("Jo Example"))
+    }
+
+    expect not is_in_a_row("Jo Example")
   })
 }
