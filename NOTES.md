@@ -2,7 +2,6 @@
 
 ## Open questions about the spec
 - Should the log stop naming who made each write? Its times show who suggested each question. `audit_before_write: false` in src/routes.stet would end that, but also the record of what coordinators did.
-- Should a coordinator be able to erase personal details from a published list? Today they stay public, since an outcome never changes.
 - Should a group of one or two still count in full? The ten can show all five of a lone voter's picks, if the other groups didn't pick them. The page only says that they can hint.
 - Should a coordinator be able to cancel a round after seeing its result? They can then run it again, and comparing the two results can show the picks of someone who voted in only one.
 - Should a coordinator be able to stop new suggestions? One member can keep voting from opening by always having one waiting, and nobody is told who they are.
@@ -12,7 +11,7 @@
 Who may see and do what:
 - A visitor can read the published lists, and nothing else about a round.
 - A member can choose a group, suggest questions, read the accepted ones, see how many in each group have voted, and vote.
-- A coordinator can also start a round, review its questions, open and close voting, see the result first and publish it. They may take part as any member does.
+- A coordinator can also start a round, review its questions, open and close voting, see the result first, erase a question from it and publish it. They may take part as any member does.
 - An admin is a coordinator who can also give out roles.
 
 Taking part:
@@ -30,7 +29,8 @@ Questions:
 - The app asks for no medical details. Only I and the coordinators can read my suggestion until it's accepted, and one that's declined for having personal details is erased.
 - Nobody is told who suggested a question.
 - Only a coordinator can accept or decline a question, and no other member can change mine.
-- The questions never change once voting has opened.
+- The questions never change once voting has opened, except that a coordinator can erase one's words after it has closed.
+- Nobody is shown or sent an erased question's words from that round again, not even their author or a coordinator.
 
 The top ten:
 - Each group has the same voice, however many of it vote.
@@ -40,7 +40,8 @@ The top ten:
 - If any group has one or two voters, the ten are shown and sent oldest first, with no place numbers or scores, even to coordinators. The page says that they're in no order of priority, and why. That goes for every list, whenever it closed.
 - Only a coordinator can run a round, though voting closes by itself at its deadline.
 - A round never goes back a stage, so voting can't be reopened.
-- The result is saved when voting closes, as the count of that round's ballots, and nobody can change it. Only coordinators see it until it's published.
+- The result is saved when voting closes, as the count of that round's ballots. Only coordinators see it until it's published.
+- After voting closes, nothing about a result changes, except that a coordinator can erase a question's words. They can never put other words in their place.
 
 ## Other rules that a user would notice
 - One round runs at a time. A member chooses a group afresh in each, and someone who arrives after voting opens can choose once.
@@ -56,6 +57,9 @@ The top ten:
 - If every group that voted has three or more voters, the top ten is numbered in order of score, so a first choice may be anywhere in it.
 - If the ten are unnumbered, the table and the spreadsheet have a column that says Yes or No in place of the numbers. The questions that missed follow the ten, by the scores of just the groups that have figures.
 - The chart says that the groups agreed on a question if their rounded percentages are within 20 points. Each of its two parts has the closest agreement first, or the oldest if the ten are unnumbered.
+- A coordinator erases a question from the table on its list's page, before or after publishing, whether it made the ten or missed. They confirm first, and it's final. It's refused while voting is open, and in a canceled round.
+- An erased question reads "Removed because it had personal details." It keeps its topic, place, figures and any mark as a first choice. A round that begins with the last one's questions leaves it out, as it does any question that has just those words.
+- Erasing a question also erases any other in its round that has the same words, such as a suggestion that was declined as a duplicate.
 - A coordinator has to save or undo their changes to a round's words before they publish it, cancel it or start another.
 - A published list stays public. A coordinator can still edit its title and the words around it, at the foot of its page.
 - The app sends no mail about a round, so the association tells its members when to vote.

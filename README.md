@@ -20,16 +20,18 @@ About the count, for any ballots (src/ranking.stet and src/counting.stet):
 - What such a group picked affects nothing in the outcome but which ten are listed. Two votes that have the same turnout, the same counts in the other groups and the same ten have exactly the same outcome.
 
 About every change to the saved data, whichever call or job makes it (`State.rules` in src/state.stet):
-- Voting never closes without an outcome. An outcome is only saved as voting closes, and never changes.
-- That outcome is the count of the round's own ballots, each once, with its accepted questions oldest first (src/true_count.stet).
+- Voting never closes without an outcome. An outcome is only saved as voting closes. After that its turnout, order, places and figures never change, and a question's words can only become "Removed because it had personal details."
+- As it's first saved, that outcome is the count of the round's own ballots, each once, with its accepted questions oldest first (src/true_count.stet).
 - Only a member can change their own group or picks. The group can't change after voting opens. Picks change only while voting is open, and only to questions on the ballot. Once a round has closed or been canceled, none of its ballots is added or changed.
-- The questions can't change once voting has opened. Before that, a member can only change their own suggestion, and can't accept it. A question keeps its author, and a declined one can be removed but never changed.
+- The questions can't change once voting has opened, apart from being erased. Before that, a member can only change their own suggestion, and can't accept it. A question keeps its author, and a declined one can only be removed or erased.
+- Only a coordinator can erase a question from a result, and only in a round that's closed or published. Its words are saved in the ballot's list and in the outcome, and they leave both together.
 - Only a coordinator can start or change a round, apart from closing it at its deadline. A round starts only after the last has finished, and never goes back a stage.
 
 About some of the calls that the page makes:
 - A member who has a group can pick any question on the ballot while voting is open, up to five, or take a pick back. That tick is saved as it was sent, and their other picks stay. A choice of group that's accepted is the one that's saved.
 - The turnout is that of the round's ballots, and the list of accepted questions has exactly those, oldest first, or none if the round was canceled.
 - A round's report is its saved outcome. Anyone gets it once it's published, and until then coordinators do and nobody else does. Nobody gets a canceled round's. The list of published rounds has no others.
+- A coordinator can erase any question that was on the ballot of a closed or published round, and that one loses its words. No question with other words changes, and nor does another round. Telling whether two questions have the same words is only tested.
 - The calls for a member's group, picks and suggestions give only their own, and the picks only until the vote closes.
 
 About an outcome that was saved in version 1, which always had numbers (src/saved_outcome.stet):
@@ -55,11 +57,14 @@ The compiler checks that only three functions can open a saved ballot: the one t
 - Everything on the page. The list, chart, table and spreadsheet are compared with a vote that was worked out by hand. The count is also compared with a slow model, and run on 5,000 ballots.
 - That no call lets a member see or change what's another's, or do what's only for coordinators. That test tries every call through a whole round, and then on a round that's collecting, voting, closed or published.
 - That no reply gives away a member's picks, their group, a waiting, declined or erased suggestion, a question's author or an unpublished result. Each of those tests plays a scene twice, changing only the secret, and compares what others are sent. Those that close and publish the round have a lone clinician vote in two ways that give the same ten, two patients swap ballots in a group whose figures are shown, and two voters swap groups. They don't compare how long a reply takes, and `stet test -v` lists the writes that a scene couldn't try.
+- That an erased question's words are then in no row and no reply of that round, even in a declined copy or the repeat of an earlier save, and that the next round leaves it out.
 - That the server's log is the same whichever group a member chooses, and whatever they pick or suggest.
 - Out-of-date screens, lost replies, calls that race, deadlines and restarts.
 
 ## What isn't hidden
-Whoever can read the server's files or backups can read every ballot, and may find a suggestion's words there after it's been erased. Erasing a question doesn't take it off a list that was already published.
+Whoever can read the server's files or backups can read every ballot, and may find a suggestion's words there after it's been erased.
+
+Erasing a question only takes it out of one round. A copy that's already in another round has to be erased there: decline it for personal details while that round is collecting, or erase it on that list's page once its voting has closed. Erasing doesn't reach a page that was printed or a spreadsheet that was downloaded, the round's own title and introduction, or a declined suggestion that tells the same details in other words, which only its author can read.
 
 Times give things away. Members see each group's turnout as it changes, so someone who knows just when you voted could tell your group. A question's id shows when it was suggested, and coordinators can tell when each member joined, so they could guess that a newcomer wrote it. The server's log says when each member voted or suggested, so it shows who suggested each question. Keep it as private as the data.
 

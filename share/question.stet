@@ -13,6 +13,12 @@ pub table Topic | title: Str {
 
 pub data Wording { text: QuestionText, topic: Topic }
 
+// What a question says once a coordinator has erased it from a result.
+pub const removed_text: QuestionText = "Removed because it had personal details."
+
+pub fn Wording.is_removed(self) -> Bool { @text == removed_text }
+pub fn Wording.removed(self) -> Wording { Wording { ..self, text: removed_text } }
+
 // An id sorts after those of older questions.
 pub data Question { key id: Text, round: Int, wording: Wording }
 

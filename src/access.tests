@@ -40,7 +40,9 @@ test "each route keeps users apart through a whole round" with scenarios {
 
 test "each route keeps users apart while questions are collected" with scenarios {
   set_time_limit(5m)
-  not_yet: List<access_test.Exception> = [:untested("/_calls/ballots/set_pick /_calls/voting/open")]
+  not_yet: List<access_test.Exception> = [
+    :untested("/_calls/ballots/set_pick /_calls/voting/open /_calls/review/erase"),
+  ]
   access_test.run(play_with_a_round, set_up_suggester, shared + not_yet)
 }
 
@@ -50,8 +52,8 @@ const only_while_collecting: List<access_test.Exception> = [
 
 test "each route keeps users apart while voting is open" with scenarios {
   set_time_limit(5m)
-  no_longer: List<access_test.Exception> = [:untested("/_calls/voting/open")]
-  access_test.run(play_with_a_vote, set_up_voter, shared + only_while_collecting + no_longer)
+  not_now: List<access_test.Exception> = [:untested("/_calls/voting/open /_calls/review/erase")]
+  access_test.run(play_with_a_vote, set_up_voter, shared + only_while_collecting + not_now)
 }
 
 test "each route keeps users apart once voting has closed" with scenarios {
@@ -349,6 +351,7 @@ fn set_up_whole_round(name: Str) -> Customer {
   admin.send(Server.voting.open(round, Seen.of(ballot), Clock.now() + 24h))
   user.send(Server.ballots.set_pick(ballot[0].id, round, true))
   close_voting(admin)
+  admin.send(Server.review.erase(round, ballot[1].id))
   publish_list(admin)
   everyone
 }

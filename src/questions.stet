@@ -96,7 +96,7 @@ pub fn check_not_listed(db: State, round: Int, wording: Wording, except: Str = "
 }
 
 // Leaves out what depends on how a question was typed. Other signs stay, since "<5" isn't ">5".
-fn words_of(text: Str) -> Text {
+pub fn words_of(text: Str) -> Text {
   var plain = ""
   for char in text.chars {
     match char {

@@ -149,9 +149,9 @@ test "the list, the table and the spreadsheet have every figure" with scenarios,
     expect tab.texts(css(".score")) == scores.map(score => Text("Score {score}"))
     expect tab.count(css("tbody tr")) == 13
     expect tab.texts(css("tbody tr:nth-child(3) td"))
-      == ["Q4", "Treatment", "3", "20%", "0%", "67%", "86.7"]
+      == ["Q4", "Treatment", "3", "20%", "0%", "67%", "86.7", "Erase"]
     expect tab.texts(css("tbody tr:nth-child(11) td"))
-      == ["Q9", "Treatment", "", "20%", "25%", "0%", "45.0"]
+      == ["Q9", "Treatment", "", "20%", "25%", "0%", "45.0", "Erase"]
 
     tab.click("Download as CSV")
     lines = tab.downloads()[0].text().lines().map(line => Text(line))
@@ -175,7 +175,8 @@ test "a lone clinician's first choice is listed, but their figures are shown now
     expect tab.texts(css(".first-choice")) == ["Patients' first choice", "Caregivers' first choice"]
     expect tab.count(css(".lane")) == 20 and tab.count(css(".lane.group-clinicians")) == 0
     expect tab.count(css(".score")) == 0
-    expect tab.texts(css("tbody tr:nth-child(10) td")) == ["Q12", "Treatment", "Yes", "0%", "0%"]
+    expect tab.texts(css("tbody tr:nth-child(10) td"))
+      == ["Q12", "Treatment", "Yes", "0%", "0%", "Erase"]
     tab.click("Download as CSV")
     expect tab.downloads()[0].text().lines()[10] == "Yes,Q12,Treatment,0,0,,"
   })
@@ -226,7 +227,7 @@ test "with one or two clinicians, the chart, the table and the spreadsheet are u
     expect tab.texts(css("#differed li:nth-child(1) .lane")) == ["Patients: 50%", "Caregivers: 0%"]
     expect tab.count(css("p", text: clinicians_notice)) == 2  // by the chart and the table
     expect tab.texts(css("thead th"))
-      == ["Question", "Topic", "In the ten", "Patients", "Caregivers"]
+      == ["Question", "Topic", "In the ten", "Patients", "Caregivers", "Erase"]
     expect tab.texts(css("tbody td:nth-child(1)")) == named([1, 2, 3, 4, 5, 6, 7, 8, 9, 10, 11, 12])
 
     tab.click("Download as CSV")

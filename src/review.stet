@@ -1,8 +1,12 @@
 // What coordinators do with questions. They aren't told who suggested one.
 import calls { Edit, Seen }
 import server/backend { Staff, Tx }
-import ../share/question { Question, Reason, Wording }
+import ../share/outcome { Outcome, Standing }
+import ../share/question { Question, Reason, removed_text, Wording }
 import ./questions
+import ./roles { Role }
+import ./rounds
+import ./saved_outcome { SavedOutcome }
 import ./state { erased_text, SavedQuestion, State }
 
 export query waiting(_: Staff, db: State, round: Int) -> List<Question> {
@@ -51,6 +55,109 @@ export mutation decline(_: Staff, edit db: State, seen: Seen<Question>, reason: 
   }
 
   db.questions.put((round, id), SavedQuestion { ..saved, wording, status: :declined(reason) })
+}
+
+// Takes a question's words out of a round whose voting has closed. The id is enough to go by, since
+// nothing else can have changed them since they were seen.
+export mutation erase(_: Staff, edit db: State, edit tx: Tx, round: Int, id: Text) {
+  // It's refused only for these reasons, so any question of any result can be erased.
+  claim succeeds
+    == ((old db).rounds.row(round)?.stage is some(:closed | :published(_))
+      and (old db).questions.row((round, id))?.status == :accepted)
+
+  // That question loses its words, in its own row and in the outcome.
+  claim if succeeds {
+    db.questions.row((round, id))?.wording.text == removed_text
+      and db.outcomes.row(round) is some(saved)
+      and every standing in saved.outcome.standings {
+        standing.question.id != id or standing.question.wording.text == removed_text
+      }
+  }
+
+  // No question changes that has other words, or that's in another round.
+  claim every key: (Int, Text) {
+    identical(db.questions.row(key), (old db).questions.row(key))
+      or (key.0 == round
+        and (old db).questions.row(key) is some(other)
+        and (old db).questions.row((round, id)) is some(erased)
+        and questions.words_of(other.wording.text) == questions.words_of(erased.wording.text))
+  }
+
+  claim db.outcomes.differs_only_at((old db).outcomes, round)
+
+  stage = rounds.find(db, round).stage
+  if stage is :canceled { fail calls.invalid("This round was canceled.") }
+  if stage is :collecting | :voting(_) {
+    fail calls.invalid("A question can only be erased from a list once voting has closed.")
+  }
+
+  chosen = db.questions.get((round, id)) else fail not_on_the_ballot()
+  if chosen.status is not :accepted { fail not_on_the_ballot() }
+
+  ids = ids_with_words(db, round, chosen.wording)
+  for done, each_id in ids {
+    invariant every key: (Int, Text) {
+      if key.0 == round and ids[..done].has(key.1) {
+        db.questions.row(key)?.wording.text == removed_text
+      } else {
+        identical(db.questions.row(key), (old db).questions.row(key))
+      }
+    }
+
+    saved = db.questions.get((round, each_id)) else panic("it was just found")
+    db.questions.put((round, each_id), SavedQuestion { ..saved, wording: saved.wording.removed() })
+    tx.withhold_stored_responses(saved.author_id)
+  }
+
+  // The reply to a rewording has the words too, and is kept in case that call is repeated. Only the
+  // author or a coordinator can have made one.
+  for member in tx.members.list().items {
+    if member.role >= Role.coordinator.rank() { tx.withhold_stored_responses(member.id) }
+  }
+
+  counted = db.outcomes.get(round) else panic("voting never closes without an outcome")
+  db.outcomes.put(round, SavedOutcome { outcome: without_words(counted.outcome, ids) })
+}
+
+fn not_on_the_ballot() -> calls.CallError { calls.not_found("That question isn't on the ballot.") }
+
+// The same words may have been suggested twice, and an author can still read a copy that was
+// declined.
+fn ids_with_words(db: State, round: Int, wording: Wording) -> List<Text> {
+  claim every id: Text {
+    result.has(id)
+      == (db.questions.row((round, id)) is some(saved)
+        and saved.status != :declined(:personal)
+        and questions.words_of(saved.wording.text) == questions.words_of(wording.text))
+  }
+
+  words = questions.words_of(wording.text)
+  rows = db.questions.all().under(round).to_list()
+  copies = rows.filter(((_, saved)) => {
+    saved.status != :declined(:personal) and questions.words_of(saved.wording.text) == words
+  })
+
+  prove every row in copies {
+    row.0.0 == round and identical(db.questions.row(row.0), some(row.1))
+  }
+
+  prove every id: Text {
+    if db.questions.row((round, id)) is some(saved) {
+      any row in rows { row.0.1 == id and identical(row.1, saved) }
+    }
+  }
+
+  copies.map(((key, _)) => copy key.1)
+}
+
+fn without_words(outcome: Outcome, ids: [Text]) -> Outcome {
+  standings = outcome.standings.map(standing => {
+    question = standing.question
+    if not ids.has(question.id) { return copy standing }
+    Standing { ..standing, question: Question { ..question, wording: question.wording.removed() } }
+  })
+
+  Outcome { ..outcome, standings }
 }
 
 // Returns a question that a coordinator can still do something about.

@@ -1,7 +1,6 @@
 import test_tabs { css, open_tab }
 import server/scenarios { Call, TestClient, anonymous, becomes_true, kill, start, stored_rows }
 import ./account { joined }
-import ./ballots { voter }
 import ./main { play }
 import ./people { invited }
 import ./questions { asking, fill_in, suggested }

@@ -9,7 +9,8 @@ export query latest(_: User, db: State) -> Round? { shown_latest(db) }
 // The same, for a screen that should refuse anyone but a coordinator.
 export query to_coordinate(_: Staff, db: State) -> Round? { shown_latest(db) }
 
-// With `keeps_questions`, the round begins with the last one's ballot, in the same order.
+// With `keeps_questions`, the round begins with the last one's ballot, in the same order, apart
+// from any question that was erased.
 export mutation start(
   _: Staff,
   edit db: State,
@@ -31,6 +32,7 @@ export mutation start(
         or identical(db.questions.row(key), (old db).questions.row(key))
     }
 
+    if question.wording.is_removed() { continue }
     db.questions.insert((number, tx.new_id()), SavedQuestion.listed(question.wording))
   }
 }

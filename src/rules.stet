@@ -2,8 +2,10 @@
 // returns whether the change is allowed. `State.rules`, in state.stet, names them and applies them.
 import server/private_rows { Private }
 import server/saved_state { Tx }
+import ../share/outcome { Outcome, Standing }
+import ../share/question { Question, removed_text, Wording }
 import ./roles { Role }
-import ./state { Ballot, SavedRound, State }
+import ./state { Ballot, SavedQuestion, SavedRound, State }
 
 fn is_by_coordinator(tx: Tx) -> Bool { tx.role >= Role.coordinator.rank() }
 
@@ -45,10 +47,13 @@ pub fn stages_go_forward(before: State, after: State) -> Bool {
 }
 
 pub fn outcomes_are_final(before: State, after: State) -> Bool {
-  after.outcomes.all_changes(before.outcomes, (round, old_outcome, _) => {
-    old_outcome is none
-      and before.stage_of(round) is some(:voting(_))
-      and after.stage_of(round) == :closed
+  after.outcomes.all_changes(before.outcomes, (round, old_outcome, new_outcome) => {
+    match (old_outcome, new_outcome) {
+      (none, _) => before.stage_of(round) is some(:voting(_)) and after.stage_of(round) == :closed
+      (some(was), some(now)) =>
+        has_result(before, round) and only_loses_words(was.outcome, now.outcome)
+      (some(_), none) => false
+    }
   })
 }
 
@@ -61,7 +66,10 @@ pub fn closing_saves_an_outcome(before: State, after: State) -> Bool {
 // ## Questions
 
 pub fn questions_are_locked(before: State, after: State) -> Bool {
-  after.questions.all_changes(before.questions, (key, _, _) => after.stage_of(key.0) == :collecting)
+  after.questions.all_changes(before.questions, (key, old_row, new_row) => {
+    after.stage_of(key.0) == :collecting
+      or (has_result(before, key.0) and is_erasure(old_row, new_row))
+  })
 }
 
 pub fn members_only_suggest(before: State, after: State, tx: Tx) -> Bool {
@@ -72,10 +80,13 @@ pub fn members_only_suggest(before: State, after: State, tx: Tx) -> Bool {
   })
 }
 
-// Its author may still remove it.
+// Its author may still remove it, and its words are erased along with a copy that's in a result.
 pub fn declining_is_final(before: State, after: State) -> Bool {
-  after.questions.all_changes(before.questions, (_, old_row, new_row) => {
-    old_row?.status is not some(:declined(_)) or new_row is none or new_row == old_row
+  after.questions.all_changes(before.questions, (key, old_row, new_row) => {
+    old_row?.status is not some(:declined(_))
+      or new_row is none
+      or new_row == old_row
+      or (has_result(before, key.0) and is_erasure(old_row, new_row))
   })
 }
 
@@ -84,6 +95,56 @@ pub fn authors_stay(before: State, after: State) -> Bool {
   after.questions.all_changes(before.questions, (_, old_row, new_row) => {
     old_row is none or new_row is none or old_row?.author_id == new_row?.author_id
   })
+}
+
+// ## Erasing a question from a result
+
+pub fn coordinators_erase(before: State, after: State, tx: Tx) -> Bool {
+  is_by_coordinator(tx)
+    or (after.outcomes.all_old_rows(before.outcomes, _ => false)
+      and after.questions.all_changes(
+        before.questions,
+        (key, _, _) => not has_result(before, key.0),
+      ))
+}
+
+// A question's words are saved twice, in its own row and in the outcome.
+pub fn erasing_leaves_no_copy(before: State, after: State) -> Bool {
+  left_the_outcome = after.questions.all_changes(before.questions, (key, _, _) => {
+    if after.stage_of(key.0) == :collecting { return true }
+    saved = after.outcomes.get(key.0) else return true
+    saved.outcome.standings.all(it => {
+      it.question.id != key.1 or it.question.wording.text == removed_text
+    })
+  })
+
+  left_the_row = after.outcomes.all_changes(before.outcomes, (round, old_outcome, new_outcome) => {
+    (some(was), some(now)) = (old_outcome, new_outcome) else return true
+    every i, standing in now.outcome.standings {
+      was.outcome.standings.get(i) == standing
+        or after.questions.get((round, standing.question.id))?.wording.text == removed_text
+    }
+  })
+
+  left_the_outcome and left_the_row
+}
+
+fn has_result(db: State, round: Int) -> Bool { db.stage_of(round) is some(:closed | :published(_)) }
+
+fn is_erasure(old_row: SavedQuestion?, new_row: SavedQuestion?) -> Bool {
+  (some(was), some(now)) = (old_row, new_row) else return false
+  (now.author_id, now.status) == (was.author_id, was.status)
+    and now.wording == Wording { ..was.wording, text: removed_text }
+}
+
+fn only_loses_words(was: Outcome, now: Outcome) -> Bool {
+  now.voters == was.voters
+    and now.standings.size == was.standings.size
+    and every i, standing in was.standings {
+      wording = Wording { ..standing.question.wording, text: removed_text }
+      erased = Standing { ..copy standing, question: Question { ..standing.question, wording } }
+      now.standings[i] == standing or now.standings[i] == erased
+    }
 }
 
 // ## Ballots

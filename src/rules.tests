@@ -87,11 +87,11 @@ test "voting never closes without an outcome" {
     == "voting never closes without an outcome"
 }
 
-test "an outcome is only saved as voting closes, and never changes" {
+test "an outcome is only saved as voting closes, and then can only lose a question's words" {
   forged = outcome_with(Headcount { patients: 9 })
   stage = each(Stage.collecting, voting, Stage.closed, published)
   expect broken_rule(stage, "cora", db => db.outcomes.put(1, forged))
-    == "an outcome is only saved as voting closes, and never changes"
+    == "an outcome is only saved as voting closes, and then can only lose a question's words"
 }
 
 test "a round only starts when the last one has finished" {
@@ -114,8 +114,8 @@ test "a round never skips a stage or goes back" {
   expect broken_rule(from, "cora", db => db.rounds.remove(1)) == rule
 }
 
-test "the questions never change once voting has opened" {
-  rule = "the questions never change once voting has opened"
+test "once voting has opened, a question can only be erased from a result" {
+  rule = "once voting has opened, a question can only be erased from a result"
   stage = each(voting, Stage.closed, published)
   expect broken_rule(stage, "cora", db => set_question(edit db, "late", "cora", :accepted)) == rule
   expect broken_rule(stage, "cora", db => db.questions.remove((1, "listed"))) == rule
@@ -132,10 +132,10 @@ test "a member can only change their own suggestion, and can't accept it" {
   expect broken_rule(:collecting, "bo", db => set_question(edit db, "new", "ann", :waiting)) == rule
 }
 
-test "a declined question never changes" {
+test "a declined question stays as it was, unless it's erased" {
   (user_id, status) = each(("ann", Status.waiting), ("cora", Status.accepted))
   expect broken_rule(:collecting, user_id, db => set_question(edit db, "refused", "ann", status))
-    == "a declined question never changes"
+    == "a declined question stays as it was, unless it's erased"
   expect broken_rule(:collecting, "ann", db => db.questions.remove((1, "refused"))) is none
 }
 

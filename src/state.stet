@@ -143,7 +143,7 @@ pub State is saved_state.Stored {
     proved require no_way_back
 
     outcomes_stay = tx.keeps_rule(
-      "an outcome is only saved as voting closes, and never changes",
+      "an outcome is only saved as voting closes, and then can only lose a question's words",
       rules.outcomes_are_final(before, after),
     )
     proved require outcomes_stay
@@ -164,7 +164,7 @@ pub State is saved_state.Stored {
     }
 
     questions_stay = tx.keeps_rule(
-      "the questions never change once voting has opened",
+      "once voting has opened, a question can only be erased from a result",
       rules.questions_are_locked(before, after),
     )
     proved require questions_stay
@@ -175,12 +175,26 @@ pub State is saved_state.Stored {
     )
     proved require own_suggestions
 
-    stays_declined =
-      tx.keeps_rule("a declined question never changes", rules.declining_is_final(before, after))
+    stays_declined = tx.keeps_rule(
+      "a declined question stays as it was, unless it's erased",
+      rules.declining_is_final(before, after),
+    )
     proved require stays_declined
 
     same_author = tx.keeps_rule("a question keeps its author", rules.authors_stay(before, after))
     proved require same_author
+
+    erased_by_coordinators = tx.keeps_rule(
+      "only a coordinator can erase a question from a result",
+      rules.coordinators_erase(before, after, tx),
+    )
+    proved require erased_by_coordinators
+
+    no_copy_left = tx.keeps_rule(
+      "a question is erased from the ballot and the outcome together",
+      rules.erasing_leaves_no_copy(before, after),
+    )
+    proved require no_copy_left
 
     own_ballots =
       tx.keeps_rule("only its member can change a ballot", rules.ballots_are_own(before, after, tx))

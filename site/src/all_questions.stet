@@ -1,15 +1,19 @@
-// Every question's figures, as a table and as a spreadsheet.
+// Every question's figures, as a table and as a spreadsheet. A coordinator erases a question here.
 import browser
 import csv
 import fields
 import icons { Icon }
 import extra/data_table
+import widgets/dialog
 import ../../share/group { Group }
 import ../../share/outcome { is_ranked, is_shown, Outcome, Score, shown_groups }
+import ../../share/question { removed_text }
+import ../../src/review
 import ./turnout { unranked_notice }
 
 pub data Row {
   id: Text,
+  round: Int,
   rank: Int?,
   is_listed: Bool,
   question: Text,
@@ -25,6 +29,7 @@ pub Row is fields.Fields
 fn rows_of(outcome: Outcome) -> List<Row> {
   outcome.standings.map(standing => Row {
     id: standing.question.id,
+    round: standing.question.round,
     rank: standing.place.rank(),
     is_listed: standing.place is not :missed,
     question: standing.question.wording.text,
@@ -36,7 +41,7 @@ fn rows_of(outcome: Outcome) -> List<Row> {
   })
 }
 
-fn columns_for(outcome: Outcome) -> List<data_table.Column> {
+fn columns_for(outcome: Outcome, may_erase: Bool) -> List<data_table.Column> {
   var columns: List<data_table.Column> = [
     data_table.column("question", "Question", cell_class: "wrap"),
     data_table.column("topic", "Topic"),
@@ -51,13 +56,14 @@ fn columns_for(outcome: Outcome) -> List<data_table.Column> {
   }
 
   if is_ranked(outcome.voters) { columns.push(data_table.column("score", "Score")) }
+  if may_erase { columns.push(data_table.actions_column("Erase", width: 88)) }
 
   columns
 }
 
-pub view AllQuestions(outcome: Outcome) {
+pub view AllQuestions(outcome: Outcome, may_erase: Bool) {
   live rows = rows_of(outcome)
-  live columns = columns_for(outcome)
+  live columns = columns_for(outcome, may_erase)
   live table = data_table.table(@rows, row => row.id, @columns)
 
   <section class="screen-only">
@@ -74,12 +80,33 @@ pub view AllQuestions(outcome: Outcome) {
     </header>
     <data_table.Table table={@table} label="All questions">
       view cell(row, field) {
-        text = @table.cell_text(row, field)
-        if Group.from_name(field) is none { {text} } else { "{text}%" }
+        if field == "actions" {
+          if row.question != removed_text { <EraseButton row={row}/> }
+        } else {
+          text = @table.cell_text(row, field)
+          if Group.from_name(field) is none { {text} } else { "{text}%" }
+        }
       }
     </data_table.Table>
     <data_table.Footer table={@table}/>
   </section>
+}
+
+view EraseButton(row: Row) {
+  fn erase() {
+    is_sure = await dialog.confirm(
+      "Erase this question for having personal details?",
+      detail: "“{row.question}” will become “{removed_text}” It keeps its place and its figures. This can't be undone. If another round has a copy, erase that there too.",
+      accept: "Yes, erase it",
+      decline: "Keep it",
+      is_destructive: true,
+    )
+    if is_sure { await Server.review.erase(row.round, row.id) }
+  }
+
+  <button class="ghost small" aria-label="Erase {row.question}" on.click={await erase()}>
+    "Erase"
+  </button>
 }
 
 // This has counts in place of percentages, so that a researcher can check the sums. A figure that

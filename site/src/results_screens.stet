@@ -68,7 +68,7 @@ view ReportScreen(number: Int) at "/results/{number}" in Layout {
       <p class="lead">{@details.next_steps}</p>
     </section>
   }
-  <AllQuestions outcome={@report.outcome}/>
+  <AllQuestions outcome={@report.outcome} may_erase={@me?.is_coordinator == true}/>
 
   // The coordinator's own screen has only the latest round.
   if @me?.is_coordinator == true and @report.round.stage is :published(_) {
