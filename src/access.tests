@@ -313,6 +313,28 @@ test "nobody can tell what an erased question said, even if it was on a canceled
   })
 }
 
+test "nobody can tell what a question said once it's erased from a result" with scenarios {
+  set_time_limit(5m)
+  is_published = each(false, true)
+  two_worlds.run(play, worlds => {
+    (admin, ann, bo) = (with_questions(1), joined("ann"), joined("bo"))
+    (cora, _) = invited("cora", :coordinator)
+    _ = worlds.secretly_either(
+      owner: admin,
+      outsiders: [cora, ann, bo, anonymous()],
+      () => ann.post_call(Server.questions.suggest(1, asking("Why does Tom fall?"))),
+      () => ann.post_call(Server.questions.suggest(1, asking("Why does Eve fall?"))),
+    )
+    question = copy admin.send(Server.review.waiting(1))[0]
+    admin.send(Server.review.accept(Seen.of(question)))
+    open_voting(admin)
+    _ = voter("cy", :patients, [2])
+    close_voting(admin)
+    if is_published { publish_list(admin) }
+    admin.send(Server.review.erase(1, question.id))
+  })
+}
+
 // List what a lower role may use after `except`, so that a route that's added later is refused too.
 const only_for_admins = """
   /_calls/people/* except /_calls/people/list /_calls/people/invite /_calls/people/withdraw

@@ -1,12 +1,15 @@
+import tasks
 import test_tabs { css, open_tab }
 import server/scenarios { Call, TestClient, anonymous, becomes_true, kill, start, stored_rows }
 import ./account { joined }
+import ./ballots { question_id }
 import ./main { play }
 import ./people { invited }
 import ./questions { asking, fill_in, suggested }
-import ./results { cast, publish_list }
+import ./results { cast, named, publish_list }
 import ./rounds { cancel_round, started }
 import ./voting { close_voting, open_voting, with_questions }
+import ../share/outcome { Outcome }
 import ../share/round { Details }
 
 fn ballot_texts(member: TestClient) -> List<Text> {
@@ -165,7 +168,7 @@ fn vote_about_jo() -> (TestClient, TestClient) {
   (coordinator, ann)
 }
 
-pub fn erase_on_page(coordinator: TestClient, text: Str) {
+fn erase_on_page(coordinator: TestClient, text: Str) {
   tab = coordinator.open_tab("/results/1")
   tab.click("Erase {text}")
   tab.click("Yes, erase it")
@@ -183,6 +186,135 @@ test "personal details can be taken off a published list" with scenarios, test_t
     erase_on_page(coordinator, about_jo)
     expect becomes_true(5s, () => visitor.texts(css(".top-ten .question"))[0] == removed)
     expect not visitor.screen().contains("Jo Example")
+  })
+}
+
+fn erase_question(client: TestClient, number: Int) {
+  client.send(Server.review.erase(1, question_id(client, number)))
+}
+
+fn outcome_for(reader: TestClient) -> Outcome { reader.send(Server.results.report(1)).outcome }
+
+test "an erased question keeps its place and figures in the list, chart, table and spreadsheet"
+    with scenarios, test_tabs {
+  play(() => {
+    (coordinator, ann) = vote_about_jo()
+    close_voting(coordinator)
+    publish_list(coordinator)
+    var expected = outcome_for(ann)
+    for text in [about_jo, "Q12"] { erase_on_page(coordinator, text) }
+    kill()
+    start([])
+    for row in [0, 11] { expected.standings[row].question.wording.text = removed }
+    expect outcome_for(ann) == expected
+
+    ten = [Text(removed)] + named([5, 1, 3, 4, 6, 7, 8, 9, 10])
+    for reader in [anonymous(), copy ann, copy coordinator] {
+      tab = reader.open_tab("/results/1", browser: "phone")
+      expect tab.texts(css(".top-ten .question")) == ten
+      expect tab.texts(css(".top-ten > li:nth-child(1) .first-choice"))
+        == ["Patients' first choice", "Caregivers' first choice"]
+      expect tab.texts(css("#agreed .question"))[0] == "1. {removed}"
+      expect tab.texts(css("tbody td:nth-child(1)")) == ten + ["Q11", removed]
+      expect tab.texts(css("tbody tr:nth-child(1) td"))[1..6]
+        == ["Treatment", "1", "100%", "100%", "200.0"]
+
+      tab.click("Download as CSV")
+      lines = tab.downloads()[0].text().lines().map(line => Text(line))
+      expect lines.size == 13 and lines[1] == "1,{removed},Treatment,3,3,,200.0"
+      expect lines[11..] == [",Q11,Treatment,0,0,,0.0", ",{removed},Treatment,0,0,,0.0"]
+
+      tab.visit("/")
+      expect tab.received_text().contains(removed)
+      expect not tab.received_text().contains("Jo Example")
+    }
+  })
+}
+
+test "only a coordinator has a button to erase a question, and it asks first"
+    with scenarios, test_tabs {
+  play(() => {
+    (coordinator, ann) = vote_about_jo()
+    close_voting(coordinator)
+    tab = coordinator.open_tab("/results/1")
+    tab.click("Erase {about_jo}")
+    expect tab.has_text(css("dialog"), about_jo)
+    expect tab.has_text(css("dialog"), "This can't be undone.")
+    tab.click("Keep it")
+    expect ballot_texts(ann).has(about_jo) and tab.count(css("tbody button")) == 12
+
+    tab.click("Erase {about_jo}")
+    tab.click("Yes, erase it")
+    expect not tab.screen().contains("Jo Example") and tab.count(css("tbody button")) == 11
+    publish_list(coordinator)
+    for reader in [ann, anonymous()] {
+      public = reader.open_tab("/results/1")
+      expect public.count(css("tbody tr")) == 12 and public.count(css("tbody button")) == 0
+    }
+  })
+}
+
+test "a question can't be erased from a list while voting is open, or by its author"
+    with scenarios {
+  play(() => {
+    (coordinator, ann) = vote_about_jo()
+    expect erase_question(coordinator, 2) fails e
+      and e.message == "A question can only be erased from a list once voting has closed."
+    close_voting(coordinator)
+    publish_list(coordinator)
+    counted = outcome_for(ann)
+    expect erase_question(ann, 2) fails e and e.kind is :forbidden
+    expect coordinator.send(Server.review.erase(1, "made-up")) fails e and e.kind is :not_found
+    expect outcome_for(ann) == counted and ballot_texts(ann)[1] == about_jo
+  })
+}
+
+test "the next round leaves out an erased question, and a canceled round can't be erased from"
+    with scenarios {
+  play(() => {
+    (coordinator, _) = vote_about_jo()
+    close_voting(coordinator)
+    erase_question(coordinator, 2)
+    first = question_id(coordinator, 1)
+    cancel_round(coordinator)
+    expect coordinator.send(Server.review.erase(1, first)) fails e
+      and e.message == "This round was canceled."
+
+    coordinator.send(Server.rounds.start(Details { title: "Second try" }, true))
+    expect coordinator.send(Server.questions.accepted(2)).map(it => Text(it.wording.text))
+      == named([1, 3, 4, 5, 6, 7, 8, 9, 10, 11, 12])
+  })
+}
+
+test "erasing a question from an earlier list leaves the new round as it was"
+    with scenarios, test_tabs {
+  play(() => {
+    (coordinator, ann) = vote_about_jo()
+    close_voting(coordinator)
+    publish_list(coordinator)
+    coordinator.send(Server.rounds.start(Details { title: "Again" }, true))
+    carried = ann.send(Server.questions.accepted(2))
+    erase_on_page(coordinator, "Q5")
+    expect ann.open_tab("/results/1").texts(css("tbody tr:nth-child(2) td"))
+      == [removed, "Treatment", "2", "0%", "100%", "100.0"]
+    expect carried.size == 12 and ann.send(Server.questions.accepted(2)) == carried
+  })
+}
+
+test "erasures that race each other and the publishing are all kept" with scenarios {
+  play(() => {
+    (coordinator, ann) = vote_about_jo()
+    close_voting(coordinator)
+    ids = [2, 2, 5].map(number => question_id(ann, number))
+    simulate(only: [], () => {
+      _ = tasks.map_index(4, i => match ids.get(i) {
+        some(id) => coordinator.send(Server.review.erase(1, id))
+        none => publish_list(coordinator)
+      })
+
+      expect outcome_for(ann).standings[..3].map(it => Text(it.question.wording.text))
+        == [removed, removed, "Q1"]
+    })
   })
 }
 

@@ -3,11 +3,11 @@ import server/scenarios { TestClient, checkpoint }
 import ../share/group { Group }
 import ../share/question { QuestionText }
 import ./account { joined }
-import ./ballots { question_id }
+import ./ballots { question_id, voter }
 import ./main { play }
 import ./people { invited }
 import ./questions { asking, suggested }
-import ./voting { open_voting, with_questions }
+import ./voting { close_voting, open_voting, with_questions }
 
 // Returns the words that the server logs during `steps`, apart from the numbers of the requests.
 fn logged_by(steps: fn()) -> Text {
@@ -62,5 +62,11 @@ test "the log says what a coordinator removed, so that it can be redone after a 
     declining = logged_by(() => admin.send(Server.review.decline(Seen.of(question), :personal)))
     expect declining.contains(question.id) and not declining.contains("Tom")
     expect logged_by(() => admin.send(Server.people.set_disabled(ann_id, true))).contains(ann_id)
+
+    open_voting(admin)
+    _ = voter("bo", :patients, [1])
+    close_voting(admin)
+    listed = question_id(admin, 2)
+    expect logged_by(() => admin.send(Server.review.erase(1, listed))).contains(listed)
   })
 }

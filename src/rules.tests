@@ -2,8 +2,8 @@
 // a rule were weakened or removed.
 import server/saved_state
 import ../share/group { Group, Headcount }
-import ../share/outcome { Outcome }
-import ../share/question { Status, Wording }
+import ../share/outcome { Outcome, Standing }
+import ../share/question { Question, QuestionText, Status, Wording }
 import ../share/round { Details, Stage }
 import ./saved_outcome { SavedOutcome }
 import ./state { SavedQuestion, SavedRound }
@@ -46,9 +46,33 @@ fn state_at(stage: Stage) -> State {
   set_question(edit sample, "listed", "ann", :accepted)
   set_question(edit sample, "unread", "ann", :waiting)
   set_question(edit sample, "refused", "ann", :declined(:answered))
-  if stage is :closed | :published(_) { sample.outcomes.insert(1, outcome_with(Headcount {})) }
+  if stage is :closed | :published(_) | :canceled { sample.outcomes.insert(1, listing("Why?")) }
 
   sample
+}
+
+// An outcome whose one row is Ann's accepted question, with these words.
+fn listing(text: QuestionText) -> SavedOutcome {
+  question = Question { id: "listed", round: 1, wording: Wording { text, topic: :causes } }
+  standing = Standing {
+    question,
+    place: :ranked(1),
+    support: Headcount {},
+    first_choice_of: [],
+    score: none,
+  }
+
+  SavedOutcome { outcome: Outcome { voters: Headcount {}, standings: [standing] } }
+}
+
+fn set_words(edit db: State, id: Str, text: QuestionText) {
+  saved = db.questions.get((1, id)) else panic("state_at has no such question")
+  db.questions.put((1, id), SavedQuestion { ..saved, wording: Wording { ..saved.wording, text } })
+}
+
+fn erase(edit db: State) {
+  set_words(edit db, "listed", removed_text)
+  db.outcomes.put(1, listing(removed_text))
 }
 
 // Returns the name of the first rule that's broken if `user_id` makes this edit at noon, while
@@ -142,6 +166,55 @@ test "a declined question stays as it was, unless it's erased" {
 test "a question keeps its author" {
   expect broken_rule(:collecting, "cora", db => set_question(edit db, "unread", "bo", :waiting))
     == "a question keeps its author"
+}
+
+test "only a coordinator can erase a question from a result" {
+  stage = each(Stage.closed, published)
+  expect broken_rule(stage, "cora", db => erase(edit db)) is none
+  expect broken_rule(stage, "cora", db => set_words(edit db, "refused", removed_text)) is none
+  expect broken_rule(stage, each("ann", ""), db => erase(edit db)) is not none
+  expect broken_rule(stage, "ann", db => set_words(edit db, "unread", removed_text))
+    == "only a coordinator can erase a question from a result"
+}
+
+test "nothing is erased while voting is open, or in a canceled round" {
+  expect broken_rule(
+    each(voting, Stage.canceled),
+    "cora",
+    db => set_words(edit db, "listed", removed_text),
+  ) == "once voting has opened, a question can only be erased from a result"
+  expect broken_rule(:canceled, "cora", db => erase(edit db))
+    == "an outcome is only saved as voting closes, and then can only lose a question's words"
+}
+
+test "a question is erased from the ballot and the outcome together" {
+  rule = "a question is erased from the ballot and the outcome together"
+  expect broken_rule(published, "cora", db => set_words(edit db, "listed", removed_text)) == rule
+  expect broken_rule(published, "cora", db => db.outcomes.put(1, listing(removed_text))) == rule
+}
+
+test "erasing can't put in other words, or change anything else about a result" {
+  var forged = listing(removed_text)
+  match each(0..8) {
+    0 => forged.outcome.standings[0].question.wording.text = "Buy my pills"
+    1 => forged.outcome.standings[0].question.wording.topic = :care
+    2 => forged.outcome.standings[0].place = :missed
+    3 => forged.outcome.standings[0].support.patients = 1
+    4 => forged.outcome.standings[0].first_choice_of = [:patients]
+    5 => forged.outcome.standings[0].score = 100.0
+    6 => forged.outcome.voters.patients = 1
+    else => forged.outcome.standings.clear()
+  }
+
+  with_forgery = broken_rule(published, "cora", db => {
+    erase(edit db)
+    db.outcomes.put(1, forged)
+  })
+
+  expect with_forgery
+    == "an outcome is only saved as voting closes, and then can only lose a question's words"
+  expect broken_rule(published, "cora", db => set_words(edit db, "listed", "Buy my pills"))
+    == "once voting has opened, a question can only be erased from a result"
 }
 
 test "only its member can change a ballot" {

@@ -1,18 +1,21 @@
 import test_tabs { css, open_tab }
 import server/rules
 import server/saved_state
-import server/scenarios { start }
+import server/scenarios { anonymous, kill, start }
 import ../share/outcome { Place }
 import ../share/question { Wording }
 import ../share/round { Details }
+import ./account { signed_in }
 import ./main
 import ./results { named }
-import ./state { SavedRound }
+import ./review
+import ./state { SavedQuestion, SavedRound }
 
 // The tables that a published list needs, as the release with version 1 had them.
 type OldState {
   rounds: store.Table<Int, SavedRound> = store.Table(),
   outcomes: store.Table<Int, OutcomeV1> = store.Table(),
+  questions: store.Table<(Int, Text), SavedQuestion> = store.Table(),
 }
 
 OldState is store.Tables
@@ -56,7 +59,12 @@ fn publish_as_version_1() {
     database.change(rules.no_caller(), (db, tx) => {
       details = Details { title: "Priorities" }
       db.rounds.insert(1, SavedRound { details, stage: :published(tx.now) })
-      db.outcomes.insert(1, old_outcome([3, 6, 9, 1, 2, 5, 4, 7, 8, 10, 11, 12], 1))
+      outcome = old_outcome([3, 6, 9, 1, 2, 5, 4, 7, 8, 10, 11, 12], 1)
+      for row in outcome.standings {
+        db.questions.insert((1, row.question.id), SavedQuestion.listed(row.question.wording))
+      }
+
+      db.outcomes.insert(1, outcome)
     })
   }
 }
@@ -81,6 +89,19 @@ test "a list that was published with a lone clinician's picks on top is now unra
       == ["Q2", "Causes and course", "Yes", "25%", "25%"]
     expect tab.texts(css("tbody tr:nth-child(11) td"))
       == ["Q11", "Causes and course", "No", "0%", "0%"]
+  })
+}
+
+test "a question can be erased from a list that an earlier release published" with scenarios {
+  scenarios.run(either_release, autostart: false, () => {
+    start(["RELEASE=old"])
+    start(["RELEASE=new", "ADMIN_EMAIL=admin@example.com", "ADMIN_PASSWORD=a-password"])
+    var expected = anonymous().send(Server.results.report(1))
+    signed_in("admin").send(Server.review.erase(1, "03"))
+    kill()
+    start(["RELEASE=new"])
+    expected.outcome.standings[2].question.wording.text = "Removed because it had personal details."
+    expect anonymous().send(Server.results.report(1)) == expected
   })
 }
 
