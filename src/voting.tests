@@ -177,3 +177,18 @@ test "a closed vote can't be reopened or changed, and shows nobody their picks" 
     expect ann.send(Server.ballots.my_picks(1)).ids.is_empty()
   })
 }
+
+test "a member who keeps suggesting can't keep voting from opening" with scenarios, test_tabs {
+  play(() => {
+    (coordinator, ann) = (with_questions(2), joined("ann"))
+    _ = suggested(ann, "Does rest help?")
+    desk = coordinator.open_tab("/coordinate")
+    desk.click("Stop suggestions")
+    desk.click("Accept Does rest help?")
+    _ = ann.post_call(Server.questions.suggest(1, asking("And another thing?")))
+    desk.type("Last day to vote", "2027-03-14")
+    desk.click("Open voting")
+    desk.click("Yes, open voting")
+    expect desk.is_visible("Voting is open")
+  })
+}
