@@ -18,9 +18,10 @@ pub fn names_are_own(before: State, after: State, tx: Tx) -> Bool {
 // The server itself may close a vote whose deadline has passed.
 pub fn coordinators_run_rounds(before: State, after: State, tx: Tx) -> Bool {
   after.rounds.all_changes(before.rounds, (_, old_round, new_round) => {
-    is_closing_on_time = old_round is some(SavedRound { details, stage: :voting(closes_at) })
+    is_closing_on_time = old_round is some(was)
+      and was.stage is :voting(closes_at)
       and closes_at <= tx.now
-      and new_round == SavedRound { details, stage: :closed }
+      and new_round == SavedRound { ..was, stage: :closed }
     is_by_coordinator(tx) or is_closing_on_time
   })
 }
@@ -77,6 +78,13 @@ pub fn members_only_suggest(before: State, after: State, tx: Tx) -> Bool {
     was_theirs = old_row.map(it => it.author_id == tx.user_id and it.status != :accepted)
     is_theirs = new_row.map(it => it.author_id == tx.user_id and it.status == :waiting)
     was_theirs != false and is_theirs != false
+  })
+}
+
+// They can still remove their own, which can't hold up the vote.
+pub fn stopping_holds(before: State, after: State, tx: Tx) -> Bool {
+  is_by_coordinator(tx) or after.questions.all_changes(before.questions, (key, _, new_row) => {
+    new_row is none or before.rounds.get(key.0)?.are_suggestions_stopped != true
   })
 }
 

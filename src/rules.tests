@@ -78,7 +78,10 @@ fn erase(edit db: State) {
 // Returns the name of the first rule that's broken if `user_id` makes this edit at noon, while
 // round 1 is at `stage`. Cora is the coordinator.
 fn broken_rule(stage: Stage, user_id: Str, make_edit: fn(edit State)) -> Text? {
-  before = state_at(stage)
+  broken_rule_in(state_at(stage), user_id, make_edit)
+}
+
+fn broken_rule_in(before: State, user_id: Str, make_edit: fn(edit State)) -> Text? {
   role: Role = if user_id == "cora" { :coordinator } else { :member }
   var after = copy before, tx = saved_state.fake_tx(user_id, noon, role.rank())
   make_edit(edit after)
@@ -154,6 +157,18 @@ test "a member can only change their own suggestion, and can't accept it" {
   expect broken_rule(:collecting, "ann", db => db.questions.remove((1, "listed"))) == rule
   expect broken_rule(:collecting, "bo", db => db.questions.remove((1, "unread"))) == rule
   expect broken_rule(:collecting, "bo", db => set_question(edit db, "new", "ann", :waiting)) == rule
+}
+
+test "while suggestions are stopped, a member can't add or reword one" {
+  rule = "while suggestions are stopped, a member can't add or reword one"
+  var stopped = state_at(:collecting)
+  stopped.rounds.put(1, SavedRound { ..round_at(:collecting), are_suggestions_stopped: true })
+  expect broken_rule_in(stopped, "ann", db => set_question(edit db, "new", "ann", :waiting)) == rule
+  expect broken_rule_in(stopped, "ann", db => set_words(edit db, "unread", "How?")) == rule
+  expect broken_rule_in(stopped, "ann", db => db.questions.remove((1, "unread"))) is none
+  expect broken_rule_in(stopped, "cora", db => set_words(edit db, "unread", "How?")) is none
+  expect broken_rule_in(stopped, "ann", db => db.rounds.put(1, round_at(:collecting)))
+    == "only a coordinator can run a round"
 }
 
 test "a declined question stays as it was, unless it's erased" {

@@ -17,7 +17,11 @@ import ./true_count
 pub type UserName = Text
   where not it.is_blank() and it.char_count() <= 100, "Enter a name of up to 100 characters."
 
-pub data SavedRound { details: Details, stage: Stage = :collecting }
+pub data SavedRound {
+  details: Details,
+  stage: Stage = :collecting,
+  are_suggestions_stopped: Bool = false,
+}
 
 pub data RoundIndexes { deadline: store.Due }
 
@@ -174,6 +178,12 @@ pub State is saved_state.Stored {
       rules.members_only_suggest(before, after, tx),
     )
     proved require own_suggestions
+
+    no_new_suggestions = tx.keeps_rule(
+      "while suggestions are stopped, a member can't add or reword one",
+      rules.stopping_holds(before, after, tx),
+    )
+    proved require no_new_suggestions
 
     stays_declined = tx.keeps_rule(
       "a declined question stays as it was, unless it's erased",
