@@ -4,14 +4,13 @@
 - Should the log stop naming who made each write? Its times show who suggested each question. `audit_before_write: false` in src/routes.stet would end that, but also the record of what coordinators did.
 - Should a group of one or two still count in full? The ten can show all five of a lone voter's picks, if the other groups didn't pick them. The page only says that they can hint.
 - Should a coordinator be able to cancel a round after seeing its result? They can then run it again, and comparing the two results can show the picks of someone who voted in only one.
-- Should a coordinator be able to stop new suggestions? One member can keep voting from opening by always having one waiting, and nobody is told who they are.
 - Should anyone check who is in a small group? One false clinician weighs as much as all the patients, and two can uncover the ballot of a lone real one.
 
 ## Rules that must always hold
 Who may see and do what:
 - A visitor can read the published lists, and nothing else about a round.
 - A member can choose a group, suggest questions, read the accepted ones, see how many in each group have voted, and vote.
-- A coordinator can also start a round, review its questions, open and close voting, see the result first, erase a question from it and publish it. They may take part as any member does.
+- A coordinator can also start a round, review its questions, stop and allow suggestions, open and close voting, see the result first, erase a question from it and publish it. They may take part as any member does.
 - An admin is a coordinator who can also give out roles.
 
 Taking part:
@@ -29,6 +28,7 @@ Questions:
 - The app asks for no medical details. Only I and the coordinators can read my suggestion until it's accepted, and one that's declined for having personal details is erased.
 - Nobody is told who suggested a question.
 - Only a coordinator can accept or decline a question, and no other member can change mine.
+- While suggestions are stopped, nothing that a member does adds or rewords a waiting suggestion.
 - The questions never change once voting has opened, except that a coordinator can erase one's words after it has closed.
 - Nobody is shown or sent an erased question's words from that round again, not even their author or a coordinator.
 
@@ -46,10 +46,11 @@ The top ten:
 ## Other rules that a user would notice
 - One round runs at a time. A member chooses a group afresh in each, and someone who arrives after voting opens can choose once.
 - A question has up to 240 characters and one of five topics. Its age counts from when it was suggested, even if it's reworded.
-- A member can have ten suggestions waiting. They can reword one until it's answered, and remove any that isn't on the ballot, until voting opens.
+- A member can have ten suggestions waiting. They can reword one until it's answered, unless suggestions are stopped, and remove any that isn't on the ballot, until voting opens.
 - A coordinator can reword or decline a question until voting opens, and gives one of four reasons for declining. Declining is final, though the question can be suggested again.
+- While a round is collecting, a coordinator can stop suggestions and allow them again. A round begins with them allowed. While they're stopped, a member's screen says that suggestions have closed and the ballot is being prepared, and a late suggestion or rewording is refused with that reason. That goes for a coordinator under Take part too, though they can still add, reword, accept and decline under Coordinate.
 - The same words can't be on the ballot twice, whatever their capitals, spacing, style of quotes, or closing question mark or full stop.
-- Voting can't open until every suggestion has been answered and the ballot has at least two questions.
+- Voting can't open until every suggestion has been answered and the ballot has at least two questions. Suggestions needn't be stopped first.
 - A vote has a deadline within a year, at the end of a day in the coordinator's time zone. Until it passes, a coordinator can move it, or close early if anyone has voted.
 - Each pick is saved as it's ticked. Each member gets the ballot in a different order.
 - A disabled member's picks still count, so that a coordinator can't take back a vote by disabling someone. They can't pick while they're disabled.

@@ -24,6 +24,7 @@ About every change to the saved data, whichever call or job makes it (`State.rul
 - As it's first saved, that outcome is the count of the round's own ballots, each once, with its accepted questions oldest first (src/true_count.stet).
 - Only a member can change their own group or picks. The group can't change after voting opens. Picks change only while voting is open, and only to questions on the ballot. Once a round has closed or been canceled, none of its ballots is added or changed.
 - The questions can't change once voting has opened, apart from being erased. Before that, a member can only change their own suggestion, and can't accept it. A question keeps its author, and a declined one can only be removed or erased.
+- While a round's suggestions are stopped, nobody but a coordinator adds a question to it or changes one. A member can at most remove their own.
 - Only a coordinator can erase a question from a result, and only in a round that's closed or published. Its words are saved in the ballot's list and in the outcome, and they leave both together.
 - Only a coordinator can start or change a round, apart from closing it at its deadline. A round starts only after the last has finished, and never goes back a stage.
 
@@ -31,6 +32,7 @@ About some of the calls that the page makes:
 - A member who has a group can pick any question on the ballot while voting is open, up to five, or take a pick back. That tick is saved as it was sent, and their other picks stay. A choice of group that's accepted is the one that's saved.
 - The turnout is that of the round's ballots, and the list of accepted questions has exactly those, oldest first, or none if the round was canceled.
 - A round's report is its saved outcome. Anyone gets it once it's published, and until then coordinators do and nobody else does. Nobody gets a canceled round's. The list of published rounds has no others.
+- A coordinator can stop or allow suggestions just while the round is collecting, and that choice is the one that's saved.
 - A coordinator can erase any question that was on the ballot of a closed or published round, and that one loses its words. No question with other words changes, and nor does another round. Telling whether two questions have the same words is only tested.
 - The calls for a member's group, picks and suggestions give only their own, and the picks only until the vote closes.
 
@@ -90,4 +92,4 @@ For a hosting service, run `stet release --verify --target x86_64-linux-gnu` and
 - ADMIN_EMAIL and ADMIN_PASSWORD add an admin. Use an address that's yours, since its mail can reset the password. If no admin can sign in, a new address adds another.
 - SMTP is the mail relay's HOST:PORT, and SMTP_LOGIN is user:password@HOST if it needs a login. MAIL_FROM is the sender's address, and SITE_URL is where a mail's links lead.
 
-Back up before you deploy. A release that saves outcomes in version 1 won't start on data that this one has used. If an old log has an `audit: target` line for `set_pick`, it has members' picks, so delete it.
+Back up before you deploy. A release that saves outcomes in version 1 won't start on data that this one has used, and one that can't stop suggestions may not once they've been stopped. If an old log has an `audit: target` line for `set_pick`, it has members' picks, so delete it.

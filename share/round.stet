@@ -15,7 +15,15 @@ pub data Details { title: Title, introduction: Paragraphs = "", next_steps: Para
 pub type Stage = collecting | voting(closes_at: Moment) | closed | published(at: Moment) | canceled
 
 // Rounds are numbered from 1.
-pub data Round { key number: Int, details: Details, stage: Stage }
+pub data Round {
+  key number: Int,
+  details: Details,
+  stage: Stage,
+  are_suggestions_stopped: Bool = false,
+}
+
+// Members read this on their screen, and it's why a late suggestion is refused.
+pub const suggestions_closed = "Suggestions have closed, and the ballot is being prepared."
 
 pub fn Stage.is_finished(self) -> Bool { self is :published(_) | :canceled }
 

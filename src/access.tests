@@ -48,6 +48,7 @@ test "each route keeps users apart while questions are collected" with scenarios
 
 const only_while_collecting: List<access_test.Exception> = [
   :untested("/_calls/questions/suggest /_calls/questions/reword /_calls/questions/withdraw"),
+  :untested("/_calls/review/set_stopped"),
 ]
 
 test "each route keeps users apart while voting is open" with scenarios {
@@ -365,6 +366,7 @@ fn set_up_whole_round(name: Str) -> Customer {
   rewording = Edit.of(waiting[2].wording, asking("Who can help {name}?"))
   _ = user.send(Server.questions.reword(round, waiting[2].id, rewording))
   user.send(Server.questions.withdraw(Seen.of(user.send(Server.questions.mine(round))[2].question)))
+  for is_stopped in [false, true] { admin.send(Server.review.set_stopped(round, is_stopped)) }
   admin.send(Server.review.accept(Seen.of(waiting[0])))
   admin.send(Server.review.decline(Seen.of(waiting[1]), :answered))
   admin.send(Server.review.add(round, asking("Does diet help?")))

@@ -3,6 +3,7 @@ import calls { Edit, Seen }
 import unicode
 import server/backend { Tx, User }
 import ../share/question { Question, Status, Wording }
+import ../share/round { suggestions_closed }
 import ./access
 import ./rounds
 import ./state { SavedQuestion, State }
@@ -38,7 +39,7 @@ export query mine(user: User, db: State, round: Int) -> List<Suggestion> {
 }
 
 export mutation suggest(user: User, edit db: State, edit tx: Tx, round: Int, wording: Wording) {
-  check_collecting(db, round)
+  check_taking_suggestions(db, round)
   check_not_listed(db, round, wording)
   waiting = access.own_questions(db, user, round).count(((_, saved)) => saved.status is :waiting)
   if waiting >= max_waiting {
@@ -58,7 +59,7 @@ export mutation reword(
   change: Edit<Wording>,
 ) -> Wording {
   var saved = access.own_question(db, user, round, id)
-  check_collecting(db, round)
+  check_taking_suggestions(db, round)
   if saved.status is not :waiting {
     fail calls.invalid("A coordinator has already answered that suggestion, so it can't change.")
   }
@@ -84,6 +85,11 @@ pub fn check_collecting(db: State, round: Int) {
   if rounds.find(db, round).stage is not :collecting {
     fail calls.invalid("This round has stopped collecting questions, so they can't change now.")
   }
+}
+
+fn check_taking_suggestions(db: State, round: Int) {
+  check_collecting(db, round)
+  if rounds.find(db, round).are_suggestions_stopped { fail calls.invalid(suggestions_closed) }
 }
 
 // A question that's listed twice would split its votes. `except` is this one's id, if it has one.

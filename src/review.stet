@@ -7,10 +7,20 @@ import ./questions
 import ./roles { Role }
 import ./rounds
 import ./saved_outcome { SavedOutcome }
-import ./state { erased_text, SavedQuestion, State }
+import ./state { erased_text, SavedQuestion, SavedRound, State }
 
 export query waiting(_: Staff, db: State, round: Int) -> List<Question> {
   db.questions_with(round, :waiting)
+}
+
+// Voting can't open while a suggestion is waiting, so a member who kept sending them could hold it
+// up.
+export mutation set_stopped(_: Staff, edit db: State, round: Int, is_stopped: Bool) {
+  claim succeeds == ((old db).rounds.row(round)?.stage == :collecting)
+  claim if succeeds { db.rounds.row(round)?.are_suggestions_stopped == is_stopped }
+
+  questions.check_collecting(db, round)
+  db.rounds.put(round, SavedRound { ..rounds.find(db, round), are_suggestions_stopped: is_stopped })
 }
 
 // For a question that came by post or at a meeting. It goes straight on the ballot.

@@ -62,7 +62,8 @@ pub fn find(db: State, number: Int) -> SavedRound {
 }
 
 pub fn shown(number: Int, saved: SavedRound) -> Round {
-  Round { number, details: saved.details, stage: saved.stage }
+  SavedRound { details, stage, are_suggestions_stopped } = saved
+  Round { number, details, stage, are_suggestions_stopped }
 }
 
 fn shown_latest(db: State) -> Round? { shown(db.rounds.size(), try db.latest_round()) }

@@ -30,7 +30,13 @@ export mutation open(
   ballot.check_unchanged(listed, message: "The ballot has changed. Look it over, and try again.")
   if listed.size < 2 { fail calls.invalid("A ballot needs at least two questions.") }
   check_deadline(closes_at, now)
-  db.rounds.put(round, SavedRound { ..saved, stage: :voting(closes_at) })
+
+  // A stop ends with the collecting, so it isn't published with the round.
+  db.rounds.put(round, SavedRound {
+    ..saved,
+    stage: :voting(closes_at),
+    are_suggestions_stopped: false,
+  })
 }
 
 export mutation move_deadline(

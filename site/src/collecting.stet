@@ -4,43 +4,51 @@ import editing { Draft }
 import widgets/dialog
 import widgets/toasts
 import ../../share/question { Question }
+import ../../share/round { suggestions_closed }
 import ../../src/questions { Suggestion }
 import ./question_filter { Filter, FilterBar }
 import ./question_forms { NewQuestionForm, WordingFields }
 
-pub view Collecting(round: Int) {
+pub view Collecting(round: Int, is_stopped: Bool) {
   live mine = Server.questions.mine(round)
   live accepted = Server.questions.accepted(round)
 
   <div class="columns">
     <section>
-      <hgroup>
-        <h2>"Suggest a question"</h2>
-        <p>
-          "A coordinator reads each one before it goes on the ballot. Your name is never shown."
-        </p>
-      </hgroup>
-      <NewQuestionForm
-        button="Send suggestion"
-        on.add={
-          await Server.questions.suggest(round, value)
-          toasts.show("Thank you. A coordinator will read your question.", kind: :success)
-        }
-      />
+      if is_stopped {
+        <h2>"Suggestions"</h2>
+        <p class="alert" role="status">{suggestions_closed}</p>
+      } else {
+        <Suggesting round={round}/>
+      }
       if @mine is some(suggestions) and not suggestions.is_empty() {
         <h3>"Your suggestions"</h3>
         <ul class="question-cards" id="mine">
           for suggestion in suggestions.reversed() key suggestion.question.id {
-            <SuggestionCard suggestion={suggestion}/>
+            <SuggestionCard suggestion={suggestion} is_stopped={is_stopped}/>
           }
         </ul>
       }
     </section>
-    if @accepted is some(listed) { <SoFar listed={listed}/> }
+    if @accepted is some(listed) { <SoFar listed={listed} is_stopped={is_stopped}/> }
   </div>
 }
 
-view SoFar(listed: List<Question>) {
+view Suggesting(round: Int) {
+  <hgroup>
+    <h2>"Suggest a question"</h2>
+    <p>"A coordinator reads each one before it goes on the ballot. Your name is never shown."</p>
+  </hgroup>
+  <NewQuestionForm
+    button="Send suggestion"
+    on.add={
+      await Server.questions.suggest(round, value)
+      toasts.show("Thank you. A coordinator will read your question.", kind: :success)
+    }
+  />
+}
+
+view SoFar(listed: List<Question>, is_stopped: Bool) {
   var filter = Filter {}
   live shown = listed.filter(question => @filter.matches(question))
 
@@ -52,7 +60,10 @@ view SoFar(listed: List<Question>) {
       </p>
     </hgroup>
     if listed.is_empty() {
-      <p class="empty">"No questions have been accepted yet. Yours could be the first."</p>
+      <p class="empty">
+        "No questions have been accepted yet."
+        if not is_stopped { " Yours could be the first." }
+      </p>
     } else {
       <FilterBar filter={edit @filter} found={@shown.size}/>
       <ul class="list" id="accepted">
@@ -69,7 +80,7 @@ view SoFar(listed: List<Question>) {
   </section>
 }
 
-view SuggestionCard(suggestion: Suggestion) {
+view SuggestionCard(suggestion: Suggestion, is_stopped: Bool) {
   live question = suggestion.question
   live text = @question.wording.text
   live verb = if suggestion.status is :waiting { "Withdraw" } else { "Remove" }
@@ -83,7 +94,7 @@ view SuggestionCard(suggestion: Suggestion) {
   }
 
   <li class="card" tabindex="-1">
-    if @is_editing {
+    if @is_editing and not is_stopped {
       <SuggestionEditor question={@question} on.close={@is_editing = false}/>
     } else {
       <p class="question">{@text}</p>
@@ -97,7 +108,7 @@ view SuggestionCard(suggestion: Suggestion) {
           }
         }
         <div class="row end">
-          if suggestion.status is :waiting {
+          if suggestion.status is :waiting and not is_stopped {
             <button class="ghost small" aria-label="Edit {@text}" on.click={@is_editing = true}>
               "Edit"
             </button>

@@ -36,7 +36,7 @@ view RoundDesk(round: Round) {
 
   <RoundHeader round={round}/>
   match round.stage {
-    :collecting => <Review round={round.number}/>
+    :collecting => <Review round={round.number} is_stopped={round.are_suggestions_stopped}/>
     :voting(closes_at) => <RunningVote round={round} closes_at={closes_at}/>
     :closed => <Publishing round={round}/>
     :published(_) | :canceled => <ListLink round={round}/>

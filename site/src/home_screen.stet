@@ -18,7 +18,7 @@ view HomeScreen() at "/" in Layout {
     match round.stage {
       :collecting => {
         <GroupChooser round={round.number} is_final={false}/>
-        <Collecting round={round.number}/>
+        <Collecting round={round.number} is_stopped={round.are_suggestions_stopped}/>
       }
       :voting(closes_at) => <Voting round={round.number} closes_at={closes_at}/>
       :closed => <Empty title="Voting has closed">

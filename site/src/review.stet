@@ -9,13 +9,14 @@ import ../../src/review
 import ./question_forms { NewQuestionForm, WordingFields }
 import ./voting_controls { OpenVoting }
 
-pub view Review(round: Int) {
+pub view Review(round: Int, is_stopped: Bool) {
   live waiting = Server.review.waiting(round)
   live accepted = Server.questions.accepted(round)
 
   if @waiting is some(unread) and @accepted is some(listed) {
     <OpenVoting round={round} ballot={listed} waiting={unread.size}/>
   }
+  <SuggestionSwitch round={round} is_stopped={is_stopped}/>
   <div class="columns">
     <section>
       if @waiting is some(unread) {
@@ -44,6 +45,20 @@ pub view Review(round: Int) {
           for question in listed { <ReviewCard question={question} is_waiting={false}/> }
         </ul>
       </section>
+    }
+  </div>
+}
+
+view SuggestionSwitch(round: Int, is_stopped: Bool) {
+  <div class="row">
+    if is_stopped {
+      <button on.click={await Server.review.set_stopped(round, false)}>"Allow suggestions"</button>
+      <p class="muted">"Suggestions are stopped. Members can't send or reword one."</p>
+    } else {
+      <button on.click={await Server.review.set_stopped(round, true)}>"Stop suggestions"</button>
+      <p class="muted">
+        "Members can still send suggestions. Stop them while you finish the ballot."
+      </p>
     }
   </div>
 }
