@@ -153,3 +153,13 @@ test "the server's log doesn't say which question a member picked" with scenario
     expect since.places_reached(question_id(ann, 2)).is_empty()
   })
 }
+
+test "a lone clinician isn't promised that nobody can see their picks" with scenarios, test_tabs {
+  play(() => {
+    open_voting(with_questions(2))
+    for name in ["ann", "bo", "cy"] { _ = voter(name, :patients, [1]) }
+    screen = voter("di", :clinicians, []).open_tab("/").screen()
+    expect not screen.contains("Only you can see your picks")
+    expect screen.contains("the published ten could show them, even all of them")
+  })
+}
