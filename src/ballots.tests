@@ -1,11 +1,11 @@
 import tasks
-import test_tabs { css }
-import server/scenarios { TestClient, anonymous, checkpoint, kill, start, wait }
+import test_tabs { BrowserTab, css }
+import server/scenarios { TestClient, anonymous, becomes_true, checkpoint, kill, start, wait }
 import ./account { joined }
 import ./main { play }
 import ./rounds { started }
 import ./questions
-import ./voting { open_voting, with_questions }
+import ./voting { close_voting, open_voting, with_questions }
 
 // Returns the id of Q1, Q2 or the like, in round 1.
 pub fn question_id(member: TestClient, number: Int) -> Text {
@@ -161,5 +161,66 @@ test "a lone clinician isn't promised that nobody can see their picks" with scen
     screen = voter("di", :clinicians, []).open_tab("/").screen()
     expect not screen.contains("Only you can see your picks")
     expect screen.contains("the published ten could show them, even all of them")
+  })
+}
+
+const could_show = "count in full, and the published ten could show them, even all of them."
+
+// Whether the warning is above the questions. The promise has to be there just if it isn't.
+fn is_warned(tab: BrowserTab) -> Bool {
+  (above, questions) = tab.screen().cut_text("Search the questions")
+  expect questions is not none
+  expect above.contains(could_show) != tab.screen().contains("Only you can see your picks")
+  above.contains(could_show)
+}
+
+test "a ballot has the warning just while fewer than three of its own group have voted"
+    with scenarios, test_tabs {
+  (mine, others) = (each(Group.all), each(0, 3))
+  play(() => {
+    open_voting(with_questions(2))
+    for group in Group.all.filter(it => it != mine) {
+      for i in 0..others { _ = voter("{group.name}{i}", group, [1]) }
+    }
+
+    _ = voter("onlooker", mine, [])
+    tab = voter("ann", mine, []).open_tab("/")
+    for name in ["bo", "cy"] {
+      expect is_warned(tab)
+      _ = voter(name, mine, [1, 2])
+      wait(5s)
+    }
+
+    expect is_warned(tab)
+    di = voter("di", mine, [2])
+    expect becomes_true(5s, () => not is_warned(tab))
+
+    // It comes back if one of the three withdraws, and her own vote counts toward them.
+    di.send(Server.ballots.set_pick(question_id(di, 2), 1, false))
+    expect becomes_true(5s, () => is_warned(tab))
+    tab.click(css("input[aria-label=Q2]"))
+    expect becomes_true(5s, () => not is_warned(tab))
+  })
+}
+
+test "no screen promises a lone voter secrecy, and each that warns of it does so plainly"
+    with scenarios, test_tabs {
+  play(() => {
+    coordinator = with_questions(2)
+    open_voting(coordinator)
+    ann = voter("ann", :clinicians, [1])
+    var warnings = List<Text>()
+    for address in ["/", "/how-it-works"] { warnings.push(ann.open_tab(address).screen()) }
+    warnings.push(coordinator.open_tab("/coordinate").screen())
+    welcome = anonymous().open_tab("/").screen()
+    close_voting(coordinator)
+    warnings.push(coordinator.open_tab("/coordinate").screen())
+
+    expect warnings.all(screen => screen.contains(could_show))
+    for screen in warnings + [welcome] {
+      for promise in ["Only you can see", "never show your picks", "hint"] {
+        expect not screen.contains(promise)
+      }
+    }
   })
 }
