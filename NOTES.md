@@ -52,6 +52,7 @@ The top ten:
 - The same words can't be on the ballot twice, whatever their capitals, spacing, style of quotes, or closing question mark or full stop.
 - Voting can't open until every suggestion has been answered and the ballot has at least two questions. Suggestions needn't be stopped first.
 - A vote has a deadline within a year, at the end of a day in the coordinator's time zone. Until it passes, a coordinator can move it, or close early if anyone has voted.
+- While fewer than three of a member's group have voted, their ballot warns them, above the questions, that if it stays so their picks count in full and the published ten could show them, even all of them. Their own vote counts toward the three. Only after that does it say that only they can see their picks. "How it works" and the coordinator's warning say the same.
 - Each pick is saved as it's ticked. Each member gets the ballot in a different order.
 - A disabled member's picks still count, so that a coordinator can't take back a vote by disabling someone. They can't pick while they're disabled.
 - A round in which nobody voted can't be published. A round can be canceled from when voting opens until it's published, and the next can begin with the same questions. Nobody is shown a canceled round's questions or its result, not even a coordinator.

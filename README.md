@@ -72,7 +72,7 @@ Times give things away. Members see each group's turnout as it changes, so someo
 
 A group's figures can tell what its voters picked, however many they are. A figure of 100% tells a pick of everyone who voted in that group, and 0% tells that none of them picked it. Voters can also subtract their own picks: if two of three picked a question and you didn't, both the others did. If a round is canceled after its count and run again, a coordinator who saw both results can subtract one from the other.
 
-If a group has one or two voters, which ten questions are listed can still show what they picked, and at worst their whole ballot. Their votes count in full, so a listed question that the other groups hardly picked may well be theirs. The coordinator is warned of that before closing the vote.
+If a group has one or two voters, which ten questions are listed can still show what they picked, and at worst their whole ballot. Their votes count in full, so a listed question that the other groups hardly picked may well be theirs. Their ballot warns them of that until three of their group have voted, and the coordinator is warned before closing the vote and before publishing. The count of voters can fall again, if someone takes back all their picks, so a member who voted with no warning can still end up in a small group.
 
 Groups are self-declared, and one person with two email addresses could vote twice. With two accounts in the group of a lone voter, they'd have its figures shown, and could read that voter's ballot. An association that fears this can turn off open joining, though a coordinator could still invite addresses of their own.
 

@@ -50,7 +50,7 @@ test "a latecomer chooses a group, picks five questions and swaps one" with scen
     tab = joined("ann").open_tab("/")
     tab.click("Take part as a clinician")
     tab.click("Yes, I'm a clinician")
-    expect tab.is_visible("You count as a clinician. Only you can see your picks.")
+    expect tab.is_visible("You count as a clinician.")
     for number in 1..=5 { tab.click(css("input[aria-label=Q{number}]")) }
     expect tab.is_visible("5 of 5 picked") and tab.is_disabled(css("input[aria-label=Q7]"))
 

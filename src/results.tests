@@ -316,6 +316,8 @@ test "a visitor can read how it works, and sees that nothing is published yet"
     tab.click("How it works")
     expect tab.texts(css(".share > strong")) == ["30%", "50%", "75%"]
     expect tab.screen().contains("If 100% of your group picked a question")
+    expect tab.screen().contains("0% tells them that you didn't")
+    expect tab.screen().contains("A voter can also subtract their own picks")
     expect tab.texts(css("nav [aria-current]")) == ["How it works"]
     tab.click("Results")
     expect tab.is_visible("Nothing is published yet")

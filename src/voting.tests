@@ -127,7 +127,7 @@ test "a coordinator watches the turnout, is warned of a small group, and closes 
     expect home.texts(css(".turnout dd")) == ["3 voters", "0 voters", "1 voter"]
     expect desk.has_text(css(".alert"), "Fewer than 3 clinicians have voted.")
     expect desk.has_text(css(".alert"), "oldest first, in no order of priority")
-    expect desk.has_text(css(".alert"), "Which ten are listed can still hint at what they picked.")
+    expect desk.has_text(css(".alert"), "the published ten could show them, even all of them.")
 
     desk.click("Close voting now")
     desk.click("Yes, close voting")

@@ -2,6 +2,7 @@
 import icons { Icon }
 import random
 import ../../share/group { Group }
+import ../../share/outcome { fewest_voters_shown, is_shown }
 import ../../share/question { Question }
 import ../../share/round { max_picks }
 import ../../src/ballots { MyPicks }
@@ -9,7 +10,7 @@ import ../../src/questions
 import ./group_chooser { GroupChooser }
 import ./group_icon { GroupIcon }
 import ./question_filter { Filter, FilterBar }
-import ./turnout { Turnout }
+import ./turnout { picks_could_show, Turnout }
 import ./voting_controls { closing_notice }
 
 pub view Voting(round: Int, closes_at: Moment) {
@@ -23,8 +24,8 @@ pub view Voting(round: Int, closes_at: Moment) {
   if chosen is none {
     <GroupChooser round={round} is_final={true}/>
     <p class="muted">{closing_notice(closes_at)}</p>
-  } else if chosen is some(group) and @my_picks is some(saved) and @accepted is some(listed) {
-    <Ballot group={group} saved={saved} listed={listed} closes_at={closes_at}/>
+  } else if chosen is some(group) and @my_picks is some(saved) and @accepted is some(listed) and @turnout is some(voters) {
+    <Ballot group={group} is_small={not is_shown(group, voters)} saved={saved} listed={listed} closes_at={closes_at}/>
   }
   if @turnout is some(voters) {
     <section>
@@ -37,7 +38,8 @@ pub view Voting(round: Int, closes_at: Moment) {
   }
 }
 
-view Ballot(group: Group, saved: MyPicks, listed: List<Question>, closes_at: Moment) {
+// `is_small` says that too few of the group have voted to hide one member's picks.
+view Ballot(group: Group, is_small: Bool, saved: MyPicks, listed: List<Question>, closes_at: Moment) {
   var filter = Filter {}
   live in_my_order = shuffled(listed, saved.order_seed)
   live shown = @in_my_order.filter(question => @filter.matches(question))
@@ -57,8 +59,16 @@ view Ballot(group: Group, saved: MyPicks, listed: List<Question>, closes_at: Mom
       </hgroup>
       <div class="voter">
         <GroupIcon group={group}/>
-        <span>"You count as {group.one}. Only you can see your picks."</span>
+        <span>
+          "You count as {group.one}."
+          if not is_small { " Only you can see your picks." }
+        </span>
       </div>
+      if is_small {
+        <p class="alert warning">
+          "Fewer than {fewest_voters_shown} {group.name} have voted so far. If it stays so, your {picks_could_show}"
+        </p>
+      }
       <FilterBar filter={edit @filter} found={@shown.size}/>
       <ul class="question-cards" id="ballot">
         for question in @shown {

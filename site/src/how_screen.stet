@@ -2,6 +2,7 @@
 import ../../share/group { Group }
 import ./group_icon { GroupIcon }
 import ./layout { Layout }
+import ./turnout { picks_could_show }
 
 view HowScreen() at "/how-it-works" in Layout {
   <title>"How it works"</title>
@@ -74,10 +75,10 @@ view Privacy() {
         "The app never shows your group, your picks or which questions are yours to anyone else, not even a coordinator."
       </li>
       <li>
-        "A group's figures can still tell something. If 100% of your group picked a question, anyone who knows that you voted knows that you picked it."
+        "A group's figures can still tell something. If 100% of your group picked a question, anyone who knows that you voted knows that you picked it, and 0% tells them that you didn't. A voter can also subtract their own picks: if two of three picked a question and they didn't, both the others did."
       </li>
       <li>
-        "If fewer than three people in a group vote, their votes count in full, but we leave out their figures, and show the ten oldest first, in no order of priority. Which ten are listed can still hint at what they picked."
+        "If fewer than three people in a group vote, we leave out their figures, and show the ten oldest first, in no order of priority. But their {picks_could_show}"
       </li>
       <li>
         "Whoever runs the server can read its files, so this isn't a secret ballot from them."

@@ -23,13 +23,16 @@ pub fn unranked_notice(voters: Headcount) -> Text {
   "The listed questions are oldest first, in no order of priority. Fewer than {fewest_voters_shown} {small} voted, so a ranking could show what they picked."
 }
 
+// The ballot, the coordinator's screen and How it works all warn of a small group in these words.
+pub const picks_could_show = "picks count in full, and the published ten could show them, even all of them."
+
 // For a coordinator, who can still do something about it.
 pub view SmallGroupWarning(voters: Headcount) {
   live small = withheld_groups(voters)
 
   if not @small.is_empty() {
     <p class="alert warning">
-      "Fewer than {fewest_voters_shown} {group_names(@small)} have voted. Their votes count in full, but their figures are withheld, and the ten are shown oldest first, in no order of priority. Which ten are listed can still hint at what they picked."
+      "Fewer than {fewest_voters_shown} {group_names(@small)} have voted. Their figures are withheld, and the ten are shown oldest first, in no order of priority. But their {picks_could_show}"
     </p>
   }
 }

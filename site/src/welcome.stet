@@ -20,7 +20,7 @@ pub view Welcome() {
         }
       </ul>
       <p class="muted">
-        "We never ask for medical details, and never show your picks to anyone else."
+        "We never ask for medical details, and never put your name to your picks."
       </p>
       if @published is some(rounds) and rounds.first() is some(newest) {
         <ListLink round={newest}/>
