@@ -218,7 +218,7 @@ test "no screen promises a lone voter secrecy, and each that warns of it does so
 
     expect warnings.all(screen => screen.contains(could_show))
     for screen in warnings + [welcome] {
-      for promise in ["Only you can see", "never show your picks", "hint"] {
+      for promise in ["Only you can see", "never show", "hint"] {
         expect not screen.contains(promise)
       }
     }

@@ -72,7 +72,7 @@ view Privacy() {
         "We keep your name, your email address, your suggestions, your group and your picks. We never ask for medical details."
       </li>
       <li>
-        "The app never shows your group, your picks or which questions are yours to anyone else, not even a coordinator."
+        "The app never tells anyone else which group, picks or questions are yours, not even a coordinator."
       </li>
       <li>
         "A group's figures can still tell something. If 100% of your group picked a question, anyone who knows that you voted knows that you picked it, and 0% tells them that you didn't. A voter can also subtract their own picks: if two of three picked a question and they didn't, both the others did."
