@@ -1,6 +1,8 @@
 import tasks
 import test_tabs { css, open_tab }
-import server/scenarios { Call, TestClient, anonymous, becomes_true, kill, start, stored_rows }
+import server/scenarios {
+  Call, TestClient, anonymous, becomes_true, kill, start, stored_rows, wait,
+}
 import ./account { joined }
 import ./ballots { question_id }
 import ./main { play }
@@ -298,6 +300,35 @@ test "erasing a question from an earlier list leaves the new round as it was"
     expect ann.open_tab("/results/1").texts(css("tbody tr:nth-child(2) td"))
       == [removed, "Treatment", "2", "0%", "100%", "100.0"]
     expect carried.size == 12 and ann.send(Server.questions.accepted(2)) == carried
+  })
+}
+
+test "going back to a list doesn't bring back words that were erased meanwhile"
+    with scenarios, test_tabs {
+  play(() => {
+    (coordinator, ann) = vote_about_jo()
+    close_voting(coordinator)
+    publish_list(coordinator)
+    tab = ann.open_tab(each("/", "/results/1"))
+    expect tab.screen().contains("Jo Example")
+    tab.click("How it works")
+    erase_question(coordinator, 2)
+    tab.back()
+    expect tab.screen().contains(removed) and not tab.screen().contains("Jo Example")
+  })
+}
+
+test "an erasure whose reply is lost ends as any other does" with scenarios, test_tabs {
+  play(() => {
+    (coordinator, _) = vote_about_jo()
+    close_voting(coordinator)
+    tab = coordinator.open_tab("/results/1")
+    tab.click("Erase {about_jo}")
+    tab.set_network(:lost_reply(1))
+    tab.click("Yes, erase it")
+    wait(10s)
+    expect tab.screen().contains(removed)
+    expect tab.screen() == coordinator.open_tab("/results/1").screen()
   })
 }
 
