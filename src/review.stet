@@ -105,6 +105,7 @@ export mutation erase(_: Staff, edit db: State, edit tx: Tx, round: Int, id: Tex
   if chosen.status is not :accepted { fail not_on_the_ballot() }
 
   ids = ids_with_words(db, round, chosen.wording)
+  var authors = List<Text>()
   for done, each_id in ids {
     invariant every key: (Int, Text) {
       if key.0 == round and ids[..done].has(key.1) {
@@ -116,15 +117,10 @@ export mutation erase(_: Staff, edit db: State, edit tx: Tx, round: Int, id: Tex
 
     saved = db.questions.get((round, each_id)) else panic("it was just found")
     db.questions.put((round, each_id), SavedQuestion { ..saved, wording: saved.wording.removed() })
-    tx.withhold_stored_responses(saved.author_id)
+    authors.push(saved.author_id)
   }
 
-  // The reply to a rewording has the words too, and is kept in case that call is repeated. Only the
-  // author or a coordinator can have made one.
-  for member in tx.members.list().items {
-    if member.role >= Role.coordinator.rank() { tx.withhold_stored_responses(member.id) }
-  }
-
+  withhold_rewordings(edit tx, authors)
   counted = db.outcomes.get(round) else panic("voting never closes without an outcome")
   db.outcomes.put(round, SavedOutcome { outcome: without_words(counted.outcome, ids) })
 }
@@ -158,6 +154,16 @@ fn ids_with_words(db: State, round: Int, wording: Wording) -> List<Text> {
   }
 
   copies.map(((key, _)) => copy key.1)
+}
+
+// The reply to a rewording has the words too, and is kept in case that call is repeated. Only a
+// question's author or a coordinator can have made one.
+fn withhold_rewordings(edit tx: Tx, authors: [Text]) {
+  for member in tx.members.list().items {
+    if authors.has(member.id) or member.role >= Role.coordinator.rank() {
+      tx.withhold_stored_responses(member.id)
+    }
+  }
 }
 
 fn without_words(outcome: Outcome, ids: [Text]) -> Outcome {
