@@ -1,10 +1,7 @@
 # Notes
 
 ## Open questions about the spec
-- Should the log stop naming who made each write? Its times show who suggested each question. `audit_before_write: false` in src/routes.stet would end that, but also the record of what coordinators did.
-- Should a group of one or two still count in full? The ten can show all five of a lone voter's picks, if the other groups didn't pick them. The page only says that they can hint.
-- Should a coordinator be able to cancel a round after seeing its result? They can then run it again, and comparing the two results can show the picks of someone who voted in only one.
-- Should anyone check who is in a small group? One false clinician weighs as much as all the patients, and two can uncover the ballot of a lone real one.
+None.
 
 ## Rules that must always hold
 Who may see and do what:

@@ -68,13 +68,13 @@ Whoever can read the server's files or backups can read every ballot, and may fi
 
 Erasing a question only takes it out of one round. A copy that's already in another round has to be erased there: decline it for personal details while that round is collecting, or erase it on that list's page once its voting has closed. Erasing doesn't reach a page that was printed or a spreadsheet that was downloaded, the round's own title and introduction, or a declined suggestion that tells the same details in other words, which only its author can read.
 
-Times give things away. Members see each group's turnout as it changes, so someone who knows just when you voted could tell your group. A question's id shows when it was suggested, and coordinators can tell when each member joined, so they could guess that a newcomer wrote it. The server's log says when each member voted or suggested, so it shows who suggested each question. Keep it as private as the data.
+Times give things away. Members see each group's turnout as it changes, so someone who knows just when you voted could tell your group. A question's id shows when it was suggested, and coordinators can tell when each member joined, so they could guess that a newcomer wrote it. The server's log names who made each write, and when, so it shows who suggested each question. Keep it as private as the data.
 
-A group's figures can tell what its voters picked, however many they are. A figure of 100% tells a pick of everyone who voted in that group, and 0% tells that none of them picked it. Voters can also subtract their own picks: if two of three picked a question and you didn't, both the others did. If a round is canceled after its count and run again, a coordinator who saw both results can subtract one from the other.
+A group's figures can tell what its voters picked, however many they are. A figure of 100% tells a pick of everyone who voted in that group, and 0% tells that none of them picked it. Voters can also subtract their own picks: if two of three picked a question and you didn't, both the others did. A coordinator can cancel a round after seeing its result, since a spoiled vote needs a way out. If it's run again, they can subtract one result from the other, which can show the picks of someone who voted in only one.
 
-If a group has one or two voters, which ten questions are listed can still show what they picked, and at worst their whole ballot. Their votes count in full, so a listed question that the other groups hardly picked may well be theirs. Their ballot warns them of that until three of their group have voted, and the coordinator is warned before closing the vote and before publishing. The count of voters can fall again, if someone takes back all their picks, so a member who voted with no warning can still end up in a small group.
+If a group has one or two voters, which ten questions are listed can still show what they picked, and at worst their whole ballot. Their votes count in full, since the equal voice is the point, so a listed question that the other groups hardly picked may well be theirs. Their ballot warns them of that until three of their group have voted, and the coordinator is warned before closing the vote and before publishing. The count of voters can fall again, if someone takes back all their picks, so a member who voted with no warning can still end up in a small group.
 
-Groups are self-declared, and one person with two email addresses could vote twice. With two accounts in the group of a lone voter, they'd have its figures shown, and could read that voter's ballot. An association that fears this can turn off open joining, though a coordinator could still invite addresses of their own.
+Nobody checks who is in a group, so one false clinician could weigh as much as all the patients, and one person with two email addresses could vote twice. With two accounts in the group of a lone voter, they'd have its figures shown, and could read that voter's ballot. An association that fears this can turn off open joining, though a coordinator could still invite addresses of their own.
 
 ## Finding your way
 - src/ is the server. Start with state.stet, rules.stet and access.stet. The files that routes.stet lists export what the page calls, and the .tests files beside them have the tests.
@@ -92,4 +92,4 @@ For a hosting service, run `stet release --verify --target x86_64-linux-gnu` and
 - ADMIN_EMAIL and ADMIN_PASSWORD add an admin. Use an address that's yours, since its mail can reset the password. If no admin can sign in, a new address adds another.
 - SMTP is the mail relay's HOST:PORT, and SMTP_LOGIN is user:password@HOST if it needs a login. MAIL_FROM is the sender's address, and SITE_URL is where a mail's links lead.
 
-Back up before you deploy. A release that saves outcomes in version 1 won't start on data that this one has used, and one that can't stop suggestions may not once they've been stopped. If an old log has an `audit: target` line for `set_pick`, it has members' picks, so delete it.
+Back up before you deploy. A release that saves outcomes in version 1 won't start on data that this one has used, and one that can't stop suggestions may refuse to once a coordinator has stopped them. If an old log has an `audit: target` line for `set_pick`, it has members' picks, so delete it.
