@@ -5,6 +5,7 @@ import server/saved_state { Tx }
 import ../share/outcome { Outcome, Standing }
 import ../share/question { Question, removed_text, Wording }
 import ./roles { Role }
+import ./saved_outcome { SavedOutcome }
 import ./state { Ballot, SavedQuestion, SavedRound, State }
 
 fn is_by_coordinator(tx: Tx) -> Bool { tx.role >= Role.coordinator.rank() }
@@ -119,22 +120,35 @@ pub fn coordinators_erase(before: State, after: State, tx: Tx) -> Bool {
 // A question's words are saved twice, in its own row and in the outcome.
 pub fn erasing_leaves_no_copy(before: State, after: State) -> Bool {
   left_the_outcome = after.questions.all_changes(before.questions, (key, _, _) => {
-    if after.stage_of(key.0) == :collecting { return true }
-    saved = after.outcomes.get(key.0) else return true
-    saved.outcome.standings.all(it => {
-      it.question.id != key.1 or it.question.wording.text == removed_text
-    })
+    after.stage_of(key.0) == :collecting or is_erased_in_outcome(after, key.0, key.1)
   })
 
   left_the_row = after.outcomes.all_changes(before.outcomes, (round, old_outcome, new_outcome) => {
-    (some(was), some(now)) = (old_outcome, new_outcome) else return true
-    every i, standing in now.outcome.standings {
-      was.outcome.standings.get(i) == standing
-        or after.questions.get((round, standing.question.id))?.wording.text == removed_text
-    }
+    not has_result(before, round) or are_erased_in_rows(after, round, old_outcome, new_outcome)
   })
 
   left_the_outcome and left_the_row
+}
+
+fn is_erased_in_outcome(db: State, round: Int, id: Str) -> Bool {
+  saved = db.outcomes.get(round) else return true
+  saved.outcome.standings.all(
+    it => it.question.id != id or it.question.wording.text == removed_text
+  )
+}
+
+// Whether each question that differs between the two outcomes has been erased in its own row.
+fn are_erased_in_rows(
+  db: State,
+  round: Int,
+  old_outcome: SavedOutcome?,
+  new_outcome: SavedOutcome?,
+) -> Bool {
+  (some(was), some(now)) = (old_outcome, new_outcome) else return true
+  every i, standing in now.outcome.standings {
+    was.outcome.standings.get(i) == standing
+      or db.questions.get((round, standing.question.id))?.wording.text == removed_text
+  }
 }
 
 fn has_result(db: State, round: Int) -> Bool { db.stage_of(round) is some(:closed | :published(_)) }
