@@ -24,8 +24,17 @@ pub view Voting(round: Int, closes_at: Moment) {
   if chosen is none {
     <GroupChooser round={round} is_final={true}/>
     <p class="muted">{closing_notice(closes_at)}</p>
-  } else if chosen is some(group) and @my_picks is some(saved) and @accepted is some(listed) and @turnout is some(voters) {
-    <Ballot group={group} is_small={not is_shown(group, voters)} saved={saved} listed={listed} closes_at={closes_at}/>
+  } else if chosen is some(group)
+      and @my_picks is some(saved)
+      and @accepted is some(listed)
+      and @turnout is some(voters) {
+    <Ballot
+      group={group}
+      is_small={not is_shown(group, voters)}
+      saved={saved}
+      listed={listed}
+      closes_at={closes_at}
+    />
   }
   if @turnout is some(voters) {
     <section>
@@ -39,7 +48,13 @@ pub view Voting(round: Int, closes_at: Moment) {
 }
 
 // `is_small` says that too few of the group have voted to hide one member's picks.
-view Ballot(group: Group, is_small: Bool, saved: MyPicks, listed: List<Question>, closes_at: Moment) {
+view Ballot(
+  group: Group,
+  is_small: Bool,
+  saved: MyPicks,
+  listed: List<Question>,
+  closes_at: Moment,
+) {
   var filter = Filter {}
   live in_my_order = shuffled(listed, saved.order_seed)
   live shown = @in_my_order.filter(question => @filter.matches(question))

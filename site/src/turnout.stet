@@ -24,7 +24,8 @@ pub fn unranked_notice(voters: Headcount) -> Text {
 }
 
 // The ballot, the coordinator's screen and How it works all warn of a small group in these words.
-pub const picks_could_show = "picks count in full, and the published ten could show them, even all of them."
+pub const picks_could_show =
+  "picks count in full, and the published ten could show them, even all of them."
 
 // For a coordinator, who can still do something about it.
 pub view SmallGroupWarning(voters: Headcount) {
