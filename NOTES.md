@@ -7,7 +7,7 @@ None.
 Who may see and do what:
 - A visitor can read the published lists, and nothing else about a round.
 - A member can choose a group, suggest questions, read the accepted ones, see how many in each group have voted, and vote.
-- A coordinator can also start a round, review its questions, stop and allow suggestions, open and close voting, see the result first, erase a question from it and publish it. They may take part as any member does.
+- A coordinator can also start a round, review and merge its questions, stop and allow suggestions, open and close voting, see the result first, erase a question from it and publish it. They may take part as any member does.
 - An admin is a coordinator who can also give out roles.
 
 Taking part:
@@ -24,10 +24,17 @@ Taking part:
 Questions:
 - The app asks for no medical details. Only I and the coordinators can read my suggestion until it's accepted, and one that's declined for having personal details is erased.
 - Nobody is told who suggested a question.
-- Only a coordinator can accept or decline a question, and no other member can change mine.
+- Only a coordinator can accept, decline or merge a question, and no other member can change mine.
 - While suggestions are stopped, nothing that a member does adds or rewords a waiting suggestion.
 - The questions never change once voting has opened, except that a coordinator can erase one's words after it has closed.
 - Nobody is shown or sent an erased question's words from that round again, not even their author or a coordinator.
+
+Merging:
+- Every merged suggestion belongs to exactly one question that's on its own round's ballot, and is never on the ballot itself.
+- Nothing is merged or taken out once voting has opened.
+- Only its author and the coordinators are sent a merged suggestion's words, and nobody is told who wrote it.
+- Members aren't sent how many suggestions were merged into a question until the list is published.
+- Merging affects the places and scores only through which questions are on the ballot, and their ages. A suggestion is never a vote.
 
 The top ten:
 - Each group has the same voice, however many of it vote.
@@ -42,11 +49,19 @@ The top ten:
 
 ## Other rules that a user would notice
 - One round runs at a time. A member chooses a group afresh in each, and someone who arrives after voting opens can choose once.
-- A question has up to 240 characters and one of five topics. Its age counts from when it was suggested, even if it's reworded.
-- A member can have ten suggestions waiting. They can reword one until it's answered, unless suggestions are stopped, and remove any that isn't on the ballot, until voting opens.
+- A question has up to 240 characters and one of five topics. Its age counts from when it was suggested, even if it's reworded. It's as old as the oldest of itself and the suggestions now merged into it, in the ballot's order, in ties and on an unnumbered list.
+- A member who has ten suggestions waiting can't send another, though more can come back from a merge. They can reword one until it's answered, unless suggestions are stopped, and remove any that isn't on the ballot, until voting opens.
 - A coordinator can reword or decline a question until voting opens, and gives one of four reasons for declining. Declining is final, though the question can be suggested again.
 - While a round is collecting, a coordinator can stop suggestions and allow them again. A round begins with them allowed. While they're stopped, a member's screen says that suggestions have closed and the ballot is being prepared, and a late suggestion or rewording is refused with that reason. That goes for a coordinator under Take part too, though they can still add, reword, accept and decline under Coordinate.
 - The same words can't be on the ballot twice, whatever their capitals, spacing, style of quotes, or closing question mark or full stop.
+- While a round is collecting, with suggestions stopped or not, a coordinator can search the waiting list and the ballot, filter them by topic, and tick any of either, or all that are shown. A tick stays when the search changes, and they see everything that's ticked before they confirm.
+- The ticked ones are merged into a question on the ballot that isn't ticked, or into a new one, which can't repeat the words of one that stays on the ballot. What was merged into a ticked question moves with it, and it counts as one more.
+- A merge is all or nothing. It's refused if a ticked question, or the one they're going into, has changed or gone since it was ticked or chosen. Being reworded or accepted is a change, and so is gaining or losing a merged suggestion.
+- A merged suggestion has been answered, so nobody can reword, accept or decline it. Its author can remove it until voting opens, and it then no longer counts.
+- Until voting opens, a coordinator can read what's merged under each question, and take one out. It's then waiting, at its own age. Declining a question sends back all that's merged into it.
+- Until then they can also erase a merged suggestion's words, after confirming. It stays merged and counted. Where it would go back to waiting, it's declined for personal details instead, as is any that has just the words of an erased one.
+- "Your suggestions" shows which question a merged one went into, in that question's current words, while collecting and during the vote. A published list's page shows a signed-in member whether each of theirs that was accepted or merged is in the ten, and its place if they're numbered. That part isn't printed.
+- The list says how many suggestions were merged into each question that has any. If any question has, the table and the spreadsheet have a column for it.
 - Voting can't open until every suggestion has been answered and the ballot has at least two questions. Suggestions needn't be stopped first.
 - A vote has a deadline within a year, at the end of a day in the coordinator's time zone. Until it passes, a coordinator can move it, or close early if anyone has voted.
 - While fewer than three of a member's group have voted, their ballot warns them, above the questions, that if it stays so their picks count in full and the published ten could show them, even all of them. Their own vote counts toward the three. Only after that does it say that only they can see their picks. "How it works" and the coordinator's warning say the same.
@@ -58,7 +73,9 @@ The top ten:
 - The chart says that the groups agreed on a question if their rounded percentages are within 20 points. Each of its two parts has the closest agreement first, or the oldest if the ten are unnumbered.
 - A coordinator erases a question from the table on its list's page, before or after publishing, whether it made the ten or missed. They confirm first, and it's final. It's refused while voting is open, and in a canceled round.
 - An erased question reads "Removed because it had personal details." It keeps its topic, place, figures and any mark as a first choice. A round that begins with the last one's questions leaves it out, as it does any question that has just those words.
-- Erasing a question also erases any other in its round that has the same words, such as a suggestion that was declined as a duplicate.
+- Erasing a question from a result also erases any other in its round that has the same words, such as a suggestion that was declined as a duplicate, and all that was merged into it. Its number of merged suggestions stays.
+- Whenever a merged suggestion's words are erased, so are those of any merged or declined one in its round that has the same words. A copy that's waiting or on the ballot is a question of its own, which a coordinator has to decline, reword or erase.
+- A round that begins with the last one's questions has them in the same order, with nothing merged.
 - A coordinator has to save or undo their changes to a round's words before they publish it, cancel it or start another.
 - A published list stays public. A coordinator can still edit its title and the words around it, at the foot of its page.
 - The app sends no mail about a round, so the association tells its members when to vote.
