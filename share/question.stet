@@ -31,4 +31,5 @@ pub table Reason | label: Str                        | explanation: Str {
   personal       | "Has personal details (erase it)" | "Please ask again in general terms."
 }
 
-pub type Status = waiting | accepted | declined(Reason)
+// A merged suggestion's home is the question on the ballot that carries it.
+pub type Status = waiting | accepted | declined(Reason) | merged(home_id: Text)

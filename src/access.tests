@@ -7,6 +7,7 @@ import ../share/round { Details }
 import ./account { joined, signed_in }
 import ./ballots { question_id, voter }
 import ./main { play }
+import ./merging { looked_at, ticking }
 import ./people { invited }
 import ./questions { asking, suggested }
 import ./results { publish_list }
@@ -49,6 +50,7 @@ test "each route keeps users apart while questions are collected" with scenarios
 const only_while_collecting: List<access_test.Exception> = [
   :untested("/_calls/questions/suggest /_calls/questions/reword /_calls/questions/withdraw"),
   :untested("/_calls/review/set_stopped"),
+  :untested("/_calls/merging/into_listed /_calls/merging/into_new"),
 ]
 
 test "each route keeps users apart while voting is open" with scenarios {
@@ -347,7 +349,9 @@ const only_for_admins = """
 fn set_up_suggester(name: Str) -> Customer {
   user = voter(name, :patients, [])
   user.send(Server.questions.suggest(1, asking("What helps {name}?")))
-  customer(name, user)
+  everyone = customer(name, user)
+  merge_some(name, user, 1)
+  everyone
 }
 
 // Takes a new round from its start to its publication. Where a request only works once, as opening
@@ -366,6 +370,7 @@ fn set_up_whole_round(name: Str) -> Customer {
   rewording = Edit.of(waiting[2].wording, asking("Who can help {name}?"))
   _ = user.send(Server.questions.reword(round, waiting[2].id, rewording))
   user.send(Server.questions.withdraw(Seen.of(user.send(Server.questions.mine(round))[2].question)))
+  merge_some(name, user, round)
   for is_stopped in [false, true] { admin.send(Server.review.set_stopped(round, is_stopped)) }
   admin.send(Server.review.accept(Seen.of(waiting[0])))
   admin.send(Server.review.decline(Seen.of(waiting[1]), :answered))
@@ -378,6 +383,19 @@ fn set_up_whole_round(name: Str) -> Customer {
   admin.send(Server.review.erase(round, ballot[1].id))
   publish_list(admin)
   everyone
+}
+
+fn merge_some(name: Str, user: TestClient, round: Int) {
+  for text in ["Why is {name} tired?", "When is {name} tired?"] {
+    user.send(Server.questions.suggest(round, asking(text)))
+  }
+
+  admin = signed_in("admin")
+  first = ticking(admin, ["Why is {name} tired?"], round: round)
+  admin.send(Server.merging.into_new(round, first, asking("What tires {name}?")))
+  second = ticking(admin, ["When is {name} tired?"], round: round)
+  home = Seen.of(looked_at(admin, "What tires {name}?", round: round))
+  admin.send(Server.merging.into_listed(round, second, home))
 }
 
 fn set_up_past_voter(name: Str) -> Customer { customer(name, signed_in(name)) }
@@ -393,6 +411,7 @@ fn customer(name: Str, user: TestClient) -> Customer {
     people: [user],
     staff: [copy admin, copy clerk],  // They may see every user's data.
     staff_only: [
+      "/_calls/merging/*",
       "/_calls/people/*",
       "/_calls/results/publish",
       "/_calls/review/*",

@@ -3,6 +3,7 @@ import calls { Edit, Seen }
 import server/backend { Staff, Tx }
 import ../share/outcome { Outcome, Standing }
 import ../share/question { Question, Reason, removed_text, Wording }
+import ./merging
 import ./questions
 import ./roles { Role }
 import ./rounds
@@ -53,7 +54,7 @@ export mutation accept(_: Staff, edit db: State, seen: Seen<Question>) {
   db.questions.put((round, id), SavedQuestion { ..saved, status: :accepted })
 }
 
-// This also takes an accepted question off the ballot.
+// This also takes an accepted question off the ballot, and what was merged into it waits again.
 export mutation decline(_: Staff, edit db: State, seen: Seen<Question>, reason: Reason) {
   Question { round, id, .. } = seen.value
   saved = still_open(db, round, id)
@@ -64,6 +65,7 @@ export mutation decline(_: Staff, edit db: State, seen: Seen<Question>, reason: 
     saved.wording
   }
 
+  merging.send_all_back(edit db, round, id)
   db.questions.put((round, id), SavedQuestion { ..saved, wording, status: :declined(reason) })
 }
 
@@ -182,6 +184,10 @@ fn still_open(db: State, round: Int, id: Str) -> SavedQuestion {
   saved = db.questions.get((round, id)) else fail calls.not_found("That question was withdrawn.")
   if saved.status is :declined(_) {
     fail calls.invalid("That question has already been declined.")
+  }
+
+  if saved.status is :merged(_) {
+    fail calls.invalid("That question has been merged into another.")
   }
 
   saved

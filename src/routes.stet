@@ -4,6 +4,7 @@ import server/http
 import ./account
 import ./account_mail
 import ./ballots
+import ./merging
 import ./questions
 import ./results
 import ./review
@@ -29,6 +30,7 @@ pub fn add(edit router: backend.Router) {
   // The log names the caller of each write. Only for these does it say what they acted on, since in
   // a member's own calls that would be their pick or their suggestion.
   router.with(http.Options { logged_params: ["id"] }, logged => {
+    merging.add_routes(edit logged)
     people.add_routes(edit logged)
     review.add_routes(edit logged)
   })

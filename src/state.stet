@@ -46,6 +46,15 @@ pub fn SavedQuestion.shown(self, round: Int, id: Str) -> Question {
   Question { id, round, wording: @wording }
 }
 
+// This finds the merged suggestions, by their round and their home's id.
+pub data QuestionIndexes { home: store.Index<(Int, Text)> }
+
+pub QuestionIndexes is store.Indexes<(Int, Text), SavedQuestion> {
+  fn add_keys(edit self, key: (Int, Text), saved: SavedQuestion) {
+    if saved.status is :merged(home_id) { @home.add((key.0, home_id)) }
+  }
+}
+
 // One member's part in one round. Even their group is private, since it says something about their
 // health. `picks` has the ids of questions.
 pub data Ballot { group: Group, picks: Set<Text> = Set() } where picks.size <= max_picks
@@ -63,8 +72,11 @@ pub BallotIndexes is store.Indexes<(Int, Text), Private<Ballot>> {
 pub type State {
   pub names: store.Table<Text, UserName> = store.Table(),  // by user id
   pub rounds: store.Table<Int, SavedRound, store.InMemory, RoundIndexes> = store.Table(),
-  pub outcomes: store.Table<Int, SavedOutcome> = store.Table(),            // by round
-  pub questions: store.Table<(Int, Text), SavedQuestion> = store.Table(),  // by round and id
+  pub outcomes: store.Table<Int, SavedOutcome> = store.Table(),  // by round
+
+  // By round and id.
+  pub questions: store.Table<(Int, Text), SavedQuestion, store.InMemory, QuestionIndexes> =
+    store.Table(),
 
   // By round and user id, so that nobody can be in two groups.
   pub ballots: store.Table<(Int, Text), Private<Ballot>, store.InMemory, BallotIndexes> =
@@ -87,6 +99,11 @@ pub fn State.questions_with(self, round: Int, status: Status) -> List<Question> 
   rows
     .filter(((_, saved)) => saved.status == status)
     .map(((key, saved)) => saved.shown(round, key.1))
+}
+
+// Gives the ids of the suggestions that are merged into a question, oldest first.
+pub fn State.merged_into(self, round: Int, home_id: Str) -> List<Text> {
+  @questions.all_with_key(it => it.home, (round, home_id)).keys().map(key => copy key.1)
 }
 
 pub fn State.turnout(self, round: Int) -> Headcount {

@@ -102,6 +102,7 @@ view SuggestionCard(suggestion: Suggestion, is_stopped: Bool) {
         match suggestion.status {
           :waiting => <span class="badge">"Waiting to be read"</span>
           :accepted => <span class="badge success">"On the ballot"</span>
+          :merged(_) => <span class="badge success">"Merged"</span>
           :declined(reason) => {
             <span class="badge warning">"Declined"</span>
             <small class="muted">{reason.explanation}</small>

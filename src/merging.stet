@@ -1,0 +1,104 @@
+// Merging suggestions that ask the same thing into one question on the ballot, which is then their
+// home.
+import calls { Seen }
+import server/backend { Staff, Tx }
+import ../share/question { Question, Wording }
+import ./questions
+import ./state { SavedQuestion, State }
+
+// All that a coordinator goes by in ticking a question, or in choosing it as the home.
+pub data Candidate { question: Question, is_on_ballot: Bool, merged_ids: List<Text> = [] }
+
+// Gives what's merged into each question that has any, by that question's id, and oldest first.
+// Once voting has opened there's nothing to be done about them, so nothing is given.
+export query by_home(_: Staff, db: State, round: Int) -> Map<Text, List<Question>> {
+  var found = Map<Text, List<Question>>()
+  if db.stage_of(round) != :collecting { return found }
+  for row in db.questions.all().under(round) {
+    saved = row.value()
+    if saved.status is :merged(home_id) {
+      found.get_or_insert(home_id, []).push(saved.shown(round, row.key().1))
+    }
+  }
+
+  found
+}
+
+export mutation into_listed(
+  _: Staff,
+  edit db: State,
+  round: Int,
+  ticked: Seen<List<Candidate>>,
+  home: Seen<Candidate>,
+) {
+  home_id = home.value.question.id
+  check_ticked(db, round, ticked)
+  current = candidate(db, round, home_id) else fail not_a_home()
+  if not current.is_on_ballot { fail not_a_home() }
+  home.check_unchanged(
+    current,
+    message: "The question that they're going into has changed, so nothing was merged.",
+  )
+  if ticked.value.any(it => it.question.id == home_id) {
+    fail calls.invalid("A question can't be merged into itself.")
+  }
+
+  move(edit db, round, ticked.value, home_id)
+}
+
+export mutation into_new(
+  _: Staff,
+  edit db: State,
+  edit tx: Tx,
+  round: Int,
+  ticked: Seen<List<Candidate>>,
+  wording: Wording,
+) {
+  check_ticked(db, round, ticked)
+  home_id = tx.new_id()
+  db.questions.insert((round, home_id), SavedQuestion.listed(wording))
+  move(edit db, round, ticked.value, home_id)
+
+  // This comes last, since the new question may have the words of one that has just left.
+  questions.check_not_listed(db, round, wording, except: home_id)
+}
+
+fn not_a_home() -> calls.CallError {
+  calls.invalid("The question that they're going into isn't on the ballot, so nothing was merged.")
+}
+
+fn check_ticked(db: State, round: Int, ticked: Seen<List<Candidate>>) {
+  questions.check_collecting(db, round)
+  if ticked.value.is_empty() { fail calls.invalid("Tick the questions to merge.") }
+  ticked.check_unchanged(
+    ticked.value.filter_map(it => candidate(db, round, it.question.id)),
+    message: "A ticked question has changed or gone, so nothing was merged.",
+  )
+}
+
+// Returns none unless that question is waiting or on the ballot.
+fn candidate(db: State, round: Int, id: Str) -> Candidate? {
+  saved = try db.questions.get((round, id))
+  if saved.status is not :waiting | :accepted { return none }
+  Candidate {
+    question: saved.shown(round, id),
+    is_on_ballot: saved.status is :accepted,
+    merged_ids: db.merged_into(round, id),
+  }
+}
+
+// What was merged into a ticked question goes with it.
+fn move(edit db: State, round: Int, ticked: [Candidate], home_id: Str) {
+  for id in ticked.flat_map(it => [it.question.id] + it.merged_ids) {
+    saved = db.questions.get((round, id)) else panic("it was just checked")
+    db.questions.put((round, id), SavedQuestion { ..saved, status: :merged(home_id) })
+  }
+}
+
+// For a question that's leaving the ballot.
+pub fn send_all_back(edit db: State, round: Int, home_id: Str) {
+  for id in db.merged_into(round, home_id) {
+    saved = db.questions.get((round, id)) else panic("it was just found")
+    db.questions.put((round, id), SavedQuestion { ..saved, status: :waiting })
+  }
+}

@@ -1,0 +1,193 @@
+import calls { Edit }
+import server/scenarios { TestClient }
+import ../share/question { QuestionText, Reason }
+import ./account { joined }
+import ./main { play }
+import ./questions { asking, suggested }
+import ./review
+import ./rounds { started }
+
+// The round that the ticket's cases begin with. Oldest first, it has S1 (Ann's, waiting), Q2 (on
+// the ballot), S3 (Bo's, waiting), Q4 (Cy's, on the ballot) and S5 (Ann's, waiting).
+pub data Example { desk: TestClient, ann: TestClient, bo: TestClient, cy: TestClient }
+
+pub fn example() -> Example {
+  (desk, ann, bo, cy) = (started(), joined("ann"), joined("bo"), joined("cy"))
+  _ = suggested(ann, "S1")
+  desk.send(Server.review.add(1, asking("Q2")))
+  _ = suggested(bo, "S3")
+  desk.send(Server.review.accept(Seen.of(suggested(cy, "Q4"))))
+  _ = suggested(ann, "S5")
+  Example { desk, ann, bo, cy }
+}
+
+// The same, once S1, S3 and Q4 have been merged into the new question F.
+pub fn merged_example() -> Example {
+  people = example()
+  merge_into_new(people.desk, ["S1", "S3", "Q4"], "F")
+  people
+}
+
+// Returns the first question that has these words and is waiting or on the ballot, as a
+// coordinator's page would see it now.
+pub fn looked_at(desk: TestClient, text: Str, round: Int = 1) -> Candidate {
+  listed = desk.send(Server.questions.accepted(round))
+  everything = desk.send(Server.review.waiting(round)) + listed
+  question = everything.first_where(it => it.wording.text == text) else panic("{text} isn't there")
+  merged = desk.send(Server.merging.by_home(round)).get(question.id)?.map(it => copy it.id)
+  Candidate { question, is_on_ballot: listed.has(question), merged_ids: merged else [] }
+}
+
+pub fn ticking(desk: TestClient, texts: [Str], round: Int = 1) -> Seen<List<Candidate>> {
+  Seen.of(texts.map(text => looked_at(desk, text, round: round)))
+}
+
+pub fn merge_into_new(desk: TestClient, texts: [Str], home: QuestionText) {
+  desk.send(Server.merging.into_new(1, ticking(desk, texts), asking(home)))
+}
+
+pub fn merge_into(desk: TestClient, texts: [Str], home: Str) {
+  desk.send(Server.merging.into_listed(1, ticking(desk, texts), Seen.of(looked_at(desk, home))))
+}
+
+pub fn own(member: TestClient, text: Str) -> Question {
+  mine = member.send(Server.questions.mine(1))
+  copy (mine.first_where(it => it.question.wording.text == text) else panic("not theirs")).question
+}
+
+fn texts_of(listed: [Question]) -> Text { listed.map(it => Text(it.wording.text)).join(" ") }
+
+// The ballot, with what's merged into each question, and then the waiting list.
+pub fn overview(desk: TestClient, round: Int = 1) -> Text {
+  merged = desk.send(Server.merging.by_home(round))
+  listed = desk.send(Server.questions.accepted(round)).map(it => match merged.get(it.id) {
+    some(under) => Text("{it.wording.text}({texts_of(under)})")
+    none => Text(it.wording.text)
+  })
+
+  "{listed.join(" ")} | {texts_of(desk.send(Server.review.waiting(round)))}"
+}
+
+const at_first = "Q2 Q4 | S1 S3 S5"
+
+test "suggestions and a question on the ballot are merged into a new one, stopped or not"
+    with scenarios {
+  play(() => {
+    Example { desk, .. } = example()
+    expect overview(desk) == at_first
+    desk.send(Server.review.set_stopped(1, each(false, true)))
+    merge_into_new(desk, ["S1", "S3", "Q4"], "F")
+    expect overview(desk) == "Q2 F(S1 S3 Q4) | S5"
+  })
+}
+
+test "nobody can reword, accept, decline or merge into a merged suggestion" with scenarios {
+  play(() => {
+    Example { desk, bo, .. } = example()
+    (seen, ticked) = (looked_at(desk, "S3"), ticking(desk, ["S3"]))
+    merge_into(desk, ["S3"], "Q2")
+    change = Edit.of(seen.question.wording, asking("Buy my pills"))
+    expect bo.send(Server.questions.reword(1, seen.question.id, change)) fails e
+      and e.message.contains("already answered")
+    replies = [
+      desk.post_call(Server.review.reword(1, seen.question.id, change)),
+      desk.post_call(Server.review.accept(Seen.of(seen.question))),
+      desk.post_call(Server.review.decline(Seen.of(seen.question), :answered)),
+    ]
+    expect replies.all(reply => reply.contains("That question has been merged into another."))
+    expect desk.send(Server.merging.into_new(1, ticked, asking("F"))) fails e
+      and e.code == "changed_elsewhere"
+    expect desk.send(Server.merging.into_listed(1, ticking(desk, ["S1"]), Seen.of(seen))) fails e
+      and e.message.contains("isn't on the ballot")
+    expect overview(desk) == "Q2(S3) Q4 | S1 S5"
+  })
+}
+
+test "a question takes its merged suggestions along, and declining their home sends them back"
+    with scenarios {
+  play(() => {
+    Example { desk, .. } = merged_example()
+    merge_into(desk, ["F", "S5"], "Q2")
+    expect overview(desk) == "Q2(S1 S3 Q4 S5 F) | "
+    reason = each(Reason.all)
+    desk.send(Server.review.decline(Seen.of(looked_at(desk, "Q2").question), reason))
+    expect overview(desk) == " | S1 S3 Q4 S5 F"
+  })
+}
+
+type Change = reworded | withdrawn | accepted | declined | merged | added_to | taken_from
+
+test "a merge is refused whole if a ticked question has changed or gone" with scenarios {
+  (change, is_into_new) = (each(Change.all), each(true, false))
+  play(() => {
+    Example { desk, ann, bo, .. } = example()
+    merge_into(desk, ["S5"], "Q4")
+    (ticked, home) = (ticking(desk, ["S1", "S3", "Q4"]), Seen.of(looked_at(desk, "Q2")))
+    third = own(bo, "S3")
+    match change {
+      :reworded => {
+        _ = bo.send(Server.questions.reword(1, third.id, Edit.of(third.wording, asking("X"))))
+      }
+      :withdrawn => bo.send(Server.questions.withdraw(Seen.of(third)))
+      :accepted => desk.send(Server.review.accept(Seen.of(third)))
+      :declined => desk.send(Server.review.decline(Seen.of(third), :answered))
+      :merged => merge_into_new(desk, ["S3"], "G")
+      :added_to => merge_into(desk, [suggested(bo, "S6").wording.text], "Q4")
+      :taken_from => ann.send(Server.questions.withdraw(Seen.of(own(ann, "S5"))))
+    }
+
+    before = overview(desk)
+    reply = if is_into_new {
+      desk.post_call(Server.merging.into_new(1, ticked, asking("F")))
+    } else {
+      desk.post_call(Server.merging.into_listed(1, ticked, home))
+    }
+
+    expect reply.contains("A ticked question has changed or gone, so nothing was merged.")
+    expect overview(desk) == before
+  })
+}
+
+test "a merge is refused if the question that they're going into has changed or gone"
+    with scenarios {
+  change = each(Change.reworded, :declined, :merged, :added_to)
+  play(() => {
+    Example { desk, .. } = example()
+    (ticked, home) = (ticking(desk, ["S1", "S3"]), looked_at(desk, "Q2"))
+    Question { id, wording, .. } = home.question
+    match change {
+      :reworded => {
+        _ = desk.send(Server.review.reword(1, id, Edit.of(wording, asking("X"))))
+      }
+      :declined => desk.send(Server.review.decline(Seen.of(home.question), :answered))
+      :merged => merge_into(desk, ["Q2"], "Q4")
+      else => merge_into(desk, ["S5"], "Q2")
+    }
+
+    before = overview(desk)
+    expect desk.send(Server.merging.into_listed(1, ticked, Seen.of(home))) fails e
+      and e.message.starts_with("The question that they're going into")
+    expect overview(desk) == before
+  })
+}
+
+test "a merge needs a coordinator, something to merge, and another question for the ballot"
+    with scenarios {
+  play(() => {
+    Example { desk, ann, .. } = example()
+    expect ann.send(Server.merging.into_new(1, ticking(desk, ["S1"]), asking("F"))) fails e
+      and e.kind is :forbidden
+    expect merge_into(desk, ["S1"], "S3") fails e and e.message.contains("isn't on the ballot")
+    expect merge_into(desk, ["S1", "Q2"], "Q2") fails e
+      and e.message == "A question can't be merged into itself."
+    expect merge_into(desk, ["Q2"], "Q2") fails e
+      and e.message == "A question can't be merged into itself."
+    expect merge_into_new(desk, [], "F") fails e and e.message == "Tick the questions to merge."
+    expect merge_into_new(desk, ["S1"], "q4?") fails e
+      and e.message == "That question is already on the ballot."
+    expect overview(desk) == at_first
+
+    merge_into_new(desk, ["S1", "Q4", "S1"], "Q4")
+    expect overview(desk) == "Q2 Q4(S1 Q4) | S3 S5"
+  })
+}
