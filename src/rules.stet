@@ -106,6 +106,32 @@ pub fn authors_stay(before: State, after: State) -> Bool {
   })
 }
 
+// ## Merging
+
+// That could be broken by merging a suggestion, or by taking its home off the ballot.
+pub fn homes_are_on_the_ballot(before: State, after: State) -> Bool {
+  after.questions.all_changes(before.questions, (key, old_row, new_row) => {
+    has_a_home = match new_row?.status {
+      some(:merged(home_id)) => after.questions.get((key.0, home_id))?.status == :accepted
+      else => true
+    }
+
+    leaves_none_behind =
+      old_row?.status != :accepted or after.questions.count_by(it => it.home, key) == 0
+    old_row?.status == new_row?.status or (has_a_home and leaves_none_behind)
+  })
+}
+
+// Its author may still remove it.
+pub fn merged_ones_stay(before: State, after: State, tx: Tx) -> Bool {
+  after.questions.all_changes(before.questions, (_, old_row, new_row) => {
+    (some(was), some(now)) = (old_row, new_row) else return true
+    keeps_its_words = now.wording == was.wording and now.status is :merged(_) | :waiting
+    was.status is not :merged(_)
+      or (is_by_coordinator(tx) and (keeps_its_words or is_erasure(old_row, new_row)))
+  })
+}
+
 // ## Erasing a question from a result
 
 pub fn coordinators_erase(before: State, after: State, tx: Tx) -> Bool {

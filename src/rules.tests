@@ -183,6 +183,52 @@ test "a question keeps its author" {
     == "a question keeps its author"
 }
 
+// The same, with one more of Ann's, which is merged into her accepted one.
+fn merged_at(stage: Stage) -> State {
+  var sample = state_at(stage)
+  set_question(edit sample, "joined", "ann", :merged("listed"))
+  sample
+}
+
+test "a merged suggestion belongs to a question on its round's ballot" {
+  rule = "a merged suggestion belongs to a question on its round's ballot"
+  var db = merged_at(:collecting)
+  wording = Wording { text: "Why?", topic: :causes }
+  db.questions.put((2, "elsewhere"), SavedQuestion.listed(wording))
+  expect broken_rule_in(db, "cora", it => set_question(edit it, "unread", "ann", :merged("listed")))
+    is none
+
+  home = each("unread", "refused", "joined", "elsewhere", "made up")
+  expect broken_rule_in(db, "cora", it => set_question(edit it, "unread", "ann", :merged(home)))
+    == rule
+  expect broken_rule_in(db, "cora", it => it.questions.remove((1, "listed"))) == rule
+  for status in [Status.waiting, :declined(:answered), :merged("listed")] {
+    expect broken_rule_in(db, "cora", it => set_question(edit it, "listed", "ann", status)) == rule
+  }
+}
+
+test "a merged suggestion can't be reworded, and only a coordinator can take it out" {
+  rule = "a merged suggestion can't be reworded, and only a coordinator can take it out"
+  db = merged_at(:collecting)
+  expect broken_rule_in(db, "ann", it => it.questions.remove((1, "joined"))) is none
+  expect broken_rule_in(db, "cora", it => set_question(edit it, "joined", "ann", :waiting)) is none
+  expect broken_rule_in(db, "ann", it => set_question(edit it, "joined", "ann", :waiting)) == rule
+  expect broken_rule_in(db, "cora", it => set_question(edit it, "joined", "ann", :accepted)) == rule
+  expect broken_rule_in(db, "cora", it => set_words(edit it, "joined", "How?")) == rule
+  expect broken_rule_in(db, "ann", it => set_question(edit it, "unread", "ann", :merged("listed")))
+    == "a member can only change their own suggestion, and can't accept it"
+}
+
+test "once voting has opened, nothing is merged, taken out or picked that was merged" {
+  rule = "once voting has opened, a question can only be erased from a result"
+  db = merged_at(each(voting, Stage.closed, published, Stage.canceled))
+  (id, status) = each(("unread", Status.merged("listed")), ("joined", Status.waiting))
+  expect broken_rule_in(db, "cora", it => set_question(edit it, id, "ann", status)) == rule
+  expect broken_rule_in(db, "ann", it => it.questions.remove((1, "joined"))) == rule
+  expect broken_rule_in(merged_at(voting), "ann", it => pick(edit it, "joined"))
+    == "only a question on the ballot can be picked"
+}
+
 test "only a coordinator can erase a question from a result" {
   stage = each(Stage.closed, published)
   expect broken_rule(stage, "cora", db => erase(edit db)) is none

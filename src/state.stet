@@ -211,6 +211,18 @@ pub State is saved_state.Stored {
     same_author = tx.keeps_rule("a question keeps its author", rules.authors_stay(before, after))
     proved require same_author
 
+    at_home = tx.keeps_rule(
+      "a merged suggestion belongs to a question on its round's ballot",
+      rules.homes_are_on_the_ballot(before, after),
+    )
+    proved require at_home
+
+    stays_merged = tx.keeps_rule(
+      "a merged suggestion can't be reworded, and only a coordinator can take it out",
+      rules.merged_ones_stay(before, after, tx),
+    )
+    proved require stays_merged
+
     erased_by_coordinators = tx.keeps_rule(
       "only a coordinator can erase a question from a result",
       rules.coordinators_erase(before, after, tx),
