@@ -19,7 +19,7 @@ pub const removed_text: QuestionText = "Removed because it had personal details.
 pub fn Wording.is_removed(self) -> Bool { @text == removed_text }
 pub fn Wording.removed(self) -> Wording { Wording { ..self, text: removed_text } }
 
-// An id sorts after those of older questions.
+// An id sorts after those of questions that were suggested earlier.
 pub data Question { key id: Text, round: Int, wording: Wording }
 
 // Why a question was declined. A coordinator chooses by `label`, and its author reads

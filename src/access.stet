@@ -73,5 +73,5 @@ pub fn count_ballots(db: State, round: Int) -> Outcome {
   })
 
   prove identical(ballots, true_count.ballots_in(db, round))
-  counting.count(db.questions_with(round, :accepted), ballots)
+  counting.count(db.on_the_ballot(round), ballots)
 }

@@ -17,23 +17,13 @@ spec fn picks_for(question: Question, group: Group, ballots: [Ballot]) -> Int {
   ballots.count(ballot => ballot.group == group and ballot.picks.has(question.id))
 }
 
-pub spec fn is_oldest_first(questions: [Question]) -> Bool {
-  every i in 0..questions.size {
-    every j in i + 1..questions.size { questions[i].id < questions[j].id }
-  }
-}
-
-// No question has more of the group's picks, and no older one has as many.
-spec fn is_leader(
-  question: Question,
-  group: Group,
-  questions: [Question],
-  ballots: [Ballot],
-) -> Bool {
-  every other in questions {
+// No question has more of the group's picks than the one at `position`, and no older one has as
+// many. `questions` has the oldest first.
+spec fn is_leader(position: Int, group: Group, questions: [Question], ballots: [Ballot]) -> Bool {
+  question = questions.get(position) else return false
+  every i, other in questions {
     picks_for(other, group, ballots) < picks_for(question, group, ballots)
-      or (picks_for(other, group, ballots) == picks_for(question, group, ballots)
-        and question.id <= other.id)
+      or (picks_for(other, group, ballots) == picks_for(question, group, ballots) and position <= i)
   }
 }
 
@@ -119,23 +109,26 @@ pub fn count(questions: [Question], ballots: [Ballot]) -> Outcome {
   }
 
   // The leading question of a group of three or more is named as its first choice, and no other is.
-  claim if is_oldest_first(questions) {
-    every standing in result.standings {
-      every group: Group {
-        standing.first_choice_of.has(group)
-          == (voters_in(group, ballots) >= 3
-            and is_leader(standing.question, group, questions, ballots))
+  spec has_no_repeats = questions.all_distinct(question => question.id)
+  claim every standing in result.standings {
+    every i, question in questions {
+      if has_no_repeats and standing.question.id == question.id {
+        every group: Group {
+          standing.first_choice_of.has(group)
+            == (voters_in(group, ballots) >= 3 and is_leader(i, group, questions, ballots))
+        }
       }
     }
   }
 
   // No group that voted, however small, finds its leading question left off.
-  claim if is_oldest_first(questions) {
-    every standing in result.standings {
-      every group: Group {
-        if voters_in(group, ballots) > 0
-            and is_leader(standing.question, group, questions, ballots) {
-          standing.place is not :missed
+  claim every standing in result.standings {
+    every i, question in questions {
+      if has_no_repeats and standing.question.id == question.id {
+        every group: Group {
+          if voters_in(group, ballots) > 0 and is_leader(i, group, questions, ballots) {
+            standing.place is not :missed
+          }
         }
       }
     }

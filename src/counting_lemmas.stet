@@ -29,7 +29,7 @@ proof fn takes_each_once(positions: [Int], questions: [Question]) {
   prove identical(in_order.map(position => questions[position]), questions)
 }
 
-// Where `support` has a group's true counts, its leader by position is its leader by id.
+// Where `support` has a group's true counts, its leader by those is its leader by the ballots.
 proof fn leaders_agree(
   questions: [Question],
   ballots: [Ballot],
@@ -42,9 +42,9 @@ proof fn leaders_agree(
       support[i].in_group(group) == picks_for(question, group, ballots)
     }
 
-    if is_oldest_first(questions) and has_true_counts and voters.in_group(group) > 0 {
-      every i, question in questions {
-        ranking.leads(i, group, support, voters) == is_leader(question, group, questions, ballots)
+    if has_true_counts and voters.in_group(group) > 0 {
+      every i in 0..questions.size {
+        ranking.leads(i, group, support, voters) == is_leader(i, group, questions, ballots)
       }
     }
   }

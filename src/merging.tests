@@ -1,11 +1,14 @@
 import calls { Edit }
-import server/scenarios { TestClient }
+import server/scenarios { TestClient, anonymous, kill, start }
 import ../share/question { QuestionText, Reason }
+import ../share/round { Details }
 import ./account { joined }
 import ./main { play }
 import ./questions { asking, suggested }
+import ./results { cast, named, publish_list }
 import ./review
 import ./rounds { started }
+import ./voting { close_voting, open_voting }
 
 // The round that the ticket's cases begin with. Oldest first, it has S1 (Ann's, waiting), Q2 (on
 // the ballot), S3 (Bo's, waiting), Q4 (Cy's, on the ballot) and S5 (Ann's, waiting).
@@ -77,7 +80,7 @@ test "suggestions and a question on the ballot are merged into a new one, stoppe
     expect overview(desk) == at_first
     desk.send(Server.review.set_stopped(1, each(false, true)))
     merge_into_new(desk, ["S1", "S3", "Q4"], "F")
-    expect overview(desk) == "Q2 F(S1 S3 Q4) | S5"
+    expect overview(desk) == "F(S1 S3 Q4) Q2 | S5"
   })
 }
 
@@ -188,6 +191,74 @@ test "a merge needs a coordinator, something to merge, and another question for 
     expect overview(desk) == at_first
 
     merge_into_new(desk, ["S1", "Q4", "S1"], "Q4")
-    expect overview(desk) == "Q2 Q4(S1 Q4) | S3 S5"
+    expect overview(desk) == "Q4(S1 Q4) Q2 | S3 S5"
+  })
+}
+
+// ## Age
+
+test "a question is as old as the oldest suggestion that's merged into it now" with scenarios {
+  play(() => {
+    Example { desk, ann, .. } = example()
+    merge_into(desk, ["S5"], "Q2")
+    expect overview(desk) == "Q2(S5) Q4 | S1 S3"
+    merge_into(desk, ["S1"], "Q4")
+    expect overview(desk) == "Q4(S1) Q2(S5) | S3"
+    ann.send(Server.questions.withdraw(Seen.of(own(ann, "S1"))))
+    expect overview(desk) == "Q2(S5) Q4 | S3"
+  })
+}
+
+// Goes on from `merged_example`, and opens voting on F, Q2 and S5.
+pub fn example_vote() -> Example {
+  people = merged_example()
+  people.desk.send(Server.review.accept(Seen.of(own(people.ann, "S5"))))
+  open_voting(people.desk)
+  people
+}
+
+pub fn cast_and_close(desk: TestClient) {
+  cast(:patients, List.filled(3, [1, 2]))
+  cast(:caregivers, List.filled(3, [1, 2, 3]))
+  close_voting(desk)
+}
+
+test "a new question wins the ties of its oldest suggestion, and leads the next ballot too"
+    with scenarios {
+  play(() => {
+    Example { desk, .. } = example_vote()
+    cast_and_close(desk)
+    publish_list(desk)
+    kill()
+    start([])
+    standings = anonymous().send(Server.results.report(1)).outcome.standings
+    expect texts_of(standings.map(it => copy it.question)) == "F Q2 S5"
+    expect standings.map(it => it.place.rank() else 0) == [1, 2, 3]
+    expect standings.map(it => it.score else 0) == [200.0, 200.0, 100.0]
+    expect standings.map(it => copy it.first_choice_of) == [[:patients, :caregivers], [], []]
+
+    desk.send(Server.rounds.start(Details { title: "Again" }, true))
+    expect overview(desk, round: 2) == "F Q2 S5 | "
+  })
+}
+
+// Q12 is the oldest by its suggestion. Q11 has three merged into it, which are no votes.
+test "age decides the tenth place and an unnumbered list's order, and a suggestion is no vote"
+    with scenarios {
+  voters = each(1, 3)
+  play(() => {
+    (desk, ann) = (started(), joined("ann"))
+    _ = suggested(ann, "Early")
+    for number in 1..=12 { desk.send(Server.review.add(1, asking("Q{number}"))) }
+    for number in 1..=3 { _ = suggested(ann, "Late{number}") }
+    merge_into(desk, ["Early"], "Q12")
+    merge_into(desk, ["Late1", "Late2", "Late3"], "Q11")
+    open_voting(desk)
+    cast(:patients, List.filled(voters, [2]))  // That's Q1.
+    close_voting(desk)
+    ten = desk.send(Server.results.report(1)).outcome.top_ten()
+    first_two: List<Int> = if voters == 1 { [12, 1] } else { [1, 12] }
+    expect ten.map(it => Text(it.question.wording.text))
+      == named(first_two + [2, 3, 4, 5, 6, 7, 8, 9])
   })
 }

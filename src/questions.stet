@@ -19,11 +19,11 @@ export query accepted(_: User, db: State, round: Int) -> List<Question> {
     and if db.rounds.row(round)?.stage == :canceled {
       result.is_empty()
     } else {
-      identical(result, true_count.accepted_in(db, round))
+      identical(result, true_count.oldest_first_in(db, round))
     }
 
   if not access.shows_questions(db, round) { return [] }
-  db.questions_with(round, :accepted)
+  db.on_the_ballot(round)
 }
 
 export query mine(user: User, db: State, round: Int) -> List<Suggestion> {

@@ -10,7 +10,7 @@ export query latest(_: User, db: State) -> Round? { shown_latest(db) }
 export query to_coordinate(_: Staff, db: State) -> Round? { shown_latest(db) }
 
 // With `keeps_questions`, the round begins with the last one's ballot, in the same order, apart
-// from any question that was erased.
+// from any question that was erased. Nothing is merged into them.
 export mutation start(
   _: Staff,
   edit db: State,
@@ -25,7 +25,7 @@ export mutation start(
   number = db.rounds.size() + 1
   db.rounds.insert(number, SavedRound { details })
   if not keeps_questions { return }
-  for question in db.questions_with(number - 1, :accepted) {
+  for question in db.on_the_ballot(number - 1) {
     // Questions are only added, and only to the new round.
     invariant every key: (Int, Text) {
       (key.0 == number and (old db).questions.row(key) is none)

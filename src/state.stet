@@ -89,9 +89,9 @@ pub fn State.latest_round(self) -> SavedRound? { @rounds.get(@rounds.size()) }
 
 pub fn State.stage_of(self, round: Int) -> Stage? { @rounds.get(round)?.stage }
 
-// Gives the oldest first.
+// Gives them in the order that they were suggested.
 pub fn State.questions_with(self, round: Int, status: Status) -> List<Question> {
-  claim counting.is_oldest_first(result)
+  claim result.strictly_sorted((a, b) => a.id < b.id)
   claim if status == :accepted { identical(result, true_count.accepted_in(self, round)) }
 
   rows = @questions.all().under(round).to_list()
@@ -99,6 +99,22 @@ pub fn State.questions_with(self, round: Int, status: Status) -> List<Question> 
   rows
     .filter(((_, saved)) => saved.status == status)
     .map(((key, saved)) => saved.shown(round, key.1))
+}
+
+// Gives the accepted questions, oldest first.
+pub fn State.on_the_ballot(self, round: Int) -> List<Question> {
+  claim result.all_distinct(question => question.id)
+  claim identical(result, true_count.oldest_first_in(self, round))
+
+  aged = @questions_with(round, :accepted).map(it => (@oldest_id(round, it.id), copy it))
+  aged.sorted_by(pair => pair.0[..]).map(pair => copy pair.1)
+}
+
+// A question is as old as the oldest of itself and the suggestions that are merged into it.
+fn State.oldest_id(self, round: Int, id: Text) -> Text {
+  claim result == true_count.age_of(self, round, id)
+
+  if @merged_into(round, id).first() is some(first) and first < id { first } else { id }
 }
 
 // Gives the ids of the suggestions that are merged into a question, oldest first.

@@ -8,14 +8,14 @@ import ./counting
 import ./state { Ballot, State }
 
 pub spec fn is_count_of(outcome: Outcome, db: State, round: Int) -> Bool {
-  is_count_of_rows(outcome, accepted_in(db, round), ballots_in(db, round))
+  is_count_of_rows(outcome, oldest_first_in(db, round), ballots_in(db, round))
 }
 
 // This is opaque, and doesn't ask that the count return, so that the proofs of the rules needn't
 // look inside the count.
 spec fn is_count_of_rows(outcome: Outcome, questions: [Question], ballots: [Ballot]) -> Bool {
   opaque
-  counting.is_oldest_first(questions)
+  questions.all_distinct(question => question.id)
     and max(questions.size, ballots.size) <= Size.max_items()
     and if counting.count(questions, ballots) returns counted { identical(outcome, counted) }
 }
@@ -25,6 +25,22 @@ pub spec fn accepted_in(db: State, round: Int) -> List<Question> {
     .filter(row => row.0.0 == round)
     .filter(row => row.1.status == :accepted)
     .map(row => Question { id: row.0.1, round, wording: row.1.wording })
+}
+
+pub spec fn oldest_first_in(db: State, round: Int) -> List<Question> {
+  accepted_in(db, round)
+    .map(question => (age_of(db, round, question.id), question))
+    .sorted_by(pair => pair.0[..])
+    .map(pair => pair.1)
+}
+
+// The earliest id among a question's own and those of the suggestions that are merged into it.
+pub spec fn age_of(db: State, round: Int, id: Text) -> Text {
+  family = db.questions.entries().filter(row => {
+    row.0.0 == round and (row.0.1 == id or row.1.status == :merged(id))
+  })
+
+  family.first()?.0.1 else id
 }
 
 pub spec fn ballots_in(db: State, round: Int) -> List<Ballot> {

@@ -26,7 +26,7 @@ export mutation open(
     fail calls.invalid("Some suggestions are still waiting. Accept or decline them first.")
   }
 
-  listed = db.questions_with(round, :accepted)
+  listed = db.on_the_ballot(round)
   ballot.check_unchanged(listed, message: "The ballot has changed. Look it over, and try again.")
   if listed.size < 2 { fail calls.invalid("A ballot needs at least two questions.") }
   check_deadline(closes_at, now)
