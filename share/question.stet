@@ -13,7 +13,7 @@ pub table Topic | title: Str {
 
 pub data Wording { text: QuestionText, topic: Topic }
 
-// What a question says once a coordinator has erased it from a result.
+// What a question says once a coordinator has erased it from a result, or while it's merged.
 pub const removed_text: QuestionText = "Removed because it had personal details."
 
 pub fn Wording.is_removed(self) -> Bool { @text == removed_text }

@@ -3,6 +3,7 @@ import server/access_test { Customer }
 import server/scenarios { Reply, TestClient, anonymous }
 import server/two_worlds
 import ../share/group { Group }
+import ../share/question { Question }
 import ../share/round { Details }
 import ./account { joined, signed_in }
 import ./ballots { question_id, voter }
@@ -49,8 +50,8 @@ test "each route keeps users apart while questions are collected" with scenarios
 
 const only_while_collecting: List<access_test.Exception> = [
   :untested("/_calls/questions/suggest /_calls/questions/reword /_calls/questions/withdraw"),
-  :untested("/_calls/review/set_stopped"),
-  :untested("/_calls/merging/into_listed /_calls/merging/into_new"),
+  :untested("/_calls/review/set_stopped /_calls/review/erase_merged"),
+  :untested("/_calls/merging/into_listed /_calls/merging/into_new /_calls/merging/take_out"),
 ]
 
 test "each route keeps users apart while voting is open" with scenarios {
@@ -396,6 +397,10 @@ fn merge_some(name: Str, user: TestClient, round: Int) {
   second = ticking(admin, ["When is {name} tired?"], round: round)
   home = Seen.of(looked_at(admin, "What tires {name}?", round: round))
   admin.send(Server.merging.into_listed(round, second, home))
+  mistake = second.value[0].question
+  admin.send(Server.review.erase_merged(Seen.of(mistake)))
+  erased = Question { ..mistake, wording: mistake.wording.removed() }
+  admin.send(Server.merging.take_out(Seen.of(erased), home.value.question.id))
 }
 
 fn set_up_past_voter(name: Str) -> Customer { customer(name, signed_in(name)) }

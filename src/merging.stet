@@ -95,10 +95,37 @@ fn move(edit db: State, round: Int, ticked: [Candidate], home_id: Str) {
   }
 }
 
+// `seen` has its words, so one that has been erased since isn't declined by surprise.
+export mutation take_out(_: Staff, edit db: State, seen: Seen<Question>, home_id: Text) {
+  Question { round, id, .. } = seen.value
+  saved = still_merged(db, round, id)
+  seen.check_unchanged(saved.shown(round, id))
+  if saved.status != :merged(home_id) {
+    fail calls.invalid("That suggestion has been moved to another question.")
+  }
+
+  db.questions.put((round, id), sent_back(saved))
+}
+
 // For a question that's leaving the ballot.
 pub fn send_all_back(edit db: State, round: Int, home_id: Str) {
   for id in db.merged_into(round, home_id) {
     saved = db.questions.get((round, id)) else panic("it was just found")
-    db.questions.put((round, id), SavedQuestion { ..saved, status: :waiting })
+    db.questions.put((round, id), sent_back(saved))
   }
+}
+
+// An erased one has no words left for a coordinator to answer.
+fn sent_back(saved: SavedQuestion) -> SavedQuestion {
+  if saved.wording.is_removed() {
+    saved.declined(:personal)
+  } else {
+    SavedQuestion { ..saved, status: :waiting }
+  }
+}
+
+pub fn still_merged(db: State, round: Int, id: Str) -> SavedQuestion {
+  questions.check_collecting(db, round)
+  if db.questions.get((round, id)) is some(saved) and saved.status is :merged(_) { return saved }
+  fail calls.not_found("That suggestion is no longer merged.")
 }

@@ -3,10 +3,12 @@ import server/scenarios { TestClient, anonymous, kill, start }
 import ../share/question { QuestionText, Reason }
 import ../share/round { Details }
 import ./account { joined }
+import ./ballots { voter }
 import ./main { play }
+import ./people { invited }
 import ./questions { asking, suggested }
 import ./results { cast, named, publish_list }
-import ./review
+import ./review { is_in_a_row, with_one_key }
 import ./rounds { started }
 import ./voting { close_voting, open_voting }
 
@@ -260,5 +262,150 @@ test "age decides the tenth place and an unnumbered list's order, and a suggesti
     first_two: List<Int> = if voters == 1 { [12, 1] } else { [1, 12] }
     expect ten.map(it => Text(it.question.wording.text))
       == named(first_two + [2, 3, 4, 5, 6, 7, 8, 9])
+  })
+}
+
+// ## Changing one's mind
+
+// Returns the merged suggestion that has these words, and its home's id.
+pub fn merged_one(desk: TestClient, text: Str) -> (Question, Text) {
+  for home_id, under in desk.send(Server.merging.by_home(1)) {
+    if under.first_where(it => it.wording.text == text) is some(found) { return (found, home_id) }
+  }
+
+  panic("{text} isn't merged")
+}
+
+pub fn take_out_one(desk: TestClient, text: Str) {
+  (question, home_id) = merged_one(desk, text)
+  desk.send(Server.merging.take_out(Seen.of(question), home_id))
+}
+
+pub fn erase_one(desk: TestClient, text: Str) {
+  desk.send(Server.review.erase_merged(Seen.of(merged_one(desk, text).0)))
+}
+
+pub const removed = "Removed because it had personal details."
+
+test "a suggestion that's taken out waits at its own age, and an author can remove a merged one"
+    with scenarios {
+  play(() => {
+    Example { desk, bo, .. } = merged_example()
+    take_out_one(desk, "S1")
+    expect overview(desk) == "Q2 F(S3 Q4) | S1 S5"
+    desk.send(Server.review.set_stopped(1, each(false, true)))
+    bo.send(Server.questions.withdraw(Seen.of(own(bo, "S3"))))
+    expect overview(desk) == "Q2 F(Q4) | S1 S5"
+  })
+}
+
+test "a suggestion is taken out even if its author then has more than ten waiting" with scenarios {
+  play(() => {
+    Example { desk, ann, .. } = merged_example()
+    for number in 2..=10 { _ = suggested(ann, "More {number}?") }
+    take_out_one(desk, "S1")
+    expect desk.send(Server.review.waiting(1)).size == 11
+    expect suggested(ann, "One more?") fails e and e.message.starts_with("You have 11 suggestions")
+  })
+}
+
+test "an erased suggestion is declined for personal details where it would go back to waiting"
+    with scenarios {
+  play(() => {
+    Example { desk, bo, .. } = merged_example()
+    merge_into(desk, ["F", "S5"], "Q2")
+    erase_one(desk, "S3")
+    expect overview(desk) == "Q2(S1 {removed} Q4 S5 F) | "
+    if each(false, true) { take_out_one(desk, removed) }
+    desk.send(Server.review.decline(Seen.of(looked_at(desk, "Q2").question), :answered))
+    expect overview(desk) == " | S1 Q4 S5 F"
+    expect bo.send(Server.questions.mine(1)).map(it => copy it.status) == [:declined(:personal)]
+  })
+}
+
+test "an erased suggestion stays merged, and its home stays as old" with scenarios {
+  play(() => {
+    Example { desk, .. } = merged_example()
+    erase_one(desk, "S1")
+    expect overview(desk) == "F({removed} S3 Q4) Q2 | S5"
+  })
+}
+
+test "a merged suggestion's erased words are in no row and no reply, even as a copy or a repeat"
+    with scenarios {
+  is_by_author = each(true, false)
+  play(() => {
+    (Example { desk, ann, bo, .. }, (cora, _)) = (example(), invited("cora", :coordinator))
+    first = own(ann, "S1")
+    change = Edit.of(first.wording, asking("Why does Tom fall?"))
+    save = if is_by_author {
+      with_one_key(ann).new_call(Server.questions.reword(1, first.id, change))
+    } else {
+      with_one_key(cora).new_call(Server.review.reword(1, first.id, change))
+    }
+
+    expect save.send().contains("Tom")
+    desk.send(Server.review.decline(Seen.of(suggested(ann, "why does Tom fall")), :duplicate))
+    merge_into(desk, [suggested(bo, "WHY does Tom fall?").wording.text], "Q2")
+    merge_into_new(desk, ["Why does Tom fall?", "S3"], "F")
+    erase_one(desk, "Why does Tom fall?")
+    kill()
+    start([])
+    expect overview(desk) == "F({removed} S3) Q2({removed}) Q4 | S5"
+    expect not save.send().contains("Tom") and not is_in_a_row("Tom")
+  })
+}
+
+test "erasing a merged suggestion leaves a copy that's waiting or on the ballot to be answered"
+    with scenarios {
+  play(() => {
+    Example { desk, bo, .. } = example()
+    merge_into_new(desk, ["S1"], "S1")
+    _ = suggested(bo, "S3")
+    merge_into(desk, ["S3"], "Q2")
+    for text in ["S1", "S3"] { erase_one(desk, text) }
+    expect overview(desk) == "S1({removed}) Q2({removed}) Q4 | S5 S3"
+  })
+}
+
+test "a late Take out or Erase doesn't undo what has happened since" with scenarios {
+  play(() => {
+    Example { desk, ann, .. } = merged_example()
+    (first, home_id) = merged_one(desk, "S1")
+    (taking, erasing) =
+      (Server.merging.take_out(Seen.of(first), home_id), Server.review.erase_merged(Seen.of(first)))
+    expect ann.send(taking) fails e and e.kind is :forbidden
+    expect ann.send(erasing) fails e and e.kind is :forbidden
+    desk.send(taking)
+    expect desk.send(taking) fails e and e.message == "That suggestion is no longer merged."
+    expect desk.send(erasing) fails e and e.message == "That suggestion is no longer merged."
+
+    merge_into(desk, ["S1"], "Q2")
+    expect desk.send(taking) fails e and e.message.contains("moved to another question")
+    desk.send(erasing)
+    expect desk.send(taking) fails e and e.code == "changed_elsewhere"
+    expect overview(desk) == "Q2({removed}) F(S3 Q4) | S5"
+  })
+}
+
+test "once voting opens, nothing is merged, taken out, erased or removed, or picked if it's merged"
+    with scenarios {
+  play(() => {
+    Example { desk, ann, cy, .. } = merged_example()
+    ((first, home_id), fourth) = (merged_one(desk, "S1"), own(cy, "Q4"))
+    desk.send(Server.review.accept(Seen.of(own(ann, "S5"))))
+    (ticked, home) = (ticking(desk, ["S5"]), Seen.of(looked_at(desk, "Q2")))
+    open_voting(desk)
+    replies = [
+      desk.post_call(Server.merging.into_listed(1, ticked, home)),
+      desk.post_call(Server.merging.into_new(1, ticked, asking("G"))),
+      desk.post_call(Server.merging.take_out(Seen.of(first), home_id)),
+      desk.post_call(Server.review.erase_merged(Seen.of(first))),
+      ann.post_call(Server.questions.withdraw(Seen.of(first))),
+    ]
+    expect replies.all(reply => reply.contains("This round has stopped collecting questions"))
+    expect voter("di", :patients, []).send(Server.ballots.set_pick(fourth.id, 1, true)) fails e
+      and e.message == "That question isn't on the ballot."
+    expect overview(desk) == "F Q2 S5 | "
   })
 }

@@ -10,6 +10,7 @@ import ./state { SavedQuestion, State }
 import ./true_count
 
 // This keeps one member from burying the coordinators, who have to answer every suggestion.
+// They can have more, if some come back from a merge.
 const max_waiting = 10
 
 pub data Suggestion { question: Question, status: Status }
@@ -44,7 +45,7 @@ export mutation suggest(user: User, edit db: State, edit tx: Tx, round: Int, wor
   waiting = access.own_questions(db, user, round).count(((_, saved)) => saved.status is :waiting)
   if waiting >= max_waiting {
     fail calls.invalid(
-      "You have {max_waiting} suggestions waiting. You can add more once they've been read."
+      "You have {waiting} suggestions waiting. You can add more once they've been read."
     )
   }
 

@@ -8,7 +8,7 @@ import ./questions
 import ./roles { Role }
 import ./rounds
 import ./saved_outcome { SavedOutcome }
-import ./state { erased_text, SavedQuestion, SavedRound, State }
+import ./state { SavedQuestion, SavedRound, State }
 
 export query waiting(_: Staff, db: State, round: Int) -> List<Question> {
   db.questions_with(round, :waiting)
@@ -59,14 +59,16 @@ export mutation decline(_: Staff, edit db: State, seen: Seen<Question>, reason: 
   Question { round, id, .. } = seen.value
   saved = still_open(db, round, id)
   seen.check_unchanged(saved.shown(round, id))
-  wording = if reason is :personal {
-    Wording { ..saved.wording, text: erased_text }
-  } else {
-    saved.wording
-  }
-
   merging.send_all_back(edit db, round, id)
-  db.questions.put((round, id), SavedQuestion { ..saved, wording, status: :declined(reason) })
+  db.questions.put((round, id), saved.declined(reason))
+}
+
+// Takes a merged suggestion's words out of a round that's collecting. It stays merged.
+export mutation erase_merged(_: Staff, edit db: State, edit tx: Tx, seen: Seen<Question>) {
+  Question { round, id, .. } = seen.value
+  saved = merging.still_merged(db, round, id)
+  seen.check_unchanged(saved.shown(round, id))
+  remove_words(edit db, edit tx, round, answered_copies(db, round, [Text(id)]))
 }
 
 // Takes a question's words out of a round whose voting has closed. The id is enough to go by, since
@@ -107,22 +109,7 @@ export mutation erase(_: Staff, edit db: State, edit tx: Tx, round: Int, id: Tex
   if chosen.status is not :accepted { fail not_on_the_ballot() }
 
   ids = ids_with_words(db, round, chosen.wording)
-  var authors = List<Text>()
-  for done, each_id in ids {
-    invariant every key: (Int, Text) {
-      if key.0 == round and ids[..done].has(key.1) {
-        db.questions.row(key)?.wording.text == removed_text
-      } else {
-        identical(db.questions.row(key), (old db).questions.row(key))
-      }
-    }
-
-    saved = db.questions.get((round, each_id)) else panic("it was just found")
-    db.questions.put((round, each_id), SavedQuestion { ..saved, wording: saved.wording.removed() })
-    authors.push(saved.author_id)
-  }
-
-  withhold_rewordings(edit tx, authors)
+  remove_words(edit db, edit tx, round, ids)
   counted = db.outcomes.get(round) else panic("voting never closes without an outcome")
   db.outcomes.put(round, SavedOutcome { outcome: without_words(counted.outcome, ids) })
 }
@@ -158,9 +145,44 @@ fn ids_with_words(db: State, round: Int, wording: Wording) -> List<Text> {
   copies.map(((key, _)) => copy key.1)
 }
 
+// Gives the merged and declined suggestions that have the words of one of `originals`. A copy
+// that's waiting or on the ballot is a question of its own, which a coordinator can see and answer.
+fn answered_copies(db: State, round: Int, originals: [Text]) -> List<Text> {
+  erased = Set.of(originals.filter_map(id => {
+    questions.words_of((try db.questions.get((round, id))).wording.text)
+  }))
+
+  rows = db.questions.all().under(round).to_list()
+  copies = rows.filter(((_, saved)) => {
+    saved.status is not :waiting | :accepted | :declined(:personal)
+      and erased.has(questions.words_of(saved.wording.text))
+  })
+
+  copies.map(((key, _)) => copy key.1)
+}
+
+fn remove_words(edit db: State, edit tx: Tx, round: Int, ids: [Text]) {
+  var authors = Set<Text>()
+  for done, id in ids {
+    invariant every key: (Int, Text) {
+      if key.0 == round and ids[..done].has(key.1) {
+        db.questions.row(key)?.wording.text == removed_text
+      } else {
+        identical(db.questions.row(key), (old db).questions.row(key))
+      }
+    }
+
+    saved = db.questions.get((round, id)) else panic("it was just found")
+    db.questions.put((round, id), SavedQuestion { ..saved, wording: saved.wording.removed() })
+    authors.add(saved.author_id)
+  }
+
+  withhold_rewordings(edit tx, authors)
+}
+
 // The reply to a rewording has the words too, and is kept in case that call is repeated. Only a
 // question's author or a coordinator can have made one.
-fn withhold_rewordings(edit tx: Tx, authors: [Text]) {
+fn withhold_rewordings(edit tx: Tx, authors: Set<Text>) {
   for member in tx.members.list().items {
     if authors.has(member.id) or member.role >= Role.coordinator.rank() {
       tx.withhold_stored_responses(member.id)

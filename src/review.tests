@@ -383,11 +383,13 @@ fn list_words_about_jo(way: Way, cora: TestClient, ann: TestClient) -> Call {
   save
 }
 
-fn with_one_key(client: TestClient) -> TestClient { client.with_header("idempotency-key", "once") }
+pub fn with_one_key(client: TestClient) -> TestClient {
+  client.with_header("idempotency-key", "once")
+}
 
 // No call can send what no row has, so this also covers one that's added later. The tables whose
 // names begin with kit_ are Stet's, and keep replies for a day in case a save is repeated.
-fn is_in_a_row(words: Str) -> Bool {
+pub fn is_in_a_row(words: Str) -> Bool {
   stored_rows().any(row => not row.table.starts_with("kit_") and row.value.contains(words))
 }
 

@@ -89,13 +89,13 @@ pub fn stopping_holds(before: State, after: State, tx: Tx) -> Bool {
   })
 }
 
-// Its author may still remove it, and its words are erased along with a copy that's in a result.
+// Its author may still remove it, and its words are erased along with a copy's.
 pub fn declining_is_final(before: State, after: State) -> Bool {
-  after.questions.all_changes(before.questions, (key, old_row, new_row) => {
+  after.questions.all_changes(before.questions, (_, old_row, new_row) => {
     old_row?.status is not some(:declined(_))
       or new_row is none
       or new_row == old_row
-      or (has_result(before, key.0) and is_erasure(old_row, new_row))
+      or is_erasure(old_row, new_row)
   })
 }
 
@@ -122,13 +122,18 @@ pub fn homes_are_on_the_ballot(before: State, after: State) -> Bool {
   })
 }
 
-// Its author may still remove it.
+// Its author may still remove it. One that has been erased is declined, and never waits again.
 pub fn merged_ones_stay(before: State, after: State, tx: Tx) -> Bool {
   after.questions.all_changes(before.questions, (_, old_row, new_row) => {
     (some(was), some(now)) = (old_row, new_row) else return true
-    keeps_its_words = now.wording == was.wording and now.status is :merged(_) | :waiting
-    was.status is not :merged(_)
-      or (is_by_coordinator(tx) and (keeps_its_words or is_erasure(old_row, new_row)))
+    is_allowed = match now.status {
+      :merged(_) => now.wording == was.wording or is_erasure(old_row, new_row)
+      :waiting => now.wording == was.wording and was.wording.text != removed_text
+      :declined(reason) => reason is :personal and was.wording.text == removed_text
+      :accepted => false
+    }
+
+    was.status is not :merged(_) or (is_by_coordinator(tx) and is_allowed)
   })
 }
 

@@ -176,6 +176,9 @@ test "a declined question stays as it was, unless it's erased" {
   expect broken_rule(:collecting, user_id, db => set_question(edit db, "refused", "ann", status))
     == "a declined question stays as it was, unless it's erased"
   expect broken_rule(:collecting, "ann", db => db.questions.remove((1, "refused"))) is none
+  expect broken_rule(:collecting, "cora", db => set_words(edit db, "refused", "How?"))
+    == "a declined question stays as it was, unless it's erased"
+  expect broken_rule(:collecting, "cora", db => set_words(edit db, "refused", removed_text)) is none
 }
 
 test "a question keeps its author" {
@@ -217,6 +220,21 @@ test "a merged suggestion can't be reworded, and only a coordinator can take it 
   expect broken_rule_in(db, "cora", it => set_words(edit it, "joined", "How?")) == rule
   expect broken_rule_in(db, "ann", it => set_question(edit it, "unread", "ann", :merged("listed")))
     == "a member can only change their own suggestion, and can't accept it"
+}
+
+test "a merged suggestion that has been erased is declined, and never waits again" {
+  var db = merged_at(:collecting)
+  expect broken_rule_in(db, "cora", it => set_words(edit it, "joined", removed_text)) is none
+  set_words(edit db, "joined", removed_text)
+  erased = db.questions.get((1, "joined")) else panic("it was just saved")
+  expect broken_rule_in(
+    db,
+    "cora",
+    it => it.questions.put((1, "joined"), erased.declined(:personal)),
+  ) is none
+  waiting = SavedQuestion { ..erased, status: :waiting }
+  expect broken_rule_in(db, "cora", it => it.questions.put((1, "joined"), waiting))
+    == "a merged suggestion can't be reworded, and only a coordinator can take it out"
 }
 
 test "once voting has opened, nothing is merged, taken out or picked that was merged" {

@@ -5,7 +5,7 @@ import server/private_rows { Private }
 import server/saved_state
 import server/store
 import ../share/group { Group, Headcount }
-import ../share/question { Question, QuestionText, Status, Wording }
+import ../share/question { Question, QuestionText, Reason, Status, Wording }
 import ../share/round { Details, max_picks, Stage }
 import ./counting
 import ./roles { Role }
@@ -39,6 +39,11 @@ pub data SavedQuestion { author_id: Text, wording: Wording, status: Status = :wa
 // One that a coordinator puts straight on the ballot has no author.
 pub fn SavedQuestion.listed(wording: Wording) -> SavedQuestion {
   SavedQuestion { author_id: "", wording, status: :accepted }
+}
+
+pub fn SavedQuestion.declined(self, reason: Reason) -> SavedQuestion {
+  wording = if reason is :personal { Wording { ..@wording, text: erased_text } } else { @wording }
+  SavedQuestion { ..self, wording, status: :declined(reason) }
 }
 
 // This leaves out the author, whom nobody is told.
