@@ -409,3 +409,57 @@ test "once voting opens, nothing is merged, taken out, erased or removed, or pic
     expect overview(desk) == "F Q2 S5 | "
   })
 }
+
+// ## Erasing a question from a result
+
+test "erasing a question from a list erases all that was merged into it, in that round alone"
+    with scenarios {
+  play(() => {
+    Example { desk, ann, bo, cy } = example_vote()
+    cast_and_close(desk)
+    publish_list(desk)
+    desk.send(Server.rounds.start(Details { title: "Again" }, true))
+    var expected = ann.send(Server.results.report(1))
+    desk.send(Server.review.erase(1, expected.outcome.standings[0].question.id))
+    expected.outcome.standings[0].question.wording.text = removed
+    expect ann.send(Server.results.report(1)) == expected
+    expect overview(desk, round: 2) == "F Q2 S5 | " and own(ann, "S5").round == 1
+
+    for reader in [desk, ann, bo, cy, anonymous()] {
+      replies = [
+        reader.post_call(Server.results.report(1)),
+        reader.post_call(Server.questions.accepted(1)),
+        reader.post_call(Server.questions.mine(1)),
+        reader.post_call(Server.review.waiting(1)),
+        reader.post_call(Server.merging.by_home(1)),
+      ]
+      for text in ["F", "S1", "S3", "Q4"] {
+        expect not replies.any(reply => reply.contains("\"{text}\""))
+      }
+    }
+  })
+}
+
+test "erasing from a list reaches a merged suggestion's copies, but no other listed question"
+    with scenarios {
+  play(() => {
+    (desk, ann) = (started(), joined("ann"))
+    first = suggested(ann, "Why?")
+    change = Edit.of(first.wording, asking("Why does Tom fall?"))
+    save = with_one_key(ann).new_call(Server.questions.reword(1, first.id, change))
+    expect save.send().contains("Tom")
+    desk.send(Server.review.decline(Seen.of(suggested(ann, "why does Tom fall")), :duplicate))
+    for text in ["Does rest help?", "Does sleep help?"] { _ = suggested(ann, text) }
+    merge_into_new(desk, ["Why does Tom fall?", "Does rest help?"], "F")
+    merge_into_new(desk, ["Does sleep help?"], "Does rest help?")
+    open_voting(desk)
+    cast(:patients, [[1]])
+    close_voting(desk)
+
+    desk.send(Server.review.erase(1, looked_at(desk, "F").question.id))
+    expect not save.send().contains("Tom") and not is_in_a_row("Tom")
+    expect overview(desk) == "{removed} Does rest help? | "
+    expect ann.send(Server.questions.mine(1)).map(it => Text(it.question.wording.text))
+      == [removed, removed, removed, "Does sleep help?"]
+  })
+}

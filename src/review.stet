@@ -71,8 +71,9 @@ export mutation erase_merged(_: Staff, edit db: State, edit tx: Tx, seen: Seen<Q
   remove_words(edit db, edit tx, round, answered_copies(db, round, [Text(id)]))
 }
 
-// Takes a question's words out of a round whose voting has closed. The id is enough to go by, since
-// nothing else can have changed them since they were seen.
+// Takes a question's words out of a round whose voting has closed, with those of all that was
+// merged into it. The id is enough to go by, since nothing else can have changed them since they
+// were seen.
 export mutation erase(_: Staff, edit db: State, edit tx: Tx, round: Int, id: Text) {
   // It's refused only for these reasons, so any question of any result can be erased.
   claim succeeds
@@ -88,13 +89,25 @@ export mutation erase(_: Staff, edit db: State, edit tx: Tx, round: Int, id: Tex
       }
   }
 
-  // No question changes that has other words, or that's in another round.
+  // So does all that was merged into it.
+  claim if succeeds {
+    every other: Text {
+      if (old db).questions.row((round, other))?.status == :merged(id) {
+        db.questions.row((round, other))?.wording.text == removed_text
+      }
+    }
+  }
+
+  // Nothing changes in another round. A question with other words only changes if it's off the
+  // ballot, and has the words of a suggestion that was merged into the erased question or its copy.
   claim every key: (Int, Text) {
     identical(db.questions.row(key), (old db).questions.row(key))
-      or (key.0 == round
-        and (old db).questions.row(key) is some(other)
-        and (old db).questions.row((round, id)) is some(erased)
-        and questions.words_of(other.wording.text) == questions.words_of(erased.wording.text))
+      or (key.0 == round and have_same_words(old db, round, key.1, id))
+      or (key.0 == round and (old db).questions.row(key)?.status != :accepted and any merged: Text {
+        (old db).questions.row((round, merged))?.status is some(:merged(home_id))
+          and have_same_words(old db, round, home_id, id)
+          and have_same_words(old db, round, key.1, merged)
+      })
   }
 
   claim db.outcomes.differs_only_at((old db).outcomes, round)
@@ -108,10 +121,17 @@ export mutation erase(_: Staff, edit db: State, edit tx: Tx, round: Int, id: Tex
   chosen = db.questions.get((round, id)) else fail not_on_the_ballot()
   if chosen.status is not :accepted { fail not_on_the_ballot() }
 
-  ids = ids_with_words(db, round, chosen.wording)
+  copies = ids_with_words(db, round, chosen.wording)
+  ids = copies + answered_copies(db, round, copies.flat_map(it => db.merged_into(round, it)))
   remove_words(edit db, edit tx, round, ids)
   counted = db.outcomes.get(round) else panic("voting never closes without an outcome")
   db.outcomes.put(round, SavedOutcome { outcome: without_words(counted.outcome, ids) })
+}
+
+spec fn have_same_words(db: State, round: Int, id: Text, other_id: Text) -> Bool {
+  db.questions.row((round, id)) is some(one)
+    and db.questions.row((round, other_id)) is some(other)
+    and questions.words_of(one.wording.text) == questions.words_of(other.wording.text)
 }
 
 fn not_on_the_ballot() -> calls.CallError { calls.not_found("That question isn't on the ballot.") }

@@ -96,7 +96,7 @@ view EraseButton(row: Row) {
   fn erase() {
     is_sure = await dialog.confirm(
       "Erase this question for having personal details?",
-      detail: "“{row.question}” will become “{removed_text}” It keeps its place and its figures. This can't be undone. If another round has a copy, erase that there too.",
+      detail: "“{row.question}” will become “{removed_text}” It keeps its place and its figures. Any suggestions that were merged into it are erased too. This can't be undone. If another round has a copy, erase that there too.",
       accept: "Yes, erase it",
       decline: "Keep it",
       is_destructive: true,
