@@ -1,5 +1,6 @@
 import calls { Edit }
-import server/scenarios { TestClient, anonymous, kill, start }
+import test_tabs { css }
+import server/scenarios { TestClient, anonymous, becomes_true, kill, start }
 import ../share/question { QuestionText, Reason }
 import ../share/round { Details }
 import ./account { joined }
@@ -461,5 +462,67 @@ test "erasing from a list reaches a merged suggestion's copies, but no other lis
     expect overview(desk) == "{removed} Does rest help? | "
     expect ann.send(Server.questions.mine(1)).map(it => Text(it.question.wording.text))
       == [removed, removed, removed, "Does sleep help?"]
+  })
+}
+
+// ## Telling authors
+
+const homes = "#mine .merged-into"
+
+test "each author sees which question theirs went into, in its current words, and no other's"
+    with scenarios, test_tabs {
+  play(() => {
+    Example { desk, ann, bo, cy } = merged_example()
+    tabs = [ann, bo, cy].map(member => member.open_tab("/"))
+    for tab in tabs {
+      expect tab.texts(css(homes)) == ["It went into: F"]
+      expect tab.texts(css("#accepted .question")) == ["F", "Q2"]
+    }
+
+    expect tabs[0].texts(css("#mine .badge")) == ["Waiting to be read", "Merged"]
+    expect tabs[1].texts(css("#mine .question")) == ["S3"] and not tabs[1].is_visible("Edit S3")
+    Question { id, wording, .. } = looked_at(desk, "F").question
+    _ = desk.send(Server.review.reword(1, id, Edit.of(wording, asking("Why tired?"))))
+    for tab in tabs {
+      expect becomes_true(5s, () => tab.texts(css(homes)) == ["It went into: Why tired?"])
+    }
+
+    received = tabs[1].received_text()
+    expect received.contains(`"S3"`) and not received.contains(`"S1"`)
+    expect not received.contains(`"Q4"`)
+
+    tabs[2].click("Remove Q4")
+    tabs[2].click(css("dialog button", text: "Remove"))
+    expect overview(desk) == "Why tired?(S1 S3) Q2 | S5"
+  })
+}
+
+test "an author still sees where an erased suggestion went, and then that it was declined"
+    with scenarios, test_tabs {
+  play(() => {
+    Example { desk, ann, .. } = merged_example()
+    erase_one(desk, "S1")
+    tab = ann.open_tab("/")
+    expect tab.texts(css("#mine .question")) == ["S5", removed]
+    expect tab.texts(css(homes)) == ["It went into: F"]
+    expect not tab.received_text().contains(`"S1"`)
+
+    take_out_one(desk, removed)
+    expect becomes_true(5s, () => tab.is_visible("This was erased, since it had personal details."))
+    expect tab.texts(css("#mine .badge")) == ["Waiting to be read", "Declined"]
+    expect tab.count(css(homes)) == 0
+  })
+}
+
+test "during the vote an author sees where theirs went, and can't change it"
+    with scenarios, test_tabs {
+  play(() => {
+    Example { desk, ann, .. } = example_vote()
+    if each(false, true) { ann.send(Server.ballots.choose_group(1, :patients)) }
+    tab = ann.open_tab("/")
+    expect tab.texts(css("#mine .question")) == ["S5", "S1"]
+    expect tab.texts(css("#mine .badge")) == ["On the ballot", "Merged"]
+    expect tab.texts(css(homes)) == ["It went into: F"] and tab.count(css("#mine button")) == 0
+    expect not desk.open_tab("/").is_visible("Your suggestions")
   })
 }

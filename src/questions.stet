@@ -13,7 +13,8 @@ import ./true_count
 // They can have more, if some come back from a merge.
 const max_waiting = 10
 
-pub data Suggestion { question: Question, status: Status }
+// `home` is the question that it's merged into, if it is.
+pub data Suggestion { question: Question, status: Status, home: Question? }
 
 export query accepted(_: User, db: State, round: Int) -> List<Question> {
   claim succeeds
@@ -32,11 +33,27 @@ export query mine(user: User, db: State, round: Int) -> List<Suggestion> {
     db.questions.row((round, suggestion.question.id)) is some(saved)
       and saved.author_id == user.id
       and saved.wording == suggestion.question.wording
+      and saved.status == suggestion.status
+  }
+
+  // The only other words that it gives are the current ones of each merged suggestion's home.
+  claim succeeds and every suggestion in result {
+    match suggestion.status {
+      :merged(home_id) =>
+        suggestion.home == db.questions.row((round, home_id))?.shown(round, home_id)
+      else => suggestion.home is none
+    }
   }
 
   if not access.shows_questions(db, round) { return [] }
-  access.own_questions(db, user, round)
-    .map(((id, saved)) => Suggestion { question: saved.shown(round, id), status: saved.status })
+  access.own_questions(db, user, round).map(((id, saved)) => Suggestion {
+    question: saved.shown(round, id),
+    status: saved.status,
+    home: match saved.status {
+      :merged(home_id) => db.questions.get((round, home_id))?.shown(round, home_id)
+      else => none
+    },
+  })
 }
 
 export mutation suggest(user: User, edit db: State, edit tx: Tx, round: Int, wording: Wording) {

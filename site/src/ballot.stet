@@ -7,6 +7,7 @@ import ../../share/question { Question }
 import ../../share/round { max_picks }
 import ../../src/ballots { MyPicks }
 import ../../src/questions
+import ./collecting { SuggestionList }
 import ./group_chooser { GroupChooser }
 import ./group_icon { GroupIcon }
 import ./question_filter { Filter, FilterBar }
@@ -18,6 +19,7 @@ pub view Voting(round: Int, closes_at: Moment) {
   live my_picks = Server.ballots.my_picks(round)
   live accepted = Server.questions.accepted(round)
   live turnout = Server.ballots.turnout(round)
+  live mine = Server.questions.mine(round)
 
   chosen = @my_group else return
 
@@ -43,6 +45,12 @@ pub view Voting(round: Int, closes_at: Moment) {
         <p>"Each group has an equal voice, however many of it vote."</p>
       </hgroup>
       <Turnout voters={voters}/>
+    </section>
+  }
+  if @mine is some(suggestions) and not suggestions.is_empty() {
+    <section>
+      <h2>"Your suggestions"</h2>
+      <SuggestionList suggestions={suggestions} may_reword={false} may_remove={false}/>
     </section>
   }
 }

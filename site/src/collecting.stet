@@ -23,11 +23,7 @@ pub view Collecting(round: Int, is_stopped: Bool) {
       }
       if @mine is some(suggestions) and not suggestions.is_empty() {
         <h3>"Your suggestions"</h3>
-        <ul class="question-cards" id="mine">
-          for suggestion in suggestions.reversed() key suggestion.question.id {
-            <SuggestionCard suggestion={suggestion} is_stopped={is_stopped}/>
-          }
-        </ul>
+        <SuggestionList suggestions={suggestions} may_reword={not is_stopped} may_remove={true}/>
       }
     </section>
     if @accepted is some(listed) { <SoFar listed={listed} is_stopped={is_stopped}/> }
@@ -80,7 +76,20 @@ view SoFar(listed: List<Question>, is_stopped: Bool) {
   </section>
 }
 
-view SuggestionCard(suggestion: Suggestion, is_stopped: Bool) {
+// A member's own, newest first. They're shown during the vote too, when they can't change.
+pub view SuggestionList(suggestions: List<Suggestion>, may_reword: Bool, may_remove: Bool) {
+  <ul class="question-cards" id="mine">
+    for suggestion in suggestions.reversed() key suggestion.question.id {
+      <SuggestionCard suggestion={suggestion} may_reword={may_reword} may_remove={may_remove}/>
+    }
+  </ul>
+}
+
+pub view MergedInto(home: Question) {
+  <p class="merged-into"><small class="muted">"It went into: "</small>{home.wording.text}</p>
+}
+
+view SuggestionCard(suggestion: Suggestion, may_reword: Bool, may_remove: Bool) {
   live question = suggestion.question
   live text = @question.wording.text
   live verb = if suggestion.status is :waiting { "Withdraw" } else { "Remove" }
@@ -94,10 +103,11 @@ view SuggestionCard(suggestion: Suggestion, is_stopped: Bool) {
   }
 
   <li class="card" tabindex="-1">
-    if @is_editing and not is_stopped {
+    if @is_editing and may_reword {
       <SuggestionEditor question={@question} on.close={@is_editing = false}/>
     } else {
       <p class="question">{@text}</p>
+      if suggestion.home is some(home) { <MergedInto home={home}/> }
       <div class="row">
         match suggestion.status {
           :waiting => <span class="badge">"Waiting to be read"</span>
@@ -109,12 +119,12 @@ view SuggestionCard(suggestion: Suggestion, is_stopped: Bool) {
           }
         }
         <div class="row end">
-          if suggestion.status is :waiting and not is_stopped {
+          if suggestion.status is :waiting and may_reword {
             <button class="ghost small" aria-label="Edit {@text}" on.click={@is_editing = true}>
               "Edit"
             </button>
           }
-          if suggestion.status is not :accepted {
+          if suggestion.status is not :accepted and may_remove {
             <button class="ghost small" aria-label="{@verb} {@text}" on.click={await withdraw()}>
               {@verb}
             </button>
