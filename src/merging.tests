@@ -1,6 +1,6 @@
 import calls { Edit }
-import test_tabs { css }
-import server/scenarios { TestClient, anonymous, becomes_true, kill, start }
+import test_tabs { BrowserTab, css }
+import server/scenarios { TestClient, anonymous, becomes_true, kill, start, wait }
 import ../share/question { QuestionText, Reason }
 import ../share/round { Details }
 import ./account { joined }
@@ -524,5 +524,160 @@ test "during the vote an author sees where theirs went, and can't change it"
     expect tab.texts(css("#mine .badge")) == ["On the ballot", "Merged"]
     expect tab.texts(css(homes)) == ["It went into: F"] and tab.count(css("#mine button")) == 0
     expect not desk.open_tab("/").is_visible("Your suggestions")
+  })
+}
+
+// ## The coordinator's page
+
+fn tick_and_review(tab: BrowserTab, texts: [Str]) {
+  for text in texts { tab.click("Tick {text}") }
+  tab.click("Merge {texts.size} ticked")
+}
+
+fn word_the_new_one(tab: BrowserTab, text: Str) {
+  tab.type("The new question", text)
+  tab.type(css("dialog select"), "daily_life")
+}
+
+fn choose_home(tab: BrowserTab, text: Str) {
+  tab.click("A question on the ballot")
+  tab.type("Find it on the ballot", text)
+  tab.click(css("[role=option]", text: text))
+}
+
+test "a coordinator ticks across searches, sees all that's ticked, and words the new question"
+    with scenarios, test_tabs {
+  play(() => {
+    Example { desk, .. } = example()
+    tab = desk.open_tab("/coordinate")
+    tab.click("Tick S1")
+    tab.click("Tick Q2")
+    tab.type("Search the questions", "q4")
+    expect tab.texts(css("#waiting .question, #accepted .question")) == ["Q4"]
+    expect tab.is_visible("Showing 0 of 3.") and tab.is_visible("Showing 1 of 2.")
+    tab.click("Tick all 1 shown")
+    tab.type("Search the questions", "S3")
+    tab.click("Tick S3")
+    tab.type("Search the questions", "")
+    tab.type("Show a topic", "daily_life")
+    expect tab.count(css(".question-cards > li")) == 0 and tab.is_disabled("Tick all 0 shown")
+
+    tab.click("Merge 4 ticked")
+    expect tab.texts(css("#ticked .words")) == ["Q2", "Q4", "S1", "S3"]
+    tab.click("Untick Q2")
+    word_the_new_one(tab, "Q2")
+    tab.click("Merge 3 questions")
+    expect tab.has_text(css("dialog"), "That question is already on the ballot.")
+    expect overview(desk) == at_first
+
+    tab.type("The new question", "F")
+    tab.set_network(each(:ok, :lost_reply(1), :repeat(5s)))
+    tab.click("Merge 3 questions")
+    wait(10s)
+    expect overview(desk) == "F(S1 S3 Q4) Q2 | S5" and tab.count(css("dialog")) == 0
+    expect tab.texts(css("#accepted .question")) == ["F"]
+    tab.type("Show a topic", "")
+    expect tab.texts(css("#waiting .question, #accepted .question")) == ["S5", "F", "Q2"]
+    expect tab.count(css(".tick :checked")) == 0 and tab.is_disabled("Merge 0 ticked")
+  })
+}
+
+test "a coordinator merges into a question on the ballot that isn't ticked"
+    with scenarios, test_tabs {
+  play(() => {
+    Example { desk, .. } = merged_example()
+    tab = desk.open_tab("/coordinate")
+    tick_and_review(tab, ["F", "S5"])
+    expect tab.texts(css("#ticked small"))
+      == ["Treatment · On the ballot · 3 merged into it", "Treatment"]
+    tab.click("A question on the ballot")
+    tab.click("Merge 2 questions")
+    expect tab.is_visible("Choose the question that they go into.")
+    tab.press_in("Find it on the ballot", "down")
+    expect tab.texts(css("[role=option]")) == ["Q2"]
+    tab.click(css("[role=option]"))
+    expect tab.texts(css("#home .words")) == ["Q2"]
+    tab.click("Merge 2 questions")
+    expect overview(desk) == "Q2(S1 S3 Q4 S5 F) | " and tab.count(css("dialog")) == 0
+  })
+}
+
+test "a suggestion that's reworded after it's ticked stops the merge, until it's been looked at"
+    with scenarios, test_tabs {
+  is_drawn = each(false, true)
+  play(() => {
+    Example { desk, bo, .. } = example()
+    tab = desk.open_tab("/coordinate")
+    tick_and_review(tab, ["S1", "S3"])
+    word_the_new_one(tab, "F")
+    if not is_drawn {
+      tab.set_network(:late_request(1s))
+      tab.click("Merge 2 questions")
+    }
+
+    third = own(bo, "S3")
+    _ = bo.send(Server.questions.reword(1, third.id, Edit.of(third.wording, asking("X"))))
+    wait(10s)
+    tab.set_network(:ok)
+    if is_drawn { tab.click("Merge 2 questions") }
+    expect tab.is_visible("A ticked question has changed or gone, so nothing was merged.")
+    expect overview(desk) == "Q2 Q4 | S1 X S5"
+
+    expect tab.texts(css("#ticked .words")) == ["S1", "X"]
+    expect tab.texts(css("#ticked li:nth-child(2) .badge")) == ["Changed"]
+    tab.click("Go on with what's shown now")
+    tab.click("Merge 2 questions")
+    expect overview(desk) == "F(S1 X) Q2 Q4 | S5"
+  })
+}
+
+test "the merge dialog doesn't keep an erased question's words, or a home that has changed"
+    with scenarios, test_tabs {
+  play(() => {
+    Example { desk, bo, .. } = example()
+    tab = desk.open_tab("/coordinate")
+    tick_and_review(tab, ["S1", "S3"])
+    choose_home(tab, "Q4")
+    desk.send(Server.review.decline(Seen.of(own(bo, "S3")), :personal))
+    merge_into(desk, ["S5"], "Q4")
+    expect becomes_true(
+      5s,
+      () => tab.is_visible("The question that you chose has changed or gone."),
+    )
+    expect tab.is_visible(
+      "1 of those that you ticked can't be merged any more, and left this list."
+    )
+    expect not tab.screen().contains("S3")
+    tab.click("Merge 1 question")
+    expect overview(desk) == "Q2 Q4(S5) | S1"
+    tab.click("Go on with what's shown now")
+    tab.click("Merge 1 question")
+    expect overview(desk) == "Q4(S1 S5) Q2 | "
+  })
+}
+
+test "the 30 of 300 suggestions that a search finds are merged in one step"
+    with scenarios, test_tabs {
+  set_time_limit(2m)
+  play(() => {
+    desk = started()
+    for author in 0..30 {
+      member = joined("member{author}")
+      for i in 0..10 {
+        word = if i == author % 10 { "Tired" } else { "sore" }
+        member.send(Server.questions.suggest(1, asking("Why am I {word}, {author}.{i}?")))
+      }
+    }
+
+    tab = desk.open_tab("/coordinate")
+    tab.type("Search the questions", "tired")
+    tab.click("Tick all 30 shown")
+    tab.click("Merge 30 ticked")
+    expect tab.count(css("#ticked li")) == 30
+    word_the_new_one(tab, "What causes fatigue?")
+    tab.click("Merge 30 questions")
+    expect tab.is_visible("Waiting to be read (270)") and tab.is_visible("On the ballot (1)")
+    expect looked_at(desk, "What causes fatigue?").merged_ids.size == 30
+    expect desk.send(Server.review.waiting(1)).all(it => it.wording.text.contains("sore"))
   })
 }

@@ -3,50 +3,125 @@ import calls
 import editing { Draft }
 import widgets/dialog
 import widgets/toasts
+import extra/data_table/selection
 import ../../share/question { Question, Reason }
+import ../../src/merging { Candidate }
 import ../../src/questions
 import ../../src/review
+import ./merge_dialog { MergeDialog, tick, Ticks }
+import ./question_filter { Filter, FilterBar }
 import ./question_forms { NewQuestionForm, WordingFields }
 import ./voting_controls { OpenVoting }
 
 pub view Review(round: Int, is_stopped: Bool) {
   live waiting = Server.review.waiting(round)
   live accepted = Server.questions.accepted(round)
+  live merged = Server.merging.by_home(round)
 
   if @waiting is some(unread) and @accepted is some(listed) {
     <OpenVoting round={round} ballot={listed} waiting={unread.size}/>
   }
   <SuggestionSwitch round={round} is_stopped={is_stopped}/>
-  <div class="columns">
-    <section>
-      if @waiting is some(unread) {
+  if @waiting is some(unread) and @accepted is some(listed) and @merged is some(by_home) {
+    <Lists round={round} unread={unread} listed={listed} merged={by_home}/>
+  }
+}
+
+view Lists(
+  round: Int,
+  unread: List<Question>,
+  listed: List<Question>,
+  merged: Map<Text, List<Question>>,
+) {
+  var filter = Filter {}
+  var ticks = selection.empty<Candidate>()
+  live candidates = listed.map(question => Candidate {
+    question,
+    is_on_ballot: true,
+    merged_ids: merged.get(question.id)?.map(it => copy it.id) else [],
+  }) + unread.map(question => Candidate { question, is_on_ballot: false })
+  live shown = @candidates.filter(it => @filter.matches(it.question))
+
+  <div class="stack">
+    if not @candidates.is_empty() {
+      <FilterBar filter={edit @filter} found={@shown.size}/>
+      <TickBar round={round} candidates={@candidates} shown={@shown} ticks={edit @ticks}/>
+    }
+    <div class="columns">
+      <section>
         <h2>"Waiting to be read ({unread.size})"</h2>
         if unread.is_empty() { <p class="empty">"No suggestions are waiting."</p> }
-        <ul class="question-cards" id="waiting">
-          for question in unread { <ReviewCard question={question} is_waiting={true}/> }
-        </ul>
-      }
-      <h3>"Add a question yourself"</h3>
-      <NewQuestionForm
-        button="Add to the ballot"
-        on.add={
-          await Server.review.add(round, value)
-          toasts.show("The question is on the ballot.", kind: :success)
-        }
-      />
-    </section>
-    if @accepted is some(listed) {
+        <Cards
+          id="waiting"
+          shown={@shown.filter(it => not it.is_on_ballot)}
+          total={unread.size}
+          ticks={edit @ticks}
+        />
+        <h3>"Add a question yourself"</h3>
+        <NewQuestionForm
+          button="Add to the ballot"
+          on.add={
+            await Server.review.add(round, value)
+            toasts.show("The question is on the ballot.", kind: :success)
+          }
+        />
+      </section>
       <section>
         <h2>"On the ballot ({listed.size})"</h2>
         if listed.is_empty() {
           <p class="empty">"The questions that you accept will be here."</p>
         }
-        <ul class="question-cards" id="accepted">
-          for question in listed { <ReviewCard question={question} is_waiting={false}/> }
-        </ul>
+        <Cards
+          id="accepted"
+          shown={@shown.filter(it => it.is_on_ballot)}
+          total={listed.size}
+          ticks={edit @ticks}
+        />
       </section>
-    }
+    </div>
   </div>
+}
+
+view TickBar(round: Int, candidates: List<Candidate>, shown: List<Candidate>, edit ticks: Ticks) {
+  var is_merging = false
+  live count = @ticks.picked.size
+
+  <div class="row">
+    <button disabled={shown.is_empty()} on.click={tick(edit @ticks, shown, true)}>
+      "Tick all {shown.size} shown"
+    </button>
+    <p class="muted">"Tick the questions that ask the same thing, and merge them into one."</p>
+  </div>
+  <div class="card row tick-bar" class.has-ticks={@count > 0}>
+    <button class="ghost" disabled={@count == 0} on.click={@ticks = selection.empty()}>
+      "Untick all"
+    </button>
+    <button class="primary end" disabled={@count == 0} on.click={@is_merging = true}>
+      "Merge {@count} ticked"
+    </button>
+  </div>
+  if @is_merging {
+    <MergeDialog
+      round={round}
+      candidates={candidates}
+      ticks={edit @ticks}
+      on.close={@is_merging = false}
+    />
+  }
+}
+
+view Cards(shown: List<Candidate>, total: Int, edit ticks: Ticks, ...ul) {
+  if shown.size < total { <p class="muted">"Showing {shown.size} of {total}."</p> }
+  <ul class="question-cards" ...>
+    for candidate in shown key candidate.question.id {
+      <ReviewCard
+        question={candidate.question}
+        is_waiting={not candidate.is_on_ballot}
+        is_ticked={@ticks.picked.has(candidate.question.id)}
+        on.tick={tick(edit @ticks, [candidate], value)}
+      />
+    }
+  </ul>
 }
 
 view SuggestionSwitch(round: Int, is_stopped: Bool) {
@@ -63,7 +138,7 @@ view SuggestionSwitch(round: Int, is_stopped: Bool) {
   </div>
 }
 
-view ReviewCard(question: Question, is_waiting: Bool) {
+view ReviewCard(question: Question, is_waiting: Bool, is_ticked: Bool, on.tick: Bool) {
   live text = question.wording.text
   live decision = calls.deciding_on(question)
   var is_editing = false
@@ -73,7 +148,16 @@ view ReviewCard(question: Question, is_waiting: Bool) {
     if @is_editing {
       <ReviewEditor question={question} on.close={@is_editing = false}/>
     } else {
-      <p class="question">{@text}</p>
+      <label class="tick">
+        <input
+          type="checkbox"
+          aria-label="Tick {@text}"
+          data-never-store=""
+          checked={is_ticked}
+          on.change={on.tick(checked)}
+        />
+        <span class="question">{@text}</span>
+      </label>
       <div class="row">
         <small class="muted">{question.wording.topic.title}</small>
         <div class="row end">
