@@ -656,6 +656,35 @@ test "the merge dialog doesn't keep an erased question's words, or a home that h
   })
 }
 
+test "a coordinator reads what's merged, takes one out, erases one and declines the question"
+    with scenarios, test_tabs {
+  play(() => {
+    Example { desk, .. } = merged_example()
+    (tab, under) = (desk.open_tab("/coordinate"), css("#accepted > li:nth-child(1) .merged p"))
+    expect tab.texts(css("summary")) == ["3 merged suggestions"]
+    tab.click("3 merged suggestions")
+    expect tab.texts(under) == ["S1", "S3", "Q4"]
+
+    tab.click("Erase S3")
+    expect tab.has_text(css("dialog"), "“S3” will become")
+    tab.click("Keep it")
+    expect tab.texts(under) == ["S1", "S3", "Q4"]
+    tab.click("Erase S3")
+    tab.click("Yes, erase it")
+    expect tab.texts(under) == ["S1", removed, "Q4"] and not tab.is_visible("Erase {removed}")
+
+    tab.click("Take out S1")
+    expect tab.texts(css("#waiting .question")) == ["S1", "S5"]
+    expect tab.texts(css("#accepted .question")) == ["Q2", "F"]
+    tab.click("Decline F")
+    expect tab.has_text(css("dialog"), "Its 2 merged suggestions will go back to waiting.")
+    tab.type("Reason to give its author", "answered")
+    tab.click("Decline it")
+    expect tab.texts(css("#waiting .question")) == ["S1", "Q4", "S5"]
+    expect tab.texts(css("#accepted .question")) == ["Q2"] and tab.count(css("summary")) == 0
+  })
+}
+
 test "the 30 of 300 suggestions that a search finds are merged in one step"
     with scenarios, test_tabs {
   set_time_limit(2m)

@@ -5,6 +5,7 @@ import ../share/question { QuestionText }
 import ./account { joined }
 import ./ballots { question_id, voter }
 import ./main { play }
+import ./merging { erase_one, merge_into }
 import ./people { invited }
 import ./questions { asking, suggested }
 import ./voting { close_voting, open_voting, with_questions }
@@ -62,6 +63,11 @@ test "the log says what a coordinator removed, so that it can be redone after a 
     declining = logged_by(() => admin.send(Server.review.decline(Seen.of(question), :personal)))
     expect declining.contains(question.id) and not declining.contains("Tom")
     expect logged_by(() => admin.send(Server.people.set_disabled(ann_id, true))).contains(ann_id)
+
+    merged = suggested(joined("cy"), "Why does Eve fall?")
+    merging = logged_by(() => merge_into(admin, [merged.wording.text], "Q1"))
+    erasing = logged_by(() => erase_one(admin, merged.wording.text))
+    expect erasing.contains(merged.id) and not "{merging} {erasing}".contains("Eve")
 
     open_voting(admin)
     _ = voter("bo", :patients, [1])

@@ -9,6 +9,7 @@ import ../../src/merging { Candidate }
 import ../../src/questions
 import ../../src/review
 import ./merge_dialog { MergeDialog, tick, Ticks }
+import ./merged_list { MergedList }
 import ./question_filter { Filter, FilterBar }
 import ./question_forms { NewQuestionForm, WordingFields }
 import ./voting_controls { OpenVoting }
@@ -55,6 +56,7 @@ view Lists(
           id="waiting"
           shown={@shown.filter(it => not it.is_on_ballot)}
           total={unread.size}
+          merged={merged}
           ticks={edit @ticks}
         />
         <h3>"Add a question yourself"</h3>
@@ -75,6 +77,7 @@ view Lists(
           id="accepted"
           shown={@shown.filter(it => it.is_on_ballot)}
           total={listed.size}
+          merged={merged}
           ticks={edit @ticks}
         />
       </section>
@@ -110,13 +113,14 @@ view TickBar(round: Int, candidates: List<Candidate>, shown: List<Candidate>, ed
   }
 }
 
-view Cards(shown: List<Candidate>, total: Int, edit ticks: Ticks, ...ul) {
+view Cards(shown: List<Candidate>, total: Int, merged: Map<Text, List<Question>>, edit ticks: Ticks, ...ul) {
   if shown.size < total { <p class="muted">"Showing {shown.size} of {total}."</p> }
   <ul class="question-cards" ...>
     for candidate in shown key candidate.question.id {
       <ReviewCard
         question={candidate.question}
         is_waiting={not candidate.is_on_ballot}
+        merged={merged.get(candidate.question.id) else []}
         is_ticked={@ticks.picked.has(candidate.question.id)}
         on.tick={tick(edit @ticks, [candidate], value)}
       />
@@ -138,7 +142,7 @@ view SuggestionSwitch(round: Int, is_stopped: Bool) {
   </div>
 }
 
-view ReviewCard(question: Question, is_waiting: Bool, is_ticked: Bool, on.tick: Bool) {
+view ReviewCard(question: Question, is_waiting: Bool, merged: List<Question>, is_ticked: Bool, on.tick: Bool) {
   live text = question.wording.text
   live decision = calls.deciding_on(question)
   var is_editing = false
@@ -179,9 +183,11 @@ view ReviewCard(question: Question, is_waiting: Bool, is_ticked: Bool, on.tick: 
         </div>
       </div>
     }
+    if not merged.is_empty() { <MergedList home_id={question.id} merged={merged}/> }
     if @is_declining {
       <DeclineDialog
         text={@text}
+        merged={merged.size}
         on.decline={await Server.review.decline(@decision.seen, value)}
         on.close={@is_declining = false}
       />
@@ -189,10 +195,15 @@ view ReviewCard(question: Question, is_waiting: Bool, is_ticked: Bool, on.tick: 
   </li>
 }
 
-view DeclineDialog(text: Str, on.decline: Reason, on.close) {
+view DeclineDialog(text: Str, merged: Int, on.decline: Reason, on.close) {
   <dialog.Dialog aria-label="Decline this question?" on.close={on.close()}>
     <h2>"Decline this question?"</h2>
     <p class="question">{text}</p>
+    if merged > 0 {
+      <p class="alert">
+        "Its {merged.with_noun("merged suggestion", "merged suggestions")} will go back to waiting. Any that you erased will be declined instead."
+      </p>
+    }
     <form on.submit={await on.decline(form)}>
       <label>
         "Reason to give its author"

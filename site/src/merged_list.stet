@@ -1,0 +1,58 @@
+// What's merged under a question on the ballot, for a coordinator who may change their mind.
+import calls
+import widgets/dialog
+import ../../share/question { Question, removed_text }
+import ../../src/merging
+import ../../src/review
+
+pub view MergedList(home_id: Text, merged: List<Question>) {
+  <details>
+    <summary>{merged.size.with_noun("merged suggestion", "merged suggestions")}</summary>
+    <ul class="merged">
+      for question in merged { <MergedRow question={question} home_id={home_id}/> }
+    </ul>
+  </details>
+}
+
+view MergedRow(question: Question, home_id: Text) {
+  live text = question.wording.text
+  live decision = calls.deciding_on(question)
+
+  fn erase() {
+    is_sure = await dialog.confirm(
+      "Erase this suggestion for having personal details?",
+      detail: "“{@text}” will become “{removed_text}” So will any merged or declined copy of it. It stays merged and counted. This can't be undone. If a question that's waiting or on the ballot has those details too, reword or decline that as well.",
+      accept: "Yes, erase it",
+      decline: "Keep it",
+      is_destructive: true,
+    )
+    if is_sure { await Server.review.erase_merged(@decision.seen) }
+  }
+
+  <li tabindex="-1">
+    <p>{@text}</p>
+    <div class="row">
+      <small class="muted">
+        if question.wording.is_removed() {
+          "Taking it out declines it."
+        } else {
+          {question.wording.topic.title}
+        }
+      </small>
+      <div class="row end">
+        if not question.wording.is_removed() {
+          <button class="ghost small" aria-label="Erase {@text}" on.click={await erase()}>
+            "Erase"
+          </button>
+        }
+        <button
+          class="ghost small"
+          aria-label="Take out {@text}"
+          on.click={await Server.merging.take_out(@decision.seen, home_id)}
+        >
+          "Take out"
+        </button>
+      </div>
+    </div>
+  </li>
+}
