@@ -710,3 +710,67 @@ test "the 30 of 300 suggestions that a search finds are merged in one step"
     expect desk.send(Server.review.waiting(1)).all(it => it.wording.text.contains("sore"))
   })
 }
+
+// ## The published list
+
+test "the list, the table and the spreadsheet say how many were merged, even once they're erased"
+    with scenarios, test_tabs {
+  is_erased = each(false, true)
+  play(() => {
+    Example { desk, ann, .. } = example_vote()
+    cast_and_close(desk)
+    publish_list(desk)
+    if is_erased {
+      desk.send(Server.review.erase(1, looked_at(desk, "F").question.id))
+    }
+
+    kill()
+    start([])
+    first: Text = if is_erased { removed } else { "F" }
+    tab = anonymous().open_tab("/results/1")
+    for page in [tab, ann.open_tab("/")] {
+      expect page.texts(css(".top-ten .question")) == [first, "Q2", "S5"]
+      expect page.texts(css(".top-ten .merged")) == ["3 suggestions merged into it"]
+      expect page.count(css(".top-ten > li:nth-child(1) .merged")) == 1
+    }
+
+    expect tab.texts(css("thead th"))
+      == ["Question", "Topic", "Place", "Patients", "Caregivers", "Score", "Merged"]
+    expect tab.texts(css("tbody td:nth-child(7)")) == ["3", "0", "0"]
+    tab.click("Download as CSV")
+    lines = tab.downloads()[0].text().lines().map(line => Text(line))
+    expect lines[0].ends_with(",Score,Suggestions merged into it")
+    expect lines[1..].join("\n") == """
+      1,{first},Treatment,3,3,,200.0,3
+      2,Q2,Treatment,3,3,,200.0,0
+      3,S5,Treatment,0,3,,100.0,0
+      """
+  })
+}
+
+test "a list has no column for merges if they were all undone, or were in another round"
+    with scenarios, test_tabs {
+  play(() => {
+    Example { desk, ann, .. } = example_vote()
+    cast_and_close(desk)
+    publish_list(desk)
+    desk.send(Server.rounds.start(Details { title: "Again" }, true))
+    ann.send(Server.questions.suggest(2, asking("S6")))
+    (ticked, home) = (ticking(desk, ["S6"], round: 2), looked_at(desk, "F", round: 2))
+    desk.send(Server.merging.into_listed(2, ticked, Seen.of(home)))
+    ann.send(Server.questions.withdraw(Seen.of(ticked.value[0].question)))
+    desk.send(
+      Server.voting.open(2, Seen.of(desk.send(Server.questions.accepted(2))), Clock.now() + 1h)
+    )
+    ann.send(Server.ballots.choose_group(2, :patients))
+    ann.send(Server.ballots.set_pick(home.question.id, 2, true))
+    close_voting(desk)
+
+    tab = desk.open_tab("/results/2")
+    expect tab.texts(css("thead th")) == ["Question", "Topic", "In the ten", "Erase"]
+    expect not tab.screen().contains("merged")
+    tab.click("Download as CSV")
+    lines = tab.downloads()[0].text().lines().map(line => Text(line))
+    expect lines[0].ends_with(",Score") and lines[1] == "Yes,F,Treatment,,,,"
+  })
+}

@@ -8,7 +8,8 @@ import ./access
 import ./rounds
 import ./state { SavedRound, State }
 
-pub data Report { round: Round, outcome: Outcome }
+// `merged` says how many suggestions were merged into each question that has any, by its id.
+pub data Report { round: Round, outcome: Outcome, merged: Map<Text, Int> = Map() }
 
 // Gives the newest first.
 export query published(db: State) -> List<Round> by anyone {
@@ -30,7 +31,21 @@ export query report(user: User?, db: State, number: Int) -> Report by anyone {
 
   outcome =
     access.outcome(db, user, number) else fail calls.not_found("That list hasn't been published.")
-  Report { round: rounds.shown(number, rounds.find(db, number)), outcome }
+  Report {
+    round: rounds.shown(number, rounds.find(db, number)),
+    outcome,
+    merged: merged_counts(db, number),
+  }
+}
+
+// These needn't be saved with the outcome, since they can't change once voting has opened.
+fn merged_counts(db: State, round: Int) -> Map<Text, Int> {
+  var counts = Map<Text, Int>()
+  for saved in db.questions.all().under(round).values() {
+    if saved.status is :merged(home_id) { counts.get_or_insert(home_id, 0) += 1 }
+  }
+
+  counts
 }
 
 // `seen` has the round's words, which are published with it.

@@ -413,7 +413,7 @@ test "editing a published list's words leaves it public, with the same outcome" 
     cast(:patients, [[2]])
     close_voting(coordinator)
     publish_list(coordinator)
-    Report { round, outcome } = anonymous().send(Server.results.report(1))
+    Report { round, outcome, .. } = anonymous().send(Server.results.report(1))
     details = Details { title: "Our ten", next_steps: "It went to the funders." }
     _ = coordinator.send(Server.rounds.describe(1, Edit.of(round.details, details)))
     expect anonymous().send(Server.results.report(1))

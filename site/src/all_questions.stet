@@ -22,11 +22,12 @@ pub data Row {
   caregivers: Int?,
   clinicians: Int?,
   score: Score?,
+  merged: Int,
 }
 
 pub Row is fields.Fields
 
-fn rows_of(outcome: Outcome) -> List<Row> {
+fn rows_of(outcome: Outcome, merged: Map<Text, Int>) -> List<Row> {
   outcome.standings.map(standing => Row {
     id: standing.question.id,
     round: standing.question.round,
@@ -38,10 +39,11 @@ fn rows_of(outcome: Outcome) -> List<Row> {
     caregivers: standing.percent(:caregivers, outcome.voters),
     clinicians: standing.percent(:clinicians, outcome.voters),
     score: standing.score,
+    merged: merged.get(standing.question.id) else 0,
   })
 }
 
-fn columns_for(outcome: Outcome, may_erase: Bool) -> List<data_table.Column> {
+fn columns_for(outcome: Outcome, has_merges: Bool, may_erase: Bool) -> List<data_table.Column> {
   var columns: List<data_table.Column> = [
     data_table.column("question", "Question", cell_class: "wrap"),
     data_table.column("topic", "Topic"),
@@ -56,14 +58,15 @@ fn columns_for(outcome: Outcome, may_erase: Bool) -> List<data_table.Column> {
   }
 
   if is_ranked(outcome.voters) { columns.push(data_table.column("score", "Score")) }
+  if has_merges { columns.push(data_table.column("merged", "Merged")) }
   if may_erase { columns.push(data_table.actions_column("Erase", width: 88)) }
 
   columns
 }
 
-pub view AllQuestions(outcome: Outcome, may_erase: Bool) {
-  live rows = rows_of(outcome)
-  live columns = columns_for(outcome, may_erase)
+pub view AllQuestions(outcome: Outcome, merged: Map<Text, Int>, may_erase: Bool) {
+  live rows = rows_of(outcome, merged)
+  live columns = columns_for(outcome, merged.size > 0, may_erase)
   live table = data_table.table(@rows, row => row.id, @columns)
 
   <section class="screen-only">
@@ -71,9 +74,12 @@ pub view AllQuestions(outcome: Outcome, may_erase: Bool) {
       <hgroup>
         <h2>"All {@rows.size} questions"</h2>
         <p>"The percentages are rounded here. The places were decided by the exact ones."</p>
+        if merged.size > 0 {
+          <p>"“Merged” is how many suggestions were merged into a question. They aren't votes."</p>
+        }
         if not is_ranked(outcome.voters) { <p>{unranked_notice(outcome.voters)}</p> }
       </hgroup>
-      <button on.click={Files.download(File([spreadsheet(outcome)], "research-questions.csv"))}>
+      <button on.click={Files.download(File([spreadsheet(outcome, merged)], "research-questions.csv"))}>
         <Icon name={icons.download}/>
         "Download as CSV"
       </button>
@@ -111,7 +117,7 @@ view EraseButton(row: Row) {
 
 // This has counts in place of percentages, so that a researcher can check the sums. A figure that
 // isn't shown is left blank.
-fn spreadsheet(outcome: Outcome) -> Text {
+fn spreadsheet(outcome: Outcome, merged: Map<Text, Int>) -> Text {
   var sheet = csv.Writer.for_people(',', [:general, :words, :words])
   counted = Group.all.map(it => Text("{it.title} who picked it (of {outcome.voters.in_group(it)})"))
   place_heading: Text = if is_ranked(outcome.voters) {
@@ -120,7 +126,9 @@ fn spreadsheet(outcome: Outcome) -> Text {
     "In the ten ({unranked_notice(outcome.voters)})"
   }
 
-  sheet.write_row([place_heading, "Question", "Topic"] + counted + [Text("Score")])
+  var headings = [place_heading, "Question", "Topic"] + counted + [Text("Score")]
+  if merged.size > 0 { headings.push("Suggestions merged into it") }
+  sheet.write_row(headings)
   for standing in outcome.standings {
     sheet.write_cell(match standing.place {
       :ranked(rank) => "{rank}"
@@ -136,6 +144,7 @@ fn spreadsheet(outcome: Outcome) -> Text {
     }
 
     sheet.write_cell(if standing.score is some(score) { "{score}" } else { "" })
+    if merged.size > 0 { sheet.write_cell("{merged.get(standing.question.id) else 0}") }
     sheet.end_row()
   }
 

@@ -49,5 +49,5 @@ view Published(round: Int) {
     </div>
     <a class="button primary" href="/results/{round}">"See the chart and every figure"</a>
   </div>
-  if @report is some(found) { <TopTen outcome={found.outcome}/> }
+  if @report is some(found) { <TopTen outcome={found.outcome} merged={found.merged}/> }
 }

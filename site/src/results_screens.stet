@@ -60,7 +60,7 @@ view ReportScreen(number: Int) at "/results/{number}" in Layout {
   </header>
   if not @details.introduction.is_blank() { <p class="lead">{@details.introduction}</p> }
   <Turnout voters={@report.outcome.voters}/>
-  <TopTen outcome={@report.outcome}/>
+  <TopTen outcome={@report.outcome} merged={@report.merged}/>
   <AgreementChart outcome={@report.outcome}/>
   if not @details.next_steps.is_blank() {
     <section>
@@ -68,7 +68,7 @@ view ReportScreen(number: Int) at "/results/{number}" in Layout {
       <p class="lead">{@details.next_steps}</p>
     </section>
   }
-  <AllQuestions outcome={@report.outcome} may_erase={@me?.is_coordinator == true}/>
+  <AllQuestions outcome={@report.outcome} merged={@report.merged} may_erase={@me?.is_coordinator == true}/>
 
   // The coordinator's own screen has only the latest round.
   if @me?.is_coordinator == true and @report.round.stage is :published(_) {
