@@ -11,7 +11,7 @@ import ./questions { asking, suggested }
 import ./results { cast, named, publish_list }
 import ./review { is_in_a_row, with_one_key }
 import ./rounds { started }
-import ./voting { close_voting, open_voting }
+import ./voting { close_voting, open_voting, with_questions }
 
 // The round that the ticket's cases begin with. Oldest first, it has S1 (Ann's, waiting), Q2 (on
 // the ballot), S3 (Bo's, waiting), Q4 (Cy's, on the ballot) and S5 (Ann's, waiting).
@@ -772,5 +772,52 @@ test "a list has no column for merges if they were all undone, or were in anothe
     tab.click("Download as CSV")
     lines = tab.downloads()[0].text().lines().map(line => Text(line))
     expect lines[0].ends_with(",Score") and lines[1] == "Yes,F,Treatment,,,,"
+  })
+}
+
+test "once the list is published, a member sees what became of theirs, and nothing of it before"
+    with scenarios, test_tabs {
+  play(() => {
+    Example { desk, ann, bo, .. } = merged_example()
+    desk.send(Server.review.accept(Seen.of(own(ann, "S5"))))
+    desk.send(Server.review.decline(Seen.of(suggested(ann, "S6")), :off_topic))
+    open_voting(desk)
+    tab = ann.open_tab("/")
+    cast_and_close(desk)
+    tab.visit("/results/1")
+    expect tab.is_visible("That list hasn't been published.")
+    expect not tab.received_text().contains(`"ranked"`)
+
+    publish_list(desk)
+    desk.send(Server.rounds.start(Details { title: "Again" }, true))
+    tab.reload()
+    expect tab.received_text().contains(`"ranked"`)
+    expect tab.texts(css("#mine .question")) == ["S1", "S5"]
+    expect tab.texts(css("#mine li:nth-child(1) .merged-into")) == ["It went into: F"]
+    expect tab.texts(css("#mine .badge")) == ["In the ten, at place 1", "In the ten, at place 3"]
+    expect bo.open_tab("/results/1").texts(css("#mine .question")) == ["S3"]
+    for reader in [desk, anonymous()] {
+      other = reader.open_tab("/results/1")
+      expect other.count(css(".top-ten > li")) == 3 and not other.is_visible("Your suggestions")
+    }
+  })
+}
+
+test "a member is told which of theirs missed, and no place if the ten are unnumbered"
+    with scenarios, test_tabs {
+  voters = each(1, 3)
+  play(() => {
+    (desk, ann) = (with_questions(11), joined("ann"))
+    for text in ["Won", "Lost", "Accepted"] { _ = suggested(ann, text) }
+    merge_into(desk, ["Won"], "Q11")
+    merge_into(desk, ["Lost"], "Q10")
+    desk.send(Server.review.accept(Seen.of(own(ann, "Accepted"))))
+    open_voting(desk)
+    cast(:patients, List.filled(voters, [11]))
+    close_voting(desk)
+    publish_list(desk)
+    won: Text = if voters == 1 { "In the ten" } else { "In the ten, at place 1" }
+    expect ann.open_tab("/results/1").texts(css("#mine .badge"))
+      == [won, "Missed the ten", "Missed the ten"]
   })
 }

@@ -7,6 +7,7 @@ import ../../src/results
 import ./agreement_chart { AgreementChart }
 import ./all_questions { AllQuestions }
 import ./layout { Empty, Layout }
+import ./own_places { OwnPlaces }
 import ./round_forms { DetailsEditor }
 import ./top_ten { TopTen }
 import ./turnout { Turnout }
@@ -61,6 +62,9 @@ view ReportScreen(number: Int) at "/results/{number}" in Layout {
   if not @details.introduction.is_blank() { <p class="lead">{@details.introduction}</p> }
   <Turnout voters={@report.outcome.voters}/>
   <TopTen outcome={@report.outcome} merged={@report.merged}/>
+  if @me is not none and @report.round.stage is :published(_) {
+    <OwnPlaces round={number} outcome={@report.outcome}/>
+  }
   <AgreementChart outcome={@report.outcome}/>
   if not @details.next_steps.is_blank() {
     <section>
