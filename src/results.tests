@@ -318,6 +318,8 @@ test "a visitor can read how it works, and sees that nothing is published yet"
     expect tab.screen().contains("If 100% of your group picked a question")
     expect tab.screen().contains("0% tells them that you didn't")
     expect tab.screen().contains("A voter can also subtract their own picks")
+    expect tab.screen().contains("a coordinator can merge them into one question on the ballot")
+    expect tab.screen().contains("it's as old as the oldest of itself and them")
     expect tab.texts(css("nav [aria-current]")) == ["How it works"]
     tab.click("Results")
     expect tab.is_visible("Nothing is published yet")

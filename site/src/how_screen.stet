@@ -15,6 +15,7 @@ view HowScreen() at "/how-it-works" in Layout {
     <Method/>
     <Privacy/>
   </div>
+  <Merging/>
 }
 
 // How many picked an imagined question, and how many voted.
@@ -61,6 +62,26 @@ view Method() {
       </li>
       <li>"The other places go to the highest scores. In any tie, the older question wins."</li>
     </ol>
+  </section>
+}
+
+view Merging() {
+  <section>
+    <h2>"When suggestions ask the same thing"</h2>
+    <ul>
+      <li>
+        "Several versions of one question would split its votes. So until voting opens, a coordinator can merge them into one question on the ballot, which may be newly worded."
+      </li>
+      <li>
+        "If yours is merged, “Your suggestions” shows which question it went into, and once the list is published, its page shows you how that question did. Only you and the coordinators can read your own words."
+      </li>
+      <li>
+        "A question's age counts from when it was suggested. If suggestions are merged into it, it's as old as the oldest of itself and them, so an early idea still wins its ties."
+      </li>
+      <li>
+        "A suggestion is never a vote. The published list says how many were merged into each question, but members aren't told before then, since that could sway the vote."
+      </li>
+    </ul>
   </section>
 }
 
