@@ -8,7 +8,7 @@ import ../share/round { Details }
 import ./account { joined, signed_in }
 import ./ballots { question_id, voter }
 import ./main { play }
-import ./merging { looked_at, ticking }
+import ./merging { looked_at, merge_into, ticking }
 import ./people { invited }
 import ./questions { asking, suggested }
 import ./results { publish_list }
@@ -286,6 +286,107 @@ test "other members can't tell what a declined suggestion says" with scenarios {
     admin.send(Server.review.decline(Seen.of(admin.send(Server.review.waiting(1))[0]), :off_topic))
     _ = bo.post_call(Server.questions.suggest(1, asking("Why can't I sleep?")))
   })
+}
+
+// Bo's own suggestion has the same home.
+test "other members can't tell what a merged suggestion says" with scenarios {
+  set_time_limit(5m)
+  is_published = each(false, true)
+  two_worlds.run(play, worlds => {
+    (admin, ann, bo) = (with_questions(2), joined("ann"), joined("bo"))
+    _ = suggested(bo, "Does rest help?")
+    _ = worlds.secretly_either(
+      owner: ann,
+      outsiders: [bo, anonymous()],
+      () => ann.post_call(Server.questions.suggest(1, asking("Why does my son fall?"))),
+      () => ann.post_call(Server.questions.suggest(1, asking("Why can't I sleep?"))),
+    )
+    merge_all_that_wait(admin, "Q1")
+    _ = bo.post_call(Server.questions.suggest(1, asking("Why can't I sleep?")))
+    if is_published {
+      admin.send(Server.review.decline(Seen.of(admin.send(Server.review.waiting(1))[0]), :answered))
+      vote_and_close(admin)
+      publish_list(admin)
+    }
+  })
+}
+
+test "not even an admin can tell who wrote a merged suggestion" with scenarios {
+  set_time_limit(5m)
+  is_published = each(false, true)
+  two_worlds.run(play, worlds => {
+    (admin, ann, bo) = (with_questions(2), joined("ann"), joined("bo"))
+    suggesting = Server.questions.suggest(1, asking("Does rest help?"))
+    _ = worlds.secretly_either(
+      owner: ann,
+      outsiders: [admin, anonymous()],
+      () => ann.post_call(suggesting),
+      () => bo.post_call(suggesting),
+    )
+    merge_all_that_wait(admin, "Q1")
+    if is_published {
+      vote_and_close(admin)
+      publish_list(admin)
+    }
+  })
+}
+
+// Ann's is newer than both questions, so the ballot has the same order wherever it goes.
+test "until the list is published, members can't tell how many were merged into a question"
+    with scenarios {
+  set_time_limit(5m)
+  stage = each("collecting", "voting", "closed")
+  two_worlds.run(play, worlds => {
+    (admin, ann, bo) = (with_questions(2), joined("ann"), voter("bo", :patients, []))
+    _ = suggested(bo, "Does rest help?")
+    merge_all_that_wait(admin, "Q1")
+    _ = suggested(ann, "Does sleep help?")
+    ticked = ticking(admin, ["Does sleep help?"])
+    (first, second) = (Seen.of(looked_at(admin, "Q1")), Seen.of(looked_at(admin, "Q2")))
+    _ = worlds.secretly_either(
+      owner: ann,
+      outsiders: [bo, anonymous()],
+      () => admin.post_call(Server.merging.into_listed(1, ticked, first)),
+      () => admin.post_call(Server.merging.into_listed(1, ticked, second)),
+    )
+    if stage == "voting" { open_voting(admin) }
+    if stage == "closed" { vote_and_close(admin) }
+  })
+}
+
+test "nobody can tell what a merged suggestion said once it's erased, by itself or with its home"
+    with scenarios {
+  set_time_limit(5m)
+  is_with_its_home = each(false, true)
+  two_worlds.run(play, worlds => {
+    (admin, ann, bo) = (with_questions(2), joined("ann"), joined("bo"))
+    (cora, _) = invited("cora", :coordinator)
+    _ = worlds.secretly_either(
+      owner: admin,
+      outsiders: [cora, ann, bo, anonymous()],
+      () => ann.post_call(Server.questions.suggest(1, asking("Why does Tom fall?"))),
+      () => ann.post_call(Server.questions.suggest(1, asking("Why does Eve fall?"))),
+    )
+    suggestion = copy admin.send(Server.review.waiting(1))[0]
+    merge_all_that_wait(admin, "Q1")
+    if is_with_its_home {
+      vote_and_close(admin)
+      admin.send(Server.review.erase(1, question_id(admin, 1)))
+    } else {
+      admin.send(Server.review.erase_merged(Seen.of(suggestion)))
+    }
+  })
+}
+
+fn merge_all_that_wait(admin: TestClient, home: Str) {
+  waiting = admin.send(Server.review.waiting(1))
+  merge_into(admin, waiting.map(it => it.wording.text[..]), home)
+}
+
+fn vote_and_close(admin: TestClient) {
+  open_voting(admin)
+  _ = voter("cy", :patients, [2])
+  close_voting(admin)
 }
 
 // The admin reads the words before erasing them. Cora, who is a coordinator too, comes too late.
