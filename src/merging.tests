@@ -1,4 +1,5 @@
 import calls { Edit }
+import tasks
 import test_tabs { BrowserTab, css }
 import server/scenarios { TestClient, anonymous, becomes_true, kill, start, wait }
 import ../share/question { QuestionText, Reason }
@@ -819,5 +820,195 @@ test "a member is told which of theirs missed, and no place if the ten are unnum
     won: Text = if voters == 1 { "In the ten" } else { "In the ten, at place 1" }
     expect ann.open_tab("/results/1").texts(css("#mine .badge"))
       == [won, "Missed the ten", "Missed the ten"]
+  })
+}
+
+// ## Races
+
+test "of two merges, a rewording and a decline that race, each is done whole or not at all"
+    with scenarios {
+  play(() => {
+    Example { desk, bo, .. } = example()
+    (third, home) = (own(bo, "S3"), looked_at(desk, "Q2"))
+    (for_new, for_listed) = (ticking(desk, ["S1", "S3"]), ticking(desk, ["S1", "S5"]))
+    simulate(only: [], () => {
+      done = tasks.map_index(4, i => {
+        reply = match i {
+          0 => desk.post_call(Server.merging.into_new(1, for_new, asking("F")))
+          1 => desk.post_call(Server.merging.into_listed(1, for_listed, Seen.of(home)))
+          2 => bo.post_call(
+            Server.questions.reword(1, third.id, Edit.of(third.wording, asking("X")))
+          )
+          else => desk.post_call(Server.review.decline(Seen.of(home.question), :answered))
+        }
+
+        reply.status() == 200
+      })
+
+      expect done[3] and done[0] != done[2]
+      expect overview(desk) == if done[0] { "F(S1 S3) Q4 | S5" } else { "Q4 | S1 X S5" }
+    })
+  })
+}
+
+test "if taking one out races the opening of the vote, just one of them is done" with scenarios {
+  play(() => {
+    Example { desk, ann, .. } = merged_example()
+    desk.send(Server.review.accept(Seen.of(own(ann, "S5"))))
+    ((third, home_id), ballot) = (merged_one(desk, "S3"), desk.send(Server.questions.accepted(1)))
+    simulate(only: [], () => {
+      replies = tasks.map_index(2, i => match i {
+        0 => desk.post_call(Server.merging.take_out(Seen.of(third), home_id))
+        else => desk.post_call(Server.voting.open(1, Seen.of(ballot), Clock.now() + 1h))
+      })
+
+      is_out = replies[0].status() == 200
+      expect (replies[1].status() == 200) != is_out
+      expect overview(desk) == if is_out { "F(S1 Q4) Q2 S5 | S3" } else { "F Q2 S5 | " }
+    })
+  })
+}
+
+// ## A slow, plain model of the ticket, which shares no code with the server
+
+// A question is known by a number, which counts up as they're written, and its words are N1, N2 and
+// so on. One on the ballot holds those that are merged into it.
+data Listed { number: Int, under: List<Int> = [] }
+
+data Model {
+  ballot: List<Listed>,
+  waiting: List<Int>,
+  erased: List<Int> = [],
+  by_ann: List<Int>,
+  written: Int,
+}
+
+fn Model.words(self, number: Int) -> Text {
+  if @erased.has(number) { removed } else { "N{number}" }
+}
+
+fn Model.open_ones(self) -> List<Int> { @ballot.map(it => it.number) + @waiting }
+fn Model.merged_ones(self) -> List<Int> { @ballot.flat_map(it => it.under) }
+
+fn Model.overview(self) -> Text {
+  oldest_first = @ballot.sorted_by(it => min(it.number, it.under.min() else it.number))
+  listed = oldest_first.map(it => {
+    under = it.under.sorted().map(number => @words(number)).join(" ")
+    Text(if it.under.is_empty() { "N{it.number}" } else { "N{it.number}({under})" })
+  })
+
+  "{listed.join(" ")} | {@waiting.sorted().map(number => @words(number)).join(" ")}"
+}
+
+// Takes a question from wherever it is, and returns those that it held.
+fn Model.lift(edit self, number: Int) -> List<Int> {
+  held = @ballot.filter(it => it.number == number).flat_map(it => it.under)
+  @ballot.retain(it => it.number != number)
+  @waiting.retain(it => it != number)
+  for edit listed in @ballot { listed.under.retain(it => it != number) }
+  held
+}
+
+fn Model.wait_again(edit self, numbers: [Int]) {
+  @waiting.append(numbers.filter(it => not @erased.has(it)))
+}
+
+fn Model.merge(edit self, ticked: [Int], home: Int) {
+  for number in ticked {
+    moving = @lift(number) + [number]
+    for edit listed in @ballot {
+      if listed.number == home { listed.under.extend(moving) }
+    }
+  }
+}
+
+type Action = suggest | accept | decline | into_new | into_listed | take_out | erase | remove
+
+// `picks` choose among the questions that the action could be for.
+data Step { action: Action, picks: [u8; 3] }
+
+fn one_of(numbers: [Int], pick: u8) -> Int? { numbers.get(pick % max(numbers.size, 1)) }
+
+// Returns the merged suggestion that has this number, which may have lost its words, and its home.
+fn merged_at(desk: TestClient, model: Model, number: Int) -> (Question, Text) {
+  home = model.ballot.first_where(it => it.under.has(number)) else panic("it isn't merged")
+  home_id = looked_at(desk, "N{home.number}").question.id
+  position = home.under.count(it => it < number)
+  (copy desk.send(Server.merging.by_home(1))[home_id][position], home_id)
+}
+
+fn take_step(step: Step, edit model: Model, desk: TestClient, ann: TestClient) {
+  pick = step.picks[0]
+  ticked = step.picks[1..].filter_map(it => one_of(model.open_ones(), it))
+  names = ticked.map(number => Text("N{number}"))
+  match step.action {
+    :suggest => {
+      if model.waiting.size >= 10 { return }
+      model.written += 1
+      _ = suggested(ann, "N{model.written}")
+      model.waiting.push(model.written)
+      model.by_ann.push(model.written)
+    }
+    :accept => {
+      number = one_of(model.waiting, pick) else return
+      desk.send(Server.review.accept(Seen.of(looked_at(desk, "N{number}").question)))
+      model.ballot.push(Listed { number, under: model.lift(number) })
+    }
+    :decline => {
+      number = one_of(model.open_ones(), pick) else return
+      desk.send(Server.review.decline(Seen.of(looked_at(desk, "N{number}").question), :answered))
+      model.wait_again(model.lift(number))
+    }
+    :into_new => {
+      if ticked.is_empty() { return }
+      model.written += 1
+      merge_into_new(desk, names.map(it => it[..]), "N{model.written}")
+      model.ballot.push(Listed { number: model.written })
+      model.merge(ticked, model.written)
+    }
+    :into_listed => {
+      others = model.ballot.map(it => it.number).filter(it => not ticked.has(it))
+      home = one_of(others, pick) else return
+      merge_into(desk, names.map(it => it[..]), "N{home}")
+      model.merge(ticked, home)
+    }
+    :take_out => {
+      number = one_of(model.merged_ones(), pick) else return
+      (question, home_id) = merged_at(desk, model, number)
+      desk.send(Server.merging.take_out(Seen.of(question), home_id))
+      model.wait_again(model.lift(number) + [number])
+    }
+    :erase => {
+      number = one_of(model.merged_ones(), pick) else return
+      desk.send(Server.review.erase_merged(Seen.of(merged_at(desk, model, number).0)))
+      model.erased.push(number)
+    }
+    :remove => {
+      number = one_of(model.merged_ones().filter(it => model.by_ann.has(it)), pick) else return
+      ann.send(Server.questions.withdraw(Seen.of(merged_at(desk, model, number).0)))
+      _ = model.lift(number)
+    }
+  }
+}
+
+test "the ballot and the waiting list match the model after every step" (steps: [Step; 12])
+    with scenarios {
+  set_time_limit(5m)
+  play(() => {
+    (desk, ann) = (started(), joined("ann"))
+    for number in 1..=6 { _ = suggested(ann, "N{number}") }
+    merge_into_new(desk, ["N2", "N5"], "N7")
+    desk.send(Server.review.add(1, asking("N8")))
+    var model = Model {
+      ballot: [Listed { number: 7, under: [2, 5] }, Listed { number: 8 }],
+      waiting: [1, 3, 4, 6],
+      by_ann: [1, 2, 3, 4, 5, 6],
+      written: 8,
+    }
+
+    for step in steps {
+      take_step(step, edit model, desk, ann)
+      expect overview(desk) == model.overview()
+    }
   })
 }
