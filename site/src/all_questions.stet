@@ -79,7 +79,9 @@ pub view AllQuestions(outcome: Outcome, merged: Map<Text, Int>, may_erase: Bool)
         }
         if not is_ranked(outcome.voters) { <p>{unranked_notice(outcome.voters)}</p> }
       </hgroup>
-      <button on.click={Files.download(File([spreadsheet(outcome, merged)], "research-questions.csv"))}>
+      <button
+        on.click={Files.download(File([spreadsheet(outcome, merged)], "research-questions.csv"))}
+      >
         <Icon name={icons.download}/>
         "Download as CSV"
       </button>
@@ -144,7 +146,10 @@ fn spreadsheet(outcome: Outcome, merged: Map<Text, Int>) -> Text {
     }
 
     sheet.write_cell(if standing.score is some(score) { "{score}" } else { "" })
-    if merged.size > 0 { sheet.write_cell("{merged.get(standing.question.id) else 0}") }
+    if merged.size > 0 {
+      sheet.write_cell("{merged.get(standing.question.id) else 0}")
+    }
+
     sheet.end_row()
   }
 

@@ -1,10 +1,10 @@
 // Where a coordinator looks over the ticked questions, and says which question they go into.
 import calls { Seen }
 import editing { Draft }
+import extra/data_table/selection { Selection }
 import widgets/combobox
 import widgets/dialog
 import widgets/toasts
-import extra/data_table/selection { Selection }
 import ../../share/question { Wording }
 import ../../src/merging { Candidate }
 import ./question_filter { Filter }
@@ -39,12 +39,15 @@ pub view MergeDialog(round: Int, candidates: List<Candidate>, edit ticks: Ticks,
   }
 
   fn merge_into_new(wording: Wording) {
+    // allow(unchecked-edit): A refresh doesn't change what a tick has kept.
     await Server.merging.into_new(round, Seen.of(@ticks.picked.values()), wording)
     await finish()
   }
 
   fn merge_into_listed() {
     seen = @chosen else fail calls.invalid("Choose the question that they go into.")
+
+    // allow(unchecked-edit): A refresh doesn't change what a tick has kept, or the chosen home.
     await Server.merging.into_listed(round, Seen.of(@ticks.picked.values()), Seen.of(seen))
     await finish()
   }
@@ -82,7 +85,12 @@ pub view MergeDialog(round: Int, candidates: List<Candidate>, edit ticks: Ticks,
           "A new question"
         </label>
         <label>
-          <input type="radio" name="home" checked={not @is_into_new} on.change={@is_into_new = false}/>
+          <input
+            type="radio"
+            name="home"
+            checked={not @is_into_new}
+            on.change={@is_into_new = false}
+          />
           "A question on the ballot"
         </label>
       </fieldset>
@@ -96,7 +104,9 @@ pub view MergeDialog(round: Int, candidates: List<Candidate>, edit ticks: Ticks,
       }
       if @changed + @gone > 0 or @has_home_changed {
         <div class="alert warning stack" role="status">
-          if @changed > 0 { <p>"{@changed} of those that you ticked changed afterward."</p> }
+          if @changed > 0 {
+            <p>"{@changed} of those that you ticked changed afterward."</p>
+          }
           if @gone > 0 {
             <p>"{@gone} of those that you ticked can't be merged any more, and left this list."</p>
           }
@@ -105,7 +115,12 @@ pub view MergeDialog(round: Int, candidates: List<Candidate>, edit ticks: Ticks,
         </div>
       }
       if @is_into_new {
-        <form data-never-store="" edits={edit @draft} key={1} on.submit={await merge_into_new(form)}>
+        <form
+          data-never-store=""
+          edits={edit @draft}
+          key={1}
+          on.submit={await merge_into_new(form)}
+        >
           <WordingFields label="The new question" draft={edit @draft}/>
           <Buttons how_many={@how_many} on.close={on.close()}/>
         </form>

@@ -72,7 +72,11 @@ view ReportScreen(number: Int) at "/results/{number}" in Layout {
       <p class="lead">{@details.next_steps}</p>
     </section>
   }
-  <AllQuestions outcome={@report.outcome} merged={@report.merged} may_erase={@me?.is_coordinator == true}/>
+  <AllQuestions
+    outcome={@report.outcome}
+    merged={@report.merged}
+    may_erase={@me?.is_coordinator == true}
+  />
 
   // The coordinator's own screen has only the latest round.
   if @me?.is_coordinator == true and @report.round.stage is :published(_) {

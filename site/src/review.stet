@@ -1,9 +1,9 @@
 // Where a coordinator answers suggestions, and shapes the ballot.
 import calls
 import editing { Draft }
+import extra/data_table/selection
 import widgets/dialog
 import widgets/toasts
-import extra/data_table/selection
 import ../../share/question { Question, Reason }
 import ../../src/merging { Candidate }
 import ../../src/questions
@@ -41,6 +41,7 @@ view Lists(
     is_on_ballot: true,
     merged_ids: merged.get(question.id)?.map(it => copy it.id) else [],
   }) + unread.map(question => Candidate { question, is_on_ballot: false })
+
   live shown = @candidates.filter(it => @filter.matches(it.question))
 
   <div class="stack">
@@ -113,7 +114,13 @@ view TickBar(round: Int, candidates: List<Candidate>, shown: List<Candidate>, ed
   }
 }
 
-view Cards(shown: List<Candidate>, total: Int, merged: Map<Text, List<Question>>, edit ticks: Ticks, ...ul) {
+view Cards(
+  shown: List<Candidate>,
+  total: Int,
+  merged: Map<Text, List<Question>>,
+  edit ticks: Ticks,
+  ...ul,
+) {
   if shown.size < total { <p class="muted">"Showing {shown.size} of {total}."</p> }
   <ul class="question-cards" ...>
     for candidate in shown key candidate.question.id {
@@ -142,7 +149,13 @@ view SuggestionSwitch(round: Int, is_stopped: Bool) {
   </div>
 }
 
-view ReviewCard(question: Question, is_waiting: Bool, merged: List<Question>, is_ticked: Bool, on.tick: Bool) {
+view ReviewCard(
+  question: Question,
+  is_waiting: Bool,
+  merged: List<Question>,
+  is_ticked: Bool,
+  on.tick: Bool,
+) {
   live text = question.wording.text
   live decision = calls.deciding_on(question)
   var is_editing = false

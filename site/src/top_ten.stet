@@ -38,7 +38,9 @@ view Entry(standing: Standing, merged: Int?) {
       <div class="row">
         <small class="muted">{standing.question.wording.topic.title}</small>
         if merged is some(count) {
-          <span class="badge merged">"{count.with_noun("suggestion", "suggestions")} merged into it"</span>
+          <span class="badge merged">
+            "{count.with_noun("suggestion", "suggestions")} merged into it"
+          </span>
         }
         for group in standing.first_choice_of key group {
           <span class="first-choice group-{group.name}">
