@@ -73,5 +73,8 @@ pub fn count_ballots(db: State, round: Int) -> Outcome {
   })
 
   prove identical(ballots, true_count.ballots_in(db, round))
-  counting.count(db.on_the_ballot(round), ballots)
+  questions = db.on_the_ballot(round)
+  counted = counting.count(questions, ballots)
+  prove true_count.is_count_of_rows(counted, questions, true_count.ballots_in(db, round))
+  counted
 }

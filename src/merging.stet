@@ -2,7 +2,7 @@
 // home.
 import calls { Seen }
 import server/backend { Staff, Tx }
-import ../share/question { Question, Wording }
+import ../share/question { Question, removed_text, Wording }
 import ./questions
 import ./state { SavedQuestion, State }
 
@@ -31,6 +31,19 @@ export mutation into_listed(
   ticked: Seen<List<Candidate>>,
   home: Seen<Candidate>,
 ) {
+  spec target = home.value.question.id
+  claim if succeeds {
+    is_as_seen(old db, round, home.value)
+      and home.value.is_on_ballot
+      and ticked.value.all(it => is_as_seen(old db, round, it))
+  }
+
+  claim if succeeds {
+    every key: (Int, Text) {
+      is_merged_or_left(old db, db, key, round, ticked.value, target)
+    }
+  }
+
   home_id = home.value.question.id
   check_ticked(db, round, ticked)
   current = candidate(db, round, home_id) else fail not_a_home()
@@ -54,6 +67,17 @@ export mutation into_new(
   ticked: Seen<List<Candidate>>,
   wording: Wording,
 ) {
+  claim if succeeds { ticked.value.all(it => is_as_seen(old db, round, it)) }
+  claim if succeeds {
+    any target: Text {
+      (old db).questions.row((round, target)) is none
+        and db.questions.row((round, target)) == SavedQuestion.listed(wording)
+        and every key: (Int, Text) {
+          key == (round, target) or is_merged_or_left(old db, db, key, round, ticked.value, target)
+        }
+    }
+  }
+
   check_ticked(db, round, ticked)
   home_id = tx.new_id()
   db.questions.insert((round, home_id), SavedQuestion.listed(wording))
@@ -63,11 +87,47 @@ export mutation into_new(
   questions.check_not_listed(db, round, wording, except: home_id)
 }
 
+// It has the words and the status that were seen, and just those suggestions are merged into it.
+spec fn is_as_seen(db: State, round: Int, seen: Candidate) -> Bool {
+  db.questions.row((round, seen.question.id)) is some(saved)
+    and saved.wording == seen.question.wording
+    and (if seen.is_on_ballot { saved.status is :accepted } else { saved.status is :waiting })
+    and every id: Text {
+      seen.merged_ids.has(id)
+        == (db.questions.row((round, id))?.status == :merged(seen.question.id))
+    }
+}
+
+// A question that was ticked, or was merged into one that was, is now merged into the home. Nothing
+// else about it has changed, and nor has any other.
+spec fn is_merged_or_left(
+  before: State,
+  after: State,
+  key: (Int, Text),
+  round: Int,
+  ticked: [Candidate],
+  home_id: Text,
+) -> Bool {
+  was = before.questions.row(key)
+  moves = key.0 == round
+    and ticked.any(it => it.question.id == key.1 or was?.status == :merged(it.question.id))
+  if moves {
+    was is some(saved)
+      and after.questions.row(key) == SavedQuestion { ..saved, status: :merged(home_id) }
+  } else {
+    identical(after.questions.row(key), was)
+  }
+}
+
 fn not_a_home() -> calls.CallError {
   calls.invalid("The question that they're going into isn't on the ballot, so nothing was merged.")
 }
 
 fn check_ticked(db: State, round: Int, ticked: Seen<List<Candidate>>) {
+  claim if succeeds {
+    db.rounds.row(round)?.stage == :collecting and ticked.value.all(it => is_as_seen(db, round, it))
+  }
+
   questions.check_collecting(db, round)
   if ticked.value.is_empty() { fail calls.invalid("Tick the questions to merge.") }
   ticked.check_unchanged(
@@ -88,8 +148,25 @@ fn candidate(db: State, round: Int, id: Str) -> Candidate? {
 }
 
 // What was merged into a ticked question goes with it.
-fn move(edit db: State, round: Int, ticked: [Candidate], home_id: Str) {
-  for id in ticked.flat_map(it => [it.question.id] + it.merged_ids) {
+fn move(edit db: State, round: Int, ticked: [Candidate], home_id: Text) {
+  proved require ticked.all(it => is_as_seen(db, round, it))
+  claim every key: (Int, Text) { is_merged_or_left(old db, db, key, round, ticked, home_id) }
+
+  ids = ticked.flat_map(it => [it.question.id] + it.merged_ids)
+  prove every id: Text {
+    ids.has(id) == ticked.any(it => it.question.id == id or it.merged_ids.has(id))
+  }
+
+  for done, id in ids {
+    invariant every key: (Int, Text) {
+      if key.0 == round and ids[..done].has(key.1) {
+        (old db).questions.row(key) is some(was)
+          and db.questions.row(key) == SavedQuestion { ..was, status: :merged(home_id) }
+      } else {
+        identical(db.questions.row(key), (old db).questions.row(key))
+      }
+    }
+
     saved = db.questions.get((round, id)) else panic("it was just checked")
     db.questions.put((round, id), SavedQuestion { ..saved, status: :merged(home_id) })
   }
@@ -97,6 +174,16 @@ fn move(edit db: State, round: Int, ticked: [Candidate], home_id: Str) {
 
 // `seen` has its words, so one that has been erased since isn't declined by surprise.
 export mutation take_out(_: Staff, edit db: State, seen: Seen<Question>, home_id: Text) {
+  spec key = (seen.value.round, seen.value.id)
+  claim if succeeds {
+    (old db).questions.row(key) is some(was)
+      and was.status == :merged(home_id)
+      and db.questions.row(key) is some(now)
+      and is_sent_back(was, now)
+  }
+
+  claim db.questions.differs_only_at((old db).questions, key)
+
   Question { round, id, .. } = seen.value
   saved = still_merged(db, round, id)
   seen.check_unchanged(saved.shown(round, id))
@@ -109,10 +196,40 @@ export mutation take_out(_: Staff, edit db: State, seen: Seen<Question>, home_id
 
 // For a question that's leaving the ballot.
 pub fn send_all_back(edit db: State, round: Int, home_id: Str) {
-  for id in db.merged_into(round, home_id) {
+  claim every key: (Int, Text) {
+    if key.0 == round
+        and (old db).questions.row(key) is some(was)
+        and was.status == :merged(home_id) {
+      db.questions.row(key) is some(now) and is_sent_back(was, now)
+    } else {
+      identical(db.questions.row(key), (old db).questions.row(key))
+    }
+  }
+
+  ids = db.merged_into(round, home_id)
+  for done, id in ids {
+    invariant every key: (Int, Text) {
+      if key.0 == round and ids[..done].has(key.1) {
+        (old db).questions.row(key) is some(was)
+          and db.questions.row(key) is some(now)
+          and is_sent_back(was, now)
+      } else {
+        identical(db.questions.row(key), (old db).questions.row(key))
+      }
+    }
+
     saved = db.questions.get((round, id)) else panic("it was just found")
     db.questions.put((round, id), sent_back(saved))
   }
+}
+
+pub spec fn is_sent_back(was: SavedQuestion, now: SavedQuestion) -> Bool {
+  now.author_id == was.author_id
+    and if was.wording.text == removed_text {
+      now.status == :declined(:personal)
+    } else {
+      now.status is :waiting and now.wording == was.wording
+    }
 }
 
 // An erased one has no words left for a coordinator to answer.

@@ -21,7 +21,7 @@ export query accepted(_: User, db: State, round: Int) -> List<Question> {
     and if db.rounds.row(round)?.stage == :canceled {
       result.is_empty()
     } else {
-      identical(result, true_count.oldest_first_in(db, round))
+      true_count.are_on_the_ballot(result, db, round)
     }
 
   if not access.shows_questions(db, round) { return [] }

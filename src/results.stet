@@ -7,6 +7,7 @@ import ../share/round { Round }
 import ./access
 import ./rounds
 import ./state { SavedRound, State }
+import ./true_count
 
 // `merged` says how many suggestions were merged into each question that has any, by its id.
 pub data Report { round: Round, outcome: Outcome, merged: Map<Text, Int> = Map() }
@@ -28,6 +29,11 @@ export query report(user: User?, db: State, number: Int) -> Report by anyone {
     and (round.stage is :published(_) or (user is some(asker) and asker.role >= 1))
   claim succeeds == (may_see and db.outcomes.row(number) is not none)
   claim if succeeds { db.outcomes.row(number)?.outcome == result.outcome }
+  claim if succeeds {
+    every id: Text {
+      (result.merged.get(id) else 0) == true_count.merged_count(db, number, id)
+    }
+  }
 
   outcome =
     access.outcome(db, user, number) else fail calls.not_found("That list hasn't been published.")
@@ -40,8 +46,18 @@ export query report(user: User?, db: State, number: Int) -> Report by anyone {
 
 // These needn't be saved with the outcome, since they can't change once voting has opened.
 fn merged_counts(db: State, round: Int) -> Map<Text, Int> {
+  claim every id: Text {
+    (result.get(id) else 0) == true_count.merged_count(db, round, id)
+  }
+
+  rows = db.questions.all().under(round).to_list()
+  proof true_count.are_rows_of(round, rows, db.questions.entries())
   var counts = Map<Text, Int>()
-  for saved in db.questions.all().under(round).values() {
+  for done, (_, saved) in rows {
+    invariant every id: Text {
+      (counts.get(id) else 0) == rows[..done].count(row => row.1.status == :merged(id))
+    }
+
     if saved.status is :merged(home_id) { counts.get_or_insert(home_id, 0) += 1 }
   }
 

@@ -56,6 +56,15 @@ export mutation accept(_: Staff, edit db: State, seen: Seen<Question>) {
 
 // This also takes an accepted question off the ballot, and what was merged into it waits again.
 export mutation decline(_: Staff, edit db: State, seen: Seen<Question>, reason: Reason) {
+  claim if succeeds {
+    every other: Text {
+      if (old db).questions.row((seen.value.round, other)) is some(was)
+          and was.status == :merged(seen.value.id) {
+        db.questions.row((seen.value.round, other)) is some(now) and merging.is_sent_back(was, now)
+      }
+    }
+  }
+
   Question { round, id, .. } = seen.value
   saved = still_open(db, round, id)
   seen.check_unchanged(saved.shown(round, id))
@@ -65,6 +74,18 @@ export mutation decline(_: Staff, edit db: State, seen: Seen<Question>, reason: 
 
 // Takes a merged suggestion's words out of a round that's collecting. It stays merged.
 export mutation erase_merged(_: Staff, edit db: State, edit tx: Tx, seen: Seen<Question>) {
+  spec chosen = (seen.value.round, seen.value.id)
+  claim if succeeds { db.questions.row(chosen)?.wording.text == removed_text }
+
+  // Nothing is answered or moved by it, and only a merged or declined copy loses its words too.
+  claim every key: (Int, Text) {
+    db.questions.row(key)?.status == (old db).questions.row(key)?.status
+      and (identical(db.questions.row(key), (old db).questions.row(key))
+        or (key.0 == chosen.0
+          and (old db).questions.row(key)?.status is some(:merged(_) | :declined(_))
+          and have_same_words(old db, key.0, key.1, chosen.1)))
+  }
+
   Question { round, id, .. } = seen.value
   saved = merging.still_merged(db, round, id)
   seen.check_unchanged(saved.shown(round, id))
@@ -122,7 +143,7 @@ export mutation erase(_: Staff, edit db: State, edit tx: Tx, round: Int, id: Tex
   if chosen.status is not :accepted { fail not_on_the_ballot() }
 
   copies = ids_with_words(db, round, chosen.wording)
-  ids = copies + answered_copies(db, round, copies.flat_map(it => db.merged_into(round, it)))
+  ids = copies + answered_copies(db, round, merged_into_any(db, round, copies))
   remove_words(edit db, edit tx, round, ids)
   counted = db.outcomes.get(round) else panic("voting never closes without an outcome")
   db.outcomes.put(round, SavedOutcome { outcome: without_words(counted.outcome, ids) })
@@ -165,9 +186,27 @@ fn ids_with_words(db: State, round: Int, wording: Wording) -> List<Text> {
   copies.map(((key, _)) => copy key.1)
 }
 
+fn merged_into_any(db: State, round: Int, home_ids: [Text]) -> List<Text> {
+  claim every id: Text {
+    result.has(id)
+      == (db.questions.row((round, id))?.status is some(:merged(home_id)) and home_ids.has(home_id))
+  }
+
+  var found = List<Text>()
+  for home_id in home_ids { found.append(db.merged_into(round, home_id)) }
+  found
+}
+
 // Gives the merged and declined suggestions that have the words of one of `originals`. A copy
 // that's waiting or on the ballot is a question of its own, which a coordinator can see and answer.
 fn answered_copies(db: State, round: Int, originals: [Text]) -> List<Text> {
+  claim every id: Text {
+    result.has(id)
+      == (db.questions.row((round, id))?.status is some(:merged(_) | :declined(_))
+        and db.questions.row((round, id))?.status != :declined(:personal)
+        and any original in originals { have_same_words(db, round, id, original) })
+  }
+
   erased = Set.of(originals.filter_map(id => {
     questions.words_of((try db.questions.get((round, id))).wording.text)
   }))
@@ -178,19 +217,25 @@ fn answered_copies(db: State, round: Int, originals: [Text]) -> List<Text> {
       and erased.has(questions.words_of(saved.wording.text))
   })
 
+  prove every row in copies {
+    row.0.0 == round and identical(db.questions.row(row.0), some(row.1))
+  }
+
+  prove every id: Text {
+    if db.questions.row((round, id)) is some(saved) {
+      any row in rows { row.0.1 == id and identical(row.1, saved) }
+    }
+  }
+
   copies.map(((key, _)) => copy key.1)
 }
 
 fn remove_words(edit db: State, edit tx: Tx, round: Int, ids: [Text]) {
+  claim every key: (Int, Text) { loses_words_if_listed(old db, db, key, round, ids) }
+
   var authors = Set<Text>()
   for done, id in ids {
-    invariant every key: (Int, Text) {
-      if key.0 == round and ids[..done].has(key.1) {
-        db.questions.row(key)?.wording.text == removed_text
-      } else {
-        identical(db.questions.row(key), (old db).questions.row(key))
-      }
-    }
+    invariant every key: (Int, Text) { loses_words_if_listed(old db, db, key, round, ids[..done]) }
 
     saved = db.questions.get((round, id)) else panic("it was just found")
     db.questions.put((round, id), SavedQuestion { ..saved, wording: saved.wording.removed() })
@@ -200,10 +245,28 @@ fn remove_words(edit db: State, edit tx: Tx, round: Int, ids: [Text]) {
   withhold_rewordings(edit tx, authors)
 }
 
+spec fn loses_words_if_listed(
+  before: State,
+  after: State,
+  key: (Int, Text),
+  round: Int,
+  ids: [Text],
+) -> Bool {
+  if key.0 == round and ids.has(key.1) {
+    before.questions.row(key) is some(was)
+      and after.questions.row(key)
+        == SavedQuestion { ..was, wording: Wording { ..was.wording, text: removed_text } }
+  } else {
+    identical(after.questions.row(key), before.questions.row(key))
+  }
+}
+
 // The reply to a rewording has the words too, and is kept in case that call is repeated. Only a
 // question's author or a coordinator can have made one.
 fn withhold_rewordings(edit tx: Tx, authors: Set<Text>) {
   for member in tx.members.list().items {
+    invariant tx.role == (old tx).role
+
     if authors.has(member.id) or member.role >= Role.coordinator.rank() {
       tx.withhold_stored_responses(member.id)
     }

@@ -26,9 +26,11 @@ export mutation start(
   db.rounds.insert(number, SavedRound { details })
   if not keeps_questions { return }
   for question in db.on_the_ballot(number - 1) {
-    // Questions are only added, and only to the new round.
+    // Questions are only added, and only to the new round's ballot.
     invariant every key: (Int, Text) {
-      (key.0 == number and (old db).questions.row(key) is none)
+      (key.0 == number
+          and (old db).questions.row(key) is none
+          and db.questions.row(key)?.status == :accepted)
         or identical(db.questions.row(key), (old db).questions.row(key))
     }
 

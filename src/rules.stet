@@ -116,8 +116,7 @@ pub fn homes_are_on_the_ballot(before: State, after: State) -> Bool {
       else => true
     }
 
-    leaves_none_behind =
-      old_row?.status != :accepted or after.questions.count_by(it => it.home, key) == 0
+    leaves_none_behind = old_row?.status != :accepted or not after.has_merged(key.0, key.1)
     old_row?.status == new_row?.status or (has_a_home and leaves_none_behind)
   })
 }

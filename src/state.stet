@@ -109,14 +109,22 @@ pub fn State.questions_with(self, round: Int, status: Status) -> List<Question> 
 // Gives the accepted questions, oldest first.
 pub fn State.on_the_ballot(self, round: Int) -> List<Question> {
   claim result.all_distinct(question => question.id)
-  claim identical(result, true_count.oldest_first_in(self, round))
+  claim true_count.are_on_the_ballot(result, self, round)
 
-  aged = @questions_with(round, :accepted).map(it => (@oldest_id(round, it.id), copy it))
-  aged.sorted_by(pair => pair.0[..]).map(pair => copy pair.1)
+  accepted = @questions_with(round, :accepted)
+  aged = accepted.map(it => (@oldest_id(round, it.id), copy it))
+  spec unsorted = aged
+  in_order = aged.sorted_by(pair => pair.0[..])
+  prove every pair in in_order { pair.0 == true_count.age_of(self, round, pair.1.id) }
+  prove identical(unsorted.map(pair => pair.1), accepted)
+  proof permutation_map(in_order, unsorted, pair => pair.1)
+  proof permutation_distinct(accepted, in_order.map(pair => pair.1), question => question.id)
+  in_order.map(pair => copy pair.1)
 }
 
 // A question is as old as the oldest of itself and the suggestions that are merged into it.
 fn State.oldest_id(self, round: Int, id: Text) -> Text {
+  proved require @questions.row((round, id)) is not none
   claim result == true_count.age_of(self, round, id)
 
   if @merged_into(round, id).first() is some(first) and first < id { first } else { id }
@@ -124,7 +132,21 @@ fn State.oldest_id(self, round: Int, id: Text) -> Text {
 
 // Gives the ids of the suggestions that are merged into a question, oldest first.
 pub fn State.merged_into(self, round: Int, home_id: Str) -> List<Text> {
+  claim every id: Text {
+    result.has(id) == (@questions.row((round, id))?.status == :merged(home_id))
+  }
+
+  claim result.strictly_sorted((a, b) => a < b)
+
   @questions.all_with_key(it => it.home, (round, home_id)).keys().map(key => copy key.1)
+}
+
+pub fn State.has_merged(self, round: Int, home_id: Str) -> Bool {
+  claim result == any id: Text { @questions.row((round, id))?.status == :merged(home_id) }
+
+  ids = @merged_into(round, home_id)
+  prove ids.is_empty() or ids.has(ids[0])
+  not ids.is_empty()
 }
 
 pub fn State.turnout(self, round: Int) -> Headcount {
@@ -237,6 +259,11 @@ pub State is saved_state.Stored {
       rules.homes_are_on_the_ballot(before, after),
     )
     proved require at_home
+
+    // So every one of them has a home, since none was merged before there was that rule.
+    if not tx.skips_proof {
+      proved require if true_count.all_have_homes(before) { true_count.all_have_homes(after) }
+    }
 
     stays_merged = tx.keeps_rule(
       "a merged suggestion can't be reworded, and only a coordinator can take it out",

@@ -8,12 +8,15 @@ import ./counting
 import ./state { Ballot, State }
 
 pub spec fn is_count_of(outcome: Outcome, db: State, round: Int) -> Bool {
-  is_count_of_rows(outcome, oldest_first_in(db, round), ballots_in(db, round))
+  any questions: List<Question> {
+    are_on_the_ballot(questions, db, round)
+      and is_count_of_rows(outcome, questions, ballots_in(db, round))
+  }
 }
 
 // This is opaque, and doesn't ask that the count return, so that the proofs of the rules needn't
 // look inside the count.
-spec fn is_count_of_rows(outcome: Outcome, questions: [Question], ballots: [Ballot]) -> Bool {
+pub spec fn is_count_of_rows(outcome: Outcome, questions: [Question], ballots: [Ballot]) -> Bool {
   opaque
   questions.all_distinct(question => question.id)
     and max(questions.size, ballots.size) <= Size.max_items()
@@ -27,11 +30,11 @@ pub spec fn accepted_in(db: State, round: Int) -> List<Question> {
     .map(row => Question { id: row.0.1, round, wording: row.1.wording })
 }
 
-pub spec fn oldest_first_in(db: State, round: Int) -> List<Question> {
-  accepted_in(db, round)
-    .map(question => (age_of(db, round, question.id), question))
-    .sorted_by(pair => pair.0[..])
-    .map(pair => pair.1)
+// They're the round's accepted questions, each once, and oldest first.
+pub spec fn are_on_the_ballot(questions: [Question], db: State, round: Int) -> Bool {
+  is_permutation(questions, accepted_in(db, round)) and every i in 1..questions.size {
+    age_of(db, round, questions[i - 1].id) <= age_of(db, round, questions[i].id)
+  }
 }
 
 // The earliest id among a question's own and those of the suggestions that are merged into it.
@@ -41,6 +44,18 @@ pub spec fn age_of(db: State, round: Int, id: Text) -> Text {
   })
 
   family.first()?.0.1 else id
+}
+
+pub spec fn all_have_homes(db: State) -> Bool {
+  every key: (Int, Text) {
+    if db.questions.row(key)?.status is some(:merged(home_id)) {
+      db.questions.row((key.0, home_id))?.status == :accepted
+    }
+  }
+}
+
+pub spec fn merged_count(db: State, round: Int, id: Text) -> Int {
+  db.questions.entries().filter(row => row.0.0 == round).count(row => row.1.status == :merged(id))
 }
 
 pub spec fn ballots_in(db: State, round: Int) -> List<Ballot> {
