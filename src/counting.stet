@@ -142,7 +142,17 @@ pub fn count(questions: [Question], ballots: [Ballot]) -> Outcome {
   shown = without_withheld(support, voters)
   proof leaders_agree(questions, ballots, support, voters)
   proof leaders_agree(questions, ballots, shown, voters)
-  describe(questions, top_ten, shown, voters)
+  described = describe(questions, top_ten, shown, voters)
+
+  // A row's id tells its question's position, and so its age.
+  spec rows = row_order(top_ten, shown, voters)
+  prove every row, standing in described.standings {
+    every i, question in questions {
+      if has_no_repeats and standing.question.id == question.id { rows[row] == i }
+    }
+  }
+
+  described
 }
 
 // What a group of one or two picked affects nothing in the outcome but which ten are listed.

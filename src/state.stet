@@ -144,9 +144,7 @@ pub fn State.merged_into(self, round: Int, home_id: Str) -> List<Text> {
 pub fn State.has_merged(self, round: Int, home_id: Str) -> Bool {
   claim result == any id: Text { @questions.row((round, id))?.status == :merged(home_id) }
 
-  ids = @merged_into(round, home_id)
-  prove ids.is_empty() or ids.has(ids[0])
-  not ids.is_empty()
+  not @merged_into(round, home_id).is_empty()
 }
 
 pub fn State.turnout(self, round: Int) -> Headcount {
