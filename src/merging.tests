@@ -686,6 +686,28 @@ test "a coordinator reads what's merged, takes one out, erases one and declines 
   })
 }
 
+test "a coordinator's own merging, erasing and taking out don't hold up their next press"
+    with scenarios, test_tabs {
+  play(() => {
+    Example { desk, .. } = example()
+    tab = desk.open_tab("/coordinate")
+    tick_and_review(tab, ["S1", "S3", "S5"])
+    choose_home(tab, "Q4")
+    tab.click("Merge 3 questions")
+    tab.click("3 merged suggestions")
+    tab.click("Erase S1")
+    tab.set_network(each(:ok, :lost_reply(1)))
+    tab.click("Yes, erase it")
+    wait(10s)
+    tab.click("Take out {removed}")
+    expect overview(desk) == "Q2 Q4(S3 S5) | "
+    tab.type("Last day to vote", "2027-03-14")
+    tab.click("Open voting")
+    tab.click("Yes, open voting")
+    expect tab.is_visible("Voting is open")
+  })
+}
+
 test "the 30 of 300 suggestions that a search finds are merged in one step"
     with scenarios, test_tabs {
   set_time_limit(2m)

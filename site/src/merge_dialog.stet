@@ -105,7 +105,9 @@ pub view MergeDialog(round: Int, candidates: List<Candidate>, edit ticks: Ticks,
       if @changed + @gone > 0 or @has_home_changed {
         <div class="alert warning stack" role="status">
           if @changed > 0 {
-            <p>"{@changed} of those that you ticked changed afterward."</p>
+            <p>
+              "{@changed} of those that you ticked changed afterward. Look for “Changed” above."
+            </p>
           }
           if @gone > 0 {
             <p>"{@gone} of those that you ticked can't be merged any more, and left this list."</p>
