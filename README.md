@@ -1,6 +1,6 @@
 # Our Ten Research Questions
 
-A web app in which a rare disease community chooses its research priorities. Members suggest questions, take part as patients, caregivers or clinicians, and each pick up to five. A coordinator then publishes a top ten in which the three groups have an equal voice, with a chart of where they agreed and differed. SPEC.md is the brief, and NOTES.md has the rules.
+A web app in which a rare disease community chooses its research priorities. Members suggest questions, take part as patients, caregivers or clinicians, and each pick up to five. A coordinator merges the suggestions that ask the same thing before the vote, and afterward publishes a top ten in which the three groups have an equal voice, with a chart of where they agreed and differed. SPEC.md is the brief, and NOTES.md has the rules.
 
     ADMIN_EMAIL=you@example.com ADMIN_PASSWORD=a-long-password stet run --watch
 
@@ -21,9 +21,10 @@ About the count, for any ballots (src/ranking.stet and src/counting.stet):
 
 About every change to the saved data, whichever call or job makes it (`State.rules` in src/state.stet):
 - Voting never closes without an outcome. An outcome is only saved as voting closes. After that its turnout, order, places and figures never change, and a question's words can only become "Removed because it had personal details."
-- As it's first saved, that outcome is the count of the round's own ballots, each once, with its accepted questions oldest first (src/true_count.stet).
+- As it's first saved, that outcome is the count of the round's own ballots, each once, with its accepted questions oldest first (src/true_count.stet). A question is as old as the oldest of itself and the suggestions that are merged into it, and the count is told nothing else about those.
 - Only a member can change their own group or picks. The group can't change after voting opens. Picks change only while voting is open, and only to questions on the ballot. Once a round has closed or been canceled, none of its ballots is added or changed.
-- The questions can't change once voting has opened, apart from being erased. Before that, a member can only change their own suggestion, and can't accept it. A question keeps its author, and a declined one can only be removed or erased.
+- The questions can't change once voting has opened, apart from being erased. So nothing is merged or taken out after that. Before it, a member can only change their own suggestion, and can't accept or merge it. A question keeps its author, and a declined one can only be removed or erased.
+- Every merged suggestion belongs to exactly one question that's on its own round's ballot, and isn't on the ballot itself. It can't be reworded, apart from being erased, and only a coordinator can move it or take it out. It's then waiting, or declined for personal details if it was erased.
 - While a round's suggestions are stopped, nobody but a coordinator adds a question to it or changes one. A member can at most remove their own.
 - Only a coordinator can erase a question from a result, and only in a round that's closed or published. Its words are saved in the ballot's list and in the outcome, and they leave both together.
 - Only a coordinator can start or change a round, apart from closing it at its deadline. A round starts only after the last has finished, and never goes back a stage.
@@ -31,10 +32,12 @@ About every change to the saved data, whichever call or job makes it (`State.rul
 About some of the calls that the page makes:
 - A member who has a group can pick any question on the ballot while voting is open, up to five, or take a pick back. That tick is saved as it was sent, and their other picks stay. A choice of group that's accepted is the one that's saved.
 - The turnout is that of the round's ballots, and the list of accepted questions has exactly those, oldest first, or none if the round was canceled.
-- A round's report is its saved outcome. Anyone gets it once it's published, and until then coordinators do and nobody else does. Nobody gets a canceled round's. The list of published rounds has no others.
+- A round's report is its saved outcome, with the number of suggestions that are merged into each question. Anyone gets it once it's published, and until then coordinators do and nobody else does. Nobody gets a canceled round's. The list of published rounds has no others.
 - A coordinator can stop or allow suggestions just while the round is collecting, and that choice is the one that's saved.
-- A coordinator can erase any question that was on the ballot of a closed or published round, and that one loses its words. No question with other words changes, and nor does another round. Telling whether two questions have the same words is only tested.
-- The calls for a member's group, picks and suggestions give only their own, and the picks only until the vote closes.
+- A merge is only taken if each ticked question, and the one on the ballot that they're going into, has the words, topic, status and merged suggestions that the page says it had. All the ticked ones, and all that were merged into those, are then merged into that question or the new one, and no other question changes. That a fair merge is taken is only tested, as is the page's keeping each question as it was when it was ticked.
+- Taking a suggestion out sends just that one back, and declining a question sends back all that are merged into it. Erasing a merged suggestion takes its words and changes no question's status. Any other that it changes is a merged or declined one in that round with the same words.
+- A coordinator can erase any question that was on the ballot of a closed or published round, and that one loses its words, as does all that was merged into it. No other round changes. Nor does a question with other words, unless it's off the ballot and has those of a suggestion that was merged into the erased question, or into a copy of it. Telling whether two questions have the same words is only tested.
+- The calls for a member's group, picks and suggestions give only their own, and the picks only until the vote closes. A merged suggestion comes with the current words of the question that it went into.
 
 About an outcome that was saved in version 1, which always had numbers (src/saved_outcome.stet):
 - It keeps its turnout, its ten, and every row with its figures. The questions that missed keep their order.
@@ -43,7 +46,7 @@ About an outcome that was saved in version 1, which always had numbers (src/save
 The compiler checks that only three functions can open a saved ballot: the one that gives members their own, the final count and the rules. The turnout's index also reads its group, and whether it has a pick. It's proved that the count runs only on a closed round.
 
 ### Where the proofs stop
-- They take Stet's store and sign-in on trust. They know a question's age by its id, and trust that a later id sorts later.
+- They take Stet's store and sign-in on trust. They know when a question was suggested by its id, and trust that a later id sorts later.
 - They say nothing of a call that crashes, which saves nothing. That the count never does is only tested.
 - They cover what this release saves. An outcome that an earlier one saved isn't counted again.
 - They end at the server's reply, and don't cover what the page does with it.
@@ -52,21 +55,25 @@ The compiler checks that only three functions can open a saved ballot: the one t
 ## What's checked as it runs
 - Whenever a row is made, a ballot has at most five picks, and a suggestion that was declined for personal details has none of its words.
 - At every change, only a coordinator can set someone else's name.
-- The proved rules about changes are checked then too, apart from the one that an outcome is the true count.
+- The proved rules about changes are checked then too, apart from the one that an outcome is the true count. A merged suggestion's home is checked whenever the status of either changes.
 
 ## What's only tested
 - That the other calls work when they should, and their other refusals, such as a question that's already on the ballot, or opening a vote with a suggestion unanswered.
-- Everything on the page. The list, chart, table and spreadsheet are compared with a vote that was worked out by hand. The count is also compared with a slow model, and run on 5,000 ballots.
+- Everything on the page. The list, chart, table and spreadsheet are compared with a vote that was worked out by hand. The count is also compared with a slow model, and run on 5,000 ballots. Merging, taking out, erasing and age are compared with another.
 - That no call lets a member see or change what's another's, or do what's only for coordinators. That test tries every call through a whole round, and then on a round that's collecting, voting, closed or published.
-- That no reply gives away a member's picks, their group, a waiting, declined or erased suggestion, a question's author or an unpublished result. Each of those tests plays a scene twice, changing only the secret, and compares what others are sent. Those that close and publish the round have a lone clinician vote in two ways that give the same ten, two patients swap ballots in a group whose figures are shown, and two voters swap groups. They don't compare how long a reply takes, and `stet test -v` lists the writes that a scene couldn't try.
-- That an erased question's words are then in no row and no reply of that round, even in a declined copy or the repeat of an earlier save, and that the next round leaves it out.
+- That no reply gives away a member's picks, their group, a waiting, merged, declined or erased suggestion, a question's author, or a result or a number of merged suggestions that isn't published. Each of those tests plays a scene twice, changing only the secret, and compares what others are sent. Those that close and publish the round have a lone clinician vote in two ways that give the same ten, two patients swap ballots in a group whose figures are shown, and two voters swap groups. They don't compare how long a reply takes, and `stet test -v` lists the writes that a scene couldn't try.
+- That an erased question's words, or a merged suggestion's, are then in no row and no reply of that round, even in a declined copy or the repeat of an earlier save, and that the next round leaves it out.
 - That the server's log is the same whichever group a member chooses, and whatever they pick or suggest.
-- Out-of-date screens, lost replies, calls that race, deadlines and restarts.
+- Out-of-date screens, lost replies, calls that race, deadlines and restarts, and merging in a round that an earlier release began.
 
 ## What isn't hidden
 Whoever can read the server's files or backups can read every ballot, and may find a suggestion's words there after it's been erased.
 
 Erasing a question only takes it out of one round. A copy that's already in another round has to be erased there: decline it for personal details while that round is collecting, or erase it on that list's page once its voting has closed. Erasing doesn't reach a page that was printed or a spreadsheet that was downloaded, the round's own title and introduction, or a declined suggestion that tells the same details in other words, which only its author can read.
+
+Erasing a merged suggestion doesn't reach a question with the same words that's waiting or on the ballot, such as a new one that was worded after it. The coordinator is told to reword or decline that too. Once voting has opened, a merged suggestion's words can only be erased along with the question that it went into, after voting closes. Only its author is sent them meanwhile.
+
+Members aren't sent how many suggestions were merged into a question until the list is published, but they can tell something. They see a question leave the ballot when it's merged, and one that's ahead of its own age in the ballot's order has an older suggestion merged into it.
 
 Times give things away. Members see each group's turnout as it changes, so someone who knows just when you voted could tell your group. A question's id shows when it was suggested, and coordinators can tell when each member joined, so they could guess that a newcomer wrote it. The server's log names who made each write, and when, so it shows who suggested each question. Keep it as private as the data.
 
@@ -79,7 +86,8 @@ Nobody checks who is in a group, so one false clinician could weigh as much as a
 ## Finding your way
 - src/ is the server. Start with state.stet, rules.stet and access.stet. The files that routes.stet lists export what the page calls, and the .tests files beside them have the tests.
 - share/ has the types that the server and the page both use.
-- site/ is the page, which starts in site/src/app.stet. It uses Stet's look, data table, dialogs, menus, toasts and icons. Stet has no chart, so that's plain HTML and CSS. The ballot is a list of checkboxes, since a table that can be sorted would undo its shuffled order. The results are one page and not tabs, so that they print whole.
+- site/ is the page, which starts in site/src/app.stet. It uses Stet's look, data table, dialogs, menus, combobox, toasts and icons. Stet has no chart, so that's plain HTML and CSS. The ballot is a list of checkboxes, since a table that can be sorted would undo its shuffled order. The coordinator's two lists are cards and not data tables, since they share one search and one set of ticks, and each card has its own editor and merged suggestions. They keep their ticks in the data table's `Selection`. The results are one page and not tabs, so that they print whole.
+- A merge sends each ticked question as it was seen, and a request can have 2 MB. That's some 5,000 questions of the greatest length in English, or 1,800 in any script. More have to be merged in two steps.
 - After changing a saved type, run `stet accept`.
 
 ## Putting it online
@@ -92,4 +100,4 @@ For a hosting service, run `stet release --verify --target x86_64-linux-gnu` and
 - ADMIN_EMAIL and ADMIN_PASSWORD add an admin. Use an address that's yours, since its mail can reset the password. If no admin can sign in, a new address adds another.
 - SMTP is the mail relay's HOST:PORT, and SMTP_LOGIN is user:password@HOST if it needs a login. MAIL_FROM is the sender's address, and SITE_URL is where a mail's links lead.
 
-Back up before you deploy. A release that saves outcomes in version 1 won't start on data that this one has used, and one that can't stop suggestions may refuse to once a coordinator has stopped them. If an old log has an `audit: target` line for `set_pick`, it has members' picks, so delete it.
+Back up before you deploy. A release that saves outcomes in version 1 won't start on data that this one has used, and one that can't stop suggestions may refuse to once a coordinator has stopped them. One that can't merge refuses to once a suggestion has been merged. If an old log has an `audit: target` line for `set_pick`, it has members' picks, so delete it.
