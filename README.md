@@ -24,7 +24,7 @@ About every change to the saved data, whichever call or job makes it (`State.rul
 - As it's first saved, that outcome is the count of the round's own ballots, each once, with its accepted questions oldest first (src/true_count.stet). A question is as old as the oldest of itself and the suggestions that are merged into it, and the count is told nothing else about those.
 - Only a member can change their own group or picks. The group can't change after voting opens. Picks change only while voting is open, and only to questions on the ballot. Once a round has closed or been canceled, none of its ballots is added or changed.
 - The questions can't change once voting has opened, apart from being erased. So nothing is merged or taken out after that. Before it, a member can only change their own suggestion, and can't accept or merge it. A question keeps its author, and a declined one can only be removed or erased.
-- Every merged suggestion belongs to exactly one question that's on its own round's ballot, and isn't on the ballot itself. It can't be reworded, apart from being erased, and only a coordinator can move it or take it out. It's then waiting, or declined for personal details if it was erased.
+- Every merged suggestion belongs to exactly one question that's on its own round's ballot, and isn't on the ballot itself. It can't be reworded, apart from being erased, and only a coordinator can move it or take it out. Once it's out, it's waiting, or declined for personal details if it was erased.
 - While a round's suggestions are stopped, nobody but a coordinator adds a question to it or changes one. A member can at most remove their own.
 - Only a coordinator can erase a question from a result, and only in a round that's closed or published. Its words are saved in the ballot's list and in the outcome, and they leave both together.
 - Only a coordinator can start or change a round, apart from closing it at its deadline. A round starts only after the last has finished, and never goes back a stage.
