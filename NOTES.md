@@ -1,7 +1,8 @@
 # Notes
 
 ## Open questions about the spec
-None.
+- Is "New, or erased last time" the right mark after an erasure? Erased words are gone, so a question that isn't found on the earlier ballot may still be one that was erased from it. Plain "New" could then be false, so it's kept for when nothing was erased there.
+- Is "In the ten last time" the right mark when either list is unnumbered? "Up", "Down" and "Same place" would give that list an order that it doesn't have.
 
 ## Rules that must always hold
 Who may see and do what:
@@ -47,6 +48,12 @@ The top ten:
 - The result is saved when voting closes, as the count of that round's ballots. Only coordinators see it until it's published.
 - After voting closes, nothing about a result changes, except that a coordinator can erase a question's words. They can never put other words in their place.
 
+Comparing with an earlier round:
+- The comparison never changes which questions are in the ten, their order or their figures.
+- All that it says of either round is true. So it gives an unnumbered list no places, and never guesses what an erased question said.
+- Whoever can read a list sees its comparison, and nobody else does. It tells nothing of the earlier round that isn't public.
+- The ballot has no marks.
+
 ## Other rules that a user would notice
 - One round runs at a time. A member chooses a group afresh in each, and someone who arrives after voting opens can choose once.
 - A question has up to 240 characters and one of five topics. Its age counts from when it was suggested, even if it's reworded. It's as old as the oldest of itself and the suggestions now merged into it, in the ballot's order, in ties and on an unnumbered list.
@@ -76,6 +83,13 @@ The top ten:
 - Erasing a question from a result also erases any other in its round that has the same words, such as a suggestion that was declined as a duplicate, and all that was merged into it. Its number of merged suggestions stays.
 - Whenever a merged suggestion's words are erased, so are those of any merged or declined one in its round that has the same words. A copy that's waiting or on the ballot is a question of its own, which a coordinator has to decline, reword or erase.
 - A round that begins with the last one's questions has them in the same order, with nothing merged.
+- A list's page compares it with the last round that was published before it, which it names and links to. Canceled rounds are passed over. If there's no such round, the page and the spreadsheet say nothing of one. The ten under Take part have no marks.
+- Questions in the two rounds are the same if their words are, by the test for being on the ballot twice, whatever their topics. A reworded one is new, and the page says so. Merged suggestions aren't compared. If an old ballot has the same words twice, the first in its result counts.
+- Each of the ten has one mark: "Up from 4", "Down from 1", "Same place", "Missed the ten last time" or "New". One that's in both tens says "In the ten last time" if the earlier list is unnumbered, and "In the ten last time, at place 4" if only this one is.
+- "No longer in the ten" follows the ten, unless it's empty. It has the rest of the earlier ten, in their earlier words and order, with their places if they had any. It's printed, as the marks are.
+- The table and the spreadsheet have a "Last time" column, with the earlier place, "In the ten" if that list is unnumbered, "Missed" or "New".
+- An erased question is matched with no other. Its own mark is "Can't be compared", and its "Last time" is "Unknown". If any was erased from the earlier round, "New" becomes "New, or erased last time", and "New or erased" in the column.
+- If an erasure leaves it unknown whether one of the earlier ten is still in the ten, it isn't under "No longer in the ten", and the page says how many such there are. The words in that part are the earlier round's, so they have to be erased there.
 - A coordinator has to save or undo their changes to a round's words before they publish it, cancel it or start another.
 - A published list stays public. A coordinator can still edit its title and the words around it, at the foot of its page.
 - The app sends no mail about a round, so the association tells its members when to vote.
