@@ -2,15 +2,23 @@
 // meant for researchers and funders.
 import calls { Seen }
 import server/backend { Now, Staff, User }
+import ../share/comparison { Comparison }
 import ../share/outcome { Outcome }
 import ../share/round { Round }
 import ./access
+import ./comparing
 import ./rounds
 import ./state { SavedRound, State }
 import ./true_count
 
 // `merged` says how many suggestions were merged into each question that has any, by its id.
-pub data Report { round: Round, outcome: Outcome, merged: Map<Text, Int> = Map() }
+// `comparison` is none if no earlier round was published.
+pub data Report {
+  round: Round,
+  outcome: Outcome,
+  merged: Map<Text, Int> = Map(),
+  comparison: Comparison? = none,
+}
 
 // Gives the newest first.
 export query published(db: State) -> List<Round> by anyone {
@@ -41,6 +49,7 @@ export query report(user: User?, db: State, number: Int) -> Report by anyone {
     round: rounds.shown(number, rounds.find(db, number)),
     outcome,
     merged: merged_counts(db, number),
+    comparison: comparing.with_round_before(db, number, outcome),
   }
 }
 
