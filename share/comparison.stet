@@ -6,6 +6,22 @@ import ./round { Round }
 // How a question did in the earlier round.
 pub type LastTime = had(Place) | new
 
+// What the list says of one of its ten, which is now at `place`. A question can only have moved up
+// or down between two lists that are both numbered.
+pub fn LastTime.mark(self, place: Place) -> Text {
+  match self {
+    :had(:ranked(was)) => match place.rank() {
+      some(rank) if rank < was => "Up from {was}"
+      some(rank) if rank > was => "Down from {was}"
+      some(_) => "Same place"
+      none => "In the ten last time, at place {was}"
+    }
+    :had(:listed) => "In the ten last time"
+    :had(:missed) => "Missed the ten last time"
+    :new => "New"
+  }
+}
+
 // `last_time` has each of the later round's questions, by its id. `dropped` has those of the
 // earlier ten that aren't in the later ten, as they stood then.
 pub data Comparison {

@@ -1,9 +1,10 @@
-import calls { Seen }
-import server/scenarios { TestClient, anonymous }
+import calls { Edit, Seen }
+import test_tabs { BrowserTab, css, open_tab }
+import server/scenarios { TestClient, anonymous, kill, start }
 import ../share/group { Group }
-import ../share/question { Question, QuestionText }
+import ../share/question { Question, QuestionText, Wording }
 import ../share/round { Details }
-import ./account { joined }
+import ./account { joined, signed_in }
 import ./main { play }
 import ./questions { asking }
 import ./results { named, publish_list }
@@ -117,5 +118,150 @@ test "a canceled round is passed over, even if it was counted" with scenarios {
     } else {
       expect comparison_of(2) is none
     }
+  })
+}
+
+fn visit(round: Int) -> BrowserTab { open_tab("/results/{round}", browser: "library") }
+
+// Reads each of the ten with its mark, as in "Q3 (Up from 3)".
+fn marked(tab: BrowserTab) -> List<Text> {
+  (texts, marks) = (tab.texts(css(".top-ten .question")), tab.texts(css(".top-ten .last-time")))
+  expect marks.size == texts.size
+  List.filled_by(texts.size, i => Text("{texts[i]} ({marks[i]})"))
+}
+
+const second_ten: List<Text> = [
+  "Q3 (Up from 3)", "Q2 (Same place)", "Q12 (Missed the ten last time)", "Q13 (New)",
+  "Q1 (Down from 1)", "Q4 (Down from 4)", "Q5 (Down from 5)", "Q6 (Down from 6)",
+  "Q7 (Down from 7)", "Q8 (Down from 8)",
+]
+
+fn expect_second_page(tab: BrowserTab) {
+  expect tab.attribute(css(".compared-with a", text: "Priorities"), "href") == "/results/1"
+  expect marked(tab) == second_ten
+}
+
+fn expect_no_comparison(tab: BrowserTab) {
+  expect tab.count(css(".last-time")) == 0 and tab.count(css(".compared-with")) == 0
+}
+
+test "the first list has no comparison, even after later ones are published"
+    with scenarios, test_tabs {
+  play(() => {
+    desk = first_list()
+    expect_no_comparison(visit(1))
+    start_next(desk, ["Q13"])
+    publish_vote(desk, second_votes)
+    expect_no_comparison(visit(1))
+  })
+}
+
+test "a visitor sees how each question has moved, after a restart too" with scenarios, test_tabs {
+  play(() => {
+    _ = second_list()
+    expect_second_page(visit(2))
+    kill()
+    start([])
+    tab = visit(2)
+    expect_second_page(tab)
+    expect tab.has_text(css(".compared-with"), "one that was given other words is new")
+    tab.click("Priorities")
+    expect tab.texts(css("h1")) == ["Priorities"]
+    expect_no_comparison(tab)
+  })
+}
+
+fn reword_in_second(desk: TestClient, text: Str, wording: Wording) {
+  question = on_ballot(desk, 2, text)
+  _ = desk.send(Server.review.reword(2, question.id, Edit.of(question.wording, wording)))
+}
+
+test "a question with other words is new, and one with another topic isn't"
+    with scenarios, test_tabs {
+  play(() => {
+    desk = first_list()
+    start_next(desk, ["Q13"])
+    desk.send(Server.review.decline(Seen.of(on_ballot(desk, 2, "Q1")), :answered))
+    reword_in_second(desk, "Q4", asking("Q4, put better"))
+    reword_in_second(desk, "Q5", Wording { text: "Q5", topic: :care })
+    publish_vote(desk, second_votes)
+    tab = visit(2)
+    expect marked(tab)[4..6] == ["Q4, put better (New)", "Q5 (Down from 5)"]
+  })
+}
+
+test "a question is known by its words, however they're typed, in a round that began empty"
+    with scenarios, test_tabs {
+  play(() => {
+    desk = with_questions(12)
+    second = on_ballot(desk, 1, "Q2")
+    _ = desk.send(Server.review.reword(1, second.id, Edit.of(second.wording, asking("Q2?"))))
+    publish_vote(desk, [Bloc { group: :patients, picks: ["Q1", "Q2?", "Q3"] }, first_votes[1]])
+    start_next(desk, ["Q12", "q2"], keeps_questions: false)
+    publish_vote(desk, [Bloc { group: :patients, picks: ["Q12", "q2"] }])
+    tab = visit(2)
+    expect marked(tab) == ["Q12 (Missed the ten last time)", "q2 (Same place)"]
+  })
+}
+
+test "a third list is compared with the second, whose page stays as it was"
+    with scenarios, test_tabs {
+  play(() => {
+    desk = second_list()
+    start_next(desk, [])
+    publish_vote(desk, second_votes)
+    tab = visit(3)
+    expect tab.attribute(css(".compared-with a", text: "Round 2"), "href") == "/results/2"
+    expect tab.texts(css(".last-time")) == List.filled(10, Text("Same place"))
+    expect_second_page(visit(2))
+  })
+}
+
+test "the ballot has no marks, and only a coordinator sees them before the list is published"
+    with scenarios, test_tabs {
+  play(() => {
+    desk = first_list()
+    start_next(desk, ["Q13"])
+    vote(desk, second_votes)
+    member = signed_in("patients2-0")
+    ballot = member.open_tab("/")
+    expect ballot.is_visible("3 of 5 picked")
+    expect_no_comparison(ballot)
+    expect desk.send(Server.results.report(2)) fails e and e.kind is :not_found
+
+    close_voting(desk)
+    expect_second_page(desk.open_tab("/results/2"))
+    for outsider in [member, anonymous()] {
+      expect outsider.send(Server.results.report(2)) fails e and e.kind is :not_found
+    }
+  })
+}
+
+// The same ten are listed with her vote as without it, but they have no numbers.
+const lone_clinician: List<Bloc> = [Bloc { group: :clinicians, picks: ["Q3"], count: 1 }]
+
+test "nothing is said to have moved from a list that had no numbers" with scenarios, test_tabs {
+  is_numbered_now = each(true, false)
+  play(() => {
+    desk = with_questions(12)
+    publish_vote(desk, first_votes + lone_clinician)
+    start_next(desk, ["Q13"])
+    publish_vote(desk, if is_numbered_now { second_votes } else { second_votes + lone_clinician })
+    tab = visit(2)
+    stayed = List.filled_by(8, i => Text("Q{i + 1} (In the ten last time)"))
+    came: List<Text> = ["Q12 (Missed the ten last time)", "Q13 (New)"]
+    expect marked(tab).sorted() == (stayed + came).sorted()
+  })
+}
+
+test "nothing is said to have moved on a list that has no numbers" with scenarios, test_tabs {
+  play(() => {
+    desk = first_list()
+    start_next(desk, ["Q13"])
+    publish_vote(desk, second_votes + lone_clinician)
+    tab = visit(2)
+    stayed = List.filled_by(8, i => Text("Q{i + 1} (In the ten last time, at place {i + 1})"))
+    expect marked(tab) == stayed + ["Q12 (Missed the ten last time)", "Q13 (New)"]
+    expect tab.count(css(".rank")) == 0
   })
 }

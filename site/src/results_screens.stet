@@ -61,7 +61,7 @@ view ReportScreen(number: Int) at "/results/{number}" in Layout {
   </header>
   if not @details.introduction.is_blank() { <p class="lead">{@details.introduction}</p> }
   <Turnout voters={@report.outcome.voters}/>
-  <TopTen outcome={@report.outcome} merged={@report.merged}/>
+  <TopTen outcome={@report.outcome} merged={@report.merged} comparison={@report.comparison}/>
   if @me is not none and @report.round.stage is :published(_) {
     <OwnPlaces round={number} outcome={@report.outcome}/>
   }

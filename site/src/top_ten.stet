@@ -1,9 +1,11 @@
 // The list itself.
 import icons { Icon }
+import ../../share/comparison { Comparison, LastTime }
 import ../../share/outcome { is_ranked, Outcome, Standing }
+import ./earlier_round { ComparedWith }
 import ./turnout { unranked_notice }
 
-pub view TopTen(outcome: Outcome, merged: Map<Text, Int>) {
+pub view TopTen(outcome: Outcome, merged: Map<Text, Int>, comparison: Comparison? = none) {
   live standings = outcome.top_ten()
 
   <section>
@@ -13,29 +15,32 @@ pub view TopTen(outcome: Outcome, merged: Map<Text, Int>) {
         "Each group's first choice has a place. The rest go to the highest scores, where a score is the sum of the groups' support percentages."
       </p>
     </hgroup>
+    if comparison is some(compared) { <ComparedWith earlier={compared.earlier}/> }
     if is_ranked(outcome.voters) {
-      <ol class="top-ten"><Entries standings={@standings} merged={merged}/></ol>
+      <ol class="top-ten"><Entries standings={@standings} merged={merged} comparison={comparison}/></ol>
     } else {
       <p class="alert">
         "{unranked_notice(outcome.voters)} Their votes count in full, and their first choice is included, but we leave out their figures."
       </p>
-      <ul class="top-ten unranked"><Entries standings={@standings} merged={merged}/></ul>
+      <ul class="top-ten unranked"><Entries standings={@standings} merged={merged} comparison={comparison}/></ul>
     }
   </section>
 }
 
-view Entries(standings: List<Standing>, merged: Map<Text, Int>) {
+view Entries(standings: List<Standing>, merged: Map<Text, Int>, comparison: Comparison?) {
   for standing in standings key standing.question.id {
-    <Entry standing={standing} merged={merged.get(standing.question.id)}/>
+    id = standing.question.id
+    <Entry standing={standing} merged={merged.get(id)} last_time={comparison?.last_time.get(id)}/>
   }
 }
 
-view Entry(standing: Standing, merged: Int?) {
+view Entry(standing: Standing, merged: Int?, last_time: LastTime?) {
   <li>
     if standing.place is :ranked(rank) { <span class="rank">{rank}</span> }
     <div class="words">
       <p class="question">{standing.question.wording.text}</p>
       <div class="row">
+        if last_time is some(then) { <span class="badge last-time">{then.mark(standing.place)}</span> }
         <small class="muted">{standing.question.wording.topic.title}</small>
         if merged is some(count) {
           <span class="badge merged">
