@@ -130,6 +130,14 @@ fn marked(tab: BrowserTab) -> List<Text> {
   List.filled_by(texts.size, i => Text("{texts[i]} ({marks[i]})"))
 }
 
+// Reads the entries under "No longer in the ten".
+fn dropped(tab: BrowserTab) -> List<Text> { tab.texts(css("#dropped li > *")) }
+
+// What that has for Q1, Q2 or the like, whose places in round 1 were their own numbers.
+fn from_places(numbers: [Int]) -> List<Text> {
+  numbers.flat_map(number => [Text("Q{number}"), Text("Was at place {number}")])
+}
+
 const second_ten: List<Text> = [
   "Q3 (Up from 3)", "Q2 (Same place)", "Q12 (Missed the ten last time)", "Q13 (New)",
   "Q1 (Down from 1)", "Q4 (Down from 4)", "Q5 (Down from 5)", "Q6 (Down from 6)",
@@ -139,10 +147,12 @@ const second_ten: List<Text> = [
 fn expect_second_page(tab: BrowserTab) {
   expect tab.attribute(css(".compared-with a", text: "Priorities"), "href") == "/results/1"
   expect marked(tab) == second_ten
+  expect tab.is_visible("No longer in the ten") and dropped(tab) == from_places([9, 10])
 }
 
 fn expect_no_comparison(tab: BrowserTab) {
   expect tab.count(css(".last-time")) == 0 and tab.count(css(".compared-with")) == 0
+  expect not tab.is_visible("No longer in the ten")
 }
 
 test "the first list has no comparison, even after later ones are published"
@@ -187,6 +197,7 @@ test "a question with other words is new, and one with another topic isn't"
     publish_vote(desk, second_votes)
     tab = visit(2)
     expect marked(tab)[4..6] == ["Q4, put better (New)", "Q5 (Down from 5)"]
+    expect dropped(tab) == from_places([1, 4, 10])
   })
 }
 
@@ -201,6 +212,7 @@ test "a question is known by its words, however they're typed, in a round that b
     publish_vote(desk, [Bloc { group: :patients, picks: ["Q12", "q2"] }])
     tab = visit(2)
     expect marked(tab) == ["Q12 (Missed the ten last time)", "q2 (Same place)"]
+    expect dropped(tab) == from_places([1, 3, 4, 5, 6, 7, 8, 9, 10])
   })
 }
 
@@ -213,6 +225,7 @@ test "a third list is compared with the second, whose page stays as it was"
     tab = visit(3)
     expect tab.attribute(css(".compared-with a", text: "Round 2"), "href") == "/results/2"
     expect tab.texts(css(".last-time")) == List.filled(10, Text("Same place"))
+    expect not tab.is_visible("No longer in the ten")
     expect_second_page(visit(2))
   })
 }
@@ -251,6 +264,8 @@ test "nothing is said to have moved from a list that had no numbers" with scenar
     stayed = List.filled_by(8, i => Text("Q{i + 1} (In the ten last time)"))
     came: List<Text> = ["Q12 (Missed the ten last time)", "Q13 (New)"]
     expect marked(tab).sorted() == (stayed + came).sorted()
+    expect dropped(tab) == named([9, 10])
+    expect tab.has_text(css("#dropped"), "in no order of priority. Fewer than 3 clinicians voted")
   })
 }
 
@@ -263,5 +278,7 @@ test "nothing is said to have moved on a list that has no numbers" with scenario
     stayed = List.filled_by(8, i => Text("Q{i + 1} (In the ten last time, at place {i + 1})"))
     expect marked(tab) == stayed + ["Q12 (Missed the ten last time)", "Q13 (New)"]
     expect tab.count(css(".rank")) == 0
+    expect dropped(tab) == from_places([9, 10])
+    expect not tab.has_text(css("#dropped"), "in no order of priority")
   })
 }

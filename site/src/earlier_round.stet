@@ -1,6 +1,9 @@
 // What a list's page says of the round that it's compared with.
 import locale
+import ../../share/comparison { Comparison }
+import ../../share/outcome { is_ranked }
 import ../../share/round { Round }
+import ./turnout { unranked_notice }
 
 pub view ComparedWith(earlier: Round) {
   <p class="compared-with">
@@ -11,4 +14,25 @@ pub view ComparedWith(earlier: Round) {
     if earlier.stage is :published(at) { ", published on {locale.moment_date(at, :long)}" }
     ". Questions are matched by their words, so one that was given other words is new, since people voted on something else."
   </p>
+}
+
+pub view NoLongerInTheTen(comparison: Comparison) {
+  if comparison.dropped.is_empty() { return }
+
+  <section id="dropped">
+    <hgroup>
+      <h2>"No longer in the ten"</h2>
+      if not is_ranked(comparison.earlier_voters) {
+        <p>"The earlier list had no numbers. {unranked_notice(comparison.earlier_voters)}"</p>
+      }
+    </hgroup>
+    <ul class="dropped">
+      for standing in comparison.dropped key standing.question.id {
+        <li>
+          <p class="question">{standing.question.wording.text}</p>
+          if standing.place is :ranked(rank) { <span class="badge">"Was at place {rank}"</span> }
+        </li>
+      }
+    </ul>
+  </section>
 }

@@ -6,6 +6,7 @@ import ../../src/account
 import ../../src/results
 import ./agreement_chart { AgreementChart }
 import ./all_questions { AllQuestions }
+import ./earlier_round { NoLongerInTheTen }
 import ./layout { Empty, Layout }
 import ./own_places { OwnPlaces }
 import ./round_forms { DetailsEditor }
@@ -62,6 +63,7 @@ view ReportScreen(number: Int) at "/results/{number}" in Layout {
   if not @details.introduction.is_blank() { <p class="lead">{@details.introduction}</p> }
   <Turnout voters={@report.outcome.voters}/>
   <TopTen outcome={@report.outcome} merged={@report.merged} comparison={@report.comparison}/>
+  if @report.comparison is some(comparison) { <NoLongerInTheTen comparison={comparison}/> }
   if @me is not none and @report.round.stage is :published(_) {
     <OwnPlaces round={number} outcome={@report.outcome}/>
   }
