@@ -22,6 +22,16 @@ pub fn LastTime.mark(self, place: Place) -> Text {
   }
 }
 
+// What the table and the spreadsheet say under "Last time".
+pub fn LastTime.cell(self) -> Text {
+  match self {
+    :had(:ranked(was)) => "{was}"
+    :had(:listed) => "In the ten"
+    :had(:missed) => "Missed"
+    :new => "New"
+  }
+}
+
 // `last_time` has each of the later round's questions, by its id. `dropped` has those of the
 // earlier ten that aren't in the later ten, as they stood then.
 pub data Comparison {

@@ -138,6 +138,21 @@ fn from_places(numbers: [Int]) -> List<Text> {
   numbers.flat_map(number => [Text("Q{number}"), Text("Was at place {number}")])
 }
 
+fn download(tab: BrowserTab) -> List<Text> {
+  tab.click("Download as CSV")
+  tab.downloads().reversed()[0].text().lines().map(line => Text(line))
+}
+
+// Reads the table's "Last time" column, as in "Q3: 3", and checks that the spreadsheet's agrees.
+fn last_times(tab: BrowserTab) -> List<Text> {
+  (texts, cells) =
+    (tab.texts(css("tbody td:nth-child(1)")), tab.texts(css("tbody td:nth-child(4)")))
+  lines = download(tab)
+  expect tab.texts(css("thead th"))[3] == "Last time" and lines[0].ends_with(",Last time")
+  expect lines[1..].map(line => Text(line.cut_last(',').1 else "")) == cells
+  List.filled_by(texts.size, i => Text("{texts[i]}: {cells[i]}"))
+}
+
 const second_ten: List<Text> = [
   "Q3 (Up from 3)", "Q2 (Same place)", "Q12 (Missed the ten last time)", "Q13 (New)",
   "Q1 (Down from 1)", "Q4 (Down from 4)", "Q5 (Down from 5)", "Q6 (Down from 6)",
@@ -148,11 +163,13 @@ fn expect_second_page(tab: BrowserTab) {
   expect tab.attribute(css(".compared-with a", text: "Priorities"), "href") == "/results/1"
   expect marked(tab) == second_ten
   expect tab.is_visible("No longer in the ten") and dropped(tab) == from_places([9, 10])
+  expect last_times(tab).join(", ")
+    == "Q3: 3, Q2: 2, Q12: Missed, Q13: New, Q1: 1, Q4: 4, Q5: 5, Q6: 6, Q7: 7, Q8: 8, Q9: 9, Q10: 10, Q11: Missed"
 }
 
 fn expect_no_comparison(tab: BrowserTab) {
   expect tab.count(css(".last-time")) == 0 and tab.count(css(".compared-with")) == 0
-  expect not tab.is_visible("No longer in the ten")
+  expect not tab.is_visible("No longer in the ten") and not tab.is_visible("Last time")
 }
 
 test "the first list has no comparison, even after later ones are published"
@@ -160,9 +177,12 @@ test "the first list has no comparison, even after later ones are published"
   play(() => {
     desk = first_list()
     expect_no_comparison(visit(1))
+    sheet = download(visit(1))
+    expect sheet[0].ends_with(",Score") and sheet[1] == "1,Q1,Treatment,3,3,,200.0"
     start_next(desk, ["Q13"])
     publish_vote(desk, second_votes)
     expect_no_comparison(visit(1))
+    expect download(visit(1)) == sheet
   })
 }
 
@@ -264,6 +284,7 @@ test "nothing is said to have moved from a list that had no numbers" with scenar
     stayed = List.filled_by(8, i => Text("Q{i + 1} (In the ten last time)"))
     came: List<Text> = ["Q12 (Missed the ten last time)", "Q13 (New)"]
     expect marked(tab).sorted() == (stayed + came).sorted()
+    expect last_times(tab)[10..] == ["Q9: In the ten", "Q10: In the ten", "Q11: Missed"]
     expect dropped(tab) == named([9, 10])
     expect tab.has_text(css("#dropped"), "in no order of priority. Fewer than 3 clinicians voted")
   })
@@ -278,7 +299,19 @@ test "nothing is said to have moved on a list that has no numbers" with scenario
     stayed = List.filled_by(8, i => Text("Q{i + 1} (In the ten last time, at place {i + 1})"))
     expect marked(tab) == stayed + ["Q12 (Missed the ten last time)", "Q13 (New)"]
     expect tab.count(css(".rank")) == 0
+    expect last_times(tab)[7..11] == ["Q8: 8", "Q12: Missed", "Q13: New", "Q9: 9"]
     expect dropped(tab) == from_places([9, 10])
     expect not tab.has_text(css("#dropped"), "in no order of priority")
+  })
+}
+
+test "the table sorts by last time's places as numbers, and then by its words"
+    with scenarios, test_tabs {
+  play(() => {
+    _ = second_list()
+    tab = visit(2)
+    tab.click(css("th button", text: "Last time"))
+    expect tab.texts(css("tbody td:nth-child(4)")).join(" ")
+      == "1 2 3 4 5 6 7 8 9 10 Missed Missed New"
   })
 }

@@ -5,8 +5,9 @@ import fields
 import icons { Icon }
 import extra/data_table
 import widgets/dialog
+import ../../share/comparison { Comparison }
 import ../../share/group { Group }
-import ../../share/outcome { is_ranked, is_shown, Outcome, Score, shown_groups }
+import ../../share/outcome { is_ranked, is_shown, Outcome, Score, shown_groups, Standing }
 import ../../share/question { removed_text }
 import ../../src/review
 import ./turnout { unranked_notice }
@@ -16,6 +17,7 @@ pub data Row {
   round: Int,
   rank: Int?,
   is_listed: Bool,
+  last_time: Text?,
   question: Text,
   topic: Text,
   patients: Int?,
@@ -27,12 +29,17 @@ pub data Row {
 
 pub Row is fields.Fields
 
-fn rows_of(outcome: Outcome, merged: Map<Text, Int>) -> List<Row> {
+fn last_time_of(standing: Standing, comparison: Comparison?) -> Text? {
+  comparison?.last_time.get(standing.question.id)?.cell()
+}
+
+fn rows_of(outcome: Outcome, merged: Map<Text, Int>, comparison: Comparison?) -> List<Row> {
   outcome.standings.map(standing => Row {
     id: standing.question.id,
     round: standing.question.round,
     rank: standing.place.rank(),
     is_listed: standing.place is not :missed,
+    last_time: last_time_of(standing, comparison),
     question: standing.question.wording.text,
     topic: standing.question.wording.topic.title,
     patients: standing.percent(:patients, outcome.voters),
@@ -43,7 +50,7 @@ fn rows_of(outcome: Outcome, merged: Map<Text, Int>) -> List<Row> {
   })
 }
 
-fn columns_for(outcome: Outcome, has_merges: Bool, may_erase: Bool) -> List<data_table.Column> {
+fn columns_for(outcome: Outcome, is_compared: Bool, has_merges: Bool, may_erase: Bool) -> List<data_table.Column> {
   var columns: List<data_table.Column> = [
     data_table.column("question", "Question", cell_class: "wrap"),
     data_table.column("topic", "Topic"),
@@ -53,6 +60,7 @@ fn columns_for(outcome: Outcome, has_merges: Bool, may_erase: Bool) -> List<data
       data_table.column("is_listed", "In the ten")
     },
   ]
+  if is_compared { columns.push(data_table.column("last_time", "Last time")) }
   for group in shown_groups(outcome.voters) {
     columns.push(data_table.column(group.name, group.title))
   }
@@ -64,9 +72,9 @@ fn columns_for(outcome: Outcome, has_merges: Bool, may_erase: Bool) -> List<data
   columns
 }
 
-pub view AllQuestions(outcome: Outcome, merged: Map<Text, Int>, may_erase: Bool) {
-  live rows = rows_of(outcome, merged)
-  live columns = columns_for(outcome, merged.size > 0, may_erase)
+pub view AllQuestions(outcome: Outcome, merged: Map<Text, Int>, comparison: Comparison?, may_erase: Bool) {
+  live rows = rows_of(outcome, merged, comparison)
+  live columns = columns_for(outcome, comparison is not none, merged.size > 0, may_erase)
   live table = data_table.table(@rows, row => row.id, @columns)
 
   <section class="screen-only">
@@ -80,7 +88,7 @@ pub view AllQuestions(outcome: Outcome, merged: Map<Text, Int>, may_erase: Bool)
         if not is_ranked(outcome.voters) { <p>{unranked_notice(outcome.voters)}</p> }
       </hgroup>
       <button
-        on.click={Files.download(File([spreadsheet(outcome, merged)], "research-questions.csv"))}
+        on.click={Files.download(File([spreadsheet(outcome, merged, comparison)], "research-questions.csv"))}
       >
         <Icon name={icons.download}/>
         "Download as CSV"
@@ -119,7 +127,7 @@ view EraseButton(row: Row) {
 
 // This has counts in place of percentages, so that a researcher can check the sums. A figure that
 // isn't shown is left blank.
-fn spreadsheet(outcome: Outcome, merged: Map<Text, Int>) -> Text {
+fn spreadsheet(outcome: Outcome, merged: Map<Text, Int>, comparison: Comparison?) -> Text {
   var sheet = csv.Writer.for_people(',', [:general, :words, :words])
   counted = Group.all.map(it => Text("{it.title} who picked it (of {outcome.voters.in_group(it)})"))
   place_heading: Text = if is_ranked(outcome.voters) {
@@ -130,6 +138,7 @@ fn spreadsheet(outcome: Outcome, merged: Map<Text, Int>) -> Text {
 
   var headings = [place_heading, "Question", "Topic"] + counted + [Text("Score")]
   if merged.size > 0 { headings.push("Suggestions merged into it") }
+  if comparison is not none { headings.push("Last time") }
   sheet.write_row(headings)
   for standing in outcome.standings {
     sheet.write_cell(match standing.place {
@@ -150,6 +159,7 @@ fn spreadsheet(outcome: Outcome, merged: Map<Text, Int>) -> Text {
       sheet.write_cell("{merged.get(standing.question.id) else 0}")
     }
 
+    if last_time_of(standing, comparison) is some(text) { sheet.write_cell(text) }
     sheet.end_row()
   }
 

@@ -77,6 +77,7 @@ view ReportScreen(number: Int) at "/results/{number}" in Layout {
   <AllQuestions
     outcome={@report.outcome}
     merged={@report.merged}
+    comparison={@report.comparison}
     may_erase={@me?.is_coordinator == true}
   />
 
