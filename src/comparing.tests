@@ -2,7 +2,7 @@ import calls { Edit, Seen }
 import test_tabs { BrowserTab, css, open_tab }
 import server/scenarios { TestClient, anonymous, kill, start }
 import ../share/group { Group }
-import ../share/question { Question, QuestionText, Wording }
+import ../share/question { Question, QuestionText, removed_text, Wording }
 import ../share/round { Details }
 import ./account { joined, signed_in }
 import ./main { play }
@@ -161,7 +161,7 @@ const second_ten: List<Text> = [
 
 fn expect_second_page(tab: BrowserTab) {
   expect tab.attribute(css(".compared-with a", text: "Priorities"), "href") == "/results/1"
-  expect marked(tab) == second_ten
+  expect marked(tab) == second_ten and tab.count(css("#untraced")) == 0
   expect tab.is_visible("No longer in the ten") and dropped(tab) == from_places([9, 10])
   expect last_times(tab).join(", ")
     == "Q3: 3, Q2: 2, Q12: Missed, Q13: New, Q1: 1, Q4: 4, Q5: 5, Q6: 6, Q7: 7, Q8: 8, Q9: 9, Q10: 10, Q11: Missed"
@@ -313,5 +313,78 @@ test "the table sorts by last time's places as numbers, and then by its words"
     tab.click(css("th button", text: "Last time"))
     expect tab.texts(css("tbody td:nth-child(4)")).join(" ")
       == "1 2 3 4 5 6 7 8 9 10 Missed Missed New"
+  })
+}
+
+// ## Erased questions
+
+fn erase(desk: TestClient, round: Int, text: Str) {
+  desk.send(Server.review.erase(round, on_ballot(desk, round, text).id))
+}
+
+test "a question that's erased from the ten isn't called new, or named as having left it"
+    with scenarios, test_tabs {
+  play(() => {
+    erase(second_list(), 2, "Q3")
+    tab = visit(2)
+    expect marked(tab) == [Text("{removed_text} (Can't be compared)")] + second_ten[1..]
+    expect last_times(tab)[0] == "{removed_text}: Unknown"
+    expect dropped(tab) == from_places([9, 10])
+    expect tab.has_text(css("#untraced"), "We can't tell whether 1 of the earlier ten is still in")
+    expect not tab.received_text().contains("\"Q3\"")
+  })
+}
+
+test "a question whose earlier copy is erased isn't called just new, or given that copy's place"
+    with scenarios, test_tabs {
+  play(() => {
+    desk = second_list()
+    for text in ["Q3", "Q9"] { erase(desk, 1, text) }
+    tab = visit(2)
+    expect marked(tab)[..4] == [
+      "Q3 (New, or erased last time)",
+      "Q2 (Same place)",
+      "Q12 (Missed the ten last time)",
+      "Q13 (New, or erased last time)",
+    ]
+    expect last_times(tab)[10] == "Q9: New or erased"
+    expect dropped(tab) == from_places([10])
+    expect tab.has_text(css("#untraced"), "whether 2 of the earlier ten are still in")
+  })
+}
+
+test "two erased questions aren't taken to be the same one" with scenarios, test_tabs {
+  play(() => {
+    desk = second_list()
+    erase(desk, 1, "Q10")
+    erase(desk, 2, "Q13")
+    tab = visit(2)
+    expect marked(tab)[3] == "{removed_text} (Can't be compared)"
+    expect dropped(tab) == from_places([9])
+    expect tab.has_text(css("#untraced"), "whether 1 of the earlier ten")
+  })
+}
+
+test "an erased question is no longer in the ten if all of the ten are known to be others"
+    with scenarios, test_tabs {
+  play(() => {
+    desk = first_list()
+    erase(desk, 1, "Q4")
+    start_next(desk, [])
+    publish_vote(desk, first_votes)
+    tab = visit(2)
+    expect marked(tab)[3] == "Q5 (Up from 5)"
+    expect dropped(tab) == [removed_text, "Was at place 4"] and tab.count(css("#untraced")) == 0
+  })
+}
+
+test "a question that has left the ten has the earlier round's words until they're erased there"
+    with scenarios, test_tabs {
+  play(() => {
+    desk = second_list()
+    erase(desk, 2, "Q9")
+    expect dropped(visit(2)) == from_places([9, 10])
+    erase(desk, 1, "Q9")
+    expect not anonymous().post_call(Server.results.report(2)).contains("Q9")
   })
 }

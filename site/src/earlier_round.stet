@@ -36,3 +36,11 @@ pub view NoLongerInTheTen(comparison: Comparison) {
     </ul>
   </section>
 }
+
+pub view Untraced(count: Int) {
+  if count == 0 { return }
+
+  <p class="muted" id="untraced">
+    "We can't tell whether {count} of the earlier ten {if count == 1 { "is" } else { "are" }} still in the ten, since a question that has been erased can't be matched by its words."
+  </p>
+}

@@ -6,7 +6,7 @@ import ../../src/account
 import ../../src/results
 import ./agreement_chart { AgreementChart }
 import ./all_questions { AllQuestions }
-import ./earlier_round { NoLongerInTheTen }
+import ./earlier_round { NoLongerInTheTen, Untraced }
 import ./layout { Empty, Layout }
 import ./own_places { OwnPlaces }
 import ./round_forms { DetailsEditor }
@@ -63,7 +63,10 @@ view ReportScreen(number: Int) at "/results/{number}" in Layout {
   if not @details.introduction.is_blank() { <p class="lead">{@details.introduction}</p> }
   <Turnout voters={@report.outcome.voters}/>
   <TopTen outcome={@report.outcome} merged={@report.merged} comparison={@report.comparison}/>
-  if @report.comparison is some(comparison) { <NoLongerInTheTen comparison={comparison}/> }
+  if @report.comparison is some(comparison) {
+    <NoLongerInTheTen comparison={comparison}/>
+    <Untraced count={comparison.untraced}/>
+  }
   if @me is not none and @report.round.stage is :published(_) {
     <OwnPlaces round={number} outcome={@report.outcome}/>
   }
