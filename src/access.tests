@@ -7,6 +7,7 @@ import ../share/question { Question }
 import ../share/round { Details }
 import ./account { joined, signed_in }
 import ./ballots { question_id, voter }
+import ./comparing { Bloc, publish_vote, start_next }
 import ./main { play }
 import ./merging { looked_at, merge_into, ticking }
 import ./people { invited }
@@ -437,6 +438,48 @@ test "nobody can tell what a question said once it's erased from a result" with 
     close_voting(admin)
     if is_published { publish_list(admin) }
     admin.send(Server.review.erase(1, question.id))
+  })
+}
+
+// Round 2 asks about Tom in both worlds, so a match would tell what round 1 had asked.
+test "a later list's comparison doesn't tell what an erased question said" with scenarios {
+  set_time_limit(5m)
+  two_worlds.run(play, worlds => {
+    (admin, bo) = (with_questions(1), joined("bo"))
+    _ = worlds.secretly_either(
+      owner: admin,
+      outsiders: [bo, anonymous()],
+      () => admin.post_call(Server.review.add(1, asking("Why does Tom fall?"))),
+      () => admin.post_call(Server.review.add(1, asking("Why does Eve fall?"))),
+    )
+    votes = [Bloc { group: :patients, picks: ["Q1"], count: 1 }]
+    publish_vote(admin, votes)
+    start_next(admin, ["Q1", "Why does Tom fall?"], keeps_questions: false)
+    publish_vote(admin, votes)
+    admin.send(Server.review.erase(1, question_id(admin, 2)))
+    expect bo.send(Server.results.report(2)).comparison is not none
+  })
+}
+
+// Both of her ballots give round 1 the same ten.
+test "a later list's comparison doesn't tell what a lone clinician picked" with scenarios {
+  set_time_limit(5m)
+  two_worlds.run(play, worlds => {
+    admin = with_questions(3)
+    open_voting(admin)
+    (ann, bo) = (voter("ann", :clinicians, []), joined("bo"))
+    _ = worlds.secretly_either(
+      owner: ann,
+      outsiders: [admin, bo, anonymous()],
+      () => pick_all(ann, [3]),
+      () => pick_all(ann, [1, 2]),
+    )
+    _ = ann.post_call(Server.ballots.my_picks(1))  // She can't read them once voting has closed.
+    close_voting(admin)
+    publish_list(admin)
+    start_next(admin, ["Q1", "Q4"], keeps_questions: false)
+    publish_vote(admin, [Bloc { group: :patients, picks: ["Q1"], count: 1 }])
+    expect bo.send(Server.results.report(2)).comparison?.dropped.size == 2
   })
 }
 

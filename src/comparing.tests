@@ -1,7 +1,7 @@
 import calls { Edit, Seen }
 import test_tabs { BrowserTab, css, open_tab }
 import server/scenarios { TestClient, anonymous, kill, start }
-import ../share/group { Group }
+import ../share/group { Group, Headcount }
 import ../share/question { Question, QuestionText, removed_text, Wording }
 import ../share/round { Details }
 import ./account { joined, signed_in }
@@ -14,7 +14,7 @@ import ./voting { close_voting, with_questions }
 import ./ballots
 
 // `count` members of a group, who each pick the questions with these words.
-data Bloc { group: Group, picks: List<Text>, count: Int = 3 }
+pub data Bloc { group: Group, picks: List<Text>, count: Int = 3 }
 
 const first_votes: List<Bloc> = [
   Bloc { group: :patients, picks: ["Q1", "Q2", "Q3"] },
@@ -35,7 +35,7 @@ fn first_list() -> TestClient {
 }
 
 // Starts a round with the last one's questions, unless `keeps_questions` is false, and `added`.
-fn start_next(desk: TestClient, added: [QuestionText], keeps_questions: Bool = true) {
+pub fn start_next(desk: TestClient, added: [QuestionText], keeps_questions: Bool = true) {
   number = latest_round(desk).number + 1
   desk.send(Server.rounds.start(Details { title: "Round {number}" }, keeps_questions))
   for text in added { desk.send(Server.review.add(number, asking(text))) }
@@ -69,7 +69,7 @@ fn vote(desk: TestClient, blocs: [Bloc]) {
   }
 }
 
-fn publish_vote(desk: TestClient, blocs: [Bloc]) {
+pub fn publish_vote(desk: TestClient, blocs: [Bloc]) {
   vote(desk, blocs)
   close_voting(desk)
   publish_list(desk)
@@ -159,7 +159,7 @@ const second_ten: List<Text> = [
   "Q7 (Down from 7)", "Q8 (Down from 8)",
 ]
 
-fn expect_second_page(tab: BrowserTab) {
+pub fn expect_second_page(tab: BrowserTab) {
   expect tab.attribute(css(".compared-with a", text: "Priorities"), "href") == "/results/1"
   expect marked(tab) == second_ten and tab.count(css("#untraced")) == 0
   expect tab.is_visible("No longer in the ten") and dropped(tab) == from_places([9, 10])
@@ -387,4 +387,86 @@ test "a question that has left the ten has the earlier round's words until they'
     erase(desk, 1, "Q9")
     expect not anonymous().post_call(Server.results.report(2)).contains("Q9")
   })
+}
+
+// ## Any two rounds
+
+type Subject = Int where 0 <= it <= 5
+data Drawn { subject: Subject, is_retyped: Bool, is_erased: Bool }
+
+// A round's questions in the result's order, with what each really asked. `listed` of them made
+// the list, which is short here so that some miss it.
+data DrawnRound { rows: List<Drawn>, listed: Subject, is_ranked: Bool }
+
+fn without_repeats(round: DrawnRound, may_erase: Bool) -> DrawnRound {
+  var rows = List<Drawn>()
+  for row in round.rows {
+    if rows.any(it => it.subject == row.subject) { continue }
+    rows.push(Drawn { ..row, is_erased: row.is_erased and may_erase })
+  }
+
+  DrawnRound { ..round, rows }
+}
+
+fn DrawnRound.place_of(self, subject: Subject) -> Place? {
+  position = try @rows.find_where(it => it.subject == subject)
+  if position >= @listed { return Place.missed }
+  if @is_ranked { Place.ranked(position + 1) } else { Place.listed }
+}
+
+fn DrawnRound.lists(self, subject: Subject) -> Bool {
+  @place_of(subject) is some(:ranked(_) | :listed)
+}
+
+fn DrawnRound.outcome(self) -> Outcome {
+  standings = @rows.map(row => {
+    typed: QuestionText = if row.is_retyped { "why  {row.subject}." } else { "Why {row.subject}?" }
+    wording = asking(if row.is_erased { removed_text } else { typed })
+    Standing {
+      question: Question { id: "{row.subject}", round: 1, wording },
+      place: @place_of(row.subject) else panic("it's one of the rows"),
+      support: Headcount {},
+      first_choice_of: [],
+      score: none,
+    }
+  })
+
+  Outcome { voters: Headcount {}, standings }
+}
+
+const a_round = Round { number: 1, details: Details { title: "Priorities" }, stage: :closed }
+
+test "all that's said is true of what was really asked, and only an erasure leaves anything unsaid" (
+  first: DrawnRound,
+  second: DrawnRound,
+  may_erase: Bool,
+) {
+  (before, now) = (without_repeats(first, may_erase), without_repeats(second, may_erase))
+  comparison = compare(now.outcome(), a_round, before.outcome())
+  for row in now.rows {
+    was = before.place_of(row.subject)
+    was_erased = before.rows.any(it => it.subject == row.subject and it.is_erased)
+    expect match comparison.last_time.get("{row.subject}") else panic("each has one") {
+      :had(place) => was == place and not row.is_erased and not was_erased
+      :new => was is none
+      :new_or_erased => (was is none or was_erased) and before.rows.any(it => it.is_erased)
+      :unknown => row.is_erased
+    }
+  }
+
+  left = before.rows.filter(it => before.lists(it.subject) and not now.lists(it.subject))
+  (left_ids, named_ids) =
+    (left.map(it => Text("{it.subject}")), comparison.dropped.map(it => copy it.question.id))
+  expect named_ids == left_ids.filter(id => named_ids.has(id))
+  expect left.size <= named_ids.size + comparison.untraced
+  if not may_erase { expect named_ids == left_ids and comparison.untraced == 0 }
+}
+
+test "words that an old ballot has twice are compared by their better place" {
+  rows = [false, true].map(is_retyped => Drawn { subject: 1, is_retyped, is_erased: false })
+  var twice = DrawnRound { rows, listed: 1, is_ranked: true }.outcome()
+  twice.standings[1].place = :missed
+  comparison = compare(twice, a_round, twice)
+  expect comparison.last_time.values() == [LastTime.had(:ranked(1))]
+  expect comparison.dropped.is_empty()
 }

@@ -6,6 +6,7 @@ import ../share/outcome { Place }
 import ../share/question { Wording }
 import ../share/round { Details }
 import ./account { signed_in }
+import ./comparing { expect_second_page }
 import ./main
 import ./results { named }
 import ./review
@@ -24,9 +25,9 @@ OldState is saved_state.Stored {
   fn rules(_before: OldState, _after: OldState, edit _tx: saved_state.Tx) {}
 }
 
-// How many patients and caregivers picked Q1 to Q12, of four each.
-const patients: List<u32> = [2, 1, 1, 1, 0, 0, 0, 0, 0, 0, 0, 0]
-const caregivers: List<u32> = [0, 1, 0, 0, 2, 1, 1, 0, 0, 0, 0, 0]
+// How many patients and caregivers picked Q1 to Q13, of four each.
+const patients: List<u32> = [2, 1, 1, 1, 0, 0, 0, 0, 0, 0, 0, 0, 0]
+const caregivers: List<u32> = [0, 1, 0, 0, 2, 1, 1, 0, 0, 0, 0, 0, 0]
 
 // `order` has the questions' numbers, with the highest score first.
 fn old_outcome(order: [Int], clinicians: u32) -> OutcomeV1 {
@@ -52,27 +53,49 @@ fn old_outcome(order: [Int], clinicians: u32) -> OutcomeV1 {
   OutcomeV1 { voters: Headcount { patients: 4, caregivers: 4, clinicians }, standings }
 }
 
-// Stands in for that release, and publishes the vote in which one clinician picked Q3, Q6 and Q9.
-fn publish_as_version_1() {
+// Stands in for that release, and publishes a round for each outcome.
+fn publish_as_version_1(outcomes: [OutcomeV1]) {
   database = saved_state.Database<OldState>.new()
   with saved_state.Store = database.open() {
     database.change(rules.no_caller(), (db, tx) => {
-      details = Details { title: "Priorities" }
-      db.rounds.insert(1, SavedRound { details, stage: :published(tx.now) })
-      outcome = old_outcome([3, 6, 9, 1, 2, 5, 4, 7, 8, 10, 11, 12], 1)
-      for row in outcome.standings {
-        db.questions.insert((1, row.question.id), SavedQuestion.listed(row.question.wording))
-      }
+      for i, outcome in outcomes {
+        (round, details) = (i + 1, Details { title: "Priorities" })
+        db.rounds.insert(round, SavedRound { details, stage: :published(tx.now) })
+        for row in outcome.standings {
+          db.questions.insert((round, row.question.id), SavedQuestion.listed(row.question.wording))
+        }
 
-      db.outcomes.insert(1, outcome)
+        db.outcomes.insert(round, outcome)
+      }
     })
   }
 }
 
+// Its list is of the vote in which one clinician picked Q3, Q6 and Q9.
 fn either_release() -> u8 {
   if Env.get("RELEASE") != "old" { return main.main() }
-  publish_as_version_1() catch _ { return 1 }
+  publish_as_version_1([old_outcome([3, 6, 9, 1, 2, 5, 4, 7, 8, 10, 11, 12], 1)]) catch _ {
+    return 1
+  }
+
   0
+}
+
+fn either_release_with_two_lists() -> u8 {
+  if Env.get("RELEASE") != "old" { return main.main() }
+  first = old_outcome([1, 2, 3, 4, 5, 6, 7, 8, 9, 10, 11, 12], 0)
+  var second = old_outcome([3, 2, 12, 13, 1, 4, 5, 6, 7, 8, 9, 10, 11], 0)
+  for edit row in second.standings { row.question.round = 2 }
+  publish_as_version_1([first, second]) catch _ { return 1 }
+  0
+}
+
+test "two lists that an earlier release published are compared" with scenarios, test_tabs {
+  scenarios.run(either_release_with_two_lists, autostart: false, () => {
+    start(["RELEASE=old"])
+    start(["RELEASE=new"])
+    expect_second_page(open_tab("/results/2"))
+  })
 }
 
 test "a list that was published with a lone clinician's picks on top is now unranked"
