@@ -50,7 +50,12 @@ fn rows_of(outcome: Outcome, merged: Map<Text, Int>, comparison: Comparison?) ->
   })
 }
 
-fn columns_for(outcome: Outcome, is_compared: Bool, has_merges: Bool, may_erase: Bool) -> List<data_table.Column> {
+fn columns_for(
+  outcome: Outcome,
+  is_compared: Bool,
+  has_merges: Bool,
+  may_erase: Bool,
+) -> List<data_table.Column> {
   var columns: List<data_table.Column> = [
     data_table.column("question", "Question", cell_class: "wrap"),
     data_table.column("topic", "Topic"),
@@ -72,7 +77,12 @@ fn columns_for(outcome: Outcome, is_compared: Bool, has_merges: Bool, may_erase:
   columns
 }
 
-pub view AllQuestions(outcome: Outcome, merged: Map<Text, Int>, comparison: Comparison?, may_erase: Bool) {
+pub view AllQuestions(
+  outcome: Outcome,
+  merged: Map<Text, Int>,
+  comparison: Comparison?,
+  may_erase: Bool,
+) {
   live rows = rows_of(outcome, merged, comparison)
   live columns = columns_for(outcome, comparison is not none, merged.size > 0, may_erase)
   live table = data_table.table(@rows, row => row.id, @columns)
@@ -88,7 +98,9 @@ pub view AllQuestions(outcome: Outcome, merged: Map<Text, Int>, comparison: Comp
         if not is_ranked(outcome.voters) { <p>{unranked_notice(outcome.voters)}</p> }
       </hgroup>
       <button
-        on.click={Files.download(File([spreadsheet(outcome, merged, comparison)], "research-questions.csv"))}
+        on.click={Files.download(
+          File([spreadsheet(outcome, merged, comparison)], "research-questions.csv")
+        )}
       >
         <Icon name={icons.download}/>
         "Download as CSV"

@@ -17,12 +17,16 @@ pub view TopTen(outcome: Outcome, merged: Map<Text, Int>, comparison: Comparison
     </hgroup>
     if comparison is some(compared) { <ComparedWith earlier={compared.earlier}/> }
     if is_ranked(outcome.voters) {
-      <ol class="top-ten"><Entries standings={@standings} merged={merged} comparison={comparison}/></ol>
+      <ol class="top-ten">
+        <Entries standings={@standings} merged={merged} comparison={comparison}/>
+      </ol>
     } else {
       <p class="alert">
         "{unranked_notice(outcome.voters)} Their votes count in full, and their first choice is included, but we leave out their figures."
       </p>
-      <ul class="top-ten unranked"><Entries standings={@standings} merged={merged} comparison={comparison}/></ul>
+      <ul class="top-ten unranked">
+        <Entries standings={@standings} merged={merged} comparison={comparison}/>
+      </ul>
     }
   </section>
 }
@@ -40,7 +44,9 @@ view Entry(standing: Standing, merged: Int?, last_time: LastTime?) {
     <div class="words">
       <p class="question">{standing.question.wording.text}</p>
       <div class="row">
-        if last_time is some(then) { <span class="badge last-time">{then.mark(standing.place)}</span> }
+        if last_time is some(then) {
+          <span class="badge last-time">{then.mark(standing.place)}</span>
+        }
         <small class="muted">{standing.question.wording.topic.title}</small>
         if merged is some(count) {
           <span class="badge merged">
