@@ -11,6 +11,14 @@ pub type LastTime = had(Place) | new | new_or_erased | unknown
 // What the list says of one of its ten, which is now at `place`. A question can only have moved up
 // or down between two lists that are both numbered.
 pub fn LastTime.mark(self, place: Place) -> Text {
+  claim if self is :had(:ranked(was)) and place is :ranked(now) {
+    (now >= was or result == "Up from {was}")
+      and (now <= was or result == "Down from {was}")
+      and (now != was or result == "Same place")
+  } else {
+    not (result.starts_with("Up") or result.starts_with("Down") or result.starts_with("Same"))
+  }
+
   match self {
     :had(:ranked(was)) => match place.rank() {
       some(rank) if rank < was => "Up from {was}"

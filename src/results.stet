@@ -43,6 +43,10 @@ export query report(user: User?, db: State, number: Int) -> Report by anyone {
     }
   }
 
+  claim if succeeds {
+    comparing.is_right_for(result.comparison, db, number, result.outcome)
+  }
+
   outcome =
     access.outcome(db, user, number) else fail calls.not_found("That list hasn't been published.")
   Report {
