@@ -286,7 +286,8 @@ test "nothing is said to have moved from a list that had no numbers" with scenar
     expect marked(tab).sorted() == (stayed + came).sorted()
     expect last_times(tab)[10..] == ["Q9: In the ten", "Q10: In the ten", "Q11: Missed"]
     expect dropped(tab) == named([9, 10])
-    expect tab.has_text(css("#dropped"), "in no order of priority. Fewer than 3 clinicians voted")
+    why = "in no order of priority, since fewer than 3 clinicians voted in that round."
+    expect tab.has_text(css("#dropped"), why) and tab.has_text(css(".compared-with"), why)
   })
 }
 
@@ -302,6 +303,7 @@ test "nothing is said to have moved on a list that has no numbers" with scenario
     expect last_times(tab)[7..11] == ["Q8: 8", "Q12: Missed", "Q13: New", "Q9: 9"]
     expect dropped(tab) == from_places([9, 10])
     expect not tab.has_text(css("#dropped"), "in no order of priority")
+    expect not tab.has_text(css(".compared-with"), "in no order of priority")
   })
 }
 

@@ -2,10 +2,11 @@
 import locale
 import ../../share/comparison { Comparison }
 import ../../share/outcome { is_ranked }
-import ../../share/round { Round }
-import ./turnout { unranked_notice }
+import ./turnout { earlier_unranked_notice }
 
-pub view ComparedWith(earlier: Round) {
+pub view ComparedWith(comparison: Comparison) {
+  earlier = comparison.earlier
+
   <p class="compared-with">
     "Compared with "
     <a href="/results/{earlier.number}">{earlier.details.title}</a>
@@ -13,6 +14,9 @@ pub view ComparedWith(earlier: Round) {
     // Two rounds may have the same title, and a printout has no link to follow.
     if earlier.stage is :published(at) { ", published on {locale.moment_date(at, :long)}" }
     ". Questions are matched by their words, so one that was given other words is new, since people voted on something else."
+    if not is_ranked(comparison.earlier_voters) {
+      " {earlier_unranked_notice(comparison.earlier_voters)} So we don't say whether a question has moved up or down."
+    }
   </p>
 }
 
@@ -23,7 +27,7 @@ pub view NoLongerInTheTen(comparison: Comparison) {
     <hgroup>
       <h2>"No longer in the ten"</h2>
       if not is_ranked(comparison.earlier_voters) {
-        <p>"The earlier list had no numbers. {unranked_notice(comparison.earlier_voters)}"</p>
+        <p>{earlier_unranked_notice(comparison.earlier_voters)}</p>
       }
     </hgroup>
     <ul class="dropped">

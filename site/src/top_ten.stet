@@ -15,7 +15,7 @@ pub view TopTen(outcome: Outcome, merged: Map<Text, Int>, comparison: Comparison
         "Each group's first choice has a place. The rest go to the highest scores, where a score is the sum of the groups' support percentages."
       </p>
     </hgroup>
-    if comparison is some(compared) { <ComparedWith earlier={compared.earlier}/> }
+    if comparison is some(compared) { <ComparedWith comparison={compared}/> }
     if is_ranked(outcome.voters) {
       <ol class="top-ten">
         <Entries standings={@standings} merged={merged} comparison={comparison}/>

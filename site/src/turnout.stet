@@ -23,6 +23,12 @@ pub fn unranked_notice(voters: Headcount) -> Text {
   "The listed questions are oldest first, in no order of priority. Fewer than {fewest_voters_shown} {small} voted, so a ranking could show what they picked."
 }
 
+// The same for the earlier list in a comparison, where "voted" alone would seem to mean this round.
+pub fn earlier_unranked_notice(voters: Headcount) -> Text {
+  small = group_names(withheld_groups(voters))
+  "The earlier list was oldest first, in no order of priority, since fewer than {fewest_voters_shown} {small} voted in that round."
+}
+
 // The ballot, the coordinator's screen and How it works all warn of a small group in these words.
 pub const picks_could_show =
   "picks count in full, and the published ten could show them, even all of them."
