@@ -201,6 +201,19 @@ test "a visitor sees how each question has moved, after a restart too" with scen
   })
 }
 
+test "the comparison is in the part of the list's page that's printed, and isn't under Take part"
+    with scenarios, test_tabs {
+  play(() => {
+    desk = second_list()
+    tab = visit(2)
+    expect tab.count(css(".compared-with, .last-time, #dropped")) == 12
+    expect tab.count(css(".screen-only :is(.compared-with, .last-time, #dropped)")) == 0
+    home = desk.open_tab("/")
+    expect home.count(css(".top-ten .question")) == 10
+    expect_no_comparison(home)
+  })
+}
+
 fn reword_in_second(desk: TestClient, text: Str, wording: Wording) {
   question = on_ballot(desk, 2, text)
   _ = desk.send(Server.review.reword(2, question.id, Edit.of(question.wording, wording)))
