@@ -85,7 +85,7 @@ Comparing with an earlier round:
 - A round that begins with the last one's questions has them in the same order, with nothing merged.
 - A list's page compares it with the last round that was published before it, which it names and links to. Canceled rounds are passed over. If there's no such round, the page and the spreadsheet say nothing of one. The ten under Take part have no marks.
 - Questions in the two rounds are the same if their words are, by the test for being on the ballot twice, whatever their topics. A reworded one is new, and the page says so. Merged suggestions aren't compared. If an old ballot has the same words twice, the first in its result counts.
-- Each of the ten has one mark: "Up from 4", "Down from 1", "Same place", "Missed the ten last time" or "New". One that's in both tens says "In the ten last time" if the earlier list is unnumbered, and "In the ten last time, at place 4" if only this one is.
+- Each of the ten has one mark: "Up from 4", "Down from 1", "Same place", "Missed the ten last time" or "New". One that's in both tens says "In the ten last time" if the earlier list is unnumbered, and "In the ten last time, at place 4" if only this one is. The page says why an earlier list had no numbers.
 - "No longer in the ten" follows the ten, unless it's empty. It has the rest of the earlier ten, in their earlier words and order, with their places if they had any. It's printed, as the marks are.
 - The table and the spreadsheet have a "Last time" column, with the earlier place, "In the ten" if that list is unnumbered, "Missed" or "New".
 - An erased question is matched with no other. Its own mark is "Can't be compared", and its "Last time" is "Unknown". If any was erased from the earlier round, "New" becomes "New, or erased last time", and "New or erased" in the column.

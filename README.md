@@ -1,6 +1,6 @@
 # Our Ten Research Questions
 
-A web app in which a rare disease community chooses its research priorities. Members suggest questions, take part as patients, caregivers or clinicians, and each pick up to five. A coordinator merges the suggestions that ask the same thing before the vote, and afterward publishes a top ten in which the three groups have an equal voice, with a chart of where they agreed and differed. SPEC.md is the brief, and NOTES.md has the rules.
+A web app in which a rare disease community chooses its research priorities. Members suggest questions, take part as patients, caregivers or clinicians, and each pick up to five. A coordinator merges the suggestions that ask the same thing before the vote, and afterward publishes a top ten in which the three groups have an equal voice, with a chart of where they agreed and differed. From the second list on, its page says how each question has moved since the one before. SPEC.md is the brief, and NOTES.md has the rules.
 
     ADMIN_EMAIL=you@example.com ADMIN_PASSWORD=a-long-password stet run --watch
 
@@ -39,6 +39,13 @@ About some of the calls that the page makes:
 - A coordinator can erase any question that was on the ballot of a closed or published round, and that one loses its words, as does all that was merged into it. No other round changes. Nor does a question with other words, unless it's off the ballot and has those of a suggestion that was merged into the erased question, or into a copy of it. Telling whether two questions have the same words is only tested.
 - The calls for a member's group, picks and suggestions give only their own, and the picks only until the vote closes. A merged suggestion comes with the current words of the question that it went into.
 
+About the comparison in a report (src/comparing.stet). Telling whether two questions have the same words is only tested here too:
+- It's with the last round that was published before that one, and there's none only if there's no such round. The report's own outcome is still the saved one.
+- Every question is told how it did last time. It's given an earlier place, or said to have missed, only if an earlier question with its words did so. It's called new just if none has them and none was erased. An erased question is matched with no other.
+- Those that are no longer in the ten are the earlier ten that have no match in this ten, in their order and with their places. Any that an erasure leaves in doubt are only counted.
+- Whatever the erased questions asked, none that was asked before is called just new or given the wrong place, and none that's still in the ten is said to have left it. That takes it that neither ballot had the same words twice.
+- A mark says up, down or the same place just when the question has a number in both lists, and then it says the right one (share/comparison.stet). The other marks' words, and the column's, are only tested.
+
 About an outcome that was saved in version 1, which always had numbers (src/saved_outcome.stet):
 - It keeps its turnout, its ten, and every row with its figures. The questions that missed keep their order.
 - If a group had one or two voters, it's read with no numbers, and with its listed questions first, from the oldest. Any other keeps its order and its numbers.
@@ -59,17 +66,17 @@ The compiler checks that only three functions can open a saved ballot: the one t
 
 ## What's only tested
 - That the other calls work when they should, and their other refusals, such as a question that's already on the ballot, or opening a vote with a suggestion unanswered.
-- Everything on the page. The list, chart, table and spreadsheet are compared with a vote that was worked out by hand. The count is also compared with a slow model, and run on 5,000 ballots. Merging, taking out, erasing and age are compared with another.
+- Everything on the page. The list, chart, table and spreadsheet are compared with a vote that was worked out by hand. The count is also compared with a slow model, and run on 5,000 ballots. Merging, taking out, erasing and age are compared with another. The comparison is read back from the page and the spreadsheet, and checked on generated rounds against what was really asked.
 - That no call lets a member see or change what's another's, or do what's only for coordinators. That test tries every call through a whole round, and then on a round that's collecting, voting, closed or published.
-- That no reply gives away a member's picks, their group, a waiting, merged, declined or erased suggestion, a question's author, or a result or a number of merged suggestions that isn't published. Each of those tests plays a scene twice, changing only the secret, and compares what others are sent. Those that close and publish the round have a lone clinician vote in two ways that give the same ten, two patients swap ballots in a group whose figures are shown, and two voters swap groups. They don't compare how long a reply takes, and `stet test -v` lists the writes that a scene couldn't try.
-- That an erased question's words, or a merged suggestion's, are then in no row and no reply of that round, even in a declined copy or the repeat of an earlier save, and that the next round leaves it out.
+- That no reply gives away a member's picks, their group, a waiting, merged, declined or erased suggestion, a question's author, or a result or a number of merged suggestions that isn't published. Each of those tests plays a scene twice, changing only the secret, and compares what others are sent. Those that close and publish the round have a lone clinician vote in two ways that give the same ten, two patients swap ballots in a group whose figures are shown, and two voters swap groups. Two more go on to a second list, whose comparison mustn't tell an erased question's words or a lone clinician's picks. They don't compare how long a reply takes, and `stet test -v` lists the writes that a scene couldn't try.
+- That an erased question's words, or a merged suggestion's, are then in no row and no reply of that round, even in a declined copy or the repeat of an earlier save, and that the next round leaves it out. A report can still have the earlier round's copy, as the next part says.
 - That the server's log is the same whichever group a member chooses, and whatever they pick or suggest.
-- Out-of-date screens, lost replies, calls that race, deadlines and restarts, and merging in a round that an earlier release began.
+- Out-of-date screens, lost replies, calls that race, deadlines and restarts, merging in a round that an earlier release began, and comparing two lists that one published.
 
 ## What isn't hidden
 Whoever can read the server's files or backups can read every ballot, and may find a suggestion's words there after it's been erased.
 
-Erasing a question only takes it out of one round. A copy that's already in another round has to be erased there: decline it for personal details while that round is collecting, or erase it on that list's page once its voting has closed. Erasing doesn't reach a page that was printed or a spreadsheet that was downloaded, the round's own title and introduction, or a declined suggestion that tells the same details in other words, which only its author can read.
+Erasing a question only takes it out of one round. A copy that's already in another round has to be erased there: decline it for personal details while that round is collecting, or erase it on that list's page once its voting has closed. Until then, a copy in the earlier ten can be read on the next list's page too, under "No longer in the ten". Erasing doesn't reach a page that was printed or a spreadsheet that was downloaded, the round's own title and introduction, or a declined suggestion that tells the same details in other words, which only its author can read.
 
 Erasing a merged suggestion doesn't reach a question with the same words that's waiting or on the ballot, such as a new one that was worded after it. The coordinator is told to reword or decline that too. Once voting has opened, a merged suggestion's words can only be erased along with the question that it went into, after voting closes. Only its author is sent them meanwhile.
 
@@ -86,7 +93,7 @@ Nobody checks who is in a group, so one false clinician could weigh as much as a
 ## Finding your way
 - src/ is the server. Start with state.stet, rules.stet and access.stet. The files that routes.stet lists export what the page calls, and the .tests files beside them have the tests.
 - share/ has the types that the server and the page both use.
-- site/ is the page, which starts in site/src/app.stet. It uses Stet's look, data table, dialogs, menus, combobox, toasts and icons. Stet has no chart, so that's plain HTML and CSS. The ballot is a list of checkboxes, since a table that can be sorted would undo its shuffled order. The coordinator's two lists are cards and not data tables, since they share one search and one set of ticks, and each card has its own editor and merged suggestions. They keep their ticks in the data table's `Selection`. The results are one page and not tabs, so that they print whole.
+- site/ is the page, which starts in site/src/app.stet. It uses Stet's look, data table, dialogs, menus, combobox, toasts and icons. Stet has no chart, so that's plain HTML and CSS. The ballot is a list of checkboxes, since a table that can be sorted would undo its shuffled order. The coordinator's two lists are cards and not data tables, since they share one search and one set of ticks, and each card has its own editor and merged suggestions. They keep their ticks in the data table's `Selection`. The results are one page and not tabs, so that they print whole. "No longer in the ten" is a plain list, as the ten are, since its order is fixed.
 - A merge sends each ticked question as it was seen, and a request can have 2 MB. That's some 5,000 questions of the greatest length in English, or 1,800 in any script. More have to be merged in two steps.
 - After changing a saved type, run `stet accept`.
 
