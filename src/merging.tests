@@ -790,11 +790,11 @@ test "a list has no column for merges if they were all undone, or were in anothe
     close_voting(desk)
 
     tab = desk.open_tab("/results/2")
-    expect tab.texts(css("thead th")) == ["Question", "Topic", "In the ten", "Erase"]
+    expect tab.texts(css("thead th")) == ["Question", "Topic", "In the ten", "Last time", "Erase"]
     expect not tab.screen().contains("merged")
     tab.click("Download as CSV")
     lines = tab.downloads()[0].text().lines().map(line => Text(line))
-    expect lines[0].ends_with(",Score") and lines[1] == "Yes,F,Treatment,,,,"
+    expect lines[0].ends_with(",Score,Last time") and lines[1] == "Yes,F,Treatment,,,,,1"
   })
 }
 
