@@ -41,7 +41,7 @@ About some of the calls that the page makes:
 
 About the comparison in a report (src/comparing.stet). Telling whether two questions have the same words is only tested here too:
 - It's with the last round that was published before that one, and there's none only if there's no such round. The report's own outcome is still the saved one.
-- Every question is told how it did last time. It's given an earlier place, or said to have missed, only if an earlier question with its words did so. It's called new just if none has them and none was erased. An erased question is matched with no other.
+- Every question has an entry for last time. It's given an earlier place, or said to have missed, only if an earlier question with its words did so. It's called new just if none has them and none was erased. An erased question is matched with no other.
 - Those that are no longer in the ten are the earlier ten that have no match in this ten, in their order and with their places. Any that an erasure leaves in doubt are only counted.
 - Whatever the erased questions asked, none that was asked before is called just new or given the wrong place, and none that's still in the ten is said to have left it. That takes it that neither ballot had the same words twice.
 - A mark says up, down or the same place just when the question has a number in both lists, and then it says the right one (share/comparison.stet). The other marks' words, and the column's, are only tested.
