@@ -12,39 +12,40 @@ Admins make people coordinators, and can demote or disable each other. Coordinat
 About the count, for any ballots (src/ranking.stet and src/counting.stet):
 - All of a group's voters together weigh the same as any other group's, however many they are.
 - The list has ten different questions, or all of them if there are fewer. Each participating group's leading question is on it. Any other that's on it beats all those left off, by the exact sum of the percentages and then by age.
-- The outcome begins with that list, numbered in order of score. If any group has one or two voters, it's oldest first instead, and nothing is numbered. The questions that missed follow, by the scores of the groups that have figures.
+- A vote's result, called its outcome, begins with that list, numbered in order of score. If any group has one or two voters, it's oldest first instead, and nothing is numbered. The questions that missed follow, by the scores of the groups that have figures.
 - Each question has exactly one row, and each group's turnout is the number of its members who picked something.
 - For a group of three or more voters, each row says how many of them picked that question. Their leading question is named as their first choice, and no other is.
 - A score is the exact sum of the percentages, to the nearest tenth. A percentage is worked out to the nearest whole one (share/outcome.stet). In both, a half is rounded up.
 - For a group of one or two voters, the outcome has no counts and names no first choice, and then no question has a score. Otherwise every question has one.
-- What such a group picked affects nothing in the outcome but which ten are listed. Two votes that have the same turnout, the same counts in the other groups and the same ten have exactly the same outcome.
+- What such a group picked affects nothing in the outcome but which ten are listed. Two votes that have the same turnout, the same counts in the other groups and the same ten have exactly the same outcome. The ten alone can still give their picks away, as "What isn't hidden" explains.
 
 About every change to the saved data, whichever call or job makes it (`State.rules` in src/state.stet):
 - Voting never closes without an outcome. An outcome is only saved as voting closes. After that its turnout, order, places and figures never change, and a question's words can only become "Removed because it had personal details."
 - As it's first saved, that outcome is the count of the round's own ballots, each once, with its accepted questions oldest first (src/true_count.stet). A question is as old as the oldest of itself and the suggestions that are merged into it, and the count is told nothing else about those.
-- Only a member can change their own group or picks. The group can't change after voting opens. Picks change only while voting is open, and only to questions on the ballot. Once a round has closed or been canceled, none of its ballots is added or changed.
+- Nobody can change another member's group or picks. A member's group can't change after voting opens. Picks change only while voting is open, and only to questions on the ballot. Once a round has closed or been canceled, none of its ballots is added or changed.
 - The questions can't change once voting has opened, apart from being erased. So nothing is merged or taken out after that. Before it, a member can only change their own suggestion, and can't accept or merge it. A question keeps its author, and a declined one can only be removed or erased.
-- Every merged suggestion belongs to exactly one question that's on its own round's ballot, and isn't on the ballot itself. It can't be reworded, apart from being erased, and only a coordinator can move it or take it out. Once it's out, it's waiting, or declined for personal details if it was erased.
+- Every merged suggestion belongs to exactly one question that's on its own round's ballot, and isn't on the ballot itself. It can't be reworded, apart from being erased, and only a coordinator can move it or take it out, though its author can remove it. Once it's out, it's waiting, or declined for personal details if it was erased.
 - While a round's suggestions are stopped, nobody but a coordinator adds a question to it or changes one. A member can at most remove their own.
-- Only a coordinator can erase a question from a result, and only in a round that's closed or published. Its words are saved in the ballot's list and in the outcome, and they leave both together.
+- Only a coordinator can erase a question from a result, and only in a round that's closed or published. Its words leave the ballot and the outcome together.
 - Only a coordinator can start or change a round, apart from closing it at its deadline. A round starts only after the last has finished, and never goes back a stage.
 
 About some of the calls that the page makes:
 - A member who has a group can pick any question on the ballot while voting is open, up to five, or take a pick back. That tick is saved as it was sent, and their other picks stay. A choice of group that's accepted is the one that's saved.
 - The turnout is that of the round's ballots, and the list of accepted questions has exactly those, oldest first, or none if the round was canceled.
-- A round's report is its saved outcome, with the number of suggestions that are merged into each question. Anyone gets it once it's published, and until then coordinators do and nobody else does. Nobody gets a canceled round's. The list of published rounds has no others.
+- A round's report is its saved outcome, with the number of suggestions that are merged into each question. Anyone gets it once it's published, and until then coordinators do and nobody else does. Nobody gets a canceled round's. The list of results has only published rounds.
 - A coordinator can stop or allow suggestions just while the round is collecting, and that choice is the one that's saved.
-- A merge is only taken if each ticked question, and the one on the ballot that they're going into, has the words, topic, status and merged suggestions that the page says it had. All the ticked ones, and all that were merged into those, are then merged into that question or the new one, and no other question changes. That a fair merge is taken is only tested, as is the page's keeping each question as it was when it was ticked.
-- Taking a suggestion out sends just that one back, and declining a question sends back all that are merged into it. Erasing a merged suggestion takes its words and changes no question's status. Any other that it changes is a merged or declined one in that round with the same words.
-- A coordinator can erase any question that was on the ballot of a closed or published round, and that one loses its words, as does all that was merged into it. No other round changes. Nor does a question with other words, unless it's off the ballot and has those of a suggestion that was merged into the erased question, or into a copy of it. Telling whether two questions have the same words is only tested.
+- A merge is refused if a ticked question, or the one that they're going into, is no longer as the page sent it: in its words, topic, status or merged suggestions. A merge that's taken moves every ticked question, with all that was merged into it, into the chosen or new question, and changes no other. It's only tested that a fair merge is taken, and that the page sends each question as it was when it was ticked.
+- Taking a suggestion out of a merge changes just that one. Declining a question takes out all that are merged into it.
+- Erasing a merged suggestion takes its words, and changes no question's status. The only others that it can change are merged or declined copies of it in that round.
+- A coordinator can erase any question that was on the ballot of a closed or published round. It loses its words, as does all that was merged into it. No other round changes, and nor does a question on the ballot that has other words. It reaches nothing but the question and its copies, what was merged into those, and copies of that.
 - The calls for a member's group, picks and suggestions give only their own, and the picks only until the vote closes. A merged suggestion comes with the current words of the question that it went into.
 
-About the comparison in a report (src/comparing.stet). Telling whether two questions have the same words is only tested here too:
+About the comparison in a report (src/comparing.stet):
 - It's with the last round that was published before that one, and there's none only if there's no such round. The report's own outcome is still the saved one.
-- Every question has an entry for last time. It's given an earlier place, or said to have missed, only if an earlier question with its words did so. It's called new just if none has them and none was erased. An erased question is matched with no other.
+- Every question has an entry for last time. If that round's ballot had a question with the same words, the entry says how that one did. If not, the question is called new, or possibly new if anything was erased from that ballot. An erased question is matched with no other.
 - Those that are no longer in the ten are the earlier ten that have no match in this ten, in their order and with their places. Any that an erasure leaves in doubt are only counted.
-- Whatever the erased questions asked, none that was asked before is called just new or given the wrong place, and none that's still in the ten is said to have left it. That takes it that neither ballot had the same words twice.
-- A mark says up, down or the same place just when the question has a number in both lists, and then it says the right one (share/comparison.stet). The other marks' words, and the column's, are only tested.
+- Even after an erasure, no question that was on the earlier ballot is called plainly new or given the wrong place, and none that's still in the ten is said to have left it. That holds so long as neither ballot had the same words twice.
+- A mark says up, down or the same place only for a question that has a number in both lists, and for those it always says the right one (share/comparison.stet). The other marks' words, and the column's, are only tested.
 
 About an outcome that was saved in version 1, which always had numbers (src/saved_outcome.stet):
 - It keeps its turnout, its ten, and every row with its figures. The questions that missed keep their order.
@@ -53,10 +54,12 @@ About an outcome that was saved in version 1, which always had numbers (src/save
 The compiler checks that only three functions can open a saved ballot: the one that gives members their own, the final count and the rules. The turnout's index also reads its group, and whether it has a pick. It's proved that the count runs only on a closed round.
 
 ### Where the proofs stop
-- They take Stet's store and sign-in on trust. They know when a question was suggested by its id, and trust that a later id sorts later.
+- They take Stet's store and sign-in on trust. They know when a question was suggested by its id, and trust that a later id sorts later. It's only tested that questions keep their order when a round begins with the last one's.
+- Telling whether two questions have the same words is only tested, and it misses some, such as a pair that differ only in single or double quotes (REVIEWS.md). The comparison then calls an old question new, and erasing leaves the copy.
+- They limit which copies of a question an erasure can reach. That it does reach them is only tested.
 - They say nothing of a call that crashes, which saves nothing. That the count never does is only tested.
 - They cover what this release saves. An outcome that an earlier one saved isn't counted again.
-- They end at the server's reply, and don't cover what the page does with it.
+- They end at the server's reply, apart from working out a percentage and choosing a mark. That the page puts the right one beside each question is only tested, as is all else that it does.
 - They don't stop some other call from giving away a secret. Any of the server's code can read an unpublished outcome, a suggestion's author or the index of each group's voters, or test a guess at a whole ballot.
 
 ## What's checked as it runs
