@@ -43,3 +43,45 @@ README.md or NOTES.md names or implies each of these, so they look deliberate. I
 - **Personal details on an open ballot can't be erased, and canceling brings them back.** Round 2 began with round 1's questions, and its vote opened. A coordinator erased one from round 1 and canceled round 2. Round 3, begun with the last round's questions, had it on the ballot again for every member to read. The canceled round's copy can never be erased.
 - **One missed tick loses a canceled ballot.** If the next round is started without "Begin with the last round's questions", nobody can read or copy those questions again, and the new round can't be canceled while it's collecting.
 - **One erasure blurs every "New".** Erasing a question that had missed round 1's ten made an unrelated new question read "New, or erased last time". This is NOTES.md's first open question.
+
+## 2027-01-09, a second review, at c00b794
+
+### What I tried
+I looked where the review above didn't, and haven't repeated its findings.
+- Data from the first release (b9b062c), with two published lists and a vote whose deadline passed while the server was down. I also went back to earlier releases, cut the journal short, reached it through a link and started a second server on it. Each release either read the data or refused to start, as README.md says.
+- Accounts: joining with an invited or a taken address, expired codes, two admins demoting each other at once, a session that ends during a tick, and two members sharing a browser.
+- The built page in Chromium: clicks before its script has come, printing in dark mode, and 1,500 waiting suggestions beside 300 accepted ones. Searching those, ticking all and merging 713 each took under half a second.
+- Sorting the table, searching, two coordinators editing at once, erasing while someone else's reply is lost, and ballots of 2,400 questions of the greatest length.
+
+I found no wrong count, no lost vote, and no way to read or change what's another's. All four bugs are small.
+
+### Bugs
+
+**1. A question in Arabic or Hebrew that has Latin words is shown in the wrong order, which can reverse its meaning.**
+- Input: `هل IVIG أفضل من CBD؟` or `האם IVIG עדיף על CBD?` goes on the ballot. Both ask "Is IVIG better than CBD?"
+- Right: it reads from the right, with IVIG before CBD. The app takes questions in any script, and people should vote on what was asked.
+- Seen: in Chromium, the ballot and the published list lay its parts out from the left. Read from the right, it says "?CBD better than IVIG is". One Latin word is enough to swap a question's halves, as in `هل يساعد CBD في تخفيف الألم؟`.
+
+**2. A coordinator can close a vote that has a lone voter, without having been warned.**
+- Input: three patients and three caregivers have voted, so the coordinator sees no warning. They press "Close voting now" and confirm. Before that request arrives, the first clinician picks Q16 to Q20.
+- Right: it's refused, and they're shown the warning, as Open voting is refused if the ballot has changed. README.md says that for a group of one or two "the coordinator is warned before closing the vote". They could then have waited for more clinicians.
+- Seen: the vote closes for good, and the warning first appears afterward. The list has no numbers or scores, and Q16 to Q20 stand out in its ten. They can only publish that, or cancel the round. It also closes if the clinician votes while the dialog is open, though the dialog says nothing of it.
+
+**3. A round that begins with an old ballot's questions can have the same words twice, and its comparison is then false.**
+- Input: under b9b062c, put `Q1?` and `Q1` on one ballot. Upgrade, start a round with "Begin with the last round's questions", and open its vote.
+- Right: the new ballot has those words once, or voting doesn't open until it does. NOTES.md says that the same words can't be on the ballot twice, and makes an exception only for comparing with an old ballot.
+- Seen: both are carried over and voting opens with no warning, so they split their votes. `Q1` had missed the ten in the round before, and the new report gives its last place as 1, which was that of `Q1?`. Between two earlier lists, `Q1` fell from place 1 to missing the ten, and wasn't among those that are no longer in it.
+- Mending bug 3 of the review above would put such pairs in today's data too.
+
+**4. A suggestion that's declined for personal details is still sent in the repeat of an earlier save.**
+- Input: Ann rewords her suggestion to "Tom's kidneys". A coordinator declines it with "Has personal details (erase it)". Her `questions.reword` call is then repeated with the same Idempotency-Key, as after a lost reply.
+- Right: the reply is withheld, as it is after a merged suggestion is erased. NOTES.md says that nobody is sent an erased question's words again, "not even their author".
+- Seen: the server answers with "Tom's kidneys". Her own request has those words too, so this breaks the rule but tells her nothing new.
+
+### For the owner to decide
+- **Opening the vote drops a coordinator's unsaved rewording.** Cora typed new words for Q2, didn't press Save, and opened voting. The ballot was fixed with the old words, and only then did a notice quote what she had typed. If she was taking out a name, it stays until the vote closes. Publish does stop for unsaved words.
+- **Personal details stay if a suggestion is declined for another reason.** After "Not a research question", declining it for personal details gives "That question has already been declined." Unlike bug 1 of the review above, this needs no copy.
+- **On a phone, a member can't list their picks.** The tray has only their number. With five picked among 303 long questions, changing one means finding it in a shuffled page that's about 40 screens long.
+- **An expired invitation keeps someone from joining, though joining is open.** After a week, "Create an account" is refused and "Forgot your password?" sends nothing. Both say to ask for another invitation, but not whom to ask, so they could miss the vote.
+- **A search for two words finds nothing if they're separated by a wide space,** which Japanese keyboards type. `痛み 疲労` found its question, and `痛み　疲労` didn't.
+- **The 2 MB limit applies to opening a vote too.** README.md gives it only for merging. With about 2,600 Chinese questions of the greatest length, opening gave "the request is too large". 2,400 worked.
