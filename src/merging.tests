@@ -57,6 +57,10 @@ pub fn merge_into(desk: TestClient, texts: [Str], home: Str) {
   desk.send(Server.merging.into_listed(1, ticking(desk, texts), Seen.of(looked_at(desk, home))))
 }
 
+pub fn decline_one(desk: TestClient, text: Str, reason: Reason, round: Int = 1) {
+  desk.send(Server.review.decline(Seen.of(looked_at(desk, text, round: round).question), reason))
+}
+
 pub fn own(member: TestClient, text: Str) -> Question {
   mine = member.send(Server.questions.mine(1))
   copy (mine.first_where(it => it.question.wording.text == text) else panic("not theirs")).question

@@ -6,6 +6,7 @@ import server/scenarios {
 import ./account { joined }
 import ./ballots { question_id }
 import ./main { play }
+import ./merging { Candidate, decline_one, overview, ticking }
 import ./people { invited }
 import ./questions { asking, fill_in, suggested }
 import ./results { cast, named, publish_list }
@@ -57,6 +58,41 @@ test "a suggestion with personal details is erased, and its author is told"
     home = ann.open_tab("/")
     expect home.texts(css("#mine .question")) == ["This was erased, since it had personal details."]
     expect home.is_visible("Please ask again in general terms.")
+  })
+}
+
+pub const about_a_liver = "Why did my son Jo Example's liver fail at 6?"
+
+test "declining for personal details erases the declined and merged copies too" with scenarios {
+  play(() => {
+    (desk, ann, bo) = (started(), joined("ann"), joined("bo"))
+    copies = List.filled_by(3, _ => suggested(ann, about_a_liver))
+    _ = suggested(bo, "Why do livers fail?")
+    desk.send(Server.review.accept(Seen.of(copies[0])))
+    decline_one(desk, about_a_liver, :duplicate)
+    home = Candidate { question: copies[0], is_on_ballot: true }
+    ticked = ticking(desk, [about_a_liver, "Why do livers fail?"])
+    desk.send(Server.merging.into_listed(1, ticked, Seen.of(home)))
+    decline_one(desk, about_a_liver, :personal)
+
+    mine = ann.send(Server.questions.mine(1))
+    expect not mine.any(it => it.question.wording.text.contains("Jo Example"))
+    expect mine.map(it => copy it.status)
+      == [:declined(:personal), :declined(:duplicate), :declined(:personal)]
+    expect overview(desk) == " | Why do livers fail?" and not is_in_a_row("Jo Example")
+  })
+}
+
+test "a repeat of a rewording isn't answered with words that were declined as personal"
+    with scenarios {
+  play(() => {
+    (desk, ann) = (started(), joined("ann"))
+    first = suggested(ann, "Kidneys")
+    change = Edit.of(first.wording, asking("Tom's kidneys"))
+    save = with_one_key(ann).new_call(Server.questions.reword(1, first.id, change))
+    expect save.send().contains("Tom's kidneys")
+    decline_one(desk, "Tom's kidneys", :personal)
+    expect not save.send().contains("Tom's kidneys")
   })
 }
 
