@@ -6,7 +6,7 @@ import server/scenarios {
 import ./account { joined }
 import ./ballots { question_id }
 import ./main { play }
-import ./merging { Candidate, decline_one, overview, ticking }
+import ./merging { Candidate, decline_one, erase_one, merge_into, overview, ticking }
 import ./people { invited }
 import ./questions { asking, fill_in, suggested }
 import ./results { cast, named, publish_list }
@@ -455,5 +455,24 @@ test "erased words are in no row and no reply, however they got there and wherev
     }
 
     expect not is_in_a_row("Jo Example")
+  })
+}
+
+test "erased words are in no row and no reply, however they got there and left a collecting round"
+    with scenarios {
+  (way, is_merged) = (each(Way.all), each(true, false))
+  play(() => {
+    (admin, (cora, _), ann) = (with_questions(1), invited("cora", :coordinator), joined("ann"))
+    save = list_words_about_jo(way, cora, ann)
+    if is_merged {
+      merge_into(admin, [about_jo], "Q1")
+      erase_one(admin, about_jo)
+    } else {
+      decline_one(admin, about_jo, :personal)
+    }
+
+    kill()
+    start([])
+    expect not save.send().contains("Jo Example") and not is_in_a_row("Jo Example")
   })
 }

@@ -4,6 +4,8 @@ import server/private_rows { Private }
 import server/saved_state { Tx }
 import ../share/outcome { Outcome, Standing }
 import ../share/question { Question, removed_text, Wording }
+import ../share/round { Stage }
+import ./questions { words_of }
 import ./roles { Role }
 import ./saved_outcome { SavedOutcome }
 import ./state { Ballot, SavedQuestion, SavedRound, State }
@@ -197,6 +199,41 @@ fn only_loses_words(was: Outcome, now: Outcome) -> Bool {
       erased = Standing { ..copy standing, question: Question { ..standing.question, wording } }
       now.standings[i] == standing or now.standings[i] == erased
     }
+}
+
+// ## How far an erasure reaches
+// These are only proved, since testing them would compare every question with every other.
+
+// Its author could read a merged or declined copy, and no coordinator could erase a declined one.
+pub spec fn erasing_covers_its_round(before: State, after: State) -> Bool {
+  every key: (Int, Text) {
+    every id: Text {
+      if before.questions.row(key) is some(was)
+          and after.questions.row(key) is some(now)
+          and is_erased(was, now, after.rounds.row(key.0)?.stage)
+          and after.questions.row((key.0, id)) is some(other) {
+        lacks_words_of(was, other) or other.status is :waiting | :accepted
+      }
+    }
+  }
+}
+
+// A question that's merely reworded to read like an erased one hasn't been erased.
+spec fn is_erased(was: SavedQuestion, now: SavedQuestion, stage: Stage?) -> Bool {
+  has_words(was)
+    and not has_words(now)
+    and not (now.status is :waiting | :accepted and stage == :collecting)
+}
+
+spec fn lacks_words_of(erased: SavedQuestion, other: SavedQuestion) -> Bool {
+  not has_words(other)
+    or if words_of(erased.wording.text) returns words {
+      if words_of(other.wording.text) returns other_words { words != other_words }
+    }
+}
+
+spec fn has_words(saved: SavedQuestion) -> Bool {
+  saved.status != :declined(:personal) and saved.wording.text != removed_text
 }
 
 // ## Ballots

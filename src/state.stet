@@ -281,6 +281,10 @@ pub State is saved_state.Stored {
     )
     proved require no_copy_left
 
+    if not tx.skips_proof {
+      proved require rules.erasing_covers_its_round(before, after)
+    }
+
     own_ballots =
       tx.keeps_rule("only its member can change a ballot", rules.ballots_are_own(before, after, tx))
     proved require own_ballots
