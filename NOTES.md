@@ -65,7 +65,7 @@ Comparing with an earlier round:
 - The ticked ones are merged into a question on the ballot that isn't ticked, or into a new one, which can't repeat the words of one that stays on the ballot. What was merged into a ticked question moves with it, and it counts as one more.
 - A merge is all or nothing. It's refused if a ticked question, or the one they're going into, has changed or gone since it was ticked or chosen. Being reworded or accepted is a change, and so is gaining or losing a merged suggestion.
 - A merged suggestion has been answered, so nobody can reword, accept or decline it. Its author can remove it until voting opens, and it then no longer counts.
-- Until voting opens, a coordinator can read what's merged under each question, and take one out. It's then waiting, at its own age. Declining a question sends back all that's merged into it.
+- Until voting opens, a coordinator can read what's merged under each question, and take one out. It's then waiting, at its own age. Declining a question sends back all that's merged into it, but if it's for personal details, any with the same words is declined for that too.
 - Until then they can also erase a merged suggestion's words, after confirming. It stays merged and counted. Where it would go back to waiting, it's declined for personal details instead, as is any that has just the words of an erased one.
 - "Your suggestions" shows which question a merged one went into, in that question's current words, while collecting and during the vote. A published list's page shows a signed-in member whether each of theirs that was accepted or merged is in the ten, and its place if they're numbered. That part isn't printed.
 - The list says how many suggestions were merged into each question that has any. If any question has, the table and the spreadsheet have a column for it.
@@ -81,7 +81,7 @@ Comparing with an earlier round:
 - A coordinator erases a question from the table on its list's page, before or after publishing, whether it made the ten or missed. They confirm first, and it's final. It's refused while voting is open, and in a canceled round.
 - An erased question reads "Removed because it had personal details." It keeps its topic, place, figures and any mark as a first choice. A round that begins with the last one's questions leaves it out, as it does any question that has just those words.
 - Erasing a question from a result also erases any other in its round that has the same words, such as a suggestion that was declined as a duplicate, and all that was merged into it. Its number of merged suggestions stays.
-- Whenever a merged suggestion's words are erased, so are those of any merged or declined one in its round that has the same words. A copy that's waiting or on the ballot is a question of its own, which a coordinator has to decline, reword or erase.
+- Whenever a merged suggestion's words are erased, or a question is declined for personal details, so are those of any merged or declined one in its round that has the same words. A copy that's waiting or on the ballot is a question of its own, which a coordinator has to decline, reword or erase.
 - A round that begins with the last one's questions has them in the same order, with nothing merged.
 - A list's page compares it with the last round that was published before it, which it names and links to. Canceled rounds are passed over. If there's no such round, the page and the spreadsheet say nothing of one. The ten under Take part have no marks.
 - Questions in the two rounds are the same if their words are, by the test for being on the ballot twice, whatever their topics. A reworded one is new, and the page says so. Merged suggestions aren't compared. If an old ballot has the same words twice, the first in its result counts.

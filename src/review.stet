@@ -55,12 +55,25 @@ export mutation accept(_: Staff, edit db: State, seen: Seen<Question>) {
 }
 
 // This also takes an accepted question off the ballot, and what was merged into it waits again.
-export mutation decline(_: Staff, edit db: State, seen: Seen<Question>, reason: Reason) {
+// Declining it for personal details erases its copies first, so those don't come back.
+export mutation decline(
+  _: Staff,
+  edit db: State,
+  edit tx: Tx,
+  seen: Seen<Question>,
+  reason: Reason,
+) {
   claim if succeeds {
     every other: Text {
       if (old db).questions.row((seen.value.round, other)) is some(was)
           and was.status == :merged(seen.value.id) {
-        db.questions.row((seen.value.round, other)) is some(now) and merging.is_sent_back(was, now)
+        db.questions.row((seen.value.round, other)) is some(now)
+          and if reason is :personal
+              and have_same_words(old db, seen.value.round, other, seen.value.id) {
+                now.status == :declined(:personal)
+              } else {
+                merging.is_sent_back(was, now)
+              }
       }
     }
   }
@@ -68,6 +81,10 @@ export mutation decline(_: Staff, edit db: State, seen: Seen<Question>, reason: 
   Question { round, id, .. } = seen.value
   saved = still_open(db, round, id)
   seen.check_unchanged(saved.shown(round, id))
+  if reason is :personal {
+    remove_words(edit db, edit tx, round, answered_copies(db, round, [Text(id)]) + [Text(id)])
+  }
+
   merging.send_all_back(edit db, round, id)
   db.questions.put((round, id), saved.declined(reason))
 }

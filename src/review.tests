@@ -52,8 +52,11 @@ test "a suggestion with personal details is erased, and its author is told"
     desk = coordinator.open_tab("/coordinate")
     desk.click("Decline Why does Tom fall?")
     desk.type("Reason to give its author", "personal")
+    desk.set_network(each(:ok, :lost_reply(1)))
     desk.click("Decline it")
+    wait(10s)
     expect desk.is_visible("Waiting to be read (0)")
+    expect desk.screen() == coordinator.open_tab("/coordinate").screen()
 
     home = ann.open_tab("/")
     expect home.texts(css("#mine .question")) == ["This was erased, since it had personal details."]

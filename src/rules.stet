@@ -123,18 +123,22 @@ pub fn homes_are_on_the_ballot(before: State, after: State) -> Bool {
   })
 }
 
-// Its author may still remove it. One that has been erased is declined, and never waits again.
+// Its author may still remove it. One that has been erased is declined, and never waits again. If
+// its home is declined for personal details, it can be erased and declined in that one change.
 pub fn merged_ones_stay(before: State, after: State, tx: Tx) -> Bool {
-  after.questions.all_changes(before.questions, (_, old_row, new_row) => {
+  after.questions.all_changes(before.questions, (key, old_row, new_row) => {
     (some(was), some(now)) = (old_row, new_row) else return true
+    :merged(home_id) = was.status else return true
+    is_home_erased = after.questions.get((key.0, home_id))?.status == :declined(:personal)
     is_allowed = match now.status {
       :merged(_) => now.wording == was.wording or is_erasure(old_row, new_row)
       :waiting => now.wording == was.wording and was.wording.text != removed_text
-      :declined(reason) => reason is :personal and was.wording.text == removed_text
+      :declined(reason) =>
+        reason is :personal and (was.wording.text == removed_text or is_home_erased)
       :accepted => false
     }
 
-    was.status is not :merged(_) or (is_by_coordinator(tx) and is_allowed)
+    is_by_coordinator(tx) and is_allowed
   })
 }
 

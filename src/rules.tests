@@ -3,7 +3,7 @@
 import server/saved_state
 import ../share/group { Group, Headcount }
 import ../share/outcome { Outcome, Standing }
-import ../share/question { Question, QuestionText, Status, Wording }
+import ../share/question { Question, QuestionText, Reason, Status, Wording }
 import ../share/round { Details, Stage }
 import ./saved_outcome { SavedOutcome }
 import ./state { SavedQuestion, SavedRound }
@@ -235,6 +235,25 @@ test "a merged suggestion that has been erased is declined, and never waits agai
   waiting = SavedQuestion { ..erased, status: :waiting }
   expect broken_rule_in(db, "cora", it => it.questions.put((1, "joined"), waiting))
     == "a merged suggestion can't be reworded, and only a coordinator can take it out"
+}
+
+fn set_declined(edit db: State, id: Str, reason: Reason) {
+  saved = db.questions.get((1, id)) else panic("there's no such question")
+  db.questions.put((1, id), saved.declined(reason))
+}
+
+test "a merged suggestion that has its words is only declined as personal along with its home" {
+  home_reason = each(none, some(Reason.answered), some(Reason.personal))
+  broken = broken_rule_in(merged_at(:collecting), "cora", db => {
+    set_declined(edit db, "joined", :personal)
+    if home_reason is some(reason) { set_declined(edit db, "listed", reason) }
+  })
+
+  if home_reason == :personal {
+    expect broken is none
+  } else {
+    expect broken == "a merged suggestion can't be reworded, and only a coordinator can take it out"
+  }
 }
 
 test "once voting has opened, nothing is merged, taken out or picked that was merged" {
