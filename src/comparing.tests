@@ -55,7 +55,7 @@ fn on_ballot(desk: TestClient, round: Int, text: Str) -> Question {
 }
 
 // Opens the latest round's vote, and has new members cast these.
-fn vote(desk: TestClient, blocs: [Bloc]) {
+pub fn vote(desk: TestClient, blocs: [Bloc]) {
   round = latest_round(desk).number
   ballot = Seen.of(desk.send(Server.questions.accepted(round)))
   desk.send(Server.voting.open(round, ballot, Clock.now() + 24h))
@@ -333,7 +333,7 @@ test "the table sorts by last time's places as numbers, and then by its words"
 
 // ## Erased questions
 
-fn erase(desk: TestClient, round: Int, text: Str) {
+pub fn erase(desk: TestClient, round: Int, text: Str) {
   desk.send(Server.review.erase(round, on_ballot(desk, round, text).id))
 }
 

@@ -53,8 +53,9 @@ pub fn merge_into_new(desk: TestClient, texts: [Str], home: QuestionText) {
   desk.send(Server.merging.into_new(1, ticking(desk, texts), asking(home)))
 }
 
-pub fn merge_into(desk: TestClient, texts: [Str], home: Str) {
-  desk.send(Server.merging.into_listed(1, ticking(desk, texts), Seen.of(looked_at(desk, home))))
+pub fn merge_into(desk: TestClient, texts: [Str], home: Str, round: Int = 1) {
+  seen = Seen.of(looked_at(desk, home, round: round))
+  desk.send(Server.merging.into_listed(round, ticking(desk, texts, round: round), seen))
 }
 
 pub fn decline_one(desk: TestClient, text: Str, reason: Reason, round: Int = 1) {
@@ -274,8 +275,8 @@ test "age decides the tenth place and an unnumbered list's order, and a suggesti
 // ## Changing one's mind
 
 // Returns the merged suggestion that has these words, and its home's id.
-pub fn merged_one(desk: TestClient, text: Str) -> (Question, Text) {
-  for home_id, under in desk.send(Server.merging.by_home(1)) {
+pub fn merged_one(desk: TestClient, text: Str, round: Int = 1) -> (Question, Text) {
+  for home_id, under in desk.send(Server.merging.by_home(round)) {
     if under.first_where(it => it.wording.text == text) is some(found) { return (found, home_id) }
   }
 
@@ -287,8 +288,8 @@ pub fn take_out_one(desk: TestClient, text: Str) {
   desk.send(Server.merging.take_out(Seen.of(question), home_id))
 }
 
-pub fn erase_one(desk: TestClient, text: Str) {
-  desk.send(Server.review.erase_merged(Seen.of(merged_one(desk, text).0)))
+pub fn erase_one(desk: TestClient, text: Str, round: Int = 1) {
+  desk.send(Server.review.erase_merged(Seen.of(merged_one(desk, text, round: round).0)))
 }
 
 pub const removed = "Removed because it had personal details."
