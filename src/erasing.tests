@@ -1,16 +1,17 @@
 // Erasing a question's words, in a community that has had several rounds.
+import calls { Seen }
 import test_tabs { css, open_tab }
 import server/scenarios { TestClient, anonymous, becomes_true, kill, start, stored_rows }
-import ../share/question { removed_text }
-import ./account { signed_in }
+import ../share/question { Question, QuestionText, removed_text }
+import ./account { joined, signed_in }
 import ./comparing { Bloc, erase, publish_vote, start_next, vote }
 import ./main { play }
-import ./merging { decline_one, erase_one, merge_into }
+import ./merging { as_it_is, Candidate, decline_one, erase_one, merge_into }
 import ./questions { asking }
-import ./results { named }
+import ./results { named, publish_list }
 import ./review { about_a_liver, is_in_a_row }
-import ./rounds { cancel_round, started }
-import ./voting { close_voting }
+import ./rounds { cancel_round, latest_round, started }
+import ./voting { close_voting, with_questions }
 import ./ballots
 
 // Publishes round 1, which has Q1 to Q12 in that order, and starts round 2 with the same questions.
@@ -119,5 +120,116 @@ test "an open ballot keeps an erased question, and a canceled one loses it with 
     start_next(desk, [])
     decline_one(desk, about_a_liver, :personal, round: 3)
     expect not is_in_a_row("Jo Example")
+  })
+}
+
+// ## A slow, plain model of how far an erasure reaches, which shares no code with the server
+
+type Subject = Int where 0 <= it <= 3
+type Answer = unanswered | listed | declined | merged(home: Subject)
+data Drawn { subject: Subject, answer: Answer, is_retyped: Bool }
+
+// Only the last round can be under way, so an earlier one that's drawn that way is published.
+type Progress = collecting | voting | closed | published | canceled | counted_and_canceled
+data DrawnRound { rows: [Drawn; 5], progress: Progress }
+
+// A suggestion as it was really answered.
+data Asked { question: Question, subject: Subject, answer: Answer, progress: Progress }
+
+fn Progress.is_under_way(self) -> Bool { self is :collecting | :voting }
+
+fn Asked.is_erasable(self) -> Bool {
+  match @progress {
+    :collecting => @answer is not :declined
+    :closed | :published => @answer is :listed
+    else => false
+  }
+}
+
+fn Asked.loses_words(self, chosen: Asked, everything: [Asked]) -> Bool {
+  if self == chosen { return true }
+  is_answered = @answer is :declined | :merged(_)
+  if @progress.is_under_way() { return is_answered and @subject == chosen.subject }
+  was_merged_into_it = everything.any(it => {
+    (it.question.round, it.subject, it.answer)
+      == (@question.round, @subject, Answer.merged(chosen.subject))
+  })
+
+  @subject == chosen.subject or (is_answered and was_merged_into_it)
+}
+
+// Ann suggests each row. One whose answer can't be given is declined.
+fn run_round(desk: TestClient, ann: TestClient, rows: [Drawn], progress: Progress) -> List<Asked> {
+  round = latest_round(desk).number
+  for row in rows {
+    text: QuestionText = if row.is_retyped { "why  {row.subject}." } else { "Why {row.subject}?" }
+    ann.send(Server.questions.suggest(round, asking(text)))
+  }
+
+  var asked = List<Asked>()
+  for i, question in desk.send(Server.review.waiting(round)) {
+    listed = asked.filter(it => it.answer is :listed)
+    var answer = rows[i].answer
+    if answer is :listed and not listed.any(it => it.subject == rows[i].subject) {
+      desk.send(Server.review.accept(Seen.of(question)))
+    } else if answer is :merged(subject)
+        and listed.first_where(it => it.subject == subject) is some(home) {
+      ticked: Seen<List<Candidate>> = Seen.of([as_it_is(desk, question)])
+      desk.send(Server.merging.into_listed(round, ticked, Seen.of(as_it_is(desk, home.question))))
+    } else if answer is not :unanswered or progress is not :collecting {
+      desk.send(Server.review.decline(Seen.of(question), :duplicate))
+      answer = :declined
+    }
+
+    asked.push(Asked { question, subject: rows[i].subject, answer, progress })
+  }
+
+  if progress is :collecting { return asked }
+  vote(desk, [Bloc { group: :patients, picks: ["Q1"], count: 1 }])
+  if progress is not :voting | :canceled { close_voting(desk) }
+  if progress is :published { publish_list(desk) }
+  if progress is :canceled | :counted_and_canceled { cancel_round(desk) }
+  asked
+}
+
+fn erase_chosen(desk: TestClient, chosen: Asked) {
+  if chosen.progress is not :collecting {
+    desk.send(Server.review.erase(chosen.question.round, chosen.question.id))
+  } else if chosen.answer is :merged(_) {
+    desk.send(Server.review.erase_merged(Seen.of(chosen.question)))
+  } else {
+    desk.send(Server.review.decline(Seen.of(chosen.question), :personal))
+  }
+}
+
+test "an erasure takes just the words that the model says, from any three rounds" (
+  history: [DrawnRound; 3],
+  pick: u8,
+) with scenarios {
+  set_time_limit(5m)
+  play(() => {
+    (desk, ann) = (with_questions(2), joined("ann"))
+    var everything = List<Asked>()
+    for i, round in history {
+      if i > 0 { start_next(desk, ["Q1", "Q2"], keeps_questions: false) }
+      is_too_early = i < 2 and round.progress is :collecting | :voting | :closed
+      progress = if is_too_early { Progress.published } else { round.progress }
+      everything.append(run_round(desk, ann, round.rows, progress))
+    }
+
+    erasable = everything.filter(it => it.is_erasable())
+    chosen = erasable.get(pick % max(erasable.size, 1)) else return
+    erase_chosen(desk, chosen)
+
+    (rows, outcomes) = (stored_rows("questions"), stored_rows("outcomes"))
+    for asked in everything {
+      Question { id, round, wording } = asked.question
+      keeps_words = not asked.loses_words(chosen, everything)
+      row = rows.first_where(it => it.key.contains(id)) else panic("no row is removed")
+      expect row.value.contains(wording.text) == keeps_words
+      if asked.answer is :listed and outcomes.first_where(it => it.key == "{round}") is some(list) {
+        expect list.value.contains(wording.text) == keeps_words
+      }
+    }
   })
 }

@@ -38,10 +38,14 @@ pub fn merged_example() -> Example {
 // Returns the first question that has these words and is waiting or on the ballot, as a
 // coordinator's page would see it now.
 pub fn looked_at(desk: TestClient, text: Str, round: Int = 1) -> Candidate {
-  listed = desk.send(Server.questions.accepted(round))
-  everything = desk.send(Server.review.waiting(round)) + listed
+  everything = desk.send(Server.review.waiting(round)) + desk.send(Server.questions.accepted(round))
   question = everything.first_where(it => it.wording.text == text) else panic("{text} isn't there")
-  merged = desk.send(Server.merging.by_home(round)).get(question.id)?.map(it => copy it.id)
+  as_it_is(desk, question)
+}
+
+pub fn as_it_is(desk: TestClient, question: Question) -> Candidate {
+  listed = desk.send(Server.questions.accepted(question.round))
+  merged = desk.send(Server.merging.by_home(question.round)).get(question.id)?.map(it => copy it.id)
   Candidate { question, is_on_ballot: listed.has(question), merged_ids: merged else [] }
 }
 

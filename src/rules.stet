@@ -222,6 +222,33 @@ pub spec fn erasing_covers_its_round(before: State, after: State) -> Bool {
   }
 }
 
+// An answered suggestion whose vote is over may only have gone along with its home, and then its
+// words are left in other rounds. Any other is left only where a coordinator has yet to answer it,
+// or where members may yet vote on it.
+pub spec fn erasing_covers_every_round(before: State, after: State, now: Moment) -> Bool {
+  every key: (Int, Text) {
+    every other_key: (Int, Text) {
+      if before.questions.row(key) is some(was)
+          and after.questions.row(key) is some(erased)
+          and is_erased(was, erased, after.rounds.row(key.0)?.stage)
+          and (was.status is :waiting | :accepted or after.rounds.row(key.0)?.stage == :collecting)
+          and after.questions.row(other_key) is some(other) {
+        lacks_words_of(was, other)
+          or (other.status is :waiting | :accepted
+            and is_under_way(after.rounds.row(other_key.0)?.stage, now))
+      }
+    }
+  }
+}
+
+spec fn is_under_way(stage: Stage?, now: Moment) -> Bool {
+  match stage {
+    none | some(:collecting) => true
+    some(:voting(deadline)) => now < deadline
+    else => false
+  }
+}
+
 // A question that's merely reworded to read like an erased one hasn't been erased.
 spec fn is_erased(was: SavedQuestion, now: SavedQuestion, stage: Stage?) -> Bool {
   has_words(was)

@@ -283,6 +283,7 @@ pub State is saved_state.Stored {
 
     if not tx.skips_proof {
       proved require rules.erasing_covers_its_round(before, after)
+      proved require rules.erasing_covers_every_round(before, after, tx.now)
     }
 
     own_ballots =
