@@ -27,8 +27,10 @@ Questions:
 - Nobody is told who suggested a question.
 - Only a coordinator can accept, decline or merge a question, and no other member can change mine.
 - While suggestions are stopped, nothing that a member does adds or rewords a waiting suggestion.
-- The questions never change once voting has opened, except that a coordinator can erase one's words after it has closed.
+- The questions never change once voting has opened, except that a coordinator's erasure can take their words.
 - Nobody is shown or sent an erased question's words from that round again, not even their author or a coordinator.
+- Once I've erased a question, no list whose vote had already closed shows its words.
+- An erasure never changes a place, a figure or an open ballot.
 
 Merging:
 - Every merged suggestion belongs to exactly one question that's on its own round's ballot, and is never on the ballot itself.
@@ -78,10 +80,11 @@ Comparing with an earlier round:
 - If every group that voted has three or more voters, the top ten is numbered in order of score, so a first choice may be anywhere in it.
 - If the ten are unnumbered, the table and the spreadsheet have a column that says Yes or No in place of the numbers. The questions that missed follow the ten, by the scores of just the groups that have figures.
 - The chart says that the groups agreed on a question if their rounded percentages are within 20 points. Each of its two parts has the closest agreement first, or the oldest if the ten are unnumbered.
-- A coordinator erases a question from the table on its list's page, before or after publishing, whether it made the ten or missed. They confirm first, and it's final. It's refused while voting is open, and in a canceled round.
+- A coordinator erases a question from the table on its list's page, before or after publishing, whether it made the ten or missed. They confirm first, and it's final. That's refused while the round's voting is open, and in a canceled round.
 - An erased question reads "Removed because it had personal details." It keeps its topic, place, figures and any mark as a first choice. A round that begins with the last one's questions leaves it out, as it does any question that has just those words.
-- Erasing a question from a result also erases any other in its round that has the same words, such as a suggestion that was declined as a duplicate, and all that was merged into it. Its number of merged suggestions stays.
-- Whenever a merged suggestion's words are erased, or a question is declined for personal details, so are those of any merged or declined one in its round that has the same words. A copy that's waiting or on the ballot is a question of its own, which a coordinator has to decline, reword or erase.
+- Erasing a question or a merged suggestion, or declining one for personal details, erases the same words in every round, whether it's earlier, later or canceled. That takes in merged and declined copies, and the repeat of an earlier save.
+- A copy that's waiting or on the ballot stays while its round is collecting or voting. It's a question of its own, which a coordinator has to decline, reword or erase. A vote is over from its deadline, even if it hasn't been counted yet.
+- A question that's erased from a ballot whose vote is over takes along the words of all that was merged into it, and of their merged or declined copies, in that round alone. Its number of merged suggestions stays.
 - A round that begins with the last one's questions has them in the same order, with nothing merged.
 - A list's page compares it with the last round that was published before it, which it names and links to. Canceled rounds are passed over. If there's no such round, the page and the spreadsheet say nothing of one. The ten under Take part have no marks.
 - Questions in the two rounds are the same if their words are, by the test for being on the ballot twice, whatever their topics. A reworded one is new, and the page says so. Merged suggestions aren't compared. If an old ballot has the same words twice, the first in its result counts.
@@ -89,7 +92,7 @@ Comparing with an earlier round:
 - "No longer in the ten" follows the ten, unless it's empty. It has the rest of the earlier ten, in their earlier words and order, with their places if they had any. It's printed, as the marks are.
 - The table and the spreadsheet have a "Last time" column, with the earlier place, "In the ten" if that list is unnumbered, "Missed" or "New".
 - An erased question is matched with no other. Its own mark is "Can't be compared", and its "Last time" is "Unknown". If any was erased from the earlier round, "New" becomes "New, or erased last time", and "New or erased" in the column.
-- If an erasure leaves it unknown whether one of the earlier ten is still in the ten, it isn't under "No longer in the ten", and the page says how many such there are. The words in that part are the earlier round's, so they have to be erased there.
+- If an erasure leaves it unknown whether one of the earlier ten is still in the ten, it isn't under "No longer in the ten", and the page says how many such there are.
 - A coordinator has to save or undo their changes to a round's words before they publish it, cancel it or start another.
 - A published list stays public. A coordinator can still edit its title and the words around it, at the foot of its page.
 - The app sends no mail about a round, so the association tells its members when to vote.

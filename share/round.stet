@@ -36,3 +36,8 @@ pub fn Stage.is_open_at(self, now: Moment) -> Bool {
     else => false
   }
 }
+
+// Whether nobody will vote on the round's ballot any more.
+pub fn Stage.is_over_at(self, now: Moment) -> Bool {
+  self is not :collecting and not @is_open_at(now)
+}

@@ -441,7 +441,8 @@ test "nobody can tell what a question said once it's erased from a result" with 
   })
 }
 
-// Round 2 asks about Tom in both worlds, so a match would tell what round 1 had asked.
+// Round 2 asks about Tom in both worlds, so a match would tell what round 1 had asked. Its vote is
+// open at the erasure, so it keeps those words.
 test "a later list's comparison doesn't tell what an erased question said" with scenarios {
   set_time_limit(5m)
   two_worlds.run(play, worlds => {
@@ -455,8 +456,10 @@ test "a later list's comparison doesn't tell what an erased question said" with 
     votes = [Bloc { group: :patients, picks: ["Q1"], count: 1 }]
     publish_vote(admin, votes)
     start_next(admin, ["Q1", "Why does Tom fall?"], keeps_questions: false)
-    publish_vote(admin, votes)
+    comparing.vote(admin, votes)
     admin.send(Server.review.erase(1, question_id(admin, 2)))
+    close_voting(admin)
+    publish_list(admin)
     expect bo.send(Server.results.report(2)).comparison is not none
   })
 }

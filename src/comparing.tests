@@ -342,7 +342,10 @@ test "a question that's erased from the ten isn't called new, or named as having
   play(() => {
     erase(second_list(), 2, "Q3")
     tab = visit(2)
-    expect marked(tab) == [Text("{removed_text} (Can't be compared)")] + second_ten[1..]
+    var expected = copy second_ten
+    expected[0] = "{removed_text} (Can't be compared)"
+    expected[3] = "Q13 (New, or erased last time)"
+    expect marked(tab) == expected
     expect last_times(tab)[0] == "{removed_text}: Unknown"
     expect dropped(tab) == from_places([9, 10])
     expect tab.has_text(css("#untraced"), "We can't tell whether 1 of the earlier ten is still in")
@@ -353,8 +356,12 @@ test "a question that's erased from the ten isn't called new, or named as having
 test "a question whose earlier copy is erased isn't called just new, or given that copy's place"
     with scenarios, test_tabs {
   play(() => {
-    desk = second_list()
-    for text in ["Q3", "Q9"] { erase(desk, 1, text) }
+    desk = first_list()
+    start_next(desk, ["Q13"])
+    vote(desk, second_votes)
+    for text in ["Q3", "Q9"] { erase(desk, 1, text) }  // An open ballot keeps its copies.
+    close_voting(desk)
+    publish_list(desk)
     tab = visit(2)
     expect marked(tab)[..4] == [
       "Q3 (New, or erased last time)",
@@ -393,13 +400,13 @@ test "an erased question is no longer in the ten if all of the ten are known to 
   })
 }
 
-test "a question that has left the ten has the earlier round's words until they're erased there"
+test "a question that has left the ten loses its words there, whichever list it's erased from"
     with scenarios, test_tabs {
   play(() => {
-    desk = second_list()
-    erase(desk, 2, "Q9")
-    expect dropped(visit(2)) == from_places([9, 10])
-    erase(desk, 1, "Q9")
+    erase(second_list(), each(1, 2), "Q9")
+    tab = visit(2)
+    expect dropped(tab) == from_places([10])
+    expect tab.has_text(css("#untraced"), "whether 1 of the earlier ten")
     expect not anonymous().post_call(Server.results.report(2)).contains("Q9")
   })
 }

@@ -1,25 +1,105 @@
-// Erasing words that have personal details.
+// Erasing words that have personal details, from every round that has them.
 import server/backend { Tx }
 import ../share/outcome { Outcome, Standing }
 import ../share/question { Question, removed_text, Wording }
 import ./questions
 import ./roles { Role }
+import ./saved_outcome { SavedOutcome }
 import ./state { SavedQuestion, State }
 
-pub spec fn have_same_words(db: State, round: Int, id: Text, other_id: Text) -> Bool {
+// ## The rules' terms, which the claims use and the code doesn't
+
+pub spec fn is_copy(saved: SavedQuestion, wording: Wording) -> Bool {
+  saved.status != :declined(:personal)
+    and questions.words_of(saved.wording.text) == questions.words_of(wording.text)
+}
+
+spec fn have_same_words(db: State, round: Int, id: Text, other_id: Text) -> Bool {
   db.questions.row((round, id)) is some(one)
     and db.questions.row((round, other_id)) is some(other)
     and questions.words_of(one.wording.text) == questions.words_of(other.wording.text)
 }
 
+// A merged or declined copy is reached in any round. Once a round's vote is over, so is one on its
+// ballot, with the words that were merged into it there, unless those are on the ballot themselves.
+spec fn is_reached(db: State, round: Int, id: Text, wording: Wording, now: Moment) -> Bool {
+  (some(saved_round), some(saved)) =
+    (db.rounds.row(round), db.questions.row((round, id))) else return false
+  is_answered = saved.status is not :waiting | :accepted | :declined(:personal)
+  if not saved_round.stage.is_over_at(now) { return is_answered and is_copy(saved, wording) }
+  is_copy(saved, wording)
+    or (is_answered and any merged: Text {
+      db.questions.row((round, merged))?.status is some(:merged(home_id))
+        and db.questions.row((round, home_id)) is some(home)
+        and is_copy(home, wording)
+        and have_same_words(db, round, id, merged)
+    })
+}
+
+// A question that's reached has lost its words and nothing else, and any other is as it was.
+pub spec fn is_erased_if_reached(
+  before: State,
+  after: State,
+  key: (Int, Text),
+  wording: Wording,
+  now: Moment,
+) -> Bool {
+  loses_words_if(is_reached(before, key.0, key.1, wording, now), before, after, key)
+}
+
+spec fn loses_words_if(is_erased: Bool, before: State, after: State, key: (Int, Text)) -> Bool {
+  if is_erased {
+    before.questions.row(key) is some(was)
+      and after.questions.row(key)
+        == SavedQuestion { ..was, wording: Wording { ..was.wording, text: removed_text } }
+  } else {
+    identical(after.questions.row(key), before.questions.row(key))
+  }
+}
+
+// ## Erasing
+
+// `chosen` is the question that a coordinator is erasing or declining. Like any copy, it's left as
+// it is if it's waiting or on the ballot of a round that's under way.
+pub fn remove_everywhere(edit db: State, edit tx: Tx, chosen: SavedQuestion) {
+  claim every key: (Int, Text) {
+    is_erased_if_reached(old db, db, key, chosen.wording, (old tx).now)
+  }
+
+  keys = reached_by(db, chosen.wording, tx.now)
+  authors = Set.of(keys.filter_map(key => db.questions.get(key)?.author_id) + [chosen.author_id])
+  remove_from_questions(edit db, keys)
+  remove_from_outcomes(edit db, Set.of(keys))
+  withhold_rewordings(edit tx, authors)
+}
+
+fn reached_by(db: State, wording: Wording, now: Moment) -> List<(Int, Text)> {
+  claim every key: (Int, Text) {
+    result.has(key) == is_reached(db, key.0, key.1, wording, now)
+  }
+
+  db.rounds.all()
+    .keys()
+    .flat_map(round => reached_in(db, round, wording, now).map(id => (round, copy id)))
+}
+
+fn reached_in(db: State, round: Int, wording: Wording, now: Moment) -> List<Text> {
+  claim every id: Text { result.has(id) == is_reached(db, round, id, wording, now) }
+
+  stage = db.stage_of(round) else return []
+  copies = ids_with_words(db, round, wording)
+  if stage.is_over_at(now) {
+    copies + answered_copies(db, round, merged_into_any(db, round, copies))
+  } else {
+    answered_copies(db, round, copies)
+  }
+}
+
 // The same words may have been suggested twice, and an author can still read a copy that was
 // declined.
-pub fn ids_with_words(db: State, round: Int, wording: Wording) -> List<Text> {
+fn ids_with_words(db: State, round: Int, wording: Wording) -> List<Text> {
   claim every id: Text {
-    result.has(id)
-      == (db.questions.row((round, id)) is some(saved)
-        and saved.status != :declined(:personal)
-        and questions.words_of(saved.wording.text) == questions.words_of(wording.text))
+    result.has(id) == (db.questions.row((round, id)) is some(saved) and is_copy(saved, wording))
   }
 
   words = questions.words_of(wording.text)
@@ -41,7 +121,7 @@ pub fn ids_with_words(db: State, round: Int, wording: Wording) -> List<Text> {
   copies.map(((key, _)) => copy key.1)
 }
 
-pub fn merged_into_any(db: State, round: Int, home_ids: [Text]) -> List<Text> {
+fn merged_into_any(db: State, round: Int, home_ids: [Text]) -> List<Text> {
   claim every id: Text {
     result.has(id)
       == (db.questions.row((round, id))?.status is some(:merged(home_id)) and home_ids.has(home_id))
@@ -54,7 +134,7 @@ pub fn merged_into_any(db: State, round: Int, home_ids: [Text]) -> List<Text> {
 
 // Gives the merged and declined suggestions that have the words of one of `originals`. A copy
 // that's waiting or on the ballot is a question of its own, which a coordinator can see and answer.
-pub fn answered_copies(db: State, round: Int, originals: [Text]) -> List<Text> {
+fn answered_copies(db: State, round: Int, originals: [Text]) -> List<Text> {
   claim every id: Text {
     result.has(id)
       == (db.questions.row((round, id))?.status is some(:merged(_) | :declined(_))
@@ -85,34 +165,22 @@ pub fn answered_copies(db: State, round: Int, originals: [Text]) -> List<Text> {
   copies.map(((key, _)) => copy key.1)
 }
 
-pub fn remove_words(edit db: State, edit tx: Tx, round: Int, ids: [Text]) {
-  claim every key: (Int, Text) { loses_words_if_listed(old db, db, key, round, ids) }
+fn remove_from_questions(edit db: State, keys: [(Int, Text)]) {
+  claim every key: (Int, Text) { loses_words_if(keys.has(key), old db, db, key) }
 
-  var authors = Set<Text>()
-  for done, id in ids {
-    invariant every key: (Int, Text) { loses_words_if_listed(old db, db, key, round, ids[..done]) }
+  for done, erased in keys {
+    invariant every key: (Int, Text) { loses_words_if(keys[..done].has(key), old db, db, key) }
 
-    saved = db.questions.get((round, id)) else panic("it was just found")
-    db.questions.put((round, id), SavedQuestion { ..saved, wording: saved.wording.removed() })
-    authors.add(saved.author_id)
+    saved = db.questions.get(erased) else panic("it was just found")
+    db.questions.put(erased, SavedQuestion { ..saved, wording: saved.wording.removed() })
   }
-
-  withhold_rewordings(edit tx, authors)
 }
 
-spec fn loses_words_if_listed(
-  before: State,
-  after: State,
-  key: (Int, Text),
-  round: Int,
-  ids: [Text],
-) -> Bool {
-  if key.0 == round and ids.has(key.1) {
-    before.questions.row(key) is some(was)
-      and after.questions.row(key)
-        == SavedQuestion { ..was, wording: Wording { ..was.wording, text: removed_text } }
-  } else {
-    identical(after.questions.row(key), before.questions.row(key))
+// A round that was canceled after its count has an outcome too.
+fn remove_from_outcomes(edit db: State, keys: Set<(Int, Text)>) {
+  for (round, counted) in db.outcomes.all().to_list() {
+    outcome = without_words(counted.outcome, round, keys)
+    if outcome != counted.outcome { db.outcomes.put(round, SavedOutcome { outcome }) }
   }
 }
 
@@ -128,10 +196,10 @@ fn withhold_rewordings(edit tx: Tx, authors: Set<Text>) {
   }
 }
 
-pub fn without_words(outcome: Outcome, ids: [Text]) -> Outcome {
+fn without_words(outcome: Outcome, round: Int, keys: Set<(Int, Text)>) -> Outcome {
   standings = outcome.standings.map(standing => {
     question = standing.question
-    if not ids.has(question.id) { return copy standing }
+    if not keys.has((round, question.id)) { return copy standing }
     Standing { ..standing, question: Question { ..question, wording: question.wording.removed() } }
   })
 

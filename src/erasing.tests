@@ -1,16 +1,20 @@
 // Erasing a question's words, in a community that has had several rounds.
-import calls { Seen }
+import calls { Edit, Seen }
+import tasks
 import test_tabs { css, open_tab }
+import server/saved_state
 import server/scenarios { TestClient, anonymous, becomes_true, kill, start, stored_rows }
-import ../share/question { Question, QuestionText, removed_text }
+import ../share/question { QuestionText }
+import ../share/round { Details }
 import ./account { joined, signed_in }
 import ./comparing { Bloc, erase, publish_vote, start_next, vote }
 import ./main { play }
 import ./merging { as_it_is, Candidate, decline_one, erase_one, merge_into }
-import ./questions { asking }
+import ./questions { asking, suggested }
 import ./results { named, publish_list }
-import ./review { about_a_liver, is_in_a_row }
+import ./review { about_a_liver, is_in_a_row, with_one_key }
 import ./rounds { cancel_round, latest_round, started }
+import ./state { SavedRound }
 import ./voting { close_voting, with_questions }
 import ./ballots
 
@@ -52,7 +56,7 @@ test "words that are erased while a round is collecting leave the earlier list t
   is_merged = each(false, true)
   play(() => {
     desk = second_round()
-    visitor = open_tab("/results/1", browser: "library")
+    visitor = open_tab("/results/1", browser: "phone")
     if is_merged {
       merge_into(desk, [about_a_liver], "Q2", round: 2)
       erase_one(desk, about_a_liver, round: 2)
@@ -120,6 +124,51 @@ test "an open ballot keeps an erased question, and a canceled one loses it with 
     start_next(desk, [])
     decline_one(desk, about_a_liver, :personal, round: 3)
     expect not is_in_a_row("Jo Example")
+  })
+}
+
+test "a repeat of a rewording in one round is withheld once its words are erased from another"
+    with scenarios {
+  play(() => {
+    (desk, ann) = (with_questions(2), joined("ann"))
+    first = suggested(ann, "Why?")
+    change = Edit.of(first.wording, asking(about_a_liver))
+    save = with_one_key(ann).new_call(Server.questions.reword(1, first.id, change))
+    expect save.send().contains("Jo Example")
+    decline_one(desk, about_a_liver, :off_topic)
+    publish_vote(desk, [Bloc { group: :patients, picks: ["Q1"], count: 1 }])
+    start_next(desk, [about_a_liver])
+    decline_one(desk, about_a_liver, :personal, round: 2)
+    expect not save.send().contains("Jo Example") and not is_in_a_row("Jo Example")
+  })
+}
+
+test "a vote is over at its deadline, even if it hasn't been counted yet" {
+  (deadline, saved) = (Moment.epoch() + 12h, SavedQuestion.listed(asking(about_a_liver)))
+  (now, expected) = each((deadline - 1ms, about_a_liver), (deadline, removed_text[..]))
+  var db = State {}, tx = saved_state.fake_tx("cora", now)
+  db.rounds.insert(1, SavedRound { details: Details { title: "Again" }, stage: :voting(deadline) })
+  db.questions.insert((1, "listed"), saved)
+  remove_everywhere(edit db, edit tx, saved)
+  expect db.questions.get((1, "listed"))?.wording.text == expected
+}
+
+test "if an erasure races the closing of the next vote, that list has the words whole or not at all"
+    with scenarios {
+  play(() => {
+    desk = second_round()
+    vote(desk, [Bloc { group: :patients, picks: [about_a_liver], count: 1 }])
+    simulate(only: [], () => {
+      _ = tasks.map_index(2, i => if i == 0 {
+        erase(desk, 1, about_a_liver)
+      } else {
+        close_voting(desk)
+      })
+
+      listed = copy desk.send(Server.results.report(2)).outcome.standings[0].question
+      expect ten_of(1)[0] == removed_text and desk.send(Server.questions.accepted(2))[0] == listed
+      expect is_in_a_row("Jo Example") == not listed.wording.is_removed()
+    })
   })
 }
 

@@ -2,13 +2,10 @@
 import calls { Edit, Seen }
 import server/backend { Staff, Tx }
 import ../share/question { Question, Reason, removed_text, Wording }
-import ./erasing {
-  answered_copies, have_same_words, ids_with_words, merged_into_any, remove_words, without_words,
-}
+import ./erasing
 import ./merging
 import ./questions
 import ./rounds
-import ./saved_outcome { SavedOutcome }
 import ./state { SavedQuestion, SavedRound, State }
 
 export query waiting(_: Staff, db: State, round: Int) -> List<Question> {
@@ -64,17 +61,25 @@ export mutation decline(
   seen: Seen<Question>,
   reason: Reason,
 ) {
+  spec chosen = seen.value
   claim if succeeds {
-    every other: Text {
-      if (old db).questions.row((seen.value.round, other)) is some(was)
-          and was.status == :merged(seen.value.id) {
-        db.questions.row((seen.value.round, other)) is some(now)
-          and if reason is :personal
-              and have_same_words(old db, seen.value.round, other, seen.value.id) {
-                now.status == :declined(:personal)
-              } else {
-                merging.is_sent_back(was, now)
-              }
+    every key: (Int, Text) {
+      if key.0 == chosen.round
+          and (old db).questions.row(key) is some(was)
+          and was.status == :merged(chosen.id) {
+        is_erased = reason is :personal and erasing.is_copy(was, chosen.wording)
+        db.questions.row(key) is some(now)
+          and if is_erased {
+            now.status == :declined(:personal)
+          } else {
+            merging.is_sent_back(was, now)
+          }
+      } else if key == (chosen.round, chosen.id) {
+        db.questions.row(key)?.status == :declined(reason)
+      } else if reason is :personal {
+        erasing.is_erased_if_reached(old db, db, key, chosen.wording, (old tx).now)
+      } else {
+        identical(db.questions.row(key), (old db).questions.row(key))
       }
     }
   }
@@ -82,37 +87,32 @@ export mutation decline(
   Question { round, id, .. } = seen.value
   saved = still_open(db, round, id)
   seen.check_unchanged(saved.shown(round, id))
-  if reason is :personal {
-    remove_words(edit db, edit tx, round, answered_copies(db, round, [Text(id)]) + [Text(id)])
-  }
-
+  if reason is :personal { erasing.remove_everywhere(edit db, edit tx, saved) }
   merging.send_all_back(edit db, round, id)
   db.questions.put((round, id), saved.declined(reason))
 }
 
-// Takes a merged suggestion's words out of a round that's collecting. It stays merged.
+// Erases a merged suggestion's words, while its round is collecting. It stays merged.
 export mutation erase_merged(_: Staff, edit db: State, edit tx: Tx, seen: Seen<Question>) {
   spec chosen = (seen.value.round, seen.value.id)
   claim if succeeds { db.questions.row(chosen)?.wording.text == removed_text }
-
-  // Nothing is answered or moved by it, and only a merged or declined copy loses its words too.
   claim every key: (Int, Text) {
-    db.questions.row(key)?.status == (old db).questions.row(key)?.status
-      and (identical(db.questions.row(key), (old db).questions.row(key))
-        or (key.0 == chosen.0
-          and (old db).questions.row(key)?.status is some(:merged(_) | :declined(_))
-          and have_same_words(old db, key.0, key.1, chosen.1)))
+    if succeeds {
+      erasing.is_erased_if_reached(old db, db, key, seen.value.wording, (old tx).now)
+    } else {
+      identical(db.questions.row(key), (old db).questions.row(key))
+    }
   }
 
   Question { round, id, .. } = seen.value
   saved = merging.still_merged(db, round, id)
   seen.check_unchanged(saved.shown(round, id))
-  remove_words(edit db, edit tx, round, answered_copies(db, round, [Text(id)]))
+  erasing.remove_everywhere(edit db, edit tx, saved)
 }
 
-// Takes a question's words out of a round whose voting has closed, with those of all that was
-// merged into it. The id is enough to go by, since nothing else can have changed them since they
-// were seen.
+// Erases the words of a question whose voting has closed, with those of all that was merged into
+// it. The id is enough to go by, since nothing but an erasure can have changed them since they were
+// seen.
 export mutation erase(_: Staff, edit db: State, edit tx: Tx, round: Int, id: Text) {
   // It's refused only for these reasons, so any question of any result can be erased.
   claim succeeds
@@ -137,19 +137,13 @@ export mutation erase(_: Staff, edit db: State, edit tx: Tx, round: Int, id: Tex
     }
   }
 
-  // Nothing changes in another round. A question with other words only changes if it's off the
-  // ballot, and has the words of a suggestion that was merged into the erased question or its copy.
   claim every key: (Int, Text) {
-    identical(db.questions.row(key), (old db).questions.row(key))
-      or (key.0 == round and have_same_words(old db, round, key.1, id))
-      or (key.0 == round and (old db).questions.row(key)?.status != :accepted and any merged: Text {
-        (old db).questions.row((round, merged))?.status is some(:merged(home_id))
-          and have_same_words(old db, round, home_id, id)
-          and have_same_words(old db, round, key.1, merged)
-      })
+    if succeeds and (old db).questions.row((round, id)) is some(was) {
+      erasing.is_erased_if_reached(old db, db, key, was.wording, (old tx).now)
+    } else {
+      identical(db.questions.row(key), (old db).questions.row(key))
+    }
   }
-
-  claim db.outcomes.differs_only_at((old db).outcomes, round)
 
   stage = rounds.find(db, round).stage
   if stage is :canceled { fail calls.invalid("This round was canceled.") }
@@ -159,12 +153,8 @@ export mutation erase(_: Staff, edit db: State, edit tx: Tx, round: Int, id: Tex
 
   chosen = db.questions.get((round, id)) else fail not_on_the_ballot()
   if chosen.status is not :accepted { fail not_on_the_ballot() }
-
-  copies = ids_with_words(db, round, chosen.wording)
-  ids = copies + answered_copies(db, round, merged_into_any(db, round, copies))
-  remove_words(edit db, edit tx, round, ids)
-  counted = db.outcomes.get(round) else panic("voting never closes without an outcome")
-  db.outcomes.put(round, SavedOutcome { outcome: without_words(counted.outcome, ids) })
+  if not db.outcomes.has(round) { panic("voting never closes without an outcome") }
+  erasing.remove_everywhere(edit db, edit tx, chosen)
 }
 
 fn not_on_the_ballot() -> calls.CallError { calls.not_found("That question isn't on the ballot.") }

@@ -54,8 +54,7 @@ pub fn outcomes_are_final(before: State, after: State) -> Bool {
   after.outcomes.all_changes(before.outcomes, (round, old_outcome, new_outcome) => {
     match (old_outcome, new_outcome) {
       (none, _) => before.stage_of(round) is some(:voting(_)) and after.stage_of(round) == :closed
-      (some(was), some(now)) =>
-        has_result(before, round) and only_loses_words(was.outcome, now.outcome)
+      (some(was), some(now)) => only_loses_words(was.outcome, now.outcome)
       (some(_), none) => false
     }
   })
@@ -71,8 +70,14 @@ pub fn closing_saves_an_outcome(before: State, after: State) -> Bool {
 
 pub fn questions_are_locked(before: State, after: State) -> Bool {
   after.questions.all_changes(before.questions, (key, old_row, new_row) => {
-    after.stage_of(key.0) == :collecting
-      or (has_result(before, key.0) and is_erasure(old_row, new_row))
+    after.stage_of(key.0) == :collecting or is_erasure(old_row, new_row)
+  })
+}
+
+pub fn open_ballots_stay(before: State, after: State, tx: Tx) -> Bool {
+  after.questions.all_changes(before.questions, (key, old_row, _) => {
+    is_open = after.stage_of(key.0) is some(:voting(closes_at)) and tx.now < closes_at
+    not is_open or old_row?.status is some(:merged(_) | :declined(_))
   })
 }
 
@@ -142,14 +147,14 @@ pub fn merged_ones_stay(before: State, after: State, tx: Tx) -> Bool {
   })
 }
 
-// ## Erasing a question from a result
+// ## Erasing a question once voting has opened
 
 pub fn coordinators_erase(before: State, after: State, tx: Tx) -> Bool {
   is_by_coordinator(tx)
     or (after.outcomes.all_old_rows(before.outcomes, _ => false)
       and after.questions.all_changes(
         before.questions,
-        (key, _, _) => not has_result(before, key.0),
+        (key, _, _) => after.stage_of(key.0) == :collecting,
       ))
 }
 
@@ -160,7 +165,8 @@ pub fn erasing_leaves_no_copy(before: State, after: State) -> Bool {
   })
 
   left_the_row = after.outcomes.all_changes(before.outcomes, (round, old_outcome, new_outcome) => {
-    not has_result(before, round) or are_erased_in_rows(after, round, old_outcome, new_outcome)
+    after.stage_of(round) == :collecting
+      or are_erased_in_rows(after, round, old_outcome, new_outcome)
   })
 
   left_the_outcome and left_the_row
@@ -186,8 +192,6 @@ fn are_erased_in_rows(
       or db.questions.get((round, standing.question.id))?.wording.text == removed_text
   }
 }
-
-fn has_result(db: State, round: Int) -> Bool { db.stage_of(round) is some(:closed | :published(_)) }
 
 fn is_erasure(old_row: SavedQuestion?, new_row: SavedQuestion?) -> Bool {
   (some(was), some(now)) = (old_row, new_row) else return false
@@ -232,21 +236,17 @@ pub spec fn erasing_covers_every_round(before: State, after: State, now: Moment)
           and after.questions.row(key) is some(erased)
           and is_erased(was, erased, after.rounds.row(key.0)?.stage)
           and (was.status is :waiting | :accepted or after.rounds.row(key.0)?.stage == :collecting)
+          and after.rounds.row(other_key.0) is some(other_round)
           and after.questions.row(other_key) is some(other) {
         lacks_words_of(was, other)
-          or (other.status is :waiting | :accepted
-            and is_under_way(after.rounds.row(other_key.0)?.stage, now))
+          or (other.status is :waiting | :accepted and is_under_way(other_round.stage, now))
       }
     }
   }
 }
 
-spec fn is_under_way(stage: Stage?, now: Moment) -> Bool {
-  match stage {
-    none | some(:collecting) => true
-    some(:voting(deadline)) => now < deadline
-    else => false
-  }
+spec fn is_under_way(stage: Stage, now: Moment) -> Bool {
+  stage is :collecting or (stage is :voting(deadline) and now < deadline)
 }
 
 // A question that's merely reworded to read like an erased one hasn't been erased.

@@ -141,8 +141,8 @@ test "a round never skips a stage or goes back" {
   expect broken_rule(from, "cora", db => db.rounds.remove(1)) == rule
 }
 
-test "once voting has opened, a question can only be erased from a result" {
-  rule = "once voting has opened, a question can only be erased from a result"
+test "once voting has opened, a question can only be erased" {
+  rule = "once voting has opened, a question can only be erased"
   stage = each(voting, Stage.closed, published)
   expect broken_rule(stage, "cora", db => set_question(edit db, "late", "cora", :accepted)) == rule
   expect broken_rule(stage, "cora", db => db.questions.remove((1, "listed"))) == rule
@@ -257,7 +257,7 @@ test "a merged suggestion that has its words is only declined as personal along 
 }
 
 test "once voting has opened, nothing is merged, taken out or picked that was merged" {
-  rule = "once voting has opened, a question can only be erased from a result"
+  rule = "once voting has opened, a question can only be erased"
   db = merged_at(each(voting, Stage.closed, published, Stage.canceled))
   (id, status) = each(("unread", Status.merged("listed")), ("joined", Status.waiting))
   expect broken_rule_in(db, "cora", it => set_question(edit it, id, "ann", status)) == rule
@@ -266,29 +266,32 @@ test "once voting has opened, nothing is merged, taken out or picked that was me
     == "only a question on the ballot can be picked"
 }
 
-test "only a coordinator can erase a question from a result" {
-  stage = each(Stage.closed, published)
+test "only a coordinator can erase a question once voting has opened" {
+  stage = each(Stage.closed, published, Stage.canceled)
   expect broken_rule(stage, "cora", db => erase(edit db)) is none
   expect broken_rule(stage, "cora", db => set_words(edit db, "refused", removed_text)) is none
   expect broken_rule(stage, each("ann", ""), db => erase(edit db)) is not none
   expect broken_rule(stage, "ann", db => set_words(edit db, "unread", removed_text))
-    == "only a coordinator can erase a question from a result"
+    == "only a coordinator can erase a question once voting has opened"
 }
 
-test "nothing is erased while voting is open, or in a canceled round" {
-  expect broken_rule(
-    each(voting, Stage.canceled),
-    "cora",
-    db => set_words(edit db, "listed", removed_text),
-  ) == "once voting has opened, a question can only be erased from a result"
-  expect broken_rule(:canceled, "cora", db => erase(edit db))
-    == "an outcome is only saved as voting closes, and then can only lose a question's words"
+test "nothing on an open ballot changes, not even by an erasure" {
+  expect broken_rule(voting, "cora", db => set_words(edit db, "listed", removed_text))
+    == "nothing on an open ballot changes, not even by an erasure"
+  expect broken_rule(:voting(noon), "cora", db => set_words(edit db, "listed", removed_text))
+    is none
+  id = each("refused", "joined")
+  expect broken_rule_in(merged_at(voting), "cora", db => set_words(edit db, id, removed_text))
+    is none
+  expect broken_rule_in(merged_at(voting), "ann", db => set_words(edit db, id, removed_text))
+    is not none
 }
 
 test "a question is erased from the ballot and the outcome together" {
   rule = "a question is erased from the ballot and the outcome together"
-  expect broken_rule(published, "cora", db => set_words(edit db, "listed", removed_text)) == rule
-  expect broken_rule(published, "cora", db => db.outcomes.put(1, listing(removed_text))) == rule
+  stage = each(Stage.closed, published, Stage.canceled)
+  expect broken_rule(stage, "cora", db => set_words(edit db, "listed", removed_text)) == rule
+  expect broken_rule(stage, "cora", db => db.outcomes.put(1, listing(removed_text))) == rule
 }
 
 test "erasing can't put in other words, or change anything else about a result" {
@@ -312,7 +315,7 @@ test "erasing can't put in other words, or change anything else about a result" 
   expect with_forgery
     == "an outcome is only saved as voting closes, and then can only lose a question's words"
   expect broken_rule(published, "cora", db => set_words(edit db, "listed", "Buy my pills"))
-    == "once voting has opened, a question can only be erased from a result"
+    == "once voting has opened, a question can only be erased"
 }
 
 test "only its member can change a ballot" {

@@ -226,10 +226,16 @@ pub State is saved_state.Stored {
     }
 
     questions_stay = tx.keeps_rule(
-      "once voting has opened, a question can only be erased from a result",
+      "once voting has opened, a question can only be erased",
       rules.questions_are_locked(before, after),
     )
     proved require questions_stay
+
+    open_ballot_stays = tx.keeps_rule(
+      "nothing on an open ballot changes, not even by an erasure",
+      rules.open_ballots_stay(before, after, tx),
+    )
+    proved require open_ballot_stays
 
     own_suggestions = tx.keeps_rule(
       "a member can only change their own suggestion, and can't accept it",
@@ -270,7 +276,7 @@ pub State is saved_state.Stored {
     proved require stays_merged
 
     erased_by_coordinators = tx.keeps_rule(
-      "only a coordinator can erase a question from a result",
+      "only a coordinator can erase a question once voting has opened",
       rules.coordinators_erase(before, after, tx),
     )
     proved require erased_by_coordinators
