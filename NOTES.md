@@ -82,7 +82,7 @@ Comparing with an earlier round:
 - The chart says that the groups agreed on a question if their rounded percentages are within 20 points. Each of its two parts has the closest agreement first, or the oldest if the ten are unnumbered.
 - A coordinator erases a question from the table on its list's page, before or after publishing, whether it made the ten or missed. They confirm first, and it's final. That's refused while the round's voting is open, and in a canceled round.
 - An erased question reads "Removed because it had personal details." It keeps its topic, place, figures and any mark as a first choice. A round that begins with the last one's questions leaves it out, as it does any question that has just those words.
-- Erasing a question or a merged suggestion, or declining one for personal details, erases the same words in every round, whether it's earlier, later or canceled. That takes in merged and declined copies, and the repeat of an earlier save.
+- Erasing a question or a merged suggestion, or declining one for personal details, erases the same words in every round, whether it's earlier, later or canceled. That takes in merged and declined copies, and the repeat of an earlier save. The dialog first says what goes and what stays.
 - A copy that's waiting or on the ballot stays while its round is collecting or voting. It's a question of its own, which a coordinator has to decline, reword or erase. A vote is over from its deadline, even if it hasn't been counted yet.
 - A question that's erased from a ballot whose vote is over takes along the words of all that was merged into it, and of their merged or declined copies, in that round alone. Its number of merged suggestions stays.
 - A round that begins with the last one's questions has them in the same order, with nothing merged.

@@ -16,6 +16,9 @@ pub data Wording { text: QuestionText, topic: Topic }
 // What a question says once a coordinator has erased it from a result, or while it's merged.
 pub const removed_text: QuestionText = "Removed because it had personal details."
 
+// A coordinator reads this before they confirm any erasure.
+pub const erasure_notice = "The same words are erased in every round, even a canceled one, and from merged and declined copies. Wherever they were on a ballot whose vote is over, what was merged into them is erased too, but only in that round. A copy that's waiting or on the ballot stays while its round is collecting or voting, so reword or decline that, or erase it once voting has closed. This can't be undone."
+
 pub fn Wording.is_removed(self) -> Bool { @text == removed_text }
 pub fn Wording.removed(self) -> Wording { Wording { ..self, text: removed_text } }
 

@@ -1,7 +1,7 @@
 // Erasing a question's words, in a community that has had several rounds.
 import calls { Edit, Seen }
 import tasks
-import test_tabs { css, open_tab }
+import test_tabs { BrowserTab, css, open_tab }
 import server/saved_state
 import server/scenarios { TestClient, anonymous, becomes_true, kill, start, stored_rows }
 import ../share/question { QuestionText }
@@ -124,6 +124,43 @@ test "an open ballot keeps an erased question, and a canceled one loses it with 
     start_next(desk, [])
     decline_one(desk, about_a_liver, :personal, round: 3)
     expect not is_in_a_row("Jo Example")
+  })
+}
+
+fn expect_what_goes_and_stays(tab: BrowserTab) {
+  for words in [
+    "The same words are erased in every round, even a canceled one",
+    "what was merged into them is erased too, but only in that round",
+    "A copy that's waiting or on the ballot stays while its round is collecting or voting",
+    "This can't be undone.",
+  ] {
+    expect tab.has_text(css("dialog"), words)
+  }
+}
+
+test "each dialog that erases says what goes and what stays" with scenarios, test_tabs {
+  play(() => {
+    desk = second_round()
+    merge_into(desk, ["Q7"], "Q2", round: 2)
+    tab = desk.open_tab("/results/1")
+    tab.click("Erase Q3")
+    expect_what_goes_and_stays(tab)
+    tab.click("Keep it")
+
+    tab.visit("/coordinate")
+    tab.click("1 merged suggestion")
+    tab.click("Erase Q7")
+    expect_what_goes_and_stays(tab)
+    tab.click("Keep it")
+
+    tab.click("Decline Q2")
+    tab.type("Reason to give its author", "personal")
+    expect_what_goes_and_stays(tab)
+    expect tab.has_text(css("dialog"), "So will any with the same words. The others keep theirs.")
+    tab.type("Reason to give its author", "answered")
+    expect not tab.has_text(css("dialog"), "same words")
+    tab.click("Decline it")
+    expect ten_of(1)[1] == "Q2" and tab.texts(css("#waiting .question")) == ["Q7"]
   })
 }
 

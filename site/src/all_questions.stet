@@ -8,7 +8,7 @@ import widgets/dialog
 import ../../share/comparison { Comparison }
 import ../../share/group { Group }
 import ../../share/outcome { is_ranked, is_shown, Outcome, Score, shown_groups, Standing }
-import ../../share/question { removed_text }
+import ../../share/question { erasure_notice, removed_text }
 import ../../src/review
 import ./turnout { unranked_notice }
 
@@ -124,7 +124,7 @@ view EraseButton(row: Row) {
   fn erase() {
     is_sure = await dialog.confirm(
       "Erase this question for having personal details?",
-      detail: "“{row.question}” will become “{removed_text}” It keeps its place and its figures. Any suggestions that were merged into it are erased too. This can't be undone. If another round has a copy, erase that there too.",
+      detail: "“{row.question}” will become “{removed_text}” It keeps its place and its figures. {erasure_notice}",
       accept: "Yes, erase it",
       decline: "Keep it",
       is_destructive: true,

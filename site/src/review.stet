@@ -4,7 +4,7 @@ import editing { Draft }
 import extra/data_table/selection
 import widgets/dialog
 import widgets/toasts
-import ../../share/question { Question, Reason }
+import ../../share/question { erasure_notice, Question, Reason }
 import ../../src/merging { Candidate }
 import ../../src/questions
 import ../../src/review
@@ -209,24 +209,30 @@ view ReviewCard(
 }
 
 view DeclineDialog(text: Str, merged: Int, on.decline: Reason, on.close) {
+  var chosen: Reason? = none
+
   <dialog.Dialog aria-label="Decline this question?" on.close={on.close()}>
     <h2>"Decline this question?"</h2>
     <p class="question">{text}</p>
     if merged > 0 {
       <p class="alert">
         "Its {merged.with_noun("merged suggestion", "merged suggestions")} will go back to waiting. Any that you erased will be declined instead."
+        if @chosen == :personal { " So will any with the same words. The others keep theirs." }
       </p>
     }
     <form on.submit={await on.decline(form)}>
       <label>
         "Reason to give its author"
-        <select name="value" required>
+        <select name="value" value={edit @chosen} required>
           <option value="">"Choose a reason"</option>
           for reason in Reason.all key reason {
             <option value={reason.name}>{reason.label}</option>
           }
         </select>
       </label>
+      if @chosen == :personal {
+        <p class="alert warning" role="status">"Its words will be erased. {erasure_notice}"</p>
+      }
       <footer>
         <button type="button" on.click={on.close()}>"Cancel"</button>
         <button class="danger">"Decline it"</button>
