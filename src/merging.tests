@@ -695,6 +695,40 @@ test "a coordinator reads what's merged, takes one out, erases one and declines 
   })
 }
 
+// When another coordinator's change comes, after one has pressed Decline.
+type Timing = before_confirming | while_late | while_offline
+
+test "a Decline is refused if another coordinator has accepted the question since it was pressed"
+    with scenarios, test_tabs {
+  (timing, is_merged_into) = (each(Timing.all), each(true, false))
+  play(() => {
+    (desk, (cora, _), ann) = (started(), invited("cora", :coordinator), joined("ann"))
+    for text in ["S1", "S2", "S3"] { _ = suggested(ann, text) }
+    tab = cora.open_tab("/coordinate")
+    tab.click("Decline S1")
+    tab.type("Reason to give its author", "duplicate")
+    if timing is not :before_confirming {
+      tab.set_network(if timing is :while_late { :late_request(5s) } else { :offline })
+      tab.click("Decline it")
+    }
+
+    desk.send(Server.review.accept(Seen.of(own(ann, "S1"))))
+    if is_merged_into { merge_into(desk, ["S2", "S3"], "S1") }
+    tab.set_network(:ok)
+    wait(20s)
+    if timing is :before_confirming { tab.click("Decline it") }
+    expect overview(desk) == if is_merged_into { "S1(S2 S3) | " } else { "S1 | S2 S3" }
+    expect tab.screen().contains("That question has changed since you pressed Decline")
+
+    tab.click("Decline S1")
+    expect tab.has_text(css("dialog"), "Its 2 merged suggestions will go back") == is_merged_into
+    tab.type("Reason to give its author", "duplicate")
+    tab.click("Decline it")
+    expect overview(desk) == " | S2 S3" and tab.count(css("dialog")) == 0
+    expect not tab.screen().contains("That question has changed")
+  })
+}
+
 test "a coordinator's own merging, erasing and taking out don't hold up their next press"
     with scenarios, test_tabs {
   play(() => {
