@@ -1056,24 +1056,62 @@ fn take_step(step: Step, edit model: Model, desk: TestClient, ann: TestClient) {
   }
 }
 
+fn first_model(desk: TestClient, ann: TestClient) -> Model {
+  for number in 1..=6 { _ = suggested(ann, "N{number}") }
+  merge_into_new(desk, ["N2", "N5"], "N7")
+  desk.send(Server.review.add(1, asking("N8")))
+  Model {
+    ballot: [Listed { number: 7, under: [2, 5] }, Listed { number: 8 }],
+    waiting: [1, 3, 4, 6],
+    by_ann: [1, 2, 3, 4, 5, 6],
+    written: 8,
+  }
+}
+
 test "the ballot and the waiting list match the model after every step" (steps: [Step; 12])
     with scenarios {
   set_time_limit(5m)
   play(() => {
     (desk, ann) = (started(), joined("ann"))
-    for number in 1..=6 { _ = suggested(ann, "N{number}") }
-    merge_into_new(desk, ["N2", "N5"], "N7")
-    desk.send(Server.review.add(1, asking("N8")))
-    var model = Model {
-      ballot: [Listed { number: 7, under: [2, 5] }, Listed { number: 8 }],
-      waiting: [1, 3, 4, 6],
-      by_ann: [1, 2, 3, 4, 5, 6],
-      written: 8,
-    }
-
+    var model = first_model(desk, ann)
     for step in steps {
       take_step(step, edit model, desk, ann)
       expect overview(desk) == model.overview()
     }
+  })
+}
+
+// Whether a question is waiting, and what it holds if it's on the ballot.
+fn Model.standing(self, number: Int) -> (Bool, List<Int>?) {
+  (@waiting.has(number), @ballot.first_where(it => it.number == number)?.under.sorted())
+}
+
+test "a Decline is taken just if the question is as it was when that was pressed" (
+  pick: u8,
+  meanwhile: [Step; 3],
+  is_confirmed_first: Bool,
+) with scenarios, test_tabs {
+  set_time_limit(5m)
+  play(() => {
+    (desk, ann) = (started(), joined("ann"))
+    var model = first_model(desk, ann)
+    number = one_of(model.open_ones(), pick) else panic("six are open")
+    (tab, seen) = (desk.open_tab("/coordinate"), model.standing(number))
+    tab.click("Decline N{number}")
+    tab.type("Reason to give its author", "answered")
+    if is_confirmed_first {
+      tab.set_network(:offline)
+      tab.click("Decline it")
+    }
+
+    for step in meanwhile { take_step(step, edit model, desk, ann) }
+    tab.set_network(:ok)
+    wait(20s)
+    if not is_confirmed_first { tab.click("Decline it") }
+
+    is_taken = model.standing(number) == seen
+    if is_taken { model.wait_again(model.lift(number)) }
+    expect overview(desk) == model.overview()
+    expect tab.screen().contains("That question has") != is_taken
   })
 }
