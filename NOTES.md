@@ -26,6 +26,7 @@ Questions:
 - The app asks for no medical details. Only I and the coordinators can read my suggestion until it's accepted, and one that's declined for having personal details is erased.
 - Nobody is told who suggested a question.
 - Only a coordinator can accept, decline or merge a question, and no other member can change mine.
+- A Decline is only taken on the question as the coordinator saw it.
 - While suggestions are stopped, nothing that a member does adds or rewords a waiting suggestion.
 - The questions never change once voting has opened, except that a coordinator's erasure can take their words.
 - Nobody is shown or sent an erased question's words from that round again, not even their author or a coordinator.
@@ -66,6 +67,7 @@ Comparing with an earlier round:
 - While a round is collecting, with suggestions stopped or not, a coordinator can search the waiting list and the ballot, filter them by topic, and tick any of either, or all that are shown. A tick stays when the search changes, and they see everything that's ticked before they confirm.
 - The ticked ones are merged into a question on the ballot that isn't ticked, or into a new one, which can't repeat the words of one that stays on the ballot. What was merged into a ticked question moves with it, and it counts as one more.
 - A merge is all or nothing. It's refused if a ticked question, or the one they're going into, has changed or gone since it was ticked or chosen. Being reworded or accepted is a change, and so is gaining or losing a merged suggestion.
+- A Decline is refused, changing nothing and saying why, if the question has changed or gone since Decline was pressed, by the same test as for a merge. The coordinator then starts again from its card.
 - A merged suggestion has been answered, so nobody can reword, accept or decline it. Its author can remove it until voting opens, and it then no longer counts.
 - Until voting opens, a coordinator can read what's merged under each question, and take one out. It's then waiting, at its own age. Declining a question sends back all that's merged into it, but if it's for personal details, any with the same words is declined for that too.
 - Until then they can also erase a merged suggestion's words, after confirming. It stays merged and counted. Where it would go back to waiting, it's declined for personal details instead, as is any that has just the words of an erased one.

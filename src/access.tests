@@ -9,7 +9,7 @@ import ./account { joined, signed_in }
 import ./ballots { question_id, voter }
 import ./comparing { Bloc, publish_vote, start_next }
 import ./main { play }
-import ./merging { looked_at, merge_into, ticking }
+import ./merging { decline_as_it_is, looked_at, merge_into, ticking }
 import ./people { invited }
 import ./questions { asking, suggested }
 import ./results { publish_list }
@@ -284,7 +284,7 @@ test "other members can't tell what a declined suggestion says" with scenarios {
       () => ann.post_call(Server.questions.suggest(1, asking("Why does my son fall?"))),
       () => ann.post_call(Server.questions.suggest(1, asking("Why can't I sleep?"))),
     )
-    admin.send(Server.review.decline(Seen.of(admin.send(Server.review.waiting(1))[0]), :off_topic))
+    decline_as_it_is(admin, admin.send(Server.review.waiting(1))[0], :off_topic)
     _ = bo.post_call(Server.questions.suggest(1, asking("Why can't I sleep?")))
   })
 }
@@ -305,7 +305,7 @@ test "other members can't tell what a merged suggestion says" with scenarios {
     merge_all_that_wait(admin, "Q1")
     _ = bo.post_call(Server.questions.suggest(1, asking("Why can't I sleep?")))
     if is_published {
-      admin.send(Server.review.decline(Seen.of(admin.send(Server.review.waiting(1))[0]), :answered))
+      decline_as_it_is(admin, admin.send(Server.review.waiting(1))[0], :answered)
       vote_and_close(admin)
       publish_list(admin)
     }
@@ -415,7 +415,7 @@ test "nobody can tell what an erased question said, even if it was on a canceled
     cancel_round(admin)
     admin.send(Server.rounds.start(Details { title: "Second try" }, true))
     carried = copy admin.send(Server.questions.accepted(2))[1]
-    admin.send(Server.review.decline(Seen.of(carried), :personal))
+    decline_as_it_is(admin, carried, :personal)
   })
 }
 
@@ -521,7 +521,7 @@ fn set_up_whole_round(name: Str) -> Customer {
   merge_some(name, user, round)
   for is_stopped in [false, true] { admin.send(Server.review.set_stopped(round, is_stopped)) }
   admin.send(Server.review.accept(Seen.of(waiting[0])))
-  admin.send(Server.review.decline(Seen.of(waiting[1]), :answered))
+  decline_as_it_is(admin, waiting[1], :answered)
   admin.send(Server.review.add(round, asking("Does diet help?")))
 
   ballot = admin.send(Server.questions.accepted(round))
@@ -596,9 +596,7 @@ fn play_with_a_result(scene: fn()) {
     admin = with_questions(2)
     users = access_test.names.map(name => voter(name, :patients, []))
     for i, name in access_test.names {
-      admin.send(
-        Server.review.decline(Seen.of(suggested(users[i], "What helps {name}?")), :answered)
-      )
+      decline_as_it_is(admin, suggested(users[i], "What helps {name}?"), :answered)
     }
 
     open_voting(admin)

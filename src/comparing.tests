@@ -6,6 +6,7 @@ import ../share/question { Question, QuestionText, removed_text, Wording }
 import ../share/round { Details }
 import ./account { joined, signed_in }
 import ./main { play }
+import ./merging { decline_as_it_is }
 import ./questions { asking }
 import ./results { named, publish_list }
 import ./review
@@ -224,7 +225,7 @@ test "a question with other words is new, and one with another topic isn't"
   play(() => {
     desk = first_list()
     start_next(desk, ["Q13"])
-    desk.send(Server.review.decline(Seen.of(on_ballot(desk, 2, "Q1")), :answered))
+    decline_as_it_is(desk, on_ballot(desk, 2, "Q1"), :answered)
     reword_in_second(desk, "Q4", asking("Q4, put better"))
     reword_in_second(desk, "Q5", Wording { text: "Q5", topic: :care })
     publish_vote(desk, second_votes)

@@ -9,7 +9,7 @@ import ../share/round { Details }
 import ./account { joined, signed_in }
 import ./comparing { Bloc, erase, publish_vote, start_next, vote }
 import ./main { play }
-import ./merging { as_it_is, Candidate, decline_one, erase_one, merge_into }
+import ./merging { as_it_is, Candidate, decline_as_it_is, decline_one, erase_one, merge_into }
 import ./questions { asking, suggested }
 import ./results { named, publish_list }
 import ./review { about_a_liver, is_in_a_row, with_one_key }
@@ -263,7 +263,7 @@ fn run_round(desk: TestClient, ann: TestClient, rows: [Drawn], progress: Progres
       ticked: Seen<List<Candidate>> = Seen.of([as_it_is(desk, question)])
       desk.send(Server.merging.into_listed(round, ticked, Seen.of(as_it_is(desk, home.question))))
     } else if answer is not :unanswered or progress is not :collecting {
-      desk.send(Server.review.decline(Seen.of(question), :duplicate))
+      decline_as_it_is(desk, question, :duplicate)
       answer = :declined
     }
 
@@ -284,7 +284,7 @@ fn erase_chosen(desk: TestClient, chosen: Asked) {
   } else if chosen.answer is :merged(_) {
     desk.send(Server.review.erase_merged(Seen.of(chosen.question)))
   } else {
-    desk.send(Server.review.decline(Seen.of(chosen.question), :personal))
+    decline_as_it_is(desk, chosen.question, :personal)
   }
 }
 

@@ -6,7 +6,7 @@ import ../share/question { Question, removed_text, Wording }
 import ./questions
 import ./state { SavedQuestion, State }
 
-// All that a coordinator goes by in ticking a question, or in choosing it as the home.
+// All that a coordinator goes by in ticking a question, choosing it as the home or declining it.
 pub data Candidate { question: Question, is_on_ballot: Bool, merged_ids: List<Text> = [] }
 
 // Gives what's merged into each question that has any, by that question's id, and oldest first.
@@ -88,7 +88,7 @@ export mutation into_new(
 }
 
 // It has the words and the status that were seen, and just those suggestions are merged into it.
-spec fn is_as_seen(db: State, round: Int, seen: Candidate) -> Bool {
+pub spec fn is_as_seen(db: State, round: Int, seen: Candidate) -> Bool {
   db.questions.row((round, seen.question.id)) is some(saved)
     and saved.wording == seen.question.wording
     and (if seen.is_on_ballot { saved.status is :accepted } else { saved.status is :waiting })
@@ -137,7 +137,7 @@ fn check_ticked(db: State, round: Int, ticked: Seen<List<Candidate>>) {
 }
 
 // Returns none unless that question is waiting or on the ballot.
-fn candidate(db: State, round: Int, id: Str) -> Candidate? {
+pub fn candidate(db: State, round: Int, id: Str) -> Candidate? {
   saved = try db.questions.get((round, id))
   if saved.status is not :waiting | :accepted { return none }
   Candidate {

@@ -63,7 +63,11 @@ pub fn merge_into(desk: TestClient, texts: [Str], home: Str, round: Int = 1) {
 }
 
 pub fn decline_one(desk: TestClient, text: Str, reason: Reason, round: Int = 1) {
-  desk.send(Server.review.decline(Seen.of(looked_at(desk, text, round: round).question), reason))
+  decline_as_it_is(desk, looked_at(desk, text, round: round).question, reason)
+}
+
+pub fn decline_as_it_is(desk: TestClient, question: Question, reason: Reason) {
+  desk.send(Server.review.decline(question.id, Seen.of(as_it_is(desk, question)), reason))
 }
 
 pub fn own(member: TestClient, text: Str) -> Question {
@@ -108,7 +112,7 @@ test "nobody can reword, accept, decline or merge into a merged suggestion" with
     replies = [
       desk.post_call(Server.review.reword(1, seen.question.id, change)),
       desk.post_call(Server.review.accept(Seen.of(seen.question))),
-      desk.post_call(Server.review.decline(Seen.of(seen.question), :answered)),
+      desk.post_call(Server.review.decline(seen.question.id, Seen.of(seen), :answered)),
     ]
     expect replies.all(reply => reply.contains("That question has been merged into another."))
     expect desk.send(Server.merging.into_new(1, ticked, asking("F"))) fails e
@@ -126,7 +130,7 @@ test "a question takes its merged suggestions along, and declining their home se
     merge_into(desk, ["F", "S5"], "Q2")
     expect overview(desk) == "Q2(S1 S3 Q4 S5 F) | "
     reason = each(Reason.all)
-    desk.send(Server.review.decline(Seen.of(looked_at(desk, "Q2").question), reason))
+    decline_one(desk, "Q2", reason)
     expect overview(desk) == " | S1 S3 Q4 S5 F"
   })
 }
@@ -146,7 +150,7 @@ test "a merge is refused whole if a ticked question has changed or gone" with sc
       }
       :withdrawn => bo.send(Server.questions.withdraw(Seen.of(third)))
       :accepted => desk.send(Server.review.accept(Seen.of(third)))
-      :declined => desk.send(Server.review.decline(Seen.of(third), :answered))
+      :declined => decline_as_it_is(desk, third, :answered)
       :merged => merge_into_new(desk, ["S3"], "G")
       :added_to => merge_into(desk, [suggested(bo, "S6").wording.text], "Q4")
       :taken_from => ann.send(Server.questions.withdraw(Seen.of(own(ann, "S5"))))
@@ -175,7 +179,7 @@ test "a merge is refused if the question that they're going into has changed or 
       :reworded => {
         _ = desk.send(Server.review.reword(1, id, Edit.of(wording, asking("X"))))
       }
-      :declined => desk.send(Server.review.decline(Seen.of(home.question), :answered))
+      :declined => desk.send(Server.review.decline(home.question.id, Seen.of(home), :answered))
       :merged => merge_into(desk, ["Q2"], "Q4")
       else => merge_into(desk, ["S5"], "Q2")
     }
@@ -328,7 +332,7 @@ test "an erased suggestion is declined for personal details where it would go ba
     erase_one(desk, "S3")
     expect overview(desk) == "Q2(S1 {removed} Q4 S5 F) | "
     if each(false, true) { take_out_one(desk, removed) }
-    desk.send(Server.review.decline(Seen.of(looked_at(desk, "Q2").question), :answered))
+    decline_one(desk, "Q2", :answered)
     expect overview(desk) == " | S1 Q4 S5 F"
     expect bo.send(Server.questions.mine(1)).map(it => copy it.status) == [:declined(:personal)]
   })
@@ -356,7 +360,7 @@ test "a merged suggestion's erased words are in no row and no reply, even as a c
     }
 
     expect save.send().contains("Tom")
-    desk.send(Server.review.decline(Seen.of(suggested(ann, "why does Tom fall")), :duplicate))
+    decline_as_it_is(desk, suggested(ann, "why does Tom fall"), :duplicate)
     merge_into(desk, [suggested(bo, "WHY does Tom fall?").wording.text], "Q2")
     merge_into_new(desk, ["Why does Tom fall?", "S3"], "F")
     erase_one(desk, "Why does Tom fall?")
@@ -459,7 +463,7 @@ test "erasing from a list reaches a merged suggestion's copies, but no other lis
     change = Edit.of(first.wording, asking("Why does Tom fall?"))
     save = with_one_key(ann).new_call(Server.questions.reword(1, first.id, change))
     expect save.send().contains("Tom")
-    desk.send(Server.review.decline(Seen.of(suggested(ann, "why does Tom fall")), :duplicate))
+    decline_as_it_is(desk, suggested(ann, "why does Tom fall"), :duplicate)
     for text in ["Does rest help?", "Does sleep help?"] { _ = suggested(ann, text) }
     merge_into_new(desk, ["Why does Tom fall?", "Does rest help?"], "F")
     merge_into_new(desk, ["Does sleep help?"], "Does rest help?")
@@ -648,7 +652,7 @@ test "the merge dialog doesn't keep an erased question's words, or a home that h
     tab = desk.open_tab("/coordinate")
     tick_and_review(tab, ["S1", "S3"])
     choose_home(tab, "Q4")
-    desk.send(Server.review.decline(Seen.of(own(bo, "S3")), :personal))
+    decline_as_it_is(desk, own(bo, "S3"), :personal)
     merge_into(desk, ["S5"], "Q4")
     expect becomes_true(
       5s,
@@ -718,14 +722,42 @@ test "a Decline is refused if another coordinator has accepted the question sinc
     wait(20s)
     if timing is :before_confirming { tab.click("Decline it") }
     expect overview(desk) == if is_merged_into { "S1(S2 S3) | " } else { "S1 | S2 S3" }
-    expect tab.screen().contains("That question has changed since you pressed Decline")
+    expect tab.has_text(css("dialog"), "That question has changed since you pressed Decline")
 
+    tab.click("Cancel")
     tab.click("Decline S1")
     expect tab.has_text(css("dialog"), "Its 2 merged suggestions will go back") == is_merged_into
     tab.type("Reason to give its author", "duplicate")
     tab.click("Decline it")
     expect overview(desk) == " | S2 S3" and tab.count(css("dialog")) == 0
     expect not tab.screen().contains("That question has changed")
+  })
+}
+
+test "a Decline's dialog doesn't keep words that have gone, and says why it's refused"
+    with scenarios, test_tabs {
+  (change, why) = each(
+    (Change.reworded, "That question has changed since you pressed Decline"),
+    (Change.withdrawn, "That question was withdrawn."),
+    (Change.declined, "That question has already been declined."),
+  )
+  play(() => {
+    Example { desk, bo, .. } = example()
+    (tab, third) = (desk.open_tab("/coordinate"), own(bo, "S3"))
+    tab.click("Decline S3")
+    tab.type("Reason to give its author", "answered")
+    match change {
+      :reworded => {
+        _ = bo.send(Server.questions.reword(1, third.id, Edit.of(third.wording, asking("X"))))
+      }
+      :withdrawn => bo.send(Server.questions.withdraw(Seen.of(third)))
+      else => decline_one(desk, "S3", :personal)
+    }
+
+    before = overview(desk)
+    expect becomes_true(5s, () => not tab.screen().contains("S3"))
+    tab.click("Decline it")
+    expect tab.screen().contains(why) and overview(desk) == before
   })
 }
 
@@ -846,7 +878,7 @@ test "once the list is published, a member sees what became of theirs, and nothi
   play(() => {
     Example { desk, ann, bo, .. } = merged_example()
     desk.send(Server.review.accept(Seen.of(own(ann, "S5"))))
-    desk.send(Server.review.decline(Seen.of(suggested(ann, "S6")), :off_topic))
+    decline_as_it_is(desk, suggested(ann, "S6"), :off_topic)
     open_voting(desk)
     tab = ann.open_tab("/")
     cast_and_close(desk)
@@ -904,14 +936,18 @@ test "of two merges, a rewording and a decline that race, each is done whole or 
           2 => bo.post_call(
             Server.questions.reword(1, third.id, Edit.of(third.wording, asking("X")))
           )
-          else => desk.post_call(Server.review.decline(Seen.of(home.question), :answered))
+          else => desk.post_call(Server.review.decline(home.question.id, Seen.of(home), :answered))
         }
 
         reply.status() == 200
       })
 
-      expect done[3] and done[0] != done[2]
-      expect overview(desk) == if done[0] { "F(S1 S3) Q4 | S5" } else { "Q4 | S1 X S5" }
+      expect done[1] != done[3] and done[0] != done[2]
+      expect overview(desk) == match (done[0], done[1]) {
+        (true, _) => "F(S1 S3) Q4 | S5"
+        (_, true) => "Q2(S1 S5) Q4 | X"
+        else => "Q4 | S1 X S5"
+      }
     })
   })
 }
@@ -1021,7 +1057,7 @@ fn take_step(step: Step, edit model: Model, desk: TestClient, ann: TestClient) {
     }
     :decline => {
       number = one_of(model.open_ones(), pick) else return
-      desk.send(Server.review.decline(Seen.of(looked_at(desk, "N{number}").question), :answered))
+      decline_one(desk, "N{number}", :answered)
       model.wait_again(model.lift(number))
     }
     :into_new => {

@@ -5,6 +5,7 @@ import server/scenarios { TestClient, anonymous, becomes_true, kill, start, wait
 import ./account { joined, signed_in }
 import ./ballots { question_id, voter }
 import ./main { play }
+import ./merging { decline_as_it_is }
 import ./people { invited }
 import ./questions { asking, suggested }
 import ./review
@@ -395,7 +396,7 @@ test "a tie goes to the question that was suggested first, however late it was r
     start([])
     cora.send(Server.review.add(1, asking("Does diet help?")))
     _ = cora.send(Server.review.reword(1, first.id, Edit.of(first.wording, asking("Why me?"))))
-    cora.send(Server.review.decline(Seen.of(declined), :off_topic))
+    decline_as_it_is(cora, declined, :off_topic)
     cora.send(Server.review.accept(Seen.of(cora.send(Server.review.waiting(1))[0])))
     open_voting(cora)
     cast(:patients, [[1, 2], [1], [2]])

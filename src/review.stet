@@ -3,7 +3,7 @@ import calls { Edit, Seen }
 import server/backend { Staff, Tx }
 import ../share/question { Question, Reason, removed_text, Wording }
 import ./erasing
-import ./merging
+import ./merging { Candidate }
 import ./questions
 import ./rounds
 import ./state { SavedQuestion, SavedRound, State }
@@ -53,15 +53,22 @@ export mutation accept(_: Staff, edit db: State, seen: Seen<Question>) {
 }
 
 // This also takes an accepted question off the ballot, and what was merged into it waits again.
-// Declining it for personal details erases its copies first, so those don't come back.
+// Declining it for personal details erases its copies first, so those don't come back. `id` is
+// for the log, which doesn't look as deep as the one in `seen`.
 export mutation decline(
   _: Staff,
   edit db: State,
   edit tx: Tx,
-  seen: Seen<Question>,
+  id: Text,
+  seen: Seen<Candidate>,
   reason: Reason,
 ) {
-  spec chosen = seen.value
+  spec chosen = seen.value.question
+  claim if succeeds {
+    id == chosen.id and merging.is_as_seen(old db, chosen.round, seen.value)
+  }
+
+  claim if fails { identical(db.questions, (old db).questions) }
   claim if succeeds {
     every key: (Int, Text) {
       if key.0 == chosen.round
@@ -84,9 +91,12 @@ export mutation decline(
     }
   }
 
-  Question { round, id, .. } = seen.value
+  round = seen.value.question.round
   saved = still_open(db, round, id)
-  seen.check_unchanged(saved.shown(round, id))
+  seen.check_unchanged(
+    merging.candidate(db, round, id) else panic("it's waiting or on the ballot"),
+    message: "That question has changed since you pressed Decline, so it wasn't declined. Cancel, look it over, and press Decline again if it should still go.",
+  )
   if reason is :personal { erasing.remove_everywhere(edit db, edit tx, saved) }
   merging.send_all_back(edit db, round, id)
   db.questions.put((round, id), saved.declined(reason))

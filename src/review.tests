@@ -6,7 +6,9 @@ import server/scenarios {
 import ./account { joined }
 import ./ballots { question_id }
 import ./main { play }
-import ./merging { Candidate, decline_one, erase_one, merge_into, overview, ticking }
+import ./merging {
+  Candidate, decline_as_it_is, decline_one, erase_one, merge_into, overview, ticking,
+}
 import ./people { invited }
 import ./questions { asking, fill_in, suggested }
 import ./results { cast, named, publish_list }
@@ -108,7 +110,7 @@ test "a question that's erased can't be read from the canceled round that it cam
     cancel_round(coordinator)
     coordinator.send(Server.rounds.start(Details { title: "Second try" }, true))
     carried = copy coordinator.send(Server.questions.accepted(2))[1]
-    coordinator.send(Server.review.decline(Seen.of(carried), :personal))
+    decline_as_it_is(coordinator, carried, :personal)
     expect ballot_texts(joined("stranger")).is_empty()
     expect ann.send(Server.questions.mine(1)).is_empty()
   })
@@ -144,7 +146,7 @@ test "a declined question leaves the ballot, and a late Accept doesn't bring it 
     coordinator = started()
     seen = Seen.of(suggested(joined("ann"), "Does rest help?"))
     coordinator.send(Server.review.accept(seen))
-    coordinator.send(Server.review.decline(seen, :answered))
+    decline_as_it_is(coordinator, seen.value, :answered)
     expect coordinator.send(Server.review.accept(seen)) fails e
       and e.message == "That question has already been declined."
     expect ballot_texts(coordinator).is_empty()
@@ -155,7 +157,7 @@ test "a declined question can't be reworded, but it can be suggested again" with
   play(() => {
     (coordinator, ann) = (started(), joined("ann"))
     first = suggested(ann, "Does rest help?")
-    coordinator.send(Server.review.decline(Seen.of(first), :off_topic))
+    decline_as_it_is(coordinator, first, :off_topic)
     change = Edit.of(first.wording, asking("Does sleep help?"))
     expect ann.send(Server.questions.reword(1, first.id, change)) fails e
       and e.message.contains("already answered")
@@ -415,7 +417,7 @@ fn list_words_about_jo(way: Way, cora: TestClient, ann: TestClient) -> Call {
     if i == 0 {
       cora.send(Server.review.accept(seen))
     } else {
-      cora.send(Server.review.decline(seen, :duplicate))
+      decline_as_it_is(cora, question, :duplicate)
     }
   }
 

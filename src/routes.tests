@@ -5,7 +5,7 @@ import ../share/question { QuestionText }
 import ./account { joined }
 import ./ballots { question_id, voter }
 import ./main { play }
-import ./merging { erase_one, merge_into }
+import ./merging { decline_as_it_is, erase_one, merge_into }
 import ./people { invited }
 import ./questions { asking, suggested }
 import ./voting { close_voting, open_voting, with_questions }
@@ -60,7 +60,7 @@ test "the log says what a coordinator removed, so that it can be redone after a 
   play(() => {
     (admin, (ann, ann_id)) = (with_questions(2), invited("ann"))
     question = suggested(ann, "Why does Tom fall?")
-    declining = logged_by(() => admin.send(Server.review.decline(Seen.of(question), :personal)))
+    declining = logged_by(() => decline_as_it_is(admin, question, :personal))
     expect declining.contains(question.id) and not declining.contains("Tom")
     expect logged_by(() => admin.send(Server.people.set_disabled(ann_id, true))).contains(ann_id)
 

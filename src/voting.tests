@@ -7,6 +7,7 @@ import ../share/round { Details }
 import ./account { joined }
 import ./ballots { question_id, voter }
 import ./main { play }
+import ./merging { as_it_is }
 import ./questions { asking, fill_in, suggested }
 import ./review
 import ./rounds { cancel_round, latest_round, started }
@@ -89,7 +90,9 @@ test "once voting opens, nobody can change the questions" with scenarios {
       coordinator.post_call(Server.questions.suggest(1, asking("Too late?"))),
       coordinator.post_call(Server.review.add(1, asking("Too late?"))),
       coordinator.post_call(Server.review.reword(1, first.id, Edit.of(first.wording, asking("X")))),
-      coordinator.post_call(Server.review.decline(Seen.of(first), :answered)),
+      coordinator.post_call(
+        Server.review.decline(first.id, Seen.of(as_it_is(coordinator, first)), :answered)
+      ),
     ]
     expect replies.all(reply => reply.contains("This round has stopped collecting questions"))
   })

@@ -1,5 +1,5 @@
 // Where a coordinator answers suggestions, and shapes the ballot.
-import calls
+import calls { Seen }
 import editing { Draft }
 import extra/data_table/selection
 import widgets/dialog
@@ -36,6 +36,9 @@ view Lists(
 ) {
   var filter = Filter {}
   var ticks = selection.empty<Candidate>()
+
+  // This is kept here since a question's card goes away if someone else answers it.
+  var declining: Candidate? = none
   live candidates = listed.map(question => Candidate {
     question,
     is_on_ballot: true,
@@ -59,6 +62,7 @@ view Lists(
           total={unread.size}
           merged={merged}
           ticks={edit @ticks}
+          on.decline={@declining = value}
         />
         <h3>"Add a question yourself"</h3>
         <NewQuestionForm
@@ -80,9 +84,17 @@ view Lists(
           total={listed.size}
           merged={merged}
           ticks={edit @ticks}
+          on.decline={@declining = value}
         />
       </section>
     </div>
+    if @declining is some(seen) {
+      <DeclineDialog
+        seen={seen}
+        current={@candidates.first_where(it => it.question.id == seen.question.id)}
+        on.close={if @declining == seen { @declining = none }}
+      />
+    }
   </div>
 }
 
@@ -119,6 +131,7 @@ view Cards(
   total: Int,
   merged: Map<Text, List<Question>>,
   edit ticks: Ticks,
+  on.decline: Candidate,
   ...ul,
 ) {
   if shown.size < total { <p class="muted">"Showing {shown.size} of {total}."</p> }
@@ -130,6 +143,7 @@ view Cards(
         merged={merged.get(candidate.question.id) else []}
         is_ticked={@ticks.picked.has(candidate.question.id)}
         on.tick={tick(edit @ticks, [candidate], value)}
+        on.decline={on.decline(candidate)}
       />
     }
   </ul>
@@ -155,11 +169,11 @@ view ReviewCard(
   merged: List<Question>,
   is_ticked: Bool,
   on.tick: Bool,
+  on.decline,
 ) {
   live text = question.wording.text
   live decision = calls.deciding_on(question)
   var is_editing = false
-  var is_declining = false
 
   <li class="card" tabindex="-1">
     if @is_editing {
@@ -181,7 +195,7 @@ view ReviewCard(
           <button class="ghost small" aria-label="Reword {@text}" on.click={@is_editing = true}>
             "Reword"
           </button>
-          <button class="ghost small" aria-label="Decline {@text}" on.click={@is_declining = true}>
+          <button class="ghost small" aria-label="Decline {@text}" on.click={on.decline()}>
             "Decline"
           </button>
           if is_waiting {
@@ -197,33 +211,38 @@ view ReviewCard(
       </div>
     }
     if not merged.is_empty() { <MergedList home_id={question.id} merged={merged}/> }
-    if @is_declining {
-      <DeclineDialog
-        text={@text}
-        merged={merged.size}
-        on.decline={await Server.review.decline(@decision.seen, value)}
-        on.close={@is_declining = false}
-      />
-    }
   </li>
 }
 
-view DeclineDialog(text: Str, merged: Int, on.decline: Reason, on.close) {
+// `seen` is the question as it was when Decline was pressed, and that's what is sent. The words
+// that are shown are the current ones, so that they go if they're erased meanwhile.
+view DeclineDialog(seen: Candidate, current: Candidate?, on.close) {
   var chosen: Reason? = none
+  live merged = seen.merged_ids.size
+
+  fn decline(reason: Reason) {
+    // allow(unchecked-edit): A refresh doesn't change what was kept at the press.
+    await Server.review.decline(seen.question.id, Seen.of(seen), reason)
+    await on.close()
+  }
 
   <dialog.Dialog aria-label="Decline this question?" on.close={on.close()}>
     <h2>"Decline this question?"</h2>
-    <p class="question">{text}</p>
-    if merged > 0 {
+    if current is some(shown) {
+      <p class="question">{shown.question.wording.text}</p>
+    } else {
+      <p class="muted">"It's no longer waiting or on the ballot."</p>
+    }
+    if @merged > 0 {
       <p class="alert">
-        "Its {merged.with_noun("merged suggestion", "merged suggestions")} will go back to waiting. Any that you erased will be declined instead."
+        "Its {@merged.with_noun("merged suggestion", "merged suggestions")} will go back to waiting. Any that you erased will be declined instead."
         if @chosen == :personal { " So will any with the same words. The others keep theirs." }
       </p>
     }
-    <form on.submit={await on.decline(form)}>
+    <form on.submit={await decline(form)}>
       <label>
         "Reason to give its author"
-        <select name="value" value={edit @chosen} required>
+        <select name="reason" value={edit @chosen} required>
           <option value="">"Choose a reason"</option>
           for reason in Reason.all key reason {
             <option value={reason.name}>{reason.label}</option>
