@@ -250,6 +250,19 @@ test "a question is known by its words, however they're typed, in a round that b
   })
 }
 
+test "a question with another style of quotes has the same place" with scenarios, test_tabs {
+  play(() => {
+    desk = with_questions(1)
+    desk.send(Server.review.add(1, asking("What causes “brain fog”?")))
+    publish_vote(desk, [Bloc { group: :patients, picks: ["What causes “brain fog”?"] }])
+    start_next(desk, ["Q1", "What causes ‘brain fog’?"], keeps_questions: false)
+    publish_vote(desk, [Bloc { group: :patients, picks: ["What causes ‘brain fog’?"] }])
+    tab = visit(2)
+    expect marked(tab) == ["What causes ‘brain fog’? (Same place)", "Q1 (Same place)"]
+    expect dropped(tab).is_empty()
+  })
+}
+
 test "a third list is compared with the second, whose page stays as it was"
     with scenarios, test_tabs {
   play(() => {

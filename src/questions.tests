@@ -79,6 +79,34 @@ test "a member can have ten suggestions waiting, and no more" with scenarios {
   })
 }
 
+fn is_refused_beside(listed: QuestionText, other: QuestionText) -> Bool {
+  var db = State {}
+  db.questions.insert((1, "first"), SavedQuestion.listed(asking(listed)))
+  check_not_listed(db, 1, asking(other)) catch _ { return true }
+  false
+}
+
+const same_pairs: List<(QuestionText, QuestionText)> = [
+  (`What causes "flares"?`, "What causes 'flares'?"),
+  ("Hilft „Pacing“?", `Hilft "Pacing"?`),
+  ("Le « pacing » aide-t-il ?", `Le "pacing" aide-t-il?`),
+  ("Is diet/exercise useful?", "Is diet / exercise useful?"),
+  ("Is 5 mg enough?", "Is 5mg enough?"),
+  ("原因是什么？", "原因是什么"),
+  ("ما هو السبب؟", "ما هو السبب"),
+]
+
+const different_pairs: List<(QuestionText, QuestionText)> = [
+  ("Is 1.5 mg safe?", "Is 15 mg safe?"),
+  ("Take 1 5 mg dose?", "Take 15 mg dose?"),
+  ("Is it a typical pain?", "Is it atypical pain?"),
+]
+
+test "quotes, closing marks and spaces don't make a new question, unless they change what it says" {
+  for (listed, other) in same_pairs { expect is_refused_beside(listed, other) }
+  for (listed, other) in different_pairs { expect not is_refused_beside(listed, other) }
+}
+
 table Word       | plain: Str | otherwise: Str {
   does_not       | "doesn't"  | "Doesn’t"
   quoted         | "\"rest\"" | "“REST”"

@@ -1,17 +1,26 @@
+import calls { Edit, Seen }
+import test_tabs { css, open_tab }
 import server/rules as store_rules
-import server/scenarios { kill, start }
+import server/scenarios { TestClient, checkpoint, kill, start }
 import ./account { signed_in }
+import ./comparing { start_next }
 import ./main
-import ./merging { merge_into_new, overview, take_out_one }
+import ./merging { decline_one, looked_at, merge_into, merge_into_new, overview, take_out_one }
 import ./questions { asking }
+import ./results { publish_list }
+import ./voting { close_voting }
+import ./rounds { latest_round }
+import ./ballots
+import ./review
 
-// The tables that a collecting round needs, as the last release that couldn't merge had them.
+// The tables that a round needs, as the last release that couldn't merge had them.
 type OldStatus = waiting | accepted | declined(Reason)
 data OldQuestion { author_id: Text, wording: Wording, status: OldStatus = :waiting }
 
 type OldState {
   rounds: store.Table<Int, SavedRound> = store.Table(),
   questions: store.Table<(Int, Text), OldQuestion> = store.Table(),
+  outcomes: store.Table<Int, SavedOutcome> = store.Table(),
 }
 
 OldState is store.Tables
@@ -52,5 +61,112 @@ test "questions can be merged in a round that the last release was collecting" w
     expect overview(desk) == "F(Q1 Q4) Q2 | Q3"
     take_out_one(desk, "Q1")
     expect overview(desk) == "Q2 F(Q4) | Q1 Q3"
+  })
+}
+
+// ## Words that an earlier release took to be different
+
+// Saves a round at this stage with these on its ballot. If it's published, the first came first.
+fn save_old_round(edit db: OldState, edit tx: saved_state.Tx, stage: Stage, texts: [QuestionText]) {
+  round = db.rounds.size() + 1
+  db.rounds.insert(round, SavedRound { details: Details { title: "Priorities" }, stage })
+  var listed = List<Question>()
+  for text in texts {
+    (id, wording) = (tx.new_id(), asking(text))
+    db.questions.insert((round, id), OldQuestion { author_id: "", wording, status: :accepted })
+    listed.push(Question { id, round, wording })
+  }
+
+  if stage is not :published(_) { return }
+  ballots = List.filled(3, Ballot { group: :patients, picks: Set.of([copy listed[0].id]) })
+  db.outcomes.insert(round, SavedOutcome { outcome: counting.count(listed, ballots) })
+}
+
+const with_a_pair: List<QuestionText> = ["Is 5 mg enough?", "Q3", "Is 5mg enough?"]
+
+fn save_old_rounds(which: Str) {
+  old_database = saved_state.Database<OldState>.new()
+  with saved_state.Store = old_database.open() {
+    old_database.change(store_rules.no_caller(), (db, tx) => {
+      published = Stage.published(tx.now)
+      match which {
+        "collecting" => save_old_round(edit db, edit tx, :collecting, with_a_pair)
+        "voting" => save_old_round(edit db, edit tx, :voting(tx.now + 24h), with_a_pair)
+        "published" => save_old_round(edit db, edit tx, published, with_a_pair)
+        else => {
+          save_old_round(edit db, edit tx, published, ["What causes “brain fog”?", "Q2"])
+          save_old_round(edit db, edit tx, published, ["What causes ‘brain fog’?", "Q2"])
+        }
+      }
+    })
+  }
+}
+
+fn release_with_old_rounds() -> u8 {
+  which = Env.get("OLD_ROUNDS") else ""
+  if which.is_empty() { return main.main() }
+  save_old_rounds(which) catch _ { return 1 }
+  0
+}
+
+fn upgraded_from(which: Str) -> TestClient {
+  start(["OLD_ROUNDS={which}"])
+  start(["OLD_ROUNDS=", "ADMIN_EMAIL=admin@example.com", "ADMIN_PASSWORD=a-password"])
+  signed_in("admin")
+}
+
+test "a ballot that has or inherits the same words twice can't open until one is dealt with"
+    with scenarios, test_tabs {
+  (round, remedy) = (each(1, 2), each("merge", "reword", "decline"))
+  scenarios.run(release_with_old_rounds, autostart: false, () => {
+    desk = upgraded_from(if round == 1 { "collecting" } else { "published" })
+    if round == 2 { start_next(desk, []) }
+    expect overview(desk, round: round) == "Is 5 mg enough? Q3 Is 5mg enough? | "
+    (tab, since) = (desk.open_tab("/coordinate"), checkpoint())
+    tab.type("Last day to vote", "2027-03-14")
+    tab.click("Open voting")
+    tab.click("Yes, open voting")
+    expect tab.screen().contains("“Is 5 mg enough?” and “Is 5mg enough?” have the same words")
+    expect not tab.is_visible("Voting is open")
+    expect not since.log_lines().any(line => line.contains("mg enough"))
+
+    match remedy {
+      "merge" => merge_into(desk, ["Is 5mg enough?"], "Is 5 mg enough?", round: round)
+      "decline" => decline_one(desk, "Is 5 mg enough?", :duplicate, round: round)
+      else => {
+        Question { id, wording, .. } = looked_at(desk, "Is 5mg enough?", round: round).question
+        _ = desk.send(Server.review.reword(round, id, Edit.of(wording, asking("Is 6mg enough?"))))
+      }
+    }
+
+    ballot = Seen.of(desk.send(Server.questions.accepted(round)))
+    desk.send(Server.voting.open(round, ballot, Clock.now() + 24h))
+  })
+}
+
+test "a ballot whose vote has opened keeps the same words twice" with scenarios, test_tabs {
+  stage = each("voting", "published")
+  scenarios.run(release_with_old_rounds, autostart: false, () => {
+    desk = upgraded_from(stage)
+    if stage == "voting" {
+      desk.send(Server.ballots.choose_group(1, :patients))
+      desk.send(Server.ballots.set_pick(looked_at(desk, "Is 5mg enough?").question.id, 1, true))
+      desk.send(Server.voting.move_deadline(Seen.of(latest_round(desk)), Clock.now() + 1h))
+      close_voting(desk)
+      publish_list(desk)
+    }
+
+    expect open_tab("/results/1").texts(css(".top-ten .question"))
+      == ["Is 5 mg enough?", "Q3", "Is 5mg enough?"]
+  })
+}
+
+test "two lists that an earlier release published are compared by today's test of the same words"
+    with scenarios, test_tabs {
+  scenarios.run(release_with_old_rounds, autostart: false, () => {
+    _ = upgraded_from("two lists")
+    tab = open_tab("/results/2")
+    expect tab.texts(css(".last-time")) == ["Same place", "Same place"]
+    expect not tab.is_visible("No longer in the ten")
   })
 }
