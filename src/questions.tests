@@ -158,3 +158,102 @@ test "a question counts as listed just if it has the same words, however they we
     expect check_not_listed(db, 1, typed_out(other, endings.1)) succeeds
   }
 }
+
+// ## Any script
+
+type Kind = letters | digits | sign | quote
+
+// What's written, apart from how it's typed. Hindi's vowels and Thai's tones are combining marks.
+table Piece | kind: Kind | text: Str {
+  latin     | :letters   | "a"
+  accented  | :letters   | "é"
+  arabic    | :letters   | "هو"
+  chinese   | :letters   | "因"
+  hindi     | :letters   | "का"
+  thai      | :letters   | "ไม่"
+  five      | :digits    | "5"
+  ten       | :digits    | "١٠"
+  slash     | :sign      | "/"
+  under     | :sign      | "<"
+  point     | :sign      | "."
+  quote     | :quote     | "'"
+}
+
+const quote_styles = "'\"‘’“”‚„«»‹›「」『』\u{ff02}＇ʼ׳\u{05f4}`´"
+const closing_marks = "?.？。．｡؟۔।॥։።፧\u{37e};"
+
+data Written { piece: Piece, style: u8, gap_before: Gap? }
+
+data Sentence { pieces: List<Written>, closings: List<(Gap?, u8)> }
+  where pieces.size <= 6 and closings.size <= 2
+
+fn one_from(marks: Str, style: u8) -> Char { marks.chars.list()[style % marks.char_count()] }
+
+// It begins and ends with a sign that's none of the pieces, apart from its closing marks.
+fn Sentence.typed(self) -> QuestionText {
+  var text = "("
+  for it in @pieces {
+    text.add(it.gap_before?.text else "")
+    text.add(if it.piece is :quote { "{one_from(quote_styles, it.style)}" } else { it.piece.text })
+  }
+
+  text.add(")")
+  for (gap, style) in @closings {
+    text.add("{gap?.text else ""}{one_from(closing_marks, style)}")
+  }
+
+  text
+}
+
+// Each piece, and whether a space that counts comes before it.
+fn Sentence.meaning(self) -> List<(Piece, Bool)> {
+  List.filled_by(@pieces.size, i => {
+    Written { piece, gap_before, .. } = @pieces[i]
+    is_between_alike = i > 0 and @pieces[i - 1].piece.kind == piece.kind
+    (piece, gap_before is not none and is_between_alike and piece.kind is :letters | :digits)
+  })
+}
+
+// The second is the first, typed afresh and with at most one piece changed.
+test "two questions are the same just if they differ in quotes, closing marks and idle spaces" (
+  first: Sentence,
+  retyping: Sentence,
+  change: (u8, Piece)?,
+) {
+  var pieces = copy first.pieces
+  for i, other in retyping.pieces {
+    if i < pieces.size { pieces[i] = Written { ..other, piece: pieces[i].piece } }
+  }
+
+  if change is some((at, piece)) and at < pieces.size { pieces[at].piece = piece }
+  second = Sentence { pieces, closings: retyping.closings }
+  expect is_refused_beside(first.typed(), second.typed()) == (first.meaning() == second.meaning())
+}
+
+test "all that Unicode calls a quotation mark is one mark" {
+  ranges = unicode.property_ranges("Quotation_Mark") else panic("it's one of Unicode's properties")
+  for range in ranges.chunks(2) {
+    for code in range[0]..=range[1] { expect words_of("it{Char(code)}s") == words_of("it's") }
+  }
+}
+
+// How the last release told whether words were the same.
+fn earlier_words_of(text: Str) -> Text {
+  visible = text.chars.list().filter(char => not unicode.is_default_ignorable(char))
+  var plain = visible.map(char => Text("{char}")).join("")
+  for (curly, straight) in [("‘", "'"), ("’", "'"), ("“", "\""), ("”", "\"")] {
+    plain = plain.replace(curly, straight)
+  }
+
+  (sentence, _) = unicode.split_suffix_where(plain, char => char is '?' | '.' or char.is_space())
+  unicode.name_key(unicode.words(sentence).join(" "))
+}
+
+test "words that the last release took to be the same still are" (
+  start: Text,
+  middle: Sentence,
+  end: Text,
+) {
+  text = "{start}{middle.typed()}{end}"
+  expect words_of(earlier_words_of(text)) == words_of(text)
+}

@@ -113,6 +113,28 @@ pub fn authors_stay(before: State, after: State) -> Bool {
   })
 }
 
+// The two would split their votes. This is only proved, since it compares every pair.
+pub spec fn votes_open_without_repeats(before: State, after: State) -> Bool {
+  every key: (Int, Text) {
+    every id: Text {
+      if before.rounds.row(key.0)?.stage == :collecting
+          and after.rounds.row(key.0)?.stage != :collecting
+          and id != key.1
+          and after.questions.row(key) is some(one)
+          and after.questions.row((key.0, id)) is some(other) {
+        one.status is not :accepted or other.status is not :accepted or have_other_words(one, other)
+      }
+    }
+  }
+}
+
+// Nothing proves that `words_of` returns, but a change that crashes in it saves nothing.
+spec fn have_other_words(one: SavedQuestion, other: SavedQuestion) -> Bool {
+  if words_of(one.wording.text) returns words {
+    if words_of(other.wording.text) returns other_words { words != other_words }
+  }
+}
+
 // ## Merging
 
 // That could be broken by merging a suggestion, or by taking its home off the ballot.
@@ -257,10 +279,7 @@ spec fn is_erased(was: SavedQuestion, now: SavedQuestion, stage: Stage?) -> Bool
 }
 
 spec fn lacks_words_of(erased: SavedQuestion, other: SavedQuestion) -> Bool {
-  not has_words(other)
-    or if words_of(erased.wording.text) returns words {
-      if words_of(other.wording.text) returns other_words { words != other_words }
-    }
+  not has_words(other) or have_other_words(erased, other)
 }
 
 spec fn has_words(saved: SavedQuestion) -> Bool {

@@ -237,6 +237,10 @@ pub State is saved_state.Stored {
     )
     proved require open_ballot_stays
 
+    if not tx.skips_proof {
+      proved require rules.votes_open_without_repeats(before, after)
+    }
+
     own_suggestions = tx.keeps_rule(
       "a member can only change their own suggestion, and can't accept it",
       rules.members_only_suggest(before, after, tx),
