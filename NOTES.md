@@ -63,7 +63,7 @@ Comparing with an earlier round:
 - A member who has ten suggestions waiting can't send another, though more can come back from a merge. They can reword one until it's answered, unless suggestions are stopped, and remove any that isn't on the ballot, until voting opens.
 - A coordinator can reword or decline a question until voting opens, and gives one of four reasons for declining. Declining is final, though the question can be suggested again.
 - While a round is collecting, a coordinator can stop suggestions and allow them again. A round begins with them allowed. While they're stopped, a member's screen says that suggestions have closed and the ballot is being prepared, and a late suggestion or rewording is refused with that reason. That goes for a coordinator under Take part too, though they can still add, reword, accept and decline under Coordinate.
-- The same words can't be on the ballot twice, whatever their capitals, spacing, style of quotes, or closing question mark or full stop.
+- The same words can't be put on the ballot twice. README.md says when words are the same.
 - While a round is collecting, with suggestions stopped or not, a coordinator can search the waiting list and the ballot, filter them by topic, and tick any of either, or all that are shown. A tick stays when the search changes, and they see everything that's ticked before they confirm.
 - The ticked ones are merged into a question on the ballot that isn't ticked, or into a new one, which can't repeat the words of one that stays on the ballot. What was merged into a ticked question moves with it, and it counts as one more.
 - A merge is all or nothing. It's refused if a ticked question, or the one they're going into, has changed or gone since it was ticked or chosen. Being reworded or accepted is a change, and so is gaining or losing a merged suggestion.

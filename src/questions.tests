@@ -237,6 +237,10 @@ test "all that Unicode calls a quotation mark is one mark" {
   }
 }
 
+test "an exclamation mark counts, and so does a question mark that doesn't close the question" {
+  expect words_of(each("Why!", "Why！", "Why?!", "¿Why?", "Wh?y", "\"Why?\"")) != words_of("Why?")
+}
+
 // How the last release told whether words were the same.
 fn earlier_words_of(text: Str) -> Text {
   visible = text.chars.list().filter(char => not unicode.is_default_ignorable(char))
