@@ -74,6 +74,7 @@ Comparing with an earlier round:
 - "Your suggestions" shows which question a merged one went into, in that question's current words, while collecting and during the vote. A published list's page shows a signed-in member whether each of theirs that was accepted or merged is in the ten, and its place if they're numbered. That part isn't printed.
 - The list says how many suggestions were merged into each question that has any. If any question has, the table and the spreadsheet have a column for it.
 - Voting can't open until every suggestion has been answered and the ballot has at least two questions. Suggestions needn't be stopped first.
+- A ballot may have the same words twice from an earlier release, or inherit such a pair from the last round. Opening its vote is then refused, quoting the first pair, until one is merged, reworded or declined. A ballot whose vote has already opened keeps both.
 - A vote has a deadline within a year, at the end of a day in the coordinator's time zone. Until it passes, a coordinator can move it, or close early if anyone has voted.
 - While fewer than three of a member's group have voted, their ballot warns them, above the questions, that if it stays so their picks count in full and the published ten could show them, even all of them. Their own vote counts toward the three. Only after that does it say that only they can see their picks. "How it works" and the coordinator's warning say the same.
 - Each pick is saved as it's ticked. Each member gets the ballot in a different order.

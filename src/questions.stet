@@ -119,6 +119,24 @@ pub fn check_not_listed(db: State, round: Int, wording: Wording, except: Str = "
   }
 }
 
+// An earlier release's test was narrower, so a ballot that it began, or that's copied from one of
+// its ballots, may have the same words twice.
+pub fn check_no_repeats(listed: [Question]) {
+  claim succeeds == listed.all_distinct(question => words_of(question.wording.text))
+
+  var by_words = Map<Text, Text>()
+  for question in listed {
+    (text, words) = (question.wording.text, words_of(question.wording.text))
+    if by_words.get(words) is some(first) {
+      fail calls.invalid(
+        "“{first}” and “{text}” have the same words, and would split their votes. Merge, reword or decline one of them first."
+      )
+    }
+
+    by_words[words] = text
+  }
+}
+
 // ## Telling whether two questions have the same words
 
 // Leaves out what depends on how a question was typed. Other signs stay, since "<5" isn't ">5".

@@ -5,6 +5,7 @@ import server/jobs
 import ../share/question { Question }
 import ../share/round { Round }
 import ./access
+import ./questions
 import ./rounds
 import ./saved_outcome { SavedOutcome }
 import ./state { database, SavedRound, State }
@@ -29,6 +30,7 @@ export mutation open(
   listed = db.on_the_ballot(round)
   ballot.check_unchanged(listed, message: "The ballot has changed. Look it over, and try again.")
   if listed.size < 2 { fail calls.invalid("A ballot needs at least two questions.") }
+  questions.check_no_repeats(listed)
   check_deadline(closes_at, now)
 
   // A stop ends with the collecting, so it isn't published with the round.
