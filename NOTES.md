@@ -60,6 +60,7 @@ Comparing with an earlier round:
 ## Other rules that a user would notice
 - One round runs at a time. A member chooses a group afresh in each, and someone who arrives after voting opens can choose once.
 - A question has up to 240 characters and one of five topics. Its age counts from when it was suggested, even if it's reworded. It's as old as the oldest of itself and the suggestions now merged into it, in the ballot's order, in ties and on an unnumbered list.
+- Wherever a question is shown, typed or printed, it runs in the direction of its first letter, and the numbers and words around it stay in their places. Its saved words and the spreadsheet have nothing added.
 - A member who has ten suggestions waiting can't send another, though more can come back from a merge. They can reword one until it's answered, unless suggestions are stopped, and remove any that isn't on the ballot, until voting opens.
 - A coordinator can reword or decline a question until voting opens, and gives one of four reasons for declining. Declining is final, though the question can be suggested again.
 - While a round is collecting, a coordinator can stop suggestions and allow them again. A round begins with them allowed. While they're stopped, a member's screen says that suggestions have closed and the ballot is being prepared, and a late suggestion or rewording is refused with that reason. That goes for a coordinator under Take part too, though they can still add, reword, accept and decline under Coordinate.

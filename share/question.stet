@@ -13,6 +13,12 @@ pub table Topic | title: Str {
 
 pub data Wording { text: QuestionText, topic: Topic }
 
+// In plain text, such as a message, this does what a <bdi> does in markup. The question runs in the
+// direction of its first letter, and leaves the words around it alone. ASCII needs no help.
+pub fn isolated(text: Str) -> Text {
+  if text.bytes.all(byte => byte < 128) { text } else { "\u{2068}{text}\u{2069}" }
+}
+
 // What a question says once a coordinator has erased it from a result, or while it's merged.
 pub const removed_text: QuestionText = "Removed because it had personal details."
 

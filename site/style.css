@@ -44,6 +44,10 @@ main section { border-top-color: var(--border) }
 
 .question { margin: 0; font-family: var(--font-heading); font-size: 1.12rem; line-height: 1.35; overflow-wrap: anywhere }
 
+/* A question is drawn in a <bdi>, which takes the direction of its first letter. If that's from the
+   right, it gets a box of its own, so that each of its lines begins at the right. */
+bdi:dir(rtl) { display: inline-block; max-width: 100%; text-align: start; vertical-align: top }
+
 dialog .question { margin-bottom: 1.25rem }
 
 /* A list in which each question has a card, with what's said about it and its buttons below. */

@@ -2,7 +2,7 @@
 import calls { Edit, Seen }
 import unicode
 import server/backend { Tx, User }
-import ../share/question { Question, Status, Wording }
+import ../share/question { isolated, Question, Status, Wording }
 import ../share/round { suggestions_closed }
 import ./access
 import ./rounds
@@ -129,7 +129,7 @@ pub fn check_no_repeats(listed: [Question]) {
     (text, words) = (question.wording.text, words_of(question.wording.text))
     if by_words.get(words) is some(first) {
       fail calls.invalid(
-        "“{first}” and “{text}” have the same words, and would split their votes. Merge, reword or decline one of them first."
+        "“{isolated(first)}” and “{isolated(text)}” have the same words, and would split their votes. Merge, reword or decline one of them first."
       )
     }
 

@@ -82,7 +82,8 @@ view LineRow(line: Line) {
   <li class="line">
     <div>
       <p class="question">
-        if line.rank is some(rank) { "{rank}. {line.text}" } else { {line.text} }
+        if line.rank is some(rank) { "{rank}. " }
+        <bdi>{line.text}</bdi>
       </p>
       <small class="gap muted">"{line.gap().with_noun("point", "points")} apart"</small>
     </div>

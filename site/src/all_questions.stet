@@ -8,7 +8,7 @@ import widgets/dialog
 import ../../share/comparison { Comparison }
 import ../../share/group { Group }
 import ../../share/outcome { is_ranked, is_shown, Outcome, Score, shown_groups, Standing }
-import ../../share/question { erasure_notice, removed_text }
+import ../../share/question { erasure_notice, isolated, removed_text }
 import ../../src/review
 import ./turnout { unranked_notice }
 
@@ -110,6 +110,8 @@ pub view AllQuestions(
       view cell(row, field) {
         if field == "actions" {
           if row.question != removed_text { <EraseButton row={row}/> }
+        } else if field == "question" {
+          <bdi>{row.question}</bdi>
         } else {
           text = @table.cell_text(row, field)
           if Group.from_name(field) is none { {text} } else { "{text}%" }
@@ -124,7 +126,7 @@ view EraseButton(row: Row) {
   fn erase() {
     is_sure = await dialog.confirm(
       "Erase this question for having personal details?",
-      detail: "“{row.question}” will become “{removed_text}” It keeps its place and its figures. {erasure_notice}",
+      detail: "“{isolated(row.question)}” will become “{removed_text}” It keeps its place and its figures. {erasure_notice}",
       accept: "Yes, erase it",
       decline: "Keep it",
       is_destructive: true,

@@ -125,7 +125,7 @@ view Choice(question: Question, is_picked: Bool, has_room: Bool) {
         on.change={Server.ballots.set_pick(question.id, question.round, checked)}
       />
       <span class="words">
-        <span class="question">{question.wording.text}</span>
+        <span class="question"><bdi>{question.wording.text}</bdi></span>
         <small>{question.wording.topic.title}</small>
       </span>
     </label>
@@ -157,7 +157,7 @@ view PickTray(picked: List<Question>) {
     <ul class="list roomy-only" id="picked">
       for question in picked {
         <li>
-          <p>{question.wording.text}</p>
+          <p><bdi>{question.wording.text}</bdi></p>
           <button
             class="ghost icon small"
             aria-label="Remove {question.wording.text}"

@@ -3,7 +3,7 @@ import calls
 import editing { Draft }
 import widgets/dialog
 import widgets/toasts
-import ../../share/question { Question }
+import ../../share/question { isolated, Question }
 import ../../share/round { suggestions_closed }
 import ../../src/questions { Suggestion }
 import ./question_filter { Filter, FilterBar }
@@ -66,7 +66,7 @@ view SoFar(listed: List<Question>, is_stopped: Bool) {
         for question in @shown {
           <li>
             <div>
-              <p class="question">{question.wording.text}</p>
+              <p class="question"><bdi>{question.wording.text}</bdi></p>
               <small>{question.wording.topic.title}</small>
             </div>
           </li>
@@ -86,7 +86,7 @@ pub view SuggestionList(suggestions: List<Suggestion>, may_reword: Bool, may_rem
 }
 
 pub view MergedInto(home: Question) {
-  <p class="merged-into"><small class="muted">"It went into: "</small>{home.wording.text}</p>
+  <p class="merged-into"><small class="muted">"It went into: "</small><bdi>{home.wording.text}</bdi></p>
 }
 
 view SuggestionCard(suggestion: Suggestion, may_reword: Bool, may_remove: Bool) {
@@ -97,7 +97,7 @@ view SuggestionCard(suggestion: Suggestion, may_reword: Bool, may_remove: Bool) 
   var is_editing = false
 
   fn withdraw() {
-    if await dialog.confirm("{@verb} this question?", detail: @text, accept: @verb) {
+    if await dialog.confirm("{@verb} this question?", detail: isolated(@text), accept: @verb) {
       await Server.questions.withdraw(@decision.seen)
     }
   }
@@ -106,7 +106,7 @@ view SuggestionCard(suggestion: Suggestion, may_reword: Bool, may_remove: Bool) 
     if @is_editing and may_reword {
       <SuggestionEditor question={@question} on.close={@is_editing = false}/>
     } else {
-      <p class="question">{@text}</p>
+      <p class="question"><bdi>{@text}</bdi></p>
       if suggestion.home is some(home) { <MergedInto home={home}/> }
       <div class="row">
         match suggestion.status {

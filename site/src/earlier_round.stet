@@ -33,7 +33,7 @@ pub view NoLongerInTheTen(comparison: Comparison) {
     <ul class="dropped">
       for standing in comparison.dropped key standing.question.id {
         <li>
-          <p class="question">{standing.question.wording.text}</p>
+          <p class="question"><bdi>{standing.question.wording.text}</bdi></p>
           if standing.place is :ranked(rank) { <span class="badge">"Was at place {rank}"</span> }
         </li>
       }

@@ -137,7 +137,7 @@ pub view MergeDialog(round: Int, candidates: List<Candidate>, edit ticks: Ticks,
 
 view Summary(candidate: Candidate, has_changed: Bool) {
   <div class="summary">
-    <p class="words">{candidate.question.wording.text}</p>
+    <p class="words"><bdi>{candidate.question.wording.text}</bdi></p>
     <small class="muted">
       {candidate.question.wording.topic.title}
       if candidate.is_on_ballot { " · On the ballot" }
@@ -155,13 +155,14 @@ view HomePicker(homes: List<Candidate>, on.pick: Candidate) {
     "Find it on the ballot"
     <combobox.Combobox
       aria-label="Find it on the ballot"
+      dir="auto"
       data-never-store=""
       text={@words}
       options={@matches}
       on.input={@words = value}
       on.pick={on.pick(value)}
     >
-      view row(home) { <span class="option">{home.question.wording.text}</span> }
+      view row(home) { <span class="option"><bdi>{home.question.wording.text}</bdi></span> }
     </combobox.Combobox>
     <small>"To merge the others into a question that's ticked, untick it first."</small>
   </label>

@@ -1,7 +1,7 @@
 // What's merged under a question on the ballot, for a coordinator who may change their mind.
 import calls
 import widgets/dialog
-import ../../share/question { erasure_notice, Question, removed_text }
+import ../../share/question { erasure_notice, isolated, Question, removed_text }
 import ../../src/merging
 import ../../src/review
 
@@ -21,7 +21,7 @@ view MergedRow(question: Question, home_id: Text) {
   fn erase() {
     is_sure = await dialog.confirm(
       "Erase this suggestion for having personal details?",
-      detail: "“{@text}” will become “{removed_text}” It stays merged and counted. {erasure_notice}",
+      detail: "“{isolated(@text)}” will become “{removed_text}” It stays merged and counted. {erasure_notice}",
       accept: "Yes, erase it",
       decline: "Keep it",
       is_destructive: true,
@@ -30,7 +30,7 @@ view MergedRow(question: Question, home_id: Text) {
   }
 
   <li tabindex="-1">
-    <p>{@text}</p>
+    <p><bdi>{@text}</bdi></p>
     <div class="row">
       <small class="muted">
         if question.wording.is_removed() {

@@ -29,7 +29,7 @@ pub view OwnPlaces(round: Int, outcome: Outcome) {
     <ul class="question-cards" id="mine">
       for row in @placed {
         <li class="card">
-          <p class="question">{row.suggestion.question.wording.text}</p>
+          <p class="question"><bdi>{row.suggestion.question.wording.text}</bdi></p>
           if row.suggestion.home is some(home) { <MergedInto home={home}/> }
           <div>
             match row.place {

@@ -16,6 +16,7 @@ pub view FilterBar(edit filter: Filter, found: Int) {
       type="search"
       aria-label="Search the questions"
       placeholder="Search"
+      dir="auto"
       data-never-store=""
       value={edit @filter.words}
     />

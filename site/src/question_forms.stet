@@ -26,6 +26,7 @@ pub view WordingFields(label: Str, edit draft: Draft<Wording>) {
   <TextBox
     label={label}
     hint="Ask it in general terms. Leave out names, and anything about one person's health."
+    dir="auto"
     value={edit @draft.text}
     required
   />

@@ -187,7 +187,7 @@ view ReviewCard(
           checked={is_ticked}
           on.change={on.tick(checked)}
         />
-        <span class="question">{@text}</span>
+        <span class="question"><bdi>{@text}</bdi></span>
       </label>
       <div class="row">
         <small class="muted">{question.wording.topic.title}</small>
@@ -229,7 +229,7 @@ view DeclineDialog(seen: Candidate, current: Candidate?, on.close) {
   <dialog.Dialog aria-label="Decline this question?" on.close={on.close()}>
     <h2>"Decline this question?"</h2>
     if current is some(shown) {
-      <p class="question">{shown.question.wording.text}</p>
+      <p class="question"><bdi>{shown.question.wording.text}</bdi></p>
     } else {
       <p class="muted">"It's no longer waiting or on the ballot."</p>
     }

@@ -42,7 +42,7 @@ view Entry(standing: Standing, merged: Int?, last_time: LastTime?) {
   <li>
     if standing.place is :ranked(rank) { <span class="rank">{rank}</span> }
     <div class="words">
-      <p class="question">{standing.question.wording.text}</p>
+      <p class="question"><bdi>{standing.question.wording.text}</bdi></p>
       <div class="row">
         if last_time is some(then) {
           <span class="badge last-time">{then.mark(standing.place)}</span>
