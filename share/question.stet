@@ -14,9 +14,16 @@ pub table Topic | title: Str {
 pub data Wording { text: QuestionText, topic: Topic }
 
 // In plain text, such as a message, this does what a <bdi> does in markup. The question runs in the
-// direction of its first letter, and leaves the words around it alone. ASCII needs no help.
+// direction of its first letter, and leaves the words around it alone.
 pub fn isolated(text: Str) -> Text {
-  if text.bytes.all(byte => byte < 128) { text } else { "\u{2068}{text}\u{2069}" }
+  if has_right_to_left(text) { "\u{2068}{text}\u{2069}" } else { text }
+}
+
+// These are the ranges that Unicode keeps for scripts that are written from the right.
+pub fn has_right_to_left(text: Str) -> Bool {
+  text.chars.list().any(char => {
+    Int(char) is 0x590..=0x8ff | 0xfb1d..=0xfdff | 0xfe70..=0xfefc | 0x10800..=0x10fff | 0x1e800..=0x1efff
+  })
 }
 
 // What a question says once a coordinator has erased it from a result, or while it's merged.

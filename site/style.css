@@ -77,6 +77,9 @@ dialog .question { margin-bottom: 1.25rem }
 .form-screen { width: 100%; max-width: 30rem; margin-inline: auto }
 .text-box { display: grid; gap: 0.35rem }
 
+/* A notice that stays in view, above a phone's nav. */
+.at-foot { position: fixed; inset: auto 1rem 5rem; z-index: 10; max-width: 34rem; margin-inline: auto; box-shadow: 0 4px 16px #0004 }
+
 @media print { .screen-only { display: none } }
 
 /* Signing in */

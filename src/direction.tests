@@ -1,18 +1,18 @@
 // A question runs in the direction of its own first letter, and not in the page's.
+import calls { Edit }
 import test_tabs { BrowserTab, css }
-import server/scenarios { anonymous }
+import server/scenarios { anonymous, becomes_true }
 import ../share/group { Group }
 import ../share/question { Question, QuestionText }
 import ./account { joined, signed_in }
-import ./ballots
 import ./comparing { Bloc, publish_vote, start_next, vote }
 import ./main { play }
-import ./merging { decline_one, merge_into_new }
+import ./merging { decline_one, looked_at, merge_into_new }
 import ./questions { asking, suggested }
 import ./results { publish_list }
 import ./review
 import ./rounds { started }
-import ./voting { close_voting }
+import ./voting { close_voting, open_voting, with_questions }
 
 // Each asks whether IVIG is better than CBD.
 const arabic = "هل IVIG أفضل من CBD؟"
@@ -104,6 +104,28 @@ test "no screen or dialog shows a question without its own direction" with scena
     tab.visit("/results/2")
     expect tab.is_visible("No longer in the ten")
     open_and_check(tab, "Erase {numbered(6)}", "Keep it")
+  })
+}
+
+test "a notice that quotes another's rewording, or typing that was lost, gives it its direction"
+    with scenarios, test_tabs {
+  play(() => {
+    desk = with_questions(2)
+    (tab, first) = (desk.open_tab("/coordinate"), looked_at(desk, "Q1").question)
+    tab.click("Reword Q1")
+    tab.type("New wording", numbered(1))
+    _ = desk.send(Server.review.reword(1, first.id, Edit.of(first.wording, asking(numbered(2)))))
+    tab.click("Save")
+    expect tab.has_text(css(".field-error"), "This changed to “{numbered(2)}” while")
+    expect_all_directed(tab)
+    tab.click("Keep mine")
+    expect tab.value("New wording") == numbered(1) and tab.count(css(".field-error")) == 0
+
+    open_voting(desk)
+    expect becomes_true(5s, () => tab.screen().contains("You had typed"))
+    expect_all_directed(tab)
+    tab.click("Dismiss")
+    expect not tab.screen().contains("IVIG")
   })
 }
 

@@ -86,7 +86,9 @@ pub view SuggestionList(suggestions: List<Suggestion>, may_reword: Bool, may_rem
 }
 
 pub view MergedInto(home: Question) {
-  <p class="merged-into"><small class="muted">"It went into: "</small><bdi>{home.wording.text}</bdi></p>
+  <p class="merged-into">
+    <small class="muted">"It went into: "</small><bdi>{home.wording.text}</bdi>
+  </p>
 }
 
 view SuggestionCard(suggestion: Suggestion, may_reword: Bool, may_remove: Bool) {

@@ -1,9 +1,11 @@
 // What the screens share.
 import icons { Icon }
+import notices { Notices }
 import router
 import widgets/dialog
 import widgets/toasts
 import ../../src/account { Me }
+import ./quoting_notice { QuotingNotice }
 import ./sign_in { SignInAgain }
 
 // Goes around every screen.
@@ -22,6 +24,9 @@ pub view Layout(children: view()) {
   </div>
   <dialog.ConfirmDialog/>
   <toasts.ToastList/>
+  <Notices status class="card at-foot screen-only">
+    view show(notice) { <QuotingNotice notice={notice}/> }
+  </Notices>
 
   // The last title wins, and the screen's may be private.
   if Server.session_ended { <title>"Sign in again"</title> }

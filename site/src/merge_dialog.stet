@@ -162,7 +162,9 @@ view HomePicker(homes: List<Candidate>, on.pick: Candidate) {
       on.input={@words = value}
       on.pick={on.pick(value)}
     >
-      view row(home) { <span class="option"><bdi>{home.question.wording.text}</bdi></span> }
+      view row(home) {
+        <span class="option"><bdi>{home.question.wording.text}</bdi></span>
+      }
     </combobox.Combobox>
     <small>"To merge the others into a question that's ticked, untick it first."</small>
   </label>

@@ -1,7 +1,9 @@
 // The form that adds a question, and the fields that it shares with those that reword one.
 import editing { Draft }
+import notices { Notices }
 import ../../share/question { Topic, Wording }
 import ./layout { TextBox }
+import ./quoting_notice { QuotingNotice }
 
 pub view NewQuestionForm(button: Str, on.add: Wording) {
   var draft = Draft<Wording>.blank()
@@ -30,6 +32,9 @@ pub view WordingFields(label: Str, edit draft: Draft<Wording>) {
     value={edit @draft.text}
     required
   />
+  <Notices field="text" class="field-error">
+    view show(notice) { <QuotingNotice notice={notice}/> }
+  </Notices>
   <div>
     <label>
       "Topic"
