@@ -22,7 +22,8 @@ pub fn isolated(text: Str) -> Text {
 // These are the ranges that Unicode keeps for scripts that are written from the right.
 pub fn has_right_to_left(text: Str) -> Bool {
   text.chars.list().any(char => {
-    Int(char) is 0x590..=0x8ff | 0xfb1d..=0xfdff | 0xfe70..=0xfefc | 0x10800..=0x10fff | 0x1e800..=0x1efff
+    Int(char) is 0x590..=0x8ff | 0xfb1d..=0xfdff | 0xfe70..=0xfefc | 0x10800..=0x10fff
+      | 0x1e800..=0x1efff
   })
 }
 

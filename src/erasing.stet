@@ -57,6 +57,44 @@ spec fn loses_words_if(is_erased: Bool, before: State, after: State, key: (Int, 
   }
 }
 
+// The same for the rows of a round's outcome, which keep their order and their figures.
+pub spec fn is_outcome_erased_where_reached(
+  before: State,
+  after: State,
+  round: Int,
+  wording: Wording,
+  now: Moment,
+) -> Bool {
+  was = before.outcomes.row(round) else return after.outcomes.row(round) is none
+  after.outcomes.row(round) is some(saved)
+    and saved.outcome.voters == was.outcome.voters
+    and saved.outcome.standings.size == was.outcome.standings.size
+    and every i, standing in was.outcome.standings {
+      is_erased = is_reached(before, round, standing.question.id, wording, now)
+      standing_loses_words_if(is_erased, standing, saved.outcome.standings[i])
+    }
+}
+
+spec fn standing_loses_words_if(is_erased: Bool, was: Standing, now: Standing) -> Bool {
+  wording = Wording { ..was.question.wording, text: removed_text }
+  if is_erased {
+    now == Standing { ..copy was, question: Question { ..was.question, wording } }
+  } else {
+    now == was
+  }
+}
+
+// Its vote has closed, and its outcome has the words of its ballot, as the count saves them.
+spec fn has_true_list(db: State, round: Int) -> Bool {
+  db.rounds.row(round)?.stage is some(:closed | :published(_) | :canceled)
+    and db.outcomes.row(round) is some(saved)
+    and every standing in saved.outcome.standings {
+      db.questions.row((round, standing.question.id)) is some(row)
+        and row.status is :accepted
+        and row.wording == standing.question.wording
+    }
+}
+
 // ## Erasing
 
 // `chosen` is the question that a coordinator is erasing or declining. Like any copy, it's left as
@@ -64,6 +102,20 @@ spec fn loses_words_if(is_erased: Bool, before: State, after: State, key: (Int, 
 pub fn remove_everywhere(edit db: State, edit tx: Tx, chosen: SavedQuestion) {
   claim every key: (Int, Text) {
     is_erased_if_reached(old db, db, key, chosen.wording, (old tx).now)
+  }
+
+  claim every round: Int {
+    is_outcome_erased_where_reached(old db, db, round, chosen.wording, (old tx).now)
+  }
+
+  // No list whose vote had closed still shows the words.
+  claim every round: Int {
+    if has_true_list(old db, round) and db.outcomes.row(round) is some(saved) {
+      every standing in saved.outcome.standings {
+        text = standing.question.wording.text
+        text == removed_text or questions.words_of(text) != questions.words_of(chosen.wording.text)
+      }
+    }
   }
 
   keys = reached_by(db, chosen.wording, tx.now)
@@ -78,9 +130,17 @@ fn reached_by(db: State, wording: Wording, now: Moment) -> List<(Int, Text)> {
     result.has(key) == is_reached(db, key.0, key.1, wording, now)
   }
 
-  db.rounds.all()
-    .keys()
-    .flat_map(round => reached_in(db, round, wording, now).map(id => (round, copy id)))
+  rounds = db.rounds.all().keys()
+  var keys = List<(Int, Text)>()
+  for done, round in rounds {
+    invariant every key: (Int, Text) {
+      keys.has(key) == (rounds[..done].has(key.0) and is_reached(db, key.0, key.1, wording, now))
+    }
+
+    keys.append(reached_in(db, round, wording, now).map(id => (round, copy id)))
+  }
+
+  keys
 }
 
 fn reached_in(db: State, round: Int, wording: Wording, now: Moment) -> List<Text> {
@@ -178,10 +238,41 @@ fn remove_from_questions(edit db: State, keys: [(Int, Text)]) {
 
 // A round that was canceled after its count has an outcome too.
 fn remove_from_outcomes(edit db: State, keys: Set<(Int, Text)>) {
-  for (round, counted) in db.outcomes.all().to_list() {
+  claim every round: Int { is_saved_without_words(old db, db, round, keys) }
+
+  rounds = db.outcomes.all().keys()
+  for done, round in rounds {
+    invariant every other: Int {
+      if rounds[..done].has(other) {
+        is_saved_without_words(old db, db, other, keys)
+      } else {
+        identical(db.outcomes.row(other), (old db).outcomes.row(other))
+      }
+    }
+
+    counted = db.outcomes.get(round) else panic("it was just found")
     outcome = without_words(counted.outcome, round, keys)
     if outcome != counted.outcome { db.outcomes.put(round, SavedOutcome { outcome }) }
   }
+}
+
+spec fn is_saved_without_words(
+  before: State,
+  after: State,
+  round: Int,
+  keys: Set<(Int, Text)>,
+) -> Bool {
+  was = before.outcomes.row(round) else return after.outcomes.row(round) is none
+  after.outcomes.row(round) is some(saved)
+    and saved.outcome.voters == was.outcome.voters
+    and saved.outcome.standings.size == was.outcome.standings.size
+    and every i, standing in was.outcome.standings {
+      standing_loses_words_if(
+        keys.has((round, standing.question.id)),
+        standing,
+        saved.outcome.standings[i],
+      )
+    }
 }
 
 // The reply to a rewording has the words too, and is kept in case that call is repeated. Only a

@@ -122,10 +122,20 @@ pub fn check_not_listed(db: State, round: Int, wording: Wording, except: Str = "
 // An earlier release's test was narrower, so a ballot that it began, or that's copied from one of
 // its ballots, may have the same words twice.
 pub fn check_no_repeats(listed: [Question]) {
-  claim succeeds == listed.all_distinct(question => words_of(question.wording.text))
+  claim succeeds == every i, one in listed {
+    every j, other in listed {
+      i == j or words_of(one.wording.text) != words_of(other.wording.text)
+    }
+  }
 
   var by_words = Map<Text, Text>()
-  for question in listed {
+  for done, question in listed {
+    invariant every key: Text {
+      by_words.has(key) == listed[..done].any(it => words_of(it.wording.text) == key)
+    }
+
+    invariant listed[..done].all_distinct(it => words_of(it.wording.text))
+
     (text, words) = (question.wording.text, words_of(question.wording.text))
     if by_words.get(words) is some(first) {
       fail calls.invalid(

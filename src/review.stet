@@ -65,7 +65,9 @@ export mutation decline(
 ) {
   spec chosen = seen.value.question
   claim if succeeds {
-    id == chosen.id and merging.is_as_seen(old db, chosen.round, seen.value)
+    (old db).rounds.row(chosen.round)?.stage == :collecting
+      and id == chosen.id
+      and merging.is_as_seen(old db, chosen.round, seen.value)
   }
 
   claim if fails { identical(db.questions, (old db).questions) }
@@ -77,18 +79,26 @@ export mutation decline(
         is_erased = reason is :personal and erasing.is_copy(was, chosen.wording)
         db.questions.row(key) is some(now)
           and if is_erased {
-            now.status == :declined(:personal)
+            now.status == :declined(:personal) and now.author_id == was.author_id
           } else {
             merging.is_sent_back(was, now)
           }
       } else if key == (chosen.round, chosen.id) {
-        db.questions.row(key)?.status == :declined(reason)
+        db.questions.row(key) == (old db).questions.row(key)?.declined(reason)
       } else if reason is :personal {
         erasing.is_erased_if_reached(old db, db, key, chosen.wording, (old tx).now)
       } else {
         identical(db.questions.row(key), (old db).questions.row(key))
       }
     }
+  }
+
+  claim if succeeds and reason is :personal {
+    every number: Int {
+      erasing.is_outcome_erased_where_reached(old db, db, number, chosen.wording, (old tx).now)
+    }
+  } else {
+    identical(db.outcomes, (old db).outcomes)
   }
 
   round = seen.value.question.round

@@ -7,8 +7,10 @@ import ../share/round { Round }
 import ./access
 import ./questions
 import ./rounds
+import ./rules
 import ./saved_outcome { SavedOutcome }
 import ./state { database, SavedRound, State }
+import ./true_count
 
 const longest_vote = 366 * 24h
 
@@ -21,6 +23,8 @@ export mutation open(
   ballot: Seen<List<Question>>,
   closes_at: Moment,
 ) {
+  claim if succeeds { rules.votes_open_without_repeats(old db, db) }
+
   saved = rounds.find(db, round)
   if saved.stage is not :collecting { fail calls.invalid("Voting has already been opened.") }
   if not db.questions_with(round, :waiting).is_empty() {
@@ -30,6 +34,18 @@ export mutation open(
   listed = db.on_the_ballot(round)
   ballot.check_unchanged(listed, message: "The ballot has changed. Look it over, and try again.")
   if listed.size < 2 { fail calls.invalid("A ballot needs at least two questions.") }
+  prove every id: Text {
+    if db.questions.row((round, id)) is some(row) and row.status is :accepted {
+      true_count.accepted_in(db, round).any(it => it.id == id and it.wording == row.wording)
+    }
+  }
+
+  prove every id: Text {
+    if db.questions.row((round, id)) is some(row) and row.status is :accepted {
+      listed.any(it => it.id == id and it.wording == row.wording)
+    }
+  }
+
   questions.check_no_repeats(listed)
   check_deadline(closes_at, now)
 
