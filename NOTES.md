@@ -1,8 +1,7 @@
 # Notes
 
 ## Open questions about the spec
-- Is "New, or erased last time" the right mark after an erasure? Erased words are gone, so a question that isn't found on the earlier ballot may still be one that was erased from it. Plain "New" could then be false, so it's kept for when nothing was erased there.
-- Is "In the ten last time" the right mark when either list is unnumbered? "Up", "Down" and "Same place" would give that list an order that it doesn't have.
+None.
 
 ## Rules that must always hold
 Who may see and do what:

@@ -8,6 +8,18 @@ Open http://127.0.0.1:8081, sign in as that admin, and start a round under Coord
 
 Admins make people coordinators, and can demote or disable each other. Coordinators can invite members and disable them. To allow only those who are invited, edit share/joining.stet.
 
+## When two questions have the same words
+One test keeps a question from being on the ballot twice, finds the copies that an erasure reaches, and matches a question with last time's (src/questions.stet):
+- Capitals and invisible characters don't count, and nor does the way that an accent was typed.
+- All quotation marks and apostrophes count as one mark, as do the \` and ´ that people type for them.
+- A closing question mark or full stop in any script doesn't count. Nor does a closing semicolon, which is how Greek's question mark is typed.
+- A space counts only between two letters or between two digits. So "5 mg" is "5mg", but "1 5" isn't "15", and "a typical" isn't "atypical".
+
+It goes by the characters, and not by what they mean. Any other difference makes another question, such as a spelling, an accent, a hyphen, a comma, an exclamation mark, an opening ¿, quotes that are left out, or a question mark inside the closing quote. A coordinator has to spot those, and merge or erase each. It can also join two that differ, such as 5' and 5".
+
+## Questions that run from the right
+Wherever a question is shown, typed or printed, it runs in the direction of its first letter. So an Arabic or Hebrew question that begins with a Latin word, such as a drug's name, still runs from the left and can be misread, and an English one that begins with a Hebrew word runs from the right. Reword it to begin in its own script. While it's being typed, each line goes by its own first letter. The spreadsheet has just the saved words, so their direction there is up to the program that opens it.
+
 ## What's proved
 About the count, for any ballots (src/ranking.stet and src/counting.stet):
 - All of a group's voters together weigh the same as any other group's, however many they are.
@@ -23,10 +35,12 @@ About every change to the saved data, whichever call or job makes it (`State.rul
 - Voting never closes without an outcome. An outcome is only saved as voting closes. After that its turnout, order, places and figures never change, and a question's words can only become "Removed because it had personal details."
 - As it's first saved, that outcome is the count of the round's own ballots, each once, with its accepted questions oldest first (src/true_count.stet). A question is as old as the oldest of itself and the suggestions that are merged into it, and the count is told nothing else about those.
 - Nobody can change another member's group or picks. A member's group can't change after voting opens. Picks change only while voting is open, and only to questions on the ballot. Once a round has closed or been canceled, none of its ballots is added or changed.
-- The questions can't change once voting has opened, apart from being erased. So nothing is merged or taken out after that. Before it, a member can only change their own suggestion, and can't accept or merge it. A question keeps its author, and a declined one can only be removed or erased.
-- Every merged suggestion belongs to exactly one question that's on its own round's ballot, and isn't on the ballot itself. It can't be reworded, apart from being erased, and only a coordinator can move it or take it out, though its author can remove it. Once it's out, it's waiting, or declined for personal details if it was erased.
+- A vote never opens with the same words on its ballot twice.
+- The questions can't change once voting has opened, apart from being erased, and nothing on the ballot changes while it's open. So nothing is merged or taken out after that. Before it, a member can only change their own suggestion, and can't accept or merge it. A question keeps its author, and a declined one can only be removed or erased.
+- Every merged suggestion belongs to exactly one question that's on its own round's ballot, and isn't on the ballot itself. It can't be reworded, apart from being erased, and only a coordinator can move it or take it out, though its author can remove it. Once it's out, it's waiting, or declined for personal details if it was erased or its question was declined for them.
 - While a round's suggestions are stopped, nobody but a coordinator adds a question to it or changes one. A member can at most remove their own.
-- Only a coordinator can erase a question from a result, and only in a round that's closed or published. Its words leave the ballot and the outcome together.
+- Only a coordinator can erase a question once voting has opened. Its words leave the ballot and the outcome together.
+- No erasure leaves a merged or declined copy in its round. If it's of a question that was waiting or on a ballot, or of a merged suggestion while its round is collecting, no round keeps those words, except on a question that's waiting or on the ballot of a round that's collecting or voting.
 - Only a coordinator can start or change a round, apart from closing it at its deadline. A round starts only after the last has finished, and never goes back a stage.
 
 About some of the calls that the page makes:
@@ -35,9 +49,12 @@ About some of the calls that the page makes:
 - A round's report is its saved outcome, with the number of suggestions that are merged into each question. Anyone gets it once it's published, and until then coordinators do and nobody else does. Nobody gets a canceled round's. The list of results has only published rounds.
 - A coordinator can stop or allow suggestions just while the round is collecting, and that choice is the one that's saved.
 - A merge is refused if a ticked question, or the one that they're going into, is no longer as the page sent it: in its words, topic, status or merged suggestions. A merge that's taken moves every ticked question, with all that was merged into it, into the chosen or new question, and changes no other. It's only tested that a fair merge is taken, and that the page sends each question as it was when it was ticked.
-- Taking a suggestion out of a merge changes just that one. Declining a question takes out all that are merged into it.
-- Erasing a merged suggestion takes its words, and changes no question's status. The only others that it can change are merged or declined copies of it in that round.
-- A coordinator can erase any question that was on the ballot of a closed or published round. It loses its words, as does all that was merged into it. No other round changes, and nor does a question on the ballot that has other words. It reaches nothing but the question and its copies, what was merged into those, and copies of that.
+- Taking a suggestion out of a merge changes just that one.
+- A Decline is only taken if the question is as the page sent it, by the same test as for a merge, and one that's refused changes no question. It's only tested that a fair one is taken, and that the page sends the question as it was when Decline was pressed.
+- Declining a question takes out all that are merged into it. If it's for personal details, those with the same words are declined for that too. If it's for any other reason, no other question and no outcome changes.
+- A coordinator can erase any question that was on the ballot of a closed or published round. It loses its words, as does all that was merged into it.
+- Erasing that, erasing a merged suggestion and declining for personal details all reach the same questions (src/erasing.stet). Those are the merged and declined copies in every round, and the copies on any ballot whose vote is over. Such a ballot's copy takes along what was merged into it, and that round's merged and declined copies of those. Each loses its words and nothing else, and the erasure touches no other question.
+- After any of those, no list whose vote had closed has the words, provided that the list had its ballot's words, as the count saves them.
 - The calls for a member's group, picks and suggestions give only their own, and the picks only until the vote closes. A merged suggestion comes with the current words of the question that it went into.
 
 About the comparison in a report (src/comparing.stet):
@@ -55,8 +72,8 @@ The compiler checks that only three functions can open a saved ballot: the one t
 
 ### Where the proofs stop
 - They take Stet's store and sign-in on trust. They know when a question was suggested by its id, and trust that a later id sorts later. It's only tested that questions keep their order when a round begins with the last one's.
-- Telling whether two questions have the same words is only tested, and it misses some, such as a pair that differ only in single or double quotes (REVIEWS.md). The comparison then calls an old question new, and erasing leaves the copy.
-- They limit which copies of a question an erasure can reach. That it does reach them is only tested.
+- Telling whether two questions have the same words is only tested. Every claim about copies, repeats or matches takes that test's word for it.
+- That the repeat of an earlier save isn't answered with erased words is only tested.
 - They say nothing of a call that crashes, which saves nothing. That the count never does is only tested.
 - They cover what this release saves. An outcome that an earlier one saved isn't counted again.
 - They end at the server's reply, apart from working out a percentage and choosing a mark. That the page puts the right one beside each question is only tested, as is all else that it does.
@@ -65,23 +82,26 @@ The compiler checks that only three functions can open a saved ballot: the one t
 ## What's checked as it runs
 - Whenever a row is made, a ballot has at most five picks, and a suggestion that was declined for personal details has none of its words.
 - At every change, only a coordinator can set someone else's name.
-- The proved rules about changes are checked then too, apart from the one that an outcome is the true count. A merged suggestion's home is checked whenever the status of either changes.
+- The proved rules about changes are checked then too, apart from those that an outcome is the true count, that a vote opens with no words twice, and that an erasure leaves no copy. A merged suggestion's home is checked whenever the status of either changes.
 
 ## What's only tested
 - That the other calls work when they should, and their other refusals, such as a question that's already on the ballot, or opening a vote with a suggestion unanswered.
-- Everything on the page. The list, chart, table and spreadsheet are compared with a vote that was worked out by hand. The count is also compared with a slow model, and run on 5,000 ballots. Merging, taking out, erasing and age are compared with another. The comparison is read back from the page and the spreadsheet, and checked on generated rounds against what was really asked.
+- Everything on the page. The list, chart, table and spreadsheet are compared with a vote that was worked out by hand. The count is also compared with a slow model, and run on 5,000 ballots. Merging, taking out, erasing, age and late Declines are compared with another, and what an erasure reaches in three rounds with a third. The tests check that each screen gives a question its own direction, and leave the drawing of it to the browser. The comparison is read back from the page and the spreadsheet, and checked on generated rounds against what was really asked.
 - That no call lets a member see or change what's another's, or do what's only for coordinators. That test tries every call through a whole round, and then on a round that's collecting, voting, closed or published.
 - That no reply gives away a member's picks, their group, a waiting, merged, declined or erased suggestion, a question's author, or a result or a number of merged suggestions that isn't published. Each of those tests plays a scene twice, changing only the secret, and compares what others are sent. Those that close and publish the round have a lone clinician vote in two ways that give the same ten, two patients swap ballots in a group whose figures are shown, and two voters swap groups. Two more go on to a second list, whose comparison mustn't tell an erased question's words or a lone clinician's picks. They don't compare how long a reply takes, and `stet test -v` lists the writes that a scene couldn't try.
-- That an erased question's words, or a merged suggestion's, are then in no row and no reply of that round, even in a declined copy or the repeat of an earlier save, and that the next round leaves it out. A report can still have the earlier round's copy, as the next part says.
+- That an erased question's words, or a merged suggestion's, are then in no reply, even in the repeat of an earlier save, and that the next round leaves it out.
+- Which words are the same, on generated questions in several scripts, and that any which the last release took to be the same still are.
 - That the server's log is the same whichever group a member chooses, and whatever they pick or suggest.
-- Out-of-date screens, lost replies, calls that race, deadlines and restarts, merging in a round that an earlier release began, and comparing two lists that one published.
+- Out-of-date screens, lost replies, calls that race, deadlines and restarts, merging in a round that an earlier release began, opening a ballot on which one let the same words twice, and comparing two lists that one published.
 
 ## What isn't hidden
 Whoever can read the server's files or backups can read every ballot, and may find a suggestion's words there after it's been erased.
 
-Erasing a question only takes it out of one round. A copy that's already in another round has to be erased there: decline it for personal details while that round is collecting, or erase it on that list's page once its voting has closed. Until then, a copy in the earlier ten can be read on the next list's page too, under "No longer in the ten". Erasing doesn't reach a page that was printed or a spreadsheet that was downloaded, the round's own title and introduction, or a declined suggestion that tells the same details in other words, which only its author can read.
+An erasure takes the same words out of every round, with one limit: a copy that's waiting or on the ballot of a round that's collecting or voting stays. While that round is collecting, reword the copy or decline it for personal details. Once its vote has opened, members go on reading it. Erase it on that list's page after voting closes, or it's published with the list. If the round is canceled instead, the next can inherit it, and has to decline it. Nothing remembers erased words, so they can also be suggested again.
 
-Erasing a merged suggestion doesn't reach a question with the same words that's waiting or on the ballot, such as a new one that was worded after it. The coordinator is told to reword or decline that too. Once voting has opened, a merged suggestion's words can only be erased along with the question that it went into, after voting closes. Only its author is sent them meanwhile.
+Only the words that the coordinator chose reach other rounds. A suggestion that was merged into them loses its words in that round, and keeps them in any other. Declining a question sends those back to waiting, with their words. Once voting has opened, a merged suggestion has no Erase button of its own, and goes along with the question that it went into, after voting closes. Only its author is sent its words meanwhile.
+
+Erasing doesn't reach a page that was printed or a spreadsheet that was downloaded, the round's own title and introduction, or a question that tells the same details in other words. An erasure that an earlier release made reached only its own round, so erase one of the copies that it left, and the rest go too.
 
 Members aren't sent how many suggestions were merged into a question until the list is published, but they can tell something. They see a question leave the ballot when it's merged, and one that's ahead of its own age in the ballot's order has an older suggestion merged into it.
 
@@ -96,8 +116,9 @@ Nobody checks who is in a group, so one false clinician could weigh as much as a
 ## Finding your way
 - src/ is the server. Start with state.stet, rules.stet and access.stet. The files that routes.stet lists export what the page calls, and the .tests files beside them have the tests.
 - share/ has the types that the server and the page both use.
-- site/ is the page, which starts in site/src/app.stet. It uses Stet's look, data table, dialogs, menus, combobox, toasts and icons. Stet has no chart, so that's plain HTML and CSS. The ballot is a list of checkboxes, since a table that can be sorted would undo its shuffled order. The coordinator's two lists are cards and not data tables, since they share one search and one set of ticks, and each card has its own editor and merged suggestions. They keep their ticks in the data table's `Selection`. The results are one page and not tabs, so that they print whole. "No longer in the ten" is a plain list, as the ten are, since its order is fixed.
+- site/ is the page, which starts in site/src/app.stet. It uses Stet's look, data table, dialogs, menus, combobox, toasts, notices and icons. Stet has no chart, so that's plain HTML and CSS. The ballot is a list of checkboxes, since a table that can be sorted would undo its shuffled order. The coordinator's two lists are cards and not data tables, since they share one search and one set of ticks, and each card has its own editor and merged suggestions. They keep their ticks in the data table's `Selection`. The results are one page and not tabs, so that they print whole. "No longer in the ten" is a plain list, as the ten are, since its order is fixed.
 - A merge sends each ticked question as it was seen, and a request can have 2 MB. That's some 5,000 questions of the greatest length in English, or 1,800 in any script. More have to be merged in two steps.
+- Draw a question's words in a `<bdi>`, or pass them through `isolated` for plain text.
 - After changing a saved type, run `stet accept`.
 
 ## Putting it online

@@ -12,8 +12,8 @@ import ./true_count
 pub fn is_coordinator(user: User) -> Bool { user.role >= Role.coordinator.rank() }
 pub fn is_admin(user: User) -> Bool { user.role >= Role.admin.rank() }
 
-// Nobody is shown a canceled round's questions. They can't change, so one that's erased from the
-// next round would still have its words here.
+// Nobody is shown a canceled round's questions. They can't be reworded, so details that are worded
+// out of the next round's copy would still be here.
 pub fn shows_questions(db: State, round: Int) -> Bool { db.stage_of(round) != :canceled }
 
 // Gives each with its id, oldest first.
