@@ -6,16 +6,20 @@ import ../share/group { Group }
 import ../share/question { Question }
 import ../share/round { Details }
 import ./account { joined, signed_in }
-import ./ballots { question_id, voter }
-import ./comparing { Bloc, publish_vote, start_next }
+import ./ballots
+import ./helpers/running {
+  asking, ballot_of, cancel_round, cast, close_voting, hold_vote, latest_round, named, on_ballot,
+  open_voting, pick, publish_list, publish_vote, start_next, started, vote, voter, Votes,
+  with_questions,
+}
 import ./main { play }
 import ./merging { decline_as_it_is, looked_at, merge_into, ticking }
 import ./people { invited }
-import ./questions { asking, suggested }
-import ./results { publish_list }
-import ./rounds { cancel_round, latest_round, started }
-import ./voting { close_voting, open_voting, with_questions }
+import ./questions { suggested }
+import ./results
 import ./review
+import ./rounds
+import ./voting
 
 // What the whole community is meant to share.
 const shared: List<access_test.Exception> = [
@@ -106,12 +110,12 @@ test "while voting is open, not even an admin can tell what a member has picked"
   two_worlds.run(play, worlds => {
     admin = with_questions(2)
     open_voting(admin)
-    (ann, bo) = (voter("ann", :patients, []), voter("bo", :patients, [1]))
+    (ann, bo) = (voter("ann", :patients, []), voter("bo", :patients, ["Q1"]))
     _ = worlds.secretly_either(
       owner: ann,
       outsiders: [admin, bo, anonymous()],
-      () => ann.post_call(Server.ballots.set_pick(question_id(ann, 1), 1, true)),
-      () => ann.post_call(Server.ballots.set_pick(question_id(ann, 2), 1, true)),
+      () => ann.post_call(Server.ballots.set_pick(on_ballot(ann, "Q1").id, 1, true)),
+      () => ann.post_call(Server.ballots.set_pick(on_ballot(ann, "Q2").id, 1, true)),
     )
   })
 }
@@ -123,13 +127,13 @@ test "after the vote, not even an admin can tell what a lone clinician picked" w
   two_worlds.run(play, worlds => {
     admin = with_questions(11)
     open_voting(admin)
-    (ann, bo) = (voter("ann", :clinicians, []), voter("bo", :patients, [2]))
-    for name in ["cy", "di"] { _ = voter(name, :patients, [1, 2]) }
+    (ann, bo) = (voter("ann", :clinicians, []), voter("bo", :patients, ["Q2"]))
+    for name in ["cy", "di"] { _ = voter(name, :patients, ["Q1", "Q2"]) }
     _ = worlds.secretly_either(
       owner: ann,
       outsiders: [admin, bo, anonymous()],
-      () => pick_all(ann, [3, 6, 9]),
-      () => pick_all(ann, [4, 7]),
+      () => pick_and_read(ann, ["Q3", "Q6", "Q9"]),
+      () => pick_and_read(ann, ["Q4", "Q7"]),
     )
     _ = ann.post_call(Server.ballots.my_picks(1))  // She can't read them once voting has closed.
     close_voting(admin)
@@ -145,17 +149,19 @@ test "after the vote, not even an admin can tell which of two patients cast whic
   two_worlds.run(play, worlds => {
     admin = with_questions(3)
     open_voting(admin)
-    (ann, bo, cy) = (joined("ann"), joined("bo"), voter("cy", :patients, [1]))
+    (ann, bo, cy) = (joined("ann"), joined("bo"), voter("cy", :patients, ["Q1"]))
     _ = worlds.secretly_either(
       owner: ann,
       outsiders: [admin, cy, anonymous()],
       () => {
-        _ = vote(bo, :patients, [3])
-        vote(ann, :patients, [1, 2])
+        vote(bo, :patients, ["Q3"])
+        vote(ann, :patients, ["Q1", "Q2"])
+        ann.post_call(Server.ballots.my_picks(1))
       },
       () => {
-        _ = vote(bo, :patients, [1, 2])
-        vote(ann, :patients, [3])
+        vote(bo, :patients, ["Q1", "Q2"])
+        vote(ann, :patients, ["Q3"])
+        ann.post_call(Server.ballots.my_picks(1))
       },
     )
     _ = ann.post_call(Server.ballots.my_picks(1))  // She can't read them once voting has closed.
@@ -174,17 +180,19 @@ test "not even an admin can tell which of two voters is in which group" with sce
   two_worlds.run(play, worlds => {
     admin = with_questions(2)
     open_voting(admin)
-    (ann, bo, cy) = (joined("ann"), joined("bo"), voter("cy", :patients, [1]))
+    (ann, bo, cy) = (joined("ann"), joined("bo"), voter("cy", :patients, ["Q1"]))
     _ = worlds.secretly_either(
       owner: ann,
       outsiders: [admin, cy, anonymous()],
       () => {
-        _ = vote(bo, :clinicians, [2])
-        vote(ann, :patients, [1])
+        vote(bo, :clinicians, ["Q2"])
+        vote(ann, :patients, ["Q1"])
+        ann.post_call(Server.ballots.my_picks(1))
       },
       () => {
-        _ = vote(bo, :patients, [1])
-        vote(ann, :clinicians, [2])
+        vote(bo, :patients, ["Q1"])
+        vote(ann, :clinicians, ["Q2"])
+        ann.post_call(Server.ballots.my_picks(1))
       },
     )
     if is_published {
@@ -200,13 +208,13 @@ test "a member or a visitor can tell nothing of a result that isn't published" w
   two_worlds.run(play, worlds => {
     admin = with_questions(2)
     open_voting(admin)
-    (ann, bo) = (voter("ann", :patients, []), voter("bo", :patients, [1]))
-    _ = voter("cy", :patients, [2])
+    (ann, bo) = (voter("ann", :patients, []), voter("bo", :patients, ["Q1"]))
+    _ = voter("cy", :patients, ["Q2"])
     _ = worlds.secretly_either(
       owner: admin,
       outsiders: [bo, anonymous()],
-      () => pick_all(ann, [1]),
-      () => pick_all(ann, [2]),
+      () => pick_and_read(ann, ["Q1"]),
+      () => pick_and_read(ann, ["Q2"]),
     )
     close_voting(admin)
     _ = admin.send(Server.results.report(1))  // They can't read it once it's canceled.
@@ -214,16 +222,9 @@ test "a member or a visitor can tell nothing of a result that isn't published" w
   })
 }
 
-fn vote(member: TestClient, group: Group, numbers: [Int]) -> Reply {
-  member.send(Server.ballots.choose_group(1, group))
-  pick_all(member, numbers)
-}
-
-fn pick_all(member: TestClient, numbers: [Int]) -> Reply {
-  for number in numbers {
-    member.send(Server.ballots.set_pick(question_id(member, number), 1, true))
-  }
-
+// Makes a member's picks, and returns the reply in which they read them back.
+fn pick_and_read(member: TestClient, texts: [Text]) -> Reply {
+  pick(member, texts)
   member.post_call(Server.ballots.my_picks(1))
 }
 
@@ -267,10 +268,7 @@ test "nobody can tell who suggested a question that has been published" with sce
       () => bo.post_call(suggesting),
     )
     admin.send(Server.review.accept(Seen.of(admin.send(Server.review.waiting(1))[0])))
-    open_voting(admin)
-    _ = voter("cy", :patients, [2])
-    close_voting(admin)
-    publish_list(admin)
+    publish_vote(admin, Votes { patients: [["Does rest help?"]] })
   })
 }
 
@@ -289,6 +287,8 @@ test "other members can't tell what a declined suggestion says" with scenarios {
   })
 }
 
+const one_vote = Votes { patients: [["Q2"]] }
+
 // Bo's own suggestion has the same home.
 test "other members can't tell what a merged suggestion says" with scenarios {
   set_time_limit(5m)
@@ -306,8 +306,7 @@ test "other members can't tell what a merged suggestion says" with scenarios {
     _ = bo.post_call(Server.questions.suggest(1, asking("Why can't I sleep?")))
     if is_published {
       decline_as_it_is(admin, admin.send(Server.review.waiting(1))[0], :answered)
-      vote_and_close(admin)
-      publish_list(admin)
+      publish_vote(admin, one_vote)
     }
   })
 }
@@ -325,10 +324,7 @@ test "not even an admin can tell who wrote a merged suggestion" with scenarios {
       () => bo.post_call(suggesting),
     )
     merge_all_that_wait(admin, "Q1")
-    if is_published {
-      vote_and_close(admin)
-      publish_list(admin)
-    }
+    if is_published { publish_vote(admin, one_vote) }
   })
 }
 
@@ -351,7 +347,7 @@ test "until the list is published, members can't tell how many were merged into 
       () => admin.post_call(Server.merging.into_listed(1, ticked, second)),
     )
     if stage == "voting" { open_voting(admin) }
-    if stage == "closed" { vote_and_close(admin) }
+    if stage == "closed" { hold_vote(admin, one_vote) }
   })
 }
 
@@ -371,8 +367,8 @@ test "nobody can tell what a merged suggestion said once it's erased, by itself 
     suggestion = copy admin.send(Server.review.waiting(1))[0]
     merge_all_that_wait(admin, "Q1")
     if is_with_its_home {
-      vote_and_close(admin)
-      admin.send(Server.review.erase(1, question_id(admin, 1)))
+      hold_vote(admin, one_vote)
+      admin.send(Server.review.erase(1, on_ballot(admin, "Q1").id))
     } else {
       admin.send(Server.review.erase_merged(Seen.of(suggestion)))
     }
@@ -382,12 +378,6 @@ test "nobody can tell what a merged suggestion said once it's erased, by itself 
 fn merge_all_that_wait(admin: TestClient, home: Str) {
   waiting = admin.send(Server.review.waiting(1))
   merge_into(admin, waiting.map(it => it.wording.text[..]), home)
-}
-
-fn vote_and_close(admin: TestClient) {
-  open_voting(admin)
-  _ = voter("cy", :patients, [2])
-  close_voting(admin)
 }
 
 // The admin reads the words before erasing them. Cora, who is a coordinator too, comes too late.
@@ -407,13 +397,13 @@ test "nobody can tell what an erased question said, even if it was on a canceled
     admin.send(Server.review.accept(Seen.of(admin.send(Server.review.waiting(1))[0])))
     open_voting(admin)
     if was_counted {
-      _ = voter("cy", :patients, [1])
+      _ = voter("cy", :patients, ["Q1"])
       close_voting(admin)
       _ = admin.send(Server.results.report(1))
     }
 
     cancel_round(admin)
-    admin.send(Server.rounds.start(Details { title: "Second try" }, true))
+    start_next(admin, [])
     carried = copy admin.send(Server.questions.accepted(2))[1]
     decline_as_it_is(admin, carried, :personal)
   })
@@ -433,9 +423,7 @@ test "nobody can tell what a question said once it's erased from a result" with 
     )
     question = copy admin.send(Server.review.waiting(1))[0]
     admin.send(Server.review.accept(Seen.of(question)))
-    open_voting(admin)
-    _ = voter("cy", :patients, [2])
-    close_voting(admin)
+    hold_vote(admin, Votes { patients: [[question.wording.text]] })
     if is_published { publish_list(admin) }
     admin.send(Server.review.erase(1, question.id))
   })
@@ -453,11 +441,12 @@ test "a later list's comparison doesn't tell what an erased question said" with 
       () => admin.post_call(Server.review.add(1, asking("Why does Tom fall?"))),
       () => admin.post_call(Server.review.add(1, asking("Why does Eve fall?"))),
     )
-    votes = [Bloc { group: :patients, picks: ["Q1"], count: 1 }]
+    votes = Votes { patients: [["Q1"]] }
     publish_vote(admin, votes)
     start_next(admin, ["Q1", "Why does Tom fall?"], keeps_questions: false)
-    comparing.vote(admin, votes)
-    admin.send(Server.review.erase(1, question_id(admin, 2)))
+    open_voting(admin)
+    cast(admin, votes)
+    admin.send(Server.review.erase(1, ballot_of(admin, round: 1)[1].id))
     close_voting(admin)
     publish_list(admin)
     expect bo.send(Server.results.report(2)).comparison is not none
@@ -474,14 +463,14 @@ test "a later list's comparison doesn't tell what a lone clinician picked" with 
     _ = worlds.secretly_either(
       owner: ann,
       outsiders: [admin, bo, anonymous()],
-      () => pick_all(ann, [3]),
-      () => pick_all(ann, [1, 2]),
+      () => pick_and_read(ann, ["Q3"]),
+      () => pick_and_read(ann, ["Q1", "Q2"]),
     )
     _ = ann.post_call(Server.ballots.my_picks(1))  // She can't read them once voting has closed.
     close_voting(admin)
     publish_list(admin)
     start_next(admin, ["Q1", "Q4"], keeps_questions: false)
-    publish_vote(admin, [Bloc { group: :patients, picks: ["Q1"], count: 1 }])
+    publish_vote(admin, Votes { patients: [["Q1"]] })
     expect bo.send(Server.results.report(2)).comparison?.dropped.size == 2
   })
 }
@@ -524,9 +513,9 @@ fn set_up_whole_round(name: Str) -> Customer {
   decline_as_it_is(admin, waiting[1], :answered)
   admin.send(Server.review.add(round, asking("Does diet help?")))
 
-  ballot = admin.send(Server.questions.accepted(round))
-  admin.send(Server.voting.open(round, Seen.of(ballot), Clock.now() + 24h))
-  user.send(Server.ballots.set_pick(ballot[0].id, round, true))
+  ballot = ballot_of(admin)
+  open_voting(admin)
+  pick(user, [ballot[0].wording.text])
   close_voting(admin)
   admin.send(Server.review.erase(round, ballot[1].id))
   publish_list(admin)
@@ -552,7 +541,7 @@ fn merge_some(name: Str, user: TestClient, round: Int) {
 
 fn set_up_past_voter(name: Str) -> Customer { customer(name, signed_in(name)) }
 
-fn set_up_voter(name: Str) -> Customer { customer(name, voter(name, :patients, [1])) }
+fn set_up_voter(name: Str) -> Customer { customer(name, voter(name, :patients, ["Q1"])) }
 
 fn customer(name: Str, user: TestClient) -> Customer {
   (signed_out, admin) = (joined("old-{name}"), signed_in("admin"))
@@ -600,7 +589,7 @@ fn play_with_a_result(scene: fn()) {
     }
 
     open_voting(admin)
-    for i, user in users { _ = pick_all(user, [i + 1]) }
+    for i, user in users { pick(user, named([i + 1])) }
     close_voting(admin)
     scene()
   })

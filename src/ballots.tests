@@ -2,26 +2,9 @@ import tasks
 import test_tabs { BrowserTab, css }
 import server/scenarios { TestClient, anonymous, becomes_true, checkpoint, kill, start, wait }
 import ./account { joined }
+import ./helpers/running { close_voting, on_ballot, open_voting, started, voter, with_questions }
 import ./main { play }
-import ./rounds { started }
 import ./questions
-import ./voting { close_voting, open_voting, with_questions }
-
-// Returns the id of Q1, Q2 or the like, in round 1.
-pub fn question_id(member: TestClient, number: Int) -> Text {
-  copy member.send(Server.questions.accepted(1))[number - 1].id
-}
-
-// Has someone join a group and pick those questions.
-pub fn voter(name: Str, group: Group, numbers: [Int]) -> TestClient {
-  member = joined(name)
-  member.send(Server.ballots.choose_group(1, group))
-  for number in numbers {
-    member.send(Server.ballots.set_pick(question_id(member, number), 1, true))
-  }
-
-  member
-}
 
 fn picks_of(member: TestClient) -> List<Text> { member.send(Server.ballots.my_picks(1)).ids }
 
@@ -106,17 +89,17 @@ test "of seven picks that are sent at once, just five are saved" with scenarios 
 test "picking a question twice counts once, and lasts through a crash" with scenarios {
   play(() => {
     open_voting(with_questions(2))
-    ann = voter("ann", :patients, [2, 2])
+    ann = voter("ann", :patients, ["Q2", "Q2"])
     kill()
     start([])
-    expect picks_of(ann) == [question_id(ann, 2)]
+    expect picks_of(ann) == [on_ballot(ann, "Q2").id]
   })
 }
 
 test "a pick needs an account, an open vote, a group and a question on the ballot" with scenarios {
   play(() => {
     (coordinator, ann) = (with_questions(2), voter("ann", :patients, []))
-    picking = Server.ballots.set_pick(question_id(ann, 1), 1, true)
+    picking = Server.ballots.set_pick(on_ballot(ann, "Q1").id, 1, true)
     expect ann.send(picking) fails e and e.message == "Voting hasn't opened yet."
     open_voting(coordinator, length: 1h)
     expect anonymous().send(picking) fails e and e.kind is :signed_out
@@ -135,12 +118,12 @@ test "the turnout counts members who have a pick, and not picks or onlookers" wi
   play(() => {
     open_voting(with_questions(3))
     _ = (
-      voter("ann", :patients, [1, 2, 3]),
-      voter("bo", :patients, [1]),
+      voter("ann", :patients, ["Q1", "Q2", "Q3"]),
+      voter("bo", :patients, ["Q1"]),
       voter("cy", :patients, []),
     )
-    (_, ed) = (voter("di", :clinicians, [2]), voter("ed", :caregivers, [3]))
-    ed.send(Server.ballots.set_pick(question_id(ed, 3), 1, false))
+    (_, ed) = (voter("di", :clinicians, ["Q2"]), voter("ed", :caregivers, ["Q3"]))
+    ed.send(Server.ballots.set_pick(on_ballot(ed, "Q3").id, 1, false))
     expect ed.send(Server.ballots.turnout(1)) == Headcount { patients: 2, clinicians: 1 }
   })
 }
@@ -149,15 +132,15 @@ test "the server's log doesn't say which question a member picked" with scenario
   play(() => {
     open_voting(with_questions(2))
     since = checkpoint()
-    ann = voter("ann", :patients, [2])
-    expect since.places_reached(question_id(ann, 2)).is_empty()
+    ann = voter("ann", :patients, ["Q2"])
+    expect since.places_reached(on_ballot(ann, "Q2").id).is_empty()
   })
 }
 
 test "a lone clinician isn't promised that nobody can see their picks" with scenarios, test_tabs {
   play(() => {
     open_voting(with_questions(2))
-    for name in ["ann", "bo", "cy"] { _ = voter(name, :patients, [1]) }
+    for name in ["ann", "bo", "cy"] { _ = voter(name, :patients, ["Q1"]) }
     screen = voter("di", :clinicians, []).open_tab("/").screen()
     expect not screen.contains("Only you can see your picks")
     expect screen.contains("the published ten could show them, even all of them")
@@ -180,23 +163,23 @@ test "a ballot has the warning just while fewer than three of its own group have
   play(() => {
     open_voting(with_questions(2))
     for group in Group.all.filter(it => it != mine) {
-      for i in 0..others { _ = voter("{group.name}{i}", group, [1]) }
+      for i in 0..others { _ = voter("{group.name}{i}", group, ["Q1"]) }
     }
 
     _ = voter("onlooker", mine, [])
     tab = voter("ann", mine, []).open_tab("/")
     for name in ["bo", "cy"] {
       expect is_warned(tab)
-      _ = voter(name, mine, [1, 2])
+      _ = voter(name, mine, ["Q1", "Q2"])
       wait(5s)
     }
 
     expect is_warned(tab)
-    di = voter("di", mine, [2])
+    di = voter("di", mine, ["Q2"])
     expect becomes_true(5s, () => not is_warned(tab))
 
     // It comes back if one of the three withdraws, and her own vote counts toward them.
-    di.send(Server.ballots.set_pick(question_id(di, 2), 1, false))
+    di.send(Server.ballots.set_pick(on_ballot(di, "Q2").id, 1, false))
     expect becomes_true(5s, () => is_warned(tab))
     tab.click(css("input[aria-label=Q2]"))
     expect becomes_true(5s, () => not is_warned(tab))
@@ -208,7 +191,7 @@ test "no screen promises a lone voter secrecy, and each that warns of it does so
   play(() => {
     coordinator = with_questions(2)
     open_voting(coordinator)
-    ann = voter("ann", :clinicians, [1])
+    ann = voter("ann", :clinicians, ["Q1"])
     var warnings = List<Text>()
     for address in ["/", "/how-it-works"] { warnings.push(ann.open_tab(address).screen()) }
     warnings.push(coordinator.open_tab("/coordinate").screen())

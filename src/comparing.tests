@@ -4,28 +4,25 @@ import server/scenarios { TestClient, anonymous, kill, start }
 import ../share/group { Group, Headcount }
 import ../share/question { Question, QuestionText, removed_text, Wording }
 import ../share/round { Details }
-import ./account { joined, signed_in }
+import ./account { signed_in }
+import ./helpers/running {
+  asking, cancel_round, cast, close_voting, latest_round, named, on_ballot, open_voting,
+  publish_list, publish_vote, start_next, three_pick, Votes, with_questions,
+}
 import ./main { play }
 import ./merging { decline_as_it_is }
-import ./questions { asking }
-import ./results { named, publish_list }
+import ./results
 import ./review
-import ./rounds { cancel_round, latest_round }
-import ./voting { close_voting, with_questions }
-import ./ballots
 
-// `count` members of a group, who each pick the questions with these words.
-pub data Bloc { group: Group, picks: List<Text>, count: Int = 3 }
+const first_votes = Votes {
+  patients: three_pick(["Q1", "Q2", "Q3"]),
+  caregivers: three_pick(["Q1"]),
+}
 
-const first_votes: List<Bloc> = [
-  Bloc { group: :patients, picks: ["Q1", "Q2", "Q3"] },
-  Bloc { group: :caregivers, picks: ["Q1"] },
-]
-
-const second_votes: List<Bloc> = [
-  Bloc { group: :patients, picks: ["Q2", "Q3", "Q12"] },
-  Bloc { group: :caregivers, picks: ["Q3", "Q13"] },
-]
+const second_votes = Votes {
+  patients: three_pick(["Q2", "Q3", "Q12"]),
+  caregivers: three_pick(["Q3", "Q13"]),
+}
 
 // Publishes round 1, with Q1 to Q10 at places 1 to 10 and Q11 and Q12 after them, and returns its
 // coordinator.
@@ -35,45 +32,12 @@ fn first_list() -> TestClient {
   desk
 }
 
-// Starts a round with the last one's questions, unless `keeps_questions` is false, and `added`.
-pub fn start_next(desk: TestClient, added: [QuestionText], keeps_questions: Bool = true) {
-  number = latest_round(desk).number + 1
-  desk.send(Server.rounds.start(Details { title: "Round {number}" }, keeps_questions))
-  for text in added { desk.send(Server.review.add(number, asking(text))) }
-}
-
 // Publishes rounds 1 and 2. The second ten are Q3, Q2, Q12, Q13, Q1, and Q4 to Q8.
 fn second_list() -> TestClient {
   desk = first_list()
   start_next(desk, ["Q13"])
   publish_vote(desk, second_votes)
   desk
-}
-
-fn on_ballot(desk: TestClient, round: Int, text: Str) -> Question {
-  ballot = desk.send(Server.questions.accepted(round))
-  ballot.first_where(it => it.wording.text == text) else panic("that isn't on the ballot")
-}
-
-// Opens the latest round's vote, and has new members cast these.
-pub fn vote(desk: TestClient, blocs: [Bloc]) {
-  round = latest_round(desk).number
-  ballot = Seen.of(desk.send(Server.questions.accepted(round)))
-  desk.send(Server.voting.open(round, ballot, Clock.now() + 24h))
-  for bloc in blocs {
-    ids = bloc.picks.map(text => copy on_ballot(desk, round, text).id)
-    for i in 0..bloc.count {
-      member = joined("{bloc.group.name}{round}-{i}")
-      member.send(Server.ballots.choose_group(round, bloc.group))
-      for id in ids { member.send(Server.ballots.set_pick(id, round, true)) }
-    }
-  }
-}
-
-pub fn publish_vote(desk: TestClient, blocs: [Bloc]) {
-  vote(desk, blocs)
-  close_voting(desk)
-  publish_list(desk)
 }
 
 fn comparison_of(round: Int) -> Comparison? {
@@ -89,7 +53,7 @@ test "a report says how each question did last time, and which have left the ten
       ("Q3", :had(:ranked(3))), ("Q9", :had(:ranked(9))), ("Q12", :had(:missed)), ("Q13", :new),
     ]
     for (text, expected) in cases {
-      expect comparison.last_time.get(on_ballot(desk, 2, text).id) == expected
+      expect comparison.last_time.get(on_ballot(desk, text, round: 2).id) == expected
     }
 
     expect comparison.dropped.map(it => Text(it.question.wording.text)) == named([9, 10])
@@ -101,21 +65,22 @@ test "a canceled round is passed over, even if it was counted" with scenarios {
   (was_counted, follows_a_list) = (each(false, true), each(false, true))
   play(() => {
     desk = with_questions(2)
-    votes = [Bloc { group: :patients, picks: ["Q2"], count: 1 }]
+    votes = Votes { patients: [["Q2"]] }
     if follows_a_list {
       publish_vote(desk, votes)
       start_next(desk, [])
     }
 
     desk.send(Server.review.add(latest_round(desk).number, asking("Q3")))
-    vote(desk, votes)
+    open_voting(desk)
+    cast(desk, votes)
     if was_counted { close_voting(desk) }
     cancel_round(desk)
     start_next(desk, [])
     publish_vote(desk, votes)
     if follows_a_list {
       expect comparison_of(3)?.earlier.number == 1
-      expect comparison_of(3)?.last_time.get(on_ballot(desk, 3, "Q3").id) == LastTime.new
+      expect comparison_of(3)?.last_time.get(on_ballot(desk, "Q3", round: 3).id) == LastTime.new
     } else {
       expect comparison_of(2) is none
     }
@@ -216,7 +181,7 @@ test "the comparison is in the part of the list's page that's printed, and isn't
 }
 
 fn reword_in_second(desk: TestClient, text: Str, wording: Wording) {
-  question = on_ballot(desk, 2, text)
+  question = on_ballot(desk, text, round: 2)
   _ = desk.send(Server.review.reword(2, question.id, Edit.of(question.wording, wording)))
 }
 
@@ -225,7 +190,7 @@ test "a question with other words is new, and one with another topic isn't"
   play(() => {
     desk = first_list()
     start_next(desk, ["Q13"])
-    decline_as_it_is(desk, on_ballot(desk, 2, "Q1"), :answered)
+    decline_as_it_is(desk, on_ballot(desk, "Q1", round: 2), :answered)
     reword_in_second(desk, "Q4", asking("Q4, put better"))
     reword_in_second(desk, "Q5", Wording { text: "Q5", topic: :care })
     publish_vote(desk, second_votes)
@@ -239,11 +204,11 @@ test "a question is known by its words, however they're typed, in a round that b
     with scenarios, test_tabs {
   play(() => {
     desk = with_questions(12)
-    second = on_ballot(desk, 1, "Q2")
+    second = on_ballot(desk, "Q2", round: 1)
     _ = desk.send(Server.review.reword(1, second.id, Edit.of(second.wording, asking("Q2?"))))
-    publish_vote(desk, [Bloc { group: :patients, picks: ["Q1", "Q2?", "Q3"] }, first_votes[1]])
+    publish_vote(desk, Votes { ..first_votes, patients: three_pick(["Q1", "Q2?", "Q3"]) })
     start_next(desk, ["Q12", "q2"], keeps_questions: false)
-    publish_vote(desk, [Bloc { group: :patients, picks: ["Q12", "q2"] }])
+    publish_vote(desk, Votes { patients: three_pick(["Q12", "q2"]) })
     tab = visit(2)
     expect marked(tab) == ["Q12 (Missed the ten last time)", "q2 (Same place)"]
     expect dropped(tab) == from_places([1, 3, 4, 5, 6, 7, 8, 9, 10])
@@ -254,9 +219,9 @@ test "a question with another style of quotes has the same place" with scenarios
   play(() => {
     desk = with_questions(1)
     desk.send(Server.review.add(1, asking("What causes “brain fog”?")))
-    publish_vote(desk, [Bloc { group: :patients, picks: ["What causes “brain fog”?"] }])
+    publish_vote(desk, Votes { patients: three_pick(["What causes “brain fog”?"]) })
     start_next(desk, ["Q1", "What causes ‘brain fog’?"], keeps_questions: false)
-    publish_vote(desk, [Bloc { group: :patients, picks: ["What causes ‘brain fog’?"] }])
+    publish_vote(desk, Votes { patients: three_pick(["What causes ‘brain fog’?"]) })
     tab = visit(2)
     expect marked(tab) == ["What causes ‘brain fog’? (Same place)", "Q1 (Same place)"]
     expect dropped(tab).is_empty()
@@ -282,7 +247,8 @@ test "the ballot has no marks, and only a coordinator sees them before the list 
   play(() => {
     desk = first_list()
     start_next(desk, ["Q13"])
-    vote(desk, second_votes)
+    open_voting(desk)
+    cast(desk, second_votes)
     member = signed_in("patients2-0")
     ballot = member.open_tab("/")
     expect ballot.is_visible("3 of 5 picked")
@@ -298,15 +264,18 @@ test "the ballot has no marks, and only a coordinator sees them before the list 
 }
 
 // The same ten are listed with her vote as without it, but they have no numbers.
-const lone_clinician: List<Bloc> = [Bloc { group: :clinicians, picks: ["Q3"], count: 1 }]
+fn with_lone_clinician(votes: Votes) -> Votes { Votes { ..votes, clinicians: [["Q3"]] } }
 
 test "nothing is said to have moved from a list that had no numbers" with scenarios, test_tabs {
   is_numbered_now = each(true, false)
   play(() => {
     desk = with_questions(12)
-    publish_vote(desk, first_votes + lone_clinician)
+    publish_vote(desk, with_lone_clinician(first_votes))
     start_next(desk, ["Q13"])
-    publish_vote(desk, if is_numbered_now { second_votes } else { second_votes + lone_clinician })
+    publish_vote(
+      desk,
+      if is_numbered_now { second_votes } else { with_lone_clinician(second_votes) },
+    )
     tab = visit(2)
     stayed = List.filled_by(8, i => Text("Q{i + 1} (In the ten last time)"))
     came: List<Text> = ["Q12 (Missed the ten last time)", "Q13 (New)"]
@@ -322,7 +291,7 @@ test "nothing is said to have moved on a list that has no numbers" with scenario
   play(() => {
     desk = first_list()
     start_next(desk, ["Q13"])
-    publish_vote(desk, second_votes + lone_clinician)
+    publish_vote(desk, with_lone_clinician(second_votes))
     tab = visit(2)
     stayed = List.filled_by(8, i => Text("Q{i + 1} (In the ten last time, at place {i + 1})"))
     expect marked(tab) == stayed + ["Q12 (Missed the ten last time)", "Q13 (New)"]
@@ -348,7 +317,7 @@ test "the table sorts by last time's places as numbers, and then by its words"
 // ## Erased questions
 
 pub fn erase(desk: TestClient, round: Int, text: Str) {
-  desk.send(Server.review.erase(round, on_ballot(desk, round, text).id))
+  desk.send(Server.review.erase(round, on_ballot(desk, text, round: round).id))
 }
 
 test "a question that's erased from the ten isn't called new, or named as having left it"
@@ -372,7 +341,8 @@ test "a question whose earlier copy is erased isn't called just new, or given th
   play(() => {
     desk = first_list()
     start_next(desk, ["Q13"])
-    vote(desk, second_votes)
+    open_voting(desk)
+    cast(desk, second_votes)
     for text in ["Q3", "Q9"] { erase(desk, 1, text) }  // An open ballot keeps its copies.
     close_voting(desk)
     publish_list(desk)

@@ -2,17 +2,16 @@
 import calls { Edit }
 import test_tabs { BrowserTab, css }
 import server/scenarios { anonymous, becomes_true }
-import ../share/group { Group }
 import ../share/question { Question, QuestionText }
 import ./account { joined, signed_in }
-import ./comparing { Bloc, publish_vote, start_next, vote }
+import ./helpers/running {
+  asking, cast, close_voting, open_voting, publish_list, publish_vote, start_next, started,
+  three_pick, Votes, with_questions,
+}
 import ./main { play }
 import ./merging { decline_one, looked_at, merge_into_new }
-import ./questions { asking, suggested }
-import ./results { publish_list }
+import ./questions { suggested }
 import ./review
-import ./rounds { started }
-import ./voting { close_voting, open_voting, with_questions }
 
 // Each asks whether IVIG is better than CBD.
 const arabic = "هل IVIG أفضل من CBD؟"
@@ -31,7 +30,8 @@ test "each question has its own direction on the cards, the ballot, the list, ch
     for text in [english, hebrew, arabic] { desk.send(Server.review.add(1, asking(text))) }
     expect directed(desk.open_tab("/coordinate"), "#accepted") == texts
 
-    vote(desk, [Bloc { group: :patients, picks: texts }, Bloc { group: :caregivers, picks: texts }])
+    open_voting(desk)
+    cast(desk, Votes { patients: three_pick(texts), caregivers: three_pick(texts) })
     ballot = signed_in("patients1-0").open_tab("/")
     for place in ["#ballot", "#picked"] { expect directed(ballot, place) == texts }
 
@@ -92,8 +92,9 @@ test "no screen or dialog shows a question without its own direction" with scena
     tab.click("Merge 1 question")
     decline_one(desk, numbered(3), :answered)
 
-    votes = [Group.patients, :caregivers].map(group => Bloc { group, picks: [numbered(5)] })
-    vote(desk, votes)
+    votes = Votes { patients: three_pick([numbered(5)]), caregivers: three_pick([numbered(5)]) }
+    open_voting(desk)
+    cast(desk, votes)
     for member in [copy ann, signed_in("patients1-0")] { expect_all_directed(member.open_tab("/")) }
     close_voting(desk)
     publish_list(desk)

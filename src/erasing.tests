@@ -7,16 +7,18 @@ import server/scenarios { TestClient, anonymous, becomes_true, kill, start, stor
 import ../share/question { QuestionText }
 import ../share/round { Details }
 import ./account { joined, signed_in }
-import ./comparing { Bloc, erase, publish_vote, start_next, vote }
+import ./ballots
+import ./comparing { erase }
+import ./helpers/running {
+  asking, cancel_round, cast, close_voting, latest_round, named, open_voting, publish_list,
+  publish_vote, start_next, started, three_pick, Votes, with_questions,
+}
 import ./main { play }
 import ./merging { as_it_is, Candidate, decline_as_it_is, decline_one, erase_one, merge_into }
-import ./questions { asking, suggested }
-import ./results { named, publish_list }
+import ./questions { suggested }
+import ./results
 import ./review { about_a_liver, is_in_a_row, with_one_key }
-import ./rounds { cancel_round, latest_round, started }
 import ./state { SavedRound }
-import ./voting { close_voting, with_questions }
-import ./ballots
 
 // Publishes round 1, which has Q1 to Q12 in that order, and starts round 2 with the same questions.
 // Q1 is about Jo, and all three patients picked it.
@@ -24,15 +26,15 @@ fn second_round() -> TestClient {
   desk = started()
   desk.send(Server.review.add(1, asking(about_a_liver)))
   for number in 2..=12 { desk.send(Server.review.add(1, asking("Q{number}"))) }
-  publish_vote(desk, [Bloc { group: :patients, picks: [about_a_liver] }])
+  publish_vote(desk, Votes { patients: three_pick([about_a_liver]) })
   start_next(desk, [])
   desk
 }
 
-const second_votes: List<Bloc> = [
-  Bloc { group: :patients, picks: ["Q8", "Q9", "Q10", "Q11", "Q12"] },
-  Bloc { group: :caregivers, picks: ["Q2", "Q3", "Q4", "Q5", "Q6"] },
-]
+const second_votes = Votes {
+  patients: three_pick(["Q8", "Q9", "Q10", "Q11", "Q12"]),
+  caregivers: three_pick(["Q2", "Q3", "Q4", "Q5", "Q6"]),
+}
 
 fn ten_of(round: Int) -> List<Text> {
   ten = anonymous().send(Server.results.report(round)).outcome.top_ten()
@@ -110,7 +112,8 @@ test "an open ballot keeps an erased question, and a canceled one loses it with 
     with scenarios {
   play(() => {
     desk = second_round()
-    vote(desk, [Bloc { group: :patients, picks: [about_a_liver, "Q2"] }])
+    open_voting(desk)
+    cast(desk, Votes { patients: three_pick([about_a_liver, "Q2"]) })
     member = signed_in("patients2-0")
     (ballot, picks) =
       (member.send(Server.questions.accepted(2)), member.send(Server.ballots.my_picks(2)))
@@ -173,7 +176,7 @@ test "a repeat of a rewording in one round is withheld once its words are erased
     save = with_one_key(ann).new_call(Server.questions.reword(1, first.id, change))
     expect save.send().contains("Jo Example")
     decline_one(desk, about_a_liver, :off_topic)
-    publish_vote(desk, [Bloc { group: :patients, picks: ["Q1"], count: 1 }])
+    publish_vote(desk, Votes { patients: [["Q1"]] })
     start_next(desk, [about_a_liver])
     decline_one(desk, about_a_liver, :personal, round: 2)
     expect not save.send().contains("Jo Example") and not is_in_a_row("Jo Example")
@@ -194,7 +197,8 @@ test "if an erasure races the closing of the next vote, that list has the words 
     with scenarios {
   play(() => {
     desk = second_round()
-    vote(desk, [Bloc { group: :patients, picks: [about_a_liver], count: 1 }])
+    open_voting(desk)
+    cast(desk, Votes { patients: [[about_a_liver]] })
     simulate(only: [], () => {
       _ = tasks.map_index(2, i => if i == 0 {
         erase(desk, 1, about_a_liver)
@@ -271,7 +275,8 @@ fn run_round(desk: TestClient, ann: TestClient, rows: [Drawn], progress: Progres
   }
 
   if progress is :collecting { return asked }
-  vote(desk, [Bloc { group: :patients, picks: ["Q1"], count: 1 }])
+  open_voting(desk)
+  cast(desk, Votes { patients: [["Q1"]] })
   if progress is not :voting | :canceled { close_voting(desk) }
   if progress is :published { publish_list(desk) }
   if progress is :canceled | :counted_and_canceled { cancel_round(desk) }

@@ -3,16 +3,18 @@ import tasks
 import test_tabs { BrowserTab, css }
 import server/scenarios { TestClient, anonymous, becomes_true, kill, start, wait }
 import ../share/question { QuestionText, Reason }
-import ../share/round { Details }
 import ./account { joined }
-import ./ballots { voter }
+import ./ballots
+import ./helpers/running {
+  asking, ballot_of, cast, close_voting, hold_vote, named, open_voting, publish_list, publish_vote,
+  start_next, started, three_pick, vote, voter, Votes, with_questions,
+}
 import ./main { play }
 import ./people { invited }
-import ./questions { asking, suggested }
-import ./results { cast, named, publish_list }
+import ./questions { suggested }
+import ./results
 import ./review { is_in_a_row, with_one_key }
-import ./rounds { started }
-import ./voting { close_voting, open_voting, with_questions }
+import ./voting
 
 // The round that the ticket's cases begin with. Oldest first, it has S1 (Ann's, waiting), Q2 (on
 // the ballot), S3 (Bo's, waiting), Q4 (Cy's, on the ballot) and S5 (Ann's, waiting).
@@ -235,8 +237,7 @@ pub fn example_vote() -> Example {
 }
 
 pub fn cast_and_close(desk: TestClient) {
-  cast(:patients, List.filled(3, [1, 2]))
-  cast(:caregivers, List.filled(3, [1, 2, 3]))
+  cast(desk, Votes { patients: three_pick(["F", "Q2"]), caregivers: three_pick(["F", "Q2", "S5"]) })
   close_voting(desk)
 }
 
@@ -254,7 +255,7 @@ test "a new question wins the ties of its oldest suggestion, and leads the next 
     expect standings.map(it => it.score else 0) == [200.0, 200.0, 100.0]
     expect standings.map(it => copy it.first_choice_of) == [[:patients, :caregivers], [], []]
 
-    desk.send(Server.rounds.start(Details { title: "Again" }, true))
+    start_next(desk, [])
     expect overview(desk, round: 2) == "F Q2 S5 | "
   })
 }
@@ -270,9 +271,8 @@ test "age decides the tenth place and an unnumbered list's order, and a suggesti
     for number in 1..=3 { _ = suggested(ann, "Late{number}") }
     merge_into(desk, ["Early"], "Q12")
     merge_into(desk, ["Late1", "Late2", "Late3"], "Q11")
-    open_voting(desk)
-    cast(:patients, List.filled(voters, [2]))  // That's Q1.
-    close_voting(desk)
+    expect texts_of(ballot_of(desk)[..2]) == "Q12 Q1"
+    hold_vote(desk, Votes { patients: List.filled(voters, named([1])) })
     ten = desk.send(Server.results.report(1)).outcome.top_ten()
     first_two: List<Int> = if voters == 1 { [12, 1] } else { [1, 12] }
     expect ten.map(it => Text(it.question.wording.text))
@@ -433,7 +433,7 @@ test "erasing a question from a list erases all that was merged into it, in that
     Example { desk, ann, bo, cy } = example_vote()
     cast_and_close(desk)
     publish_list(desk)
-    desk.send(Server.rounds.start(Details { title: "Again" }, true))
+    start_next(desk, [])
     var expected = ann.send(Server.results.report(1))
     desk.send(Server.review.erase(1, expected.outcome.standings[0].question.id))
     expected.outcome.standings[0].question.wording.text = removed
@@ -467,9 +467,7 @@ test "erasing from a list reaches a merged suggestion's copies, but no other lis
     for text in ["Does rest help?", "Does sleep help?"] { _ = suggested(ann, text) }
     merge_into_new(desk, ["Why does Tom fall?", "Does rest help?"], "F")
     merge_into_new(desk, ["Does sleep help?"], "Does rest help?")
-    open_voting(desk)
-    cast(:patients, [[1]])
-    close_voting(desk)
+    hold_vote(desk, Votes { patients: [["F"]] })
 
     desk.send(Server.review.erase(1, looked_at(desk, "F").question.id))
     expect not save.send().contains("Tom") and not is_in_a_row("Tom")
@@ -852,16 +850,13 @@ test "a list has no column for merges if they were all undone, or were in anothe
     Example { desk, ann, .. } = example_vote()
     cast_and_close(desk)
     publish_list(desk)
-    desk.send(Server.rounds.start(Details { title: "Again" }, true))
+    start_next(desk, [])
     ann.send(Server.questions.suggest(2, asking("S6")))
     (ticked, home) = (ticking(desk, ["S6"], round: 2), looked_at(desk, "F", round: 2))
     desk.send(Server.merging.into_listed(2, ticked, Seen.of(home)))
     ann.send(Server.questions.withdraw(Seen.of(ticked.value[0].question)))
-    desk.send(
-      Server.voting.open(2, Seen.of(desk.send(Server.questions.accepted(2))), Clock.now() + 1h)
-    )
-    ann.send(Server.ballots.choose_group(2, :patients))
-    ann.send(Server.ballots.set_pick(home.question.id, 2, true))
+    open_voting(desk)
+    vote(ann, :patients, ["F"])
     close_voting(desk)
 
     tab = desk.open_tab("/results/2")
@@ -887,7 +882,7 @@ test "once the list is published, a member sees what became of theirs, and nothi
     expect not tab.received_text().contains(`"ranked"`)
 
     publish_list(desk)
-    desk.send(Server.rounds.start(Details { title: "Again" }, true))
+    start_next(desk, [])
     tab.reload()
     expect tab.received_text().contains(`"ranked"`)
     expect tab.texts(css("#mine .question")) == ["S1", "S5"]
@@ -910,10 +905,7 @@ test "a member is told which of theirs missed, and no place if the ten are unnum
     merge_into(desk, ["Won"], "Q11")
     merge_into(desk, ["Lost"], "Q10")
     desk.send(Server.review.accept(Seen.of(own(ann, "Accepted"))))
-    open_voting(desk)
-    cast(:patients, List.filled(voters, [11]))
-    close_voting(desk)
-    publish_list(desk)
+    publish_vote(desk, Votes { patients: List.filled(voters, named([11])) })
     won: Text = if voters == 1 { "In the ten" } else { "In the ten, at place 1" }
     expect ann.open_tab("/results/1").texts(css("#mine .badge"))
       == [won, "Missed the ten", "Missed the ten"]

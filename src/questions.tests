@@ -2,10 +2,8 @@ import test_tabs { BrowserTab, css }
 import server/scenarios { TestClient, wait }
 import ../share/question { QuestionText }
 import ./account { joined }
+import ./helpers/running { asking, started }
 import ./main { play }
-import ./rounds { started }
-
-pub fn asking(text: QuestionText) -> Wording { Wording { text, topic: :treatment } }
 
 // Has a member suggest a question for round 1, and returns it.
 pub fn suggested(member: TestClient, text: QuestionText) -> Question {

@@ -2,17 +2,21 @@ import calls { Edit }
 import tasks
 import test_tabs { css, open_tab }
 import server/scenarios { TestClient, anonymous, becomes_true, kill, start, wait }
+import ../share/group { Group, Headcount }
+import ../share/round { Details }
 import ./account { joined, signed_in }
-import ./ballots { question_id, voter }
+import ./ballots
+import ./helpers/running {
+  asking, cancel_round, cast, close_voting, hold_vote, latest_round, named, on_ballot, open_voting,
+  publish_list, publish_vote, start_next, started, vote, voter, Votes, with_questions,
+}
 import ./main { play }
 import ./merging { decline_as_it_is }
 import ./people { invited }
-import ./questions { asking, suggested }
+import ./questions { suggested }
 import ./review
-import ./rounds { cancel_round, latest_round, started }
-import ./voting { close_voting, open_voting, with_questions }
-import ../share/group { Group, Headcount }
-import ../share/round { Details }
+import ./rounds
+import ./voting
 
 // Runs a vote on 13 questions, closes it and returns its coordinator. These are the percentages,
 // worked out by hand. Q13 takes the tenth place from Q9, since it's the patients' first choice.
@@ -24,20 +28,18 @@ import ../share/round { Details }
 //     sum           78 128 150  87  45  50  53  58  45  50  25   0  40
 pub fn closed_vote() -> TestClient {
   coordinator = with_questions(13)
-  open_voting(coordinator)
-  cast(:patients, [[13, 1, 2], [13], [4, 5], [7], [9]])
-  cast(:caregivers, [[2, 3, 6, 10, 1], [2, 3, 6, 10, 5], [2, 8, 9], [11]])
-  cast(:clinicians, [[3, 4, 1, 2], [3, 4, 7], [3, 8]])
-  close_voting(coordinator)
+  hold_vote(coordinator, Votes {
+    patients: [["Q13", "Q1", "Q2"], ["Q13"], ["Q4", "Q5"], ["Q7"], ["Q9"]],
+    caregivers: [
+      ["Q2", "Q3", "Q6", "Q10", "Q1"],
+      ["Q2", "Q3", "Q6", "Q10", "Q5"],
+      ["Q2", "Q8", "Q9"],
+      ["Q11"],
+    ],
+    clinicians: [["Q3", "Q4", "Q1", "Q2"], ["Q3", "Q4", "Q7"], ["Q3", "Q8"]],
+  })
+
   coordinator
-}
-
-pub fn cast(group: Group, ballots: [List<Int>]) {
-  for i, picks in ballots { _ = voter("{group.name}{i}", group, picks) }
-}
-
-pub fn publish_list(coordinator: TestClient) {
-  coordinator.send(Server.results.publish(Seen.of(latest_round(coordinator))))
 }
 
 test "a coordinator previews the list and publishes it, and a visitor reads it"
@@ -66,7 +68,7 @@ test "a coordinator previews the list and publishes it, and a visitor reads it"
 
     expect visitor.is_visible("We're taking it to the funders.")
 
-    home = signed_in("patients0").open_tab("/")
+    home = signed_in("patients1-0").open_tab("/")
     expect home.texts(css(".top-ten .question")) == visitor.texts(css(".top-ten .question"))
   })
 }
@@ -165,11 +167,12 @@ test "a lone clinician's first choice is listed, but their figures are shown now
     with scenarios, test_tabs {
   play(() => {
     coordinator = with_questions(12)
-    open_voting(coordinator)
-    cast(:patients, [[1, 2], [1], [3]])
-    cast(:caregivers, [[1], [2], [2]])
-    cast(:clinicians, [[12]])
-    close_voting(coordinator)
+    hold_vote(coordinator, Votes {
+      patients: [["Q1", "Q2"], ["Q1"], ["Q3"]],
+      caregivers: [["Q1"], ["Q2"], ["Q2"]],
+      clinicians: [["Q12"]],
+    })
+
     tab = coordinator.open_tab("/results/1")
     expect tab.texts(css(".top-ten .question")) == named([1, 2, 3, 4, 5, 6, 7, 8, 9, 12])
     expect tab.has_text(css(".alert"), "Fewer than 3 clinicians voted, so a ranking could show")
@@ -184,29 +187,29 @@ test "a lone clinician's first choice is listed, but their figures are shown now
 }
 
 // Runs a vote on 12 questions, in which only the clinicians' ballots vary, and closes it.
-fn vote_with_clinicians(ballots: [List<Int>]) -> TestClient {
+fn vote_with_clinicians(ballots: List<List<Text>>) -> TestClient {
   coordinator = with_questions(12)
-  open_voting(coordinator)
-  cast(:patients, [[1], [1, 2], [3], [4]])
-  cast(:caregivers, [[5], [5, 6], [7], [2]])
-  cast(:clinicians, ballots)
-  close_voting(coordinator)
+  hold_vote(coordinator, Votes {
+    patients: [["Q1"], ["Q1", "Q2"], ["Q3"], ["Q4"]],
+    caregivers: [["Q5"], ["Q5", "Q6"], ["Q7"], ["Q2"]],
+    clinicians: ballots,
+  })
+
   coordinator
 }
-
-pub fn named(numbers: [Int]) -> List<Text> { numbers.map(number => Text("Q{number}")) }
 
 const clinicians_notice = "The listed questions are oldest first, in no order of priority. Fewer than 3 clinicians voted, so a ranking could show what they picked."
 
 test "with one or two clinicians, the ten are oldest first and unnumbered"
     with scenarios, test_tabs {
-  ballots: List<List<Int>> = each([[3, 6, 9]], [[4, 7, 8]], [[3, 6, 9], [4]])
+  ballots: List<List<Text>> =
+    each([["Q3", "Q6", "Q9"]], [["Q4", "Q7", "Q8"]], [["Q3", "Q6", "Q9"], ["Q4"]])
   play(() => {
     coordinator = vote_with_clinicians(ballots)
     preview = coordinator.open_tab("/results/1")
     publish_list(coordinator)
     visitor = open_tab("/results/1", browser: "library")
-    home = signed_in("patients0").open_tab("/")
+    home = signed_in("patients1-0").open_tab("/")
     for tab in [preview, visitor, home] {
       expect tab.texts(css(".top-ten .question")) == named([1, 2, 3, 4, 5, 6, 7, 8, 9, 10])
       expect tab.count(css(".rank")) == 0 and tab.count(css("ol.top-ten")) == 0
@@ -220,7 +223,8 @@ test "with one or two clinicians, the ten are oldest first and unnumbered"
 
 test "with one or two clinicians, the chart, the table and the spreadsheet are unranked too"
     with scenarios, test_tabs {
-  ballots: List<List<Int>> = each([[3, 6, 9]], [[4, 7, 8]], [[3, 6, 9], [4]])
+  ballots: List<List<Text>> =
+    each([["Q3", "Q6", "Q9"]], [["Q4", "Q7", "Q8"]], [["Q3", "Q6", "Q9"], ["Q4"]])
   play(() => {
     tab = vote_with_clinicians(ballots).open_tab("/results/1")
     expect tab.texts(css("#agreed .question")) == named([2, 8, 9, 10])
@@ -254,7 +258,7 @@ test "with one or two clinicians, the chart, the table and the spreadsheet are u
 test "the table and the spreadsheet say which questions missed an unranked list"
     with scenarios, test_tabs {
   play(() => {
-    tab = vote_with_clinicians([[12]]).open_tab("/results/1")
+    tab = vote_with_clinicians([["Q12"]]).open_tab("/results/1")
     ten = named([1, 2, 3, 4, 5, 6, 7, 8, 9, 12])
     expect tab.texts(css(".top-ten .question")) == ten and tab.count(css(".rank")) == 0
     expect tab.texts(css("tbody td:nth-child(1)")) == ten + named([10, 11])
@@ -268,9 +272,9 @@ test "the table and the spreadsheet say which questions missed an unranked list"
 
 test "with three clinicians or none, the ten are numbered and have scores"
     with scenarios, test_tabs {
-  (ballots, order, scores): (List<List<Int>>, List<Int>, Str) = each(
+  (ballots, order, scores): (List<List<Text>>, List<Int>, Str) = each(
     (
-      [[3, 6, 9], [4], [3]],
+      [["Q3", "Q6", "Q9"], ["Q4"], ["Q3"]],
       [3, 4, 6, 1, 2, 5, 9, 7, 8, 10],
       "91.7 58.3 58.3 50.0 50.0 50.0 33.3 25.0 0.0 0.0",
     ),
@@ -288,10 +292,11 @@ test "with three clinicians or none, the ten are numbered and have scores"
 test "groups that are exactly 20 points apart agreed" with scenarios, test_tabs {
   play(() => {
     coordinator = with_questions(2)
-    open_voting(coordinator)
-    cast(:patients, [[1, 2], [1, 2], [1, 2], [1], [2]])
-    cast(:caregivers, [[1, 2], [1], [1]])
-    close_voting(coordinator)
+    hold_vote(coordinator, Votes {
+      patients: [["Q1", "Q2"], ["Q1", "Q2"], ["Q1", "Q2"], ["Q1"], ["Q2"]],
+      caregivers: [["Q1", "Q2"], ["Q1"], ["Q1"]],
+    })
+
     tab = coordinator.open_tab("/results/1")
     expect tab.texts(css("#agreed .gap")) == ["20 points apart"]
     expect tab.texts(css("#differed .gap")) == ["47 points apart"]
@@ -301,9 +306,7 @@ test "groups that are exactly 20 points apart agreed" with scenarios, test_tabs 
 test "with only one group to show, there's no chart" with scenarios, test_tabs {
   play(() => {
     coordinator = with_questions(2)
-    open_voting(coordinator)
-    cast(:patients, [[2], [2], [1]])
-    close_voting(coordinator)
+    hold_vote(coordinator, Votes { patients: [["Q2"], ["Q2"], ["Q1"]] })
     tab = coordinator.open_tab("/results/1")
     expect tab.texts(css(".top-ten .question")) == ["Q2", "Q1"] and tab.count(css(".lane")) == 0
     expect tab.has_text(css(".empty"), "at least two groups")
@@ -334,7 +337,7 @@ test "nobody sees a result while voting is open, and only coordinators before it
   play(() => {
     coordinator = with_questions(2)
     open_voting(coordinator)
-    ann = voter("ann", :patients, [2])
+    ann = voter("ann", :patients, ["Q2"])
     expect coordinator.send(Server.results.report(1)) fails e and e.kind is :not_found
     expect publish_list(coordinator) fails e and e.message.contains("once its voting has closed")
 
@@ -370,9 +373,8 @@ test "a vote that closes by itself counts every pick, even a disabled member's" 
   play(() => {
     (admin, (ann, ann_id)) = (with_questions(2), invited("ann"))
     open_voting(admin, length: 1h)
-    ann.send(Server.ballots.choose_group(1, :patients))
-    ann.send(Server.ballots.set_pick(question_id(ann, 2), 1, true))
-    cast(:patients, [[1], [2]])
+    vote(ann, :patients, ["Q2"])
+    cast(admin, Votes { patients: [["Q1"], ["Q2"]] })
     admin.send(Server.people.set_disabled(ann_id, true))
     kill()
     wait(2h)
@@ -398,10 +400,9 @@ test "a tie goes to the question that was suggested first, however late it was r
     _ = cora.send(Server.review.reword(1, first.id, Edit.of(first.wording, asking("Why me?"))))
     decline_as_it_is(cora, declined, :off_topic)
     cora.send(Server.review.accept(Seen.of(cora.send(Server.review.waiting(1))[0])))
-    open_voting(cora)
-    cast(:patients, [[1, 2], [1], [2]])
-    close_voting(cora)
-    publish_list(cora)
+    publish_vote(cora, Votes {
+      patients: [["Why me?", "Does diet help?"], ["Why me?"], ["Does diet help?"]],
+    })
 
     standings = anonymous().send(Server.results.report(1)).outcome.standings
     expect standings.map(it => Text(it.question.wording.text)) == ["Why me?", "Does diet help?"]
@@ -412,10 +413,7 @@ test "a tie goes to the question that was suggested first, however late it was r
 test "editing a published list's words leaves it public, with the same outcome" with scenarios {
   play(() => {
     coordinator = with_questions(2)
-    open_voting(coordinator)
-    cast(:patients, [[2]])
-    close_voting(coordinator)
-    publish_list(coordinator)
+    publish_vote(coordinator, Votes { patients: [["Q2"]] })
     Report { round, outcome, .. } = anonymous().send(Server.results.report(1))
     details = Details { title: "Our ten", next_steps: "It went to the funders." }
     _ = coordinator.send(Server.rounds.describe(1, Edit.of(round.details, details)))
@@ -429,8 +427,8 @@ test "a pick that races the close is either counted or refused" with scenarios {
   play(() => {
     coordinator = with_questions(2)
     open_voting(coordinator)
-    members = ["ann", "bo", "cy"].map(name => voter(name, :patients, [1]))
-    (second, seen) = (question_id(coordinator, 2), Seen.of(latest_round(coordinator)))
+    members = ["ann", "bo", "cy"].map(name => voter(name, :patients, ["Q1"]))
+    (second, seen) = (on_ballot(coordinator, "Q2").id, Seen.of(latest_round(coordinator)))
     simulate(only: [], () => {
       replies = tasks.map_index(4, i => match members.get(i) {
         some(member) => member.post_call(Server.ballots.set_pick(second, 1, true))
@@ -466,7 +464,7 @@ test "coordinators alone can edit each published list, whatever has happened sin
   play(() => {
     coordinator = with_questions(2)
     open_voting(coordinator)
-    ann = voter("ann", :patients, [1])
+    ann = voter("ann", :patients, ["Q1"])
     close_voting(coordinator)
     publish_list(coordinator)
     if since != "nothing" { take_second_round_to(since, coordinator, ann) }
@@ -487,14 +485,12 @@ test "coordinators alone can edit each published list, whatever has happened sin
 }
 
 fn take_second_round_to(stage: Str, coordinator: TestClient, member: TestClient) {
-  coordinator.send(Server.rounds.start(Details { title: "Again" }, true))
+  start_next(coordinator, [])
   if stage == "collecting" { return }
-  ballot = coordinator.send(Server.questions.accepted(2))
-  coordinator.send(Server.voting.open(2, Seen.of(ballot), Clock.now() + 1h))
+  open_voting(coordinator)
   if stage == "canceled" { cancel_round(coordinator) }
   if stage != "published" { return }
-  member.send(Server.ballots.choose_group(2, :patients))
-  member.send(Server.ballots.set_pick(ballot[0].id, 2, true))
+  vote(member, :patients, ["Q1"])
   close_voting(coordinator)
   publish_list(coordinator)
 }

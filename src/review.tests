@@ -3,19 +3,20 @@ import test_tabs { css, open_tab }
 import server/scenarios {
   Call, TestClient, anonymous, becomes_true, kill, start, stored_rows, wait,
 }
+import ../share/outcome { Outcome }
 import ./account { joined }
-import ./ballots { question_id }
+import ./comparing
+import ./helpers/running {
+  asking, cancel_round, cast, close_voting, hold_vote, named, on_ballot, open_voting, publish_list,
+  start_next, started, three_pick, Votes, with_questions,
+}
 import ./main { play }
 import ./merging {
   Candidate, decline_as_it_is, decline_one, erase_one, merge_into, overview, ticking,
 }
 import ./people { invited }
-import ./questions { asking, fill_in, suggested }
-import ./results { cast, named, publish_list }
-import ./rounds { cancel_round, started }
-import ./voting { close_voting, open_voting, with_questions }
-import ../share/outcome { Outcome }
-import ../share/round { Details }
+import ./questions { fill_in, suggested }
+import ./results
 
 fn ballot_texts(member: TestClient) -> List<Text> {
   member.send(Server.questions.accepted(1)).map(question => "{question.wording.text}")
@@ -108,7 +109,7 @@ test "a question that's erased can't be read from the canceled round that it cam
     coordinator.send(Server.review.accept(Seen.of(suggested(ann, "Why does Tom fall?"))))
     open_voting(coordinator)
     cancel_round(coordinator)
-    coordinator.send(Server.rounds.start(Details { title: "Second try" }, true))
+    start_next(coordinator, [])
     carried = copy coordinator.send(Server.questions.accepted(2))[1]
     decline_as_it_is(coordinator, carried, :personal)
     expect ballot_texts(joined("stranger")).is_empty()
@@ -206,8 +207,8 @@ fn vote_about_jo() -> (TestClient, TestClient) {
   coordinator.send(Server.review.accept(Seen.of(suggested(ann, about_jo))))
   for number in 3..=12 { coordinator.send(Server.review.add(1, asking("Q{number}"))) }
   open_voting(coordinator)
-  cast(:patients, [[2], [2], [2]])
-  cast(:caregivers, [[2, 5], [2, 5], [2, 5]])
+  votes = Votes { patients: three_pick([about_jo]), caregivers: three_pick([about_jo, "Q5"]) }
+  cast(coordinator, votes)
   (coordinator, ann)
 }
 
@@ -230,10 +231,6 @@ test "personal details can be taken off a published list" with scenarios, test_t
     expect becomes_true(5s, () => visitor.texts(css(".top-ten .question"))[0] == removed)
     expect not visitor.screen().contains("Jo Example")
   })
-}
-
-fn erase_question(client: TestClient, number: Int) {
-  client.send(Server.review.erase(1, question_id(client, number)))
 }
 
 fn outcome_for(reader: TestClient) -> Outcome { reader.send(Server.results.report(1)).outcome }
@@ -301,12 +298,12 @@ test "a question can't be erased from a list while voting is open, or by its aut
     with scenarios {
   play(() => {
     (coordinator, ann) = vote_about_jo()
-    expect erase_question(coordinator, 2) fails e
+    expect comparing.erase(coordinator, 1, about_jo) fails e
       and e.message == "A question can only be erased from a list once voting has closed."
     close_voting(coordinator)
     publish_list(coordinator)
     counted = outcome_for(ann)
-    expect erase_question(ann, 2) fails e and e.kind is :forbidden
+    expect comparing.erase(ann, 1, about_jo) fails e and e.kind is :forbidden
     expect coordinator.send(Server.review.erase(1, "made-up")) fails e and e.kind is :not_found
     expect outcome_for(ann) == counted and ballot_texts(ann)[1] == about_jo
   })
@@ -317,13 +314,13 @@ test "the next round leaves out an erased question, and a canceled round can't b
   play(() => {
     (coordinator, _) = vote_about_jo()
     close_voting(coordinator)
-    erase_question(coordinator, 2)
-    first = question_id(coordinator, 1)
+    comparing.erase(coordinator, 1, about_jo)
+    first = on_ballot(coordinator, "Q1").id
     cancel_round(coordinator)
     expect coordinator.send(Server.review.erase(1, first)) fails e
       and e.message == "This round was canceled."
 
-    coordinator.send(Server.rounds.start(Details { title: "Second try" }, true))
+    start_next(coordinator, [])
     expect coordinator.send(Server.questions.accepted(2)).map(it => Text(it.wording.text))
       == named([1, 3, 4, 5, 6, 7, 8, 9, 10, 11, 12])
   })
@@ -335,7 +332,7 @@ test "erasing a question from an earlier list leaves the new round as it was"
     (coordinator, ann) = vote_about_jo()
     close_voting(coordinator)
     publish_list(coordinator)
-    coordinator.send(Server.rounds.start(Details { title: "Again" }, true))
+    start_next(coordinator, [])
     carried = ann.send(Server.questions.accepted(2))
     erase_on_page(coordinator, "Q5")
     expect ann.open_tab("/results/1").texts(css("tbody tr:nth-child(2) td"))
@@ -353,7 +350,7 @@ test "going back to a list doesn't bring back words that were erased meanwhile"
     tab = ann.open_tab(each("/", "/results/1"))
     expect tab.screen().contains("Jo Example")
     tab.click("How it works")
-    erase_question(coordinator, 2)
+    comparing.erase(coordinator, 1, about_jo)
     tab.back()
     expect tab.screen().contains(removed) and not tab.screen().contains("Jo Example")
   })
@@ -377,7 +374,7 @@ test "erasures that race each other and the publishing are all kept" with scenar
   play(() => {
     (coordinator, ann) = vote_about_jo()
     close_voting(coordinator)
-    ids = [2, 2, 5].map(number => question_id(ann, number))
+    ids = [about_jo, about_jo, "Q5"].map(text => copy on_ballot(ann, text).id)
     simulate(only: [], () => {
       _ = tasks.map_index(4, i => match ids.get(i) {
         some(id) => coordinator.send(Server.review.erase(1, id))
@@ -440,9 +437,7 @@ test "erased words are in no row and no reply, however they got there and wherev
   play(() => {
     (admin, (cora, _), ann) = (with_questions(10), invited("cora", :coordinator), joined("ann"))
     save = list_words_about_jo(way, cora, ann)
-    open_voting(admin)
-    cast(:patients, [[if is_in_the_ten { 11 } else { 1 }]])
-    close_voting(admin)
+    hold_vote(admin, Votes { patients: [[if is_in_the_ten { about_jo } else { "Q1" }]] })
     if is_published { publish_list(admin) }
     expect is_in_a_row("Jo Example")
 

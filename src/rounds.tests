@@ -1,23 +1,14 @@
 import test_tabs { css }
 import server/scenarios { TestClient, becomes_true }
-import ./account { joined, signed_in }
+import ./account { joined }
+import ./ballots
+import ./helpers/running {
+  ballot_of, cancel_round, close_voting, latest_round, on_ballot, open_voting, pick, publish_list,
+  started, vote, voter, with_questions,
+}
 import ./main { play }
 import ./people { invited }
-import ./ballots { question_id, voter }
-import ./questions
-import ./results { publish_list }
-import ./voting { close_voting, open_voting, with_questions }
-
-// Starts round 1, and returns the admin, who coordinates it.
-pub fn started() -> TestClient {
-  coordinator = signed_in("admin")
-  coordinator.send(Server.rounds.start(Details { title: "Priorities" }))
-  coordinator
-}
-
-pub fn latest_round(member: TestClient) -> Round {
-  member.send(Server.rounds.latest()) else panic("no round has started")
-}
+import ./results
 
 test "a coordinator starts a round and renames it, as a member watches" with scenarios, test_tabs {
   play(() => {
@@ -59,8 +50,8 @@ test "a vote that was opened by mistake is canceled, and its questions are used 
   play(() => {
     coordinator = with_questions(3)
     open_voting(coordinator)
-    (desk, ann) = (coordinator.open_tab("/coordinate"), voter("ann", :patients, [1]))
-    second = question_id(ann, 2)
+    (desk, ann) = (coordinator.open_tab("/coordinate"), voter("ann", :patients, ["Q1"]))
+    second = on_ballot(ann, "Q2").id
     desk.click("Cancel this round")
     desk.click("Yes, cancel the round")
     expect ann.open_tab("/").is_visible("“Priorities” was canceled.")
@@ -81,15 +72,11 @@ test "a round can't be canceled by a member, before voting opens or once it's pu
     coordinator = with_questions(2)
     expect cancel_round(coordinator) fails e and e.message.starts_with("Voting hasn't opened")
     open_voting(coordinator)
-    expect cancel_round(voter("ann", :patients, [1])) fails e and e.kind is :forbidden
+    expect cancel_round(voter("ann", :patients, ["Q1"])) fails e and e.kind is :forbidden
     close_voting(coordinator)
     publish_list(coordinator)
     expect cancel_round(coordinator) fails e and e.message == "This round is already over."
   })
-}
-
-pub fn cancel_round(client: TestClient) {
-  client.send(Server.rounds.cancel(Seen.of(latest_round(client))))
 }
 
 test "a second round starts afresh, and the first one's list stays as it was"
@@ -97,7 +84,7 @@ test "a second round starts afresh, and the first one's list stays as it was"
   play(() => {
     coordinator = with_questions(2)
     open_voting(coordinator)
-    ann = voter("ann", :caregivers, [2])
+    ann = voter("ann", :caregivers, ["Q2"])
     close_voting(coordinator)
     publish_list(coordinator)
     first = ann.send(Server.results.report(1))
@@ -107,13 +94,13 @@ test "a second round starts afresh, and the first one's list stays as it was"
     desk.type("Title", "Again")
     desk.click("Begin with the last round's questions")
     desk.click("Start collecting questions")
-    ann.send(Server.ballots.choose_group(2, :patients))
-    ballot = ann.send(Server.questions.accepted(2))
-    coordinator.send(Server.voting.open(2, Seen.of(ballot), Clock.now() + 1h))
+    vote(ann, :patients, [])
+    ballot = ballot_of(ann)
+    open_voting(coordinator)
     expect ann.send(Server.ballots.turnout(2)).total() == 0
-    expect ann.send(Server.ballots.set_pick(question_id(ann, 1), 2, true)) fails e
+    expect ann.send(Server.ballots.set_pick(on_ballot(ann, "Q1", round: 1).id, 2, true)) fails e
       and e.message == "That question isn't on the ballot."
-    ann.send(Server.ballots.set_pick(ballot[0].id, 2, true))
+    pick(ann, ["Q1"])
     close_voting(coordinator)
 
     second = coordinator.send(Server.results.report(2)).outcome
@@ -128,7 +115,7 @@ test "no button on a coordinator's desk loses their unsaved words" with scenario
   play(() => {
     coordinator = with_questions(2)
     open_voting(coordinator)
-    _ = voter("ann", :patients, [1])
+    _ = voter("ann", :patients, ["Q1"])
     if stage != "voting" { close_voting(coordinator) }
     if stage == "published" { publish_list(coordinator) }
 

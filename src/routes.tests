@@ -3,12 +3,13 @@ import server/scenarios { TestClient, checkpoint }
 import ../share/group { Group }
 import ../share/question { QuestionText }
 import ./account { joined }
-import ./ballots { question_id, voter }
+import ./ballots
+import ./helpers/running { asking, close_voting, on_ballot, open_voting, voter, with_questions }
 import ./main { play }
 import ./merging { decline_as_it_is, erase_one, merge_into }
 import ./people { invited }
-import ./questions { asking, suggested }
-import ./voting { close_voting, open_voting, with_questions }
+import ./questions { suggested }
+import ./review
 
 // Returns the words that the server logs during `steps`, apart from the numbers of the requests.
 fn logged_by(steps: fn()) -> Text {
@@ -43,12 +44,11 @@ test "the log is the same, whichever group a member chooses and whatever they su
 }
 
 test "the log is the same, whichever question a member ticks or unticks" with scenarios {
-  (number, is_picked) = (each(1, 2), each(true, false))
+  (text, is_picked) = (each("Q1", "Q2"), each(true, false))
   play(() => {
     open_voting(with_questions(2))
-    ann = joined("ann")
-    ann.send(Server.ballots.choose_group(1, :patients))
-    (first, other) = (question_id(ann, 1), question_id(ann, number))
+    ann = voter("ann", :patients, [])
+    (first, other) = (on_ballot(ann, "Q1").id, on_ballot(ann, text).id)
     for_first = logged_by(() => ann.send(Server.ballots.set_pick(first, 1, true)))
     expect for_first.contains("ballots/set_pick")
     expect logged_by(() => ann.send(Server.ballots.set_pick(other, 1, is_picked))) == for_first
@@ -70,9 +70,9 @@ test "the log says what a coordinator removed, so that it can be redone after a 
     expect erasing.contains(merged.id) and not "{merging} {erasing}".contains("Eve")
 
     open_voting(admin)
-    _ = voter("bo", :patients, [1])
+    _ = voter("bo", :patients, ["Q1"])
     close_voting(admin)
-    listed = question_id(admin, 2)
+    listed = on_ballot(admin, "Q2").id
     expect logged_by(() => admin.send(Server.review.erase(1, listed))).contains(listed)
   })
 }

@@ -7,8 +7,9 @@ import ../share/question { Wording }
 import ../share/round { Details }
 import ./account { signed_in }
 import ./comparing { expect_second_page }
+import ./helpers/running { named }
 import ./main
-import ./results { named }
+import ./results
 import ./review
 import ./state { SavedQuestion, SavedRound }
 

@@ -3,15 +3,13 @@ import test_tabs { css, open_tab }
 import server/rules as store_rules
 import server/scenarios { TestClient, checkpoint, kill, start }
 import ./account { signed_in }
-import ./comparing { start_next }
+import ./helpers/running {
+  asking, close_voting, latest_round, open_voting, publish_list, start_next, vote,
+}
 import ./main
 import ./merging { decline_one, looked_at, merge_into, merge_into_new, overview, take_out_one }
-import ./questions { asking }
-import ./results { publish_list }
-import ./voting { close_voting }
-import ./rounds { latest_round }
-import ./ballots
 import ./review
+import ./voting
 
 // The tables that a round needs, as the last release that couldn't merge had them.
 type OldStatus = waiting | accepted | declined(Reason)
@@ -139,8 +137,7 @@ test "a ballot that has or inherits the same words twice can't open until one is
       }
     }
 
-    ballot = Seen.of(desk.send(Server.questions.accepted(round)))
-    desk.send(Server.voting.open(round, ballot, Clock.now() + 24h))
+    open_voting(desk)
   })
 }
 
@@ -149,8 +146,7 @@ test "a ballot whose vote has opened keeps the same words twice" with scenarios,
   scenarios.run(release_with_old_rounds, autostart: false, () => {
     desk = upgraded_from(stage)
     if stage == "voting" {
-      desk.send(Server.ballots.choose_group(1, :patients))
-      desk.send(Server.ballots.set_pick(looked_at(desk, "Is 5mg enough?").question.id, 1, true))
+      vote(desk, :patients, ["Is 5mg enough?"])
       desk.send(Server.voting.move_deadline(Seen.of(latest_round(desk)), Clock.now() + 1h))
       close_voting(desk)
       publish_list(desk)

@@ -3,30 +3,16 @@ import tasks
 import test_tabs { css }
 import server/scenarios { TestClient, becomes_true, kill, start, wait }
 import ../share/group { Group }
-import ../share/round { Details }
 import ./account { joined }
-import ./ballots { question_id, voter }
+import ./ballots
+import ./helpers/running {
+  asking, cancel_round, close_voting, latest_round, on_ballot, open_voting, start_next, started,
+  voter, with_questions,
+}
 import ./main { play }
 import ./merging { as_it_is }
-import ./questions { asking, fill_in, suggested }
+import ./questions { fill_in, suggested }
 import ./review
-import ./rounds { cancel_round, latest_round, started }
-
-// Starts round 1 with the questions Q1, Q2 and so on, and returns its coordinator.
-pub fn with_questions(count: Int) -> TestClient {
-  coordinator = started()
-  for number in 1..=count { coordinator.send(Server.review.add(1, asking("Q{number}"))) }
-  coordinator
-}
-
-pub fn open_voting(coordinator: TestClient, length: Duration = 24h) {
-  ballot = Seen.of(coordinator.send(Server.questions.accepted(1)))
-  coordinator.send(Server.voting.open(1, ballot, Clock.now() + length))
-}
-
-pub fn close_voting(coordinator: TestClient) {
-  coordinator.send(Server.voting.close_early(Seen.of(latest_round(coordinator))))
-}
 
 test "a coordinator opens voting, and moves its deadline" with scenarios, test_tabs {
   play(() => {
@@ -121,8 +107,8 @@ test "a coordinator watches the turnout, is warned of a small group, and closes 
     expect desk.is_disabled("Close voting now")
     expect close_voting(coordinator) fails e and e.message == "Nobody has voted yet."
 
-    for name in ["ann", "bo", "cy"] { _ = voter(name, :patients, [1, 2]) }
-    home = voter("di", :clinicians, [1]).open_tab("/")
+    for name in ["ann", "bo", "cy"] { _ = voter(name, :patients, ["Q1", "Q2"]) }
+    home = voter("di", :clinicians, ["Q1"]).open_tab("/")
     expect becomes_true(
       5s,
       () => desk.texts(css(".turnout dd")) == ["3 voters", "0 voters", "1 voter"],
@@ -159,7 +145,7 @@ test "a vote whose deadline has moved stays open until the new one" with scenari
     as_it_was = Seen.of(latest_round(coordinator))
     coordinator.send(Server.voting.move_deadline(as_it_was, Clock.now() + 3h))
     wait(2h)
-    _ = voter("ann", :patients, [1])
+    _ = voter("ann", :patients, ["Q1"])
     expect coordinator.send(Server.voting.close_early(as_it_was)) fails e
       and e.code == "changed_elsewhere"
   })
@@ -169,14 +155,14 @@ test "a closed vote can't be reopened or changed, and shows nobody their picks" 
   play(() => {
     coordinator = with_questions(2)
     open_voting(coordinator)
-    ann = voter("ann", :patients, [1])
+    ann = voter("ann", :patients, ["Q1"])
     expect close_voting(ann) fails e and e.kind is :forbidden
     close_voting(coordinator)
     closed = Seen.of(latest_round(coordinator))
     replies = [
       coordinator.post_call(Server.voting.move_deadline(closed, Clock.now() + 1h)),
       coordinator.post_call(Server.voting.close_early(closed)),
-      ann.post_call(Server.ballots.set_pick(question_id(ann, 1), 1, false)),
+      ann.post_call(Server.ballots.set_pick(on_ballot(ann, "Q1").id, 1, false)),
     ]
     expect replies.all(reply => reply.contains("Voting has closed."))
     expect ann.send(Server.ballots.my_picks(1)).ids.is_empty()
@@ -305,7 +291,7 @@ test "a stop ends when voting opens, and the next round allows suggestions" with
     expect latest_round(ann).stage is :closed
 
     cancel_round(coordinator)
-    coordinator.send(Server.rounds.start(Details { title: "Again" }, true))
+    start_next(coordinator, [])
     ann.send(Server.questions.suggest(2, asking("Does rest help?")))
   })
 }
