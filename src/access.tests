@@ -7,15 +7,18 @@ import ../share/question { Question }
 import ../share/round { Details }
 import ./account { joined, signed_in }
 import ./ballots
+import ./helpers/answering {
+  decline_as_it_is, erase_from_list, looked_at, merge_into, suggested, ticking,
+}
 import ./helpers/running {
   asking, ballot_of, cancel_round, cast, close_voting, hold_vote, latest_round, named, on_ballot,
   open_voting, pick, publish_list, publish_vote, start_next, started, vote, voter, Votes,
   with_questions,
 }
 import ./main { play }
-import ./merging { decline_as_it_is, looked_at, merge_into, ticking }
+import ./merging
 import ./people { invited }
-import ./questions { suggested }
+import ./questions
 import ./results
 import ./review
 import ./rounds
@@ -368,7 +371,7 @@ test "nobody can tell what a merged suggestion said once it's erased, by itself 
     merge_all_that_wait(admin, "Q1")
     if is_with_its_home {
       hold_vote(admin, one_vote)
-      admin.send(Server.review.erase(1, on_ballot(admin, "Q1").id))
+      erase_from_list(admin, 1, "Q1")
     } else {
       admin.send(Server.review.erase_merged(Seen.of(suggestion)))
     }
@@ -528,10 +531,10 @@ fn merge_some(name: Str, user: TestClient, round: Int) {
   }
 
   admin = signed_in("admin")
-  first = ticking(admin, ["Why is {name} tired?"], round: round)
+  first = ticking(admin, ["Why is {name} tired?"])
   admin.send(Server.merging.into_new(round, first, asking("What tires {name}?")))
-  second = ticking(admin, ["When is {name} tired?"], round: round)
-  home = Seen.of(looked_at(admin, "What tires {name}?", round: round))
+  second = ticking(admin, ["When is {name} tired?"])
+  home = Seen.of(looked_at(admin, "What tires {name}?"))
   admin.send(Server.merging.into_listed(round, second, home))
   mistake = second.value[0].question
   admin.send(Server.review.erase_merged(Seen.of(mistake)))

@@ -5,12 +5,12 @@ import ../share/group { Group, Headcount }
 import ../share/question { Question, QuestionText, removed_text, Wording }
 import ../share/round { Details }
 import ./account { signed_in }
+import ./helpers/answering { decline_one, erase_from_list, reword_one }
 import ./helpers/running {
   asking, cancel_round, cast, close_voting, latest_round, named, on_ballot, open_voting,
   publish_list, publish_vote, start_next, three_pick, Votes, with_questions,
 }
 import ./main { play }
-import ./merging { decline_as_it_is }
 import ./results
 import ./review
 
@@ -180,19 +180,14 @@ test "the comparison is in the part of the list's page that's printed, and isn't
   })
 }
 
-fn reword_in_second(desk: TestClient, text: Str, wording: Wording) {
-  question = on_ballot(desk, text, round: 2)
-  _ = desk.send(Server.review.reword(2, question.id, Edit.of(question.wording, wording)))
-}
-
 test "a question with other words is new, and one with another topic isn't"
     with scenarios, test_tabs {
   play(() => {
     desk = first_list()
     start_next(desk, ["Q13"])
-    decline_as_it_is(desk, on_ballot(desk, "Q1", round: 2), :answered)
-    reword_in_second(desk, "Q4", asking("Q4, put better"))
-    reword_in_second(desk, "Q5", Wording { text: "Q5", topic: :care })
+    decline_one(desk, "Q1", :answered)
+    reword_one(desk, "Q4", asking("Q4, put better"))
+    reword_one(desk, "Q5", Wording { text: "Q5", topic: :care })
     publish_vote(desk, second_votes)
     tab = visit(2)
     expect marked(tab)[4..6] == ["Q4, put better (New)", "Q5 (Down from 5)"]
@@ -204,8 +199,7 @@ test "a question is known by its words, however they're typed, in a round that b
     with scenarios, test_tabs {
   play(() => {
     desk = with_questions(12)
-    second = on_ballot(desk, "Q2", round: 1)
-    _ = desk.send(Server.review.reword(1, second.id, Edit.of(second.wording, asking("Q2?"))))
+    reword_one(desk, "Q2", asking("Q2?"))
     publish_vote(desk, Votes { ..first_votes, patients: three_pick(["Q1", "Q2?", "Q3"]) })
     start_next(desk, ["Q12", "q2"], keeps_questions: false)
     publish_vote(desk, Votes { patients: three_pick(["Q12", "q2"]) })
@@ -316,14 +310,10 @@ test "the table sorts by last time's places as numbers, and then by its words"
 
 // ## Erased questions
 
-pub fn erase(desk: TestClient, round: Int, text: Str) {
-  desk.send(Server.review.erase(round, on_ballot(desk, text, round: round).id))
-}
-
 test "a question that's erased from the ten isn't called new, or named as having left it"
     with scenarios, test_tabs {
   play(() => {
-    erase(second_list(), 2, "Q3")
+    erase_from_list(second_list(), 2, "Q3")
     tab = visit(2)
     var expected = copy second_ten
     expected[0] = "{removed_text} (Can't be compared)"
@@ -343,7 +333,7 @@ test "a question whose earlier copy is erased isn't called just new, or given th
     start_next(desk, ["Q13"])
     open_voting(desk)
     cast(desk, second_votes)
-    for text in ["Q3", "Q9"] { erase(desk, 1, text) }  // An open ballot keeps its copies.
+    for text in ["Q3", "Q9"] { erase_from_list(desk, 1, text) }  // An open ballot keeps its copies.
     close_voting(desk)
     publish_list(desk)
     tab = visit(2)
@@ -362,8 +352,8 @@ test "a question whose earlier copy is erased isn't called just new, or given th
 test "two erased questions aren't taken to be the same one" with scenarios, test_tabs {
   play(() => {
     desk = second_list()
-    erase(desk, 1, "Q10")
-    erase(desk, 2, "Q13")
+    erase_from_list(desk, 1, "Q10")
+    erase_from_list(desk, 2, "Q13")
     tab = visit(2)
     expect marked(tab)[3] == "{removed_text} (Can't be compared)"
     expect dropped(tab) == from_places([9])
@@ -375,7 +365,7 @@ test "an erased question is no longer in the ten if all of the ten are known to 
     with scenarios, test_tabs {
   play(() => {
     desk = first_list()
-    erase(desk, 1, "Q4")
+    erase_from_list(desk, 1, "Q4")
     start_next(desk, [])
     publish_vote(desk, first_votes)
     tab = visit(2)
@@ -387,7 +377,7 @@ test "an erased question is no longer in the ten if all of the ten are known to 
 test "a question that has left the ten loses its words there, whichever list it's erased from"
     with scenarios, test_tabs {
   play(() => {
-    erase(second_list(), each(1, 2), "Q9")
+    erase_from_list(second_list(), each(1, 2), "Q9")
     tab = visit(2)
     expect dropped(tab) == from_places([10])
     expect tab.has_text(css("#untraced"), "whether 1 of the earlier ten")

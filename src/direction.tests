@@ -4,14 +4,14 @@ import test_tabs { BrowserTab, css }
 import server/scenarios { anonymous, becomes_true }
 import ../share/question { Question, QuestionText }
 import ./account { joined, signed_in }
+import ./helpers/answering { decline_one, merge_into_new, reword_one, suggested }
 import ./helpers/running {
   asking, cast, close_voting, open_voting, publish_list, publish_vote, start_next, started,
   three_pick, Votes, with_questions,
 }
 import ./main { play }
-import ./merging { decline_one, looked_at, merge_into_new }
-import ./questions { suggested }
 import ./review
+import ./questions
 
 // Each asks whether IVIG is better than CBD.
 const arabic = "هل IVIG أفضل من CBD؟"
@@ -112,10 +112,10 @@ test "a notice that quotes another's rewording, or typing that was lost, gives i
     with scenarios, test_tabs {
   play(() => {
     desk = with_questions(2)
-    (tab, first) = (desk.open_tab("/coordinate"), looked_at(desk, "Q1").question)
+    tab = desk.open_tab("/coordinate")
     tab.click("Reword Q1")
     tab.type("New wording", numbered(1))
-    _ = desk.send(Server.review.reword(1, first.id, Edit.of(first.wording, asking(numbered(2)))))
+    reword_one(desk, "Q1", asking(numbered(2)))
     tab.click("Save")
     expect tab.has_text(css(".field-error"), "This changed to “{numbered(2)}” while")
     expect_all_directed(tab)

@@ -8,16 +8,19 @@ import ../share/question { QuestionText }
 import ../share/round { Details }
 import ./account { joined, signed_in }
 import ./ballots
-import ./comparing { erase }
+import ./helpers/answering {
+  as_it_is, decline_as_it_is, decline_one, erase_from_list, erase_on_page, erase_while_merged,
+  merge_into, suggested, with_one_key,
+}
 import ./helpers/running {
   asking, cancel_round, cast, close_voting, latest_round, named, open_voting, publish_list,
   publish_vote, start_next, started, three_pick, Votes, with_questions,
 }
 import ./main { play }
-import ./merging { as_it_is, Candidate, decline_as_it_is, decline_one, erase_one, merge_into }
-import ./questions { suggested }
+import ./merging { Candidate }
+import ./questions
 import ./results
-import ./review { about_a_liver, is_in_a_row, with_one_key }
+import ./review { about_a_liver, is_in_a_row }
 import ./state { SavedRound }
 
 // Publishes round 1, which has Q1 to Q12 in that order, and starts round 2 with the same questions.
@@ -60,10 +63,10 @@ test "words that are erased while a round is collecting leave the earlier list t
     desk = second_round()
     visitor = open_tab("/results/1", browser: "phone")
     if is_merged {
-      merge_into(desk, [about_a_liver], "Q2", round: 2)
-      erase_one(desk, about_a_liver, round: 2)
+      merge_into(desk, [about_a_liver], "Q2")
+      erase_while_merged(desk, about_a_liver)
     } else {
-      decline_one(desk, about_a_liver, :personal, round: 2)
+      decline_one(desk, about_a_liver, :personal)
     }
 
     expect becomes_true(5s, () => visitor.texts(css(".top-ten .question"))[0] == removed_text)
@@ -81,7 +84,7 @@ test "declining a question for another reason changes no earlier list" with scen
   play(() => {
     desk = second_round()
     before = anonymous().send(Server.results.report(1))
-    decline_one(desk, about_a_liver, each(:duplicate, :answered, :off_topic), round: 2)
+    decline_one(desk, about_a_liver, each(:duplicate, :answered, :off_topic))
     expect anonymous().send(Server.results.report(1)) == before
   })
 }
@@ -91,11 +94,9 @@ test "erasing on either list's page takes the words off both, and what's merged 
   (page, is_merged) = (each(1, 2), each(false, true))
   play(() => {
     desk = second_round()
-    if is_merged { merge_into(desk, ["Q7"], about_a_liver, round: 2) }
+    if is_merged { merge_into(desk, ["Q7"], about_a_liver) }
     publish_vote(desk, second_votes)
-    tab = desk.open_tab("/results/{page}")
-    tab.click("Erase {about_a_liver}")
-    tab.click("Yes, erase it")
+    erase_on_page(desk, page, about_a_liver)
     expect_nothing_of_jo()
     expect ten_of(1) == [Text(removed_text)] + named([2, 3, 4, 5, 6, 7, 8, 9, 10])
     expect ten_of(2) == named([2, 3, 4, 5, 6, 8, 9, 10, 11, 12])
@@ -117,7 +118,7 @@ test "an open ballot keeps an erased question, and a canceled one loses it with 
     member = signed_in("patients2-0")
     (ballot, picks) =
       (member.send(Server.questions.accepted(2)), member.send(Server.ballots.my_picks(2)))
-    erase(desk, 1, about_a_liver)
+    erase_from_list(desk, 1, about_a_liver)
     expect ten_of(1)[0] == removed_text and ballot[0].wording.text == about_a_liver
     expect member.send(Server.questions.accepted(2)) == ballot
     expect member.send(Server.ballots.my_picks(2)) == picks
@@ -125,7 +126,7 @@ test "an open ballot keeps an erased question, and a canceled one loses it with 
     if each(false, true) { close_voting(desk) }
     cancel_round(desk)
     start_next(desk, [])
-    decline_one(desk, about_a_liver, :personal, round: 3)
+    decline_one(desk, about_a_liver, :personal)
     expect not is_in_a_row("Jo Example")
   })
 }
@@ -144,7 +145,7 @@ fn expect_what_goes_and_stays(tab: BrowserTab) {
 test "each dialog that erases says what goes and what stays" with scenarios, test_tabs {
   play(() => {
     desk = second_round()
-    merge_into(desk, ["Q7"], "Q2", round: 2)
+    merge_into(desk, ["Q7"], "Q2")
     tab = desk.open_tab("/results/1")
     tab.click("Erase Q3")
     expect_what_goes_and_stays(tab)
@@ -178,7 +179,7 @@ test "a repeat of a rewording in one round is withheld once its words are erased
     decline_one(desk, about_a_liver, :off_topic)
     publish_vote(desk, Votes { patients: [["Q1"]] })
     start_next(desk, [about_a_liver])
-    decline_one(desk, about_a_liver, :personal, round: 2)
+    decline_one(desk, about_a_liver, :personal)
     expect not save.send().contains("Jo Example") and not is_in_a_row("Jo Example")
   })
 }
@@ -201,7 +202,7 @@ test "if an erasure races the closing of the next vote, that list has the words 
     cast(desk, Votes { patients: [[about_a_liver]] })
     simulate(only: [], () => {
       _ = tasks.map_index(2, i => if i == 0 {
-        erase(desk, 1, about_a_liver)
+        erase_from_list(desk, 1, about_a_liver)
       } else {
         close_voting(desk)
       })
@@ -253,7 +254,7 @@ fn run_round(desk: TestClient, ann: TestClient, rows: [Drawn], progress: Progres
   round = latest_round(desk).number
   for row in rows {
     text: QuestionText = if row.is_retyped { "why  {row.subject}." } else { "Why {row.subject}?" }
-    ann.send(Server.questions.suggest(round, asking(text)))
+    _ = suggested(ann, text)
   }
 
   var asked = List<Asked>()

@@ -5,15 +5,20 @@ import server/scenarios { TestClient, anonymous, becomes_true, kill, start, wait
 import ../share/question { QuestionText, Reason }
 import ./account { joined }
 import ./ballots
+import ./helpers/answering {
+  accept_one, decline_as_it_is, decline_one, erase_from_list, erase_while_merged, looked_at,
+  merge_into, merge_into_new, merged_one, own, reword_one, suggested, take_out_one, ticking,
+  with_one_key,
+}
 import ./helpers/running {
   asking, ballot_of, cast, close_voting, hold_vote, named, open_voting, publish_list, publish_vote,
   start_next, started, three_pick, vote, voter, Votes, with_questions,
 }
 import ./main { play }
 import ./people { invited }
-import ./questions { suggested }
+import ./questions
 import ./results
-import ./review { is_in_a_row, with_one_key }
+import ./review { is_in_a_row }
 import ./voting
 
 // The round that the ticket's cases begin with. Oldest first, it has S1 (Ann's, waiting), Q2 (on
@@ -35,46 +40,6 @@ pub fn merged_example() -> Example {
   people = example()
   merge_into_new(people.desk, ["S1", "S3", "Q4"], "F")
   people
-}
-
-// Returns the first question that has these words and is waiting or on the ballot, as a
-// coordinator's page would see it now.
-pub fn looked_at(desk: TestClient, text: Str, round: Int = 1) -> Candidate {
-  everything = desk.send(Server.review.waiting(round)) + desk.send(Server.questions.accepted(round))
-  question = everything.first_where(it => it.wording.text == text) else panic("{text} isn't there")
-  as_it_is(desk, question)
-}
-
-pub fn as_it_is(desk: TestClient, question: Question) -> Candidate {
-  listed = desk.send(Server.questions.accepted(question.round))
-  merged = desk.send(Server.merging.by_home(question.round)).get(question.id)?.map(it => copy it.id)
-  Candidate { question, is_on_ballot: listed.has(question), merged_ids: merged else [] }
-}
-
-pub fn ticking(desk: TestClient, texts: [Str], round: Int = 1) -> Seen<List<Candidate>> {
-  Seen.of(texts.map(text => looked_at(desk, text, round: round)))
-}
-
-pub fn merge_into_new(desk: TestClient, texts: [Str], home: QuestionText) {
-  desk.send(Server.merging.into_new(1, ticking(desk, texts), asking(home)))
-}
-
-pub fn merge_into(desk: TestClient, texts: [Str], home: Str, round: Int = 1) {
-  seen = Seen.of(looked_at(desk, home, round: round))
-  desk.send(Server.merging.into_listed(round, ticking(desk, texts, round: round), seen))
-}
-
-pub fn decline_one(desk: TestClient, text: Str, reason: Reason, round: Int = 1) {
-  decline_as_it_is(desk, looked_at(desk, text, round: round).question, reason)
-}
-
-pub fn decline_as_it_is(desk: TestClient, question: Question, reason: Reason) {
-  desk.send(Server.review.decline(question.id, Seen.of(as_it_is(desk, question)), reason))
-}
-
-pub fn own(member: TestClient, text: Str) -> Question {
-  mine = member.send(Server.questions.mine(1))
-  copy (mine.first_where(it => it.question.wording.text == text) else panic("not theirs")).question
 }
 
 fn texts_of(listed: [Question]) -> Text { listed.map(it => Text(it.wording.text)).join(" ") }
@@ -176,11 +141,8 @@ test "a merge is refused if the question that they're going into has changed or 
   play(() => {
     Example { desk, .. } = example()
     (ticked, home) = (ticking(desk, ["S1", "S3"]), looked_at(desk, "Q2"))
-    Question { id, wording, .. } = home.question
     match change {
-      :reworded => {
-        _ = desk.send(Server.review.reword(1, id, Edit.of(wording, asking("X"))))
-      }
+      :reworded => reword_one(desk, "Q2", asking("X"))
       :declined => desk.send(Server.review.decline(home.question.id, Seen.of(home), :answered))
       :merged => merge_into(desk, ["Q2"], "Q4")
       else => merge_into(desk, ["S5"], "Q2")
@@ -231,7 +193,7 @@ test "a question is as old as the oldest suggestion that's merged into it now" w
 // Goes on from `merged_example`, and opens voting on F, Q2 and S5.
 pub fn example_vote() -> Example {
   people = merged_example()
-  people.desk.send(Server.review.accept(Seen.of(own(people.ann, "S5"))))
+  accept_one(people.desk, "S5")
   open_voting(people.desk)
   people
 }
@@ -282,24 +244,6 @@ test "age decides the tenth place and an unnumbered list's order, and a suggesti
 
 // ## Changing one's mind
 
-// Returns the merged suggestion that has these words, and its home's id.
-pub fn merged_one(desk: TestClient, text: Str, round: Int = 1) -> (Question, Text) {
-  for home_id, under in desk.send(Server.merging.by_home(round)) {
-    if under.first_where(it => it.wording.text == text) is some(found) { return (found, home_id) }
-  }
-
-  panic("{text} isn't merged")
-}
-
-pub fn take_out_one(desk: TestClient, text: Str) {
-  (question, home_id) = merged_one(desk, text)
-  desk.send(Server.merging.take_out(Seen.of(question), home_id))
-}
-
-pub fn erase_one(desk: TestClient, text: Str, round: Int = 1) {
-  desk.send(Server.review.erase_merged(Seen.of(merged_one(desk, text, round: round).0)))
-}
-
 pub const removed = "Removed because it had personal details."
 
 test "a suggestion that's taken out waits at its own age, and an author can remove a merged one"
@@ -329,7 +273,7 @@ test "an erased suggestion is declined for personal details where it would go ba
   play(() => {
     Example { desk, bo, .. } = merged_example()
     merge_into(desk, ["F", "S5"], "Q2")
-    erase_one(desk, "S3")
+    erase_while_merged(desk, "S3")
     expect overview(desk) == "Q2(S1 {removed} Q4 S5 F) | "
     if each(false, true) { take_out_one(desk, removed) }
     decline_one(desk, "Q2", :answered)
@@ -341,7 +285,7 @@ test "an erased suggestion is declined for personal details where it would go ba
 test "an erased suggestion stays merged, and its home stays as old" with scenarios {
   play(() => {
     Example { desk, .. } = merged_example()
-    erase_one(desk, "S1")
+    erase_while_merged(desk, "S1")
     expect overview(desk) == "F({removed} S3 Q4) Q2 | S5"
   })
 }
@@ -363,7 +307,7 @@ test "a merged suggestion's erased words are in no row and no reply, even as a c
     decline_as_it_is(desk, suggested(ann, "why does Tom fall"), :duplicate)
     merge_into(desk, [suggested(bo, "WHY does Tom fall?").wording.text], "Q2")
     merge_into_new(desk, ["Why does Tom fall?", "S3"], "F")
-    erase_one(desk, "Why does Tom fall?")
+    erase_while_merged(desk, "Why does Tom fall?")
     kill()
     start([])
     expect overview(desk) == "F({removed} S3) Q2({removed}) Q4 | S5"
@@ -378,7 +322,7 @@ test "erasing a merged suggestion leaves a copy that's waiting or on the ballot 
     merge_into_new(desk, ["S1"], "S1")
     _ = suggested(bo, "S3")
     merge_into(desk, ["S3"], "Q2")
-    for text in ["S1", "S3"] { erase_one(desk, text) }
+    for text in ["S1", "S3"] { erase_while_merged(desk, text) }
     expect overview(desk) == "S1({removed}) Q2({removed}) Q4 | S5 S3"
   })
 }
@@ -408,7 +352,7 @@ test "once voting opens, nothing is merged, taken out, erased or removed, or pic
   play(() => {
     Example { desk, ann, cy, .. } = merged_example()
     ((first, home_id), fourth) = (merged_one(desk, "S1"), own(cy, "Q4"))
-    desk.send(Server.review.accept(Seen.of(own(ann, "S5"))))
+    accept_one(desk, "S5")
     (ticked, home) = (ticking(desk, ["S5"]), Seen.of(looked_at(desk, "Q2")))
     open_voting(desk)
     replies = [
@@ -435,10 +379,11 @@ test "erasing a question from a list erases all that was merged into it, in that
     publish_list(desk)
     start_next(desk, [])
     var expected = ann.send(Server.results.report(1))
-    desk.send(Server.review.erase(1, expected.outcome.standings[0].question.id))
+    erase_from_list(desk, 1, "F")
     expected.outcome.standings[0].question.wording.text = removed
     expect ann.send(Server.results.report(1)) == expected
-    expect overview(desk, round: 2) == "F Q2 S5 | " and own(ann, "S5").round == 1
+    expect overview(desk, round: 2) == "F Q2 S5 | "
+      and ann.send(Server.questions.mine(1)).any(it => it.question.wording.text == "S5")
 
     for reader in [desk, ann, bo, cy, anonymous()] {
       replies = [
@@ -469,7 +414,7 @@ test "erasing from a list reaches a merged suggestion's copies, but no other lis
     merge_into_new(desk, ["Does sleep help?"], "Does rest help?")
     hold_vote(desk, Votes { patients: [["F"]] })
 
-    desk.send(Server.review.erase(1, looked_at(desk, "F").question.id))
+    erase_from_list(desk, 1, "F")
     expect not save.send().contains("Tom") and not is_in_a_row("Tom")
     expect overview(desk) == "{removed} Does rest help? | "
     expect ann.send(Server.questions.mine(1)).map(it => Text(it.question.wording.text))
@@ -493,8 +438,7 @@ test "each author sees which question theirs went into, in its current words, an
 
     expect tabs[0].texts(css("#mine .badge")) == ["Waiting to be read", "Merged"]
     expect tabs[1].texts(css("#mine .question")) == ["S3"] and not tabs[1].is_visible("Edit S3")
-    Question { id, wording, .. } = looked_at(desk, "F").question
-    _ = desk.send(Server.review.reword(1, id, Edit.of(wording, asking("Why tired?"))))
+    reword_one(desk, "F", asking("Why tired?"))
     for tab in tabs {
       expect becomes_true(5s, () => tab.texts(css(homes)) == ["It went into: Why tired?"])
     }
@@ -513,7 +457,7 @@ test "an author still sees where an erased suggestion went, and then that it was
     with scenarios, test_tabs {
   play(() => {
     Example { desk, ann, .. } = merged_example()
-    erase_one(desk, "S1")
+    erase_while_merged(desk, "S1")
     tab = ann.open_tab("/")
     expect tab.texts(css("#mine .question")) == ["S5", removed]
     expect tab.texts(css(homes)) == ["It went into: F"]
@@ -714,7 +658,7 @@ test "a Decline is refused if another coordinator has accepted the question sinc
       tab.click("Decline it")
     }
 
-    desk.send(Server.review.accept(Seen.of(own(ann, "S1"))))
+    accept_one(desk, "S1")
     if is_merged_into { merge_into(desk, ["S2", "S3"], "S1") }
     tab.set_network(:ok)
     wait(20s)
@@ -816,9 +760,7 @@ test "the list, the table and the spreadsheet say how many were merged, even onc
     Example { desk, ann, .. } = example_vote()
     cast_and_close(desk)
     publish_list(desk)
-    if is_erased {
-      desk.send(Server.review.erase(1, looked_at(desk, "F").question.id))
-    }
+    if is_erased { erase_from_list(desk, 1, "F") }
 
     kill()
     start([])
@@ -851,10 +793,9 @@ test "a list has no column for merges if they were all undone, or were in anothe
     cast_and_close(desk)
     publish_list(desk)
     start_next(desk, [])
-    ann.send(Server.questions.suggest(2, asking("S6")))
-    (ticked, home) = (ticking(desk, ["S6"], round: 2), looked_at(desk, "F", round: 2))
-    desk.send(Server.merging.into_listed(2, ticked, Seen.of(home)))
-    ann.send(Server.questions.withdraw(Seen.of(ticked.value[0].question)))
+    sixth = suggested(ann, "S6")
+    merge_into(desk, ["S6"], "F")
+    ann.send(Server.questions.withdraw(Seen.of(sixth)))
     open_voting(desk)
     vote(ann, :patients, ["F"])
     close_voting(desk)
@@ -872,7 +813,7 @@ test "once the list is published, a member sees what became of theirs, and nothi
     with scenarios, test_tabs {
   play(() => {
     Example { desk, ann, bo, .. } = merged_example()
-    desk.send(Server.review.accept(Seen.of(own(ann, "S5"))))
+    accept_one(desk, "S5")
     decline_as_it_is(desk, suggested(ann, "S6"), :off_topic)
     open_voting(desk)
     tab = ann.open_tab("/")
@@ -904,7 +845,7 @@ test "a member is told which of theirs missed, and no place if the ten are unnum
     for text in ["Won", "Lost", "Accepted"] { _ = suggested(ann, text) }
     merge_into(desk, ["Won"], "Q11")
     merge_into(desk, ["Lost"], "Q10")
-    desk.send(Server.review.accept(Seen.of(own(ann, "Accepted"))))
+    accept_one(desk, "Accepted")
     publish_vote(desk, Votes { patients: List.filled(voters, named([11])) })
     won: Text = if voters == 1 { "In the ten" } else { "In the ten, at place 1" }
     expect ann.open_tab("/results/1").texts(css("#mine .badge"))
@@ -947,7 +888,7 @@ test "of two merges, a rewording and a decline that race, each is done whole or 
 test "if taking one out races the opening of the vote, just one of them is done" with scenarios {
   play(() => {
     Example { desk, ann, .. } = merged_example()
-    desk.send(Server.review.accept(Seen.of(own(ann, "S5"))))
+    accept_one(desk, "S5")
     ((third, home_id), ballot) = (merged_one(desk, "S3"), desk.send(Server.questions.accepted(1)))
     simulate(only: [], () => {
       replies = tasks.map_index(2, i => match i {
@@ -1044,7 +985,7 @@ fn take_step(step: Step, edit model: Model, desk: TestClient, ann: TestClient) {
     }
     :accept => {
       number = one_of(model.waiting, pick) else return
-      desk.send(Server.review.accept(Seen.of(looked_at(desk, "N{number}").question)))
+      accept_one(desk, "N{number}")
       model.ballot.push(Listed { number, under: model.lift(number) })
     }
     :decline => {

@@ -2,19 +2,9 @@ import test_tabs { BrowserTab, css }
 import server/scenarios { TestClient, wait }
 import ../share/question { QuestionText }
 import ./account { joined }
+import ./helpers/answering { fill_in, suggested }
 import ./helpers/running { asking, started }
 import ./main { play }
-
-// Has a member suggest a question for round 1, and returns it.
-pub fn suggested(member: TestClient, text: QuestionText) -> Question {
-  member.send(Server.questions.suggest(1, asking(text)))
-  copy member.send(Server.questions.mine(1)).reversed()[0].question
-}
-
-pub fn fill_in(tab: BrowserTab, text: Str) {
-  tab.type("Your question", text)
-  tab.type("Topic", "daily_life")
-}
 
 test "a member suggests a question, rewords it and withdraws it" with scenarios, test_tabs {
   play(() => {

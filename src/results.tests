@@ -6,14 +6,13 @@ import ../share/group { Group, Headcount }
 import ../share/round { Details }
 import ./account { joined, signed_in }
 import ./ballots
+import ./helpers/answering { decline_as_it_is, suggested }
 import ./helpers/running {
   asking, cancel_round, cast, close_voting, hold_vote, latest_round, named, on_ballot, open_voting,
   publish_list, publish_vote, start_next, started, vote, voter, Votes, with_questions,
 }
 import ./main { play }
-import ./merging { decline_as_it_is }
 import ./people { invited }
-import ./questions { suggested }
 import ./review
 import ./rounds
 import ./voting

@@ -5,17 +5,18 @@ import server/scenarios {
 }
 import ../share/outcome { Outcome }
 import ./account { joined }
-import ./comparing
+import ./helpers/answering {
+  decline_as_it_is, decline_one, erase_from_list, erase_on_page, erase_while_merged, fill_in,
+  merge_into, suggested, ticking, with_one_key,
+}
 import ./helpers/running {
   asking, cancel_round, cast, close_voting, hold_vote, named, on_ballot, open_voting, publish_list,
   start_next, started, three_pick, Votes, with_questions,
 }
 import ./main { play }
-import ./merging {
-  Candidate, decline_as_it_is, decline_one, erase_one, merge_into, overview, ticking,
-}
+import ./merging { Candidate, overview }
 import ./people { invited }
-import ./questions { fill_in, suggested }
+import ./questions
 import ./results
 
 fn ballot_texts(member: TestClient) -> List<Text> {
@@ -212,13 +213,6 @@ fn vote_about_jo() -> (TestClient, TestClient) {
   (coordinator, ann)
 }
 
-fn erase_on_page(coordinator: TestClient, text: Str) {
-  tab = coordinator.open_tab("/results/1")
-  tab.click("Erase {text}")
-  tab.click("Yes, erase it")
-  tab.close()
-}
-
 test "personal details can be taken off a published list" with scenarios, test_tabs {
   play(() => {
     (coordinator, _) = vote_about_jo()
@@ -227,7 +221,7 @@ test "personal details can be taken off a published list" with scenarios, test_t
     visitor = open_tab("/results/1", browser: "library")
     expect visitor.texts(css(".top-ten .question"))[0] == about_jo
 
-    erase_on_page(coordinator, about_jo)
+    erase_on_page(coordinator, 1, about_jo)
     expect becomes_true(5s, () => visitor.texts(css(".top-ten .question"))[0] == removed)
     expect not visitor.screen().contains("Jo Example")
   })
@@ -242,7 +236,7 @@ test "an erased question keeps its place and figures in the list, chart, table a
     close_voting(coordinator)
     publish_list(coordinator)
     var expected = outcome_for(ann)
-    for text in [about_jo, "Q12"] { erase_on_page(coordinator, text) }
+    for text in [about_jo, "Q12"] { erase_on_page(coordinator, 1, text) }
     kill()
     start([])
     for row in [0, 11] { expected.standings[row].question.wording.text = removed }
@@ -298,12 +292,12 @@ test "a question can't be erased from a list while voting is open, or by its aut
     with scenarios {
   play(() => {
     (coordinator, ann) = vote_about_jo()
-    expect comparing.erase(coordinator, 1, about_jo) fails e
+    expect erase_from_list(coordinator, 1, about_jo) fails e
       and e.message == "A question can only be erased from a list once voting has closed."
     close_voting(coordinator)
     publish_list(coordinator)
     counted = outcome_for(ann)
-    expect comparing.erase(ann, 1, about_jo) fails e and e.kind is :forbidden
+    expect erase_from_list(ann, 1, about_jo) fails e and e.kind is :forbidden
     expect coordinator.send(Server.review.erase(1, "made-up")) fails e and e.kind is :not_found
     expect outcome_for(ann) == counted and ballot_texts(ann)[1] == about_jo
   })
@@ -314,7 +308,7 @@ test "the next round leaves out an erased question, and a canceled round can't b
   play(() => {
     (coordinator, _) = vote_about_jo()
     close_voting(coordinator)
-    comparing.erase(coordinator, 1, about_jo)
+    erase_from_list(coordinator, 1, about_jo)
     first = on_ballot(coordinator, "Q1").id
     cancel_round(coordinator)
     expect coordinator.send(Server.review.erase(1, first)) fails e
@@ -334,7 +328,7 @@ test "erasing a question from an earlier list leaves the new round as it was"
     publish_list(coordinator)
     start_next(coordinator, [])
     carried = ann.send(Server.questions.accepted(2))
-    erase_on_page(coordinator, "Q5")
+    erase_on_page(coordinator, 1, "Q5")
     expect ann.open_tab("/results/1").texts(css("tbody tr:nth-child(2) td"))
       == [removed, "Treatment", "2", "0%", "100%", "100.0"]
     expect carried.size == 12 and ann.send(Server.questions.accepted(2)) == carried
@@ -350,7 +344,7 @@ test "going back to a list doesn't bring back words that were erased meanwhile"
     tab = ann.open_tab(each("/", "/results/1"))
     expect tab.screen().contains("Jo Example")
     tab.click("How it works")
-    comparing.erase(coordinator, 1, about_jo)
+    erase_from_list(coordinator, 1, about_jo)
     tab.back()
     expect tab.screen().contains(removed) and not tab.screen().contains("Jo Example")
   })
@@ -421,10 +415,6 @@ fn list_words_about_jo(way: Way, cora: TestClient, ann: TestClient) -> Call {
   save
 }
 
-pub fn with_one_key(client: TestClient) -> TestClient {
-  client.with_header("idempotency-key", "once")
-}
-
 // No call can send what no row has, so this also covers one that's added later. The tables whose
 // names begin with kit_ are Stet's, and keep replies for a day in case a save is repeated.
 pub fn is_in_a_row(words: Str) -> Bool {
@@ -441,7 +431,7 @@ test "erased words are in no row and no reply, however they got there and wherev
     if is_published { publish_list(admin) }
     expect is_in_a_row("Jo Example")
 
-    erase_on_page(admin, about_jo)
+    erase_on_page(admin, 1, about_jo)
     kill()
     start([])
     expect not save.send().contains("Jo Example")
@@ -466,7 +456,7 @@ test "erased words are in no row and no reply, however they got there and left a
     save = list_words_about_jo(way, cora, ann)
     if is_merged {
       merge_into(admin, [about_jo], "Q1")
-      erase_one(admin, about_jo)
+      erase_while_merged(admin, about_jo)
     } else {
       decline_one(admin, about_jo, :personal)
     }

@@ -4,11 +4,11 @@ import ../share/group { Group }
 import ../share/question { QuestionText }
 import ./account { joined }
 import ./ballots
+import ./helpers/answering { decline_as_it_is, erase_while_merged, merge_into, suggested }
 import ./helpers/running { asking, close_voting, on_ballot, open_voting, voter, with_questions }
 import ./main { play }
-import ./merging { decline_as_it_is, erase_one, merge_into }
 import ./people { invited }
-import ./questions { suggested }
+import ./questions
 import ./review
 
 // Returns the words that the server logs during `steps`, apart from the numbers of the requests.
@@ -66,7 +66,7 @@ test "the log says what a coordinator removed, so that it can be redone after a 
 
     merged = suggested(joined("cy"), "Why does Eve fall?")
     merging = logged_by(() => merge_into(admin, [merged.wording.text], "Q1"))
-    erasing = logged_by(() => erase_one(admin, merged.wording.text))
+    erasing = logged_by(() => erase_while_merged(admin, merged.wording.text))
     expect erasing.contains(merged.id) and not "{merging} {erasing}".contains("Eve")
 
     open_voting(admin)

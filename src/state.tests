@@ -3,12 +3,12 @@ import test_tabs { css, open_tab }
 import server/rules as store_rules
 import server/scenarios { TestClient, checkpoint, kill, start }
 import ./account { signed_in }
+import ./helpers/answering { decline_one, merge_into, merge_into_new, reword_one, take_out_one }
 import ./helpers/running {
   asking, close_voting, latest_round, open_voting, publish_list, start_next, vote,
 }
 import ./main
-import ./merging { decline_one, looked_at, merge_into, merge_into_new, overview, take_out_one }
-import ./review
+import ./merging { overview }
 import ./voting
 
 // The tables that a round needs, as the last release that couldn't merge had them.
@@ -129,12 +129,9 @@ test "a ballot that has or inherits the same words twice can't open until one is
     expect not since.log_lines().any(line => line.contains("mg enough"))
 
     match remedy {
-      "merge" => merge_into(desk, ["Is 5mg enough?"], "Is 5 mg enough?", round: round)
-      "decline" => decline_one(desk, "Is 5 mg enough?", :duplicate, round: round)
-      else => {
-        Question { id, wording, .. } = looked_at(desk, "Is 5mg enough?", round: round).question
-        _ = desk.send(Server.review.reword(round, id, Edit.of(wording, asking("Is 6mg enough?"))))
-      }
+      "merge" => merge_into(desk, ["Is 5mg enough?"], "Is 5 mg enough?")
+      "decline" => decline_one(desk, "Is 5 mg enough?", :duplicate)
+      else => reword_one(desk, "Is 5mg enough?", asking("Is 6mg enough?"))
     }
 
     open_voting(desk)

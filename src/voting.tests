@@ -5,13 +5,13 @@ import server/scenarios { TestClient, becomes_true, kill, start, wait }
 import ../share/group { Group }
 import ./account { joined }
 import ./ballots
+import ./helpers/answering { as_it_is, fill_in, suggested }
 import ./helpers/running {
   asking, cancel_round, close_voting, latest_round, on_ballot, open_voting, start_next, started,
   voter, with_questions,
 }
 import ./main { play }
-import ./merging { as_it_is }
-import ./questions { fill_in, suggested }
+import ./questions
 import ./review
 
 test "a coordinator opens voting, and moves its deadline" with scenarios, test_tabs {
