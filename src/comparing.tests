@@ -2,10 +2,11 @@ import calls { Edit, Seen }
 import test_tabs { BrowserTab, css, open_tab }
 import server/scenarios { TestClient, anonymous, kill, start }
 import ../share/group { Group, Headcount }
-import ../share/question { Question, QuestionText, removed_text, Wording }
+import ../share/question { Question, QuestionText, Wording }
 import ../share/round { Details }
 import ./account { signed_in }
 import ./helpers/answering { decline_one, erase_from_list, reword_one }
+import ./helpers/reading { download, removed }
 import ./helpers/running {
   asking, cancel_round, cast, close_voting, latest_round, named, on_ballot, open_voting,
   publish_list, publish_vote, start_next, three_pick, Votes, with_questions,
@@ -102,11 +103,6 @@ fn dropped(tab: BrowserTab) -> List<Text> { tab.texts(css("#dropped li > *")) }
 // What that has for Q1, Q2 or the like, whose places in round 1 were their own numbers.
 fn from_places(numbers: [Int]) -> List<Text> {
   numbers.flat_map(number => [Text("Q{number}"), Text("Was at place {number}")])
-}
-
-fn download(tab: BrowserTab) -> List<Text> {
-  tab.click("Download as CSV")
-  tab.downloads().reversed()[0].text().lines().map(line => Text(line))
 }
 
 // Reads the table's "Last time" column, as in "Q3: 3", and checks that the spreadsheet's agrees.
@@ -316,10 +312,10 @@ test "a question that's erased from the ten isn't called new, or named as having
     erase_from_list(second_list(), 2, "Q3")
     tab = visit(2)
     var expected = copy second_ten
-    expected[0] = "{removed_text} (Can't be compared)"
+    expected[0] = "{removed} (Can't be compared)"
     expected[3] = "Q13 (New, or erased last time)"
     expect marked(tab) == expected
-    expect last_times(tab)[0] == "{removed_text}: Unknown"
+    expect last_times(tab)[0] == "{removed}: Unknown"
     expect dropped(tab) == from_places([9, 10])
     expect tab.has_text(css("#untraced"), "We can't tell whether 1 of the earlier ten is still in")
     expect not tab.received_text().contains("\"Q3\"")
@@ -355,7 +351,7 @@ test "two erased questions aren't taken to be the same one" with scenarios, test
     erase_from_list(desk, 1, "Q10")
     erase_from_list(desk, 2, "Q13")
     tab = visit(2)
-    expect marked(tab)[3] == "{removed_text} (Can't be compared)"
+    expect marked(tab)[3] == "{removed} (Can't be compared)"
     expect dropped(tab) == from_places([9])
     expect tab.has_text(css("#untraced"), "whether 1 of the earlier ten")
   })
@@ -370,7 +366,7 @@ test "an erased question is no longer in the ten if all of the ten are known to 
     publish_vote(desk, first_votes)
     tab = visit(2)
     expect marked(tab)[3] == "Q5 (Up from 5)"
-    expect dropped(tab) == [removed_text, "Was at place 4"] and tab.count(css("#untraced")) == 0
+    expect dropped(tab) == [removed, "Was at place 4"] and tab.count(css("#untraced")) == 0
   })
 }
 
@@ -417,7 +413,7 @@ fn DrawnRound.lists(self, subject: Subject) -> Bool {
 fn DrawnRound.outcome(self) -> Outcome {
   standings = @rows.map(row => {
     typed: QuestionText = if row.is_retyped { "why  {row.subject}." } else { "Why {row.subject}?" }
-    wording = asking(if row.is_erased { removed_text } else { typed })
+    wording = asking(if row.is_erased { removed } else { typed })
     Standing {
       question: Question { id: "{row.subject}", round: 1, wording },
       place: @place_of(row.subject) else panic("it's one of the rows"),

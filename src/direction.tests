@@ -5,13 +5,14 @@ import server/scenarios { anonymous, becomes_true }
 import ../share/question { Question, QuestionText }
 import ./account { joined, signed_in }
 import ./helpers/answering { decline_one, merge_into_new, reword_one, suggested }
+import ./helpers/reading { download }
 import ./helpers/running {
   asking, cast, close_voting, open_voting, publish_list, publish_vote, start_next, started,
   three_pick, Votes, with_questions,
 }
 import ./main { play }
-import ./review
 import ./questions
+import ./review
 
 // Each asks whether IVIG is better than CBD.
 const arabic = "هل IVIG أفضل من CBD؟"
@@ -40,8 +41,7 @@ test "each question has its own direction on the cards, the ballot, the list, ch
     tab = anonymous().open_tab("/results/1")
     for place in [".top-ten", "#agreed", "tbody"] { expect directed(tab, place) == texts }
     expect tab.texts(css("#agreed .question")) == ["1. {english}", "2. {hebrew}", "3. {arabic}"]
-    tab.click("Download as CSV")
-    expect tab.downloads()[0].text().lines()[3] == "3,{arabic},Treatment,3,3,,200.0"
+    expect download(tab)[3] == "3,{arabic},Treatment,3,3,,200.0"
   })
 }
 

@@ -12,6 +12,7 @@ import ./helpers/answering {
   as_it_is, decline_as_it_is, decline_one, erase_from_list, erase_on_page, erase_while_merged,
   merge_into, suggested, with_one_key,
 }
+import ./helpers/reading { download, is_in_a_row, removed }
 import ./helpers/running {
   asking, cancel_round, cast, close_voting, latest_round, named, open_voting, publish_list,
   publish_vote, start_next, started, three_pick, Votes, with_questions,
@@ -20,7 +21,7 @@ import ./main { play }
 import ./merging { Candidate }
 import ./questions
 import ./results
-import ./review { about_a_liver, is_in_a_row }
+import ./review { about_a_liver }
 import ./state { SavedRound }
 
 // Publishes round 1, which has Q1 to Q12 in that order, and starts round 2 with the same questions.
@@ -47,9 +48,8 @@ fn ten_of(round: Int) -> List<Text> {
 fn expect_nothing_of_jo() {
   for round in [1, 2] {
     tab = open_tab("/results/{round}", browser: "library")
-    tab.click("Download as CSV")
     expect tab.count(css(".top-ten .question")) == 10
-    expect not tab.downloads().any(file => file.text().contains("Jo Example"))
+    expect not download(tab).any(line => line.contains("Jo Example"))
     expect not tab.received_text().contains("Jo Example")
   }
 
@@ -69,9 +69,9 @@ test "words that are erased while a round is collecting leave the earlier list t
       decline_one(desk, about_a_liver, :personal)
     }
 
-    expect becomes_true(5s, () => visitor.texts(css(".top-ten .question"))[0] == removed_text)
+    expect becomes_true(5s, () => visitor.texts(css(".top-ten .question"))[0] == removed)
     expect visitor.texts(css("tbody tr:nth-child(1) td"))
-      == [removed_text, "Treatment", "1", "100%", "100.0"]
+      == [removed, "Treatment", "1", "100%", "100.0"]
     publish_vote(desk, second_votes)
     expect_nothing_of_jo()
     kill()
@@ -98,7 +98,7 @@ test "erasing on either list's page takes the words off both, and what's merged 
     publish_vote(desk, second_votes)
     erase_on_page(desk, page, about_a_liver)
     expect_nothing_of_jo()
-    expect ten_of(1) == [Text(removed_text)] + named([2, 3, 4, 5, 6, 7, 8, 9, 10])
+    expect ten_of(1) == [Text(removed)] + named([2, 3, 4, 5, 6, 7, 8, 9, 10])
     expect ten_of(2) == named([2, 3, 4, 5, 6, 8, 9, 10, 11, 12])
     expect rows_with("Q7") == if is_merged { 1 } else { 2 }
   })
@@ -119,7 +119,7 @@ test "an open ballot keeps an erased question, and a canceled one loses it with 
     (ballot, picks) =
       (member.send(Server.questions.accepted(2)), member.send(Server.ballots.my_picks(2)))
     erase_from_list(desk, 1, about_a_liver)
-    expect ten_of(1)[0] == removed_text and ballot[0].wording.text == about_a_liver
+    expect ten_of(1)[0] == removed and ballot[0].wording.text == about_a_liver
     expect member.send(Server.questions.accepted(2)) == ballot
     expect member.send(Server.ballots.my_picks(2)) == picks
 
@@ -186,7 +186,7 @@ test "a repeat of a rewording in one round is withheld once its words are erased
 
 test "a vote is over at its deadline, even if it hasn't been counted yet" {
   (deadline, saved) = (Moment.epoch() + 12h, SavedQuestion.listed(asking(about_a_liver)))
-  (now, expected) = each((deadline - 1ms, about_a_liver), (deadline, removed_text[..]))
+  (now, expected) = each((deadline - 1ms, about_a_liver), (deadline, removed[..]))
   var db = State {}, tx = saved_state.fake_tx("cora", now)
   db.rounds.insert(1, SavedRound { details: Details { title: "Again" }, stage: :voting(deadline) })
   db.questions.insert((1, "listed"), saved)
@@ -208,7 +208,7 @@ test "if an erasure races the closing of the next vote, that list has the words 
       })
 
       listed = copy desk.send(Server.results.report(2)).outcome.standings[0].question
-      expect ten_of(1)[0] == removed_text and desk.send(Server.questions.accepted(2))[0] == listed
+      expect ten_of(1)[0] == removed and desk.send(Server.questions.accepted(2))[0] == listed
       expect is_in_a_row("Jo Example") == not listed.wording.is_removed()
     })
   })

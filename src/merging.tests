@@ -10,6 +10,7 @@ import ./helpers/answering {
   merge_into, merge_into_new, merged_one, own, reword_one, suggested, take_out_one, ticking,
   with_one_key,
 }
+import ./helpers/reading { download, is_in_a_row, overview, removed, texts_of }
 import ./helpers/running {
   asking, ballot_of, cast, close_voting, hold_vote, named, open_voting, publish_list, publish_vote,
   start_next, started, three_pick, vote, voter, Votes, with_questions,
@@ -18,7 +19,7 @@ import ./main { play }
 import ./people { invited }
 import ./questions
 import ./results
-import ./review { is_in_a_row }
+import ./review
 import ./voting
 
 // The round that the ticket's cases begin with. Oldest first, it has S1 (Ann's, waiting), Q2 (on
@@ -40,19 +41,6 @@ pub fn merged_example() -> Example {
   people = example()
   merge_into_new(people.desk, ["S1", "S3", "Q4"], "F")
   people
-}
-
-fn texts_of(listed: [Question]) -> Text { listed.map(it => Text(it.wording.text)).join(" ") }
-
-// The ballot, with what's merged into each question, and then the waiting list.
-pub fn overview(desk: TestClient, round: Int = 1) -> Text {
-  merged = desk.send(Server.merging.by_home(round))
-  listed = desk.send(Server.questions.accepted(round)).map(it => match merged.get(it.id) {
-    some(under) => Text("{it.wording.text}({texts_of(under)})")
-    none => Text(it.wording.text)
-  })
-
-  "{listed.join(" ")} | {texts_of(desk.send(Server.review.waiting(round)))}"
 }
 
 const at_first = "Q2 Q4 | S1 S3 S5"
@@ -212,13 +200,13 @@ test "a new question wins the ties of its oldest suggestion, and leads the next 
     kill()
     start([])
     standings = anonymous().send(Server.results.report(1)).outcome.standings
-    expect texts_of(standings.map(it => copy it.question)) == "F Q2 S5"
+    expect texts_of(standings.map(it => copy it.question)) == ["F", "Q2", "S5"]
     expect standings.map(it => it.place.rank() else 0) == [1, 2, 3]
     expect standings.map(it => it.score else 0) == [200.0, 200.0, 100.0]
     expect standings.map(it => copy it.first_choice_of) == [[:patients, :caregivers], [], []]
 
     start_next(desk, [])
-    expect overview(desk, round: 2) == "F Q2 S5 | "
+    expect overview(desk) == "F Q2 S5 | "
   })
 }
 
@@ -233,7 +221,7 @@ test "age decides the tenth place and an unnumbered list's order, and a suggesti
     for number in 1..=3 { _ = suggested(ann, "Late{number}") }
     merge_into(desk, ["Early"], "Q12")
     merge_into(desk, ["Late1", "Late2", "Late3"], "Q11")
-    expect texts_of(ballot_of(desk)[..2]) == "Q12 Q1"
+    expect texts_of(ballot_of(desk))[..2] == ["Q12", "Q1"]
     hold_vote(desk, Votes { patients: List.filled(voters, named([1])) })
     ten = desk.send(Server.results.report(1)).outcome.top_ten()
     first_two: List<Int> = if voters == 1 { [12, 1] } else { [1, 12] }
@@ -243,8 +231,6 @@ test "age decides the tenth place and an unnumbered list's order, and a suggesti
 }
 
 // ## Changing one's mind
-
-pub const removed = "Removed because it had personal details."
 
 test "a suggestion that's taken out waits at its own age, and an author can remove a merged one"
     with scenarios {
@@ -382,7 +368,7 @@ test "erasing a question from a list erases all that was merged into it, in that
     erase_from_list(desk, 1, "F")
     expected.outcome.standings[0].question.wording.text = removed
     expect ann.send(Server.results.report(1)) == expected
-    expect overview(desk, round: 2) == "F Q2 S5 | "
+    expect overview(desk) == "F Q2 S5 | "
       and ann.send(Server.questions.mine(1)).any(it => it.question.wording.text == "S5")
 
     for reader in [desk, ann, bo, cy, anonymous()] {
@@ -775,8 +761,7 @@ test "the list, the table and the spreadsheet say how many were merged, even onc
     expect tab.texts(css("thead th"))
       == ["Question", "Topic", "Place", "Patients", "Caregivers", "Score", "Merged"]
     expect tab.texts(css("tbody td:nth-child(7)")) == ["3", "0", "0"]
-    tab.click("Download as CSV")
-    lines = tab.downloads()[0].text().lines().map(line => Text(line))
+    lines = download(tab)
     expect lines[0].ends_with(",Score,Suggestions merged into it")
     expect lines[1..].join("\n") == """
       1,{first},Treatment,3,3,,200.0,3
@@ -803,8 +788,7 @@ test "a list has no column for merges if they were all undone, or were in anothe
     tab = desk.open_tab("/results/2")
     expect tab.texts(css("thead th")) == ["Question", "Topic", "In the ten", "Last time", "Erase"]
     expect not tab.screen().contains("merged")
-    tab.click("Download as CSV")
-    lines = tab.downloads()[0].text().lines().map(line => Text(line))
+    lines = download(tab)
     expect lines[0].ends_with(",Score,Last time") and lines[1] == "Yes,F,Treatment,,,,,1"
   })
 }

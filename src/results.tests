@@ -7,6 +7,7 @@ import ../share/round { Details }
 import ./account { joined, signed_in }
 import ./ballots
 import ./helpers/answering { decline_as_it_is, suggested }
+import ./helpers/reading { download }
 import ./helpers/running {
   asking, cancel_round, cast, close_voting, hold_vote, latest_round, named, on_ballot, open_voting,
   publish_list, publish_vote, start_next, started, vote, voter, Votes, with_questions,
@@ -155,8 +156,7 @@ test "the list, the table and the spreadsheet have every figure" with scenarios,
     expect tab.texts(css("tbody tr:nth-child(11) td"))
       == ["Q9", "Treatment", "", "20%", "25%", "0%", "45.0", "Erase"]
 
-    tab.click("Download as CSV")
-    lines = tab.downloads()[0].text().lines().map(line => Text(line))
+    lines = download(tab)
     expect lines.size == 14 and lines[0].contains("Caregivers who picked it (of 4)")
     expect lines[2] == "2,Q2,Treatment,1,3,1,128.3" and lines[13] == ",Q12,Treatment,0,0,0,0.0"
   })
@@ -180,8 +180,7 @@ test "a lone clinician's first choice is listed, but their figures are shown now
     expect tab.count(css(".score")) == 0
     expect tab.texts(css("tbody tr:nth-child(10) td"))
       == ["Q12", "Treatment", "Yes", "0%", "0%", "Erase"]
-    tab.click("Download as CSV")
-    expect tab.downloads()[0].text().lines()[10] == "Yes,Q12,Treatment,0,0,,"
+    expect download(tab)[10] == "Yes,Q12,Treatment,0,0,,"
   })
 }
 
@@ -234,8 +233,7 @@ test "with one or two clinicians, the chart, the table and the spreadsheet are u
       == ["Question", "Topic", "In the ten", "Patients", "Caregivers", "Erase"]
     expect tab.texts(css("tbody td:nth-child(1)")) == named([1, 2, 3, 4, 5, 6, 7, 8, 9, 10, 11, 12])
 
-    tab.click("Download as CSV")
-    lines = tab.downloads()[0].text().lines().map(line => Text(line))
+    lines = download(tab)
     expect lines[0].contains("In the ten ({clinicians_notice})")
     expect lines[1..].join("\n") == """
       Yes,Q1,Treatment,2,0,,
@@ -262,8 +260,7 @@ test "the table and the spreadsheet say which questions missed an unranked list"
     expect tab.texts(css(".top-ten .question")) == ten and tab.count(css(".rank")) == 0
     expect tab.texts(css("tbody td:nth-child(1)")) == ten + named([10, 11])
     expect tab.texts(css("tbody td:nth-child(3)"))[9..] == ["Yes", "No", "No"]
-    tab.click("Download as CSV")
-    lines = tab.downloads()[0].text().lines().map(line => Text(line))
+    lines = download(tab)
     expect lines[10..]
       == ["Yes,Q12,Treatment,0,0,,", "No,Q10,Treatment,0,0,,", "No,Q11,Treatment,0,0,,"]
   })

@@ -9,19 +9,16 @@ import ./helpers/answering {
   decline_as_it_is, decline_one, erase_from_list, erase_on_page, erase_while_merged, fill_in,
   merge_into, suggested, ticking, with_one_key,
 }
+import ./helpers/reading { download, is_in_a_row, overview, removed, texts_of }
 import ./helpers/running {
-  asking, cancel_round, cast, close_voting, hold_vote, named, on_ballot, open_voting, publish_list,
-  start_next, started, three_pick, Votes, with_questions,
+  asking, ballot_of, cancel_round, cast, close_voting, hold_vote, named, on_ballot, open_voting,
+  publish_list, start_next, started, three_pick, Votes, with_questions,
 }
 import ./main { play }
-import ./merging { Candidate, overview }
+import ./merging { Candidate }
 import ./people { invited }
 import ./questions
 import ./results
-
-fn ballot_texts(member: TestClient) -> List<Text> {
-  member.send(Server.questions.accepted(1)).map(question => "{question.wording.text}")
-}
 
 test "a coordinator rewords and accepts a suggestion, and adds another" with scenarios, test_tabs {
   play(() => {
@@ -113,7 +110,7 @@ test "a question that's erased can't be read from the canceled round that it cam
     start_next(coordinator, [])
     carried = copy coordinator.send(Server.questions.accepted(2))[1]
     decline_as_it_is(coordinator, carried, :personal)
-    expect ballot_texts(joined("stranger")).is_empty()
+    expect ballot_of(joined("stranger"), round: 1).is_empty()
     expect ann.send(Server.questions.mine(1)).is_empty()
   })
 }
@@ -125,7 +122,7 @@ test "a question isn't accepted if its author has reworded it since it was read"
     _ = ann.send(Server.questions.reword(1, seen.id, Edit.of(seen.wording, asking("Buy my pills"))))
     expect coordinator.send(Server.review.accept(Seen.of(seen))) fails e
       and e.code == "changed_elsewhere"
-    expect ballot_texts(ann).is_empty()
+    expect ballot_of(ann).is_empty()
   })
 }
 
@@ -151,7 +148,7 @@ test "a declined question leaves the ballot, and a late Accept doesn't bring it 
     decline_as_it_is(coordinator, seen.value, :answered)
     expect coordinator.send(Server.review.accept(seen)) fails e
       and e.message == "That question has already been declined."
-    expect ballot_texts(coordinator).is_empty()
+    expect ballot_of(coordinator).is_empty()
   })
 }
 
@@ -167,7 +164,7 @@ test "a declined question can't be reworded, but it can be suggested again" with
       and e.message == "That question has already been declined."
 
     coordinator.send(Server.review.accept(Seen.of(suggested(ann, "Does rest help?"))))
-    expect ballot_texts(ann) == ["Does rest help?"]
+    expect texts_of(ballot_of(ann)) == ["Does rest help?"]
   })
 }
 
@@ -199,7 +196,6 @@ test "a stray space doesn't make a question a new one" with scenarios {
 // ## Erasing a question once voting has closed
 
 const about_jo = "Why did Jo Example, 9, have seizures after her transplant?"
-const removed = "Removed because it had personal details."
 
 // Opens a vote on Q1 to Q12, casts its ballots, and returns its coordinator and Ann. Q2 is hers,
 // and is about Jo. The ten will be Q2, Q5, Q1, Q3, Q4 and Q6 to Q10.
@@ -253,8 +249,7 @@ test "an erased question keeps its place and figures in the list, chart, table a
       expect tab.texts(css("tbody tr:nth-child(1) td"))[1..6]
         == ["Treatment", "1", "100%", "100%", "200.0"]
 
-      tab.click("Download as CSV")
-      lines = tab.downloads()[0].text().lines().map(line => Text(line))
+      lines = download(tab)
       expect lines.size == 13 and lines[1] == "1,{removed},Treatment,3,3,,200.0"
       expect lines[11..] == [",Q11,Treatment,0,0,,0.0", ",{removed},Treatment,0,0,,0.0"]
 
@@ -275,7 +270,7 @@ test "only a coordinator has a button to erase a question, and it asks first"
     expect tab.has_text(css("dialog"), about_jo)
     expect tab.has_text(css("dialog"), "This can't be undone.")
     tab.click("Keep it")
-    expect ballot_texts(ann).has(about_jo) and tab.count(css("tbody button")) == 12
+    expect texts_of(ballot_of(ann)).has(about_jo) and tab.count(css("tbody button")) == 12
 
     tab.click("Erase {about_jo}")
     tab.click("Yes, erase it")
@@ -299,7 +294,7 @@ test "a question can't be erased from a list while voting is open, or by its aut
     counted = outcome_for(ann)
     expect erase_from_list(ann, 1, about_jo) fails e and e.kind is :forbidden
     expect coordinator.send(Server.review.erase(1, "made-up")) fails e and e.kind is :not_found
-    expect outcome_for(ann) == counted and ballot_texts(ann)[1] == about_jo
+    expect outcome_for(ann) == counted and texts_of(ballot_of(ann))[1] == about_jo
   })
 }
 
@@ -315,8 +310,7 @@ test "the next round leaves out an erased question, and a canceled round can't b
       and e.message == "This round was canceled."
 
     start_next(coordinator, [])
-    expect coordinator.send(Server.questions.accepted(2)).map(it => Text(it.wording.text))
-      == named([1, 3, 4, 5, 6, 7, 8, 9, 10, 11, 12])
+    expect texts_of(ballot_of(coordinator)) == named([1, 3, 4, 5, 6, 7, 8, 9, 10, 11, 12])
   })
 }
 
@@ -413,12 +407,6 @@ fn list_words_about_jo(way: Way, cora: TestClient, ann: TestClient) -> Call {
   }
 
   save
-}
-
-// No call can send what no row has, so this also covers one that's added later. The tables whose
-// names begin with kit_ are Stet's, and keep replies for a day in case a save is repeated.
-pub fn is_in_a_row(words: Str) -> Bool {
-  stored_rows().any(row => not row.table.starts_with("kit_") and row.value.contains(words))
 }
 
 test "erased words are in no row and no reply, however they got there and wherever they placed"

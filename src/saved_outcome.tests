@@ -7,6 +7,7 @@ import ../share/question { Wording }
 import ../share/round { Details }
 import ./account { signed_in }
 import ./comparing { expect_second_page }
+import ./helpers/reading { removed }
 import ./helpers/running { named }
 import ./main
 import ./results
@@ -124,7 +125,7 @@ test "a question can be erased from a list that an earlier release published" wi
     signed_in("admin").send(Server.review.erase(1, "03"))
     kill()
     start(["RELEASE=new"])
-    expected.outcome.standings[2].question.wording.text = "Removed because it had personal details."
+    expected.outcome.standings[2].question.wording.text = removed
     expect anonymous().send(Server.results.report(1)) == expected
   })
 }

@@ -4,11 +4,11 @@ import server/rules as store_rules
 import server/scenarios { TestClient, checkpoint, kill, start }
 import ./account { signed_in }
 import ./helpers/answering { decline_one, merge_into, merge_into_new, reword_one, take_out_one }
+import ./helpers/reading { overview }
 import ./helpers/running {
   asking, close_voting, latest_round, open_voting, publish_list, start_next, vote,
 }
 import ./main
-import ./merging { overview }
 import ./voting
 
 // The tables that a round needs, as the last release that couldn't merge had them.
@@ -119,7 +119,7 @@ test "a ballot that has or inherits the same words twice can't open until one is
   scenarios.run(release_with_old_rounds, autostart: false, () => {
     desk = upgraded_from(if round == 1 { "collecting" } else { "published" })
     if round == 2 { start_next(desk, []) }
-    expect overview(desk, round: round) == "Is 5 mg enough? Q3 Is 5mg enough? | "
+    expect overview(desk) == "Is 5 mg enough? Q3 Is 5mg enough? | "
     (tab, since) = (desk.open_tab("/coordinate"), checkpoint())
     tab.type("Last day to vote", "2027-03-14")
     tab.click("Open voting")

@@ -6,9 +6,10 @@ import ../share/group { Group }
 import ./account { joined }
 import ./ballots
 import ./helpers/answering { as_it_is, fill_in, suggested }
+import ./helpers/reading { texts_of }
 import ./helpers/running {
-  asking, cancel_round, close_voting, latest_round, on_ballot, open_voting, start_next, started,
-  voter, with_questions,
+  asking, ballot_of, cancel_round, close_voting, latest_round, on_ballot, open_voting, start_next,
+  started, voter, with_questions,
 }
 import ./main { play }
 import ./questions
@@ -213,8 +214,7 @@ test "while suggestions are stopped, a member can't suggest or reword, and a coo
     coordinator.send(Server.review.accept(Seen.of(coordinator.send(Server.review.waiting(1))[0])))
     coordinator.send(Server.review.add(1, asking("Does diet help?")))
     open_voting(coordinator)
-    expect ann.send(Server.questions.accepted(1)).map(it => Text(it.wording.text))
-      == ["Q1", "Q2", "Does sleep help?", "Does diet help?"]
+    expect texts_of(ballot_of(ann)) == ["Q1", "Q2", "Does sleep help?", "Does diet help?"]
   })
 }
 
