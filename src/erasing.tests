@@ -1,327 +1,236 @@
-// Erasing a question's words, in a community that has had several rounds.
+// Erasing words while their round is collecting, and leaving no trace of them. erasing_lists.tests
+// has erasing from a result, and erasing_rounds.tests how far an erasure reaches in other rounds.
 import calls { Edit, Seen }
-import tasks
-import test_tabs { BrowserTab, css, open_tab }
-import server/saved_state
-import server/scenarios { TestClient, anonymous, becomes_true, kill, start, stored_rows }
-import ../share/question { QuestionText }
-import ../share/round { Details }
-import ./account { joined, signed_in }
-import ./ballots
+import test_tabs { css }
+import server/scenarios { Call, TestClient, anonymous, becomes_true, kill, start, wait }
+import ./account { joined }
 import ./helpers/answering {
-  as_it_is, decline_as_it_is, decline_one, erase_from_list, erase_on_page, erase_while_merged,
-  merge_into, suggested, with_one_key,
+  decline_as_it_is, decline_one, erase_on_page, erase_while_merged, merge_into, merge_into_new, own,
+  suggested, take_out_one, ticking, with_one_key,
 }
-import ./helpers/reading { download, is_in_a_row, removed }
-import ./helpers/running {
-  asking, cancel_round, cast, close_voting, latest_round, named, open_voting, publish_list,
-  publish_vote, start_next, started, three_pick, Votes, with_questions,
-}
+import ./helpers/example { Example, example, merged_example }
+import ./helpers/reading { is_in_a_row, overview, removed }
+import ./helpers/running { asking, hold_vote, publish_list, started, Votes, with_questions }
 import ./main { play }
 import ./merging { Candidate }
+import ./people { invited }
 import ./questions
 import ./results
-import ./review { about_a_liver }
-import ./state { SavedRound }
+import ./review
 
-// Publishes round 1, which has Q1 to Q12 in that order, and starts round 2 with the same questions.
-// Q1 is about Jo, and all three patients picked it.
-fn second_round() -> TestClient {
-  desk = started()
-  desk.send(Server.review.add(1, asking(about_a_liver)))
-  for number in 2..=12 { desk.send(Server.review.add(1, asking("Q{number}"))) }
-  publish_vote(desk, Votes { patients: three_pick([about_a_liver]) })
-  start_next(desk, [])
-  desk
-}
+pub const about_jo = "Why did my son Jo Example's liver fail at 6?"
 
-const second_votes = Votes {
-  patients: three_pick(["Q8", "Q9", "Q10", "Q11", "Q12"]),
-  caregivers: three_pick(["Q2", "Q3", "Q4", "Q5", "Q6"]),
-}
+// ## Declining for personal details
 
-fn ten_of(round: Int) -> List<Text> {
-  ten = anonymous().send(Server.results.report(round)).outcome.top_ten()
-  ten.map(it => Text(it.question.wording.text))
-}
-
-fn expect_nothing_of_jo() {
-  for round in [1, 2] {
-    tab = open_tab("/results/{round}", browser: "library")
-    expect tab.count(css(".top-ten .question")) == 10
-    expect not download(tab).any(line => line.contains("Jo Example"))
-    expect not tab.received_text().contains("Jo Example")
-  }
-
-  expect not is_in_a_row("Jo Example")
-}
-
-test "words that are erased while a round is collecting leave the earlier list too"
+test "a suggestion with personal details is erased, and its author is told"
     with scenarios, test_tabs {
-  is_merged = each(false, true)
   play(() => {
-    desk = second_round()
-    visitor = open_tab("/results/1", browser: "phone")
-    if is_merged {
-      merge_into(desk, [about_a_liver], "Q2")
-      erase_while_merged(desk, about_a_liver)
+    (coordinator, ann) = (started(), joined("ann"))
+    _ = suggested(ann, "Why does Tom fall?")
+    desk = coordinator.open_tab("/coordinate")
+    desk.click("Decline Why does Tom fall?")
+    desk.type("Reason to give its author", "personal")
+    desk.set_network(each(:ok, :lost_reply(1)))
+    desk.click("Decline it")
+    wait(10s)
+    expect desk.is_visible("Waiting to be read (0)")
+    expect desk.screen() == coordinator.open_tab("/coordinate").screen()
+
+    home = ann.open_tab("/")
+    expect home.texts(css("#mine .question")) == ["This was erased, since it had personal details."]
+    expect home.is_visible("Please ask again in general terms.")
+  })
+}
+
+test "declining for personal details erases the declined and merged copies too" with scenarios {
+  play(() => {
+    (desk, ann, bo) = (started(), joined("ann"), joined("bo"))
+    copies = List.filled_by(3, _ => suggested(ann, about_jo))
+    _ = suggested(bo, "Why do livers fail?")
+    desk.send(Server.review.accept(Seen.of(copies[0])))
+    decline_one(desk, about_jo, :duplicate)
+    home = Candidate { question: copies[0], is_on_ballot: true }
+    ticked = ticking(desk, [about_jo, "Why do livers fail?"])
+    desk.send(Server.merging.into_listed(1, ticked, Seen.of(home)))
+    decline_one(desk, about_jo, :personal)
+
+    mine = ann.send(Server.questions.mine(1))
+    expect not mine.any(it => it.question.wording.text.contains("Jo Example"))
+    expect mine.map(it => copy it.status)
+      == [:declined(:personal), :declined(:duplicate), :declined(:personal)]
+    expect overview(desk) == " | Why do livers fail?" and not is_in_a_row("Jo Example")
+  })
+}
+
+test "a repeat of a rewording isn't answered with words that were declined as personal"
+    with scenarios {
+  play(() => {
+    (desk, ann) = (started(), joined("ann"))
+    first = suggested(ann, "Kidneys")
+    change = Edit.of(first.wording, asking("Tom's kidneys"))
+    save = with_one_key(ann).new_call(Server.questions.reword(1, first.id, change))
+    expect save.send().contains("Tom's kidneys")
+    decline_one(desk, "Tom's kidneys", :personal)
+    expect not save.send().contains("Tom's kidneys")
+  })
+}
+
+// ## Erasing a merged suggestion
+
+test "an erased suggestion stays merged, and its home stays as old" with scenarios {
+  play(() => {
+    Example { desk, .. } = merged_example()
+    erase_while_merged(desk, "S1")
+    expect overview(desk) == "F({removed} S3 Q4) Q2 | S5"
+  })
+}
+
+test "an erased suggestion is declined for personal details where it would go back to waiting"
+    with scenarios {
+  play(() => {
+    Example { desk, bo, .. } = merged_example()
+    merge_into(desk, ["F", "S5"], "Q2")
+    erase_while_merged(desk, "S3")
+    expect overview(desk) == "Q2(S1 {removed} Q4 S5 F) | "
+    if each(false, true) { take_out_one(desk, removed) }
+    decline_one(desk, "Q2", :answered)
+    expect overview(desk) == " | S1 Q4 S5 F"
+    expect bo.send(Server.questions.mine(1)).map(it => copy it.status) == [:declined(:personal)]
+  })
+}
+
+test "an author still sees where an erased suggestion went, and then that it was declined"
+    with scenarios, test_tabs {
+  play(() => {
+    Example { desk, ann, .. } = merged_example()
+    erase_while_merged(desk, "S1")
+    tab = ann.open_tab("/")
+    expect tab.texts(css("#mine .question")) == ["S5", removed]
+    expect tab.texts(css("#mine .merged-into")) == ["It went into: F"]
+    expect not tab.received_text().contains(`"S1"`)
+
+    take_out_one(desk, removed)
+    expect becomes_true(5s, () => tab.is_visible("This was erased, since it had personal details."))
+    expect tab.texts(css("#mine .badge")) == ["Waiting to be read", "Declined"]
+    expect tab.count(css("#mine .merged-into")) == 0
+  })
+}
+
+test "erasing a merged suggestion leaves a copy that's waiting or on the ballot to be answered"
+    with scenarios {
+  play(() => {
+    Example { desk, bo, .. } = example()
+    merge_into_new(desk, ["S1"], "S1")
+    _ = suggested(bo, "S3")
+    merge_into(desk, ["S3"], "Q2")
+    for text in ["S1", "S3"] { erase_while_merged(desk, text) }
+    expect overview(desk) == "S1({removed}) Q2({removed}) Q4 | S5 S3"
+  })
+}
+
+// ## Leaving no trace
+
+test "a merged suggestion's erased words are in no row and no reply, even as a copy or a repeat"
+    with scenarios {
+  is_by_author = each(true, false)
+  play(() => {
+    (Example { desk, ann, bo, .. }, (cora, _)) = (example(), invited("cora", :coordinator))
+    first = own(ann, "S1")
+    change = Edit.of(first.wording, asking("Why does Tom fall?"))
+    save = if is_by_author {
+      with_one_key(ann).new_call(Server.questions.reword(1, first.id, change))
     } else {
-      decline_one(desk, about_a_liver, :personal)
+      with_one_key(cora).new_call(Server.review.reword(1, first.id, change))
     }
 
-    expect becomes_true(5s, () => visitor.texts(css(".top-ten .question"))[0] == removed)
-    expect visitor.texts(css("tbody tr:nth-child(1) td"))
-      == [removed, "Treatment", "1", "100%", "100.0"]
-    publish_vote(desk, second_votes)
-    expect_nothing_of_jo()
+    expect save.send().contains("Tom")
+    decline_as_it_is(desk, suggested(ann, "why does Tom fall"), :duplicate)
+    merge_into(desk, [suggested(bo, "WHY does Tom fall?").wording.text], "Q2")
+    merge_into_new(desk, ["Why does Tom fall?", "S3"], "F")
+    erase_while_merged(desk, "Why does Tom fall?")
     kill()
     start([])
-    expect_nothing_of_jo()
+    expect overview(desk) == "F({removed} S3) Q2({removed}) Q4 | S5"
+    expect not save.send().contains("Tom") and not is_in_a_row("Tom")
   })
 }
 
-test "declining a question for another reason changes no earlier list" with scenarios {
-  play(() => {
-    desk = second_round()
-    before = anonymous().send(Server.results.report(1))
-    decline_one(desk, about_a_liver, each(:duplicate, :answered, :off_topic))
-    expect anonymous().send(Server.results.report(1)) == before
-  })
-}
+// How the words about Jo get onto the ballot.
+type Way = added | accepted | reworded_by_author | reworded_by_coordinator | suggested_twice
 
-test "erasing on either list's page takes the words off both, and what's merged off just its own"
-    with scenarios, test_tabs {
-  (page, is_merged) = (each(1, 2), each(false, true))
-  play(() => {
-    desk = second_round()
-    if is_merged { merge_into(desk, ["Q7"], about_a_liver) }
-    publish_vote(desk, second_votes)
-    erase_on_page(desk, page, about_a_liver)
-    expect_nothing_of_jo()
-    expect ten_of(1) == [Text(removed)] + named([2, 3, 4, 5, 6, 7, 8, 9, 10])
-    expect ten_of(2) == named([2, 3, 4, 5, 6, 8, 9, 10, 11, 12])
-    expect rows_with("Q7") == if is_merged { 1 } else { 2 }
-  })
-}
-
-// Counts the questions' own rows that have just these words.
-fn rows_with(text: Str) -> Int {
-  stored_rows().count(row => row.table == "questions" and row.value.contains("\"{text}\""))
-}
-
-test "an open ballot keeps an erased question, and a canceled one loses it with the next erasure"
-    with scenarios {
-  play(() => {
-    desk = second_round()
-    open_voting(desk)
-    cast(desk, Votes { patients: three_pick([about_a_liver, "Q2"]) })
-    member = signed_in("patients2-0")
-    (ballot, picks) =
-      (member.send(Server.questions.accepted(2)), member.send(Server.ballots.my_picks(2)))
-    erase_from_list(desk, 1, about_a_liver)
-    expect ten_of(1)[0] == removed and ballot[0].wording.text == about_a_liver
-    expect member.send(Server.questions.accepted(2)) == ballot
-    expect member.send(Server.ballots.my_picks(2)) == picks
-
-    if each(false, true) { close_voting(desk) }
-    cancel_round(desk)
-    start_next(desk, [])
-    decline_one(desk, about_a_liver, :personal)
-    expect not is_in_a_row("Jo Example")
-  })
-}
-
-fn expect_what_goes_and_stays(tab: BrowserTab) {
-  for words in [
-    "The same words are erased in every round, even a canceled one",
-    "what was merged into them is erased too, but only in that round",
-    "A copy that's waiting or on the ballot stays while its round is collecting or voting",
-    "This can't be undone.",
-  ] {
-    expect tab.has_text(css("dialog"), words)
+// Puts them last on the ballot. Returns the last save that had them, which a page may send again.
+fn list_words_about_jo(way: Way, cora: TestClient, ann: TestClient) -> Call {
+  (by_cora, by_ann) = (with_one_key(cora), with_one_key(ann))
+  save = match way {
+    :added => by_cora.new_call(Server.review.add(1, asking(about_jo)))
+    :accepted | :suggested_twice => by_ann.new_call(Server.questions.suggest(1, asking(about_jo)))
+    :reworded_by_author | :reworded_by_coordinator => {
+      first = suggested(ann, "Why?")
+      change = Edit.of(first.wording, asking(about_jo))
+      if way is :reworded_by_author {
+        by_ann.new_call(Server.questions.reword(1, first.id, change))
+      } else {
+        by_cora.new_call(Server.review.reword(1, first.id, change))
+      }
+    }
   }
+
+  expect save.send().status() == 200
+  if way is :suggested_twice { _ = suggested(ann, about_jo.replace("Why", "why ")) }
+  for i, question in cora.send(Server.review.waiting(1)) {
+    seen = Seen.of(question)
+    if i == 0 {
+      cora.send(Server.review.accept(seen))
+    } else {
+      decline_as_it_is(cora, question, :duplicate)
+    }
+  }
+
+  save
 }
 
-test "each dialog that erases says what goes and what stays" with scenarios, test_tabs {
-  play(() => {
-    desk = second_round()
-    merge_into(desk, ["Q7"], "Q2")
-    tab = desk.open_tab("/results/1")
-    tab.click("Erase Q3")
-    expect_what_goes_and_stays(tab)
-    tab.click("Keep it")
-
-    tab.visit("/coordinate")
-    tab.click("1 merged suggestion")
-    tab.click("Erase Q7")
-    expect_what_goes_and_stays(tab)
-    tab.click("Keep it")
-
-    tab.click("Decline Q2")
-    tab.type("Reason to give its author", "personal")
-    expect_what_goes_and_stays(tab)
-    expect tab.has_text(css("dialog"), "So will any with the same words. The others keep theirs.")
-    tab.type("Reason to give its author", "answered")
-    expect not tab.has_text(css("dialog"), "same words")
-    tab.click("Decline it")
-    expect ten_of(1)[1] == "Q2" and tab.texts(css("#waiting .question")) == ["Q7"]
-  })
-}
-
-test "a repeat of a rewording in one round is withheld once its words are erased from another"
+test "erased words are in no row and no reply, however they got there and left a collecting round"
     with scenarios {
+  (way, is_merged) = (each(Way.all), each(true, false))
   play(() => {
-    (desk, ann) = (with_questions(2), joined("ann"))
-    first = suggested(ann, "Why?")
-    change = Edit.of(first.wording, asking(about_a_liver))
-    save = with_one_key(ann).new_call(Server.questions.reword(1, first.id, change))
-    expect save.send().contains("Jo Example")
-    decline_one(desk, about_a_liver, :off_topic)
-    publish_vote(desk, Votes { patients: [["Q1"]] })
-    start_next(desk, [about_a_liver])
-    decline_one(desk, about_a_liver, :personal)
+    (admin, (cora, _), ann) = (with_questions(1), invited("cora", :coordinator), joined("ann"))
+    save = list_words_about_jo(way, cora, ann)
+    if is_merged {
+      merge_into(admin, [about_jo], "Q1")
+      erase_while_merged(admin, about_jo)
+    } else {
+      decline_one(admin, about_jo, :personal)
+    }
+
+    kill()
+    start([])
     expect not save.send().contains("Jo Example") and not is_in_a_row("Jo Example")
   })
 }
 
-test "a vote is over at its deadline, even if it hasn't been counted yet" {
-  (deadline, saved) = (Moment.epoch() + 12h, SavedQuestion.listed(asking(about_a_liver)))
-  (now, expected) = each((deadline - 1ms, about_a_liver), (deadline, removed[..]))
-  var db = State {}, tx = saved_state.fake_tx("cora", now)
-  db.rounds.insert(1, SavedRound { details: Details { title: "Again" }, stage: :voting(deadline) })
-  db.questions.insert((1, "listed"), saved)
-  remove_everywhere(edit db, edit tx, saved)
-  expect db.questions.get((1, "listed"))?.wording.text == expected
-}
-
-test "if an erasure races the closing of the next vote, that list has the words whole or not at all"
-    with scenarios {
+test "erased words are in no row and no reply, however they got there and wherever they placed"
+    with scenarios, test_tabs {
+  (way, is_in_the_ten, is_published) = (each(Way.all), each(true, false), each(true, false))
   play(() => {
-    desk = second_round()
-    open_voting(desk)
-    cast(desk, Votes { patients: [[about_a_liver]] })
-    simulate(only: [], () => {
-      _ = tasks.map_index(2, i => if i == 0 {
-        erase_from_list(desk, 1, about_a_liver)
-      } else {
-        close_voting(desk)
-      })
+    (admin, (cora, _), ann) = (with_questions(10), invited("cora", :coordinator), joined("ann"))
+    save = list_words_about_jo(way, cora, ann)
+    hold_vote(admin, Votes { patients: [[if is_in_the_ten { about_jo } else { "Q1" }]] })
+    if is_published { publish_list(admin) }
+    expect is_in_a_row("Jo Example")
 
-      listed = copy desk.send(Server.results.report(2)).outcome.standings[0].question
-      expect ten_of(1)[0] == removed and desk.send(Server.questions.accepted(2))[0] == listed
-      expect is_in_a_row("Jo Example") == not listed.wording.is_removed()
-    })
-  })
-}
-
-// ## A slow, plain model of how far an erasure reaches, which shares no code with the server
-
-type Subject = Int where 0 <= it <= 3
-type Answer = unanswered | listed | declined | merged(home: Subject)
-data Drawn { subject: Subject, answer: Answer, is_retyped: Bool }
-
-// Only the last round can be under way, so an earlier one that's drawn that way is published.
-type Progress = collecting | voting | closed | published | canceled | counted_and_canceled
-data DrawnRound { rows: [Drawn; 5], progress: Progress }
-
-// A suggestion as it was really answered.
-data Asked { question: Question, subject: Subject, answer: Answer, progress: Progress }
-
-fn Progress.is_under_way(self) -> Bool { self is :collecting | :voting }
-
-fn Asked.is_erasable(self) -> Bool {
-  match @progress {
-    :collecting => @answer is not :declined
-    :closed | :published => @answer is :listed
-    else => false
-  }
-}
-
-fn Asked.loses_words(self, chosen: Asked, everything: [Asked]) -> Bool {
-  if self == chosen { return true }
-  is_answered = @answer is :declined | :merged(_)
-  if @progress.is_under_way() { return is_answered and @subject == chosen.subject }
-  was_merged_into_it = everything.any(it => {
-    (it.question.round, it.subject, it.answer)
-      == (@question.round, @subject, Answer.merged(chosen.subject))
-  })
-
-  @subject == chosen.subject or (is_answered and was_merged_into_it)
-}
-
-// Ann suggests each row. One whose answer can't be given is declined.
-fn run_round(desk: TestClient, ann: TestClient, rows: [Drawn], progress: Progress) -> List<Asked> {
-  round = latest_round(desk).number
-  for row in rows {
-    text: QuestionText = if row.is_retyped { "why  {row.subject}." } else { "Why {row.subject}?" }
-    _ = suggested(ann, text)
-  }
-
-  var asked = List<Asked>()
-  for i, question in desk.send(Server.review.waiting(round)) {
-    listed = asked.filter(it => it.answer is :listed)
-    var answer = rows[i].answer
-    if answer is :listed and not listed.any(it => it.subject == rows[i].subject) {
-      desk.send(Server.review.accept(Seen.of(question)))
-    } else if answer is :merged(subject)
-        and listed.first_where(it => it.subject == subject) is some(home) {
-      ticked: Seen<List<Candidate>> = Seen.of([as_it_is(desk, question)])
-      desk.send(Server.merging.into_listed(round, ticked, Seen.of(as_it_is(desk, home.question))))
-    } else if answer is not :unanswered or progress is not :collecting {
-      decline_as_it_is(desk, question, :duplicate)
-      answer = :declined
+    erase_on_page(admin, 1, about_jo)
+    kill()
+    start([])
+    expect not save.send().contains("Jo Example")
+    for reader in [admin, ann, anonymous()] {
+      replies = [
+        reader.post_call(Server.results.report(1)),
+        reader.post_call(Server.questions.accepted(1)),
+        reader.post_call(Server.questions.mine(1)),
+      ]
+      expect not replies.any(reply => reply.contains("Jo Example"))
     }
 
-    asked.push(Asked { question, subject: rows[i].subject, answer, progress })
-  }
-
-  if progress is :collecting { return asked }
-  open_voting(desk)
-  cast(desk, Votes { patients: [["Q1"]] })
-  if progress is not :voting | :canceled { close_voting(desk) }
-  if progress is :published { publish_list(desk) }
-  if progress is :canceled | :counted_and_canceled { cancel_round(desk) }
-  asked
-}
-
-fn erase_chosen(desk: TestClient, chosen: Asked) {
-  if chosen.progress is not :collecting {
-    desk.send(Server.review.erase(chosen.question.round, chosen.question.id))
-  } else if chosen.answer is :merged(_) {
-    desk.send(Server.review.erase_merged(Seen.of(chosen.question)))
-  } else {
-    decline_as_it_is(desk, chosen.question, :personal)
-  }
-}
-
-test "an erasure takes just the words that the model says, from any three rounds" (
-  history: [DrawnRound; 3],
-  pick: u8,
-) with scenarios {
-  set_time_limit(5m)
-  play(() => {
-    (desk, ann) = (with_questions(2), joined("ann"))
-    var everything = List<Asked>()
-    for i, round in history {
-      if i > 0 { start_next(desk, ["Q1", "Q2"], keeps_questions: false) }
-      is_too_early = i < 2 and round.progress is :collecting | :voting | :closed
-      progress = if is_too_early { Progress.published } else { round.progress }
-      everything.append(run_round(desk, ann, round.rows, progress))
-    }
-
-    erasable = everything.filter(it => it.is_erasable())
-    chosen = erasable.get(pick % max(erasable.size, 1)) else return
-    erase_chosen(desk, chosen)
-
-    (rows, outcomes) = (stored_rows("questions"), stored_rows("outcomes"))
-    for asked in everything {
-      Question { id, round, wording } = asked.question
-      keeps_words = not asked.loses_words(chosen, everything)
-      row = rows.first_where(it => it.key.contains(id)) else panic("no row is removed")
-      expect row.value.contains(wording.text) == keeps_words
-      if asked.answer is :listed and outcomes.first_where(it => it.key == "{round}") is some(list) {
-        expect list.value.contains(wording.text) == keeps_words
-      }
-    }
+    expect not is_in_a_row("Jo Example")
   })
 }

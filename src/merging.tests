@@ -6,14 +6,14 @@ import ../share/question { QuestionText, Reason }
 import ./account { joined }
 import ./ballots
 import ./helpers/answering {
-  accept_one, decline_as_it_is, decline_one, erase_from_list, erase_while_merged, looked_at,
-  merge_into, merge_into_new, merged_one, own, reword_one, suggested, take_out_one, ticking,
-  with_one_key,
+  accept_one, decline_as_it_is, decline_one, erase_from_list, looked_at, merge_into, merge_into_new,
+  merged_one, own, reword_one, suggested, take_out_one, ticking,
 }
-import ./helpers/reading { download, is_in_a_row, overview, removed, texts_of }
+import ./helpers/example { cast_and_close, Example, example, example_vote, merged_example }
+import ./helpers/reading { download, overview, removed, texts_of }
 import ./helpers/running {
-  asking, ballot_of, cast, close_voting, hold_vote, named, open_voting, publish_list, publish_vote,
-  start_next, started, three_pick, vote, voter, Votes, with_questions,
+  asking, ballot_of, close_voting, hold_vote, named, open_voting, publish_list, publish_vote,
+  start_next, started, vote, voter, Votes, with_questions,
 }
 import ./main { play }
 import ./people { invited }
@@ -21,27 +21,6 @@ import ./questions
 import ./results
 import ./review
 import ./voting
-
-// The round that the ticket's cases begin with. Oldest first, it has S1 (Ann's, waiting), Q2 (on
-// the ballot), S3 (Bo's, waiting), Q4 (Cy's, on the ballot) and S5 (Ann's, waiting).
-pub data Example { desk: TestClient, ann: TestClient, bo: TestClient, cy: TestClient }
-
-pub fn example() -> Example {
-  (desk, ann, bo, cy) = (started(), joined("ann"), joined("bo"), joined("cy"))
-  _ = suggested(ann, "S1")
-  desk.send(Server.review.add(1, asking("Q2")))
-  _ = suggested(bo, "S3")
-  desk.send(Server.review.accept(Seen.of(suggested(cy, "Q4"))))
-  _ = suggested(ann, "S5")
-  Example { desk, ann, bo, cy }
-}
-
-// The same, once S1, S3 and Q4 have been merged into the new question F.
-pub fn merged_example() -> Example {
-  people = example()
-  merge_into_new(people.desk, ["S1", "S3", "Q4"], "F")
-  people
-}
 
 const at_first = "Q2 Q4 | S1 S3 S5"
 
@@ -178,19 +157,6 @@ test "a question is as old as the oldest suggestion that's merged into it now" w
   })
 }
 
-// Goes on from `merged_example`, and opens voting on F, Q2 and S5.
-pub fn example_vote() -> Example {
-  people = merged_example()
-  accept_one(people.desk, "S5")
-  open_voting(people.desk)
-  people
-}
-
-pub fn cast_and_close(desk: TestClient) {
-  cast(desk, Votes { patients: three_pick(["F", "Q2"]), caregivers: three_pick(["F", "Q2", "S5"]) })
-  close_voting(desk)
-}
-
 test "a new question wins the ties of its oldest suggestion, and leads the next ballot too"
     with scenarios {
   play(() => {
@@ -254,65 +220,6 @@ test "a suggestion is taken out even if its author then has more than ten waitin
   })
 }
 
-test "an erased suggestion is declined for personal details where it would go back to waiting"
-    with scenarios {
-  play(() => {
-    Example { desk, bo, .. } = merged_example()
-    merge_into(desk, ["F", "S5"], "Q2")
-    erase_while_merged(desk, "S3")
-    expect overview(desk) == "Q2(S1 {removed} Q4 S5 F) | "
-    if each(false, true) { take_out_one(desk, removed) }
-    decline_one(desk, "Q2", :answered)
-    expect overview(desk) == " | S1 Q4 S5 F"
-    expect bo.send(Server.questions.mine(1)).map(it => copy it.status) == [:declined(:personal)]
-  })
-}
-
-test "an erased suggestion stays merged, and its home stays as old" with scenarios {
-  play(() => {
-    Example { desk, .. } = merged_example()
-    erase_while_merged(desk, "S1")
-    expect overview(desk) == "F({removed} S3 Q4) Q2 | S5"
-  })
-}
-
-test "a merged suggestion's erased words are in no row and no reply, even as a copy or a repeat"
-    with scenarios {
-  is_by_author = each(true, false)
-  play(() => {
-    (Example { desk, ann, bo, .. }, (cora, _)) = (example(), invited("cora", :coordinator))
-    first = own(ann, "S1")
-    change = Edit.of(first.wording, asking("Why does Tom fall?"))
-    save = if is_by_author {
-      with_one_key(ann).new_call(Server.questions.reword(1, first.id, change))
-    } else {
-      with_one_key(cora).new_call(Server.review.reword(1, first.id, change))
-    }
-
-    expect save.send().contains("Tom")
-    decline_as_it_is(desk, suggested(ann, "why does Tom fall"), :duplicate)
-    merge_into(desk, [suggested(bo, "WHY does Tom fall?").wording.text], "Q2")
-    merge_into_new(desk, ["Why does Tom fall?", "S3"], "F")
-    erase_while_merged(desk, "Why does Tom fall?")
-    kill()
-    start([])
-    expect overview(desk) == "F({removed} S3) Q2({removed}) Q4 | S5"
-    expect not save.send().contains("Tom") and not is_in_a_row("Tom")
-  })
-}
-
-test "erasing a merged suggestion leaves a copy that's waiting or on the ballot to be answered"
-    with scenarios {
-  play(() => {
-    Example { desk, bo, .. } = example()
-    merge_into_new(desk, ["S1"], "S1")
-    _ = suggested(bo, "S3")
-    merge_into(desk, ["S3"], "Q2")
-    for text in ["S1", "S3"] { erase_while_merged(desk, text) }
-    expect overview(desk) == "S1({removed}) Q2({removed}) Q4 | S5 S3"
-  })
-}
-
 test "a late Take out or Erase doesn't undo what has happened since" with scenarios {
   play(() => {
     Example { desk, ann, .. } = merged_example()
@@ -355,59 +262,6 @@ test "once voting opens, nothing is merged, taken out, erased or removed, or pic
   })
 }
 
-// ## Erasing a question from a result
-
-test "erasing a question from a list erases all that was merged into it, in that round alone"
-    with scenarios {
-  play(() => {
-    Example { desk, ann, bo, cy } = example_vote()
-    cast_and_close(desk)
-    publish_list(desk)
-    start_next(desk, [])
-    var expected = ann.send(Server.results.report(1))
-    erase_from_list(desk, 1, "F")
-    expected.outcome.standings[0].question.wording.text = removed
-    expect ann.send(Server.results.report(1)) == expected
-    expect overview(desk) == "F Q2 S5 | "
-      and ann.send(Server.questions.mine(1)).any(it => it.question.wording.text == "S5")
-
-    for reader in [desk, ann, bo, cy, anonymous()] {
-      replies = [
-        reader.post_call(Server.results.report(1)),
-        reader.post_call(Server.questions.accepted(1)),
-        reader.post_call(Server.questions.mine(1)),
-        reader.post_call(Server.review.waiting(1)),
-        reader.post_call(Server.merging.by_home(1)),
-      ]
-      for text in ["F", "S1", "S3", "Q4"] {
-        expect not replies.any(reply => reply.contains("\"{text}\""))
-      }
-    }
-  })
-}
-
-test "erasing from a list reaches a merged suggestion's copies, but no other listed question"
-    with scenarios {
-  play(() => {
-    (desk, ann) = (started(), joined("ann"))
-    first = suggested(ann, "Why?")
-    change = Edit.of(first.wording, asking("Why does Tom fall?"))
-    save = with_one_key(ann).new_call(Server.questions.reword(1, first.id, change))
-    expect save.send().contains("Tom")
-    decline_as_it_is(desk, suggested(ann, "why does Tom fall"), :duplicate)
-    for text in ["Does rest help?", "Does sleep help?"] { _ = suggested(ann, text) }
-    merge_into_new(desk, ["Why does Tom fall?", "Does rest help?"], "F")
-    merge_into_new(desk, ["Does sleep help?"], "Does rest help?")
-    hold_vote(desk, Votes { patients: [["F"]] })
-
-    erase_from_list(desk, 1, "F")
-    expect not save.send().contains("Tom") and not is_in_a_row("Tom")
-    expect overview(desk) == "{removed} Does rest help? | "
-    expect ann.send(Server.questions.mine(1)).map(it => Text(it.question.wording.text))
-      == [removed, removed, removed, "Does sleep help?"]
-  })
-}
-
 // ## Telling authors
 
 const homes = "#mine .merged-into"
@@ -436,23 +290,6 @@ test "each author sees which question theirs went into, in its current words, an
     tabs[2].click("Remove Q4")
     tabs[2].click(css("dialog button", text: "Remove"))
     expect overview(desk) == "Why tired?(S1 S3) Q2 | S5"
-  })
-}
-
-test "an author still sees where an erased suggestion went, and then that it was declined"
-    with scenarios, test_tabs {
-  play(() => {
-    Example { desk, ann, .. } = merged_example()
-    erase_while_merged(desk, "S1")
-    tab = ann.open_tab("/")
-    expect tab.texts(css("#mine .question")) == ["S5", removed]
-    expect tab.texts(css(homes)) == ["It went into: F"]
-    expect not tab.received_text().contains(`"S1"`)
-
-    take_out_one(desk, removed)
-    expect becomes_true(5s, () => tab.is_visible("This was erased, since it had personal details."))
-    expect tab.texts(css("#mine .badge")) == ["Waiting to be read", "Declined"]
-    expect tab.count(css(homes)) == 0
   })
 }
 
