@@ -1,7 +1,6 @@
-import calls { Edit, Seen }
 import test_tabs { BrowserTab, css, open_tab }
 import server/scenarios { TestClient, anonymous, kill, start }
-import ../share/group { Group, Headcount }
+import ../share/group { Headcount }
 import ../share/question { Question, QuestionText, Wording }
 import ../share/round { Details }
 import ./account { signed_in }

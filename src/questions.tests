@@ -1,5 +1,5 @@
-import test_tabs { BrowserTab, css }
-import server/scenarios { TestClient, wait }
+import test_tabs { css }
+import server/scenarios { wait }
 import ../share/question { QuestionText }
 import ./account { joined }
 import ./helpers/answering { fill_in, suggested }

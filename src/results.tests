@@ -2,7 +2,7 @@ import calls { Edit }
 import tasks
 import test_tabs { css, open_tab }
 import server/scenarios { TestClient, anonymous, becomes_true, kill, start, wait }
-import ../share/group { Group, Headcount }
+import ../share/group { Headcount }
 import ../share/round { Details }
 import ./account { joined, signed_in }
 import ./ballots

@@ -1,4 +1,4 @@
-import calls { Edit, Seen }
+import calls { Seen }
 import test_tabs { css, open_tab }
 import server/rules as store_rules
 import server/scenarios { TestClient, checkpoint, kill, start }

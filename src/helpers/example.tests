@@ -20,7 +20,10 @@ pub fn example() -> Example {
   Example { desk, ann, bo, cy }
 }
 
-// The same, once S1, S3 and Q4 have been merged into the new question F.
+// The overview of `example`, before anything is merged.
+pub const at_first = "Q2 Q4 | S1 S3 S5"
+
+// Goes on from `example`, and merges S1, S3 and Q4 into the new question F.
 pub fn merged_example() -> Example {
   people = example()
   merge_into_new(people.desk, ["S1", "S3", "Q4"], "F")
