@@ -8,7 +8,7 @@ import ./helpers/answering {
   decline_as_it_is, decline_one, erase_on_page, erase_while_merged, merge_into, merge_into_new, own,
   suggested, take_out_one, ticking, with_one_key,
 }
-import ./helpers/example { example, Example, merged_example }
+import ./helpers/example { Example, example, merged_example }
 import ./helpers/reading { is_in_a_row, overview, removed }
 import ./helpers/running { asking, hold_vote, publish_list, started, Votes, with_questions }
 import ./main { play }

@@ -229,8 +229,8 @@ test "an exclamation mark counts, and so does a question mark that doesn't close
   expect words_of(each("Why!", "Why！", "Why?!", "¿Why?", "Wh?y", "\"Why?\"")) != words_of("Why?")
 }
 
-// How the last release told whether words were the same.
-fn earlier_words_of(text: Str) -> Text {
+// How words were compared before the test took in every script.
+fn narrower_words_of(text: Str) -> Text {
   visible = text.chars.list().filter(char => not unicode.is_default_ignorable(char))
   var plain = visible.map(char => Text("{char}")).join("")
   for (curly, straight) in [("‘", "'"), ("’", "'"), ("“", "\""), ("”", "\"")] {
@@ -241,11 +241,11 @@ fn earlier_words_of(text: Str) -> Text {
   unicode.name_key(unicode.words(sentence).join(" "))
 }
 
-test "words that the last release took to be the same still are" (
+test "words that the first, narrower test took to be the same still are" (
   start: Text,
   middle: Sentence,
   end: Text,
 ) {
   text = "{start}{middle.typed()}{end}"
-  expect words_of(earlier_words_of(text)) == words_of(text)
+  expect words_of(narrower_words_of(text)) == words_of(text)
 }

@@ -1,5 +1,4 @@
 import test_tabs { css, open_tab }
-import server/rules
 import server/saved_state
 import server/scenarios { anonymous, kill, start }
 import ../share/outcome { Place }
@@ -7,24 +6,24 @@ import ../share/question { Wording }
 import ../share/round { Details }
 import ./account { signed_in }
 import ./comparing { expect_second_page }
+import ./helpers/answering { erase_from_list }
+import ./helpers/old_release { play_after_upgrade }
 import ./helpers/reading { removed }
 import ./helpers/running { named }
-import ./main
 import ./results
-import ./review
 import ./state { SavedQuestion, SavedRound }
 
 // The tables that a published list needs, as the release with version 1 had them.
-type OldState {
+type WithVersion1 {
   rounds: store.Table<Int, SavedRound> = store.Table(),
   outcomes: store.Table<Int, OutcomeV1> = store.Table(),
   questions: store.Table<(Int, Text), SavedQuestion> = store.Table(),
 }
 
-OldState is store.Tables
+WithVersion1 is store.Tables
 
-OldState is saved_state.Stored {
-  fn rules(_before: OldState, _after: OldState, edit _tx: saved_state.Tx) {}
+WithVersion1 is saved_state.Stored {
+  fn rules(_before: WithVersion1, _after: WithVersion1, edit _tx: saved_state.Tx) {}
 }
 
 // How many patients and caregivers picked Q1 to Q13, of four each.
@@ -55,56 +54,35 @@ fn old_outcome(order: [Int], clinicians: u32) -> OutcomeV1 {
   OutcomeV1 { voters: Headcount { patients: 4, caregivers: 4, clinicians }, standings }
 }
 
-// Stands in for that release, and publishes a round for each outcome.
-fn publish_as_version_1(outcomes: [OutcomeV1]) {
-  database = saved_state.Database<OldState>.new()
-  with saved_state.Store = database.open() {
-    database.change(rules.no_caller(), (db, tx) => {
-      for i, outcome in outcomes {
-        (round, details) = (i + 1, Details { title: "Priorities" })
-        db.rounds.insert(round, SavedRound { details, stage: :published(tx.now) })
-        for row in outcome.standings {
-          db.questions.insert((round, row.question.id), SavedQuestion.listed(row.question.wording))
-        }
-
-        db.outcomes.insert(round, outcome)
-      }
-    })
+fn publish(edit db: WithVersion1, now: Moment, outcome: OutcomeV1) {
+  (round, details) = (db.rounds.size() + 1, Details { title: "Priorities" })
+  db.rounds.insert(round, SavedRound { details, stage: :published(now) })
+  for row in outcome.standings {
+    db.questions.insert((round, row.question.id), SavedQuestion.listed(row.question.wording))
   }
+
+  db.outcomes.insert(round, outcome)
 }
 
 // Its list is of the vote in which one clinician picked Q3, Q6 and Q9.
-fn either_release() -> u8 {
-  if Env.get("RELEASE") != "old" { return main.main() }
-  publish_as_version_1([old_outcome([3, 6, 9, 1, 2, 5, 4, 7, 8, 10, 11, 12], 1)]) catch _ {
-    return 1
-  }
-
-  0
+fn save_one_list(edit db: WithVersion1, edit tx: saved_state.Tx) {
+  publish(edit db, tx.now, old_outcome([3, 6, 9, 1, 2, 5, 4, 7, 8, 10, 11, 12], 1))
 }
 
-fn either_release_with_two_lists() -> u8 {
-  if Env.get("RELEASE") != "old" { return main.main() }
-  first = old_outcome([1, 2, 3, 4, 5, 6, 7, 8, 9, 10, 11, 12], 0)
+fn save_two_lists(edit db: WithVersion1, edit tx: saved_state.Tx) {
+  publish(edit db, tx.now, old_outcome([1, 2, 3, 4, 5, 6, 7, 8, 9, 10, 11, 12], 0))
   var second = old_outcome([3, 2, 12, 13, 1, 4, 5, 6, 7, 8, 9, 10, 11], 0)
   for edit row in second.standings { row.question.round = 2 }
-  publish_as_version_1([first, second]) catch _ { return 1 }
-  0
+  publish(edit db, tx.now, second)
 }
 
 test "two lists that an earlier release published are compared" with scenarios, test_tabs {
-  scenarios.run(either_release_with_two_lists, autostart: false, () => {
-    start(["RELEASE=old"])
-    start(["RELEASE=new"])
-    expect_second_page(open_tab("/results/2"))
-  })
+  play_after_upgrade(save_two_lists, () => { expect_second_page(open_tab("/results/2")) })
 }
 
 test "a list that was published with a lone clinician's picks on top is now unranked"
     with scenarios, test_tabs {
-  scenarios.run(either_release, autostart: false, () => {
-    start(["RELEASE=old"])
-    start(["RELEASE=new"])
+  play_after_upgrade(save_one_list, () => {
     tab = open_tab("/results/1")
     expect tab.texts(css(".top-ten .question")) == named([1, 2, 3, 4, 5, 6, 7, 8, 9, 10])
     expect tab.count(css(".rank")) == 0
@@ -118,13 +96,11 @@ test "a list that was published with a lone clinician's picks on top is now unra
 }
 
 test "a question can be erased from a list that an earlier release published" with scenarios {
-  scenarios.run(either_release, autostart: false, () => {
-    start(["RELEASE=old"])
-    start(["RELEASE=new", "ADMIN_EMAIL=admin@example.com", "ADMIN_PASSWORD=a-password"])
+  play_after_upgrade(save_one_list, () => {
     var expected = anonymous().send(Server.results.report(1))
-    signed_in("admin").send(Server.review.erase(1, "03"))
+    erase_from_list(signed_in("admin"), 1, "Q3")
     kill()
-    start(["RELEASE=new"])
+    start([])
     expected.outcome.standings[2].question.wording.text = removed
     expect anonymous().send(Server.results.report(1)) == expected
   })
