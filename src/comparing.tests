@@ -4,7 +4,7 @@ import ../share/group { Headcount }
 import ../share/question { Question, QuestionText, Wording }
 import ../share/round { Details }
 import ./account { signed_in }
-import ./helpers/answering { decline_one, erase_from_list, reword_one }
+import ./helpers/answering { decline_one, erase_from_list, merge_into, reword_one }
 import ./helpers/reading { download, removed }
 import ./helpers/running {
   asking, cancel_round, cast, close_voting, latest_round, named, on_ballot, open_voting,
@@ -300,6 +300,55 @@ test "the table sorts by last time's places as numbers, and then by its words"
     tab.click(css("th button", text: "Last time"))
     expect tab.texts(css("tbody td:nth-child(4)")).join(" ")
       == "1 2 3 4 5 6 7 8 9 10 Missed Missed New"
+  })
+}
+
+// ## Beside the numbers of merged suggestions
+
+const formula = `=1+1, or "two"?`
+
+// Publishes round 1 as Q2, Q1 and Q3. In round 2, S is merged into Q3, which three patients pick.
+// Returns a member's tab on the second list.
+fn second_list_with_a_merge(clinicians: List<List<Text>>) -> BrowserTab {
+  desk = with_questions(3)
+  publish_vote(desk, Votes { patients: three_pick(["Q2"]) })
+  start_next(desk, [formula, "S"])
+  merge_into(desk, ["S"], "Q3")
+  publish_vote(desk, Votes { patients: three_pick(["Q3"]), clinicians })
+  signed_in("patients2-0").open_tab("/results/2")
+}
+
+test "a numbered list has both extra columns, and its spreadsheet has no formula"
+    with scenarios, test_tabs {
+  play(() => {
+    tab = second_list_with_a_merge([])
+    expect tab.texts(css("thead th"))
+      == ["Question", "Topic", "Place", "Last time", "Patients", "Score", "Merged"]
+    expect marked(tab)
+      == ["Q3 (Up from 3)", "Q1 (Same place)", "Q2 (Down from 1)", "{formula} (New)"]
+    lines = download(tab)
+    expect lines[0].ends_with(",Score,Suggestions merged into it,Last time")
+    expect lines[1..] == [
+      "1,Q3,Treatment,3,,,100.0,1,3",
+      "2,Q1,Treatment,0,,,0.0,0,2",
+      "3,Q2,Treatment,0,,,0.0,0,1",
+      `4,"'=1+1, or ""two""?","Treatment","0","","","0.0","0","New"`,
+    ]
+  })
+}
+
+test "an unnumbered list has both extra columns too" with scenarios, test_tabs {
+  play(() => {
+    tab = second_list_with_a_merge([["Q1"]])
+    expect tab.texts(css("thead th"))
+      == ["Question", "Topic", "In the ten", "Last time", "Patients", "Merged"]
+    expect marked(tab)[..3] == [
+      "Q1 (In the ten last time, at place 2)",
+      "Q2 (In the ten last time, at place 1)",
+      "Q3 (In the ten last time, at place 3)",
+    ]
+    expect download(tab)[1..4]
+      == ["Yes,Q1,Treatment,0,,,,0,2", "Yes,Q2,Treatment,0,,,,0,1", "Yes,Q3,Treatment,3,,,,1,3"]
   })
 }
 

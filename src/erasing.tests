@@ -5,11 +5,11 @@ import test_tabs { css }
 import server/scenarios { Call, TestClient, anonymous, becomes_true, kill, start, wait }
 import ./account { joined }
 import ./helpers/answering {
-  decline_as_it_is, decline_one, erase_on_page, erase_while_merged, merge_into, merge_into_new, own,
-  suggested, take_out_one, ticking, with_one_key,
+  as_it_is, decline_as_it_is, decline_one, erase_on_page, erase_while_merged, looked_at, merge_into,
+  merge_into_new, own, suggested, take_out_one, ticking, with_one_key,
 }
-import ./helpers/example { Example, example, merged_example }
-import ./helpers/reading { is_in_a_row, overview, removed }
+import ./helpers/example { example, Example, merged_example }
+import ./helpers/reading { is_in_a_row, overview, removed, texts_of }
 import ./helpers/running { asking, hold_vote, publish_list, started, Votes, with_questions }
 import ./main { play }
 import ./merging { Candidate }
@@ -59,6 +59,24 @@ test "declining for personal details erases the declined and merged copies too" 
     expect mine.map(it => copy it.status)
       == [:declined(:personal), :declined(:duplicate), :declined(:personal)]
     expect overview(desk) == " | Why do livers fail?" and not is_in_a_row("Jo Example")
+  })
+}
+
+test "the copies of a question that's declined as personal keep their answers, and a waiting one its words"
+    with scenarios {
+  play(() => {
+    (desk, ann, text) = (with_questions(1), joined("ann"), "Why does Tom fall?")
+    copies = List.filled_by(4, _ => suggested(ann, text))
+    decline_as_it_is(desk, copies[1], :off_topic)
+    (ticked, home) = (as_it_is(desk, copies[2]), looked_at(desk, "Q1"))
+    desk.send(Server.merging.into_listed(1, Seen.of([ticked]), Seen.of(home)))
+    decline_as_it_is(desk, copies[0], :personal)
+
+    mine = ann.send(Server.questions.mine(1))
+    expect texts_of(mine.map(it => copy it.question))
+      == ["This was erased, since it had personal details.", removed, removed, text]
+    expect mine.map(it => copy it.status)
+      == [:declined(:personal), :declined(:off_topic), :merged(home.question.id), :waiting]
   })
 }
 

@@ -13,7 +13,7 @@ import ./helpers/answering {
   as_it_is, decline_as_it_is, decline_one, erase_from_list, erase_on_page, erase_while_merged,
   merge_into, suggested, with_one_key,
 }
-import ./helpers/reading { download, is_in_a_row, removed }
+import ./helpers/reading { download, is_in_a_row, overview, removed, texts_of }
 import ./helpers/running {
   asking, ballot_of, cancel_round, cast, close_voting, latest_round, named, open_voting,
   publish_list, publish_vote, start_next, started, three_pick, Votes, with_questions,
@@ -102,6 +102,27 @@ test "erasing on either list's page takes the words off both, and what's merged 
     expect ten_of(1) == [Text(removed)] + named([2, 3, 4, 5, 6, 7, 8, 9, 10])
     expect ten_of(2) == named([2, 3, 4, 5, 6, 8, 9, 10, 11, 12])
     expect rows_with("Q7") == if is_merged { 1 } else { 2 }
+  })
+}
+
+test "an earlier list's copy takes along what was merged into it, and that round's copies of those"
+    with scenarios {
+  play(() => {
+    (desk, ann) = (started(), joined("ann"))
+    for text in ["A", "B"] { desk.send(Server.review.add(1, asking(text))) }
+    for _ in 0..2 { _ = suggested(ann, "C") }
+    merge_into(desk, ["C"], "A")
+    decline_one(desk, "C", :answered)
+    publish_vote(desk, Votes { patients: three_pick(["A"]) })
+    start_next(desk, ["C"])
+    decline_one(desk, "A", :personal)
+
+    report = anonymous().send(Server.results.report(1))
+    expect ten_of(1) == [removed, "B"]
+    expect report.merged.get(report.outcome.standings[0].question.id) == 1
+    expect texts_of(ann.send(Server.questions.mine(1)).map(it => copy it.question))
+      == [removed, removed]
+    expect overview(desk) == "B C | "
   })
 }
 

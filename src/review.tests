@@ -5,7 +5,7 @@ import ../share/group { Group }
 import ./account { joined }
 import ./ballots
 import ./helpers/answering { fill_in, suggested }
-import ./helpers/reading { texts_of }
+import ./helpers/reading { overview, texts_of }
 import ./helpers/running {
   asking, ballot_of, cancel_round, latest_round, open_voting, start_next, started, voter,
   with_questions,
@@ -49,6 +49,31 @@ test "a question isn't accepted if its author has reworded it since it was read"
   })
 }
 
+test "if an author and a coordinator both reword a suggestion, the second is asked whose to keep"
+    with scenarios, test_tabs {
+  (is_author_first, keeps_own) = (each(true, false), each(true, false))
+  play(() => {
+    (desk, ann) = (started(), joined("ann"))
+    _ = suggested(ann, "Rest?")
+    tabs = [ann.open_tab("/"), desk.open_tab("/coordinate")]
+    texts = ["Does sleep help?", "Does rest help?"]
+    for i, verb in ["Edit", "Reword"] {
+      tabs[i].click("{verb} Rest?")
+      tabs[i].type("New wording", texts[i])
+    }
+
+    (first, second) = if is_author_first { (0, 1) } else { (1, 0) }
+    for i in [first, second] { tabs[i].click("Save") }
+    expect overview(desk) == " | {texts[first]}" and tabs[first].count(css("li form")) == 0
+    expect tabs[second].has_text(css("li form"), "This changed to “{texts[first]}”")
+    expect tabs[second].is_visible("Keep mine") and tabs[second].is_visible("Use theirs")
+
+    tabs[second].click(if keeps_own { "Keep mine" } else { "Use theirs" })
+    tabs[second].click("Save")
+    expect overview(desk) == " | {texts[if keeps_own { second } else { first }]}"
+  })
+}
+
 test "once a question is accepted, its author can't reword or withdraw it" with scenarios {
   play(() => {
     (coordinator, ann) = (started(), joined("ann"))
@@ -84,6 +109,24 @@ test "a stray space doesn't make a question a new one" with scenarios {
     coordinator.send(Server.review.add(1, asking("Does rest help?")))
     expect coordinator.send(Server.review.add(1, asking("Does rest  help?"))) fails e
       and e.message == "That question is already on the ballot."
+  })
+}
+
+test "a closing mark or another apostrophe makes no new question, but any other sign does"
+    with scenarios {
+  play(() => {
+    desk = started()
+    for text in ["Τι φταίει;", "Is it Crohn´s?", "Why?"] {
+      desk.send(Server.review.add(1, asking(text)))
+    }
+
+    for text in ["Τι φταίει", "is it Crohn's"] {
+      expect desk.send(Server.review.add(1, asking(text))) fails e
+        and e.message == "That question is already on the ballot."
+    }
+
+    for text in ["Why!", "¿Why?", "Is it Crohns?"] { desk.send(Server.review.add(1, asking(text))) }
+    expect ballot_of(desk).size == 6
   })
 }
 
