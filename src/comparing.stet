@@ -6,8 +6,8 @@ import ../share/outcome { Outcome, Place, Standing }
 import ../share/question { removed_text }
 import ../share/round { Round }
 import ./access
-import ./questions { words_of }
 import ./rounds
+import ./same_words { words_of }
 import ./state { State }
 
 // ## The rules' terms, which the claims use and the code doesn't

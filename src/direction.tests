@@ -11,7 +11,7 @@ import ./helpers/running {
   three_pick, Votes, with_questions,
 }
 import ./main { play }
-import ./questions
+import ./repeats
 import ./review
 
 // Each asks whether IVIG is better than CBD.
@@ -132,6 +132,6 @@ test "a notice that quotes another's rewording, or typing that was lost, gives i
 
 test "a refusal that quotes questions gives each its own direction" {
   listed = [hebrew, "{hebrew}?"].map(text => Question { id: "", round: 1, wording: asking(text) })
-  expect questions.check_no_repeats(listed) fails e
+  expect repeats.check_no_repeats(listed) fails e
     and e.message.starts_with("“\u{2068}{hebrew}\u{2069}” and “\u{2068}{hebrew}?\u{2069}” have")
 }

@@ -2,22 +2,21 @@
 import server/backend { Tx }
 import ../share/outcome { Outcome, Standing }
 import ../share/question { Question, removed_text, Wording }
-import ./questions
 import ./roles { Role }
+import ./same_words { words_of }
 import ./saved_outcome { SavedOutcome }
 import ./state { SavedQuestion, State }
 
 // ## The rules' terms, which the claims use and the code doesn't
 
 pub spec fn is_copy(saved: SavedQuestion, wording: Wording) -> Bool {
-  saved.status != :declined(:personal)
-    and questions.words_of(saved.wording.text) == questions.words_of(wording.text)
+  saved.status != :declined(:personal) and words_of(saved.wording.text) == words_of(wording.text)
 }
 
 spec fn have_same_words(db: State, round: Int, id: Text, other_id: Text) -> Bool {
   db.questions.row((round, id)) is some(one)
     and db.questions.row((round, other_id)) is some(other)
-    and questions.words_of(one.wording.text) == questions.words_of(other.wording.text)
+    and words_of(one.wording.text) == words_of(other.wording.text)
 }
 
 // A merged or declined copy is reached in any round. Once a round's vote is over, so is one on its
@@ -113,7 +112,7 @@ pub fn remove_everywhere(edit db: State, edit tx: Tx, chosen: SavedQuestion) {
     if has_true_list(old db, round) and db.outcomes.row(round) is some(saved) {
       every standing in saved.outcome.standings {
         text = standing.question.wording.text
-        text == removed_text or questions.words_of(text) != questions.words_of(chosen.wording.text)
+        text == removed_text or words_of(text) != words_of(chosen.wording.text)
       }
     }
   }
@@ -162,10 +161,10 @@ fn ids_with_words(db: State, round: Int, wording: Wording) -> List<Text> {
     result.has(id) == (db.questions.row((round, id)) is some(saved) and is_copy(saved, wording))
   }
 
-  words = questions.words_of(wording.text)
+  words = words_of(wording.text)
   rows = db.questions.all().under(round).to_list()
   copies = rows.filter(((_, saved)) => {
-    saved.status != :declined(:personal) and questions.words_of(saved.wording.text) == words
+    saved.status != :declined(:personal) and words_of(saved.wording.text) == words
   })
 
   prove every row in copies {
@@ -203,13 +202,13 @@ fn answered_copies(db: State, round: Int, originals: [Text]) -> List<Text> {
   }
 
   erased = Set.of(originals.filter_map(id => {
-    questions.words_of((try db.questions.get((round, id))).wording.text)
+    words_of((try db.questions.get((round, id))).wording.text)
   }))
 
   rows = db.questions.all().under(round).to_list()
   copies = rows.filter(((_, saved)) => {
     saved.status is not :waiting | :accepted | :declined(:personal)
-      and erased.has(questions.words_of(saved.wording.text))
+      and erased.has(words_of(saved.wording.text))
   })
 
   prove every row in copies {

@@ -3,7 +3,8 @@
 import calls { Seen }
 import server/backend { Staff, Tx }
 import ../share/question { Question, removed_text, Wording }
-import ./questions
+import ./repeats
+import ./rounds
 import ./state { SavedQuestion, State }
 
 // All that a coordinator goes by in ticking a question, choosing it as the home or declining it.
@@ -84,7 +85,7 @@ export mutation into_new(
   move(edit db, round, ticked.value, home_id)
 
   // This comes last, since the new question may have the words of one that has just left.
-  questions.check_not_listed(db, round, wording, except: home_id)
+  repeats.check_not_listed(db, round, wording, except: home_id)
 }
 
 // It has the words and the status that were seen, and just those suggestions are merged into it.
@@ -128,7 +129,7 @@ fn check_ticked(db: State, round: Int, ticked: Seen<List<Candidate>>) {
     db.rounds.row(round)?.stage == :collecting and ticked.value.all(it => is_as_seen(db, round, it))
   }
 
-  questions.check_collecting(db, round)
+  rounds.check_collecting(db, round)
   if ticked.value.is_empty() { fail calls.invalid("Tick the questions to merge.") }
   ticked.check_unchanged(
     ticked.value.filter_map(it => candidate(db, round, it.question.id)),
@@ -242,7 +243,7 @@ fn sent_back(saved: SavedQuestion) -> SavedQuestion {
 }
 
 pub fn still_merged(db: State, round: Int, id: Str) -> SavedQuestion {
-  questions.check_collecting(db, round)
+  rounds.check_collecting(db, round)
   if db.questions.get((round, id)) is some(saved) and saved.status is :merged(_) { return saved }
   fail calls.not_found("That suggestion is no longer merged.")
 }

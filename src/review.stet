@@ -4,7 +4,7 @@ import server/backend { Staff, Tx }
 import ../share/question { Question, Reason, removed_text, Wording }
 import ./erasing
 import ./merging { Candidate }
-import ./questions
+import ./repeats
 import ./rounds
 import ./state { SavedQuestion, SavedRound, State }
 
@@ -18,14 +18,14 @@ export mutation set_stopped(_: Staff, edit db: State, round: Int, is_stopped: Bo
   claim succeeds == ((old db).rounds.row(round)?.stage == :collecting)
   claim if succeeds { db.rounds.row(round)?.are_suggestions_stopped == is_stopped }
 
-  questions.check_collecting(db, round)
+  rounds.check_collecting(db, round)
   db.rounds.put(round, SavedRound { ..rounds.find(db, round), are_suggestions_stopped: is_stopped })
 }
 
 // For a question that came by post or at a meeting. It goes straight on the ballot.
 export mutation add(_: Staff, edit db: State, edit tx: Tx, round: Int, wording: Wording) {
-  questions.check_collecting(db, round)
-  questions.check_not_listed(db, round, wording)
+  rounds.check_collecting(db, round)
+  repeats.check_not_listed(db, round, wording)
   db.questions.insert((round, tx.new_id()), SavedQuestion.listed(wording))
 }
 
@@ -38,7 +38,7 @@ export mutation reword(
 ) -> Wording {
   saved = still_open(db, round, id)
   wording = change.over(saved.wording)
-  if saved.status is :accepted { questions.check_not_listed(db, round, wording, except: id) }
+  if saved.status is :accepted { repeats.check_not_listed(db, round, wording, except: id) }
   db.questions.put((round, id), SavedQuestion { ..saved, wording })
   wording
 }
@@ -48,7 +48,7 @@ export mutation accept(_: Staff, edit db: State, seen: Seen<Question>) {
   Question { round, id, .. } = seen.value
   saved = still_open(db, round, id)
   seen.check_unchanged(saved.shown(round, id))
-  questions.check_not_listed(db, round, saved.wording, except: id)
+  repeats.check_not_listed(db, round, saved.wording, except: id)
   db.questions.put((round, id), SavedQuestion { ..saved, status: :accepted })
 }
 
@@ -181,7 +181,7 @@ fn not_on_the_ballot() -> calls.CallError { calls.not_found("That question isn't
 
 // Returns a question that a coordinator can still do something about.
 fn still_open(db: State, round: Int, id: Str) -> SavedQuestion {
-  questions.check_collecting(db, round)
+  rounds.check_collecting(db, round)
   saved = db.questions.get((round, id)) else fail calls.not_found("That question was withdrawn.")
   if saved.status is :declined(_) {
     fail calls.invalid("That question has already been declined.")

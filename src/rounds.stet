@@ -63,6 +63,12 @@ pub fn find(db: State, number: Int) -> SavedRound {
   db.rounds.get(number) else fail calls.not_found("There's no such round.")
 }
 
+pub fn check_collecting(db: State, round: Int) {
+  if find(db, round).stage is not :collecting {
+    fail calls.invalid("This round has stopped collecting questions, so they can't change now.")
+  }
+}
+
 pub fn shown(number: Int, saved: SavedRound) -> Round {
   SavedRound { details, stage, are_suggestions_stopped } = saved
   Round { number, details, stage, are_suggestions_stopped }

@@ -5,8 +5,8 @@ import server/saved_state { Tx }
 import ../share/outcome { Outcome, Standing }
 import ../share/question { Question, removed_text, Wording }
 import ../share/round { Stage }
-import ./questions { words_of }
 import ./roles { Role }
+import ./same_words { words_of }
 import ./saved_outcome { SavedOutcome }
 import ./state { Ballot, SavedQuestion, SavedRound, State }
 

@@ -5,7 +5,7 @@ import server/jobs
 import ../share/question { Question }
 import ../share/round { Round }
 import ./access
-import ./questions
+import ./repeats
 import ./rounds
 import ./rules
 import ./saved_outcome { SavedOutcome }
@@ -42,7 +42,7 @@ export mutation open(
     }
   }
 
-  questions.check_no_repeats(listed)
+  repeats.check_no_repeats(listed)
   check_deadline(closes_at, now)
 
   // A stop ends with the collecting, so it isn't published with the round.
