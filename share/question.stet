@@ -50,3 +50,10 @@ pub table Reason | label: Str                        | explanation: Str {
 
 // A merged suggestion's home is the question on the ballot that carries it.
 pub type Status = waiting | accepted | declined(Reason) | merged(home_id: Text)
+
+// A candidate is waiting or on the ballot, so it's a question of its own that members may vote on.
+pub fn Status.is_candidate(self) -> Bool {
+  claim result == (self is :waiting | :accepted)
+
+  self is not :declined(_) | :merged(_)
+}

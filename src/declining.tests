@@ -4,7 +4,7 @@ import test_tabs { css }
 import server/scenarios { becomes_true, wait }
 import ./account { joined }
 import ./helpers/answering { accept_one, decline_as_it_is, decline_one, merge_into, own, suggested }
-import ./helpers/example { example, Example }
+import ./helpers/example { Example, example }
 import ./helpers/reading { overview, texts_of }
 import ./helpers/running { asking, ballot_of, started }
 import ./main { play }

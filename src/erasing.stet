@@ -24,7 +24,7 @@ spec fn have_same_words(db: State, round: Int, id: Text, other_id: Text) -> Bool
 spec fn is_reached(db: State, round: Int, id: Text, wording: Wording, now: Moment) -> Bool {
   (some(saved_round), some(saved)) =
     (db.rounds.row(round), db.questions.row((round, id))) else return false
-  is_answered = saved.status is not :waiting | :accepted | :declined(:personal)
+  is_answered = not saved.status.is_candidate() and saved.status != :declined(:personal)
   if not saved_round.stage.is_over_at(now) { return is_answered and is_copy(saved, wording) }
   is_copy(saved, wording)
     or (is_answered and any merged: Text {
@@ -207,7 +207,8 @@ fn answered_copies(db: State, round: Int, originals: [Text]) -> List<Text> {
 
   rows = db.questions.all().under(round).to_list()
   copies = rows.filter(((_, saved)) => {
-    saved.status is not :waiting | :accepted | :declined(:personal)
+    not saved.status.is_candidate()
+      and saved.status != :declined(:personal)
       and erased.has(words_of(saved.wording.text))
   })
 

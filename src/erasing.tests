@@ -4,15 +4,16 @@ import calls { Edit, Seen }
 import test_tabs { css }
 import server/scenarios { Call, TestClient, anonymous, becomes_true, kill, start, wait }
 import ./account { joined }
+import ./candidates { Candidate }
 import ./helpers/answering {
   as_it_is, decline_as_it_is, decline_one, erase_on_page, erase_while_merged, looked_at, merge_into,
   merge_into_new, own, suggested, take_out_one, ticking, with_one_key,
 }
-import ./helpers/example { example, Example, merged_example }
+import ./helpers/example { Example, example, merged_example }
 import ./helpers/reading { is_in_a_row, overview, removed, texts_of }
 import ./helpers/running { asking, hold_vote, publish_list, started, Votes, with_questions }
 import ./main { play }
-import ./merging { Candidate }
+import ./merging
 import ./people { invited }
 import ./questions
 import ./results

@@ -8,6 +8,7 @@ import ../share/question { Question, QuestionText }
 import ../share/round { Details }
 import ./account { joined, signed_in }
 import ./ballots
+import ./candidates { Candidate }
 import ./erasing { about_jo }
 import ./helpers/answering {
   as_it_is, decline_as_it_is, decline_one, erase_from_list, erase_on_page, erase_while_merged,
@@ -19,7 +20,7 @@ import ./helpers/running {
   publish_list, publish_vote, start_next, started, three_pick, Votes, with_questions,
 }
 import ./main { play }
-import ./merging { Candidate }
+import ./merging
 import ./questions
 import ./results
 import ./review

@@ -3,12 +3,10 @@
 import calls { Seen }
 import server/backend { Staff, Tx }
 import ../share/question { Question, removed_text, Wording }
+import ./candidates { Candidate, is_as_seen }
 import ./repeats
 import ./rounds
 import ./state { SavedQuestion, State }
-
-// All that a coordinator goes by in ticking a question, choosing it as the home or declining it.
-pub data Candidate { question: Question, is_on_ballot: Bool, merged_ids: List<Text> = [] }
 
 // Gives what's merged into each question that has any, by that question's id, and oldest first.
 // Once voting has opened there's nothing to be done about them, so nothing is given.
@@ -47,7 +45,7 @@ export mutation into_listed(
 
   home_id = home.value.question.id
   check_ticked(db, round, ticked)
-  current = candidate(db, round, home_id) else fail not_a_home()
+  current = candidates.find(db, round, home_id) else fail not_a_home()
   if not current.is_on_ballot { fail not_a_home() }
   home.check_unchanged(
     current,
@@ -88,17 +86,6 @@ export mutation into_new(
   repeats.check_not_listed(db, round, wording, except: home_id)
 }
 
-// It has the words and the status that were seen, and just those suggestions are merged into it.
-pub spec fn is_as_seen(db: State, round: Int, seen: Candidate) -> Bool {
-  db.questions.row((round, seen.question.id)) is some(saved)
-    and saved.wording == seen.question.wording
-    and (if seen.is_on_ballot { saved.status is :accepted } else { saved.status is :waiting })
-    and every id: Text {
-      seen.merged_ids.has(id)
-        == (db.questions.row((round, id))?.status == :merged(seen.question.id))
-    }
-}
-
 // A question that was ticked, or was merged into one that was, is now merged into the home. Nothing
 // else about it has changed, and nor has any other.
 spec fn is_merged_or_left(
@@ -132,20 +119,9 @@ fn check_ticked(db: State, round: Int, ticked: Seen<List<Candidate>>) {
   rounds.check_collecting(db, round)
   if ticked.value.is_empty() { fail calls.invalid("Tick the questions to merge.") }
   ticked.check_unchanged(
-    ticked.value.filter_map(it => candidate(db, round, it.question.id)),
+    ticked.value.filter_map(it => candidates.find(db, round, it.question.id)),
     message: "A ticked question has changed or gone, so nothing was merged.",
   )
-}
-
-// Returns none unless that question is waiting or on the ballot.
-pub fn candidate(db: State, round: Int, id: Str) -> Candidate? {
-  saved = try db.questions.get((round, id))
-  if saved.status is not :waiting | :accepted { return none }
-  Candidate {
-    question: saved.shown(round, id),
-    is_on_ballot: saved.status is :accepted,
-    merged_ids: db.merged_into(round, id),
-  }
 }
 
 // What was merged into a ticked question goes with it.

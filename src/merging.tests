@@ -10,7 +10,7 @@ import ./helpers/answering {
   reword_one, suggested, take_out_one, ticking,
 }
 import ./helpers/example {
-  at_first, cast_and_close, Example, example, example_vote, merged_example,
+  at_first, cast_and_close, example, Example, example_vote, merged_example,
 }
 import ./helpers/reading { overview, removed, texts_of }
 import ./helpers/running {

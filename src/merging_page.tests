@@ -8,7 +8,7 @@ import ./helpers/answering {
   accept_one, decline_as_it_is, erase_from_list, looked_at, merge_into, own, reword_one, suggested,
 }
 import ./helpers/example {
-  at_first, cast_and_close, Example, example, example_vote, merged_example,
+  at_first, cast_and_close, example, Example, example_vote, merged_example,
 }
 import ./helpers/reading { download, overview, removed }
 import ./helpers/running {

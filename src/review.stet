@@ -2,8 +2,9 @@
 import calls { Edit, Seen }
 import server/backend { Staff, Tx }
 import ../share/question { Question, Reason, removed_text, Wording }
+import ./candidates { Candidate }
 import ./erasing
-import ./merging { Candidate }
+import ./merging
 import ./repeats
 import ./rounds
 import ./state { SavedQuestion, SavedRound, State }
@@ -67,7 +68,7 @@ export mutation decline(
   claim if succeeds {
     (old db).rounds.row(chosen.round)?.stage == :collecting
       and id == chosen.id
-      and merging.is_as_seen(old db, chosen.round, seen.value)
+      and candidates.is_as_seen(old db, chosen.round, seen.value)
   }
 
   claim if fails { identical(db.questions, (old db).questions) }
@@ -104,7 +105,7 @@ export mutation decline(
   round = seen.value.question.round
   saved = still_open(db, round, id)
   seen.check_unchanged(
-    merging.candidate(db, round, id) else panic("it's waiting or on the ballot"),
+    candidates.find(db, round, id) else panic("it's still open"),
     message: "That question has changed since you pressed Decline, so it wasn't declined. Cancel, look it over, and press Decline again if it should still go.",
   )
   if reason is :personal { erasing.remove_everywhere(edit db, edit tx, saved) }

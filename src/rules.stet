@@ -242,7 +242,7 @@ pub spec fn erasing_covers_its_round(before: State, after: State) -> Bool {
           and after.questions.row(key) is some(now)
           and is_erased(was, now, after.rounds.row(key.0)?.stage)
           and after.questions.row((key.0, id)) is some(other) {
-        lacks_words_of(was, other) or other.status is :waiting | :accepted
+        lacks_words_of(was, other) or other.status.is_candidate()
       }
     }
   }
@@ -257,11 +257,11 @@ pub spec fn erasing_covers_every_round(before: State, after: State, now: Moment)
       if before.questions.row(key) is some(was)
           and after.questions.row(key) is some(erased)
           and is_erased(was, erased, after.rounds.row(key.0)?.stage)
-          and (was.status is :waiting | :accepted or after.rounds.row(key.0)?.stage == :collecting)
+          and (was.status.is_candidate() or after.rounds.row(key.0)?.stage == :collecting)
           and after.rounds.row(other_key.0) is some(other_round)
           and after.questions.row(other_key) is some(other) {
         lacks_words_of(was, other)
-          or (other.status is :waiting | :accepted and is_under_way(other_round.stage, now))
+          or (other.status.is_candidate() and is_under_way(other_round.stage, now))
       }
     }
   }
@@ -273,9 +273,7 @@ spec fn is_under_way(stage: Stage, now: Moment) -> Bool {
 
 // A question that's merely reworded to read like an erased one hasn't been erased.
 spec fn is_erased(was: SavedQuestion, now: SavedQuestion, stage: Stage?) -> Bool {
-  has_words(was)
-    and not has_words(now)
-    and not (now.status is :waiting | :accepted and stage == :collecting)
+  has_words(was) and not has_words(now) and not (now.status.is_candidate() and stage == :collecting)
 }
 
 spec fn lacks_words_of(erased: SavedQuestion, other: SavedQuestion) -> Bool {

@@ -6,7 +6,8 @@ import widgets/combobox
 import widgets/dialog
 import widgets/toasts
 import ../../share/question { Wording }
-import ../../src/merging { Candidate }
+import ../../src/candidates { Candidate }
+import ../../src/merging
 import ./question_filter { Filter }
 import ./question_forms { WordingFields }
 
@@ -18,7 +19,7 @@ pub fn tick(edit ticks: Ticks, candidates: [Candidate], is_ticked: Bool) {
   ticks.set(candidates.map(it => (copy it.question.id, copy it)), is_ticked)
 }
 
-// `candidates` has all that are on the ballot or waiting, as they are now.
+// `candidates` has all of the round's, as they are now.
 pub view MergeDialog(round: Int, candidates: List<Candidate>, edit ticks: Ticks, on.close) {
   var is_into_new = true
   var chosen: Candidate? = none

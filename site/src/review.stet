@@ -5,7 +5,8 @@ import extra/data_table/selection
 import widgets/dialog
 import widgets/toasts
 import ../../share/question { erasure_notice, Question, Reason }
-import ../../src/merging { Candidate }
+import ../../src/candidates { Candidate }
+import ../../src/merging
 import ../../src/questions
 import ../../src/review
 import ./merge_dialog { MergeDialog, tick, Ticks }

@@ -4,7 +4,8 @@ import calls { Edit, Seen }
 import test_tabs { BrowserTab }
 import server/scenarios { TestClient }
 import ../../share/question { Question, QuestionText, Reason, Wording }
-import ../merging { Candidate }
+import ../candidates { Candidate }
+import ../merging
 import ../questions
 import ../review
 import ./running { asking, ballot_of, latest_round, on_ballot }
@@ -35,8 +36,7 @@ pub fn with_one_key(client: TestClient) -> TestClient {
 
 // ## Accepting, rewording and declining
 
-// Returns the first question that has these words and is waiting or on the ballot, as a
-// coordinator's page would see it now.
+// Returns the first candidate that has these words, as a coordinator's page would see it now.
 pub fn looked_at(desk: TestClient, text: Str) -> Candidate {
   round = latest_round(desk).number
   everything = desk.send(Server.review.waiting(round)) + ballot_of(desk, round: round)
