@@ -27,14 +27,19 @@ pub fn has_right_to_left(text: Str) -> Bool {
   })
 }
 
-// What a question says once a coordinator has erased it from a result, or while it's merged.
-pub const removed_text: QuestionText = "Removed because it had personal details."
+// What a question reads once it's erased and stays as it was otherwise: on a ballot, merged, or
+// declined for some other reason.
+pub const erased_in_place_text: QuestionText = "Removed because it had personal details."
+
+// What it reads instead once it's declined for personal details. Only its author is shown that.
+pub const declined_as_personal_text: QuestionText =
+  "This was erased, since it had personal details."
+
+pub fn Wording.is_erased_in_place(self) -> Bool { @text == erased_in_place_text }
+pub fn Wording.erased_in_place(self) -> Wording { Wording { ..self, text: erased_in_place_text } }
 
 // A coordinator reads this before they confirm any erasure.
 pub const erasure_notice = "The same words are erased in every round, even a canceled one, and from merged and declined copies. Wherever they were on a ballot whose vote is over, what was merged into them is erased too, but only in that round. A copy that's waiting or on the ballot stays while its round is collecting or voting, so reword or decline that, or erase it once voting has closed. This can't be undone."
-
-pub fn Wording.is_removed(self) -> Bool { @text == removed_text }
-pub fn Wording.removed(self) -> Wording { Wording { ..self, text: removed_text } }
 
 // An id sorts after those of questions that were suggested earlier.
 pub data Question { key id: Text, round: Int, wording: Wording }

@@ -538,7 +538,7 @@ fn merge_some(name: Str, user: TestClient, round: Int) {
   admin.send(Server.merging.into_listed(round, second, home))
   mistake = second.value[0].question
   admin.send(Server.review.erase_merged(Seen.of(mistake)))
-  erased = Question { ..mistake, wording: mistake.wording.removed() }
+  erased = Question { ..mistake, wording: mistake.wording.erased_in_place() }
   admin.send(Server.merging.take_out(Seen.of(erased), home.value.question.id))
 }
 

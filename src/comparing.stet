@@ -3,7 +3,7 @@
 // question's words once they're erased.
 import ../share/comparison { Comparison, LastTime }
 import ../share/outcome { Outcome, Place, Standing }
-import ../share/question { removed_text }
+import ../share/question { erased_in_place_text }
 import ../share/round { Round }
 import ./access
 import ./rounds
@@ -12,7 +12,9 @@ import ./state { State }
 
 // ## The rules' terms, which the claims use and the code doesn't
 
-spec fn has_words(standing: Standing) -> Bool { standing.question.wording.text != removed_text }
+spec fn has_words(standing: Standing) -> Bool {
+  standing.question.wording.text != erased_in_place_text
+}
 
 spec fn are_same(a: Standing, b: Standing) -> Bool {
   has_words(a)
@@ -208,7 +210,7 @@ spec fn are_places_in(places: Map<Text, Place>, standings: [Standing]) -> Bool {
     }
 }
 
-fn is_erased(standing: Standing) -> Bool { standing.question.wording.is_removed() }
+fn is_erased(standing: Standing) -> Bool { standing.question.wording.is_erased_in_place() }
 fn words_in(standing: Standing) -> Text { words_of(standing.question.wording.text) }
 
 // ## Nothing false is said, whatever the erased questions asked

@@ -1,7 +1,7 @@
 // Erasing words that have personal details, from every round that has them.
 import server/backend { Tx }
 import ../share/outcome { Outcome, Standing }
-import ../share/question { Question, removed_text, Wording }
+import ../share/question { erased_in_place_text, Question, Wording }
 import ./roles { Role }
 import ./same_words { words_of }
 import ./saved_outcome { SavedOutcome }
@@ -50,7 +50,7 @@ spec fn loses_words_if(is_erased: Bool, before: State, after: State, key: (Int, 
   if is_erased {
     before.questions.row(key) is some(was)
       and after.questions.row(key)
-        == SavedQuestion { ..was, wording: Wording { ..was.wording, text: removed_text } }
+        == SavedQuestion { ..was, wording: Wording { ..was.wording, text: erased_in_place_text } }
   } else {
     identical(after.questions.row(key), before.questions.row(key))
   }
@@ -75,7 +75,7 @@ pub spec fn is_outcome_erased_where_reached(
 }
 
 spec fn standing_loses_words_if(is_erased: Bool, was: Standing, now: Standing) -> Bool {
-  wording = Wording { ..was.question.wording, text: removed_text }
+  wording = Wording { ..was.question.wording, text: erased_in_place_text }
   if is_erased {
     now == Standing { ..copy was, question: Question { ..was.question, wording } }
   } else {
@@ -98,7 +98,7 @@ spec fn has_true_list(db: State, round: Int) -> Bool {
 
 // `chosen` is the question that a coordinator is erasing or declining. Like any copy, it's left as
 // it is if it's waiting or on the ballot of a round that's under way.
-pub fn remove_everywhere(edit db: State, edit tx: Tx, chosen: SavedQuestion) {
+pub fn erase_everywhere(edit db: State, edit tx: Tx, chosen: SavedQuestion) {
   claim every key: (Int, Text) {
     is_erased_if_reached(old db, db, key, chosen.wording, (old tx).now)
   }
@@ -112,15 +112,15 @@ pub fn remove_everywhere(edit db: State, edit tx: Tx, chosen: SavedQuestion) {
     if has_true_list(old db, round) and db.outcomes.row(round) is some(saved) {
       every standing in saved.outcome.standings {
         text = standing.question.wording.text
-        text == removed_text or words_of(text) != words_of(chosen.wording.text)
+        text == erased_in_place_text or words_of(text) != words_of(chosen.wording.text)
       }
     }
   }
 
   keys = reached_by(db, chosen.wording, tx.now)
   authors = Set.of(keys.filter_map(key => db.questions.get(key)?.author_id) + [chosen.author_id])
-  remove_from_questions(edit db, keys)
-  remove_from_outcomes(edit db, Set.of(keys))
+  erase_in_questions(edit db, keys)
+  erase_in_outcomes(edit db, Set.of(keys))
   withhold_rewordings(edit tx, authors)
 }
 
@@ -225,19 +225,19 @@ fn answered_copies(db: State, round: Int, originals: [Text]) -> List<Text> {
   copies.map(((key, _)) => copy key.1)
 }
 
-fn remove_from_questions(edit db: State, keys: [(Int, Text)]) {
+fn erase_in_questions(edit db: State, keys: [(Int, Text)]) {
   claim every key: (Int, Text) { loses_words_if(keys.has(key), old db, db, key) }
 
   for done, erased in keys {
     invariant every key: (Int, Text) { loses_words_if(keys[..done].has(key), old db, db, key) }
 
     saved = db.questions.get(erased) else panic("it was just found")
-    db.questions.put(erased, SavedQuestion { ..saved, wording: saved.wording.removed() })
+    db.questions.put(erased, SavedQuestion { ..saved, wording: saved.wording.erased_in_place() })
   }
 }
 
 // A round that was canceled after its count has an outcome too.
-fn remove_from_outcomes(edit db: State, keys: Set<(Int, Text)>) {
+fn erase_in_outcomes(edit db: State, keys: Set<(Int, Text)>) {
   claim every round: Int { is_saved_without_words(old db, db, round, keys) }
 
   rounds = db.outcomes.all().keys()
@@ -291,7 +291,10 @@ fn without_words(outcome: Outcome, round: Int, keys: Set<(Int, Text)>) -> Outcom
   standings = outcome.standings.map(standing => {
     question = standing.question
     if not keys.has((round, question.id)) { return copy standing }
-    Standing { ..standing, question: Question { ..question, wording: question.wording.removed() } }
+    Standing {
+      ..standing,
+      question: Question { ..question, wording: question.wording.erased_in_place() },
+    }
   })
 
   Outcome { ..outcome, standings }

@@ -228,7 +228,7 @@ test "a vote is over at its deadline, even if it hasn't been counted yet" {
   var db = State {}, tx = saved_state.fake_tx("cora", now)
   db.rounds.insert(1, SavedRound { details: Details { title: "Again" }, stage: :voting(deadline) })
   db.questions.insert((1, "listed"), saved)
-  erasing.remove_everywhere(edit db, edit tx, saved)
+  erasing.erase_everywhere(edit db, edit tx, saved)
   expect db.questions.get((1, "listed"))?.wording.text == expected
 }
 
@@ -247,7 +247,7 @@ test "if an erasure races the closing of the next vote, that list has the words 
 
       listed = copy desk.send(Server.results.report(2)).outcome.standings[0].question
       expect ten_of(1)[0] == removed and desk.send(Server.questions.accepted(2))[0] == listed
-      expect is_in_a_row("Jo Example") == not listed.wording.is_removed()
+      expect is_in_a_row("Jo Example") == not listed.wording.is_erased_in_place()
     })
   })
 }

@@ -2,7 +2,7 @@
 // home.
 import calls { Seen }
 import server/backend { Staff, Tx }
-import ../share/question { Question, removed_text, Wording }
+import ../share/question { erased_in_place_text, Question, Wording }
 import ./candidates { Candidate, is_as_seen }
 import ./repeats
 import ./rounds
@@ -202,7 +202,7 @@ pub fn send_all_back(edit db: State, round: Int, home_id: Str) {
 
 pub spec fn is_sent_back(was: SavedQuestion, now: SavedQuestion) -> Bool {
   now.author_id == was.author_id
-    and if was.wording.text == removed_text {
+    and if was.wording.text == erased_in_place_text {
       now.status == :declined(:personal)
     } else {
       now.status is :waiting and now.wording == was.wording
@@ -211,7 +211,7 @@ pub spec fn is_sent_back(was: SavedQuestion, now: SavedQuestion) -> Bool {
 
 // An erased one has no words left for a coordinator to answer.
 fn sent_back(saved: SavedQuestion) -> SavedQuestion {
-  if saved.wording.is_removed() {
+  if saved.wording.is_erased_in_place() {
     saved.declined(:personal)
   } else {
     SavedQuestion { ..saved, status: :waiting }

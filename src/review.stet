@@ -1,7 +1,7 @@
 // What coordinators do with questions. They aren't told who suggested one.
 import calls { Edit, Seen }
 import server/backend { Staff, Tx }
-import ../share/question { Question, Reason, removed_text, Wording }
+import ../share/question { erased_in_place_text, Question, Reason, Wording }
 import ./candidates { Candidate }
 import ./erasing
 import ./merging
@@ -108,7 +108,7 @@ export mutation decline(
     candidates.find(db, round, id) else panic("it's still open"),
     message: "That question has changed since you pressed Decline, so it wasn't declined. Cancel, look it over, and press Decline again if it should still go.",
   )
-  if reason is :personal { erasing.remove_everywhere(edit db, edit tx, saved) }
+  if reason is :personal { erasing.erase_everywhere(edit db, edit tx, saved) }
   merging.send_all_back(edit db, round, id)
   db.questions.put((round, id), saved.declined(reason))
 }
@@ -116,7 +116,10 @@ export mutation decline(
 // Erases a merged suggestion's words, while its round is collecting. It stays merged.
 export mutation erase_merged(_: Staff, edit db: State, edit tx: Tx, seen: Seen<Question>) {
   spec chosen = (seen.value.round, seen.value.id)
-  claim if succeeds { db.questions.row(chosen)?.wording.text == removed_text }
+  claim if succeeds {
+    db.questions.row(chosen)?.wording.text == erased_in_place_text
+  }
+
   claim every key: (Int, Text) {
     if succeeds {
       erasing.is_erased_if_reached(old db, db, key, seen.value.wording, (old tx).now)
@@ -128,7 +131,7 @@ export mutation erase_merged(_: Staff, edit db: State, edit tx: Tx, seen: Seen<Q
   Question { round, id, .. } = seen.value
   saved = merging.still_merged(db, round, id)
   seen.check_unchanged(saved.shown(round, id))
-  erasing.remove_everywhere(edit db, edit tx, saved)
+  erasing.erase_everywhere(edit db, edit tx, saved)
 }
 
 // Erases the words of a question whose voting has closed, with those of all that was merged into
@@ -142,10 +145,10 @@ export mutation erase(_: Staff, edit db: State, edit tx: Tx, round: Int, id: Tex
 
   // That question loses its words, in its own row and in the outcome.
   claim if succeeds {
-    db.questions.row((round, id))?.wording.text == removed_text
+    db.questions.row((round, id))?.wording.text == erased_in_place_text
       and db.outcomes.row(round) is some(saved)
       and every standing in saved.outcome.standings {
-        standing.question.id != id or standing.question.wording.text == removed_text
+        standing.question.id != id or standing.question.wording.text == erased_in_place_text
       }
   }
 
@@ -153,7 +156,7 @@ export mutation erase(_: Staff, edit db: State, edit tx: Tx, round: Int, id: Tex
   claim if succeeds {
     every other: Text {
       if (old db).questions.row((round, other))?.status == :merged(id) {
-        db.questions.row((round, other))?.wording.text == removed_text
+        db.questions.row((round, other))?.wording.text == erased_in_place_text
       }
     }
   }
@@ -175,7 +178,7 @@ export mutation erase(_: Staff, edit db: State, edit tx: Tx, round: Int, id: Tex
   chosen = db.questions.get((round, id)) else fail not_on_the_ballot()
   if chosen.status is not :accepted { fail not_on_the_ballot() }
   if not db.outcomes.has(round) { panic("voting never closes without an outcome") }
-  erasing.remove_everywhere(edit db, edit tx, chosen)
+  erasing.erase_everywhere(edit db, edit tx, chosen)
 }
 
 fn not_on_the_ballot() -> calls.CallError { calls.not_found("That question isn't on the ballot.") }

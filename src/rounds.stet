@@ -34,7 +34,7 @@ export mutation start(
         or identical(db.questions.row(key), (old db).questions.row(key))
     }
 
-    if question.wording.is_removed() { continue }
+    if question.wording.is_erased_in_place() { continue }
     db.questions.insert((number, tx.new_id()), SavedQuestion.listed(question.wording))
   }
 }

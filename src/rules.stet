@@ -3,7 +3,7 @@
 import server/private_rows { Private }
 import server/saved_state { Tx }
 import ../share/outcome { Outcome, Standing }
-import ../share/question { Question, removed_text, Wording }
+import ../share/question { erased_in_place_text, Question, Wording }
 import ../share/round { Stage }
 import ./roles { Role }
 import ./same_words { words_of }
@@ -159,9 +159,9 @@ pub fn merged_ones_stay(before: State, after: State, tx: Tx) -> Bool {
     is_home_erased = after.questions.get((key.0, home_id))?.status == :declined(:personal)
     is_allowed = match now.status {
       :merged(_) => now.wording == was.wording or is_erasure(old_row, new_row)
-      :waiting => now.wording == was.wording and was.wording.text != removed_text
+      :waiting => now.wording == was.wording and was.wording.text != erased_in_place_text
       :declined(reason) =>
-        reason is :personal and (was.wording.text == removed_text or is_home_erased)
+        reason is :personal and (was.wording.text == erased_in_place_text or is_home_erased)
       :accepted => false
     }
 
@@ -181,7 +181,7 @@ pub fn coordinators_erase(before: State, after: State, tx: Tx) -> Bool {
 }
 
 // A question's words are saved twice, in its own row and in the outcome.
-pub fn erasing_leaves_no_copy(before: State, after: State) -> Bool {
+pub fn ballot_and_outcome_are_erased_together(before: State, after: State) -> Bool {
   left_the_outcome = after.questions.all_changes(before.questions, (key, _, _) => {
     after.stage_of(key.0) == :collecting or is_erased_in_outcome(after, key.0, key.1)
   })
@@ -197,7 +197,7 @@ pub fn erasing_leaves_no_copy(before: State, after: State) -> Bool {
 fn is_erased_in_outcome(db: State, round: Int, id: Str) -> Bool {
   saved = db.outcomes.get(round) else return true
   saved.outcome.standings.all(
-    it => it.question.id != id or it.question.wording.text == removed_text
+    it => it.question.id != id or it.question.wording.text == erased_in_place_text
   )
 }
 
@@ -211,21 +211,21 @@ fn are_erased_in_rows(
   (some(was), some(now)) = (old_outcome, new_outcome) else return true
   every i, standing in now.outcome.standings {
     was.outcome.standings.get(i) == standing
-      or db.questions.get((round, standing.question.id))?.wording.text == removed_text
+      or db.questions.get((round, standing.question.id))?.wording.text == erased_in_place_text
   }
 }
 
 fn is_erasure(old_row: SavedQuestion?, new_row: SavedQuestion?) -> Bool {
   (some(was), some(now)) = (old_row, new_row) else return false
   (now.author_id, now.status) == (was.author_id, was.status)
-    and now.wording == Wording { ..was.wording, text: removed_text }
+    and now.wording == Wording { ..was.wording, text: erased_in_place_text }
 }
 
 fn only_loses_words(was: Outcome, now: Outcome) -> Bool {
   now.voters == was.voters
     and now.standings.size == was.standings.size
     and every i, standing in was.standings {
-      wording = Wording { ..standing.question.wording, text: removed_text }
+      wording = Wording { ..standing.question.wording, text: erased_in_place_text }
       erased = Standing { ..copy standing, question: Question { ..standing.question, wording } }
       now.standings[i] == standing or now.standings[i] == erased
     }
@@ -235,7 +235,7 @@ fn only_loses_words(was: Outcome, now: Outcome) -> Bool {
 // These are only proved, since testing them would compare every question with every other.
 
 // Its author could read a merged or declined copy, and no coordinator could erase a declined one.
-pub spec fn erasing_covers_its_round(before: State, after: State) -> Bool {
+pub spec fn no_copy_is_left_in_its_round(before: State, after: State) -> Bool {
   every key: (Int, Text) {
     every id: Text {
       if before.questions.row(key) is some(was)
@@ -251,7 +251,7 @@ pub spec fn erasing_covers_its_round(before: State, after: State) -> Bool {
 // An answered suggestion whose vote is over may only have gone along with its home, and then its
 // words are left in other rounds. Any other is left only where a coordinator has yet to answer it,
 // or where members may yet vote on it.
-pub spec fn erasing_covers_every_round(before: State, after: State, now: Moment) -> Bool {
+pub spec fn no_copy_is_left_in_any_round(before: State, after: State, now: Moment) -> Bool {
   every key: (Int, Text) {
     every other_key: (Int, Text) {
       if before.questions.row(key) is some(was)
@@ -281,7 +281,7 @@ spec fn lacks_words_of(erased: SavedQuestion, other: SavedQuestion) -> Bool {
 }
 
 spec fn has_words(saved: SavedQuestion) -> Bool {
-  saved.status != :declined(:personal) and saved.wording.text != removed_text
+  saved.status != :declined(:personal) and saved.wording.text != erased_in_place_text
 }
 
 // ## Ballots

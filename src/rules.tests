@@ -71,8 +71,8 @@ fn set_words(edit db: State, id: Str, text: QuestionText) {
 }
 
 fn erase(edit db: State) {
-  set_words(edit db, "listed", removed_text)
-  db.outcomes.put(1, listing(removed_text))
+  set_words(edit db, "listed", erased_in_place_text)
+  db.outcomes.put(1, listing(erased_in_place_text))
 }
 
 // Returns the name of the first rule that's broken if `user_id` makes this edit at noon, while
@@ -178,7 +178,8 @@ test "a declined question stays as it was, unless it's erased" {
   expect broken_rule(:collecting, "ann", db => db.questions.remove((1, "refused"))) is none
   expect broken_rule(:collecting, "cora", db => set_words(edit db, "refused", "How?"))
     == "a declined question stays as it was, unless it's erased"
-  expect broken_rule(:collecting, "cora", db => set_words(edit db, "refused", removed_text)) is none
+  expect broken_rule(:collecting, "cora", db => set_words(edit db, "refused", erased_in_place_text))
+    is none
 }
 
 test "a question keeps its author" {
@@ -224,8 +225,9 @@ test "a merged suggestion can't be reworded, and only a coordinator can take it 
 
 test "a merged suggestion that has been erased is declined, and never waits again" {
   var db = merged_at(:collecting)
-  expect broken_rule_in(db, "cora", it => set_words(edit it, "joined", removed_text)) is none
-  set_words(edit db, "joined", removed_text)
+  expect broken_rule_in(db, "cora", it => set_words(edit it, "joined", erased_in_place_text))
+    is none
+  set_words(edit db, "joined", erased_in_place_text)
   erased = db.questions.get((1, "joined")) else panic("it was just saved")
   expect broken_rule_in(
     db,
@@ -269,33 +271,44 @@ test "once voting has opened, nothing is merged, taken out or picked that was me
 test "only a coordinator can erase a question once voting has opened" {
   stage = each(Stage.closed, published, Stage.canceled)
   expect broken_rule(stage, "cora", db => erase(edit db)) is none
-  expect broken_rule(stage, "cora", db => set_words(edit db, "refused", removed_text)) is none
+  expect broken_rule(stage, "cora", db => set_words(edit db, "refused", erased_in_place_text))
+    is none
   expect broken_rule(stage, each("ann", ""), db => erase(edit db)) is not none
-  expect broken_rule(stage, "ann", db => set_words(edit db, "unread", removed_text))
+  expect broken_rule(stage, "ann", db => set_words(edit db, "unread", erased_in_place_text))
     == "only a coordinator can erase a question once voting has opened"
 }
 
 test "nothing on an open ballot changes, not even by an erasure" {
-  expect broken_rule(voting, "cora", db => set_words(edit db, "listed", removed_text))
+  expect broken_rule(voting, "cora", db => set_words(edit db, "listed", erased_in_place_text))
     == "nothing on an open ballot changes, not even by an erasure"
-  expect broken_rule(:voting(noon), "cora", db => set_words(edit db, "listed", removed_text))
-    is none
+  expect broken_rule(
+    :voting(noon),
+    "cora",
+    db => set_words(edit db, "listed", erased_in_place_text),
+  ) is none
   id = each("refused", "joined")
-  expect broken_rule_in(merged_at(voting), "cora", db => set_words(edit db, id, removed_text))
-    is none
-  expect broken_rule_in(merged_at(voting), "ann", db => set_words(edit db, id, removed_text))
-    is not none
+  expect broken_rule_in(
+    merged_at(voting),
+    "cora",
+    db => set_words(edit db, id, erased_in_place_text),
+  ) is none
+  expect broken_rule_in(
+    merged_at(voting),
+    "ann",
+    db => set_words(edit db, id, erased_in_place_text),
+  ) is not none
 }
 
 test "a question is erased from the ballot and the outcome together" {
   rule = "a question is erased from the ballot and the outcome together"
   stage = each(Stage.closed, published, Stage.canceled)
-  expect broken_rule(stage, "cora", db => set_words(edit db, "listed", removed_text)) == rule
-  expect broken_rule(stage, "cora", db => db.outcomes.put(1, listing(removed_text))) == rule
+  expect broken_rule(stage, "cora", db => set_words(edit db, "listed", erased_in_place_text))
+    == rule
+  expect broken_rule(stage, "cora", db => db.outcomes.put(1, listing(erased_in_place_text))) == rule
 }
 
 test "erasing can't put in other words, or change anything else about a result" {
-  var forged = listing(removed_text)
+  var forged = listing(erased_in_place_text)
   match each(0..8) {
     0 => forged.outcome.standings[0].question.wording.text = "Buy my pills"
     1 => forged.outcome.standings[0].question.wording.topic = :care

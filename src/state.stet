@@ -5,7 +5,7 @@ import server/private_rows { Private }
 import server/saved_state
 import server/store
 import ../share/group { Group, Headcount }
-import ../share/question { Question, QuestionText, Reason, Status, Wording }
+import ../share/question { declined_as_personal_text, Question, Reason, Status, Wording }
 import ../share/round { Details, max_picks, Stage }
 import ./counting
 import ./roles { Role }
@@ -31,10 +31,8 @@ pub RoundIndexes is store.Indexes<Int, SavedRound> {
   }
 }
 
-pub const erased_text: QuestionText = "This was erased, since it had personal details."
-
 pub data SavedQuestion { author_id: Text, wording: Wording, status: Status = :waiting }
-  where status != :declined(:personal) or wording.text == erased_text
+  where status != :declined(:personal) or wording.text == declined_as_personal_text
 
 // One that a coordinator puts straight on the ballot has no author.
 pub fn SavedQuestion.listed(wording: Wording) -> SavedQuestion {
@@ -42,7 +40,12 @@ pub fn SavedQuestion.listed(wording: Wording) -> SavedQuestion {
 }
 
 pub fn SavedQuestion.declined(self, reason: Reason) -> SavedQuestion {
-  wording = if reason is :personal { Wording { ..@wording, text: erased_text } } else { @wording }
+  wording = if reason is :personal {
+    Wording { ..@wording, text: declined_as_personal_text }
+  } else {
+    @wording
+  }
+
   SavedQuestion { ..self, wording, status: :declined(reason) }
 }
 
@@ -285,15 +288,15 @@ pub State is saved_state.Stored {
     )
     proved require erased_by_coordinators
 
-    no_copy_left = tx.keeps_rule(
+    erased_together = tx.keeps_rule(
       "a question is erased from the ballot and the outcome together",
-      rules.erasing_leaves_no_copy(before, after),
+      rules.ballot_and_outcome_are_erased_together(before, after),
     )
-    proved require no_copy_left
+    proved require erased_together
 
     if not tx.skips_proof {
-      proved require rules.erasing_covers_its_round(before, after)
-      proved require rules.erasing_covers_every_round(before, after, tx.now)
+      proved require rules.no_copy_is_left_in_its_round(before, after)
+      proved require rules.no_copy_is_left_in_any_round(before, after, tx.now)
     }
 
     own_ballots =

@@ -2,6 +2,7 @@
 import calls { Seen }
 import test_tabs { css, open_tab }
 import server/scenarios { checkpoint, kill, start }
+import ../share/question { QuestionText }
 import ./account { signed_in }
 import ./helpers/answering { decline_one, merge_into, merge_into_new, reword_one, take_out_one }
 import ./helpers/old_release { play_after_upgrade }

@@ -8,7 +8,7 @@ import widgets/dialog
 import ../../share/comparison { Comparison }
 import ../../share/group { Group }
 import ../../share/outcome { is_ranked, is_shown, Outcome, Score, shown_groups, Standing }
-import ../../share/question { erasure_notice, isolated, removed_text }
+import ../../share/question { erased_in_place_text, erasure_notice, isolated }
 import ../../src/review
 import ./turnout { unranked_notice }
 
@@ -109,7 +109,7 @@ pub view AllQuestions(
     <data_table.Table table={@table} label="All questions">
       view cell(row, field) {
         if field == "actions" {
-          if row.question != removed_text { <EraseButton row={row}/> }
+          if row.question != erased_in_place_text { <EraseButton row={row}/> }
         } else if field == "question" {
           <bdi>{row.question}</bdi>
         } else {
@@ -126,7 +126,7 @@ view EraseButton(row: Row) {
   fn erase() {
     is_sure = await dialog.confirm(
       "Erase this question for having personal details?",
-      detail: "“{isolated(row.question)}” will become “{removed_text}” It keeps its place and its figures. {erasure_notice}",
+      detail: "“{isolated(row.question)}” will become “{erased_in_place_text}” It keeps its place and its figures. {erasure_notice}",
       accept: "Yes, erase it",
       decline: "Keep it",
       is_destructive: true,

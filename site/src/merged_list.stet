@@ -1,7 +1,7 @@
 // What's merged under a question on the ballot, for a coordinator who may change their mind.
 import calls
 import widgets/dialog
-import ../../share/question { erasure_notice, isolated, Question, removed_text }
+import ../../share/question { erased_in_place_text, erasure_notice, isolated, Question }
 import ../../src/merging
 import ../../src/review
 
@@ -21,7 +21,7 @@ view MergedRow(question: Question, home_id: Text) {
   fn erase() {
     is_sure = await dialog.confirm(
       "Erase this suggestion for having personal details?",
-      detail: "“{isolated(@text)}” will become “{removed_text}” It stays merged and counted. {erasure_notice}",
+      detail: "“{isolated(@text)}” will become “{erased_in_place_text}” It stays merged and counted. {erasure_notice}",
       accept: "Yes, erase it",
       decline: "Keep it",
       is_destructive: true,
@@ -33,14 +33,14 @@ view MergedRow(question: Question, home_id: Text) {
     <p><bdi>{@text}</bdi></p>
     <div class="row">
       <small class="muted">
-        if question.wording.is_removed() {
+        if question.wording.is_erased_in_place() {
           "Taking it out declines it."
         } else {
           {question.wording.topic.title}
         }
       </small>
       <div class="row end">
-        if not question.wording.is_removed() {
+        if not question.wording.is_erased_in_place() {
           <button class="ghost small" aria-label="Erase {@text}" on.click={await erase()}>
             "Erase"
           </button>
