@@ -1,4 +1,6 @@
-// Erasing words that have personal details, from every round that has them.
+// Erasing words that have personal details, from every round that has them. `is_reached` says which
+// questions lose them. The code finds those, and then erases each in its own row and in its round's
+// outcome.
 import server/backend { Tx }
 import ../share/outcome { Outcome, Standing }
 import ../share/question { erased_in_place_text, Question, Wording }
@@ -56,7 +58,7 @@ spec fn loses_words_if(is_erased: Bool, before: State, after: State, key: (Int, 
   }
 }
 
-// The same for the rows of a round's outcome, which keep their order and their figures.
+// The same for the rows of a round's outcome.
 pub spec fn is_outcome_erased_where_reached(
   before: State,
   after: State,
@@ -64,13 +66,22 @@ pub spec fn is_outcome_erased_where_reached(
   wording: Wording,
   now: Moment,
 ) -> Bool {
+  outcome_loses_words_if(id => is_reached(before, round, id, wording, now), before, after, round)
+}
+
+// The outcome keeps its order and its figures. `is_erased` is given a question's id.
+spec fn outcome_loses_words_if(
+  is_erased: fn(Text) -> Bool,
+  before: State,
+  after: State,
+  round: Int,
+) -> Bool {
   was = before.outcomes.row(round) else return after.outcomes.row(round) is none
   after.outcomes.row(round) is some(saved)
     and saved.outcome.voters == was.outcome.voters
     and saved.outcome.standings.size == was.outcome.standings.size
     and every i, standing in was.outcome.standings {
-      is_erased = is_reached(before, round, standing.question.id, wording, now)
-      standing_loses_words_if(is_erased, standing, saved.outcome.standings[i])
+      standing_loses_words_if(is_erased(standing.question.id), standing, saved.outcome.standings[i])
     }
 }
 
@@ -97,7 +108,7 @@ spec fn has_true_list(db: State, round: Int) -> Bool {
 // ## Erasing
 
 // `chosen` is the question that a coordinator is erasing or declining. Like any copy, it's left as
-// it is if it's waiting or on the ballot of a round that's under way.
+// it is if it's a candidate in a round that's under way.
 pub fn erase_everywhere(edit db: State, edit tx: Tx, chosen: SavedQuestion) {
   claim every key: (Int, Text) {
     is_erased_if_reached(old db, db, key, chosen.wording, (old tx).now)
@@ -146,28 +157,32 @@ fn reached_in(db: State, round: Int, wording: Wording, now: Moment) -> List<Text
   claim every id: Text { result.has(id) == is_reached(db, round, id, wording, now) }
 
   stage = db.stage_of(round) else return []
-  copies = ids_with_words(db, round, wording)
-  if stage.is_over_at(now) {
-    copies + answered_copies(db, round, merged_into_any(db, round, copies))
-  } else {
-    answered_copies(db, round, copies)
-  }
-}
-
-// The same words may have been suggested twice, and an author can still read a copy that was
-// declined.
-fn ids_with_words(db: State, round: Int, wording: Wording) -> List<Text> {
-  claim every id: Text {
-    result.has(id) == (db.questions.row((round, id)) is some(saved) and is_copy(saved, wording))
-  }
-
   words = words_of(wording.text)
-  rows = db.questions.all().under(round).to_list()
-  copies = rows.filter(((_, saved)) => {
-    saved.status != :declined(:personal) and words_of(saved.wording.text) == words
-  })
 
-  prove every row in copies {
+  // Until the vote is over, a candidate is left for a coordinator to answer or members to vote on.
+  if not stage.is_over_at(now) {
+    return ids_where(db, round, it => not it.status.is_candidate() and words_in(it) == words)
+  }
+
+  copies = ids_where(db, round, it => words_in(it) == words)
+  merged = words_merged_into(db, round, copies)
+  copies + ids_where(db, round, it => not it.status.is_candidate() and merged.has(words_in(it)))
+}
+
+fn words_in(saved: SavedQuestion) -> Text { words_of(saved.wording.text) }
+
+// This passes over any that's declined for personal details, which has no words left to erase.
+fn ids_where(db: State, round: Int, is_wanted: fn(SavedQuestion) -> Bool) -> List<Text> {
+  claim every id: Text {
+    result.has(id)
+      == (db.questions.row((round, id)) is some(saved)
+        and saved.status != :declined(:personal)
+        and is_wanted(saved))
+  }
+
+  rows = db.questions.all().under(round).to_list()
+  wanted = rows.filter(((_, saved)) => saved.status != :declined(:personal) and is_wanted(saved))
+  prove every row in wanted {
     row.0.0 == round and identical(db.questions.row(row.0), some(row.1))
   }
 
@@ -177,52 +192,31 @@ fn ids_with_words(db: State, round: Int, wording: Wording) -> List<Text> {
     }
   }
 
-  copies.map(((key, _)) => copy key.1)
+  wanted.map(((key, _)) => copy key.1)
 }
 
-fn merged_into_any(db: State, round: Int, home_ids: [Text]) -> List<Text> {
-  claim every id: Text {
-    result.has(id)
-      == (db.questions.row((round, id))?.status is some(:merged(home_id)) and home_ids.has(home_id))
-  }
-
-  var found = List<Text>()
-  for home_id in home_ids { found.append(db.merged_into(round, home_id)) }
-  found
-}
-
-// Gives the merged and declined suggestions that have the words of one of `originals`. A copy
-// that's waiting or on the ballot is a question of its own, which a coordinator can see and answer.
-fn answered_copies(db: State, round: Int, originals: [Text]) -> List<Text> {
-  claim every id: Text {
-    result.has(id)
-      == (db.questions.row((round, id))?.status is some(:merged(_) | :declined(_))
-        and db.questions.row((round, id))?.status != :declined(:personal)
-        and any original in originals { have_same_words(db, round, id, original) })
-  }
-
-  erased = Set.of(originals.filter_map(id => {
-    words_of((try db.questions.get((round, id))).wording.text)
-  }))
-
-  rows = db.questions.all().under(round).to_list()
-  copies = rows.filter(((_, saved)) => {
-    not saved.status.is_candidate()
-      and saved.status != :declined(:personal)
-      and erased.has(words_of(saved.wording.text))
-  })
-
-  prove every row in copies {
-    row.0.0 == round and identical(db.questions.row(row.0), some(row.1))
-  }
-
-  prove every id: Text {
-    if db.questions.row((round, id)) is some(saved) {
-      any row in rows { row.0.1 == id and identical(row.1, saved) }
+fn words_merged_into(db: State, round: Int, home_ids: [Text]) -> Set<Text> {
+  claim every words: Text {
+    result.has(words) == any id: Text {
+      db.questions.row((round, id)) is some(saved)
+        and saved.status is :merged(home_id)
+        and home_ids.has(home_id)
+        and words_of(saved.wording.text) == words
     }
   }
 
-  copies.map(((key, _)) => copy key.1)
+  var ids = List<Text>()
+  for done, home_id in home_ids {
+    invariant every id: Text {
+      ids.has(id)
+        == (db.questions.row((round, id))?.status is some(:merged(home))
+          and home_ids[..done].has(home))
+    }
+
+    ids.append(db.merged_into(round, home_id))
+  }
+
+  Set.of(ids.filter_map(id => words_in(try db.questions.get((round, id)))))
 }
 
 fn erase_in_questions(edit db: State, keys: [(Int, Text)]) {
@@ -238,13 +232,15 @@ fn erase_in_questions(edit db: State, keys: [(Int, Text)]) {
 
 // A round that was canceled after its count has an outcome too.
 fn erase_in_outcomes(edit db: State, keys: Set<(Int, Text)>) {
-  claim every round: Int { is_saved_without_words(old db, db, round, keys) }
+  claim every round: Int {
+    outcome_loses_words_if(id => keys.has((round, id)), old db, db, round)
+  }
 
   rounds = db.outcomes.all().keys()
   for done, round in rounds {
     invariant every other: Int {
       if rounds[..done].has(other) {
-        is_saved_without_words(old db, db, other, keys)
+        outcome_loses_words_if(id => keys.has((other, id)), old db, db, other)
       } else {
         identical(db.outcomes.row(other), (old db).outcomes.row(other))
       }
@@ -253,37 +249,6 @@ fn erase_in_outcomes(edit db: State, keys: Set<(Int, Text)>) {
     counted = db.outcomes.get(round) else panic("it was just found")
     outcome = without_words(counted.outcome, round, keys)
     if outcome != counted.outcome { db.outcomes.put(round, SavedOutcome { outcome }) }
-  }
-}
-
-spec fn is_saved_without_words(
-  before: State,
-  after: State,
-  round: Int,
-  keys: Set<(Int, Text)>,
-) -> Bool {
-  was = before.outcomes.row(round) else return after.outcomes.row(round) is none
-  after.outcomes.row(round) is some(saved)
-    and saved.outcome.voters == was.outcome.voters
-    and saved.outcome.standings.size == was.outcome.standings.size
-    and every i, standing in was.outcome.standings {
-      standing_loses_words_if(
-        keys.has((round, standing.question.id)),
-        standing,
-        saved.outcome.standings[i],
-      )
-    }
-}
-
-// The reply to a rewording has the words too, and is kept in case that call is repeated. Only a
-// question's author or a coordinator can have made one.
-fn withhold_rewordings(edit tx: Tx, authors: Set<Text>) {
-  for member in tx.members.list().items {
-    invariant tx.role == (old tx).role
-
-    if authors.has(member.id) or member.role >= Role.coordinator.rank() {
-      tx.withhold_stored_responses(member.id)
-    }
   }
 }
 
@@ -298,4 +263,16 @@ fn without_words(outcome: Outcome, round: Int, keys: Set<(Int, Text)>) -> Outcom
   })
 
   Outcome { ..outcome, standings }
+}
+
+// The reply to a rewording has the words too, and is kept in case that call is repeated. Only a
+// question's author or a coordinator can have made one.
+fn withhold_rewordings(edit tx: Tx, authors: Set<Text>) {
+  for member in tx.members.list().items {
+    invariant tx.role == (old tx).role
+
+    if authors.has(member.id) or member.role >= Role.coordinator.rank() {
+      tx.withhold_stored_responses(member.id)
+    }
+  }
 }
