@@ -1,5 +1,6 @@
 // The rules about saved data. Each compares the State before a change with the State after it, and
-// returns whether the change is allowed. `State.rules`, in state.stet, names them and applies them.
+// returns whether the change is allowed. `State.rules`, in state.stet, names them and applies them,
+// under the same headings.
 import server/private_rows { Private }
 import server/saved_state { Tx }
 import ../share/outcome { Outcome, Standing }
@@ -9,8 +10,11 @@ import ./roles { Role }
 import ./same_words { words_of }
 import ./saved_outcome { SavedOutcome }
 import ./state { Ballot, SavedQuestion, SavedRound, State }
+import ./true_count
 
 fn is_by_coordinator(tx: Tx) -> Bool { tx.role >= Role.coordinator.rank() }
+
+// ## Names
 
 pub fn names_are_own(before: State, after: State, tx: Tx) -> Bool {
   is_by_coordinator(tx) or after.names.all_changes(before.names, (id, _, _) => id == tx.user_id)
@@ -50,6 +54,8 @@ pub fn stages_go_forward(before: State, after: State) -> Bool {
   })
 }
 
+// ## Outcomes
+
 pub fn outcomes_are_final(before: State, after: State) -> Bool {
   after.outcomes.all_changes(before.outcomes, (round, old_outcome, new_outcome) => {
     match (old_outcome, new_outcome) {
@@ -64,6 +70,15 @@ pub fn closing_saves_an_outcome(before: State, after: State) -> Bool {
   after.rounds.all_changes(before.rounds, (number, old_round, new_round) => {
     new_round?.stage != :closed or old_round?.stage == :closed or after.outcomes.has(number)
   })
+}
+
+// This is only proved, since testing it would count every ballot a second time.
+pub spec fn outcomes_are_the_true_count(before: State, after: State) -> Bool {
+  every round: Int {
+    if before.outcomes.row(round) is none and after.outcomes.row(round) is some(saved) {
+      true_count.is_count_of(saved.outcome, after, round)
+    }
+  }
 }
 
 // ## Questions
@@ -150,6 +165,11 @@ pub fn homes_are_on_the_ballot(before: State, after: State) -> Bool {
   })
 }
 
+// So every one of them has a home, since none was merged before there was the rule above.
+pub spec fn all_keep_their_homes(before: State, after: State) -> Bool {
+  if true_count.all_have_homes(before) { true_count.all_have_homes(after) }
+}
+
 // Its author may still remove it. One that has been erased is declined, and never waits again. If
 // its home is declined for personal details, it can be erased and declined in that one change.
 pub fn merged_ones_stay(before: State, after: State, tx: Tx) -> Bool {
@@ -169,7 +189,7 @@ pub fn merged_ones_stay(before: State, after: State, tx: Tx) -> Bool {
   })
 }
 
-// ## Erasing a question once voting has opened
+// ## Erasing
 
 pub fn coordinators_erase(before: State, after: State, tx: Tx) -> Bool {
   is_by_coordinator(tx)
@@ -249,8 +269,7 @@ pub spec fn no_copy_is_left_in_its_round(before: State, after: State) -> Bool {
 }
 
 // An answered suggestion whose vote is over may only have gone along with its home, and then its
-// words are left in other rounds. Any other is left only where a coordinator has yet to answer it,
-// or where members may yet vote on it.
+// words are left in other rounds. Any other's are left only on a candidate in a round under way.
 pub spec fn no_copy_is_left_in_any_round(before: State, after: State, now: Moment) -> Bool {
   every key: (Int, Text) {
     every other_key: (Int, Text) {

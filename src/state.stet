@@ -184,10 +184,14 @@ pub State is saved_state.Stored {
     // A new table won't compile until it's listed here, as a reminder to give it rules.
     State { names: _, rounds: _, outcomes: _, questions: _, ballots: _ } = after
 
+    // ## Names
+
     tx.guard_rule(
       "only a coordinator can set someone else's name",
       rules.names_are_own(before, after, tx),
     )
+
+    // ## Rounds
 
     run_by_coordinators = tx.keeps_rule(
       "only a coordinator can run a round",
@@ -207,6 +211,8 @@ pub State is saved_state.Stored {
     )
     proved require no_way_back
 
+    // ## Outcomes
+
     outcomes_stay = tx.keeps_rule(
       "an outcome is only saved as voting closes, and then can only lose a question's words",
       rules.outcomes_are_final(before, after),
@@ -219,14 +225,14 @@ pub State is saved_state.Stored {
     )
     proved require outcomes_come
 
-    // This one is only proved, since testing it would count every ballot a second time.
     if not tx.skips_proof {
-      proved require every round: Int {
-        if before.outcomes.row(round) is none and after.outcomes.row(round) is some(saved) {
-          true_count.is_count_of(saved.outcome, after, round)
-        }
-      }
+      proved require only_proved(
+        "an outcome is first saved as the true count of its round's ballots",
+        rules.outcomes_are_the_true_count(before, after),
+      )
     }
+
+    // ## Questions
 
     questions_stay = tx.keeps_rule(
       "once voting has opened, a question can only be erased",
@@ -241,7 +247,10 @@ pub State is saved_state.Stored {
     proved require open_ballot_stays
 
     if not tx.skips_proof {
-      proved require rules.votes_open_without_repeats(before, after)
+      proved require only_proved(
+        "a vote never opens with the same words on its ballot twice",
+        rules.votes_open_without_repeats(before, after),
+      )
     }
 
     own_suggestions = tx.keeps_rule(
@@ -265,15 +274,19 @@ pub State is saved_state.Stored {
     same_author = tx.keeps_rule("a question keeps its author", rules.authors_stay(before, after))
     proved require same_author
 
+    // ## Merging
+
     at_home = tx.keeps_rule(
       "a merged suggestion belongs to a question on its round's ballot",
       rules.homes_are_on_the_ballot(before, after),
     )
     proved require at_home
 
-    // So every one of them has a home, since none was merged before there was that rule.
     if not tx.skips_proof {
-      proved require if true_count.all_have_homes(before) { true_count.all_have_homes(after) }
+      proved require only_proved(
+        "no merged suggestion is ever without a home",
+        rules.all_keep_their_homes(before, after),
+      )
     }
 
     stays_merged = tx.keeps_rule(
@@ -281,6 +294,8 @@ pub State is saved_state.Stored {
       rules.merged_ones_stay(before, after, tx),
     )
     proved require stays_merged
+
+    // ## Erasing
 
     erased_by_coordinators = tx.keeps_rule(
       "only a coordinator can erase a question once voting has opened",
@@ -295,9 +310,17 @@ pub State is saved_state.Stored {
     proved require erased_together
 
     if not tx.skips_proof {
-      proved require rules.no_copy_is_left_in_its_round(before, after)
-      proved require rules.no_copy_is_left_in_any_round(before, after, tx.now)
+      proved require only_proved(
+        "an erasure leaves no merged or declined copy in its round",
+        rules.no_copy_is_left_in_its_round(before, after),
+      )
+      proved require only_proved(
+        "in any round, an erasure leaves a copy only on a candidate whose vote isn't over",
+        rules.no_copy_is_left_in_any_round(before, after, tx.now),
+      )
     }
+
+    // ## Ballots
 
     own_ballots =
       tx.keeps_rule("only its member can change a ballot", rules.ballots_are_own(before, after, tx))
@@ -328,3 +351,6 @@ pub State is saved_state.Stored {
     proved require ballots_stay
   }
 }
+
+// Names a rule that would take too long to test at every change, as `keeps_rule` names the others.
+spec fn only_proved(_name: Literal, holds: Bool) -> Bool { holds }
