@@ -4,12 +4,12 @@ import csv
 import fields
 import icons { Icon }
 import extra/data_table
-import widgets/dialog
 import ../../share/comparison { Comparison }
 import ../../share/group { Group }
 import ../../share/outcome { is_ranked, is_shown, Outcome, Score, shown_groups, Standing }
-import ../../share/question { erased_in_place_text, erasure_notice, isolated }
+import ../../share/question { erased_in_place_text }
 import ../../src/review
+import ./confirm_erasure { confirm_erasure }
 import ./turnout { unranked_notice }
 
 pub data Row {
@@ -124,13 +124,7 @@ pub view AllQuestions(
 
 view EraseButton(row: Row) {
   fn erase() {
-    is_sure = await dialog.confirm(
-      "Erase this question for having personal details?",
-      detail: "“{isolated(row.question)}” will become “{erased_in_place_text}” It keeps its place and its figures. {erasure_notice}",
-      accept: "Yes, erase it",
-      decline: "Keep it",
-      is_destructive: true,
-    )
+    is_sure = await confirm_erasure("question", row.question, "It keeps its place and its figures.")
     if is_sure { await Server.review.erase(row.round, row.id) }
   }
 

@@ -1,13 +1,12 @@
 // What a member sees while questions are being collected.
 import calls
-import editing { Draft }
 import widgets/dialog
 import widgets/toasts
 import ../../share/question { isolated, Question }
 import ../../share/round { suggestions_closed }
 import ../../src/questions { Suggestion }
 import ./question_filter { Filter, FilterBar }
-import ./question_forms { NewQuestionForm, WordingFields }
+import ./question_forms { NewQuestionForm, RewordForm }
 
 pub view Collecting(round: Int, is_stopped: Bool) {
   live mine = Server.questions.mine(round)
@@ -106,7 +105,11 @@ view SuggestionCard(suggestion: Suggestion, may_reword: Bool, may_remove: Bool) 
 
   <li class="card" tabindex="-1">
     if @is_editing and may_reword {
-      <SuggestionEditor question={@question} on.close={@is_editing = false}/>
+      <RewordForm
+        question={@question}
+        on.save={await Server.questions.reword(@question.round, @question.id, value)}
+        on.close={@is_editing = false}
+      />
     } else {
       <p class="question"><bdi>{@text}</bdi></p>
       if suggestion.home is some(home) { <MergedInto home={home}/> }
@@ -135,24 +138,4 @@ view SuggestionCard(suggestion: Suggestion, may_reword: Bool, may_remove: Bool) 
       </div>
     }
   </li>
-}
-
-view SuggestionEditor(question: Question, on.close) {
-  var draft = Draft.of(question.wording)
-
-  <form
-    data-never-store=""
-    edits={edit @draft}
-    key={question.id}
-    on.submit={
-      await Server.questions.reword(question.round, question.id, form)
-      on.close()
-    }
-  >
-    <WordingFields label="New wording" draft={edit @draft}/>
-    <footer>
-      <button type="button" on.click={on.close()}>"Cancel"</button>
-      <button class="primary">"Save"</button>
-    </footer>
-  </form>
 }

@@ -1,9 +1,9 @@
 // What's merged under a question on the ballot, for a coordinator who may change their mind.
 import calls
-import widgets/dialog
-import ../../share/question { erased_in_place_text, erasure_notice, isolated, Question }
+import ../../share/question { Question }
 import ../../src/merging
 import ../../src/review
+import ./confirm_erasure { confirm_erasure }
 
 pub view MergedList(home_id: Text, merged: List<Question>) {
   <details>
@@ -19,13 +19,7 @@ view MergedRow(question: Question, home_id: Text) {
   live decision = calls.deciding_on(question)
 
   fn erase() {
-    is_sure = await dialog.confirm(
-      "Erase this suggestion for having personal details?",
-      detail: "“{isolated(@text)}” will become “{erased_in_place_text}” It stays merged and counted. {erasure_notice}",
-      accept: "Yes, erase it",
-      decline: "Keep it",
-      is_destructive: true,
-    )
+    is_sure = await confirm_erasure("suggestion", @text, "It stays merged and counted.")
     if is_sure { await Server.review.erase_merged(@decision.seen) }
   }
 

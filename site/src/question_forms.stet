@@ -1,7 +1,8 @@
-// The form that adds a question, and the fields that it shares with those that reword one.
+// The forms that add a question and reword one, for a member or a coordinator.
+import calls { Edit }
 import editing { Draft }
 import notices { Notices }
-import ../../share/question { Topic, Wording }
+import ../../share/question { Question, Topic, Wording }
 import ./layout { TextBox }
 import ./quoting_notice { QuotingNotice }
 
@@ -21,6 +22,26 @@ pub view NewQuestionForm(button: Str, on.add: Wording) {
   >
     <WordingFields label="Your question" draft={edit @draft}/>
     <footer><button class="primary">{button}</button></footer>
+  </form>
+}
+
+pub view RewordForm(question: Question, on.save: Edit<Wording>, on.close) {
+  var draft = Draft.of(question.wording)
+
+  <form
+    data-never-store=""
+    edits={edit @draft}
+    key={question.id}
+    on.submit={
+      await on.save(form)
+      on.close()
+    }
+  >
+    <WordingFields label="New wording" draft={edit @draft}/>
+    <footer>
+      <button type="button" on.click={on.close()}>"Cancel"</button>
+      <button class="primary">"Save"</button>
+    </footer>
   </form>
 }
 

@@ -1,6 +1,5 @@
 // Where a coordinator answers suggestions, and shapes the ballot.
 import calls { Seen }
-import editing { Draft }
 import extra/data_table/selection
 import widgets/dialog
 import widgets/toasts
@@ -12,7 +11,7 @@ import ../../src/review
 import ./merge_dialog { MergeDialog, tick, Ticks }
 import ./merged_list { MergedList }
 import ./question_filter { Filter, FilterBar }
-import ./question_forms { NewQuestionForm, WordingFields }
+import ./question_forms { NewQuestionForm, RewordForm }
 import ./voting_controls { OpenVoting }
 
 pub view Review(round: Int, is_stopped: Bool) {
@@ -178,7 +177,11 @@ view ReviewCard(
 
   <li class="card" tabindex="-1">
     if @is_editing {
-      <ReviewEditor question={question} on.close={@is_editing = false}/>
+      <RewordForm
+        question={question}
+        on.save={await Server.review.reword(question.round, question.id, value)}
+        on.close={@is_editing = false}
+      />
     } else {
       <label class="tick">
         <input
@@ -259,24 +262,4 @@ view DeclineDialog(seen: Candidate, current: Candidate?, on.close) {
       </footer>
     </form>
   </dialog.Dialog>
-}
-
-view ReviewEditor(question: Question, on.close) {
-  var draft = Draft.of(question.wording)
-
-  <form
-    data-never-store=""
-    edits={edit @draft}
-    key={question.id}
-    on.submit={
-      await Server.review.reword(question.round, question.id, form)
-      on.close()
-    }
-  >
-    <WordingFields label="New wording" draft={edit @draft}/>
-    <footer>
-      <button type="button" on.click={on.close()}>"Cancel"</button>
-      <button class="primary">"Save"</button>
-    </footer>
-  </form>
 }
