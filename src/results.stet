@@ -2,23 +2,13 @@
 // meant for researchers and funders.
 import calls { Seen }
 import server/backend { Now, Staff, User }
-import ../share/comparison { Comparison }
-import ../share/outcome { Outcome }
+import ../share/report { Report }
 import ../share/round { Round }
 import ./access
 import ./comparing
 import ./rounds
 import ./state { SavedRound, State }
 import ./true_count
-
-// `merged` says how many suggestions were merged into each question that has any, by its id.
-// `comparison` is none if no earlier round was published.
-pub data Report {
-  round: Round,
-  outcome: Outcome,
-  merged: Map<Text, Int> = Map(),
-  comparison: Comparison? = none,
-}
 
 // Gives the newest first.
 export query published(db: State) -> List<Round> by anyone {

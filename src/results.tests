@@ -3,6 +3,7 @@ import tasks
 import test_tabs { css, open_tab }
 import server/scenarios { TestClient, anonymous, becomes_true, kill, start, wait }
 import ../share/group { Headcount }
+import ../share/outcome { Outcome }
 import ../share/round { Details }
 import ./account { joined, signed_in }
 import ./ballots

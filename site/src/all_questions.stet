@@ -4,10 +4,10 @@ import csv
 import fields
 import icons { Icon }
 import extra/data_table
-import ../../share/comparison { Comparison }
 import ../../share/group { Group }
-import ../../share/outcome { is_ranked, is_shown, Outcome, Score, shown_groups, Standing }
+import ../../share/outcome { is_ranked, is_shown, Score, shown_groups }
 import ../../share/question { erased_in_place_text }
+import ../../share/report { Report }
 import ../../src/review
 import ./confirm_erasure { confirm_erasure }
 import ./turnout { unranked_notice }
@@ -29,33 +29,26 @@ pub data Row {
 
 pub Row is fields.Fields
 
-fn last_time_of(standing: Standing, comparison: Comparison?) -> Text? {
-  comparison?.last_time.get(standing.question.id)?.cell()
-}
-
-fn rows_of(outcome: Outcome, merged: Map<Text, Int>, comparison: Comparison?) -> List<Row> {
+fn rows_of(report: Report) -> List<Row> {
+  outcome = report.outcome
   outcome.standings.map(standing => Row {
     id: standing.question.id,
     round: standing.question.round,
     rank: standing.place.rank(),
     is_listed: standing.place is not :missed,
-    last_time: last_time_of(standing, comparison),
+    last_time: report.last_time(standing)?.cell(),
     question: standing.question.wording.text,
     topic: standing.question.wording.topic.title,
     patients: standing.percent(:patients, outcome.voters),
     caregivers: standing.percent(:caregivers, outcome.voters),
     clinicians: standing.percent(:clinicians, outcome.voters),
     score: standing.score,
-    merged: merged.get(standing.question.id) else 0,
+    merged: report.merged_into(standing),
   })
 }
 
-fn columns_for(
-  outcome: Outcome,
-  is_compared: Bool,
-  has_merges: Bool,
-  may_erase: Bool,
-) -> List<data_table.Column> {
+fn columns_for(report: Report, may_erase: Bool) -> List<data_table.Column> {
+  outcome = report.outcome
   var columns: List<data_table.Column> = [
     data_table.column("question", "Question", cell_class: "wrap"),
     data_table.column("topic", "Topic"),
@@ -65,43 +58,35 @@ fn columns_for(
       data_table.column("is_listed", "In the ten")
     },
   ]
-  if is_compared { columns.push(data_table.column("last_time", "Last time")) }
+  if report.comparison is not none { columns.push(data_table.column("last_time", "Last time")) }
   for group in shown_groups(outcome.voters) {
     columns.push(data_table.column(group.name, group.title))
   }
 
   if is_ranked(outcome.voters) { columns.push(data_table.column("score", "Score")) }
-  if has_merges { columns.push(data_table.column("merged", "Merged")) }
+  if report.has_merges() { columns.push(data_table.column("merged", "Merged")) }
   if may_erase { columns.push(data_table.actions_column("Erase", width: 88)) }
 
   columns
 }
 
-pub view AllQuestions(
-  outcome: Outcome,
-  merged: Map<Text, Int>,
-  comparison: Comparison?,
-  may_erase: Bool,
-) {
-  live rows = rows_of(outcome, merged, comparison)
-  live columns = columns_for(outcome, comparison is not none, merged.size > 0, may_erase)
+pub view AllQuestions(report: Report, may_erase: Bool) {
+  live rows = rows_of(report)
+  live columns = columns_for(report, may_erase)
   live table = data_table.table(@rows, row => row.id, @columns)
+  live voters = report.outcome.voters
 
   <section class="screen-only">
     <header>
       <hgroup>
         <h2>"All {@rows.size} questions"</h2>
         <p>"The percentages are rounded here. The places were decided by the exact ones."</p>
-        if merged.size > 0 {
+        if report.has_merges() {
           <p>"“Merged” is how many suggestions were merged into a question. They aren't votes."</p>
         }
-        if not is_ranked(outcome.voters) { <p>{unranked_notice(outcome.voters)}</p> }
+        if not is_ranked(@voters) { <p>{unranked_notice(@voters)}</p> }
       </hgroup>
-      <button
-        on.click={Files.download(
-          File([spreadsheet(outcome, merged, comparison)], "research-questions.csv")
-        )}
-      >
+      <button on.click={Files.download(File([spreadsheet(report)], "research-questions.csv"))}>
         <Icon name={icons.download}/>
         "Download as CSV"
       </button>
@@ -135,7 +120,8 @@ view EraseButton(row: Row) {
 
 // This has counts in place of percentages, so that a researcher can check the sums. A figure that
 // isn't shown is left blank.
-fn spreadsheet(outcome: Outcome, merged: Map<Text, Int>, comparison: Comparison?) -> Text {
+fn spreadsheet(report: Report) -> Text {
+  outcome = report.outcome
   var sheet = csv.Writer.for_people(',', [:general, :words, :words])
   counted = Group.all.map(it => Text("{it.title} who picked it (of {outcome.voters.in_group(it)})"))
   place_heading: Text = if is_ranked(outcome.voters) {
@@ -145,8 +131,8 @@ fn spreadsheet(outcome: Outcome, merged: Map<Text, Int>, comparison: Comparison?
   }
 
   var headings = [place_heading, "Question", "Topic"] + counted + [Text("Score")]
-  if merged.size > 0 { headings.push("Suggestions merged into it") }
-  if comparison is not none { headings.push("Last time") }
+  if report.has_merges() { headings.push("Suggestions merged into it") }
+  if report.comparison is not none { headings.push("Last time") }
   sheet.write_row(headings)
   for standing in outcome.standings {
     sheet.write_cell(match standing.place {
@@ -163,11 +149,8 @@ fn spreadsheet(outcome: Outcome, merged: Map<Text, Int>, comparison: Comparison?
     }
 
     sheet.write_cell(if standing.score is some(score) { "{score}" } else { "" })
-    if merged.size > 0 {
-      sheet.write_cell("{merged.get(standing.question.id) else 0}")
-    }
-
-    if last_time_of(standing, comparison) is some(text) { sheet.write_cell(text) }
+    if report.has_merges() { sheet.write_cell("{report.merged_into(standing)}") }
+    if report.last_time(standing)?.cell() is some(text) { sheet.write_cell(text) }
     sheet.end_row()
   }
 

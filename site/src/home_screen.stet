@@ -1,4 +1,5 @@
 // A member's first screen, which shows whatever the round needs from them now.
+import ../../share/report { Report }
 import ../../src/account
 import ../../src/results
 import ../../src/rounds
@@ -49,5 +50,7 @@ view Published(round: Int) {
     </div>
     <a class="button primary" href="/results/{round}">"See the chart and every figure"</a>
   </div>
-  if @report is some(found) { <TopTen outcome={found.outcome} merged={found.merged}/> }
+
+  // Only the list's own page compares it with the last one.
+  if @report is some(found) { <TopTen report={Report { ..found, comparison: none }}/> }
 }

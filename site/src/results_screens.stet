@@ -62,7 +62,7 @@ view ReportScreen(number: Int) at "/results/{number}" in Layout {
   </header>
   if not @details.introduction.is_blank() { <p class="lead">{@details.introduction}</p> }
   <Turnout voters={@report.outcome.voters}/>
-  <TopTen outcome={@report.outcome} merged={@report.merged} comparison={@report.comparison}/>
+  <TopTen report={@report}/>
   if @report.comparison is some(comparison) {
     <NoLongerInTheTen comparison={comparison}/>
     <Untraced count={comparison.untraced}/>
@@ -77,12 +77,7 @@ view ReportScreen(number: Int) at "/results/{number}" in Layout {
       <p class="lead">{@details.next_steps}</p>
     </section>
   }
-  <AllQuestions
-    outcome={@report.outcome}
-    merged={@report.merged}
-    comparison={@report.comparison}
-    may_erase={@me?.is_coordinator == true}
-  />
+  <AllQuestions report={@report} may_erase={@me?.is_coordinator == true}/>
 
   // The coordinator's own screen has only the latest round.
   if @me?.is_coordinator == true and @report.round.stage is :published(_) {

@@ -1,12 +1,13 @@
 // The list itself.
 import icons { Icon }
-import ../../share/comparison { Comparison, LastTime }
-import ../../share/outcome { is_ranked, Outcome, Standing }
+import ../../share/comparison { LastTime }
+import ../../share/outcome { is_ranked, Standing }
+import ../../share/report { Report }
 import ./earlier_round { ComparedWith }
 import ./turnout { unranked_notice }
 
-pub view TopTen(outcome: Outcome, merged: Map<Text, Int>, comparison: Comparison? = none) {
-  live standings = outcome.top_ten()
+pub view TopTen(report: Report) {
+  live voters = report.outcome.voters
 
   <section>
     <hgroup>
@@ -15,30 +16,31 @@ pub view TopTen(outcome: Outcome, merged: Map<Text, Int>, comparison: Comparison
         "Each group's first choice has a place. The rest go to the highest scores, where a score is the sum of the groups' support percentages."
       </p>
     </hgroup>
-    if comparison is some(compared) { <ComparedWith comparison={compared}/> }
-    if is_ranked(outcome.voters) {
-      <ol class="top-ten">
-        <Entries standings={@standings} merged={merged} comparison={comparison}/>
-      </ol>
+    if report.comparison is some(comparison) { <ComparedWith comparison={comparison}/> }
+    if is_ranked(@voters) {
+      <ol class="top-ten"><Entries report={report}/></ol>
     } else {
       <p class="alert">
-        "{unranked_notice(outcome.voters)} Their votes count in full, and their first choice is included, but we leave out their figures."
+        "{unranked_notice(@voters)} Their votes count in full, and their first choice is included, but we leave out their figures."
       </p>
-      <ul class="top-ten unranked">
-        <Entries standings={@standings} merged={merged} comparison={comparison}/>
-      </ul>
+      <ul class="top-ten unranked"><Entries report={report}/></ul>
     }
   </section>
 }
 
-view Entries(standings: List<Standing>, merged: Map<Text, Int>, comparison: Comparison?) {
-  for standing in standings key standing.question.id {
-    id = standing.question.id
-    <Entry standing={standing} merged={merged.get(id)} last_time={comparison?.last_time.get(id)}/>
+view Entries(report: Report) {
+  live standings = report.outcome.top_ten()
+
+  for standing in @standings key standing.question.id {
+    <Entry
+      standing={standing}
+      merged={report.merged_into(standing)}
+      last_time={report.last_time(standing)}
+    />
   }
 }
 
-view Entry(standing: Standing, merged: Int?, last_time: LastTime?) {
+view Entry(standing: Standing, merged: Int, last_time: LastTime?) {
   <li>
     if standing.place is :ranked(rank) { <span class="rank">{rank}</span> }
     <div class="words">
@@ -48,9 +50,9 @@ view Entry(standing: Standing, merged: Int?, last_time: LastTime?) {
           <span class="badge last-time">{then.mark(standing.place)}</span>
         }
         <small class="muted">{standing.question.wording.topic.title}</small>
-        if merged is some(count) {
+        if merged > 0 {
           <span class="badge merged">
-            "{count.with_noun("suggestion", "suggestions")} merged into it"
+            "{merged.with_noun("suggestion", "suggestions")} merged into it"
           </span>
         }
         for group in standing.first_choice_of key group {
