@@ -1,7 +1,7 @@
 // The chart of where the groups agreed and differed, about each question in the top ten.
 import ../../share/group { Group }
 import ../../share/outcome { fewest_voters_shown, is_ranked, Outcome, shown_groups }
-import ./turnout { unranked_notice }
+import ./small_groups { unranked_notice }
 
 // The groups agreed on a question if their percentages are no further apart than this.
 const widest_agreement = 20

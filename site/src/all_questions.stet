@@ -10,7 +10,7 @@ import ../../share/question { erased_in_place_text }
 import ../../share/report { Report }
 import ../../src/review
 import ./confirm_erasure { confirm_erasure }
-import ./turnout { unranked_notice }
+import ./small_groups { unranked_notice }
 
 pub data Row {
   id: Text,

@@ -11,7 +11,8 @@ import ./collecting { SuggestionList }
 import ./group_chooser { GroupChooser }
 import ./group_icon { GroupIcon }
 import ./question_filter { Filter, FilterBar }
-import ./turnout { picks_could_show, Turnout }
+import ./small_groups { picks_could_show }
+import ./turnout { Turnout }
 import ./voting_controls { closing_notice }
 
 pub view Voting(round: Int, closes_at: Moment) {

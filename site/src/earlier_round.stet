@@ -2,7 +2,7 @@
 import locale
 import ../../share/comparison { Comparison }
 import ../../share/outcome { is_ranked }
-import ./turnout { earlier_unranked_notice }
+import ./small_groups { earlier_unranked_notice }
 
 pub view ComparedWith(comparison: Comparison) {
   earlier = comparison.earlier

@@ -2,7 +2,7 @@
 import ../../share/group { Group }
 import ./group_icon { GroupIcon }
 import ./layout { Layout }
-import ./turnout { picks_could_show }
+import ./small_groups { picks_could_show }
 
 view HowScreen() at "/how-it-works" in Layout {
   <title>"How it works"</title>

@@ -6,7 +6,8 @@ import ../../share/round { Round }
 import ../../src/ballots
 import ../../src/results
 import ./round_forms { check_details_saved }
-import ./turnout { SmallGroupWarning, Turnout }
+import ./small_groups { SmallGroupWarning }
+import ./turnout { Turnout }
 
 pub view Publishing(round: Round) {
   live decision = calls.deciding_on(round)

@@ -4,7 +4,7 @@ import ../../share/comparison { LastTime }
 import ../../share/outcome { is_ranked, Standing }
 import ../../share/report { Report }
 import ./earlier_round { ComparedWith }
-import ./turnout { unranked_notice }
+import ./small_groups { unranked_notice }
 
 pub view TopTen(report: Report) {
   live voters = report.outcome.voters

@@ -11,8 +11,6 @@
   background: var(--muted);
 }
 
-.alert { margin-top: 1rem }
-
 dt { display: flex; align-items: center; gap: 0.6rem; color: var(--foreground); font-weight: 600 }
 dd { margin: 0; font: 1.25rem var(--font-heading); white-space: nowrap }
 

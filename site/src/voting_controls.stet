@@ -9,7 +9,8 @@ import ../../share/round { Round }
 import ../../src/ballots
 import ../../src/voting
 import ./layout { Field }
-import ./turnout { SmallGroupWarning, Turnout }
+import ./small_groups { SmallGroupWarning }
+import ./turnout { Turnout }
 
 pub fn closing_notice(closes_at: Moment) -> Text {
   "Voting closes on {locale.moment_date(closes_at, :long)} at {locale.moment_time(closes_at)}."
