@@ -18,7 +18,7 @@ Questions:
 - Every merged suggestion belongs to exactly one question that's on its own round's ballot, and is never on the ballot itself.
 - A suggestion is never a vote. Merging affects the result only through which questions are on the ballot and their ages, and members aren't sent how many were merged until the list is published.
 - Once voting has opened, the questions and their merges never change, apart from an erasure.
-- An erasure, which includes declining for personal details, takes only words, and never puts others in their place or touches an open ballot. Nobody is sent them from that round again, not even their author or a coordinator, and no list whose vote had closed shows them.
+- A question that's declined for personal details is erased. Nobody is sent an erased question's words from its round again, not even their author or a coordinator, and no list whose vote had closed shows them. An erasure never puts other words in their place, and never changes a place, a figure or an open ballot.
 
 The result:
 - Each group has the same voice. A support percentage is out of the group's voters, who are its members that picked at least one question, and a group takes part if it has one.
@@ -33,10 +33,11 @@ Rounds:
 - One round runs at a time. A member chooses a group afresh in each, and someone who arrives after voting opens can choose once.
 - A round can be canceled from when voting opens until it's published, and nobody is then shown its questions or its result. One in which nobody voted can't be published.
 - A round that begins with the last one's questions has them in the same order, with nothing merged, and without any that reads as an erased one does.
-- A coordinator has to save or undo their changes to a round's words before they publish it, cancel it or start another. They can still edit those words once it's published, at the foot of its page.
+- A coordinator has to save or undo their changes to a round's words before they publish it, cancel it or start another. A published list stays public, and they can still edit those words at the foot of its page.
 
 Suggestions:
 - A question has up to 240 characters and one of five topics. Its age counts from when it was suggested, even if it's reworded, and it's as old as the oldest of itself and the suggestions now merged into it.
+- The same words can't be put on the ballot twice, or suggested while they're on it.
 - A member who has ten suggestions waiting can't send another, though more can come back from a merge. They can reword one until it's answered, and remove any that isn't on the ballot until voting opens.
 - A coordinator can reword or decline a question until voting opens, and gives one of four reasons for declining. Declining is final, though the question can be suggested again.
 - A round begins with suggestions allowed, and a coordinator can stop and allow them while it's collecting. While they're stopped, Take part says so to everyone, and refuses a late suggestion or rewording with that reason.
