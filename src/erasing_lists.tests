@@ -186,7 +186,8 @@ test "erasures that race each other and the publishing are all kept" with scenar
   play(() => {
     (coordinator, ann) = vote_about_jo()
     close_voting(coordinator)
-    ids = [about_jo, about_jo, "Q5"].map(text => copy on_ballot(ann, text).id)
+    (jos, fifth) = (on_ballot(ann, about_jo, round: 1), on_ballot(ann, "Q5", round: 1))
+    ids = [jos.id, jos.id, fifth.id]
     simulate(only: [], () => {
       _ = tasks.map_index(4, i => match ids.get(i) {
         some(id) => coordinator.send(Server.review.erase(1, id))

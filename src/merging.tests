@@ -295,7 +295,7 @@ test "of two merges, a rewording and a decline that race, each is done whole or 
 test "if taking one out races the opening of the vote, just one of them is done" with scenarios {
   play(() => {
     Example { desk, ann, .. } = merged_example()
-    accept_one(desk, "S5")
+    desk.send(Server.review.accept(Seen.of(own(ann, "S5"))))
     ((third, home_id), ballot) = (merged_one(desk, "S3"), desk.send(Server.questions.accepted(1)))
     simulate(only: [], () => {
       replies = tasks.map_index(2, i => match i {

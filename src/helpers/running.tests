@@ -53,7 +53,10 @@ pub fn ballot_of(member: TestClient, round: Int? = none) -> List<Question> {
 }
 
 pub fn on_ballot(member: TestClient, text: Str, round: Int? = none) -> Question {
-  ballot = ballot_of(member, round: round)
+  with_words(ballot_of(member, round: round), text)
+}
+
+fn with_words(ballot: [Question], text: Str) -> Question {
   ballot.first_where(it => it.wording.text == text) else panic("{text} isn't on the ballot")
 }
 
@@ -63,8 +66,10 @@ pub fn open_voting(desk: TestClient, length: Duration = 24h) {
 }
 
 pub fn pick(member: TestClient, texts: [Text]) {
+  if texts.is_empty() { return }
+  ballot = ballot_of(member)
   for text in texts {
-    Question { id, round, .. } = on_ballot(member, text)
+    Question { id, round, .. } = with_words(ballot, text)
     member.send(Server.ballots.set_pick(id, round, true))
   }
 }
