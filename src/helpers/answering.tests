@@ -36,18 +36,29 @@ pub fn with_one_key(client: TestClient) -> TestClient {
 
 // ## Accepting, rewording and declining
 
-// Returns the first candidate that has these words, as a coordinator's page would see it now.
-pub fn looked_at(desk: TestClient, text: Str) -> Candidate {
+// The waiting list and then the ballot, as a coordinator's page would see them now.
+fn candidates_for(desk: TestClient) -> List<Candidate> {
   round = latest_round(desk).number
-  everything = desk.send(Server.review.waiting(round)) + ballot_of(desk, round: round)
-  question = everything.first_where(it => it.wording.text == text) else panic("{text} isn't there")
-  as_it_is(desk, question)
+  (listed, merged) = (ballot_of(desk, round: round), desk.send(Server.merging.by_home(round)))
+  (desk.send(Server.review.waiting(round)) + listed).map(question => Candidate {
+    question,
+    is_on_ballot: listed.has(question),
+    merged_ids: merged.get(question.id)?.map(it => copy it.id) else [],
+  })
 }
 
+fn first_with(everything: [Candidate], text: Str) -> Candidate {
+  everything.first_where(it => it.question.wording.text == text) else panic("{text} isn't there")
+}
+
+// Returns the first candidate that has these words.
+pub fn looked_at(desk: TestClient, text: Str) -> Candidate {
+  first_with(candidates_for(desk), text)
+}
+
+// The same for one question among several that have the same words.
 pub fn as_it_is(desk: TestClient, question: Question) -> Candidate {
-  listed = ballot_of(desk, round: question.round)
-  merged = desk.send(Server.merging.by_home(question.round)).get(question.id)?.map(it => copy it.id)
-  Candidate { question, is_on_ballot: listed.has(question), merged_ids: merged else [] }
+  candidates_for(desk).first_where(it => it.question == question) else panic("it isn't there")
 }
 
 pub fn accept_one(desk: TestClient, text: Str) {
@@ -70,7 +81,8 @@ pub fn decline_as_it_is(desk: TestClient, question: Question, reason: Reason) {
 // ## Merging
 
 pub fn ticking(desk: TestClient, texts: [Str]) -> Seen<List<Candidate>> {
-  Seen.of(texts.map(text => looked_at(desk, text)))
+  everything = candidates_for(desk)
+  Seen.of(texts.map(text => first_with(everything, text)))
 }
 
 pub fn merge_into_new(desk: TestClient, texts: [Str], home: QuestionText) {
